@@ -10,36 +10,41 @@ must only panic explicitly
 import ./core/paths { Part }
 import ./core/problem
 import ./core/tree { Id, Tree }
-import ./core/walk { Walk }
+import ./core/walk { LastLink, Walk }
 
 pub type Entry<T: Owned> = tree.Entry<T>
 pub type Problem = problem.Problem
 pub type Step = walk.Step
 
-pub type Namespace<T: Owned> { tree: Tree<T> }
+pub type Namespace<T: Owned> { tree: Tree<T>, pub readonly link_limit: Size }
 
 pub data Resolution<T: Owned> {
   entry: Entry<T>,
-  path: Text,  // The canonical path, which has no "." or "..".
+  path: Text,  // The canonical path, which has no ".", ".." or link to follow.
   steps: List<Step>,
 }
 
 // Where an entry is, or where a new one would go.
 data Place { folder: Id, name: Text, path: Text }
 
-// Returns a namespace that has only its root folder.
-pub fn Namespace.new() -> Namespace<T> { Namespace { tree: Tree<T>.new() } }
+// Returns a namespace that has only its root folder. One path may pass through `link_limit` links.
+pub fn Namespace.new(link_limit: Size = 40) -> Namespace<T> {
+  Namespace { tree: Tree<T>.new(), link_limit }
+}
 
 // Returns a copy of the entry that a path leads to, with its canonical path and the route there.
 pub fn Namespace.resolve<T: Owned + Copy>(self, path: Str) -> Resolution<T> fails Problem {
-  var walk = Walk.traced()
-  walk.follow(@tree, paths.parse(path))
-  Resolution { entry: @tree.node(walk.position()).entry, path: walk.path(@tree), steps: walk.steps }
+  @resolution(path, :follow)
+}
+
+// Like `resolve`, but if the path's last name is a link, this returns the link itself.
+pub fn Namespace.inspect<T: Owned + Copy>(self, path: Str) -> Resolution<T> fails Problem {
+  @resolution(path, :keep)
 }
 
 // Returns the route that `resolve` takes, as far as it gets, even if the path leads nowhere.
 pub fn Namespace.explain(self, path: Str) -> List<Step> {
-  var walk = Walk.traced()
+  var walk = Walk.traced(@link_limit)
   walk.follow(@tree, paths.parse(path)) catch _ {}
   walk.steps
 }
@@ -65,6 +70,13 @@ pub fn Namespace.create_value(edit self, path: Str, take value: T) fails Problem
   @create(path, :value(value))
 }
 
+// The target is stored as it's written, and needn't exist. Unless it starts with a slash, it's
+// followed from the link's own folder.
+pub fn Namespace.create_link(edit self, path: Str, target: Str) fails Problem {
+  if target.is_empty() { fail :empty_path }
+  @create(path, :link(target))
+}
+
 // Replaces the value that a path leads to, and returns the one that was there.
 pub fn Namespace.replace(edit self, path: Str, take value: T) -> ignorable T fails Problem {
   walk = @walk(paths.parse(path))
@@ -77,8 +89,14 @@ fn Namespace.create(edit self, path: Str, take entry: Entry<T>) fails Problem {
   @tree.add(place.folder, place.name, entry)
 }
 
+fn Namespace.resolution<T: Owned + Copy>(self, path: Str, last_link: LastLink) -> Resolution<T> {
+  var walk = Walk.traced(@link_limit)
+  walk.follow(@tree, paths.parse(path), last_link)
+  Resolution { entry: @tree.node(walk.position()).entry, path: walk.path(@tree), steps: walk.steps }
+}
+
 fn Namespace.walk(self, parts: [Part]) -> Walk fails Problem {
-  var walk = Walk.new()
+  var walk = Walk.new(@link_limit)
   walk.follow(@tree, parts)
   walk
 }

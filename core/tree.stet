@@ -5,7 +5,7 @@ pub type Id = Size
 
 pub const root: Id = 0
 
-pub type Entry<T: Owned> = folder | value(T)
+pub type Entry<T: Owned> = folder | value(T) | link(Text)
 
 // The root is its own parent, and its name is empty.
 pub data Node<T: Owned> { parent: Id, name: Text, entry: Entry<T>, children: Map<Text, Id> = Map() }

@@ -5,9 +5,10 @@ import ./tree { Id, Tree, root }
 
 // One move in a trace. Each path is canonical.
 pub type Step =
-  | start       // At the root.
+  | start  // At the root, first of all and again for a link whose target starts with a slash.
   | down(Text)  // To the entry with this path.
-  | up(Text)    // By "..", to the folder with this path.
+  | up(Text)  // By "..", to the folder with this path.
+  | link(Text, Text)  // From the link with this path, along the target that it stores.
 
 Step is Shown {
   fn text(self) -> Text {
@@ -15,22 +16,36 @@ Step is Shown {
       :start => "start at /"
       :down(path) => "down to {path}"
       :up(path) => "up to {path}"
+      :link(path, target) => "follow {path} -> {target}"
     }
   }
 }
 
+// What to do if a path's own last part names a link.
+pub type LastLink = follow | keep
+
+type Task = part(Part) | close_link(Text)
+
 pub type Walk {
   // The entries on the way from the root to where the walk stands, without the root.
   route: List<Id> = [],
+
+  // What's left to do, with the next task last.
+  tasks: List<Task> = [],
+
+  // The links whose targets are still being walked, outermost first.
+  open_links: Set<Text> = Set(),
+  followed_links: List<Text> = [],
+  link_limit: Size,
 
   // Each step spells out a whole path, so they're only kept for a caller who asks for them.
   is_traced: Bool,
   pub readonly steps: List<Step> = [],
 }
 
-pub fn Walk.new() -> Walk { Walk { is_traced: false } }
+pub fn Walk.new(link_limit: Size) -> Walk { Walk { link_limit, is_traced: false } }
 
-pub fn Walk.traced() -> Walk { Walk { is_traced: true } }
+pub fn Walk.traced(link_limit: Size) -> Walk { Walk { link_limit, is_traced: true } }
 
 // Returns the entry where the walk stands.
 pub fn Walk.position(self) -> Id { @route.last() else root }
@@ -45,23 +60,55 @@ pub fn Walk.folder<T: Owned>(self, tree: Tree<T>) -> Id fails Problem {
 }
 
 // If this fails, the steps so far are kept.
-pub fn Walk.follow<T: Owned>(edit self, tree: Tree<T>, parts: [Part]) fails Problem {
-  if parts.first() is not some(:root) { @start(tree) }
-  for part in parts {
-    folder = @folder(tree)
-    match part {
-      :root => @start(tree)
-      :here => {}
-      :up => @go_up(tree)
-      :name(name) => {
-        id = tree.child(folder, name) else fail :missing(paths.join(@path(tree), name))
+pub fn Walk.follow<T: Owned>(edit self, tree: Tree<T>, parts: [Part], last_link: LastLink = :follow)
+    fails Problem {
+  if parts.first() is not some(:root) { @go_to_root() }
+  @schedule(parts)
+  while @tasks.pop() is some(task) {
+    match task {
+      :part(part) => @take_part(tree, part, last_link)
+      :close_link(link) => @open_links.swap_remove(link)
+    }
+  }
+}
+
+fn Walk.schedule(edit self, parts: [Part]) {
+  for part in reverse parts { @tasks.push(:part(part)) }
+}
+
+fn Walk.take_part<T: Owned>(edit self, tree: Tree<T>, part: Part, last_link: LastLink) {
+  folder = @folder(tree)
+  match part {
+    :root => @go_to_root()
+    :here => {}
+    :up => @go_up(tree)
+    :name(name) => {
+      id = tree.child(folder, name) else fail Problem.missing(paths.join(@path(tree), name))
+      is_kept = last_link is :keep and @tasks.is_empty()
+      if tree.node(id).entry is :link(target) and not is_kept {
+        @open_link(paths.join(@path(tree), name), target)
+      } else {
         @go_down(tree, id)
       }
     }
   }
 }
 
-fn Walk.start<T: Owned>(edit self, _tree: Tree<T>) {
+// The walk stays in the link's folder, which is where a relative target starts.
+fn Walk.open_link(edit self, link: Str, target: Str) fails Problem {
+  // Passing a link twice is fine. It's only a loop if the link is needed to resolve itself.
+  if @open_links.position(link) is some(at) { fail :link_loop(@open_links.keys()[at..]) }
+
+  @followed_links.push(link)
+  if @followed_links.size > @link_limit { fail :too_many_links(@followed_links) }
+
+  if @is_traced { @steps.push(:link(link, target)) }
+  @open_links.add(link)
+  @tasks.push(:close_link(link))
+  @schedule(paths.parse(target))
+}
+
+fn Walk.go_to_root(edit self) {
   @route.clear()
   if @is_traced { @steps.push(:start) }
 }

@@ -1,11 +1,14 @@
 import namespace { Namespace }
 
-// Builds a namespace from lines such as "/a/" for a folder and "/a/x = 1" for a value.
-pub fn build(lines: [Str]) -> Namespace<Text> {
-  var space = Namespace<Text>.new()
+// Builds a namespace from lines such as "/a/" for a folder, "/a/x = 1" for a value and "/y -> a/x"
+// for a link.
+pub fn build(lines: [Str], link_limit: Size = 40) -> Namespace<Text> {
+  var space = Namespace<Text>.new(link_limit)
   for line in lines {
     if line.cut_text(" = ") is (path, some(value)) {
       space.create_value(path, value)
+    } else if line.cut_text(" -> ") is (path, some(target)) {
+      space.create_link(path, target)
     } else {
       space.create_folder(line)
     }
