@@ -84,6 +84,20 @@ pub fn Namespace.replace(edit self, path: Str, take value: T) -> ignorable T fai
   @tree.replace_value(walk.position(), value)
 }
 
+// Removes a value, an empty folder or a link, and returns it. A link's target is left alone.
+pub fn Namespace.remove(edit self, path: Str) -> ignorable Entry<T> fails Problem {
+  (id, place) = @taken_place(path)
+  if not @tree.node(id).children.is_empty() { fail :not_empty(place.path) }
+  @tree.remove(id)
+}
+
+// Like `remove`, but a folder goes with all that's in it. No link in it is followed.
+pub fn Namespace.remove_all(edit self, path: Str) fails Problem {
+  (top, _) = @taken_place(path)
+  doomed = @tree.subtree(top)
+  for id in reverse doomed { _ = @tree.remove(id) }
+}
+
 fn Namespace.create(edit self, path: Str, take entry: Entry<T>) fails Problem {
   place = @free_place(path)
   @tree.add(place.folder, place.name, entry)
@@ -111,4 +125,11 @@ fn Namespace.free_place(self, path: Str) -> Place fails Problem {
   place = @place(path)
   if @tree.child(place.folder, place.name) is not none { fail :already_exists(place.path) }
   place
+}
+
+// Finds the entry that has this name. If that's a link, it isn't followed.
+fn Namespace.taken_place(self, path: Str) -> (Id, Place) fails Problem {
+  place = @place(path)
+  id = @tree.child(place.folder, place.name) else fail :missing(place.path)
+  (id, place)
 }

@@ -35,6 +35,17 @@ pub fn Tree.path_through(self, ids: [Id]) -> Text {
   path
 }
 
+// Returns an entry and all that's stored below it, with each folder before its entries.
+pub fn Tree.subtree(self, top: Id) -> List<Id> {
+  var found: List<Id> = [top], done = 0
+  while done < found.size {
+    for _, child in @node(found[done]).children { found.push(child) }
+    done += 1
+  }
+
+  found
+}
+
 pub fn Tree.add(edit self, folder: Id, name: Str, take entry: Entry<T>) {
   require @is_folder(folder) and @child(folder, name) is none
 
@@ -49,4 +60,13 @@ pub fn Tree.replace_value(edit self, id: Id, take value: T) -> T {
 
   :value(previous) = replace(edit @nodes[id].entry, :value(value)) else panic("it holds a value")
   previous
+}
+
+// Removes one entry that has no others in it, and returns it.
+pub fn Tree.remove(edit self, id: Id) -> Entry<T> {
+  require id != root and @node(id).children.is_empty()
+
+  node = @nodes.swap_remove(id) else panic("the entry exists")
+  @nodes[node.parent].children.swap_remove(node.name)
+  node.entry
 }
