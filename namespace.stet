@@ -84,6 +84,14 @@ pub fn Namespace.replace(edit self, path: Str, take value: T) -> ignorable T fai
   @tree.replace_value(walk.position(), value)
 }
 
+// Gives an entry a new path, which has to be free. A link is moved itself, and no link's target is
+// rewritten.
+pub fn Namespace.move(edit self, path: Str, new_path: Str) fails Problem {
+  (id, place) = @taken_place(path)
+  new_place = @free_place(new_path)
+  if not @tree.move(id, new_place.folder, new_place.name) { fail :inside_itself(place.path) }
+}
+
 // Removes a value, an empty folder or a link, and returns it. A link's target is left alone.
 pub fn Namespace.remove(edit self, path: Str) -> ignorable Entry<T> fails Problem {
   (id, place) = @taken_place(path)

@@ -8,6 +8,7 @@ pub type Problem =
   | not_a_value(Text)
   | already_exists(Text)
   | not_empty(Text)
+  | inside_itself(Text)         // The change would put this folder inside itself.
   | no_name(Text)               // This path, as it was given, is "/" or ends in "." or "..".
   | link_loop(List<Text>)       // Each of these links needs the next, and the last needs the first.
   | too_many_links(List<Text>)  // The links in the order they were met. The last was one too many.
@@ -21,6 +22,7 @@ Problem is Shown {
       :not_a_value(path) => "{path} isn't a value"
       :already_exists(path) => "{path} already exists"
       :not_empty(path) => "{path} isn't empty"
+      :inside_itself(path) => "{path} can't go inside itself"
       :no_name(path) => "{path} doesn't end in a name"
       :link_loop(links) => "these links form a loop: {links.join(", ")}"
       :too_many_links(links) => "the link limit of {links.size - 1} was passed: {links.join(", ")}"

@@ -46,6 +46,13 @@ pub fn Tree.subtree(self, top: Id) -> List<Id> {
   found
 }
 
+// Returns a folder and every folder that it's inside.
+fn Tree.enclosing(self, folder: Id) -> Set<Id> {
+  var found = Set<Id>(), at = folder
+  while found.add(at) { at = @node(at).parent }
+  found
+}
+
 pub fn Tree.add(edit self, folder: Id, name: Str, take entry: Entry<T>) {
   require @is_folder(folder) and @child(folder, name) is none
 
@@ -69,4 +76,18 @@ pub fn Tree.remove(edit self, id: Id) -> Entry<T> {
   node = @nodes.swap_remove(id) else panic("the entry exists")
   @nodes[node.parent].children.swap_remove(node.name)
   node.entry
+}
+
+// Returns false, and changes nothing, if that would put a folder inside itself.
+pub fn Tree.move(edit self, id: Id, folder: Id, name: Str) -> Bool {
+  require @is_folder(folder) and @child(folder, name) is none
+
+  if @enclosing(folder).has(id) { return false }
+
+  old_folder = @nodes[id].parent
+  old_name = replace(edit @nodes[id].name, name)
+  @nodes[id].parent = folder
+  @nodes[old_folder].children.swap_remove(old_name)
+  @nodes[folder].children[name] = id
+  true
 }
