@@ -13,6 +13,7 @@ import ./core/tree { Id, Tree }
 import ./core/walk { LastLink, Walk }
 
 pub type Entry<T: Owned> = tree.Entry<T>
+pub type Mount = problem.Mount
 pub type Problem = problem.Problem
 pub type Step = walk.Step
 
@@ -20,7 +21,8 @@ pub type Namespace<T: Owned> { tree: Tree<T>, pub readonly link_limit: Size }
 
 pub data Resolution<T: Owned> {
   entry: Entry<T>,
-  path: Text,  // The canonical path, which has no ".", ".." or link to follow.
+  path: Text,         // The canonical path, which has no ".", ".." or link to follow.
+  stored_path: Text,  // Its path if nothing were mounted. Each entry has just one.
   steps: List<Step>,
 }
 
@@ -54,7 +56,7 @@ pub fn Namespace.get(self, path: Str) -> read T fails Problem {
   from self
 
   walk = @walk(paths.parse(path))
-  :value(value) = @tree.node(walk.position()).entry else fail :not_a_value(walk.path(@tree))
+  :value(value) = @tree.node(walk.position(@tree)).entry else fail :not_a_value(walk.path(@tree))
   value
 }
 
@@ -80,8 +82,8 @@ pub fn Namespace.create_link(edit self, path: Str, target: Str) fails Problem {
 // Replaces the value that a path leads to, and returns the one that was there.
 pub fn Namespace.replace(edit self, path: Str, take value: T) -> ignorable T fails Problem {
   walk = @walk(paths.parse(path))
-  if @tree.node(walk.position()).entry is not :value(_) { fail :not_a_value(walk.path(@tree)) }
-  @tree.replace_value(walk.position(), value)
+  if @tree.node(walk.position(@tree)).entry is not :value(_) { fail :not_a_value(walk.path(@tree)) }
+  @tree.replace_value(walk.position(@tree), value)
 }
 
 // Gives an entry a new path, which has to be free. A link is moved itself, and no link's target is
@@ -95,6 +97,7 @@ pub fn Namespace.move(edit self, path: Str, new_path: Str) fails Problem {
 // Removes a value, an empty folder or a link, and returns it. A link's target is left alone.
 pub fn Namespace.remove(edit self, path: Str) -> ignorable Entry<T> fails Problem {
   (id, place) = @taken_place(path)
+  @check_not_in_use(id)
   if not @tree.node(id).children.is_empty() { fail :not_empty(place.path) }
   @tree.remove(id)
 }
@@ -103,7 +106,45 @@ pub fn Namespace.remove(edit self, path: Str) -> ignorable Entry<T> fails Proble
 pub fn Namespace.remove_all(edit self, path: Str) fails Problem {
   (top, _) = @taken_place(path)
   doomed = @tree.subtree(top)
+  for id in doomed { @check_not_in_use(id) }
   for id in reverse doomed { _ = @tree.remove(id) }
+}
+
+// Shows the folder `source` in place of the folder `point`, until it's unmounted. It returns the
+// point's canonical path, since the mount may hide a link that `point` went through.
+pub fn Namespace.mount(edit self, source: Str, point: Str) -> ignorable Text fails Problem {
+  to_source = @walk(paths.parse(source))
+  source_id = to_source.folder(@tree)
+  to_point = @walk(paths.parse(point))
+  _ = to_point.folder(@tree)
+  if not @tree.mount(source_id, to_point.point()) { fail :inside_itself(to_source.path(@tree)) }
+  to_point.path(@tree)
+}
+
+// Undoes the latest mount over a folder, which reveals what that mount covered.
+pub fn Namespace.unmount(edit self, point: Str) fails Problem {
+  walk = @walk(paths.parse(point))
+  if not @tree.unmount(walk.point()) { fail :not_mounted(walk.path(@tree)) }
+}
+
+// Returns every mount, hidden or not, in the order of their points. Those at one point are oldest
+// first.
+pub fn Namespace.mounts(self) -> List<Mount> {
+  var mounts = List<Mount>()
+  for point, sources in @tree.mounts.stacks {
+    for source in sources { mounts.push(@describe_mount(source, point)) }
+  }
+
+  mounts.sort_by(mount => mount.point[..])
+  mounts
+}
+
+fn Namespace.describe_mount(self, source: Id, point: Id) -> Mount {
+  Mount { source: @tree.stored_path(source), point: @tree.stored_path(point) }
+}
+
+fn Namespace.check_not_in_use(self, id: Id) fails Problem {
+  if @tree.mount_using(id) is some((source, point)) { fail :in_use(@describe_mount(source, point)) }
 }
 
 fn Namespace.create(edit self, path: Str, take entry: Entry<T>) fails Problem {
@@ -114,7 +155,13 @@ fn Namespace.create(edit self, path: Str, take entry: Entry<T>) fails Problem {
 fn Namespace.resolution<T: Owned + Copy>(self, path: Str, last_link: LastLink) -> Resolution<T> {
   var walk = Walk.traced(@link_limit)
   walk.follow(@tree, paths.parse(path), last_link)
-  Resolution { entry: @tree.node(walk.position()).entry, path: walk.path(@tree), steps: walk.steps }
+  id = walk.position(@tree)
+  Resolution {
+    entry: @tree.node(id).entry,
+    path: walk.path(@tree),
+    stored_path: @tree.stored_path(id),
+    steps: walk.steps,
+  }
 }
 
 fn Namespace.walk(self, parts: [Part]) -> Walk fails Problem {

@@ -1,5 +1,9 @@
 // The reasons why a call is refused.
 
+// The folder `source` is shown in place of the folder `point`. These are the paths where the two
+// are stored, which they'd have if nothing were mounted.
+pub data Mount { source: Text, point: Text }
+
 // A path in a problem is canonical, unless its comment says otherwise.
 pub type Problem =
   | empty_path
@@ -8,7 +12,9 @@ pub type Problem =
   | not_a_value(Text)
   | already_exists(Text)
   | not_empty(Text)
-  | inside_itself(Text)         // The change would put this folder inside itself.
+  | inside_itself(Text)  // The change would put this folder inside itself.
+  | not_mounted(Text)
+  | in_use(Mount)               // The removal would take a folder that this mount needs.
   | no_name(Text)               // This path, as it was given, is "/" or ends in "." or "..".
   | link_loop(List<Text>)       // Each of these links needs the next, and the last needs the first.
   | too_many_links(List<Text>)  // The links in the order they were met. The last was one too many.
@@ -23,6 +29,8 @@ Problem is Shown {
       :already_exists(path) => "{path} already exists"
       :not_empty(path) => "{path} isn't empty"
       :inside_itself(path) => "{path} can't go inside itself"
+      :not_mounted(path) => "nothing is mounted over {path}"
+      :in_use(mount) => "{mount.source} is still mounted over {mount.point}"
       :no_name(path) => "{path} doesn't end in a name"
       :link_loop(links) => "these links form a loop: {links.join(", ")}"
       :too_many_links(links) => "the link limit of {links.size - 1} was passed: {links.join(", ")}"

@@ -1,4 +1,5 @@
 // The entries as they're stored, by id. Nothing here follows a path.
+import ./mounts { MountTable }
 
 // An id is never used twice in one tree.
 pub type Id = Size
@@ -10,12 +11,16 @@ pub type Entry<T: Owned> = folder | value(T) | link(Text)
 // The root is its own parent, and its name is empty.
 pub data Node<T: Owned> { parent: Id, name: Text, entry: Entry<T>, children: Map<Text, Id> = Map() }
 
-pub type Tree<T: Owned> { pub readonly nodes: Map<Id, Node<T>>, next_id: Id }
+pub type Tree<T: Owned> {
+  pub readonly nodes: Map<Id, Node<T>>,
+  pub readonly mounts: MountTable,
+  next_id: Id,
+}
 
 pub fn Tree.new() -> Tree<T> {
   var nodes = Map<Id, Node<T>>()
   nodes[root] = Node { parent: root, name: "", entry: :folder }
-  Tree { nodes, next_id: root + 1 }
+  Tree { nodes, mounts: MountTable.new(), next_id: root + 1 }
 }
 
 pub fn Tree.node(self, id: Id) -> read Node<T> { @nodes[id] }
@@ -26,6 +31,10 @@ pub fn Tree.is_folder(self, id: Id) -> Bool {
 
 pub fn Tree.child(self, folder: Id, name: Str) -> Id? { @node(folder).children.get(name) }
 
+// Returns the entry that a path finds in place of this one. A source shows its own entries even if
+// it has been covered in turn, so this never takes more than one hop.
+pub fn Tree.shown_at(self, id: Id) -> Id { @mounts.sources_on(id).last() else id }
+
 // Spells out the path that goes down from the root through each of these entries.
 pub fn Tree.path_through(self, ids: [Id]) -> Text {
   if ids.is_empty() { return "/" }
@@ -33,6 +42,24 @@ pub fn Tree.path_through(self, ids: [Id]) -> Text {
   var path = ""
   for id in ids { path.add("/{@node(id).name}") }
   path
+}
+
+// Returns the path that an entry would have if nothing were mounted.
+pub fn Tree.stored_path(self, id: Id) -> Text {
+  var ids = List<Id>(), at = id
+  while at != root {
+    ids.push(at)
+    at = @node(at).parent
+  }
+
+  ids.reverse()
+  @path_through(ids)
+}
+
+// Returns the source and the point of some mount that has this entry as either.
+pub fn Tree.mount_using(self, id: Id) -> (Id, Id)? {
+  if @mounts.sources_on(id).last() is some(source) { return (source, id) }
+  (id, try @mounts.points_of(id).first())
 }
 
 // Returns an entry and all that's stored below it, with each folder before its entries.
@@ -46,10 +73,16 @@ pub fn Tree.subtree(self, top: Id) -> List<Id> {
   found
 }
 
-// Returns a folder and every folder that it's inside.
+// Returns a folder and every folder that it's inside. A source is inside the folder that holds its
+// point. Covered folders and mounts count too, since an unmount can reveal them.
 fn Tree.enclosing(self, folder: Id) -> Set<Id> {
-  var found = Set<Id>(), at = folder
-  while found.add(at) { at = @node(at).parent }
+  var found = Set<Id>(), pending: List<Id> = [folder]
+  while pending.pop() is some(inner) {
+    if not found.add(inner) { continue }
+    pending.push(@node(inner).parent)
+    for point in @mounts.points_of(inner) { pending.push(@node(point).parent) }
+  }
+
   found
 }
 
@@ -71,7 +104,7 @@ pub fn Tree.replace_value(edit self, id: Id, take value: T) -> T {
 
 // Removes one entry that has no others in it, and returns it.
 pub fn Tree.remove(edit self, id: Id) -> Entry<T> {
-  require id != root and @node(id).children.is_empty()
+  require id != root and @node(id).children.is_empty() and @mount_using(id) is none
 
   node = @nodes.swap_remove(id) else panic("the entry exists")
   @nodes[node.parent].children.swap_remove(node.name)
@@ -82,7 +115,11 @@ pub fn Tree.remove(edit self, id: Id) -> Entry<T> {
 pub fn Tree.move(edit self, id: Id, folder: Id, name: Str) -> Bool {
   require @is_folder(folder) and @child(folder, name) is none
 
-  if @enclosing(folder).has(id) { return false }
+  // Whatever is mounted over the entry goes with it.
+  enclosing = @enclosing(folder)
+  if enclosing.has(id) or @mounts.sources_on(id).any(source => enclosing.has(source)) {
+    return false
+  }
 
   old_folder = @nodes[id].parent
   old_name = replace(edit @nodes[id].name, name)
@@ -91,3 +128,15 @@ pub fn Tree.move(edit self, id: Id, folder: Id, name: Str) -> Bool {
   @nodes[folder].children[name] = id
   true
 }
+
+// Returns false, and changes nothing, if that would put a folder inside itself.
+pub fn Tree.mount(edit self, source: Id, point: Id) -> Bool {
+  require @is_folder(source) and @is_folder(point)
+
+  if point != root and @enclosing(@node(point).parent).has(source) { return false }
+  @mounts.push(point, source)
+  true
+}
+
+// Undoes the point's latest mount, and returns false if it has none.
+pub fn Tree.unmount(edit self, point: Id) -> Bool { @mounts.pop(point) }

@@ -9,6 +9,7 @@ pub type Step =
   | down(Text)  // To the entry with this path.
   | up(Text)  // By "..", to the folder with this path.
   | link(Text, Text)  // From the link with this path, along the target that it stores.
+  | mount(Text, Text)  // Across the mount at this path, into the folder with this stored path.
 
 Step is Shown {
   fn text(self) -> Text {
@@ -17,6 +18,7 @@ Step is Shown {
       :down(path) => "down to {path}"
       :up(path) => "up to {path}"
       :link(path, target) => "follow {path} -> {target}"
+      :mount(path, source) => "cross {path}, which shows {source}"
     }
   }
 }
@@ -27,7 +29,8 @@ pub type LastLink = follow | keep
 type Task = part(Part) | close_link(Text)
 
 pub type Walk {
-  // The entries on the way from the root to where the walk stands, without the root.
+  // The entries on the way from the root to where the walk stands, without the root. Where it
+  // crossed a mount this has the point, so ".." goes back the way that the walk came.
   route: List<Id> = [],
 
   // What's left to do, with the next task last.
@@ -47,22 +50,25 @@ pub fn Walk.new(link_limit: Size) -> Walk { Walk { link_limit, is_traced: false 
 
 pub fn Walk.traced(link_limit: Size) -> Walk { Walk { link_limit, is_traced: true } }
 
-// Returns the entry where the walk stands.
-pub fn Walk.position(self) -> Id { @route.last() else root }
+// Returns the entry that the walk's path names, which a mount may cover.
+pub fn Walk.point(self) -> Id { @route.last() else root }
+
+// Returns the entry that's shown where the walk stands.
+pub fn Walk.position<T: Owned>(self, tree: Tree<T>) -> Id { tree.shown_at(@point()) }
 
 // Returns the canonical path of where the walk stands.
 pub fn Walk.path<T: Owned>(self, tree: Tree<T>) -> Text { tree.path_through(@route) }
 
 // Returns the folder where the walk stands, if it's a folder.
 pub fn Walk.folder<T: Owned>(self, tree: Tree<T>) -> Id fails Problem {
-  if not tree.is_folder(@position()) { fail :not_a_folder(@path(tree)) }
-  @position()
+  if not tree.is_folder(@position(tree)) { fail :not_a_folder(@path(tree)) }
+  @position(tree)
 }
 
 // If this fails, the steps so far are kept.
 pub fn Walk.follow<T: Owned>(edit self, tree: Tree<T>, parts: [Part], last_link: LastLink = :follow)
     fails Problem {
-  if parts.first() is not some(:root) { @go_to_root() }
+  if parts.first() is not some(:root) { @go_to_root(tree) }
   @schedule(parts)
   while @tasks.pop() is some(task) {
     match task {
@@ -79,7 +85,7 @@ fn Walk.schedule(edit self, parts: [Part]) {
 fn Walk.take_part<T: Owned>(edit self, tree: Tree<T>, part: Part, last_link: LastLink) {
   folder = @folder(tree)
   match part {
-    :root => @go_to_root()
+    :root => @go_to_root(tree)
     :here => {}
     :up => @go_up(tree)
     :name(name) => {
@@ -108,9 +114,9 @@ fn Walk.open_link(edit self, link: Str, target: Str) fails Problem {
   @schedule(paths.parse(target))
 }
 
-fn Walk.go_to_root(edit self) {
+fn Walk.go_to_root<T: Owned>(edit self, tree: Tree<T>) {
   @route.clear()
-  if @is_traced { @steps.push(:start) }
+  if @is_traced { @note_arrival(tree, :start) }
 }
 
 // The root is its own parent, so a path can't leave the tree.
@@ -121,5 +127,12 @@ fn Walk.go_up<T: Owned>(edit self, tree: Tree<T>) {
 
 fn Walk.go_down<T: Owned>(edit self, tree: Tree<T>, id: Id) {
   @route.push(id)
-  if @is_traced { @steps.push(:down(@path(tree))) }
+  if @is_traced { @note_arrival(tree, :down(@path(tree))) }
+}
+
+fn Walk.note_arrival<T: Owned>(edit self, tree: Tree<T>, take step: Step) {
+  @steps.push(step)
+  if tree.mounts.sources_on(@point()).last() is some(source) {
+    @steps.push(:mount(@path(tree), tree.stored_path(source)))
+  }
 }

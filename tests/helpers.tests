@@ -1,7 +1,7 @@
 import namespace { Namespace }
 
-// Builds a namespace from lines such as "/a/" for a folder, "/a/x = 1" for a value and "/y -> a/x"
-// for a link.
+// Builds a namespace from lines such as "/a/" for a folder, "/a/x = 1" for a value, "/y -> a/x" for
+// a link and "/a over /b" for a mount.
 pub fn build(lines: [Str], link_limit: Size = 40) -> Namespace<Text> {
   var space = Namespace<Text>.new(link_limit)
   for line in lines {
@@ -9,6 +9,8 @@ pub fn build(lines: [Str], link_limit: Size = 40) -> Namespace<Text> {
       space.create_value(path, value)
     } else if line.cut_text(" -> ") is (path, some(target)) {
       space.create_link(path, target)
+    } else if line.cut_text(" over ") is (source, some(point)) {
+      space.mount(source, point)
     } else {
       space.create_folder(line)
     }
