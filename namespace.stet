@@ -26,6 +26,8 @@ pub data Resolution<T: Owned> {
   steps: List<Step>,
 }
 
+pub data BrokenLink { path: Text, target: Text, problem: Problem }
+
 // Where an entry is, or where a new one would go.
 data Place { folder: Id, name: Text, path: Text }
 
@@ -137,6 +139,23 @@ pub fn Namespace.mounts(self) -> List<Mount> {
 
   mounts.sort_by(mount => mount.point[..])
   mounts
+}
+
+// Returns the links that lead nowhere, in the order of their paths. A link is tried at each path
+// where a mount shows it, since a target with ".." may work from one and not from another.
+pub fn Namespace.audit(self) -> List<BrokenLink> {
+  var broken = List<BrokenLink>()
+  for id, node in @tree.nodes {
+    :link(target) = node.entry else continue
+    for path in @tree.paths_to(id) {
+      _ = @walk(paths.parse(path)) catch problem {
+        broken.push(BrokenLink { path, target, problem })
+      }
+    }
+  }
+
+  broken.sort_by(link => link.path[..])
+  broken
 }
 
 fn Namespace.describe_mount(self, source: Id, point: Id) -> Mount {

@@ -56,6 +56,31 @@ pub fn Tree.stored_path(self, id: Id) -> Text {
   @path_through(ids)
 }
 
+// Returns every canonical path that names this entry. Mounts can give it several, or hide it.
+pub fn Tree.paths_to(self, id: Id) -> List<Text> {
+  // Each pending entry is paired with the rest of the path, from there down.
+  var found = List<Text>(), pending: List<(Id, Text)> = [(id, "")]
+  while pending.pop() is some((named, rest)) {
+    if named == root {
+      found.push(if rest.is_empty() { "/" } else { rest })
+      continue
+    }
+
+    node = @node(named)
+    for place in @places_showing(node.parent) { pending.push((place, "/{node.name}{rest}")) }
+  }
+
+  found
+}
+
+// The reverse of `shown_at`.
+fn Tree.places_showing(self, folder: Id) -> List<Id> {
+  var places = @mounts.points_of(folder)
+  places.push_unique(folder)
+  places.retain(place => @shown_at(place) == folder)
+  places
+}
+
 // Returns the source and the point of some mount that has this entry as either.
 pub fn Tree.mount_using(self, id: Id) -> (Id, Id)? {
   if @mounts.sources_on(id).last() is some(source) { return (source, id) }

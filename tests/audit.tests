@@ -1,0 +1,47 @@
+import namespace { BrokenLink }
+import ./helpers { build }
+
+test "the audit lists each link that leads nowhere, and says why" {
+  space = build(["/x = 1", "/ok -> x", "/me -> me", "/lost -> y", "/into -> x/y", "/chain -> lost"])
+  expect space.audit() == [
+    BrokenLink { path: "/chain", target: "lost", problem: :missing("/y") },
+    BrokenLink { path: "/into", target: "x/y", problem: :not_a_folder("/x") },
+    BrokenLink { path: "/lost", target: "y", problem: :missing("/y") },
+    BrokenLink { path: "/me", target: "me", problem: :link_loop(["/me"]) },
+  ]
+}
+
+test "a link that needs too many others leads nowhere" {
+  space = build(["/x = 1", "/a -> b", "/b -> x"], link_limit: 1)
+  expect space.audit().map(link => link.problem) == [:too_many_links(["/a", "/b"])]
+}
+
+test "a link breaks when its target is moved, covered or removed" {
+  var space = build(["/a/", "/a/x = 1", "/b/", "/link -> a/x"])
+  expect space.audit() == []
+  match each(0..3) {
+    0 => space.move("/a", "/c")
+    1 => space.mount("/b", "/a")
+    else => space.remove("/a/x")
+  }
+
+  expect space.audit().map(link => link.path) == ["/link"]
+}
+
+test "a link is judged at each path where it's seen" {
+  space = build(["/a/", "/a/up -> ../x", "/x = 1", "/b/", "/b/m/", "/a over /b/m"])
+  expect space.audit()
+    == [BrokenLink { path: "/b/m/up", target: "../x", problem: :missing("/b/x") }]
+}
+
+test "a hidden link is listed once it's revealed" {
+  var space = build(["/a/", "/m/", "/m/lost -> nowhere", "/a over /m"])
+  expect space.audit() == []
+  space.unmount("/m")
+  expect space.audit().map(link => link.path) == ["/m/lost"]
+}
+
+test "a link is listed once if its folder is mounted over itself or the root" {
+  expect build(["/a/", "/a/lost -> y", "/a over /a"]).audit().map(link => link.path) == ["/a/lost"]
+  expect build(["/a/", "/a/lost -> y", "/a over /"]).audit().map(link => link.path) == ["/lost"]
+}
