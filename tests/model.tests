@@ -1,0 +1,166 @@
+// A slow, plain namespace to compare the package with. It has no ids: an entry is kept under its
+// stored path, and a path is resolved by recursion. It uses the package's types, but none of its
+// code.
+import namespace { Entry, Mount, Problem }
+
+pub data Model {
+  entries: Map<Text, Entry<Int>> = Map.of_pairs([("/", :folder)]),
+  mounts: List<Mount> = [],
+  link_limit: Size,
+}
+
+// `named` and `shown` are stored paths, which only differ at a mount.
+pub data Spot { path: Text, named: Text, shown: Text }
+
+fn below(folder: Str, name: Str) -> Text { "{folder.trim_suffix("/")}/{name}" }
+
+fn names_of(path: Str) -> List<Str> { path.split('/').filter(name => name != "") }
+
+fn folder_of(path: Str) -> Text { "/{names_of(path.cut_last('/').0).join("/")}" }
+
+fn is_within(path: Str, top: Str) -> Bool { path == top or path.starts_with("{top}/") }
+
+fn Model.spot(self, path: Str, named: Str) -> Spot {
+  Spot { path, named, shown: @mounts.last_where(mount => mount.point == named)?.source else named }
+}
+
+pub fn Model.names_in(self, folder: Str) -> List<Text> {
+  inside = @entries.keys().filter(path => path != "/" and folder_of(path) == folder)
+  inside.map(path => "{path.cut_last('/').1 else ""}").sorted()
+}
+
+pub fn Model.check_folder(self, spot: Spot) fails Problem {
+  if @entries[spot.shown] != :folder { fail :not_a_folder(spot.path) }
+}
+
+pub fn Model.find(self, path: Str) -> Spot fails Problem {
+  if path == "" { fail :empty_path }
+  var trail: List<Spot> = [@spot("/", "/")], followed = List<Text>()
+  @go(edit trail, path, [], edit followed)
+  trail[trail.size - 1]
+}
+
+fn Model.go(self, edit trail: List<Spot>, path: Str, open: [Text], edit followed: List<Text>) {
+  if path.starts_with("/") { trail.truncate(1) }
+  for name in names_of(path) {
+    here = copy trail[trail.size - 1]
+    @check_folder(here)
+    if name == ".." { trail.truncate(max(1, trail.size - 1)) }
+    if name == ".." or name == "." { continue }
+
+    next = @spot(below(here.path, name), below(here.shown, name))
+    match @entries.get(next.named) else fail Problem.missing(next.path) {
+      :link(target) => {
+        if open.find(next.path) is some(at) { fail Problem.link_loop(open[at..]) }
+        followed.push(next.path)
+        if followed.size > @link_limit { fail Problem.too_many_links(followed) }
+        @go(edit trail, target, open + [next.path], edit followed)
+      }
+      else => trail.push(next)
+    }
+  }
+}
+
+fn Model.slot(self, path: Str, is_taken: Bool) -> Spot fails Problem {
+  if path == "" { fail :empty_path }
+  var names = names_of(path)
+  name = names.pop() else "."
+  if name == "." or name == ".." { fail :no_name(path) }
+
+  folder = @find("/{names.join("/")}")
+  @check_folder(folder)
+  spot = @spot(below(folder.path, name), below(folder.shown, name))
+  if is_taken and not @entries.has(spot.named) { fail :missing(spot.path) }
+  if not is_taken and @entries.has(spot.named) { fail :already_exists(spot.path) }
+  spot
+}
+
+pub fn Model.create(edit self, path: Str, entry: Entry<Int>) fails Problem {
+  if entry == :link("") { fail :empty_path }
+  spot = @slot(path, is_taken: false)
+  @entries[spot.named] = entry
+}
+
+pub fn Model.replace(edit self, path: Str, value: Int) fails Problem {
+  spot = @find(path)
+  if @entries[spot.shown] is not :value(_) { fail :not_a_value(spot.path) }
+  @entries[spot.shown] = :value(value)
+}
+
+// Returns the mounts that a removal of this path may name when it refuses.
+pub fn Model.mounts_within(self, path: Str) -> List<Mount> fails Problem {
+  top = @slot(path, is_taken: true).named
+  @mounts.filter(mount => is_within(mount.source, top) or is_within(mount.point, top))
+}
+
+pub fn Model.remove(edit self, path: Str, is_recursive: Bool) fails Problem {
+  spot = @slot(path, is_taken: true)
+  for mount in @mounts_within(path) {
+    if is_recursive or [mount.source, mount.point].has(spot.named) { fail :in_use(mount) }
+  }
+
+  if not is_recursive and @names_in(spot.named) != [] { fail :not_empty(spot.path) }
+  @entries.retain((stored, _) => not is_within(stored, spot.named))
+}
+
+fn moved(path: Str, from: Str, to: Str) -> Text {
+  if is_within(path, from) { to + path.trim_prefix(from) } else { path }
+}
+
+pub fn Model.move(edit self, path: Str, new_path: Str) fails Problem {
+  spot = @slot(path, is_taken: true)
+  (from, to) = (spot.named, @slot(new_path, is_taken: false).named)
+  after = Model {
+    entries: Map.of_pairs(@entries.map((stored, entry) => (moved(stored, from, to), entry))),
+    mounts: @mounts.map(mount => Mount {
+      source: moved(mount.source, from, to),
+      point: moved(mount.point, from, to),
+    }),
+    link_limit: @link_limit,
+  }
+
+  if is_within(to, from) or after.is_bottomless("/", []) { fail :inside_itself(spot.path) }
+  self = after
+}
+
+pub fn Model.mount(edit self, source: Str, point: Str) fails Problem {
+  source_spot = @find(source)
+  @check_folder(source_spot)
+  point_spot = @find(point)
+  @check_folder(point_spot)
+  @mounts.push(Mount { source: source_spot.shown, point: point_spot.named })
+  if @is_bottomless("/", []) {
+    _ = @mounts.pop()
+    fail :inside_itself(source_spot.path)
+  }
+}
+
+pub fn Model.unmount(edit self, point: Str) fails Problem {
+  spot = @find(point)
+  at = @mounts.find_last_where(mount => mount.point == spot.named) else fail :not_mounted(spot.path)
+  _ = @mounts.remove(at)
+}
+
+// Whether going down from a folder, now or after some unmounts, can meet the same folder twice.
+fn Model.is_bottomless(self, folder: Str, passed: [Text]) -> Bool {
+  if passed.any(other => other == folder) { return true }
+  for name in @names_in(folder) {
+    child = below(folder, name)
+    layers = @mounts.filter(mount => mount.point == child).map(mount => mount.source) + [child]
+    if layers.any(layer => @is_bottomless(layer, passed + ["{folder}"])) { return true }
+  }
+
+  false
+}
+
+// Returns all that someone would see by listing every folder.
+pub fn Model.visible(self) -> List<Spot> { @visible_from(@spot("/", "/")) }
+
+fn Model.visible_from(self, spot: Spot) -> List<Spot> {
+  var spots: List<Spot> = [spot]
+  for name in @names_in(spot.shown) {
+    spots.append(@visible_from(@spot(below(spot.path, name), below(spot.shown, name))))
+  }
+
+  spots
+}
