@@ -1,0 +1,34 @@
+// A game's assets, with a link to its logo and a winter theme that's mounted over the usual one.
+import namespace { Namespace }
+
+data Image { file: Text }
+
+fn print_route(assets: Namespace<Image>, path: Str) {
+  Console.print("{path}:")
+  for step in assets.explain(path) { Console.print("  {step}") }
+  image = assets.get(path) catch problem { return Console.print("  but {problem}") }
+  Console.print("  found {image.file}")
+}
+
+fn main() {
+  var assets = Namespace<Image>.new()
+  for folder in ["/game", "/theme", "/winter"] { assets.create_folder(folder) }
+  assets.create_value("/theme/logo", Image { file: "sun.png" })
+  assets.create_value("/theme/cursor", Image { file: "arrow.png" })
+  assets.create_value("/winter/logo", Image { file: "snowflake.png" })
+  assets.create_link("/game/logo", "../theme/logo")
+  assets.create_link("/game/cursor", "/theme/cursor")
+
+  assets.mount("/winter", "/theme")
+  print_route(assets, "/game/logo")
+  for link in assets.audit() { Console.print("broken link {link.path}: {link.problem}") }
+
+  assets.unmount("/theme")
+  Console.print("after the unmount, the logo is {assets.get("/game/logo").file}")
+
+  assets.create_link("/ping", "pong")
+  assets.create_link("/pong", "ping")
+  print_route(assets, "/ping")
+
+  assets.move("/game", "/game/old") catch problem { Console.print("refused: {problem}") }
+}

@@ -1,0 +1,26 @@
+import system { FakeLog, FakeStdout }
+
+test "the demo shows a route, an audit, a loop and a refusal" {
+  var stdout = FakeStdout.new()
+  code = with Console = edit stdout, Log = FakeLog.new() { main() }
+  expect code == 0
+  expect stdout.out.utf8_lossy().lines() == [
+    "/game/logo:",
+    "  start at /",
+    "  down to /game",
+    "  follow /game/logo -> ../theme/logo",
+    "  up to /",
+    "  down to /theme",
+    "  cross /theme, which shows /winter",
+    "  down to /theme/logo",
+    "  found snowflake.png",
+    "broken link /game/cursor: /theme/cursor doesn't exist",
+    "after the unmount, the logo is sun.png",
+    "/ping:",
+    "  start at /",
+    "  follow /ping -> pong",
+    "  follow /pong -> ping",
+    "  but these links form a loop: /ping, /pong",
+    "refused: /game can't go inside itself",
+  ]
+}
