@@ -9,24 +9,55 @@ pub type MountTable {
   // Each source's points, so that a search can go upward without reading every mount.
   points: Map<Id, Set<Id>> = Map(),
 }
+  claim every point, stack in @stacks {
+    every source in stack { @points.get(source) is some(points) and points.has(point) }
+  }
 
-pub fn MountTable.new() -> MountTable { MountTable {} }
+  claim every source, points in @points {
+    every point in points { @stacks.get(point) is some(stack) and stack.has(source) }
+  }
+
+pub fn MountTable.new() -> MountTable {
+  claim every point: Id { result.sources_on(point).is_empty() }
+
+  MountTable {}
+}
 
 pub fn MountTable.sources_on(self, point: Id) -> [Id] {
   if @stacks.get(point) is some(stack) { stack } else { [] }
 }
 
 pub fn MountTable.points_of(self, source: Id) -> List<Id> {
+  claim every point: Id { result.has(point) == @sources_on(point).has(source) }
+
   if @points.get(source) is some(points) { points.keys() } else { [] }
 }
 
 pub fn MountTable.push(edit self, point: Id, source: Id) {
+  claim @sources_on(point) == (old self).sources_on(point) + [source]
+  claim every other: Id {
+    other == point or @sources_on(other) == (old self).sources_on(other)
+  }
+
   @stacks.get_or_insert(point, []).push(source)
   @points.get_or_insert(source, Set()).add(point)
 }
 
 // Undoes the point's latest mount, and returns false if it has none.
 pub fn MountTable.pop(edit self, point: Id) -> Bool {
+  spec before = (old self).sources_on(point)
+
+  claim result == not before.is_empty()
+  claim if result {
+    @sources_on(point) == before[..before.size - 1]
+  } else {
+    identical(self, old self)
+  }
+
+  claim every other: Id {
+    other == point or @sources_on(other) == (old self).sources_on(other)
+  }
+
   edit stack = @stacks.get(point) else return false
   source = stack.pop() else return false
   if not stack.has(source) {

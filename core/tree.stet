@@ -11,25 +11,90 @@ pub type Entry<T: Owned> = folder | value(T) | link(Text)
 // The root is its own parent, and its name is empty.
 pub data Node<T: Owned> { parent: Id, name: Text, entry: Entry<T>, children: Map<Text, Id> = Map() }
 
+type Nodes<T: Owned> = Map<Id, Node<T>>
+
+// Only proofs use this. It needn't be the real depth, but it grows on every way down.
+spec data Depth { value: Int }
+
 pub type Tree<T: Owned> {
-  pub readonly nodes: Map<Id, Node<T>>,
+  pub readonly nodes: Nodes<T>,
   pub readonly mounts: MountTable,
   next_id: Id,
+  depths: ProofOnly<List<Depth>>,  // By id.
+}
+  claim holds_folder(@nodes, root) and @nodes[root].parent == root
+  claim @depths.size == @next_id and every id, _ in @nodes { id < @next_id }
+
+  // Each entry is listed in its parent, and a folder lists nothing else.
+  claim every id, node in @nodes {
+    holds_folder(@nodes, node.parent)
+      and (id == root or @nodes[node.parent].children.get(node.name) == id)
+  }
+
+  claim every id, node in @nodes {
+    every name, child in node.children {
+      child != root
+        and @nodes.get(child) is some(inner)
+        and inner.parent == id
+        and inner.name == name
+    }
+  }
+
+  // A mount never loses either of its folders.
+  claim every point: Id {
+    every source in @mounts.sources_on(point) {
+      holds_folder(@nodes, point) and holds_folder(@nodes, source)
+    }
+  }
+
+  // No folder is inside itself, since an entry and all that's mounted over it are deeper than the
+  // entry's parent.
+  claim every depth in @depths { depth.value >= 0 }
+  claim every id, node in @nodes { id == root or is_deeper(@depths, id, node.parent) }
+  claim every id, node in @nodes {
+    id == root or every source in @mounts.sources_on(id) { is_deeper(@depths, source, node.parent) }
+  }
+
+spec fn holds_folder<T: Owned>(nodes: Nodes<T>, id: Id) -> Bool {
+  nodes.get(id) is some(node) and node.entry is :folder
+}
+
+spec fn is_deeper(depths: [Depth], inner: Id, outer: Id) -> Bool {
+  inner < depths.size and outer < depths.size and depths[inner].value > depths[outer].value
+}
+
+// Makes every entry deeper than `folder`, apart from those that enclose it.
+spec fn sunk_below(depths: [Depth], folder: Id, enclosing: Set<Id>) -> [Depth] {
+  drop = (depths.get(folder)?.value else 0) + 1
+  range_list(0, depths.size).map(id => Depth {
+    value: depths[id].value + if enclosing.any(other => other == id) { 0 } else { drop },
+  })
 }
 
 pub fn Tree.new() -> Tree<T> {
-  var nodes = Map<Id, Node<T>>()
+  var nodes = Nodes<T>()
   nodes[root] = Node { parent: root, name: "", entry: :folder }
-  Tree { nodes, mounts: MountTable.new(), next_id: root + 1 }
+  Tree {
+    nodes,
+    mounts: MountTable.new(),
+    next_id: root + 1,
+    depths: proof_only([Depth { value: 0 }]),
+  }
 }
 
-pub fn Tree.node(self, id: Id) -> read Node<T> { @nodes[id] }
+pub fn Tree.node(self, id: Id) -> read Node<T> {
+  proved require @nodes.has(id)
+
+  @nodes[id]
+}
 
 pub fn Tree.is_folder(self, id: Id) -> Bool {
   @nodes.get(id) is some(node) and node.entry is :folder
 }
 
-pub fn Tree.child(self, folder: Id, name: Str) -> Id? { @node(folder).children.get(name) }
+pub fn Tree.child(self, folder: Id, name: Str) -> Id? {
+  (try @nodes.get(folder)).children.get(name)
+}
 
 // Returns the entry that a path finds in place of this one. A source shows its own entries even if
 // it has been covered in turn, so this never takes more than one hop.
@@ -37,6 +102,8 @@ pub fn Tree.shown_at(self, id: Id) -> Id { @mounts.sources_on(id).last() else id
 
 // Spells out the path that goes down from the root through each of these entries.
 pub fn Tree.path_through(self, ids: [Id]) -> Text {
+  proved require every id in ids { @nodes.has(id) }
+
   if ids.is_empty() { return "/" }
 
   var path = ""
@@ -46,8 +113,13 @@ pub fn Tree.path_through(self, ids: [Id]) -> Text {
 
 // Returns the path that an entry would have if nothing were mounted.
 pub fn Tree.stored_path(self, id: Id) -> Text {
+  proved require @nodes.has(id)
+
   var ids = List<Id>(), at = id
   while at != root {
+    invariant @nodes.has(at) and every passed in ids { @nodes.has(passed) }
+    decreases @depths[at].value
+
     ids.push(at)
     at = @node(at).parent
   }
@@ -58,9 +130,13 @@ pub fn Tree.stored_path(self, id: Id) -> Text {
 
 // Returns every canonical path that names this entry. Mounts can give it several, or hide it.
 pub fn Tree.paths_to(self, id: Id) -> List<Text> {
+  proved require @nodes.has(id)
+
   // Each pending entry is paired with the rest of the path, from there down.
   var found = List<Text>(), pending: List<(Id, Text)> = [(id, "")]
   while pending.pop() is some((named, rest)) {
+    invariant every next in pending { @nodes.has(next.0) }
+
     if named == root {
       found.push(if rest.is_empty() { "/" } else { rest })
       continue
@@ -89,8 +165,12 @@ pub fn Tree.mount_using(self, id: Id) -> (Id, Id)? {
 
 // Returns an entry and all that's stored below it, with each folder before its entries.
 pub fn Tree.subtree(self, top: Id) -> List<Id> {
+  proved require @nodes.has(top)
+
   var found: List<Id> = [top], done = 0
   while done < found.size {
+    invariant every id in found { @nodes.has(id) }
+
     for _, child in @node(found[done]).children { found.push(child) }
     done += 1
   }
@@ -101,27 +181,52 @@ pub fn Tree.subtree(self, top: Id) -> List<Id> {
 // Returns a folder and every folder that it's inside. A source is inside the folder that holds its
 // point. Covered folders and mounts count too, since an unmount can reveal them.
 fn Tree.enclosing(self, folder: Id) -> Set<Id> {
+  proved require @nodes.has(folder)
+  claim result.has(folder)
+  claim every id, node in @nodes {
+    if result.has(id) { result.has(node.parent) }
+  }
+
+  claim every id, node in @nodes {
+    every source in @mounts.sources_on(id) {
+      if result.has(source) { result.has(node.parent) }
+    }
+  }
+
   var found = Set<Id>(), pending: List<Id> = [folder]
   while pending.pop() is some(inner) {
+    invariant every id in pending { @nodes.has(id) }
+    invariant found.has(folder) or pending.has(folder)
+    invariant every id, node in @nodes {
+      if found.has(id) { found.has(node.parent) or pending.has(node.parent) }
+    }
+
+    invariant every id, node in @nodes {
+      every source in @mounts.sources_on(id) {
+        if found.has(source) { found.has(node.parent) or pending.has(node.parent) }
+      }
+    }
+
     if not found.add(inner) { continue }
     pending.push(@node(inner).parent)
-    for point in @mounts.points_of(inner) { pending.push(@node(point).parent) }
+    pending.append(@mounts.points_of(inner).map(point => @node(point).parent))
   }
 
   found
 }
 
 pub fn Tree.add(edit self, folder: Id, name: Str, take entry: Entry<T>) {
-  require @is_folder(folder) and @child(folder, name) is none
+  proved require @is_folder(folder) and @child(folder, name) is none
 
   @nodes[folder].children[name] = @next_id
   @nodes[@next_id] = Node { parent: folder, name, entry }
   @next_id += 1
+  @depths = proof_only(@depths + [Depth { value: @depths[folder].value + 1 }])
 }
 
 // Returns the value that was there.
 pub fn Tree.replace_value(edit self, id: Id, take value: T) -> T {
-  require @node(id).entry is :value(_)
+  proved require @nodes.has(id) and @node(id).entry is :value(_)
 
   :value(previous) = replace(edit @nodes[id].entry, :value(value)) else panic("it holds a value")
   previous
@@ -129,7 +234,10 @@ pub fn Tree.replace_value(edit self, id: Id, take value: T) -> T {
 
 // Removes one entry that has no others in it, and returns it.
 pub fn Tree.remove(edit self, id: Id) -> Entry<T> {
-  require id != root and @node(id).children.is_empty() and @mount_using(id) is none
+  proved require @nodes.has(id)
+    and id != root
+    and @node(id).children.is_empty()
+    and @mount_using(id) is none
 
   node = @nodes.swap_remove(id) else panic("the entry exists")
   @nodes[node.parent].children.swap_remove(node.name)
@@ -138,7 +246,8 @@ pub fn Tree.remove(edit self, id: Id) -> Entry<T> {
 
 // Returns false, and changes nothing, if that would put a folder inside itself.
 pub fn Tree.move(edit self, id: Id, folder: Id, name: Str) -> Bool {
-  require @is_folder(folder) and @child(folder, name) is none
+  proved require @nodes.has(id) and id != root
+  proved require @is_folder(folder) and @child(folder, name) is none
 
   // Whatever is mounted over the entry goes with it.
   enclosing = @enclosing(folder)
@@ -151,17 +260,49 @@ pub fn Tree.move(edit self, id: Id, folder: Id, name: Str) -> Bool {
   @nodes[id].parent = folder
   @nodes[old_folder].children.swap_remove(old_name)
   @nodes[folder].children[name] = id
+  @depths = proof_only(sunk_below(@depths, folder, enclosing))
   true
 }
 
 // Returns false, and changes nothing, if that would put a folder inside itself.
 pub fn Tree.mount(edit self, source: Id, point: Id) -> Bool {
-  require @is_folder(source) and @is_folder(point)
+  proved require @is_folder(source) and @is_folder(point)
 
-  if point != root and @enclosing(@node(point).parent).has(source) { return false }
+  if point != root {
+    folder = @node(point).parent
+    enclosing = @enclosing(folder)
+    if enclosing.has(source) { return false }
+    @depths = proof_only(sunk_below(@depths, folder, enclosing))
+  }
+
   @mounts.push(point, source)
   true
 }
 
 // Undoes the point's latest mount, and returns false if it has none.
 pub fn Tree.unmount(edit self, point: Id) -> Bool { @mounts.pop(point) }
+
+// Whether `inner` is an entry of `outer`, or is mounted over one, even if it's hidden.
+pub spec fn Tree.directly_holds(self, outer: Id, inner: Id) -> Bool {
+  @nodes.get(outer) is some(node)
+    and any _, child in node.children { child == inner or @mounts.sources_on(child).has(inner) }
+}
+
+// Going down from a folder, through its entries and the mounts over them, never leads back to it.
+pub proof fn no_folder_is_inside_itself<T: Owned>(tree: Tree<T>, way_down: [Id]) {
+  require way_down.size >= 2
+  require every i in 1..way_down.size { tree.directly_holds(way_down[i - 1], way_down[i]) }
+  claim way_down[way_down.size - 1] != way_down[0]
+
+  way_down_gets_deeper(tree, way_down, way_down.size - 1)
+}
+
+proof fn way_down_gets_deeper<T: Owned>(tree: Tree<T>, way_down: [Id], end: Int) {
+  require 1 <= end < way_down.size
+  require every i in 1..way_down.size { tree.directly_holds(way_down[i - 1], way_down[i]) }
+  claim is_deeper(tree.depths, way_down[end], way_down[0])
+
+  prove tree.directly_holds(way_down[end - 1], way_down[end])
+
+  if end > 1 { way_down_gets_deeper(tree, way_down, end - 1) }
+}
