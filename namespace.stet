@@ -99,17 +99,15 @@ pub fn Namespace.move(edit self, path: Str, new_path: Str) fails Problem {
 // Removes a value, an empty folder or a link, and returns it. A link's target is left alone.
 pub fn Namespace.remove(edit self, path: Str) -> ignorable Entry<T> fails Problem {
   (id, place) = @taken_place(path)
-  @check_not_in_use(id)
+  @tree.check_not_in_use(id)
   if not @tree.node(id).children.is_empty() { fail :not_empty(place.path) }
   @tree.remove(id)
 }
 
 // Like `remove`, but a folder goes with all that's in it. No link in it is followed.
 pub fn Namespace.remove_all(edit self, path: Str) fails Problem {
-  (top, _) = @taken_place(path)
-  doomed = @tree.subtree(top)
-  for id in doomed { @check_not_in_use(id) }
-  for id in reverse doomed { _ = @tree.remove(id) }
+  (id, _) = @taken_place(path)
+  _ = @tree.remove(id)
 }
 
 // Shows the folder `source` in place of the folder `point`, until it's unmounted. It returns the
@@ -134,7 +132,7 @@ pub fn Namespace.unmount(edit self, point: Str) fails Problem {
 pub fn Namespace.mounts(self) -> List<Mount> {
   var mounts = List<Mount>()
   for point, sources in @tree.mounts.stacks {
-    for source in sources { mounts.push(@describe_mount(source, point)) }
+    for source in sources { mounts.push(@tree.describe_mount(source, point)) }
   }
 
   mounts.sort_by(mount => mount.point[..])
@@ -156,14 +154,6 @@ pub fn Namespace.audit(self) -> List<BrokenLink> {
 
   broken.sort_by(link => link.path[..])
   broken
-}
-
-fn Namespace.describe_mount(self, source: Id, point: Id) -> Mount {
-  Mount { source: @tree.stored_path(source), point: @tree.stored_path(point) }
-}
-
-fn Namespace.check_not_in_use(self, id: Id) fails Problem {
-  if @tree.mount_using(id) is some((source, point)) { fail :in_use(@describe_mount(source, point)) }
 }
 
 fn Namespace.create(edit self, path: Str, take entry: Entry<T>) fails Problem {

@@ -1,5 +1,6 @@
 // The entries as they're stored, by id. Nothing here follows a path.
 import ./mounts { MountTable }
+import ./problem { Mount, Problem }
 
 // An id is never used twice in one tree.
 pub type Id = Size
@@ -157,21 +158,49 @@ fn Tree.places_showing(self, folder: Id) -> List<Id> {
   places
 }
 
-// Returns the source and the point of some mount that has this entry as either.
-pub fn Tree.mount_using(self, id: Id) -> (Id, Id)? {
-  if @mounts.sources_on(id).last() is some(source) { return (source, id) }
-  (id, try @mounts.points_of(id).first())
+pub fn Tree.describe_mount(self, source: Id, point: Id) -> Mount {
+  proved require @mounts.sources_on(point).has(source)
+
+  Mount { source: @stored_path(source), point: @stored_path(point) }
 }
 
-// Returns an entry and all that's stored below it, with each folder before its entries.
-pub fn Tree.subtree(self, top: Id) -> List<Id> {
+// Fails if this entry is the source or the point of a mount.
+pub fn Tree.check_not_in_use(self, id: Id) fails Problem {
+  claim if succeeds { @is_unused(id) }
+
+  if @mounts.sources_on(id).last() is some(source) { fail :in_use(@describe_mount(source, id)) }
+  if @mounts.points_of(id).first() is some(point) { fail :in_use(@describe_mount(id, point)) }
+}
+
+pub spec fn Tree.is_unused(self, id: Id) -> Bool {
+  @mounts.sources_on(id).is_empty() and every point: Id { not @mounts.sources_on(point).has(id) }
+}
+
+// Returns an entry and all that's stored below it. It follows no link, and crosses no mount.
+fn Tree.subtree(self, top: Id) -> List<Id> {
   proved require @nodes.has(top)
+  claim result.has(top)
+  claim every id in result { @nodes.has(id) and (id == top or id != root) }
+  claim every id, node in @nodes {
+    id == top or id == root or result.has(id) == result.has(node.parent)
+  }
+
+  claim if @nodes[top].children.is_empty() { result == [top] }
 
   var found: List<Id> = [top], done = 0
   while done < found.size {
-    invariant every id in found { @nodes.has(id) }
+    invariant found.has(top) and done <= found.size
+    invariant every id in found {
+      @nodes.get(id) is some(node) and (id == top or (id != root and found.has(node.parent)))
+    }
 
-    for _, child in @node(found[done]).children { found.push(child) }
+    invariant every id, node in @nodes {
+      if id != root and found[..done].has(node.parent) { found.has(id) }
+    }
+
+    invariant if @nodes[top].children.is_empty() { found == [top] }
+
+    found.append(@node(found[done]).children.values())
     done += 1
   }
 
@@ -217,6 +246,8 @@ fn Tree.enclosing(self, folder: Id) -> Set<Id> {
 
 pub fn Tree.add(edit self, folder: Id, name: Str, take entry: Entry<T>) {
   proved require @is_folder(folder) and @child(folder, name) is none
+  claim @child(folder, name) is some(id) and identical(@nodes[id].entry, old entry)
+  claim every id, _ in old @nodes { @keeps(old self, id) }
 
   @nodes[folder].children[name] = @next_id
   @nodes[@next_id] = Node { parent: folder, name, entry }
@@ -227,27 +258,107 @@ pub fn Tree.add(edit self, folder: Id, name: Str, take entry: Entry<T>) {
 // Returns the value that was there.
 pub fn Tree.replace_value(edit self, id: Id, take value: T) -> T {
   proved require @nodes.has(id) and @node(id).entry is :value(_)
+  claim @keeps_all_but(old self, id)
 
   :value(previous) = replace(edit @nodes[id].entry, :value(value)) else panic("it holds a value")
   previous
 }
 
-// Removes one entry that has no others in it, and returns it.
-pub fn Tree.remove(edit self, id: Id) -> Entry<T> {
-  proved require @nodes.has(id)
-    and id != root
-    and @node(id).children.is_empty()
-    and @mount_using(id) is none
+// Removes an entry with all that's stored below it, and returns the entry.
+pub fn Tree.remove(edit self, top: Id) -> Entry<T> fails Problem {
+  proved require @nodes.has(top) and top != root
+  claim if fails { identical(self, old self) }
+  claim if succeeds {
+    not @nodes.has(top) and identical(result, (old @nodes)[top].entry)
+  }
 
-  node = @nodes.swap_remove(id) else panic("the entry exists")
-  @nodes[node.parent].children.swap_remove(node.name)
-  node.entry
+  // An entry only goes if it's the one that was named, or its folder goes.
+  claim every id, node in old @nodes {
+    if @nodes.has(id) { @keeps(old self, id) } else { id == top or not @nodes.has(node.parent) }
+  }
+
+  claim if (old @nodes)[top].children.is_empty() { @keeps_all_but(old self, top) }
+
+  doomed = @subtree(top)
+  for at, id in doomed {
+    invariant every checked in doomed[..at] { @is_unused(checked) }
+
+    @check_not_in_use(id)
+  }
+
+  spec was = @nodes
+  entry = delete_subtree(edit @nodes, top, doomed)
+  prove every id, node in was { id == top or @nodes.has(id) == @nodes.has(node.parent) }
+  prove every _, node in @nodes { holds_folder(@nodes, node.parent) }
+  prove every id, node in @nodes {
+    id == root or @nodes[node.parent].children.get(node.name) == id
+  }
+
+  entry
+}
+
+fn delete_subtree<T: Owned>(edit nodes: Nodes<T>, top: Id, doomed: [Id]) -> Entry<T> {
+  proved require doomed.has(top)
+    and nodes.get(top) is some(node)
+    and node.parent != top
+    and nodes.has(node.parent)
+  spec was = old nodes
+  spec folder = was[top].parent
+
+  claim identical(result, was[top].entry)
+  claim every id: Id { nodes.has(id) == (was.has(id) and not doomed.has(id)) }
+  claim every id, node in nodes {
+    node.parent == was[id].parent
+      and node.name == was[id].name
+      and identical(node.entry, was[id].entry)
+  }
+
+  claim every id, node in nodes {
+    every name: Text {
+      node.children.get(name)
+        == if id == folder and name == was[top].name { none } else { was[id].children.get(name) }
+    }
+  }
+
+  removed = nodes.swap_remove(top) else panic("the entry exists")
+  nodes[removed.parent].children.swap_remove(removed.name)
+  spec unlisted = nodes
+  for at, id in doomed {
+    invariant every other: Id {
+      if doomed[..at].has(other) {
+        not nodes.has(other)
+      } else {
+        identical(nodes.get(other), unlisted.get(other))
+      }
+    }
+
+    _ = nodes.swap_remove(id)
+  }
+
+  removed.entry
+}
+
+// Whether an entry is still in the same folder, under the same name, and is the same thing.
+pub spec fn Tree.keeps(self, before: Tree<T>, id: Id) -> Bool {
+  @nodes.get(id) is some(now)
+    and before.nodes.get(id) is some(was)
+    and now.parent == was.parent
+    and now.name == was.name
+    and identical(now.entry, was.entry)
+}
+
+pub spec fn Tree.keeps_all_but(self, before: Tree<T>, changed: Id) -> Bool {
+  every id, _ in before.nodes { id == changed or @keeps(before, id) }
 }
 
 // Returns false, and changes nothing, if that would put a folder inside itself.
 pub fn Tree.move(edit self, id: Id, folder: Id, name: Str) -> Bool {
   proved require @nodes.has(id) and id != root
   proved require @is_folder(folder) and @child(folder, name) is none
+  claim if not result { identical(self, old self) }
+  claim if result { @child(folder, name) == id }
+  claim @nodes.has(id) and identical(@nodes[id].entry, (old @nodes)[id].entry)
+  claim @keeps_all_but(old self, id)
 
   // Whatever is mounted over the entry goes with it.
   enclosing = @enclosing(folder)
