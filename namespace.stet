@@ -18,6 +18,10 @@ pub type Problem = problem.Problem
 pub type Step = walk.Step
 
 pub type Namespace<T: Owned> { tree: Tree<T>, pub readonly link_limit: Size }
+  // A change that's refused changes nothing.
+  claim every pub method {
+    if fails { identical(self, old self) }
+  }
 
 pub data Resolution<T: Owned> {
   entry: Entry<T>,
@@ -38,16 +42,26 @@ pub fn Namespace.new(link_limit: Size = 40) -> Namespace<T> {
 
 // Returns a copy of the entry that a path leads to, with its canonical path and the route there.
 pub fn Namespace.resolve<T: Owned + Copy>(self, path: Str) -> Resolution<T> fails Problem {
+  claim terminates
+  claim never panics
+  claim if succeeds { result.entry is not :link(_) }
+
   @resolution(path, :follow)
 }
 
 // Like `resolve`, but if the path's last name is a link, this returns the link itself.
 pub fn Namespace.inspect<T: Owned + Copy>(self, path: Str) -> Resolution<T> fails Problem {
+  claim terminates
+  claim never panics
+
   @resolution(path, :keep)
 }
 
 // Returns the route that `resolve` takes, as far as it gets, even if the path leads nowhere.
 pub fn Namespace.explain(self, path: Str) -> List<Step> {
+  claim terminates
+  claim never panics
+
   var walk = Walk.traced(@link_limit)
   walk.follow(@tree, paths.parse(path)) catch _ {}
   walk.steps
@@ -56,6 +70,8 @@ pub fn Namespace.explain(self, path: Str) -> List<Step> {
 // Returns the value that a path leads to, with no copy and no trace.
 pub fn Namespace.get(self, path: Str) -> read T fails Problem {
   from self
+  claim terminates
+  claim never panics
 
   walk = @walk(paths.parse(path))
   :value(value) = @tree.node(walk.position(@tree)).entry else fail :not_a_value(walk.path(@tree))
@@ -117,8 +133,9 @@ pub fn Namespace.mount(edit self, source: Str, point: Str) -> ignorable Text fai
   source_id = to_source.folder(@tree)
   to_point = @walk(paths.parse(point))
   _ = to_point.folder(@tree)
+  point_path = to_point.path(@tree)
   if not @tree.mount(source_id, to_point.point()) { fail :inside_itself(to_source.path(@tree)) }
-  to_point.path(@tree)
+  point_path
 }
 
 // Undoes the latest mount over a folder, which reveals what that mount covered.
@@ -174,6 +191,8 @@ fn Namespace.resolution<T: Owned + Copy>(self, path: Str, last_link: LastLink) -
 }
 
 fn Namespace.walk(self, parts: [Part]) -> Walk fails Problem {
+  claim if succeeds { result.is_in(@tree) }
+
   var walk = Walk.new(@link_limit)
   walk.follow(@tree, parts)
   walk

@@ -378,6 +378,12 @@ pub fn Tree.move(edit self, id: Id, folder: Id, name: Str) -> Bool {
 // Returns false, and changes nothing, if that would put a folder inside itself.
 pub fn Tree.mount(edit self, source: Id, point: Id) -> Bool {
   proved require @is_folder(source) and @is_folder(point)
+  claim if not result { identical(self, old self) }
+  claim if result {
+    @mounts.sources_on(point) == (old @mounts).sources_on(point) + [source]
+  }
+
+  claim @differs_only_over(old self, point)
 
   if point != root {
     folder = @node(point).parent
@@ -391,7 +397,23 @@ pub fn Tree.mount(edit self, source: Id, point: Id) -> Bool {
 }
 
 // Undoes the point's latest mount, and returns false if it has none.
-pub fn Tree.unmount(edit self, point: Id) -> Bool { @mounts.pop(point) }
+pub fn Tree.unmount(edit self, point: Id) -> Bool {
+  spec before = (old @mounts).sources_on(point)
+
+  claim result == not before.is_empty()
+  claim if not result { identical(self, old self) }
+  claim if result { @mounts.sources_on(point) == before[..before.size - 1] }
+  claim @differs_only_over(old self, point)
+
+  @mounts.pop(point)
+}
+
+// Whether every entry is as it was, and so are the mounts over every other folder.
+pub spec fn Tree.differs_only_over(self, before: Tree<T>, point: Id) -> Bool {
+  identical(@nodes, before.nodes) and every other: Id {
+    other == point or @mounts.sources_on(other) == before.mounts.sources_on(other)
+  }
+}
 
 // Whether `inner` is an entry of `outer`, or is mounted over one, even if it's hidden.
 pub spec fn Tree.directly_holds(self, outer: Id, inner: Id) -> Bool {

@@ -50,17 +50,42 @@ pub fn Walk.new(link_limit: Size) -> Walk { Walk { link_limit, is_traced: false 
 
 pub fn Walk.traced(link_limit: Size) -> Walk { Walk { link_limit, is_traced: true } }
 
+// Whether the route is a real way down this tree, so that each name on it finds the next entry.
+pub spec fn Walk.is_in<T: Owned>(self, tree: Tree<T>) -> Bool {
+  every i, id in @route {
+    tree.nodes.get(id) is some(node)
+      and tree.child(tree.shown_at(if i == 0 { root } else { @route[i - 1] }), node.name) == id
+  }
+}
+
+pub spec fn Walk.avoids_links<T: Owned>(self, tree: Tree<T>) -> Bool {
+  every id in @route {
+    tree.nodes.get(id) is some(node) and node.entry is not :link(_)
+  }
+}
+
 // Returns the entry that the walk's path names, which a mount may cover.
 pub fn Walk.point(self) -> Id { @route.last() else root }
 
 // Returns the entry that's shown where the walk stands.
-pub fn Walk.position<T: Owned>(self, tree: Tree<T>) -> Id { tree.shown_at(@point()) }
+pub fn Walk.position<T: Owned>(self, tree: Tree<T>) -> Id {
+  proved require @is_in(tree)
+  claim tree.nodes.has(result) and result == tree.shown_at(@point())
+
+  tree.shown_at(@point())
+}
 
 // Returns the canonical path of where the walk stands.
-pub fn Walk.path<T: Owned>(self, tree: Tree<T>) -> Text { tree.path_through(@route) }
+pub fn Walk.path<T: Owned>(self, tree: Tree<T>) -> Text {
+  proved require @is_in(tree)
+
+  tree.path_through(@route)
+}
 
 // Returns the folder where the walk stands, if it's a folder.
 pub fn Walk.folder<T: Owned>(self, tree: Tree<T>) -> Id fails Problem {
+  proved require @is_in(tree)
+
   if not tree.is_folder(@position(tree)) { fail :not_a_folder(@path(tree)) }
   @position(tree)
 }
@@ -68,9 +93,23 @@ pub fn Walk.folder<T: Owned>(self, tree: Tree<T>) -> Id fails Problem {
 // If this fails, the steps so far are kept.
 pub fn Walk.follow<T: Owned>(edit self, tree: Tree<T>, parts: [Part], last_link: LastLink = :follow)
     fails Problem {
+  proved require @route.is_empty() and @followed_links.is_empty()
+  claim terminates
+  claim never panics
+  claim @is_in(tree)
+  claim if last_link is :follow { @avoids_links(tree) }
+
+  // It follows no more links than the limit, and only blames the limit when that's passed.
+  claim if succeeds { @followed_links.size <= old @link_limit }
+  claim if fails :too_many_links(links) { links.size == old @link_limit + 1 }
+
   if parts.first() is not some(:root) { @go_to_root(tree) }
   @schedule(parts)
   while @tasks.pop() is some(task) {
+    invariant @is_in(tree) and (last_link is :keep or @avoids_links(tree))
+    invariant @link_limit == old @link_limit and @followed_links.size <= @link_limit
+    decreases (@link_limit - @followed_links.size, @tasks.size)
+
     match task {
       :part(part) => @take_part(tree, part, last_link)
       :close_link(link) => @open_links.swap_remove(link)
@@ -83,6 +122,8 @@ fn Walk.schedule(edit self, parts: [Part]) {
 }
 
 fn Walk.take_part<T: Owned>(edit self, tree: Tree<T>, part: Part, last_link: LastLink) {
+  proved require @is_in(tree)
+
   folder = @folder(tree)
   match part {
     :root => @go_to_root(tree)
@@ -121,16 +162,23 @@ fn Walk.go_to_root<T: Owned>(edit self, tree: Tree<T>) {
 
 // The root is its own parent, so a path can't leave the tree.
 fn Walk.go_up<T: Owned>(edit self, tree: Tree<T>) {
+  proved require @is_in(tree)
+
   _ = @route.pop()
   if @is_traced { @steps.push(:up(@path(tree))) }
 }
 
 fn Walk.go_down<T: Owned>(edit self, tree: Tree<T>, id: Id) {
+  proved require @is_in(tree)
+  proved require tree.nodes.has(id) and tree.child(@position(tree), tree.nodes[id].name) == id
+
   @route.push(id)
   if @is_traced { @note_arrival(tree, :down(@path(tree))) }
 }
 
 fn Walk.note_arrival<T: Owned>(edit self, tree: Tree<T>, take step: Step) {
+  proved require @is_in(tree)
+
   @steps.push(step)
   if tree.mounts.sources_on(@point()).last() is some(source) {
     @steps.push(:mount(@path(tree), tree.stored_path(source)))
