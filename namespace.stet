@@ -23,6 +23,9 @@ pub type Namespace<T: Owned> { tree: Tree<T>, pub readonly link_limit: Size }
     if fails { identical(self, old self) }
   }
 
+  // Only mounting and unmounting change what's mounted over a folder.
+  claim every pub method except [mount, unmount] { identical(@tree.mounts, old @tree.mounts) }
+
 pub data Resolution<T: Owned> {
   entry: Entry<T>,
   path: Text,         // The canonical path, which has no ".", ".." or link to follow.
@@ -107,6 +110,11 @@ pub fn Namespace.replace(edit self, path: Str, take value: T) -> ignorable T fai
 // Gives an entry a new path, which has to be free. A link is moved itself, and no link's target is
 // rewritten.
 pub fn Namespace.move(edit self, path: Str, new_path: Str) fails Problem {
+  // Nothing is lost or overwritten.
+  claim every id, node in old @tree.nodes {
+    @tree.nodes.get(id) is some(now) and identical(now.entry, node.entry)
+  }
+
   (id, place) = @taken_place(path)
   new_place = @free_place(new_path)
   if not @tree.move(id, new_place.folder, new_place.name) { fail :inside_itself(place.path) }
@@ -114,6 +122,17 @@ pub fn Namespace.move(edit self, path: Str, new_path: Str) fails Problem {
 
 // Removes a value, an empty folder or a link, and returns it. A link's target is left alone.
 pub fn Namespace.remove(edit self, path: Str) -> ignorable Entry<T> fails Problem {
+  claim if succeeds {
+    (old self).taken_place(path) returns found
+      and not @tree.nodes.has(found.0)
+      and @tree.keeps_all_but(old @tree, found.0)
+  }
+
+  // Removing a link costs no value and no folder.
+  claim if succeeds and result is :link(_) {
+    every id, node in old @tree.nodes { node.entry is :link(_) or @tree.keeps(old @tree, id) }
+  }
+
   (id, place) = @taken_place(path)
   @tree.check_not_in_use(id)
   if not @tree.node(id).children.is_empty() { fail :not_empty(place.path) }
@@ -122,6 +141,21 @@ pub fn Namespace.remove(edit self, path: Str) -> ignorable Entry<T> fails Proble
 
 // Like `remove`, but a folder goes with all that's in it. No link in it is followed.
 pub fn Namespace.remove_all(edit self, path: Str) fails Problem {
+  // An entry only goes if it's the one that was named, or its own folder goes.
+  claim if succeeds {
+    (old self).taken_place(path) returns found
+      and not @tree.nodes.has(found.0)
+      and every id, node in old @tree.nodes {
+        id == found.0
+          or @tree.keeps(old @tree, id)
+          or ((old @tree).is_folder(node.parent) and not @tree.nodes.has(node.parent))
+      }
+  }
+
+  claim if succeeds and (old self).taken_place(path) returns found {
+    (old @tree).is_folder(found.0) or @tree.keeps_all_but(old @tree, found.0)
+  }
+
   (id, _) = @taken_place(path)
   _ = @tree.remove(id)
 }
@@ -129,6 +163,15 @@ pub fn Namespace.remove_all(edit self, path: Str) fails Problem {
 // Shows the folder `source` in place of the folder `point`, until it's unmounted. It returns the
 // point's canonical path, since the mount may hide a link that `point` went through.
 pub fn Namespace.mount(edit self, source: Str, point: Str) -> ignorable Text fails Problem {
+  // It adds one layer over the point, and changes nothing else.
+  claim if succeeds {
+    (old self).walk(paths.parse(source)) returns from
+      and (old self).walk(paths.parse(point)) returns to
+      and @tree.differs_only_over(old @tree, to.point())
+      and @tree.mounts.sources_on(to.point())
+        == (old @tree).mounts.sources_on(to.point()) + [from.position(old @tree)]
+  }
+
   to_source = @walk(paths.parse(source))
   source_id = to_source.folder(@tree)
   to_point = @walk(paths.parse(point))
@@ -140,6 +183,18 @@ pub fn Namespace.mount(edit self, source: Str, point: Str) -> ignorable Text fai
 
 // Undoes the latest mount over a folder, which reveals what that mount covered.
 pub fn Namespace.unmount(edit self, point: Str) fails Problem {
+  // It takes the top layer off the point whenever there is one, and changes nothing else.
+  claim if paths.parse(point) returns parts and (old self).walk(parts) returns to {
+    layers = (old @tree).mounts.sources_on(to.point())
+    if layers.is_empty() {
+      fails
+    } else {
+      succeeds
+        and @tree.differs_only_over(old @tree, to.point())
+        and @tree.mounts.sources_on(to.point()) == layers[..layers.size - 1]
+    }
+  }
+
   walk = @walk(paths.parse(point))
   if not @tree.unmount(walk.point()) { fail :not_mounted(walk.path(@tree)) }
 }
@@ -174,6 +229,10 @@ pub fn Namespace.audit(self) -> List<BrokenLink> {
 }
 
 fn Namespace.create(edit self, path: Str, take entry: Entry<T>) fails Problem {
+  claim if fails { identical(self, old self) }
+  claim identical(@tree.mounts, old @tree.mounts)
+  claim every id, _ in old @tree.nodes { @tree.keeps(old @tree, id) }
+
   place = @free_place(path)
   @tree.add(place.folder, place.name, entry)
 }

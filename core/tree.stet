@@ -277,7 +277,14 @@ pub fn Tree.remove(edit self, top: Id) -> Entry<T> fails Problem {
     if @nodes.has(id) { @keeps(old self, id) } else { id == top or not @nodes.has(node.parent) }
   }
 
-  claim if (old @nodes)[top].children.is_empty() { @keeps_all_but(old self, top) }
+  claim if (old @nodes)[top].children.is_empty() or not (old self).is_folder(top) {
+    @keeps_all_but(old self, top)
+  }
+
+  spec children = @nodes[top].children
+  prove children.is_empty() or @is_folder(top) by {
+    if not children.is_empty() { prove @nodes[children.entry_list()[0].value].parent == top }
+  }
 
   doomed = @subtree(top)
   for at, id in doomed {
