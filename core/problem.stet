@@ -37,3 +37,6 @@ Problem is Shown {
     }
   }
 }
+
+expect "{Problem.too_many_links(["/a", "/b"])}" == "the link limit of 1 was passed: /a, /b"
+expect "{Problem.in_use(Mount { source: "/a", point: "/b" })}" == "/a is still mounted over /b"

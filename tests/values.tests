@@ -54,3 +54,23 @@ test "replacing returns the old value, and leaves a copy of the namespace alone"
   expect space.replace("/a", "3") fails :not_a_value("/a")
   expect space.replace("/a/y", "3") fails :missing("/a/y")
 }
+
+unique type Ticket { seat: Int }
+
+test "a value that can't be copied can be stored, moved and taken back" {
+  var space = Namespace<Ticket>.new()
+  space.create_value("/a", Ticket { seat: 7 })
+  space.move("/a", "/b")
+  expect space.get("/b").seat == 7
+  expect space.remove("/b") is :value(ticket) and ticket.seat == 7
+}
+
+test "any text can be tried as a path, and a name that's accepted finds its value" (path: Text) {
+  var space = Namespace<Int>.new()
+  space.create_value(path, 7) catch _ {
+    expect space.list("/") == []
+    return
+  }
+
+  expect space.get(path) == 7 and space.get(space.resolve(path).path) == 7
+}
