@@ -18,3 +18,23 @@
 5. Removing a link never removes what it points to.
 6. A change that's refused changes nothing, and creating or moving never overwrites anything.
 7. The audit lists every link that I can reach and that leads nowhere, and no link that works.
+
+## Other rules that a user would notice
+- A name is any text without a slash, apart from "", "." and "..". Names are compared byte by byte.
+- An empty path or link target is refused. Any other target is accepted, whether or not it exists.
+- A path to create, move or remove has to end in a name, so the root is never moved or removed.
+- Moving an entry to the path that it already has is refused, since that path is taken.
+- A move rewrites no link, so it can break links, including a relative one that's moved.
+- The link limit counts every link that one path passes, and not only those nested in each other.
+- A loop lists only its own links. If the limit is passed before the loop closes, the limit is
+  what's reported.
+- A mount belongs to its two folders and not to their paths. It follows them when they're moved, and
+  it's seen wherever the covered folder's parent is.
+- A mount keeps showing its source's own entries if the source is later covered too.
+- A folder may be mounted over itself, over a folder that it's in, or over the root.
+- A mount's source and point can't be removed until it's unmounted, and nor can a folder that holds
+  one.
+- A covered entry can still be changed through another mount that shows it, and an unmount reveals
+  it with that change.
+- `mount` returns its point's canonical path, which is the one to unmount by.
+- `mounts`, the `in_use` problem and a trace's mount source give stored paths.
