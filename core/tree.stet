@@ -207,8 +207,33 @@ fn Tree.subtree(self, top: Id) -> List<Id> {
   found
 }
 
-// Returns a folder and every folder that it's inside. A source is inside the folder that holds its
-// point. Covered folders and mounts count too, since an unmount can reveal them.
+// Returns an entry's parent, and the parent of each folder that it's mounted over. Covered mounts
+// count too, since an unmount can reveal them.
+fn Tree.direct_holders(self, inner: Id) -> List<Id> {
+  proved require @nodes.has(inner)
+  claim every id in result { @nodes.has(id) }
+  claim result.has(@nodes[inner].parent)
+  claim every id, node in @nodes {
+    if @mounts.sources_on(id).has(inner) { result.has(node.parent) }
+  }
+
+  var holders: List<Id> = [@node(inner).parent]
+  points = @mounts.points_of(inner)
+  for at, point in points {
+    invariant holders.has(@nodes[inner].parent) and every id in holders { @nodes.has(id) }
+    invariant every id, node in @nodes {
+      if points[..at].has(id) { holders.has(node.parent) }
+    }
+
+    // Projects that import this prove it again for their own type, which needs this step.
+    prove @mounts.sources_on(point).has(inner)
+    holders.push(@node(point).parent)
+  }
+
+  holders
+}
+
+// Returns a folder and every folder that it's inside.
 fn Tree.enclosing(self, folder: Id) -> Set<Id> {
   proved require @nodes.has(folder)
   claim result.has(folder)
@@ -237,8 +262,7 @@ fn Tree.enclosing(self, folder: Id) -> Set<Id> {
     }
 
     if not found.add(inner) { continue }
-    pending.push(@node(inner).parent)
-    pending.append(@mounts.points_of(inner).map(point => @node(point).parent))
+    pending.append(@direct_holders(inner))
   }
 
   found
@@ -295,10 +319,26 @@ pub fn Tree.remove(edit self, top: Id) -> Entry<T> fails Problem {
 
   spec was = @nodes
   entry = delete_subtree(edit @nodes, top, doomed)
+
+  // Projects that import this prove it again for their own type, which needs these steps.
   prove every id, node in was { id == top or @nodes.has(id) == @nodes.has(node.parent) }
   prove every _, node in @nodes { holds_folder(@nodes, node.parent) }
   prove every id, node in @nodes {
     id == root or @nodes[node.parent].children.get(node.name) == id
+  }
+
+  prove every id, node in @nodes {
+    every name, child in node.children { was[id].children.get(name) == child and child != top }
+  }
+
+  prove every id, node in @nodes {
+    every name, child in node.children {
+      was.get(child) is some(inner) and inner.parent == id and inner.name == name
+    }
+  }
+
+  prove every _, node in @nodes {
+    every _, child in node.children { @nodes.has(child) }
   }
 
   entry
