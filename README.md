@@ -65,15 +65,14 @@ A call fails with a `Problem`, such as `:missing(path)`, `:link_loop(links)` or
   entry's `stored_path` is its path with nothing mounted, so it tells whether two paths share an entry.
 
 ## What it costs
-`get` takes one hash lookup or so for each name that it passes: about a microsecond for a short path
-with a link, among 400,000 entries. Each step of a trace spells out a path, so the memory of
-`resolve`, `inspect` and `explain` grows with the square of the depth, to 25 MB at 5,000 one-letter
-levels. `audit` tries each link at every path that shows it, so mounts within mounts multiply its work.
+`get` takes a few hash lookups for each name that it passes. Each step of a trace spells out a path,
+so the memory of `resolve`, `inspect` and `explain` grows with the square of the depth, to about
+25 MB of text at 5,000 one-letter levels. `audit` tries each link at every path that shows it, so
+mounts within mounts multiply its work: n levels that are each mounted twice give 2^n paths.
 
 ## What's proved
-- `resolve`, `inspect`, `explain` and `get` always end, and never panic. They follow no more links
-  than the limit, and report too many only with a list that's one over it. `resolve` never returns
-  a link.
+- `resolve`, `inspect`, `explain` and `get` always end, and never panic. `resolve` never returns a
+  link, and if it reports too many links, it lists exactly one more than the limit.
 - No folder is ever inside itself, even by way of mounts, hidden or not. No mount loses a folder.
 - A mount adds one layer over its point, and an unmount takes the top one off. Neither changes any
   entry or another folder's layers, and no other call changes the layers at all.
@@ -85,8 +84,11 @@ The proofs are checked for values of Int and the demo's type. They take for gran
 path names.
 
 ## What's only tested
-Which entry a path names, its canonical path and its trace, which links a failure lists, that fair
-changes are accepted, and all of `audit`, `list` and `mounts`. So is that moves, mounts, removals and
-audits end. The tests have examples of each, and compare random changes with a plain model in
-tests/model.tests, which covers all but the traces. test/large.stet runs namespaces that are
-200,000 entries wide or deep.
+- Which entry a path names, its canonical path and its trace.
+- When a loop or the limit is reported, and which links are listed.
+- That fair changes are accepted, and that moves, mounts and removals end.
+- All of `audit`, `list` and `mounts`.
+
+The tests have examples of each, and compare random changes with a plain model in tests/model.tests,
+which covers all but the traces. test/large.stet runs namespaces that are 200,000 entries wide or
+deep.

@@ -48,6 +48,7 @@ pub fn Namespace.resolve<T: Owned + Copy>(self, path: Str) -> Resolution<T> fail
   claim terminates
   claim never panics
   claim if succeeds { result.entry is not :link(_) }
+  claim if fails :too_many_links(links) { links.size == @link_limit + 1 }
 
   @resolution(path, :follow)
 }
