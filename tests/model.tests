@@ -1,7 +1,7 @@
 // A slow, plain namespace to compare the package with. It has no ids: an entry is kept under its
 // stored path, and a path is resolved by recursion. It uses the package's types, but none of its
 // code.
-import namespace { Entry, Mount, Problem }
+import namespace { Entry, Mount, Problem, Step }
 
 pub data Model {
   entries: Map<Text, Entry<Int>> = Map.of_pairs([("/", :folder)]),
@@ -11,6 +11,11 @@ pub data Model {
 
 // `named` and `shown` are stored paths, which only differ at a mount.
 pub data Spot { path: Text, named: Text, shown: Text }
+
+// How far a lookup has got. The trail has each spot from the root to where it stands.
+data Journey { trail: List<Spot> = [], followed: List<Text> = [], steps: List<Step> = [] }
+
+fn Journey.here(self) -> Spot { @trail[@trail.size - 1] }
 
 fn below(folder: Str, name: Str) -> Text { "{folder.trim_suffix("/")}/{name}" }
 
@@ -24,39 +29,73 @@ fn Model.spot(self, path: Str, named: Str) -> Spot {
   Spot { path, named, shown: @mounts.last_where(mount => mount.point == named)?.source else named }
 }
 
-pub fn Model.names_in(self, folder: Str) -> List<Text> {
+fn Model.names_in(self, folder: Str) -> List<Text> {
   inside = @entries.keys().filter(path => path != "/" and folder_of(path) == folder)
   inside.map(path => "{path.cut_last('/').1 else ""}").sorted()
 }
 
-pub fn Model.check_folder(self, spot: Spot) fails Problem {
+fn Model.check_folder(self, spot: Spot) fails Problem {
   if @entries[spot.shown] != :folder { fail :not_a_folder(spot.path) }
 }
 
 pub fn Model.find(self, path: Str) -> Spot fails Problem {
-  if path == "" { fail :empty_path }
-  var trail: List<Spot> = [@spot("/", "/")], followed = List<Text>()
-  @go(edit trail, path, [], edit followed)
-  trail[trail.size - 1]
+  var journey = Journey {}
+  @set_out(edit journey, path)
+  journey.here()
 }
 
-fn Model.go(self, edit trail: List<Spot>, path: Str, open: [Text], edit followed: List<Text>) {
-  if path.starts_with("/") { trail.truncate(1) }
+pub fn Model.trace(self, path: Str) -> List<Step> {
+  var journey = Journey {}
+  @set_out(edit journey, path) catch _ {}
+  journey.steps
+}
+
+// Returns the link that a path's last name is, and otherwise whatever the path leads to.
+pub fn Model.inspect(self, path: Str) -> (Spot, List<Step>) fails Problem {
+  spot = @slot(path, is_taken: true) catch _ { return (@find(path), @trace(path)) }
+  if @entries[spot.named] is not :link(_) { return (@find(path), @trace(path)) }
+  (spot, @trace(folder_of("/{names_of(path).join("/")}")) + [:down(spot.path)])
+}
+
+fn Model.set_out(self, edit journey: Journey, path: Str) fails Problem {
+  if path == "" { fail :empty_path }
+  @go(edit journey, "/{path}", [])
+}
+
+fn Model.arrive(self, edit journey: Journey, spot: Spot, step: Step) {
+  journey.trail.push(spot)
+  journey.steps.push(step)
+  if @mounts.any(mount => mount.point == spot.named) {
+    journey.steps.push(:mount(spot.path, spot.shown))
+  }
+}
+
+fn Model.go(self, edit journey: Journey, path: Str, open: [Text]) {
+  if path.starts_with("/") {
+    journey.trail.clear()
+    @arrive(edit journey, @spot("/", "/"), :start)
+  }
+
   for name in names_of(path) {
-    here = copy trail[trail.size - 1]
+    here = journey.here()
     @check_folder(here)
-    if name == ".." { trail.truncate(max(1, trail.size - 1)) }
+    if name == ".." {
+      journey.trail.truncate(max(1, journey.trail.size - 1))
+      journey.steps.push(:up(journey.here().path))
+    }
+
     if name == ".." or name == "." { continue }
 
     next = @spot(below(here.path, name), below(here.shown, name))
     match @entries.get(next.named) else fail Problem.missing(next.path) {
       :link(target) => {
         if open.find(next.path) is some(at) { fail Problem.link_loop(open[at..]) }
-        followed.push(next.path)
-        if followed.size > @link_limit { fail Problem.too_many_links(followed) }
-        @go(edit trail, target, open + [next.path], edit followed)
+        journey.followed.push(next.path)
+        if journey.followed.size > @link_limit { fail Problem.too_many_links(journey.followed) }
+        journey.steps.push(:link(next.path, target))
+        @go(edit journey, target, open + [next.path])
       }
-      else => trail.push(next)
+      else => @arrive(edit journey, next, :down(next.path))
     }
   }
 }
@@ -75,16 +114,29 @@ fn Model.slot(self, path: Str, is_taken: Bool) -> Spot fails Problem {
   spot
 }
 
+pub fn Model.get(self, path: Str) -> Int fails Problem {
+  spot = @find(path)
+  :value(value) = @entries[spot.shown] else fail :not_a_value(spot.path)
+  value
+}
+
+pub fn Model.list(self, path: Str) -> List<Text> fails Problem {
+  spot = @find(path)
+  @check_folder(spot)
+  @names_in(spot.shown)
+}
+
 pub fn Model.create(edit self, path: Str, entry: Entry<Int>) fails Problem {
   if entry == :link("") { fail :empty_path }
   spot = @slot(path, is_taken: false)
   @entries[spot.named] = entry
 }
 
-pub fn Model.replace(edit self, path: Str, value: Int) fails Problem {
+pub fn Model.replace(edit self, path: Str, value: Int) -> Int fails Problem {
+  previous = @get(path)
   spot = @find(path)
-  if @entries[spot.shown] is not :value(_) { fail :not_a_value(spot.path) }
   @entries[spot.shown] = :value(value)
+  previous
 }
 
 // Returns the mounts that a removal of this path may name when it refuses.
@@ -93,14 +145,16 @@ pub fn Model.mounts_within(self, path: Str) -> List<Mount> fails Problem {
   @mounts.filter(mount => is_within(mount.source, top) or is_within(mount.point, top))
 }
 
-pub fn Model.remove(edit self, path: Str, is_recursive: Bool) fails Problem {
+pub fn Model.remove(edit self, path: Str, is_recursive: Bool) -> Entry<Int> fails Problem {
   spot = @slot(path, is_taken: true)
   for mount in @mounts_within(path) {
     if is_recursive or [mount.source, mount.point].has(spot.named) { fail :in_use(mount) }
   }
 
   if not is_recursive and @names_in(spot.named) != [] { fail :not_empty(spot.path) }
+  removed = @entries[spot.named]
   @entries.retain((stored, _) => not is_within(stored, spot.named))
+  removed
 }
 
 fn moved(path: Str, from: Str, to: Str) -> Text {
@@ -123,7 +177,7 @@ pub fn Model.move(edit self, path: Str, new_path: Str) fails Problem {
   self = after
 }
 
-pub fn Model.mount(edit self, source: Str, point: Str) fails Problem {
+pub fn Model.mount(edit self, source: Str, point: Str) -> Text fails Problem {
   source_spot = @find(source)
   @check_folder(source_spot)
   point_spot = @find(point)
@@ -133,6 +187,8 @@ pub fn Model.mount(edit self, source: Str, point: Str) fails Problem {
     _ = @mounts.pop()
     fail :inside_itself(source_spot.path)
   }
+
+  point_spot.path
 }
 
 pub fn Model.unmount(edit self, point: Str) fails Problem {

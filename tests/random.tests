@@ -1,7 +1,7 @@
 // Makes random changes to a namespace and to the model, and compares all that they show.
-import namespace { BrokenLink, Namespace, Problem }
+import namespace { BrokenLink, Entry, Namespace, Problem, Resolution, Step }
 import random
-import ./model { Model }
+import ./model { Model, Spot }
 
 type Change = folder | value | link | replace | move | remove | remove_all | mount | unmount
 
@@ -19,51 +19,82 @@ fn random_path(edit rng: random.Rng, known: [Text]) -> Text {
   path
 }
 
-fn problem_of(call: fn() fails Problem) -> Problem? {
-  call() catch problem { return problem }
-  none
+// Goes on from one known path by way of others, so that links and dots come in the middle too.
+fn winding_path(edit rng: random.Rng, known: [Text]) -> Text {
+  start = rng.choice(known) else panic("there's a root")
+  "{start}{"/..".repeat(rng.below(4))}{"/.".repeat(rng.below(2))}/{random_path(edit rng, known)}"
 }
 
-fn apply(edit space: Namespace<Int>, change: Change, path: Str, other: Str, value: Int) {
+type Answer<T> = given(T) | refused(Problem)
+
+fn answer_of<T: Owned>(call: fn() -> T fails Problem) -> Answer<T> {
+  :given(call() catch problem { return :refused(problem) })
+}
+
+// What a change returns.
+type Returned = nothing | entry(Entry<Int>) | path(Text)
+
+fn apply(
+  edit space: Namespace<Int>,
+  change: Change,
+  path: Str,
+  other: Str,
+  value: Int,
+) -> Returned {
   match change {
     :folder => space.create_folder(path)
     :value => space.create_value(path, value)
     :link => space.create_link(path, other)
-    :replace => space.replace(path, value)
+    :replace => return :entry(:value(space.replace(path, value)))
     :move => space.move(path, other)
-    :remove => space.remove(path)
+    :remove => return :entry(space.remove(path))
     :remove_all => space.remove_all(path)
-    :mount => space.mount(path, other)
+    :mount => return :path(space.mount(path, other))
     :unmount => space.unmount(path)
   }
+
+  :nothing
 }
 
-fn apply_to_model(edit model: Model, change: Change, path: Str, other: Str, value: Int) {
+fn apply_to_model(
+  edit model: Model,
+  change: Change,
+  path: Str,
+  other: Str,
+  value: Int,
+) -> Returned {
   match change {
     :folder => model.create(path, :folder)
     :value => model.create(path, :value(value))
     :link => model.create(path, :link(other))
-    :replace => model.replace(path, value)
+    :replace => return :entry(:value(model.replace(path, value)))
     :move => model.move(path, other)
-    :remove => model.remove(path, is_recursive: false)
-    :remove_all => model.remove(path, is_recursive: true)
-    :mount => model.mount(path, other)
+    :remove => return :entry(model.remove(path, is_recursive: false))
+    :remove_all => _ = model.remove(path, is_recursive: true)
+    :mount => return :path(model.mount(path, other))
     :unmount => model.unmount(path)
   }
+
+  :nothing
+}
+
+fn resolution(model: Model, found: (Spot, List<Step>)) -> Resolution<Int> {
+  (spot, steps) = found
+  Resolution { entry: model.entries[spot.shown], path: spot.path, stored_path: spot.shown, steps }
 }
 
 fn expect_same_lookup(space: Namespace<Int>, model: Model, path: Str) {
-  spot = model.find(path) catch problem {
-    expect space.resolve(path) fails actual and actual == problem
-    return
-  }
-
-  found = space.resolve(path)
-  expect (found.entry, found.path, found.stored_path)
-    == (model.entries[spot.shown], spot.path, spot.shown)
-  expect space.explain(path) == found.steps
+  steps = model.trace(path)
+  resolved = answer_of(() => space.resolve(path))
+  expect resolved == answer_of(() => resolution(model, (model.find(path), steps)))
+  expect space.explain(path) == steps
+  expect answer_of(() => space.inspect(path))
+    == answer_of(() => resolution(model, model.inspect(path)))
+  expect answer_of(() => copy space.get(path)) == answer_of(() => model.get(path))
+  expect answer_of(() => space.list(path)) == answer_of(() => model.list(path))
 
   // The canonical path leads straight to the same entry.
+  :given(found) = resolved else return
   again = space.resolve(found.path)
   expect again.path == found.path and again.stored_path == found.stored_path
   expect not again.steps.any(step => step is :link(_, _) | :up(_))
@@ -75,8 +106,7 @@ fn expect_same_view(space: Namespace<Int>, model: Model) {
     entry = model.entries[spot.shown]
     expect space.inspect(spot.path).entry == entry
     expect_same_lookup(space, model, spot.path)
-    if entry is :folder { expect space.list(spot.path) == model.names_in(spot.shown) }
-    if entry is :link(target) and problem_of(() => { _ = model.find(spot.path) }) is some(problem) {
+    if entry is :link(target) and answer_of(() => model.find(spot.path)) is :refused(problem) {
       broken.push(BrokenLink { path: spot.path, target, problem })
     }
   }
@@ -85,41 +115,60 @@ fn expect_same_view(space: Namespace<Int>, model: Model) {
   expect space.mounts() == model.mounts.sorted_by(mount => mount.point[..])
 }
 
-// Returns each change that was tried, with its problem if it was refused.
-fn play(seed: u64, link_limit: Size) -> List<(Change, Problem?)> {
-  var rng = random.new(seed), outcomes = List<(Change, Problem?)>()
+data Coverage {
+  changes: List<(Change, Problem?)> = [],  // Each that was tried, with its problem if it had one.
+  inspected: List<Resolution<Int>> = [],
+}
+
+fn play(seed: u64, link_limit: Size, edit coverage: Coverage) {
+  var rng = random.new(seed)
   var space = Namespace<Int>.new(link_limit), model = Model { link_limit }
   for turn in 0..100 {
     known = model.visible().map(spot => spot.path)
     change = rng.choice(changes) else panic("not empty")
     (path, other) = (random_path(edit rng, known), random_path(edit rng, known))
+    winding = winding_path(edit rng, known)
     expect_same_lookup(space, model, path)
+    expect_same_lookup(space, model, winding)
+    if answer_of(() => space.inspect(winding)) is :given(found) { coverage.inspected.push(found) }
 
-    actual = problem_of(() => apply(edit space, change, path, other, turn))
-    expected = problem_of(() => apply_to_model(edit model, change, path, other, turn))
-    if actual is some(:in_use(mount)) and expected is some(:in_use(_)) {
+    actual = answer_of(() => apply(edit space, change, path, other, turn))
+    expected = answer_of(() => apply_to_model(edit model, change, path, other, turn))
+    if actual is :refused(:in_use(mount)) and expected is :refused(:in_use(_)) {
       expect model.mounts_within(path).has(mount)  // Any mount that's in the way will do.
     } else {
       expect actual == expected
     }
 
     expect_same_view(space, model)
-    outcomes.push((change, actual))
+    coverage.changes.push((change, if actual is :refused(problem) { problem } else { none }))
   }
-
-  outcomes
 }
 
 type SmallLimit = Int where 0 <= it <= 6
 
-test "it agrees with the model" (seed: u64, link_limit: SmallLimit) { _ = play(seed, link_limit) }
+test "it agrees with the model" (seed: u64, link_limit: SmallLimit) {
+  var coverage = Coverage {}
+  play(seed, link_limit, edit coverage)
+}
 
-test "random play makes every change, and meets the rare refusals" {
-  outcomes = List.filled_by(30, seed => play(u64(seed), 1 + seed % 3)).flat_map(played => played)
+test "random play makes every change, and meets the rare refusals and routes" {
+  var coverage = Coverage {}
+  for seed in 0..30 { play(u64(seed), 1 + seed % 3, edit coverage) }
+
+  outcomes = coverage.changes
   for change in Change.all { expect outcomes.has((change, none)) }
   expect outcomes.any(outcome => outcome is (:move, some(:inside_itself(_))))
   expect outcomes.any(outcome => outcome is (:mount, some(:inside_itself(_))))
   expect outcomes.any(outcome => outcome is (:remove_all, some(:in_use(_))))
   expect outcomes.any(outcome => outcome is (_, some(:link_loop([_, _, ..]))))
   expect outcomes.any(outcome => outcome is (_, some(:too_many_links(_))))
+
+  // One inspection gets to a link by way of another link, a parent step and a mount.
+  expect coverage.inspected.any(
+    found => found.entry is :link(_)
+      and found.steps.any(step => step is :link(_, _))
+      and found.steps.any(step => step is :up(_))
+      and found.steps.any(step => step is :mount(_, _))
+  )
 }
