@@ -230,6 +230,7 @@ pub fn Namespace.audit(self) -> List<BrokenLink> {
 }
 
 fn Namespace.create(edit self, path: Str, take entry: Entry<T>) fails Problem {
+  proved require if entry is :link(target) { not target.is_empty() }
   claim if fails { identical(self, old self) }
   claim identical(@tree.mounts, old @tree.mounts)
   claim every id, _ in old @tree.nodes { @tree.keeps(old @tree, id) }

@@ -3,8 +3,31 @@ import ./problem { Problem }
 
 pub type Part = root | here | up | name(Text)
 
+pub spec fn is_name(word: [u8]) -> Bool {
+  word != "" and word != "." and word != ".." and not word.has('/')
+}
+
+// What a path says, for claims to use.
+pub spec fn parts_of(path: [u8]) -> [Part] {
+  claim every part in result {
+    if part is :name(name) { is_name(name) }
+  }
+
+  (if path.first() == '/' { [Part.root] } else { [] })
+    + path.parts('/').flat_map(word => meaning(word))
+}
+
+spec fn meaning(word: [u8]) -> [Part] {
+  if word == "" { return [] }
+  if word == "." { return [:here] }
+  if word == ".." { return [:up] }
+  if word.size <= 1 << 48 and word.utf8() is some(name) { [:name(name)] } else { [] }
+}
+
 // Repeated and trailing slashes mean nothing, so "link/" is still the link and not its target.
 pub fn parse(path: Str) -> List<Part> fails Problem {
+  claim if path.is_empty() { fails :empty_path } else { succeeds and result == parts_of(path) }
+
   if path.is_empty() { fail :empty_path }
 
   var parts: List<Part> = if path.starts_with("/") { [:root] } else { [] }
@@ -22,6 +45,13 @@ pub fn parse(path: Str) -> List<Part> fails Problem {
 
 // Returns the parts that lead to an entry's folder, and the entry's name.
 pub fn split_name(path: Str) -> (List<Part>, Text) fails Problem {
+  claim if succeeds {
+    parts_of(path) == result.0 + [Part.name(result.1)] and is_name(result.1)
+  }
+
+  claim succeeds == (parts_of(path).last() is some(:name(_)))
+  claim if fails { fails :empty_path or fails :no_name(_) }
+
   var parts = parse(path)
   some(:name(name)) = parts.pop() else fail :no_name(path)
   (parts, name)
@@ -29,6 +59,37 @@ pub fn split_name(path: Str) -> (List<Part>, Text) fails Problem {
 
 pub fn join(folder: Str, name: Str) -> Text {
   if folder == "/" { "/{name}" } else { "{folder}/{name}" }
+}
+
+// The path that goes down from the root by these names.
+pub spec fn spelled(names: [Text]) -> [u8] {
+  if names.is_empty() { "/" } else { slashed(names) }
+}
+
+pub spec fn slashed(names: [Text]) -> [u8] { names.flat_map(name => ['/'] + name.bytes) }
+
+// A path that's spelled from names reads back as just those names, so it has no dots.
+pub proof fn spelling_reads_back(names: [Text]) {
+  require every name in names { is_name(name) }
+  claim parts_of(spelled(names)) == [Part.root] + names.map(name => Part.name(name))
+
+  slashes_split(names)
+  if names.is_empty() { parts_join([], '/', []) }
+}
+
+proof fn slashes_split(names: [Text]) {
+  require every name in names { is_name(name) }
+  claim slashed(names).parts('/').flat_map(word => meaning(word))
+    == names.map(name => Part.name(name))
+  claim names.is_empty() or slashed(names).first() == '/'
+
+  if names.last() is some(last) {
+    before = names[..names.size - 1]
+    slashes_split(before)
+    prove slashed(names) == slashed(before) + ['/'] + last.bytes
+    parts_join(slashed(before), '/', last)
+    prove meaning(last) == [Part.name(last)]
+  }
 }
 
 expect parse("//a/./../.../") == [:root, :name("a"), :here, :up, :name("...")]

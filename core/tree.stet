@@ -1,5 +1,6 @@
 // The entries as they're stored, by id. Nothing here follows a path.
 import ./mounts { MountTable }
+import ./paths { is_name, spelled }
 import ./problem { Mount, Problem }
 
 // An id is never used twice in one tree.
@@ -39,6 +40,12 @@ pub type Tree<T: Owned> {
         and inner.parent == id
         and inner.name == name
     }
+  }
+
+  // A path can spell every name, and can follow every link.
+  claim every id, node in @nodes { id == root or is_name(node.name) }
+  claim every _, node in @nodes {
+    if node.entry is :link(target) { not target.is_empty() }
   }
 
   // A mount never loses either of its folders.
@@ -101,9 +108,25 @@ pub fn Tree.child(self, folder: Id, name: Str) -> Id? {
 // it has been covered in turn, so this never takes more than one hop.
 pub fn Tree.shown_at(self, id: Id) -> Id { @mounts.sources_on(id).last() else id }
 
+// Whether these entries are a way down from the root, so that each one's name finds it. Where the
+// way crosses a mount, it has the point.
+pub spec fn Tree.is_route(self, route: [Id]) -> Bool {
+  every i, id in route {
+    @nodes.get(id) is some(node)
+      and @child(@shown_at(if i == 0 { root } else { route[i - 1] }), node.name) == id
+  }
+}
+
+pub spec fn Tree.names_of(self, ids: [Id]) -> [Text] {
+  ids.map(id => if @nodes.get(id) is some(node) { node.name } else { "" })
+}
+
+pub spec fn Tree.path_of(self, route: [Id]) -> [u8] { spelled(@names_of(route)) }
+
 // Spells out the path that goes down from the root through each of these entries.
 pub fn Tree.path_through(self, ids: [Id]) -> Text {
   proved require every id in ids { @nodes.has(id) }
+  claim result == @path_of(ids)
 
   if ids.is_empty() { return "/" }
 
@@ -269,7 +292,8 @@ fn Tree.enclosing(self, folder: Id) -> Set<Id> {
 }
 
 pub fn Tree.add(edit self, folder: Id, name: Str, take entry: Entry<T>) {
-  proved require @is_folder(folder) and @child(folder, name) is none
+  proved require @is_folder(folder) and @child(folder, name) is none and is_name(name)
+  proved require if entry is :link(target) { not target.is_empty() }
   claim @child(folder, name) is some(id) and identical(@nodes[id].entry, old entry)
   claim every id, _ in old @nodes { @keeps(old self, id) }
 
@@ -401,7 +425,7 @@ pub spec fn Tree.keeps_all_but(self, before: Tree<T>, changed: Id) -> Bool {
 // Returns false, and changes nothing, if that would put a folder inside itself.
 pub fn Tree.move(edit self, id: Id, folder: Id, name: Str) -> Bool {
   proved require @nodes.has(id) and id != root
-  proved require @is_folder(folder) and @child(folder, name) is none
+  proved require @is_folder(folder) and @child(folder, name) is none and is_name(name)
   claim if not result { identical(self, old self) }
   claim if result { @child(folder, name) == id }
   claim @nodes.has(id) and identical(@nodes[id].entry, (old @nodes)[id].entry)

@@ -50,13 +50,7 @@ pub fn Walk.new(link_limit: Size) -> Walk { Walk { link_limit, is_traced: false 
 
 pub fn Walk.traced(link_limit: Size) -> Walk { Walk { link_limit, is_traced: true } }
 
-// Whether the route is a real way down this tree, so that each name on it finds the next entry.
-pub spec fn Walk.is_in<T: Owned>(self, tree: Tree<T>) -> Bool {
-  every i, id in @route {
-    tree.nodes.get(id) is some(node)
-      and tree.child(tree.shown_at(if i == 0 { root } else { @route[i - 1] }), node.name) == id
-  }
-}
+pub spec fn Walk.is_in<T: Owned>(self, tree: Tree<T>) -> Bool { tree.is_route(@route) }
 
 pub spec fn Walk.avoids_links<T: Owned>(self, tree: Tree<T>) -> Bool {
   every id in @route {
