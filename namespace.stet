@@ -7,7 +7,8 @@ pub module
 
 must only panic explicitly
 
-import ./core/paths { Part }
+import ./core/paths { Part, parts_of }
+import ./core/plain { Position, shown }
 import ./core/problem
 import ./core/tree { Id, Tree }
 import ./core/walk { LastLink, Walk }
@@ -38,6 +39,28 @@ pub data BrokenLink { path: Text, target: Text, problem: Problem }
 // Where an entry is, or where a new one would go.
 data Place { folder: Id, name: Text, path: Text }
 
+// The route to the entry that a path leads to, by the plain lookup.
+spec fn Namespace.route_to(self, path: [u8], last_link: LastLink) -> List<Id>? {
+  if path.is_empty() { return none }
+  Position { parts: parts_of(path), keeps_last: last_link is :keep }.found(@tree, @link_limit)
+}
+
+// Whether this is the reason why a path leads nowhere.
+spec fn Namespace.is_reason(self, problem: Problem, path: [u8], last_link: LastLink) -> Bool {
+  if path.is_empty() { return problem is :empty_path }
+  Position { parts: parts_of(path), keeps_last: last_link is :keep }.fails_with(
+    @tree, @link_limit, problem,
+  )
+}
+
+// Whether this has the entry at the end of a route, and the route's own path.
+spec fn Namespace.is_resolution(self, found: Resolution<T>, route: [Id]) -> Bool {
+  @tree.is_route(route)
+    and found.path == @tree.path_of(route)
+    and @tree.nodes.get(shown(@tree, route)) is some(node)
+    and identical(found.entry, node.entry)
+}
+
 // Returns a namespace that has only its root folder. One path may pass through `link_limit` links.
 pub fn Namespace.new(link_limit: Size = 40) -> Namespace<T> {
   Namespace { tree: Tree<T>.new(), link_limit }
@@ -49,6 +72,11 @@ pub fn Namespace.resolve<T: Owned + Copy>(self, path: Str) -> Resolution<T> fail
   claim never panics
   claim if succeeds { result.entry is not :link(_) }
   claim if fails :too_many_links(links) { links.size == @link_limit + 1 }
+  claim if succeeds {
+    @route_to(path, :follow) is some(route) and @is_resolution(result, route)
+  }
+
+  claim if fails problem { @is_reason(problem, path, :follow) }
 
   @resolution(path, :follow)
 }
@@ -57,6 +85,11 @@ pub fn Namespace.resolve<T: Owned + Copy>(self, path: Str) -> Resolution<T> fail
 pub fn Namespace.inspect<T: Owned + Copy>(self, path: Str) -> Resolution<T> fails Problem {
   claim terminates
   claim never panics
+  claim if succeeds {
+    @route_to(path, :keep) is some(route) and @is_resolution(result, route)
+  }
+
+  claim if fails problem { @is_reason(problem, path, :keep) }
 
   @resolution(path, :keep)
 }
@@ -76,6 +109,12 @@ pub fn Namespace.get(self, path: Str) -> read T fails Problem {
   from self
   claim terminates
   claim never panics
+  claim if succeeds {
+    @route_to(path, :follow) is some(route)
+      and @tree.nodes.get(shown(@tree, route)) is some(node)
+      and node.entry is :value(value)
+      and identical(result, value)
+  }
 
   walk = @walk(paths.parse(path))
   :value(value) = @tree.node(walk.position(@tree)).entry else fail :not_a_value(walk.path(@tree))
@@ -252,7 +291,9 @@ fn Namespace.resolution<T: Owned + Copy>(self, path: Str, last_link: LastLink) -
 }
 
 fn Namespace.walk(self, parts: [Part]) -> Walk fails Problem {
-  claim if succeeds { result.is_in(@tree) }
+  claim if succeeds { result.is_in(@tree) and result.avoids_links(@tree) }
+  claim if succeeds { Position { parts }.found(@tree, @link_limit) == result.route }
+  claim if fails problem { Position { parts }.fails_with(@tree, @link_limit, problem) }
 
   var walk = Walk.new(@link_limit)
   walk.follow(@tree, parts)

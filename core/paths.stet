@@ -77,6 +77,12 @@ pub proof fn spelling_reads_back(names: [Text]) {
   if names.is_empty() { parts_join([], '/', []) }
 }
 
+pub proof fn joining_adds_a_name(names: [Text], name: Text) {
+  require every each in names { is_name(each) }
+  claim spelled(names + [name])
+    == if spelled(names) == "/" { ['/'] + name.bytes } else { spelled(names) + ['/'] + name.bytes }
+}
+
 proof fn slashes_split(names: [Text]) {
   require every name in names { is_name(name) }
   claim slashed(names).parts('/').flat_map(word => meaning(word))

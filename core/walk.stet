@@ -1,5 +1,6 @@
 // Follows a path through a tree, one part at a time.
 import ./paths { Part }
+import ./plain { Position, as_bytes }
 import ./problem { Problem }
 import ./tree { Id, Tree, root }
 
@@ -31,7 +32,7 @@ type Task = part(Part) | close_link(Text)
 pub type Walk {
   // The entries on the way from the root to where the walk stands, without the root. Where it
   // crossed a mount this has the point, so ".." goes back the way that the walk came.
-  route: List<Id> = [],
+  pub readonly route: List<Id> = [],
 
   // What's left to do, with the next task last.
   tasks: List<Task> = [],
@@ -57,6 +58,25 @@ pub spec fn Walk.avoids_links<T: Owned>(self, tree: Tree<T>) -> Bool {
     tree.nodes.get(id) is some(node) and node.entry is not :link(_)
   }
 }
+
+spec fn parts_in(tasks: [Task]) -> [Part] {
+  claim if tasks.first() is some(:part(_)) { not result.is_empty() }
+
+  last = tasks.last() else return []
+  (if last is :part(part) { [part] } else { [] }) + parts_in(tasks[..tasks.size - 1])
+}
+
+// Where the plain lookup would be at this point.
+spec fn Walk.as_plain(self, last_link: LastLink) -> Position {
+  Position { route: @route, parts: parts_in(@tasks), keeps_last: last_link is :keep }
+}
+
+spec fn Walk.plain_with(self, next: Part, last_link: LastLink) -> Position {
+  Position { ..@as_plain(last_link), parts: [next] + parts_in(@tasks) }
+}
+
+// A link is only kept if it's the last task, so that has to be the path's own last part.
+spec fn Walk.ends_in_part(self) -> Bool { @tasks.first() is not some(:close_link(_)) }
 
 // Returns the entry that the walk's path names, which a mount may cover.
 pub fn Walk.point(self) -> Id { @route.last() else root }
@@ -88,6 +108,10 @@ pub fn Walk.folder<T: Owned>(self, tree: Tree<T>) -> Id fails Problem {
 pub fn Walk.follow<T: Owned>(edit self, tree: Tree<T>, parts: [Part], last_link: LastLink = :follow)
     fails Problem {
   proved require @route.is_empty() and @followed_links.is_empty()
+  proved require @tasks.is_empty() and @open_links.is_empty()
+  spec start = Position { parts, keeps_last: last_link is :keep }
+  spec limit = old @link_limit
+
   claim terminates
   claim never panics
   claim @is_in(tree)
@@ -97,26 +121,77 @@ pub fn Walk.follow<T: Owned>(edit self, tree: Tree<T>, parts: [Part], last_link:
   claim if succeeds { @followed_links.size <= old @link_limit }
   claim if fails :too_many_links(links) { links.size == old @link_limit + 1 }
 
+  // It ends just as the plain lookup does.
+  claim if succeeds { start.found(tree, limit) == @route }
+  claim if fails problem { start.fails_with(tree, limit, problem) }
+
   if parts.first() is not some(:root) { @go_to_root(tree) }
   @schedule(parts)
   while @tasks.pop() is some(task) {
     invariant @is_in(tree) and (last_link is :keep or @avoids_links(tree))
     invariant @link_limit == old @link_limit and @followed_links.size <= @link_limit
+    invariant last_link is :follow or @ends_in_part()
+    invariant start.end(tree, limit) == @as_plain(last_link).end(tree, limit - @followed_links.size)
+    invariant start.links(tree, limit)
+      == as_bytes(@followed_links) + @as_plain(last_link).links(tree, limit - @followed_links.size)
     decreases (@link_limit - @followed_links.size, @tasks.size)
 
     match task {
-      :part(part) => @take_part(tree, part, last_link)
+      :part(part) => {
+        spec here = @plain_with(part, last_link)
+        proof unfold here.end(tree, limit - @followed_links.size)
+        proof unfold here.links(tree, limit - @followed_links.size)
+        @take_part(tree, part, last_link)
+      }
       :close_link(link) => @open_links.swap_remove(link)
     }
   }
 }
 
 fn Walk.schedule(edit self, parts: [Part]) {
-  for part in reverse parts { @tasks.push(:part(part)) }
+  claim parts_in(@tasks) == parts + parts_in(old @tasks)
+  claim (old @tasks).is_prefix_of(@tasks)
+  claim every i in old @tasks.size..@tasks.size { @tasks[i] is :part(_) }
+
+  for at, part in reverse parts {
+    invariant parts_in(@tasks) == parts[at..] + parts_in(old @tasks)
+    invariant (old @tasks).is_prefix_of(@tasks)
+    invariant every i in old @tasks.size..@tasks.size { @tasks[i] is :part(_) }
+
+    @tasks.push(:part(part))
+  }
 }
 
 fn Walk.take_part<T: Owned>(edit self, tree: Tree<T>, part: Part, last_link: LastLink) {
   proved require @is_in(tree)
+  proved require last_link is :follow or @ends_in_part()
+  spec here = (old self).plain_with(part, last_link)
+
+  claim @is_in(tree) and @link_limit == old @link_limit
+  claim if last_link is :follow and (old self).avoids_links(tree) { @avoids_links(tree) }
+  claim last_link is :follow or @ends_in_part()
+  claim if succeeds {
+    here.can_go_on(tree) and @as_plain(last_link) == here.next(tree)
+  }
+
+  claim if succeeds {
+    if here.is_at_link(tree) {
+      as_bytes(@followed_links) == as_bytes(old @followed_links) + [here.path_ahead(tree)]
+        and @followed_links.size <= @link_limit
+    } else {
+      @followed_links == old @followed_links and @tasks == old @tasks
+    }
+  }
+
+  claim if fails problem {
+    match problem {
+      :too_many_links(links) => here.is_at_link(tree)
+        and old @followed_links.size >= @link_limit
+        and as_bytes(links) == as_bytes(old @followed_links) + [here.path_ahead(tree)]
+      :link_loop(_) => true
+      else => here.is_dead_end(tree, problem)
+    }
+  }
 
   folder = @folder(tree)
   match part {
@@ -124,6 +199,7 @@ fn Walk.take_part<T: Owned>(edit self, tree: Tree<T>, part: Part, last_link: Las
     :here => {}
     :up => @go_up(tree)
     :name(name) => {
+      proof paths.joining_adds_a_name(tree.names_of(@route), name)
       id = tree.child(folder, name) else fail Problem.missing(paths.join(@path(tree), name))
       is_kept = last_link is :keep and @tasks.is_empty()
       if tree.node(id).entry is :link(target) and not is_kept {
