@@ -7,6 +7,7 @@ pub module
 
 must only panic explicitly
 
+import ./core/laws
 import ./core/paths { Part, parts_of }
 import ./core/plain { Position, shown }
 import ./core/problem
@@ -53,6 +54,15 @@ spec fn Namespace.is_reason(self, problem: Problem, path: [u8], last_link: LastL
   )
 }
 
+// Whether a path has only names, passes no link, and leads just where `given` does.
+spec fn Namespace.is_canonical(self, path: [u8], given: [u8], last_link: LastLink) -> Bool {
+  start = Position { parts: parts_of(path), keeps_last: last_link is :keep }
+  start.parts.first() is some(:root)
+    and (every part in start.parts[1..] { part is :name(_) })
+    and start.links(@tree, @link_limit).is_empty()
+    and @route_to(path, last_link) == @route_to(given, last_link)
+}
+
 // Whether this has the entry at the end of a route, and the route's own path.
 spec fn Namespace.is_resolution(self, found: Resolution<T>, route: [Id]) -> Bool {
   @tree.is_route(route)
@@ -77,6 +87,7 @@ pub fn Namespace.resolve<T: Owned + Copy>(self, path: Str) -> Resolution<T> fail
   }
 
   claim if fails problem { @is_reason(problem, path, :follow) }
+  claim if succeeds { @is_canonical(result.path, path, :follow) }
 
   @resolution(path, :follow)
 }
@@ -90,6 +101,7 @@ pub fn Namespace.inspect<T: Owned + Copy>(self, path: Str) -> Resolution<T> fail
   }
 
   claim if fails problem { @is_reason(problem, path, :keep) }
+  claim if succeeds { @is_canonical(result.path, path, :keep) }
 
   @resolution(path, :keep)
 }
@@ -281,6 +293,7 @@ fn Namespace.create(edit self, path: Str, take entry: Entry<T>) fails Problem {
 fn Namespace.resolution<T: Owned + Copy>(self, path: Str, last_link: LastLink) -> Resolution<T> {
   var walk = Walk.traced(@link_limit)
   walk.follow(@tree, paths.parse(path), last_link)
+  proof laws.path_goes_straight(@tree, walk.route, last_link is :keep, @link_limit)
   id = walk.position(@tree)
   Resolution {
     entry: @tree.node(id).entry,

@@ -100,6 +100,10 @@ pub fn Tree.is_folder(self, id: Id) -> Bool {
   @nodes.get(id) is some(node) and node.entry is :folder
 }
 
+pub spec fn Tree.is_link(self, id: Id) -> Bool {
+  @nodes.get(id) is some(node) and node.entry is :link(_)
+}
+
 pub fn Tree.child(self, folder: Id, name: Str) -> Id? {
   (try @nodes.get(folder)).children.get(name)
 }
