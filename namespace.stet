@@ -80,6 +80,7 @@ pub fn Namespace.new(link_limit: Size = 40) -> Namespace<T> {
 pub fn Namespace.resolve<T: Owned + Copy>(self, path: Str) -> Resolution<T> fails Problem {
   claim terminates
   claim never panics
+  claim succeeds == (@route_to(path, :follow) is not none)
   claim if succeeds { result.entry is not :link(_) }
   claim if fails :too_many_links(links) { links.size == @link_limit + 1 }
   claim if succeeds {
@@ -96,6 +97,7 @@ pub fn Namespace.resolve<T: Owned + Copy>(self, path: Str) -> Resolution<T> fail
 pub fn Namespace.inspect<T: Owned + Copy>(self, path: Str) -> Resolution<T> fails Problem {
   claim terminates
   claim never panics
+  claim succeeds == (@route_to(path, :keep) is not none)
   claim if succeeds {
     @route_to(path, :keep) is some(route) and @is_resolution(result, route)
   }
@@ -121,11 +123,12 @@ pub fn Namespace.get(self, path: Str) -> read T fails Problem {
   from self
   claim terminates
   claim never panics
-  claim if succeeds {
-    @route_to(path, :follow) is some(route)
+  claim if @route_to(path, :follow) is some(route)
       and @tree.nodes.get(shown(@tree, route)) is some(node)
-      and node.entry is :value(value)
-      and identical(result, value)
+      and node.entry is :value(value) {
+    succeeds and identical(result, value)
+  } else {
+    fails
   }
 
   walk = @walk(paths.parse(path))

@@ -45,7 +45,7 @@ pub proof fn path_goes_straight<T: Owned>(
   }
 }
 
-spec fn partway<T: Owned>(tree: Tree<T>, route: [Id], done: Int, keeps_last: Bool) -> Position {
+pub spec fn partway<T: Owned>(tree: Tree<T>, route: [Id], done: Int, keeps_last: Bool) -> Position {
   require 0 <= done <= route.size
 
   Position { route: route[..done], parts: name_parts(tree, route)[done..], keeps_last }

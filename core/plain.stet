@@ -1,6 +1,7 @@
 // What a path means, for claims to use. This is the textbook lookup, which puts a link's target in
 // place of its name and goes on until it has no links left to spend. It has no notion of a loop,
 // and none of it is built.
+import ./loops
 import ./paths { Part, parts_of, spelled }
 import ./problem { Problem }
 import ./tree { Id, Tree, root }
@@ -100,7 +101,9 @@ pub spec fn Position.fails_with<T: Owned>(
   end = @end(tree, link_limit)
   match problem {
     :too_many_links(links) => end.is_at_link(tree) and as_bytes(links) == @links(tree, link_limit)
-    :link_loop(_) => true
+    :link_loop(links) => loops.is_loop(tree, links)
+      and loops.is_hopeless(tree, self)
+      and every link in links { @links(tree, link_limit).has(link) }
     else => end.is_dead_end(tree, problem)
   }
 }

@@ -1,4 +1,7 @@
 // Follows a path through a tree, one part at a time.
+part proofs/walk
+
+import ./loops
 import ./paths { Part }
 import ./plain { Position, as_bytes }
 import ./problem { Problem }
@@ -59,25 +62,6 @@ pub spec fn Walk.avoids_links<T: Owned>(self, tree: Tree<T>) -> Bool {
   }
 }
 
-spec fn parts_in(tasks: [Task]) -> [Part] {
-  claim if tasks.first() is some(:part(_)) { not result.is_empty() }
-
-  last = tasks.last() else return []
-  (if last is :part(part) { [part] } else { [] }) + parts_in(tasks[..tasks.size - 1])
-}
-
-// Where the plain lookup would be at this point.
-spec fn Walk.as_plain(self, last_link: LastLink) -> Position {
-  Position { route: @route, parts: parts_in(@tasks), keeps_last: last_link is :keep }
-}
-
-spec fn Walk.plain_with(self, next: Part, last_link: LastLink) -> Position {
-  Position { ..@as_plain(last_link), parts: [next] + parts_in(@tasks) }
-}
-
-// A link is only kept if it's the last task, so that has to be the path's own last part.
-spec fn Walk.ends_in_part(self) -> Bool { @tasks.first() is not some(:close_link(_)) }
-
 // Returns the entry that the walk's path names, which a mount may cover.
 pub fn Walk.point(self) -> Id { @route.last() else root }
 
@@ -127,6 +111,8 @@ pub fn Walk.follow<T: Owned>(edit self, tree: Tree<T>, parts: [Part], last_link:
 
   if parts.first() is not some(:root) { @go_to_root(tree) }
   @schedule(parts)
+  proof loops.leads_to_itself(tree, start, 0)
+  proof parts_open_nothing(tree, start, [], @tasks, [], parts.size)
   while @tasks.pop() is some(task) {
     invariant @is_in(tree) and (last_link is :keep or @avoids_links(tree))
     invariant @link_limit == old @link_limit and @followed_links.size <= @link_limit
@@ -134,6 +120,16 @@ pub fn Walk.follow<T: Owned>(edit self, tree: Tree<T>, parts: [Part], last_link:
     invariant start.end(tree, limit) == @as_plain(last_link).end(tree, limit - @followed_links.size)
     invariant start.links(tree, limit)
       == as_bytes(@followed_links) + @as_plain(last_link).links(tree, limit - @followed_links.size)
+    invariant loops.leads_to(tree, start, @as_plain(last_link), 0)
+    invariant are_open(
+      tree,
+      @as_plain(last_link),
+      @tasks,
+      @open_links.keys(),
+      parts_in(@tasks).size,
+    )
+    invariant loops.is_chain(tree, @open_links.keys())
+    invariant every link in @open_links.keys() { @followed_links.has(link) }
     decreases (@link_limit - @followed_links.size, @tasks.size)
 
     match task {
@@ -141,7 +137,25 @@ pub fn Walk.follow<T: Owned>(edit self, tree: Tree<T>, parts: [Part], last_link:
         spec here = @plain_with(part, last_link)
         proof unfold here.end(tree, limit - @followed_links.size)
         proof unfold here.links(tree, limit - @followed_links.size)
+        spec (tasks, open) = (@tasks, @open_links.keys())
+        proof loops.leads_on(tree, start, here, 0, 0)
+        proof stay_open(tree, here, tasks, open, here.parts.size, here.parts.size - 1)
+        proof if here.is_at_link(tree) {
+          loops.starts_following(tree, here)
+          reopening_is_hopeless(tree, start, here, tasks, open, here.parts.size)
+        }
+
         @take_part(tree, part, last_link)
+        proof if here.is_at_link(tree) {
+          parts_open_nothing(
+            tree,
+            here.next(tree),
+            @tasks[..tasks.size + 1],
+            @tasks,
+            @open_links.keys(),
+            parts_in(@tasks).size,
+          )
+        }
       }
       :close_link(link) => @open_links.swap_remove(link)
     }
@@ -150,13 +164,11 @@ pub fn Walk.follow<T: Owned>(edit self, tree: Tree<T>, parts: [Part], last_link:
 
 fn Walk.schedule(edit self, parts: [Part]) {
   claim parts_in(@tasks) == parts + parts_in(old @tasks)
-  claim (old @tasks).is_prefix_of(@tasks)
-  claim every i in old @tasks.size..@tasks.size { @tasks[i] is :part(_) }
+  claim adds_parts(old @tasks, @tasks)
 
   for at, part in reverse parts {
     invariant parts_in(@tasks) == parts[at..] + parts_in(old @tasks)
-    invariant (old @tasks).is_prefix_of(@tasks)
-    invariant every i in old @tasks.size..@tasks.size { @tasks[i] is :part(_) }
+    invariant adds_parts(old @tasks, @tasks)
 
     @tasks.push(:part(part))
   }
@@ -166,6 +178,7 @@ fn Walk.take_part<T: Owned>(edit self, tree: Tree<T>, part: Part, last_link: Las
   proved require @is_in(tree)
   proved require last_link is :follow or @ends_in_part()
   spec here = (old self).plain_with(part, last_link)
+  spec open = (old @open_links).keys()
 
   claim @is_in(tree) and @link_limit == old @link_limit
   claim if last_link is :follow and (old self).avoids_links(tree) { @avoids_links(tree) }
@@ -178,8 +191,15 @@ fn Walk.take_part<T: Owned>(edit self, tree: Tree<T>, part: Part, last_link: Las
     if here.is_at_link(tree) {
       as_bytes(@followed_links) == as_bytes(old @followed_links) + [here.path_ahead(tree)]
         and @followed_links.size <= @link_limit
+        and @followed_links.last() is some(link)
+        and @followed_links == old @followed_links + [link]
+        and not open.has(link)
+        and @open_links.keys() == open + [link]
+        and adds_parts(old @tasks + [Task.close_link(link)], @tasks)
     } else {
-      @followed_links == old @followed_links and @tasks == old @tasks
+      @followed_links == old @followed_links
+        and @tasks == old @tasks
+        and identical(@open_links, old @open_links)
     }
   }
 
@@ -188,7 +208,10 @@ fn Walk.take_part<T: Owned>(edit self, tree: Tree<T>, part: Part, last_link: Las
       :too_many_links(links) => here.is_at_link(tree)
         and old @followed_links.size >= @link_limit
         and as_bytes(links) == as_bytes(old @followed_links) + [here.path_ahead(tree)]
-      :link_loop(_) => true
+      :link_loop(links) => here.is_at_link(tree)
+        and 0 < links.size <= open.size
+        and links == open[open.size - links.size..]
+        and links[0] == here.path_ahead(tree)
       else => here.is_dead_end(tree, problem)
     }
   }

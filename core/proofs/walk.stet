@@ -1,0 +1,115 @@
+// How a walk's tasks and open links stand for a position of the plain lookup.
+part of walk
+
+spec fn parts_in(tasks: [Task]) -> [Part] {
+  claim if tasks.first() is some(:part(_)) { not result.is_empty() }
+
+  last = tasks.last() else return []
+  (if last is :part(part) { [part] } else { [] }) + parts_in(tasks[..tasks.size - 1])
+}
+
+// Where the plain lookup would be at this point.
+spec fn Walk.as_plain(self, last_link: LastLink) -> Position {
+  Position { route: @route, parts: parts_in(@tasks), keeps_last: last_link is :keep }
+}
+
+spec fn Walk.plain_with(self, next: Part, last_link: LastLink) -> Position {
+  Position { ..@as_plain(last_link), parts: [next] + parts_in(@tasks) }
+}
+
+// A link is only kept if it's the last task, so that has to be the path's own last part.
+spec fn Walk.ends_in_part(self) -> Bool { @tasks.first() is not some(:close_link(_)) }
+
+spec fn adds_parts(before: [Task], after: [Task]) -> Bool {
+  before.is_prefix_of(after) and every i in before.size..after.size { after[i] is :part(_) }
+}
+
+// Whether these are the links that the tasks will close, and the lookup is following each of them.
+// `own` is as in `is_following`, for the innermost.
+spec fn are_open<T: Owned>(
+  tree: Tree<T>,
+  here: Position,
+  tasks: [Task],
+  links: [Text],
+  own: Int,
+) -> Bool {
+  last = tasks.last() else return links.is_empty()
+  below = tasks[..tasks.size - 1]
+  :close_link(link) = last else return are_open(tree, here, below, links, own)
+
+  later = parts_in(below).size
+  links.last() == link
+    and loops.is_following(tree, here, link, later, own)
+    and are_open(tree, here, below, links[..links.size - 1], later)
+}
+
+proof fn parts_open_nothing<T: Owned>(
+  tree: Tree<T>,
+  here: Position,
+  before: [Task],
+  after: [Task],
+  links: [Text],
+  own: Int,
+) {
+  require adds_parts(before, after) and are_open(tree, here, before, links, own)
+  claim are_open(tree, here, after, links, own)
+
+  if before.size < after.size {
+    parts_open_nothing(tree, here, before, after[..after.size - 1], links, own)
+  }
+}
+
+proof fn stay_open<T: Owned>(
+  tree: Tree<T>,
+  here: Position,
+  tasks: [Task],
+  links: [Text],
+  own: Int,
+  fewer: Int,
+) {
+  require are_open(tree, here, tasks, links, own)
+  require parts_in(tasks).size <= fewer <= own and fewer < here.parts.size
+  claim are_open(tree, here.next(tree), tasks, links, fewer)
+  claim if here.is_at_link(tree) and own == here.parts.size and links.last() is some(innermost) {
+    loops.needs(tree, innermost, here.path_ahead(tree))
+  }
+
+  if tasks.last() is some(last) {
+    below = tasks[..tasks.size - 1]
+    if last is :close_link(link) {
+      later = parts_in(below).size
+      loops.keeps_following(tree, here, link, later, own, fewer)
+      stay_open(tree, here, below, links[..links.size - 1], later, later)
+    } else {
+      stay_open(tree, here, below, links, own, fewer)
+    }
+  }
+}
+
+proof fn reopening_is_hopeless<T: Owned>(
+  tree: Tree<T>,
+  start: Position,
+  here: Position,
+  tasks: [Task],
+  links: [Text],
+  own: Int,
+) {
+  require loops.leads_to(tree, start, here, 0)
+    and tree.is_route(here.route)
+    and here.is_at_link(tree)
+  require are_open(tree, here, tasks, links, own) and parts_in(tasks).size < here.parts.size
+  claim every link in links {
+    if link == here.path_ahead(tree) { loops.is_hopeless(tree, start) }
+  }
+
+  if tasks.last() is some(last) {
+    below = tasks[..tasks.size - 1]
+    if last is :close_link(link) {
+      later = parts_in(below).size
+      if link == here.path_ahead(tree) { loops.loop_is_hopeless(tree, start, here, later, own) }
+      reopening_is_hopeless(tree, start, here, below, links[..links.size - 1], later)
+    } else {
+      reopening_is_hopeless(tree, start, here, below, links, own)
+    }
+  }
+}
