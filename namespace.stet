@@ -46,6 +46,21 @@ spec fn Namespace.route_to(self, path: [u8], last_link: LastLink) -> List<Id>? {
   Position { parts: parts_of(path), keeps_last: last_link is :keep }.found(@tree, @link_limit)
 }
 
+// The entry that a path's last name is, which is the one that `inspect` gets to.
+spec fn Namespace.named_by(self, path: [u8]) -> Id? {
+  if parts_of(path).last() is not some(:name(_)) { return none }
+  route = @route_to(path, :keep) else return none
+  route.last()
+}
+
+// The route to the folder that a path's last name is in, or would be, and that name.
+spec fn Namespace.slot_for(self, path: [u8]) -> (List<Id>, Text)? {
+  parts = parts_of(path)
+  some(:name(name)) = parts.last() else return none
+  route = Position { parts: parts[..parts.size - 1] }.found(@tree, @link_limit) else return none
+  if @tree.is_folder(shown(@tree, route)) { (route, name) } else { none }
+}
+
 // Whether this is the reason why a path leads nowhere.
 spec fn Namespace.is_reason(self, problem: Problem, path: [u8], last_link: LastLink) -> Bool {
   if path.is_empty() { return problem is :empty_path }
@@ -178,9 +193,17 @@ pub fn Namespace.move(edit self, path: Str, new_path: Str) fails Problem {
 // Removes a value, an empty folder or a link, and returns it. A link's target is left alone.
 pub fn Namespace.remove(edit self, path: Str) -> ignorable Entry<T> fails Problem {
   claim if succeeds {
-    (old self).taken_place(path) returns found
-      and not @tree.nodes.has(found.0)
-      and @tree.keeps_all_but(old @tree, found.0)
+    (old self).named_by(path) is some(id)
+      and (old @tree).nodes.get(id) is some(node)
+      and identical(result, node.entry)
+      and not @tree.nodes.has(id)
+      and @tree.keeps_all_but(old @tree, id)
+  }
+
+  // It only refuses a folder that has entries, or that a mount needs.
+  claim if (old self).named_by(path) is some(id) and (old @tree).nodes.get(id) is some(node) {
+    succeeds
+      == (node.entry is not :folder or (node.children.is_empty() and (old @tree).is_unused(id)))
   }
 
   // Removing a link costs no value and no folder.
@@ -189,6 +212,7 @@ pub fn Namespace.remove(edit self, path: Str) -> ignorable Entry<T> fails Proble
   }
 
   (id, place) = @taken_place(path)
+  proof tree.only_folders_have_entries(@tree, id)
   @tree.check_not_in_use(id)
   if not @tree.node(id).children.is_empty() { fail :not_empty(place.path) }
   @tree.remove(id)
@@ -198,17 +222,18 @@ pub fn Namespace.remove(edit self, path: Str) -> ignorable Entry<T> fails Proble
 pub fn Namespace.remove_all(edit self, path: Str) fails Problem {
   // An entry only goes if it's the one that was named, or its own folder goes.
   claim if succeeds {
-    (old self).taken_place(path) returns found
-      and not @tree.nodes.has(found.0)
+    (old self).named_by(path) is some(top)
+      and not @tree.nodes.has(top)
       and every id, node in old @tree.nodes {
-        id == found.0
+        id == top
           or @tree.keeps(old @tree, id)
           or ((old @tree).is_folder(node.parent) and not @tree.nodes.has(node.parent))
       }
   }
 
-  claim if succeeds and (old self).taken_place(path) returns found {
-    (old @tree).is_folder(found.0) or @tree.keeps_all_but(old @tree, found.0)
+  // A link or a value can always be removed, and goes alone.
+  claim if (old self).named_by(path) is some(id) and not (old @tree).is_folder(id) {
+    succeeds and @tree.keeps_all_but(old @tree, id)
   }
 
   (id, _) = @taken_place(path)
@@ -317,6 +342,15 @@ fn Namespace.walk(self, parts: [Part]) -> Walk fails Problem {
 }
 
 fn Namespace.place(self, path: Str) -> Place fails Problem {
+  claim succeeds == (@slot_for(path) is not none)
+  claim if succeeds {
+    @slot_for(path) is some((route, name))
+      and @tree.is_route(route)
+      and result.folder == shown(@tree, route)
+      and result.name == name
+      and paths.is_name(name)
+  }
+
   (parts, name) = paths.split_name(path)
   walk = @walk(parts)
   Place { folder: walk.folder(@tree), path: paths.join(walk.path(@tree), name), name }
@@ -330,6 +364,16 @@ fn Namespace.free_place(self, path: Str) -> Place fails Problem {
 
 // Finds the entry that has this name. If that's a link, it isn't followed.
 fn Namespace.taken_place(self, path: Str) -> (Id, Place) fails Problem {
+  claim if succeeds { @named_by(path) == result.0 } else { @named_by(path) is none }
+  claim if succeeds { @tree.nodes.has(result.0) and result.0 != tree.root }
+
+  spec parts = parts_of(path)
+  proof if parts.last() is some(:name(name)) {
+    folder = Position { parts: parts[..parts.size - 1] }
+    laws.last_name_is_kept(@tree, folder, name, @link_limit)
+    prove laws.extended(folder, [Part.name(name)], true) == Position { parts, keeps_last: true }
+  }
+
   place = @place(path)
   id = @tree.child(place.folder, place.name) else fail :missing(place.path)
   (id, place)

@@ -84,3 +84,60 @@ proof fn goes_partway<T: Owned>(
     unfold above.links(tree, links_left)
   }
 }
+
+pub spec fn extended(here: Position, rest: [Part], keeps_last: Bool) -> Position {
+  Position { route: here.route, parts: here.parts + rest, keeps_last }
+}
+
+// The parts that come later make no difference until they're reached.
+pub proof fn step_ignores_rest<T: Owned>(
+  tree: Tree<T>,
+  here: Position,
+  rest: [Part],
+  keeps_last: Bool,
+) {
+  require not here.keeps_last
+    and not here.parts.is_empty()
+    and (not rest.is_empty() or not keeps_last)
+
+  longer = extended(here, rest, keeps_last)
+  claim longer.can_go_on(tree) == here.can_go_on(tree)
+  claim longer.target_ahead(tree) == here.target_ahead(tree)
+  claim longer.path_ahead(tree) == here.path_ahead(tree)
+  claim longer.next(tree) == extended(here.next(tree), rest, keeps_last)
+}
+
+// A lookup that keeps its last name finds that name's folder, and then just steps down.
+pub proof fn last_name_is_kept<T: Owned>(
+  tree: Tree<T>,
+  start: Position,
+  name: Text,
+  links_left: Int,
+) {
+  require not start.keeps_last
+  decreases (max(0, links_left), start.parts.size)
+
+  whole = extended(start, [Part.name(name)], true)
+  claim if start.found(tree, links_left) is some(folder)
+      and tree.is_folder(shown(tree, folder))
+      and tree.child(shown(tree, folder), name) is some(id) {
+    whole.found(tree, links_left) == folder + [id]
+  } else {
+    whole.found(tree, links_left) is none
+  }
+
+  unfold start.end(tree, links_left)
+  unfold whole.end(tree, links_left)
+  if start.parts.is_empty() {
+    unfold whole.next(tree).end(tree, links_left)
+  } else {
+    step_ignores_rest(tree, start, [Part.name(name)], true)
+    if start.is_at_link(tree) {
+      if links_left > 0 {
+        last_name_is_kept(tree, start.next(tree), name, links_left - 1)
+      }
+    } else if start.can_go_on(tree) {
+      last_name_is_kept(tree, start.next(tree), name, links_left)
+    }
+  }
+}

@@ -1,6 +1,6 @@
 // What it means for links to form a loop, and why a path that runs into one can't be resolved with
 // any limit. None of this is built.
-import ./laws
+import ./laws { extended, step_ignores_rest }
 import ./paths { Part, parts_of }
 import ./plain { Position }
 import ./tree { Tree }
@@ -99,10 +99,6 @@ spec fn cut(here: Position, later: Int) -> Position {
   Position { route: here.route, parts: here.parts[..here.parts.size - later] }
 }
 
-spec fn extended(here: Position, rest: [Part], keeps_last: Bool) -> Position {
-  Position { route: here.route, parts: here.parts + rest, keeps_last }
-}
-
 pub proof fn leads_to_itself<T: Owned>(tree: Tree<T>, start: Position, spare: Int) {
   claim leads_to(tree, start, start, spare)
 
@@ -154,24 +150,6 @@ proof fn stays_stopped<T: Owned>(tree: Tree<T>, start: Position, earlier: Int, l
   claim after(tree, start, earlier).can_go_on(tree)
 
   if earlier < later and later > 0 { stays_stopped(tree, start, earlier, later - 1) }
-}
-
-// The parts that come later make no difference until they're reached.
-proof fn step_ignores_rest<T: Owned>(
-  tree: Tree<T>,
-  here: Position,
-  rest: [Part],
-  keeps_last: Bool,
-) {
-  require not here.keeps_last
-    and not here.parts.is_empty()
-    and (not rest.is_empty() or not keeps_last)
-
-  longer = extended(here, rest, keeps_last)
-  claim longer.can_go_on(tree) == here.can_go_on(tree)
-  claim longer.target_ahead(tree) == here.target_ahead(tree)
-  claim longer.path_ahead(tree) == here.path_ahead(tree)
-  claim longer.next(tree) == extended(here.next(tree), rest, keeps_last)
 }
 
 proof fn steps_ignore_rest<T: Owned>(

@@ -1,4 +1,6 @@
 // The entries as they're stored, by id. Nothing here follows a path.
+part proofs/tree
+
 import ./mounts { MountTable }
 import ./paths { is_name, spelled }
 import ./problem { Mount, Problem }
@@ -193,7 +195,7 @@ pub fn Tree.describe_mount(self, source: Id, point: Id) -> Mount {
 
 // Fails if this entry is the source or the point of a mount.
 pub fn Tree.check_not_in_use(self, id: Id) fails Problem {
-  claim if succeeds { @is_unused(id) }
+  claim succeeds == @is_unused(id)
 
   if @mounts.sources_on(id).last() is some(source) { fail :in_use(@describe_mount(source, id)) }
   if @mounts.points_of(id).first() is some(point) { fail :in_use(@describe_mount(id, point)) }
@@ -333,11 +335,12 @@ pub fn Tree.remove(edit self, top: Id) -> Entry<T> fails Problem {
     @keeps_all_but(old self, top)
   }
 
-  spec children = @nodes[top].children
-  prove children.is_empty() or @is_folder(top) by {
-    if not children.is_empty() { prove @nodes[children.entry_list()[0].value].parent == top }
+  claim if not (old self).is_folder(top)
+      or ((old @nodes)[top].children.is_empty() and (old self).is_unused(top)) {
+    succeeds
   }
 
+  proof only_folders_have_entries(self, top)
   doomed = @subtree(top)
   for at, id in doomed {
     invariant every checked in doomed[..at] { @is_unused(checked) }
