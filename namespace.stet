@@ -185,9 +185,22 @@ pub fn Namespace.move(edit self, path: Str, new_path: Str) fails Problem {
     @tree.nodes.get(id) is some(now) and identical(now.entry, node.entry)
   }
 
+  // The entry is at its new path with all that's in it, and the others keep theirs.
+  claim if succeeds {
+    (old self).named_by(path) is some(id)
+      and (old self).slot_for(new_path) is some((folder, name))
+      and (old @tree).child(shown(old @tree, folder), name) is none
+      and @tree.keeps_all_but(old @tree, id)
+      and laws.has_new_path(old @tree, @tree, id, folder, name)
+      and laws.keeps_other_paths(old @tree, @tree, id)
+  }
+
   (id, place) = @taken_place(path)
   new_place = @free_place(new_path)
   if not @tree.move(id, new_place.folder, new_place.name) { fail :inside_itself(place.path) }
+  proof if (old self).slot_for(new_path) is some((folder, name)) {
+    laws.move_changes_one_path(old @tree, @tree, id, folder, name)
+  }
 }
 
 // Removes a value, an empty folder or a link, and returns it. A link's target is left alone.

@@ -1,7 +1,10 @@
 // What follows from the plain lookup. None of this is built.
-import ./paths { Part, is_name, parts_of, spelling_reads_back }
+import ./paths { Part, is_name, parts_of, spelled, spelling_reads_back }
 import ./plain { Position, shown }
-import ./tree { Id, Tree, root }
+import ./tree {
+  Id, Tree, move_spares_route, moved_is_off_route, on_route, root, route_goes_on,
+  route_has_no_repeats,
+}
 
 // The parts that name these entries.
 pub spec fn name_parts<T: Owned>(tree: Tree<T>, ids: [Id]) -> [Part] {
@@ -139,5 +142,119 @@ pub proof fn last_name_is_kept<T: Owned>(
     } else if start.can_go_on(tree) {
       last_name_is_kept(tree, start.next(tree), name, links_left)
     }
+  }
+}
+
+// Whether a path names the last entry on a route, by way of that route.
+pub spec fn reaches<T: Owned>(tree: Tree<T>, path: [u8], route: [Id]) -> Bool {
+  opaque
+  every link_limit: Size {
+    Position { parts: parts_of(path), keeps_last: true }.found(tree, link_limit) == route
+  }
+}
+
+pub proof fn path_reaches_route<T: Owned>(tree: Tree<T>, route: [Id]) {
+  require tree.is_route(route)
+  claim reaches(tree, tree.path_of(route), route)
+
+  prove every link_limit: Size {
+    Position { parts: parts_of(tree.path_of(route)), keeps_last: true }.found(tree, link_limit)
+      == route
+  } by {
+    path_goes_straight(tree, route, true, link_limit)
+  }
+
+  unfold reaches(tree, tree.path_of(route), route)
+}
+
+// Whether every path that didn't go through this entry still names what it did.
+pub spec fn keeps_other_paths<T: Owned>(before: Tree<T>, after: Tree<T>, id: Id) -> Bool {
+  every route: List<Id> {
+    if before.is_route(route) and not route.has(id) { reaches(after, before.path_of(route), route) }
+  }
+}
+
+// Whether an entry is now under this name at the end of the route `folder`, and all that was seen
+// inside it is still seen there, by the same names.
+pub spec fn has_new_path<T: Owned>(
+  before: Tree<T>,
+  after: Tree<T>,
+  id: Id,
+  folder: [Id],
+  name: Text,
+) -> Bool {
+  names = before.names_of(folder) + [name]
+  reaches(after, spelled(names), folder + [id]) and every route: List<Id> {
+    every at in 0..route.size {
+      if before.is_route(route) and route[at] == id {
+        reaches(after, spelled(names + before.names_of(route[at + 1..])), folder + route[at..])
+      }
+    }
+  }
+}
+
+pub proof fn move_changes_one_path<T: Owned>(
+  before: Tree<T>,
+  after: Tree<T>,
+  id: Id,
+  folder: [Id],
+  name: Text,
+) {
+  require after.has_moved(before, id) and before.is_route(folder)
+  require after.child(shown(before, folder), name) == id
+  claim keeps_other_paths(before, after, id)
+  claim has_new_path(before, after, id, folder, name)
+
+  prove every route: List<Id> {
+    if before.is_route(route) and not route.has(id) { reaches(after, before.path_of(route), route) }
+  } by {
+    move_spares_route(before, after, id, route)
+    path_reaches_route(after, route)
+  }
+
+  moved_is_off_route(before, after, id, folder)
+  move_spares_route(before, after, id, folder)
+  names = before.names_of(folder) + [name]
+  prove after.is_route(folder + [id]) and after.names_of(folder + [id]) == names
+  path_reaches_route(after, folder + [id])
+  prove every route: List<Id> {
+    every at in 0..route.size {
+      if before.is_route(route) and route[at] == id {
+        reaches(after, spelled(names + before.names_of(route[at + 1..])), folder + route[at..])
+      }
+    }
+  } by {
+    route_has_no_repeats(before, route, at)
+    contents_follow(before, after, folder, route, at, route.size)
+    path_reaches_route(after, folder + route[at..])
+  }
+}
+
+proof fn contents_follow<T: Owned>(
+  before: Tree<T>,
+  after: Tree<T>,
+  folder: [Id],
+  route: [Id],
+  at: Int,
+  end: Int,
+) {
+  require 0 <= at < end <= route.size and before.is_route(route)
+  require after.has_moved(before, route[at]) and after.is_route(folder + [route[at]])
+  require every i in at + 1..route.size { route[i] != route[at] }
+  claim after.is_route(folder + route[at..end])
+  claim after.names_of(folder + route[at..end])
+    == after.names_of(folder + [route[at]]) + before.names_of(route[at + 1..end])
+
+  if end > at + 1 {
+    contents_follow(before, after, folder, route, at, end - 1)
+    last = route[end - 1]
+    on_route(before, route, end - 1)
+    prove after.keeps(before, last)
+    prove folder + route[at..end] == folder + route[at..end - 1] + [last]
+    route_goes_on(after, folder + route[at..end - 1], last)
+    prove before.names_of(route[at + 1..end])
+      == before.names_of(route[at + 1..end - 1]) + [before.nodes[last].name]
+  } else {
+    prove route[at..end] == [route[at]]
   }
 }

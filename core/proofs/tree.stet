@@ -11,3 +11,96 @@ pub proof fn only_folders_have_entries<T: Owned>(tree: Tree<T>, id: Id) {
     prove tree.nodes[children.entry_list()[0].value].parent == id
   }
 }
+
+// This grows along every route, since an entry and its mounts are deeper than its parent.
+spec fn Tree.rank(self, id: Id) -> Int {
+  claim result >= 0
+
+  if id != root and @nodes.get(id) is some(node) { @depths[node.parent].value + 1 } else { 0 }
+}
+
+proof fn shown_is_deeper<T: Owned>(tree: Tree<T>, outer: Id, inner: Id) {
+  require tree.nodes.has(outer) and tree.nodes.has(inner) and inner != root
+  require tree.nodes[inner].parent == tree.shown_at(outer)
+  claim tree.rank(outer) < tree.rank(inner)
+}
+
+// What's known of one entry on a route.
+pub proof fn on_route<T: Owned>(tree: Tree<T>, route: [Id], at: Int) {
+  require tree.is_route(route) and 0 <= at < route.size
+
+  id = route[at]
+  claim tree.nodes.has(id) and id != root and is_name(tree.nodes[id].name)
+  claim tree.nodes[id].parent == tree.shown_at(if at == 0 { root } else { route[at - 1] })
+}
+
+// A route goes on to any entry of the folder that's shown at its end.
+pub proof fn route_goes_on<T: Owned>(tree: Tree<T>, route: [Id], id: Id) {
+  require tree.is_route(route) and tree.nodes.has(id) and id != root
+  require tree.nodes[id].parent == tree.shown_at(route.last() else root)
+  claim tree.is_route(route + [id])
+  claim tree.names_of(route + [id]) == tree.names_of(route) + [tree.nodes[id].name]
+}
+
+proof fn route_gets_deeper<T: Owned>(tree: Tree<T>, route: [Id], upper: Int, lower: Int) {
+  require tree.is_route(route) and 0 <= upper < lower < route.size
+  claim tree.rank(route[upper]) < tree.rank(route[lower])
+
+  shown_is_deeper(tree, route[lower - 1], route[lower])
+  if upper < lower - 1 { route_gets_deeper(tree, route, upper, lower - 1) }
+}
+
+pub proof fn route_has_no_repeats<T: Owned>(tree: Tree<T>, route: [Id], at: Int) {
+  require tree.is_route(route) and 0 <= at < route.size
+  claim every i in 0..route.size { i == at or route[i] != route[at] }
+
+  prove every i in 0..route.size { i == at or route[i] != route[at] } by {
+    if i != at { route_gets_deeper(tree, route, min(i, at), max(i, at)) }
+  }
+}
+
+// Whether nothing has changed but this entry's folder and name.
+pub spec fn Tree.has_moved(self, before: Tree<T>, id: Id) -> Bool {
+  @nodes.has(id) and id != root and @keeps_all_but(before, id) and identical(@mounts, before.mounts)
+}
+
+pub proof fn move_spares_route<T: Owned>(before: Tree<T>, after: Tree<T>, id: Id, route: [Id]) {
+  require after.has_moved(before, id) and before.is_route(route) and not route.has(id)
+  claim after.is_route(route) and after.names_of(route) == before.names_of(route)
+
+  prove every i in 0..route.size { after.keeps(before, route[i]) and route[i] != root }
+}
+
+// If it were on that route, it would now be inside itself.
+pub proof fn moved_is_off_route<T: Owned>(before: Tree<T>, after: Tree<T>, id: Id, route: [Id]) {
+  require after.has_moved(before, id) and before.is_route(route)
+  require after.nodes[id].parent == before.shown_at(route.last() else root)
+  claim not route.has(id)
+
+  prove every at in 0..route.size { route[at] != id } by {
+    route_ranks_above(before, after, id, route, at)
+  }
+}
+
+proof fn route_ranks_above<T: Owned>(
+  before: Tree<T>,
+  after: Tree<T>,
+  id: Id,
+  route: [Id],
+  at: Int,
+) {
+  require after.has_moved(before, id) and before.is_route(route) and 0 <= at < route.size
+  require after.nodes[id].parent == before.shown_at(route[route.size - 1])
+  decreases route.size - at
+  claim after.rank(route[at]) < after.rank(id)
+
+  prove before.nodes.has(route[at]) and after.nodes.has(route[at])
+
+  if at == route.size - 1 {
+    shown_is_deeper(after, route[at], id)
+  } else {
+    route_ranks_above(before, after, id, route, at + 1)
+    prove after.keeps(before, route[at + 1])
+    shown_is_deeper(after, route[at], route[at + 1])
+  }
+}
