@@ -9,7 +9,7 @@ must only panic explicitly
 
 import ./core/laws
 import ./core/paths { Part, parts_of }
-import ./core/plain { Position, shown }
+import ./core/plain { Position, point_of, shown }
 import ./core/problem
 import ./core/tree { Id, Tree }
 import ./core/walk { LastLink, Walk }
@@ -86,6 +86,27 @@ spec fn Namespace.is_resolution(self, found: Resolution<T>, route: [Id]) -> Bool
     and identical(found.entry, node.entry)
 }
 
+// Whether two namespaces have the same entries, and the same layers over every folder.
+pub spec fn Namespace.shows_same_as(self, other: Namespace<T>) -> Bool {
+  identical(@tree.nodes, other.tree.nodes) and every point: Id {
+    @tree.mounts.sources_on(point) == other.tree.mounts.sources_on(point)
+  }
+}
+
+// Whether the path's name was free and now has this entry, and all the others are as they were.
+spec fn Namespace.has_created(self, before: Namespace<T>, path: [u8], entry: Entry<T>) -> Bool {
+  before.slot_for(path) is some((folder, name))
+    and @tree.child(shown(before.tree, folder), name) is some(id)
+    and not before.tree.nodes.has(id)
+    and @tree.nodes.get(id) is some(node)
+    and identical(node.entry, entry)
+    and every other, _ in before.tree.nodes { @tree.keeps(before.tree, other) }
+}
+
+spec fn Namespace.is_free(self, path: [u8]) -> Bool {
+  @slot_for(path) is some((folder, name)) and @tree.child(shown(@tree, folder), name) is none
+}
+
 // Returns a namespace that has only its root folder. One path may pass through `link_limit` links.
 pub fn Namespace.new(link_limit: Size = 40) -> Namespace<T> {
   Namespace { tree: Tree<T>.new(), link_limit }
@@ -157,21 +178,45 @@ pub fn Namespace.list(self, path: Str) -> List<Text> fails Problem {
   @tree.node(folder).children.keys().sorted()
 }
 
-pub fn Namespace.create_folder(edit self, path: Str) fails Problem { @create(path, :folder) }
+pub fn Namespace.create_folder(edit self, path: Str) fails Problem {
+  claim succeeds == (old self).is_free(path)
+  claim if succeeds { @has_created(old self, path, :folder) }
+
+  @create(path, :folder)
+}
 
 pub fn Namespace.create_value(edit self, path: Str, take value: T) fails Problem {
+  claim succeeds == (old self).is_free(path)
+  claim if succeeds { @has_created(old self, path, :value(value)) }
+
   @create(path, :value(value))
 }
 
 // The target is stored as it's written, and needn't exist. Unless it starts with a slash, it's
 // followed from the link's own folder.
 pub fn Namespace.create_link(edit self, path: Str, target: Str) fails Problem {
+  claim succeeds == ((old self).is_free(path) and not target.is_empty())
+  claim if succeeds { @has_created(old self, path, :link(target)) }
+
   if target.is_empty() { fail :empty_path }
   @create(path, :link(target))
 }
 
 // Replaces the value that a path leads to, and returns the one that was there.
 pub fn Namespace.replace(edit self, path: Str, take value: T) -> ignorable T fails Problem {
+  claim if (old self).route_to(path, :follow) is some(route)
+      and (old @tree).nodes.get(shown(old @tree, route)) is some(node)
+      and node.entry is :value(previous) {
+    id = shown(old @tree, route)
+    succeeds
+      and identical(result, previous)
+      and @tree.nodes.get(id) is some(now)
+      and identical(now, tree.Node { ..node, entry: :value(value) })
+      and @tree.keeps_all_but(old @tree, id)
+  } else {
+    fails
+  }
+
   walk = @walk(paths.parse(path))
   if @tree.node(walk.position(@tree)).entry is not :value(_) { fail :not_a_value(walk.path(@tree)) }
   @tree.replace_value(walk.position(@tree), value)
@@ -188,8 +233,8 @@ pub fn Namespace.move(edit self, path: Str, new_path: Str) fails Problem {
   // The entry is at its new path with all that's in it, and the others keep theirs.
   claim if succeeds {
     (old self).named_by(path) is some(id)
+      and (old self).is_free(new_path)
       and (old self).slot_for(new_path) is some((folder, name))
-      and (old @tree).child(shown(old @tree, folder), name) is none
       and @tree.keeps_all_but(old @tree, id)
       and laws.has_new_path(old @tree, @tree, id, folder, name)
       and laws.keeps_other_paths(old @tree, @tree, id)
@@ -258,11 +303,16 @@ pub fn Namespace.remove_all(edit self, path: Str) fails Problem {
 pub fn Namespace.mount(edit self, source: Str, point: Str) -> ignorable Text fails Problem {
   // It adds one layer over the point, and changes nothing else.
   claim if succeeds {
-    (old self).walk(paths.parse(source)) returns from
-      and (old self).walk(paths.parse(point)) returns to
-      and @tree.differs_only_over(old @tree, to.point())
-      and @tree.mounts.sources_on(to.point())
-        == (old @tree).mounts.sources_on(to.point()) + [from.position(old @tree)]
+    (old self).route_to(source, :follow) is some(from)
+      and (old self).route_to(point, :follow) is some(to)
+      and @tree.differs_only_over(old @tree, point_of(to))
+      and @tree.mounts.sources_on(point_of(to))
+        == (old @tree).mounts.sources_on(point_of(to)) + [shown(old @tree, from)]
+  }
+
+  // The path that it returns still leads to the point.
+  claim if succeeds {
+    @route_to(result, :follow) == (old self).route_to(point, :follow)
   }
 
   to_source = @walk(paths.parse(source))
@@ -271,21 +321,25 @@ pub fn Namespace.mount(edit self, source: Str, point: Str) -> ignorable Text fai
   _ = to_point.folder(@tree)
   point_path = to_point.path(@tree)
   if not @tree.mount(source_id, to_point.point()) { fail :inside_itself(to_source.path(@tree)) }
+  proof tree.mount_spares_route(old @tree, @tree, to_point.route)
+  proof laws.path_goes_straight(@tree, to_point.route, false, @link_limit)
   point_path
 }
 
 // Undoes the latest mount over a folder, which reveals what that mount covered.
 pub fn Namespace.unmount(edit self, point: Str) fails Problem {
   // It takes the top layer off the point whenever there is one, and changes nothing else.
-  claim if paths.parse(point) returns parts and (old self).walk(parts) returns to {
-    layers = (old @tree).mounts.sources_on(to.point())
+  claim if (old self).route_to(point, :follow) is some(to) {
+    layers = (old @tree).mounts.sources_on(point_of(to))
     if layers.is_empty() {
       fails
     } else {
       succeeds
-        and @tree.differs_only_over(old @tree, to.point())
-        and @tree.mounts.sources_on(to.point()) == layers[..layers.size - 1]
+        and @tree.differs_only_over(old @tree, point_of(to))
+        and @tree.mounts.sources_on(point_of(to)) == layers[..layers.size - 1]
     }
+  } else {
+    fails
   }
 
   walk = @walk(paths.parse(point))
@@ -325,7 +379,8 @@ fn Namespace.create(edit self, path: Str, take entry: Entry<T>) fails Problem {
   proved require if entry is :link(target) { not target.is_empty() }
   claim if fails { identical(self, old self) }
   claim identical(@tree.mounts, old @tree.mounts)
-  claim every id, _ in old @tree.nodes { @tree.keeps(old @tree, id) }
+  claim succeeds == (old self).is_free(path)
+  claim if succeeds { @has_created(old self, path, entry) }
 
   place = @free_place(path)
   @tree.add(place.folder, place.name, entry)

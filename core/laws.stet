@@ -1,9 +1,8 @@
 // What follows from the plain lookup. None of this is built.
 import ./paths { Part, is_name, parts_of, spelled, spelling_reads_back }
-import ./plain { Position, shown }
+import ./plain { Position, point_of, shown }
 import ./tree {
-  Id, Tree, move_spares_route, moved_is_off_route, on_route, root, route_goes_on,
-  route_has_no_repeats,
+  Id, Tree, move_spares_route, moved_is_off_route, on_route, route_goes_on, route_has_no_repeats,
 }
 
 // The parts that name these entries.
@@ -23,7 +22,7 @@ pub proof fn path_goes_straight<T: Owned>(
 
   start = Position { parts: parts_of(tree.path_of(route)), keeps_last }
   claim start.parts == [Part.root] + name_parts(tree, route)
-  claim if keeps_last or not tree.is_link(route.last() else root) {
+  claim if keeps_last or not tree.is_link(point_of(route)) {
     start.end(tree, links_left) == Position { route, parts: [], keeps_last }
       and start.links(tree, links_left).is_empty()
   }
@@ -41,7 +40,7 @@ pub proof fn path_goes_straight<T: Owned>(
     goes_partway(tree, route, route.size - 1, keeps_last, links_left)
   }
 
-  if keeps_last or not tree.is_link(route.last() else root) {
+  if keeps_last or not tree.is_link(point_of(route)) {
     goes_partway(tree, route, route.size, keeps_last, links_left)
     unfold partway(tree, route, route.size, keeps_last).end(tree, links_left)
     unfold partway(tree, route, route.size, keeps_last).links(tree, links_left)
@@ -62,7 +61,7 @@ proof fn goes_partway<T: Owned>(
   links_left: Int,
 ) {
   require tree.is_route(route) and 0 <= done <= route.size
-  require done < route.size or keeps_last or not tree.is_link(route.last() else root)
+  require done < route.size or keeps_last or not tree.is_link(point_of(route))
 
   top = partway(tree, route, 0, keeps_last)
   there = partway(tree, route, done, keeps_last)

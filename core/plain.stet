@@ -13,10 +13,11 @@ pub spec data Position {
   keeps_last: Bool = false,  // Whether a link that's the very last part is left as it is.
 }
 
+// The entry that a route names, which a mount may cover.
+pub spec fn point_of(route: [Id]) -> Id { route.last() else root }
+
 // The entry that's shown at the end of a route.
-pub spec fn shown<T: Owned>(tree: Tree<T>, route: [Id]) -> Id {
-  tree.shown_at(route.last() else root)
-}
+pub spec fn shown<T: Owned>(tree: Tree<T>, route: [Id]) -> Id { tree.shown_at(point_of(route)) }
 
 // The entry that the next part names.
 pub spec fn Position.entry_ahead<T: Owned>(self, tree: Tree<T>) -> Id? {

@@ -300,7 +300,9 @@ fn Tree.enclosing(self, folder: Id) -> Set<Id> {
 pub fn Tree.add(edit self, folder: Id, name: Str, take entry: Entry<T>) {
   proved require @is_folder(folder) and @child(folder, name) is none and is_name(name)
   proved require if entry is :link(target) { not target.is_empty() }
-  claim @child(folder, name) is some(id) and identical(@nodes[id].entry, old entry)
+  claim @child(folder, name) is some(id)
+    and not (old @nodes).has(id)
+    and identical(@nodes[id].entry, old entry)
   claim every id, _ in old @nodes { @keeps(old self, id) }
 
   @nodes[folder].children[name] = @next_id
@@ -313,6 +315,9 @@ pub fn Tree.add(edit self, folder: Id, name: Str, take entry: Entry<T>) {
 pub fn Tree.replace_value(edit self, id: Id, take value: T) -> T {
   proved require @nodes.has(id) and @node(id).entry is :value(_)
   claim @keeps_all_but(old self, id)
+  claim identical((old @nodes)[id].entry, :value(result))
+  claim @nodes.get(id) is some(now)
+    and identical(now, Node { ..(old @nodes)[id], entry: :value(value) })
 
   :value(previous) = replace(edit @nodes[id].entry, :value(value)) else panic("it holds a value")
   previous
