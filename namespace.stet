@@ -174,11 +174,14 @@ pub fn Namespace.get(self, path: Str) -> read T fails Problem {
 
 // Returns the names in the folder that a path leads to, in byte order.
 pub fn Namespace.list(self, path: Str) -> List<Text> fails Problem {
+  claim terminates
+
   folder = @walk(paths.parse(path)).folder(@tree)
   @tree.node(folder).children.keys().sorted()
 }
 
 pub fn Namespace.create_folder(edit self, path: Str) fails Problem {
+  claim terminates
   claim succeeds == (old self).is_free(path)
   claim if succeeds { @has_created(old self, path, :folder) }
 
@@ -186,6 +189,7 @@ pub fn Namespace.create_folder(edit self, path: Str) fails Problem {
 }
 
 pub fn Namespace.create_value(edit self, path: Str, take value: T) fails Problem {
+  claim terminates
   claim succeeds == (old self).is_free(path)
   claim if succeeds { @has_created(old self, path, :value(value)) }
 
@@ -195,6 +199,7 @@ pub fn Namespace.create_value(edit self, path: Str, take value: T) fails Problem
 // The target is stored as it's written, and needn't exist. Unless it starts with a slash, it's
 // followed from the link's own folder.
 pub fn Namespace.create_link(edit self, path: Str, target: Str) fails Problem {
+  claim terminates
   claim succeeds == ((old self).is_free(path) and not target.is_empty())
   claim if succeeds { @has_created(old self, path, :link(target)) }
 
@@ -204,6 +209,7 @@ pub fn Namespace.create_link(edit self, path: Str, target: Str) fails Problem {
 
 // Replaces the value that a path leads to, and returns the one that was there.
 pub fn Namespace.replace(edit self, path: Str, take value: T) -> ignorable T fails Problem {
+  claim terminates
   claim if (old self).route_to(path, :follow) is some(route)
       and (old @tree).nodes.get(shown(old @tree, route)) is some(node)
       and node.entry is :value(previous) {
@@ -225,6 +231,8 @@ pub fn Namespace.replace(edit self, path: Str, take value: T) -> ignorable T fai
 // Gives an entry a new path, which has to be free. A link is moved itself, and no link's target is
 // rewritten.
 pub fn Namespace.move(edit self, path: Str, new_path: Str) fails Problem {
+  claim terminates
+
   // Nothing is lost or overwritten.
   claim every id, node in old @tree.nodes {
     @tree.nodes.get(id) is some(now) and identical(now.entry, node.entry)
@@ -250,6 +258,7 @@ pub fn Namespace.move(edit self, path: Str, new_path: Str) fails Problem {
 
 // Removes a value, an empty folder or a link, and returns it. A link's target is left alone.
 pub fn Namespace.remove(edit self, path: Str) -> ignorable Entry<T> fails Problem {
+  claim terminates
   claim if succeeds {
     (old self).named_by(path) is some(id)
       and (old @tree).nodes.get(id) is some(node)
@@ -278,6 +287,8 @@ pub fn Namespace.remove(edit self, path: Str) -> ignorable Entry<T> fails Proble
 
 // Like `remove`, but a folder goes with all that's in it. No link in it is followed.
 pub fn Namespace.remove_all(edit self, path: Str) fails Problem {
+  claim terminates
+
   // An entry only goes if it's the one that was named, or its own folder goes.
   claim if succeeds {
     (old self).named_by(path) is some(top)
@@ -301,6 +312,8 @@ pub fn Namespace.remove_all(edit self, path: Str) fails Problem {
 // Shows the folder `source` in place of the folder `point`, until it's unmounted. It returns the
 // point's canonical path, since the mount may hide a link that `point` went through.
 pub fn Namespace.mount(edit self, source: Str, point: Str) -> ignorable Text fails Problem {
+  claim terminates
+
   // It adds one layer over the point, and changes nothing else.
   claim if succeeds {
     (old self).route_to(source, :follow) is some(from)
@@ -328,6 +341,8 @@ pub fn Namespace.mount(edit self, source: Str, point: Str) -> ignorable Text fai
 
 // Undoes the latest mount over a folder, which reveals what that mount covered.
 pub fn Namespace.unmount(edit self, point: Str) fails Problem {
+  claim terminates
+
   // It takes the top layer off the point whenever there is one, and changes nothing else.
   claim if (old self).route_to(point, :follow) is some(to) {
     layers = (old @tree).mounts.sources_on(point_of(to))
@@ -349,6 +364,8 @@ pub fn Namespace.unmount(edit self, point: Str) fails Problem {
 // Returns every mount, hidden or not, in the order of their points. Those at one point are oldest
 // first.
 pub fn Namespace.mounts(self) -> List<Mount> {
+  claim terminates
+
   var mounts = List<Mount>()
   for point, sources in @tree.mounts.stacks {
     for source in sources { mounts.push(@tree.describe_mount(source, point)) }
@@ -361,6 +378,8 @@ pub fn Namespace.mounts(self) -> List<Mount> {
 // Returns the links that lead nowhere, in the order of their paths. A link is tried at each path
 // where a mount shows it, since a target with ".." may work from one and not from another.
 pub fn Namespace.audit(self) -> List<BrokenLink> {
+  claim terminates
+
   var broken = List<BrokenLink>()
   for id, node in @tree.nodes {
     :link(target) = node.entry else continue

@@ -166,6 +166,7 @@ pub fn Tree.paths_to(self, id: Id) -> List<Text> {
   var found = List<Text>(), pending: List<(Id, Text)> = [(id, "")]
   while pending.pop() is some((named, rest)) {
     invariant every next in pending { @nodes.has(next.0) }
+    decreases pending.sum(next => search_cost(@rank(next.0)))
 
     if named == root {
       found.push(if rest.is_empty() { "/" } else { rest })
@@ -173,7 +174,19 @@ pub fn Tree.paths_to(self, id: Id) -> List<Text> {
     }
 
     node = @node(named)
-    for place in @places_showing(node.parent) { pending.push((place, "/{node.name}{rest}")) }
+    spec (waiting, each) = (pending, search_cost(@rank(named) - 1))
+    places = @places_showing(node.parent)
+    for at, place in places {
+      invariant every next in pending { @nodes.has(next.0) }
+      invariant pending.sum(next => search_cost(@rank(next.0)))
+        <= waiting.sum(next => search_cost(@rank(next.0))) + at * each
+
+      proof shown_is_deeper(self, place, named)
+      proof cost_grows(@rank(place), @rank(named) - 1)
+      pending.push((place, "/{node.name}{rest}"))
+    }
+
+    prove places.size * each < search_cost(@rank(named))
   }
 
   found
@@ -181,6 +194,10 @@ pub fn Tree.paths_to(self, id: Id) -> List<Text> {
 
 // The reverse of `shown_at`.
 fn Tree.places_showing(self, folder: Id) -> List<Id> {
+  proved require @nodes.has(folder)
+  claim every place: Id { result.has(place) == (@shown_at(place) == folder) }
+  claim every place in result { @nodes.has(place) }
+
   var places = @mounts.points_of(folder)
   places.push_unique(folder)
   places.retain(place => @shown_at(place) == folder)
@@ -229,6 +246,16 @@ fn Tree.subtree(self, top: Id) -> List<Id> {
 
     invariant if @nodes[top].children.is_empty() { found == [top] }
 
+    // Nothing is found twice, so there are only so many passes.
+    invariant found.all_distinct(id => id)
+    invariant every id in found {
+      id == top or (@rank(id) > @rank(top) and found[..done].has(@nodes[id].parent))
+    }
+
+    decreases @next_id - done
+
+    proof pigeonhole_in_range(found, id => id, 0, @next_id)
+    proof entries_are_distinct(self, found[done])
     found.append(@node(found[done]).children.values())
     done += 1
   }
@@ -290,7 +317,11 @@ fn Tree.enclosing(self, folder: Id) -> Set<Id> {
       }
     }
 
+    invariant every id in found { id < @next_id }
+    decreases (@next_id - found.size, pending.size)
+
     if not found.add(inner) { continue }
+    proof pigeonhole_in_range(found.keys(), id => id, 0, @next_id)
     pending.append(@direct_holders(inner))
   }
 
