@@ -107,6 +107,24 @@ spec fn Namespace.is_free(self, path: [u8]) -> Bool {
   @slot_for(path) is some((folder, name)) and @tree.child(shown(@tree, folder), name) is none
 }
 
+// Whether a link with this target is seen at this path, and leads nowhere for this reason.
+spec fn Namespace.is_broken(self, link: BrokenLink) -> Bool {
+  @route_to(link.path, :follow) is none
+    and @is_reason(link.problem, link.path, :follow)
+    and any id, node in @tree.nodes {
+      node.entry is :link(target) and target == link.target and @tree.is_path_to(id, link.path)
+    }
+}
+
+// Whether, if this entry is a link, the list has each of its paths that leads nowhere.
+spec fn Namespace.lists_if_broken(self, links: [BrokenLink], id: Id) -> Bool {
+  every path: Text {
+    if @tree.is_link(id) and @tree.is_path_to(id, path) and @route_to(path, :follow) is none {
+      any link in links { link.path == path }
+    }
+  }
+}
+
 // Returns a namespace that has only its root folder. One path may pass through `link_limit` links.
 pub fn Namespace.new(link_limit: Size = 40) -> Namespace<T> {
   Namespace { tree: Tree<T>.new(), link_limit }
@@ -379,11 +397,24 @@ pub fn Namespace.mounts(self) -> List<Mount> {
 // where a mount shows it, since a target with ".." may work from one and not from another.
 pub fn Namespace.audit(self) -> List<BrokenLink> {
   claim terminates
+  claim every link in result { @is_broken(link) }
+  claim every id, _ in @tree.nodes { @lists_if_broken(result, id) }
 
   var broken = List<BrokenLink>()
   for id, node in @tree.nodes {
+    invariant every link in broken { @is_broken(link) }
+    invariant every other, _ in @tree.nodes { _rest.has(other) or @lists_if_broken(broken, other) }
+
     :link(target) = node.entry else continue
-    for path in @tree.paths_to(id) {
+    spec earlier = broken
+    found = @tree.paths_to(id)
+    for at, path in found {
+      invariant earlier.is_prefix_of(broken) and every link in broken { @is_broken(link) }
+      invariant every tried in found[..at] {
+        @route_to(tried, :follow) is not none or any link in broken { link.path == tried }
+      }
+
+      prove found.has(path)
       _ = @walk(paths.parse(path)) catch problem {
         broken.push(BrokenLink { path, target, problem })
       }

@@ -2,7 +2,7 @@
 part proofs/tree
 
 import ./mounts { MountTable }
-import ./paths { is_name, spelled }
+import ./paths { is_name, slashed, spelled }
 import ./problem { Mount, Problem }
 
 // An id is never used twice in one tree.
@@ -129,6 +129,16 @@ pub spec fn Tree.names_of(self, ids: [Id]) -> [Text] {
 
 pub spec fn Tree.path_of(self, route: [Id]) -> [u8] { spelled(@names_of(route)) }
 
+pub spec data Route { ids: List<Id> }
+
+// Whether this is a canonical path that names the entry.
+pub spec fn Tree.is_path_to(self, id: Id, path: [u8]) -> Bool {
+  opaque
+  any route: Route {
+    @is_route(route.ids) and (route.ids.last() else root) == id and path == @path_of(route.ids)
+  }
+}
+
 // Spells out the path that goes down from the root through each of these entries.
 pub fn Tree.path_through(self, ids: [Id]) -> Text {
   proved require every id in ids { @nodes.has(id) }
@@ -161,14 +171,22 @@ pub fn Tree.stored_path(self, id: Id) -> Text {
 // Returns every canonical path that names this entry. Mounts can give it several, or hide it.
 pub fn Tree.paths_to(self, id: Id) -> List<Text> {
   proved require @nodes.has(id)
+  claim every path: Text { result.has(path) == @is_path_to(id, path) }
+
+  proof empty_rest_adds_nothing(self, id)
 
   // Each pending entry is paired with the rest of the path, from there down.
   var found = List<Text>(), pending: List<(Id, Text)> = [(id, "")]
   while pending.pop() is some((named, rest)) {
     invariant every next in pending { @nodes.has(next.0) }
+    invariant every path: Text {
+      @is_path_to(id, path) == (found.has(path) or @is_pending(pending, path))
+    }
+
     decreases pending.sum(next => search_cost(@rank(next.0)))
 
     if named == root {
+      proof path_through_root(self, rest)
       found.push(if rest.is_empty() { "/" } else { rest })
       continue
     }
@@ -176,10 +194,17 @@ pub fn Tree.paths_to(self, id: Id) -> List<Text> {
     node = @node(named)
     spec (waiting, each) = (pending, search_cost(@rank(named) - 1))
     places = @places_showing(node.parent)
+    proof paths_through_places(self, named, rest, places)
     for at, place in places {
       invariant every next in pending { @nodes.has(next.0) }
       invariant pending.sum(next => search_cost(@rank(next.0)))
         <= waiting.sum(next => search_cost(@rank(next.0))) + at * each
+      invariant every path: Text {
+        @is_pending(pending, path)
+          == (@is_pending(waiting, path) or any done in places[..at] {
+            @is_path_through(done, ['/'] + node.name.bytes + rest.bytes, path)
+          })
+      }
 
       proof shown_is_deeper(self, place, named)
       proof cost_grows(@rank(place), @rank(named) - 1)
