@@ -266,6 +266,13 @@ pub fn Namespace.move(edit self, path: Str, new_path: Str) fails Problem {
       and laws.keeps_other_paths(old @tree, @tree, id)
   }
 
+  // With an entry and a free name, it only refuses to put a folder inside itself.
+  claim if (old self).named_by(path) is some(id)
+      and (old self).is_free(new_path)
+      and (old self).slot_for(new_path) is some((folder, _)) {
+    succeeds or (old @tree).would_enclose_itself(id, shown(old @tree, folder))
+  }
+
   (id, place) = @taken_place(path)
   new_place = @free_place(new_path)
   if not @tree.move(id, new_place.folder, new_place.name) { fail :inside_itself(place.path) }
@@ -344,6 +351,14 @@ pub fn Namespace.mount(edit self, source: Str, point: Str) -> ignorable Text fai
   // The path that it returns still leads to the point.
   claim if succeeds {
     @route_to(result, :follow) == (old self).route_to(point, :follow)
+  }
+
+  // With two folders, it only refuses a point that's inside the source.
+  claim if (old self).route_to(source, :follow) is some(from)
+      and (old self).route_to(point, :follow) is some(to)
+      and (old @tree).is_folder(shown(old @tree, from))
+      and (old @tree).is_folder(shown(old @tree, to)) {
+    succeeds or (old @tree).is_inside(point_of(to), shown(old @tree, from))
   }
 
   to_source = @walk(paths.parse(source))

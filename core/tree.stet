@@ -293,11 +293,13 @@ fn Tree.subtree(self, top: Id) -> List<Id> {
 fn Tree.direct_holders(self, inner: Id) -> List<Id> {
   proved require @nodes.has(inner)
   claim every id in result { @nodes.has(id) }
+  claim every id in result { id == root or @directly_holds(id, inner) }
   claim result.has(@nodes[inner].parent)
   claim every id, node in @nodes {
     if @mounts.sources_on(id).has(inner) { result.has(node.parent) }
   }
 
+  proof parent_holds(self, inner)
   var holders: List<Id> = [@node(inner).parent]
   points = @mounts.points_of(inner)
   for at, point in points {
@@ -306,8 +308,11 @@ fn Tree.direct_holders(self, inner: Id) -> List<Id> {
       if points[..at].has(id) { holders.has(node.parent) }
     }
 
+    invariant every id in holders { id == root or @directly_holds(id, inner) }
+
     // Projects that import this prove it again for their own type, which needs this step.
     prove @mounts.sources_on(point).has(inner)
+    proof parent_holds(self, point)
     holders.push(@node(point).parent)
   }
 
@@ -318,6 +323,7 @@ fn Tree.direct_holders(self, inner: Id) -> List<Id> {
 fn Tree.enclosing(self, folder: Id) -> Set<Id> {
   proved require @nodes.has(folder)
   claim result.has(folder)
+  claim every id in result { @encloses(id, folder) }
   claim every id, node in @nodes {
     if result.has(id) { result.has(node.parent) }
   }
@@ -328,6 +334,8 @@ fn Tree.enclosing(self, folder: Id) -> Set<Id> {
     }
   }
 
+  proof encloses_itself(self, folder)
+  proof root_encloses(self, folder)
   var found = Set<Id>(), pending: List<Id> = [folder]
   while pending.pop() is some(inner) {
     invariant every id in pending { @nodes.has(id) }
@@ -343,11 +351,18 @@ fn Tree.enclosing(self, folder: Id) -> Set<Id> {
     }
 
     invariant every id in found { id < @next_id }
+    invariant (every id in found { @encloses(id, folder) })
+      and every id in pending { @encloses(id, folder) }
     decreases (@next_id - found.size, pending.size)
 
     if not found.add(inner) { continue }
     proof pigeonhole_in_range(found.keys(), id => id, 0, @next_id)
-    pending.append(@direct_holders(inner))
+    holders = @direct_holders(inner)
+    prove every id in holders { @encloses(id, folder) } by {
+      if id != root { holder_encloses(self, id, inner, folder) }
+    }
+
+    pending.append(holders)
   }
 
   found
@@ -495,6 +510,7 @@ pub fn Tree.move(edit self, id: Id, folder: Id, name: Str) -> Bool {
   proved require @nodes.has(id) and id != root
   proved require @is_folder(folder) and @child(folder, name) is none and is_name(name)
   claim if not result { identical(self, old self) }
+  claim result or (old self).would_enclose_itself(id, folder)
   claim if result { @child(folder, name) == id }
   claim @nodes.has(id) and identical(@nodes[id].entry, (old @nodes)[id].entry)
   claim @keeps_all_but(old self, id)
@@ -518,6 +534,7 @@ pub fn Tree.move(edit self, id: Id, folder: Id, name: Str) -> Bool {
 pub fn Tree.mount(edit self, source: Id, point: Id) -> Bool {
   proved require @is_folder(source) and @is_folder(point)
   claim if not result { identical(self, old self) }
+  claim result or (old self).is_inside(point, source)
   claim if result {
     @mounts.sources_on(point) == (old @mounts).sources_on(point) + [source]
   }
@@ -558,6 +575,27 @@ pub spec fn Tree.differs_only_over(self, before: Tree<T>, point: Id) -> Bool {
 pub spec fn Tree.directly_holds(self, outer: Id, inner: Id) -> Bool {
   @nodes.get(outer) is some(node)
     and any _, child in node.children { child == inner or @mounts.sources_on(child).has(inner) }
+}
+
+// Whether the two are the same, or some way down from `outer` gets to `inner`.
+pub spec fn Tree.encloses(self, outer: Id, inner: Id) -> Bool {
+  opaque
+  any way: Route { @is_way_down(way.ids, outer, inner) }
+}
+
+spec fn Tree.is_way_down(self, way: [Id], outer: Id, inner: Id) -> Bool {
+  way.first() == outer
+    and way.last() == inner
+    and every i in 1..way.size { @directly_holds(way[i - 1], way[i]) }
+}
+
+pub spec fn Tree.is_inside(self, inner: Id, outer: Id) -> Bool {
+  inner != root and @nodes.get(inner) is some(node) and @encloses(outer, node.parent)
+}
+
+// Whether this folder is within an entry, or within something that's mounted over that entry.
+pub spec fn Tree.would_enclose_itself(self, id: Id, folder: Id) -> Bool {
+  @encloses(id, folder) or any source in @mounts.sources_on(id) { @encloses(source, folder) }
 }
 
 // Going down from a folder, through its entries and the mounts over them, never leads back to it.
