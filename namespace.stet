@@ -277,7 +277,8 @@ pub fn Namespace.move(edit self, path: Str, new_path: Str) fails Problem {
   new_place = @free_place(new_path)
   if not @tree.move(id, new_place.folder, new_place.name) { fail :inside_itself(place.path) }
   proof if (old self).slot_for(new_path) is some((folder, name)) {
-    laws.move_changes_one_path(old @tree, @tree, id, folder, name)
+    laws.move_gives_new_path(old @tree, @tree, id, folder, name)
+    laws.change_spares_other_paths(old @tree, @tree, id)
   }
 }
 
@@ -290,6 +291,7 @@ pub fn Namespace.remove(edit self, path: Str) -> ignorable Entry<T> fails Proble
       and identical(result, node.entry)
       and not @tree.nodes.has(id)
       and @tree.keeps_all_but(old @tree, id)
+      and laws.keeps_other_paths(old @tree, @tree, id)
   }
 
   // It only refuses a folder that has entries, or that a mount needs.
@@ -307,7 +309,9 @@ pub fn Namespace.remove(edit self, path: Str) -> ignorable Entry<T> fails Proble
   proof tree.only_folders_have_entries(@tree, id)
   @tree.check_not_in_use(id)
   if not @tree.node(id).children.is_empty() { fail :not_empty(place.path) }
-  @tree.remove(id)
+  entry = @tree.remove(id)
+  proof laws.change_spares_other_paths(old @tree, @tree, id)
+  entry
 }
 
 // Like `remove`, but a folder goes with all that's in it. No link in it is followed.

@@ -2,7 +2,7 @@
 import ./paths { Part, is_name, parts_of, spelled, spelling_reads_back }
 import ./plain { Position, point_of, shown }
 import ./tree {
-  Id, Tree, move_spares_route, moved_is_off_route, on_route, route_goes_on, route_has_no_repeats,
+  Id, Tree, change_spares_route, moved_is_off_route, on_route, route_goes_on, route_has_no_repeats,
 }
 
 // The parts that name these entries.
@@ -173,6 +173,18 @@ pub spec fn keeps_other_paths<T: Owned>(before: Tree<T>, after: Tree<T>, id: Id)
   }
 }
 
+pub proof fn change_spares_other_paths<T: Owned>(before: Tree<T>, after: Tree<T>, id: Id) {
+  require after.keeps_all_but(before, id) and identical(after.mounts, before.mounts)
+  claim keeps_other_paths(before, after, id)
+
+  prove every route: List<Id> {
+    if before.is_route(route) and not route.has(id) { reaches(after, before.path_of(route), route) }
+  } by {
+    change_spares_route(before, after, id, route)
+    path_reaches_route(after, route)
+  }
+}
+
 // Whether an entry is now under this name at the end of the route `folder`, and all that was seen
 // inside it is still seen there, by the same names.
 pub spec fn has_new_path<T: Owned>(
@@ -192,7 +204,7 @@ pub spec fn has_new_path<T: Owned>(
   }
 }
 
-pub proof fn move_changes_one_path<T: Owned>(
+pub proof fn move_gives_new_path<T: Owned>(
   before: Tree<T>,
   after: Tree<T>,
   id: Id,
@@ -201,18 +213,10 @@ pub proof fn move_changes_one_path<T: Owned>(
 ) {
   require after.has_moved(before, id) and before.is_route(folder)
   require after.child(shown(before, folder), name) == id
-  claim keeps_other_paths(before, after, id)
   claim has_new_path(before, after, id, folder, name)
 
-  prove every route: List<Id> {
-    if before.is_route(route) and not route.has(id) { reaches(after, before.path_of(route), route) }
-  } by {
-    move_spares_route(before, after, id, route)
-    path_reaches_route(after, route)
-  }
-
   moved_is_off_route(before, after, id, folder)
-  move_spares_route(before, after, id, folder)
+  change_spares_route(before, after, id, folder)
   names = before.names_of(folder) + [name]
   prove after.is_route(folder + [id]) and after.names_of(folder + [id]) == names
   path_reaches_route(after, folder + [id])

@@ -64,8 +64,9 @@ pub spec fn Tree.has_moved(self, before: Tree<T>, id: Id) -> Bool {
   @nodes.has(id) and id != root and @keeps_all_but(before, id) and identical(@mounts, before.mounts)
 }
 
-pub proof fn move_spares_route<T: Owned>(before: Tree<T>, after: Tree<T>, id: Id, route: [Id]) {
-  require after.has_moved(before, id) and before.is_route(route) and not route.has(id)
+pub proof fn change_spares_route<T: Owned>(before: Tree<T>, after: Tree<T>, id: Id, route: [Id]) {
+  require after.keeps_all_but(before, id) and identical(after.mounts, before.mounts)
+  require before.is_route(route) and not route.has(id)
   claim after.is_route(route) and after.names_of(route) == before.names_of(route)
 
   prove every i in 0..route.size { after.keeps(before, route[i]) and route[i] != root }
