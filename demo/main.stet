@@ -26,6 +26,9 @@ fn main() {
   assets.unmount("/theme")
   Console.print("after the unmount, the logo is {assets.get("/game/logo").file}")
 
+  assets.remove("/game/logo")
+  Console.print("without its link, the logo is still {assets.get("/theme/logo").file}")
+
   assets.create_link("/ping", "pong")
   assets.create_link("/pong", "ping")
   print_route(assets, "/ping")

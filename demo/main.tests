@@ -16,6 +16,7 @@ test "the demo shows a route, an audit, a loop and a refusal" {
     "  found snowflake.png",
     "broken link /game/cursor: /theme/cursor doesn't exist",
     "after the unmount, the logo is sun.png",
+    "without its link, the logo is still sun.png",
     "/ping:",
     "  start at /",
     "  follow /ping -> pong",
