@@ -147,7 +147,13 @@ pub fn Tree.path_through(self, ids: [Id]) -> Text {
   if ids.is_empty() { return "/" }
 
   var path = ""
-  for id in ids { path.add("/{@node(id).name}") }
+  for at, id in ids {
+    invariant path == slashed(@names_of(ids[..at]))
+
+    prove @names_of(ids[..at + 1]) == @names_of(ids[..at]) + [@nodes[id].name]
+    path.add("/{@node(id).name}")
+  }
+
   path
 }
 
@@ -612,7 +618,7 @@ proof fn way_down_gets_deeper<T: Owned>(tree: Tree<T>, way_down: [Id], end: Int)
   require every i in 1..way_down.size { tree.directly_holds(way_down[i - 1], way_down[i]) }
   claim is_deeper(tree.depths, way_down[end], way_down[0])
 
-  prove tree.directly_holds(way_down[end - 1], way_down[end])
+  held_is_deeper(tree, way_down[end - 1], way_down[end])
 
   if end > 1 { way_down_gets_deeper(tree, way_down, end - 1) }
 }

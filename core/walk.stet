@@ -208,10 +208,8 @@ fn Walk.take_part<T: Owned>(edit self, tree: Tree<T>, part: Part, last_link: Las
       :too_many_links(links) => here.is_at_link(tree)
         and old @followed_links.size >= @link_limit
         and as_bytes(links) == as_bytes(old @followed_links) + [here.path_ahead(tree)]
-      :link_loop(links) => here.is_at_link(tree)
-        and 0 < links.size <= open.size
-        and links == open[open.size - links.size..]
-        and links[0] == here.path_ahead(tree)
+      :link_loop(links) =>
+        here.is_at_link(tree) and is_tail(links, open) and links[0] == here.path_ahead(tree)
       else => here.is_dead_end(tree, problem)
     }
   }
@@ -236,6 +234,29 @@ fn Walk.take_part<T: Owned>(edit self, tree: Tree<T>, part: Part, last_link: Las
 
 // The walk stays in the link's folder, which is where a relative target starts.
 fn Walk.open_link(edit self, link: Str, target: Str) fails Problem {
+  proved require not target.is_empty()
+  spec open = (old @open_links).keys()
+
+  claim @route == old @route and @link_limit == old @link_limit
+  claim (old @tasks).is_prefix_of(@tasks)
+  claim if succeeds {
+    @followed_links == old @followed_links + [link]
+      and @followed_links.size <= @link_limit
+      and not open.has(link)
+      and @open_links.keys() == open + [link]
+      and adds_parts(old @tasks + [Task.close_link(link)], @tasks)
+      and parts_in(@tasks) == paths.parts_of(target) + parts_in(old @tasks)
+  }
+
+  claim if fails problem {
+    match problem {
+      :too_many_links(links) =>
+        old @followed_links.size >= @link_limit and links == old @followed_links + [link]
+      :link_loop(links) => is_tail(links, open) and links[0] == link
+      else => false
+    }
+  }
+
   // Passing a link twice is fine. It's only a loop if the link is needed to resolve itself.
   if @open_links.position(link) is some(at) { fail :link_loop(@open_links.keys()[at..]) }
 

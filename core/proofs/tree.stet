@@ -46,6 +46,8 @@ proof fn route_gets_deeper<T: Owned>(tree: Tree<T>, route: [Id], upper: Int, low
   require tree.is_route(route) and 0 <= upper < lower < route.size
   claim tree.rank(route[upper]) < tree.rank(route[lower])
 
+  on_route(tree, route, lower - 1)
+  on_route(tree, route, lower)
   shown_is_deeper(tree, route[lower - 1], route[lower])
   if upper < lower - 1 { route_gets_deeper(tree, route, upper, lower - 1) }
 }
@@ -69,7 +71,14 @@ pub proof fn change_spares_route<T: Owned>(before: Tree<T>, after: Tree<T>, id: 
   require before.is_route(route) and not route.has(id)
   claim after.is_route(route) and after.names_of(route) == before.names_of(route)
 
-  prove every i in 0..route.size { after.keeps(before, route[i]) and route[i] != root }
+  if route.last() is some(last) {
+    above = route[..route.size - 1]
+    change_spares_route(before, after, id, above)
+    on_route(before, route, route.size - 1)
+    prove after.keeps(before, last) and route == above + [last]
+    route_goes_on(before, above, last)
+    route_goes_on(after, above, last)
+  }
 }
 
 // If it were on that route, it would now be inside itself.
@@ -95,12 +104,14 @@ proof fn route_ranks_above<T: Owned>(
   decreases route.size - at
   claim after.rank(route[at]) < after.rank(id)
 
-  prove before.nodes.has(route[at]) and after.nodes.has(route[at])
+  on_route(before, route, at)
+  prove after.nodes.has(route[at])
 
   if at == route.size - 1 {
     shown_is_deeper(after, route[at], id)
   } else {
     route_ranks_above(before, after, id, route, at + 1)
+    on_route(before, route, at + 1)
     prove after.keeps(before, route[at + 1])
     shown_is_deeper(after, route[at], route[at + 1])
   }
@@ -302,5 +313,14 @@ proof fn root_encloses_from<T: Owned>(tree: Tree<T>, outer: Id, inner: Id) {
     parent_holds(tree, outer)
     holder_encloses(tree, tree.nodes[outer].parent, outer, inner)
     root_encloses_from(tree, tree.nodes[outer].parent, inner)
+  }
+}
+
+proof fn held_is_deeper<T: Owned>(tree: Tree<T>, outer: Id, inner: Id) {
+  require tree.directly_holds(outer, inner)
+  claim is_deeper(tree.depths, inner, outer)
+
+  prove every _, child in tree.nodes[outer].children {
+    child != root and tree.nodes.get(child) is some(node) and node.parent == outer
   }
 }

@@ -20,6 +20,10 @@ spec fn Walk.plain_with(self, next: Part, last_link: LastLink) -> Position {
 // A link is only kept if it's the last task, so that has to be the path's own last part.
 spec fn Walk.ends_in_part(self) -> Bool { @tasks.first() is not some(:close_link(_)) }
 
+spec fn is_tail(tail: [Text], links: [Text]) -> Bool {
+  0 < tail.size <= links.size and tail == links[links.size - tail.size..]
+}
+
 spec fn adds_parts(before: [Task], after: [Task]) -> Bool {
   before.is_prefix_of(after) and every i in before.size..after.size { after[i] is :part(_) }
 }
