@@ -128,11 +128,7 @@ pub proof fn last_name_is_kept<T: Owned>(
     whole.found(tree, links_left) is none
   }
 
-  unfold start.end(tree, links_left)
-  unfold whole.end(tree, links_left)
-  if start.parts.is_empty() {
-    unfold whole.next(tree).end(tree, links_left)
-  } else {
+  if not start.parts.is_empty() {
     step_ignores_rest(tree, start, [Part.name(name)], true)
     if start.is_at_link(tree) {
       if links_left > 0 {
@@ -162,8 +158,6 @@ pub proof fn path_reaches_route<T: Owned>(tree: Tree<T>, route: [Id]) {
   } by {
     path_goes_straight(tree, route, true, link_limit)
   }
-
-  unfold reaches(tree, tree.path_of(route), route)
 }
 
 // Whether every path that didn't go through this entry still names what it did.
@@ -255,9 +249,5 @@ proof fn contents_follow<T: Owned>(
     prove after.keeps(before, last)
     prove folder + route[at..end] == folder + route[at..end - 1] + [last]
     route_goes_on(after, folder + route[at..end - 1], last)
-    prove before.names_of(route[at + 1..end])
-      == before.names_of(route[at + 1..end - 1]) + [before.nodes[last].name]
-  } else {
-    prove route[at..end] == [route[at]]
   }
 }

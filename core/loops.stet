@@ -101,8 +101,6 @@ spec fn cut(here: Position, later: Int) -> Position {
 
 pub proof fn leads_to_itself<T: Owned>(tree: Tree<T>, start: Position, spare: Int) {
   claim leads_to(tree, start, start, spare)
-
-  leads_in(tree, start, start, spare, Steps { count: 0 })
 }
 
 proof fn leads_in<T: Owned>(
@@ -114,8 +112,6 @@ proof fn leads_in<T: Owned>(
 ) {
   require takes(tree, start, end, spare, steps.count)
   claim leads_to(tree, start, end, spare)
-
-  unfold leads_to(tree, start, end, spare)
 }
 
 pub proof fn leads_on<T: Owned>(
@@ -128,7 +124,6 @@ pub proof fn leads_on<T: Owned>(
   require leads_to(tree, start, here, spare) and fewer <= spare and fewer < here.parts.size
   claim leads_to(tree, start, here.next(tree), fewer)
 
-  unfold leads_to(tree, start, here, spare)
   prove every steps: Steps {
     if takes(tree, start, here, spare, steps.count) {
       leads_to(tree, start, here.next(tree), fewer)
@@ -178,7 +173,6 @@ proof fn link_has_one_place<T: Owned>(tree: Tree<T>, here: Position) {
 
   if here.entry_ahead(tree) is some(id) {
     route = here.route + [id]
-    prove tree.is_route(route)
     prove here.parts[0] == Part.name(tree.nodes[id].name)
     prove tree.names_of(route) == tree.names_of(here.route) + [tree.nodes[id].name]
     prove tree.path_of(route) == here.path_ahead(tree)
@@ -199,12 +193,7 @@ pub proof fn starts_following<T: Owned>(tree: Tree<T>, here: Position) {
 
   link_has_one_place(tree, here)
   there = first_link(tree, link)
-  prove extended(there, here.parts[1..], here.keeps_last) == here
-  step_ignores_rest(tree, there, here.parts[1..], here.keeps_last)
   leads_to_itself(tree, there.next(tree), there.next(tree).parts.size)
-  prove cut(here.next(tree), here.parts.size - 1) == there.next(tree)
-  unfold names_link(tree, link)
-  unfold is_following(tree, here.next(tree), link, here.parts.size - 1, here.next(tree).parts.size)
 }
 
 pub proof fn keeps_following<T: Owned>(
@@ -222,15 +211,10 @@ pub proof fn keeps_following<T: Owned>(
     needs(tree, link, here.path_ahead(tree))
   }
 
-  unfold is_following(tree, here, link, later, own)
   (inner, rest) = (cut(here, later), here.parts[here.parts.size - later..])
   start = first_link(tree, link).next(tree)
   prove extended(inner, rest, here.keeps_last) == here
-  step_ignores_rest(tree, inner, rest, here.keeps_last)
   leads_on(tree, start, inner, own - later, fewer - later)
-  prove cut(here.next(tree), later) == inner.next(tree)
-  unfold is_following(tree, here.next(tree), link, later, fewer)
-  unfold needs(tree, link, here.path_ahead(tree))
 }
 
 // Meeting a link inside its own target would happen again and again.
@@ -249,17 +233,12 @@ pub proof fn loop_is_hopeless<T: Owned>(
   inner = cut(here, later)
   link_has_one_place(tree, here)
   unfold is_following(tree, here, here.path_ahead(tree), later, own)
-  unfold leads_to(tree, link.next(tree), inner, own - later)
-  prove inner == extended(link, inner.parts[1..], false)
-  prove here == extended(link, here.parts[1..], here.keeps_last)
-  prove inner.can_go_on(tree)
   prove every lap: Steps {
     if lap.count >= 0 and after(tree, link.next(tree), lap.count) == inner {
       is_endless(tree, here)
     }
   } by {
     steps_add_up(tree, link, 1, lap.count)
-    prove after(tree, link, 1) == link.next(tree)
     prove every steps: Steps { after(tree, here, steps.count).can_go_on(tree) } by {
       goes_round(
         tree,
@@ -271,8 +250,6 @@ pub proof fn loop_is_hopeless<T: Owned>(
         steps.count,
       )
     }
-
-    unfold is_endless(tree, here)
   }
 
   endless_from_earlier(tree, start, here)
@@ -299,10 +276,8 @@ proof fn goes_round<T: Owned>(
   start = extended(link, rest, keeps_last)
   steps_ignore_rest(tree, link, rest, keeps_last, lap)
   if steps <= lap {
-    step_ignores_rest(tree, after(tree, link, lap), rest, keeps_last)
     stays_stopped(tree, start, steps, lap)
   } else {
-    prove after(tree, start, lap) == extended(link, more + rest, keeps_last)
     steps_add_up(tree, start, lap, steps - lap)
     goes_round(tree, link, more, lap, more + rest, keeps_last, steps - lap)
   }
@@ -312,26 +287,15 @@ proof fn endless_from_earlier<T: Owned>(tree: Tree<T>, start: Position, here: Po
   require leads_to(tree, start, here, 0) and is_endless(tree, here)
   claim is_endless(tree, start)
 
-  unfold leads_to(tree, start, here, 0)
   prove every way: Steps {
     if way.count >= 0 and after(tree, start, way.count) == here { is_endless(tree, start) }
   } by {
     prove every steps: Steps { after(tree, start, steps.count).can_go_on(tree) } by {
       more = max(0, steps.count)
-      endless_goes_on(tree, here, Steps { count: more })
       steps_add_up(tree, start, way.count, more)
       stays_stopped(tree, start, steps.count, way.count + more)
     }
-
-    unfold is_endless(tree, start)
   }
-}
-
-proof fn endless_goes_on<T: Owned>(tree: Tree<T>, start: Position, steps: Steps) {
-  require is_endless(tree, start)
-  claim after(tree, start, steps.count).can_go_on(tree)
-
-  unfold is_endless(tree, start)
 }
 
 proof fn end_can_go_on<T: Owned>(tree: Tree<T>, start: Position, steps: Int, links_left: Int) {
@@ -340,9 +304,6 @@ proof fn end_can_go_on<T: Owned>(tree: Tree<T>, start: Position, steps: Int, lin
   claim after(tree, start, steps).end(tree, links_left).can_go_on(tree)
 
   here = after(tree, start, steps)
-  endless_goes_on(tree, start, Steps { count: steps })
-  unfold here.end(tree, links_left)
-  prove after(tree, start, steps + 1) == here.next(tree)
   if not here.is_at_link(tree) {
     end_can_go_on(tree, start, steps + 1, links_left)
   } else if links_left > 0 {

@@ -74,7 +74,6 @@ pub proof fn spelling_reads_back(names: [Text]) {
   claim parts_of(spelled(names)) == [Part.root] + names.map(name => Part.name(name))
 
   slashes_split(names)
-  if names.is_empty() { parts_join([], '/', []) }
 }
 
 pub proof fn joining_adds_a_name(names: [Text], name: Text) {
@@ -92,8 +91,6 @@ proof fn slashes_split(names: [Text]) {
   if names.last() is some(last) {
     before = names[..names.size - 1]
     slashes_split(before)
-    prove slashed(names) == slashed(before) + ['/'] + last.bytes
-    parts_join(slashed(before), '/', last)
     prove meaning(last) == [Part.name(last)]
   }
 }

@@ -305,7 +305,6 @@ fn Tree.direct_holders(self, inner: Id) -> List<Id> {
     if @mounts.sources_on(id).has(inner) { result.has(node.parent) }
   }
 
-  proof parent_holds(self, inner)
   var holders: List<Id> = [@node(inner).parent]
   points = @mounts.points_of(inner)
   for at, point in points {
@@ -314,11 +313,8 @@ fn Tree.direct_holders(self, inner: Id) -> List<Id> {
       if points[..at].has(id) { holders.has(node.parent) }
     }
 
-    invariant every id in holders { id == root or @directly_holds(id, inner) }
-
     // Projects that import this prove it again for their own type, which needs this step.
     prove @mounts.sources_on(point).has(inner)
-    proof parent_holds(self, point)
     holders.push(@node(point).parent)
   }
 

@@ -166,12 +166,7 @@ fn Walk.schedule(edit self, parts: [Part]) {
   claim parts_in(@tasks) == parts + parts_in(old @tasks)
   claim adds_parts(old @tasks, @tasks)
 
-  for at, part in reverse parts {
-    invariant parts_in(@tasks) == parts[at..] + parts_in(old @tasks)
-    invariant adds_parts(old @tasks, @tasks)
-
-    @tasks.push(:part(part))
-  }
+  for part in reverse parts { @tasks.push(:part(part)) }
 }
 
 fn Walk.take_part<T: Owned>(edit self, tree: Tree<T>, part: Part, last_link: LastLink) {

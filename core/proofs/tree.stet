@@ -46,7 +46,6 @@ proof fn route_gets_deeper<T: Owned>(tree: Tree<T>, route: [Id], upper: Int, low
   require tree.is_route(route) and 0 <= upper < lower < route.size
   claim tree.rank(route[upper]) < tree.rank(route[lower])
 
-  on_route(tree, route, lower - 1)
   on_route(tree, route, lower)
   shown_is_deeper(tree, route[lower - 1], route[lower])
   if upper < lower - 1 { route_gets_deeper(tree, route, upper, lower - 1) }
@@ -76,7 +75,6 @@ pub proof fn change_spares_route<T: Owned>(before: Tree<T>, after: Tree<T>, id: 
     change_spares_route(before, after, id, above)
     on_route(before, route, route.size - 1)
     prove after.keeps(before, last) and route == above + [last]
-    route_goes_on(before, above, last)
     route_goes_on(after, above, last)
   }
 }
@@ -113,7 +111,6 @@ proof fn route_ranks_above<T: Owned>(
     route_ranks_above(before, after, id, route, at + 1)
     on_route(before, route, at + 1)
     prove after.keeps(before, route[at + 1])
-    shown_is_deeper(after, route[at], route[at + 1])
   }
 }
 
@@ -174,20 +171,11 @@ spec fn Tree.is_pending(self, pending: [(Id, Text)], path: [u8]) -> Bool {
 proof fn spelled_through<T: Owned>(tree: Tree<T>, route: Route, id: Id, rest: [u8], path: [u8]) {
   require tree.spells(route.ids, id, rest, path)
   claim tree.is_path_through(id, rest, path)
-
-  unfold tree.is_path_through(id, rest, path)
 }
 
 proof fn empty_rest_adds_nothing<T: Owned>(tree: Tree<T>, id: Id) {
   claim every path: Text {
     tree.is_path_to(id, path) == tree.is_path_through(id, "", path)
-  }
-
-  prove every path: Text {
-    tree.is_path_to(id, path) == tree.is_path_through(id, "", path)
-  } by {
-    unfold tree.is_path_to(id, path)
-    unfold tree.is_path_through(id, "", path)
   }
 }
 
@@ -229,7 +217,6 @@ proof fn paths_through_places<T: Owned>(tree: Tree<T>, id: Id, rest: [u8], place
       any place in places { tree.is_path_through(place, longer, path) }
     }
   } by {
-    unfold tree.is_path_through(id, rest, path)
     prove every route: Route {
       if tree.spells(route.ids, id, rest, path) {
         any place in places { tree.is_path_through(place, longer, path) }
@@ -237,10 +224,7 @@ proof fn paths_through_places<T: Owned>(tree: Tree<T>, id: Id, rest: [u8], place
     } by {
       above = route.ids[..route.ids.size - 1]
       on_route(tree, route.ids, route.ids.size - 1)
-      prove tree.is_route(above) and route.ids == above + [id]
-      route_goes_on(tree, above, id)
       spelled_through(tree, Route { ids: above }, above.last() else root, longer, path)
-      prove places.has(above.last() else root)
     }
   }
 
@@ -249,8 +233,6 @@ proof fn paths_through_places<T: Owned>(tree: Tree<T>, id: Id, rest: [u8], place
       if tree.is_path_through(place, longer, path) { tree.is_path_through(id, rest, path) }
     }
   } by {
-    unfold tree.is_path_through(place, longer, path)
-    prove places.has(place)
     prove every route: Route {
       if tree.spells(route.ids, place, longer, path) { tree.is_path_through(id, rest, path) }
     } by {
@@ -260,22 +242,9 @@ proof fn paths_through_places<T: Owned>(tree: Tree<T>, id: Id, rest: [u8], place
   }
 }
 
-proof fn parent_holds<T: Owned>(tree: Tree<T>, id: Id) {
-  require tree.nodes.has(id)
-
-  node = tree.nodes[id]
-  claim id == root or tree.directly_holds(node.parent, id)
-  claim id == root
-    or every source in tree.mounts.sources_on(id) { tree.directly_holds(node.parent, source) }
-
-  prove id == root or tree.nodes[node.parent].children.get(node.name) == id
-}
-
 proof fn encloses_by<T: Owned>(tree: Tree<T>, way: Route, outer: Id, inner: Id) {
   require tree.is_way_down(way.ids, outer, inner)
   claim tree.encloses(outer, inner)
-
-  unfold tree.encloses(outer, inner)
 }
 
 proof fn encloses_itself<T: Owned>(tree: Tree<T>, id: Id) {
@@ -288,7 +257,6 @@ proof fn holder_encloses<T: Owned>(tree: Tree<T>, holder: Id, outer: Id, inner: 
   require tree.directly_holds(holder, outer) and tree.encloses(outer, inner)
   claim tree.encloses(holder, inner)
 
-  unfold tree.encloses(outer, inner)
   prove every way: Route {
     if tree.is_way_down(way.ids, outer, inner) { tree.encloses(holder, inner) }
   } by {
@@ -310,7 +278,6 @@ proof fn root_encloses_from<T: Owned>(tree: Tree<T>, outer: Id, inner: Id) {
   claim tree.encloses(root, inner)
 
   if outer != root {
-    parent_holds(tree, outer)
     holder_encloses(tree, tree.nodes[outer].parent, outer, inner)
     root_encloses_from(tree, tree.nodes[outer].parent, inner)
   }
@@ -319,8 +286,4 @@ proof fn root_encloses_from<T: Owned>(tree: Tree<T>, outer: Id, inner: Id) {
 proof fn held_is_deeper<T: Owned>(tree: Tree<T>, outer: Id, inner: Id) {
   require tree.directly_holds(outer, inner)
   claim is_deeper(tree.depths, inner, outer)
-
-  prove every _, child in tree.nodes[outer].children {
-    child != root and tree.nodes.get(child) is some(node) and node.parent == outer
-  }
 }
