@@ -25,6 +25,9 @@ pub type Namespace<T: Owned> { tree: Tree<T>, pub readonly link_limit: Size }
     if fails { identical(self, old self) }
   }
 
+  // The claims take the link limit from here, so it has to stay the one that was chosen.
+  claim every pub method { @link_limit == old @link_limit }
+
   // Only mounting and unmounting change what's mounted over a folder.
   claim every pub method except [mount, unmount] { identical(@tree.mounts, old @tree.mounts) }
 
@@ -127,6 +130,8 @@ spec fn Namespace.lists_if_broken(self, links: [BrokenLink], id: Id) -> Bool {
 
 // Returns a namespace that has only its root folder. One path may pass through `link_limit` links.
 pub fn Namespace.new(link_limit: Size = 40) -> Namespace<T> {
+  claim result.link_limit == link_limit
+
   Namespace { tree: Tree<T>.new(), link_limit }
 }
 
