@@ -7,7 +7,7 @@ import ./tree {
 
 // The parts that name these entries.
 pub spec fn name_parts<T: Owned>(tree: Tree<T>, ids: [Id]) -> [Part] {
-  tree.names_of(ids).map(name => Part.name(name))
+  ids.map(id => if tree.nodes.get(id) is some(node) { Part.name(node.name) } else { :here })
 }
 
 // A route's path has only names, and goes straight down that route. It follows no link before its
@@ -32,7 +32,14 @@ pub proof fn path_goes_straight<T: Owned>(
       == partway(tree, route, route.size - 1, keeps_last).end(tree, links_left)
   }
 
-  spelling_reads_back(tree.names_of(route))
+  // No name on a route is a dot or has a slash.
+  prove every i in 0..route.size {
+    tree.nodes.get(route[i]) is some(node) and is_name(node.name)
+  } by {
+    on_route(tree, route, i)
+  }
+
+  spelling_reads_back(tree.names_of(route), name_parts(tree, route))
   unfold start.end(tree, links_left)
   unfold start.links(tree, links_left)
   prove start.next(tree) == partway(tree, route, 0, keeps_last)
@@ -71,6 +78,9 @@ proof fn goes_partway<T: Owned>(
   if done > 0 {
     goes_partway(tree, route, done - 1, keeps_last, links_left)
     above = partway(tree, route, done - 1, keeps_last)
+
+    // The next name finds the next entry, which is no link if the route goes on.
+    on_route(tree, route, done - 1)
     prove above.entry_ahead(tree) == route[done - 1]
     prove above.can_go_on(tree)
     prove done == route.size or tree.is_folder(tree.shown_at(route[done - 1])) by {

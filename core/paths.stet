@@ -69,29 +69,38 @@ pub spec fn spelled(names: [Text]) -> [u8] {
 pub spec fn slashed(names: [Text]) -> [u8] { names.flat_map(name => ['/'] + name.bytes) }
 
 // A path that's spelled from names reads back as just those names, so it has no dots.
-pub proof fn spelling_reads_back(names: [Text]) {
-  require every name in names { is_name(name) }
-  claim parts_of(spelled(names)) == [Part.root] + names.map(name => Part.name(name))
+pub proof fn spelling_reads_back(names: [Text], parts: [Part]) {
+  require are_just_names(parts, names)
+  claim parts_of(spelled(names)) == [Part.root] + parts
 
-  slashes_split(names)
+  slashes_split(names, parts)
+}
+
+// This doesn't build the parts, since an importer's proof can't tell that a proof's names fit them.
+spec fn are_just_names(parts: [Part], names: [Text]) -> Bool {
+  parts.size == names.size
+    and every i, part in parts { part is :name(name) and name == names[i] and is_name(name) }
 }
 
 pub proof fn joining_adds_a_name(names: [Text], name: Text) {
-  require every each in names { is_name(each) }
+  require names.is_empty() or not names[names.size - 1].is_empty()
   claim spelled(names + [name])
     == if spelled(names) == "/" { ['/'] + name.bytes } else { spelled(names) + ['/'] + name.bytes }
 }
 
-proof fn slashes_split(names: [Text]) {
-  require every name in names { is_name(name) }
-  claim slashed(names).parts('/').flat_map(word => meaning(word))
-    == names.map(name => Part.name(name))
+proof fn slashes_split(names: [Text], parts: [Part]) {
+  require are_just_names(parts, names)
+  claim slashed(names).parts('/').flat_map(word => meaning(word)) == parts
   claim names.is_empty() or slashed(names).first() == '/'
 
-  if names.last() is some(last) {
-    before = names[..names.size - 1]
-    slashes_split(before)
-    prove meaning(last) == [Part.name(last)]
+  if parts.last() is some(:name(last)) {
+    before = names.size - 1
+    slashes_split(names[..before], parts[..before])
+
+    // The last slash splits off just the last name.
+    prove slashed(names) == slashed(names[..before]) + ['/'] + last.bytes
+    parts_join(slashed(names[..before]), '/', last)
+    prove meaning(last) == [parts[before]]
   }
 }
 

@@ -5,7 +5,7 @@ import ./loops
 import ./paths { Part }
 import ./plain { Position, as_bytes }
 import ./problem { Problem }
-import ./tree { Id, Tree, root }
+import ./tree { Id, Tree, on_route, root }
 
 // One move in a trace. Each path is canonical.
 pub type Step =
@@ -215,6 +215,8 @@ fn Walk.take_part<T: Owned>(edit self, tree: Tree<T>, part: Part, last_link: Las
     :here => {}
     :up => @go_up(tree)
     :name(name) => {
+      // Only the root's path is "/", since no other name is empty.
+      proof if not @route.is_empty() { on_route(tree, @route, @route.size - 1) }
       proof paths.joining_adds_a_name(tree.names_of(@route), name)
       id = tree.child(folder, name) else fail Problem.missing(paths.join(@path(tree), name))
       is_kept = last_link is :keep and @tasks.is_empty()
