@@ -71,24 +71,57 @@ so the memory of `resolve`, `inspect` and `explain` grows with the square of the
 mounts within mounts multiply its work: n levels that are each mounted twice give 2^n paths.
 
 ## What's proved
-- `resolve`, `inspect`, `explain` and `get` always end, and never panic. `resolve` never returns a
-  link, and if it reports too many links, it lists exactly one more than the limit.
-- No folder is ever inside itself, even by way of mounts, hidden or not. No mount loses a folder.
-- A mount adds one layer over its point, and an unmount takes the top one off. Neither changes any
-  entry or another folder's layers, and no other call changes the layers at all.
-- Removing a link leaves every other entry as it was. `remove_all` takes only the entry that's named
-  and those whose own folder goes.
-- A refused change changes nothing, and creating or moving loses and overwrites nothing.
+The claims say what a path means by the plain lookup in core/plain.stet, which puts each link's
+target in place of its name until the limit is passed.
 
-The proofs are checked for values of Int and the demo's type. They take for granted which entry a
-path names.
+**Looking up**
+- Every call on a namespace ends. `resolve`, `inspect`, `explain` and `get` never panic.
+- `resolve` and `inspect` succeed just when the plain lookup finds an entry, and return that entry.
+  `get` does the same for a value. `resolve` never returns a link.
+- The canonical path that they return has only names, needs no link followed, and leads to the same
+  entry.
+- If they report a missing entry, or one that isn't a folder, it's the one where the lookup stops. If
+  they report too many links, they list those that were met, in order, and one more than the limit.
+- If they report a loop, no link limit would get that path through. Each listed link was met on the
+  way and is listed once. Its own target names the next, and the last one's names the first.
+- `audit` lists a link at every canonical path from which it leads nowhere, with its target and a
+  true reason, and lists nothing else.
+
+**Changing**
+- A refused change changes nothing.
+- Creating is accepted just when the name is free in a folder that exists, and a link's target isn't
+  empty. It adds the entry there, and loses and overwrites nothing. `replace` changes only the value
+  that the path leads to.
+- A moved entry is at its new path, with all that was seen inside it. Every canonical path that
+  didn't pass through it still names what it did, and nothing is lost or overwritten.
+- `remove` takes the entry that `inspect` finds at that path, and leaves every other entry as it was,
+  so a link's target stays. Given an entry's name, it only refuses a folder that has entries or that
+  a mount needs.
+- `remove_all` takes that same entry, and others only if their own folder goes. It always accepts the
+  name of a link or a value.
+- No folder is ever inside itself, even by way of mounts, hidden or not. That's the only reason to
+  refuse a move of an entry to a free name, or a mount of two folders. No mount loses a folder.
+- A mount adds one layer over its point, and an unmount takes the top one off. Neither changes any
+  entry or another folder's layers, and no other call changes the layers at all. Unmounting straight
+  after a mount, by the path that it returned, always works and restores what was there.
+
+**Where the proofs stop**
+- They're checked for values of Int, and for the demo's type in the calls that it makes. A project
+  that imports the package proves some of them again for its own type, which takes about half a
+  minute the first time. slow/importer.sh tries that for three more types.
+- The plain lookup is a definition, so nothing proves it right. It shares the tree's smallest readers
+  with the code: `child`, `shown_at`, `is_folder` and `sources_on`.
+- They suppose that memory doesn't run out, and don't say how long a call takes.
+- Calls other than the four lookups aren't proved never to panic. They check three things as they
+  run: that the ids haven't run out, that a replaced entry is a value, and that a removed one exists.
 
 ## What's only tested
-- Which entry a path names, its canonical path and its trace.
-- When a loop or the limit is reported, and which links are listed.
-- That fair changes are accepted, and that moves, mounts and removals end.
-- All of `audit`, `list` and `mounts`.
+- Traces, stored paths, and all that `explain`, `list` and `mounts` return.
+- Whether the loop or the limit is reported when a path has both, and which link a loop starts with.
+- Which problem `get` or a refused change gives.
+- That `remove_all` accepts a full folder that no mount needs.
+- That the audit is in order, and lists no path twice.
 
-The tests have examples of each, and compare random changes with a plain model in tests/model.tests,
-which covers all but the traces. test/large.stet runs namespaces that are 200,000 entries wide or
-deep.
+The tests have examples of each, and compare random changes and lookups with a model in
+tests/model.tests, which shares no code with the package or the plain lookup. test/large.stet runs
+namespaces that are 200,000 entries wide or deep.
