@@ -41,16 +41,12 @@ pub proof fn path_goes_straight<T: Owned>(
 
   spelling_reads_back(tree.names_of(route), name_parts(tree, route))
   unfold start.end(tree, links_left)
-  unfold start.links(tree, links_left)
-  prove start.next(tree) == partway(tree, route, 0, keeps_last)
   if not route.is_empty() {
     goes_partway(tree, route, route.size - 1, keeps_last, links_left)
   }
 
   if keeps_last or not tree.is_link(point_of(route)) {
     goes_partway(tree, route, route.size, keeps_last, links_left)
-    unfold partway(tree, route, route.size, keeps_last).end(tree, links_left)
-    unfold partway(tree, route, route.size, keeps_last).links(tree, links_left)
   }
 }
 

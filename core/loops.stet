@@ -174,13 +174,11 @@ proof fn link_has_one_place<T: Owned>(tree: Tree<T>, here: Position) {
   if here.entry_ahead(tree) is some(id) {
     route = here.route + [id]
     prove here.parts[0] == Part.name(tree.nodes[id].name)
-    prove tree.names_of(route) == tree.names_of(here.route) + [tree.nodes[id].name]
     prove tree.path_of(route) == here.path_ahead(tree)
     laws.path_goes_straight(tree, route, false, 0)
     there = Position { route: here.route, parts: here.parts[..1] }
     prove laws.partway(tree, route, route.size - 1, false) == there
     prove there.is_at_link(tree)
-    unfold there.end(tree, 0)
   }
 }
 

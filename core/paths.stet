@@ -99,7 +99,6 @@ proof fn slashes_split(names: [Text], parts: [Part]) {
 
     // The last slash splits off just the last name.
     prove slashed(names) == slashed(names[..before]) + ['/'] + last.bytes
-    parts_join(slashed(names[..before]), '/', last)
     prove meaning(last) == [parts[before]]
   }
 }
