@@ -1,41 +1,17 @@
 #!/bin/sh
-# A project that imports the package proves part of it again, for its own type and without
-# proofs/found. So a proof that passes here can still fail there. Run this after changing one.
+# Runs test/importer.sh for more types, and then proves the whole package as an importer can. Run
+# this after changing a proof.
 set -eu
 package=$(cd "$(dirname "$0")/.." && pwd)
 scratch=$(mktemp -d)
 trap 'rm -rf "$scratch"' EXIT
 
-try_with() {
-  rm -rf "$scratch/app"
-  cd "$scratch"
-  stet new app tool empty >/dev/null
-  cd app
-  stet add "$package" local/namespace >/dev/null
-  rm -f src/main.tests
-  cat >src/main.stet <<END
-import local/namespace { Namespace }
+"$package/test/importer.sh" Text '"x"'
+"$package/test/importer.sh" 'List<F64>' '[1.0]'
+"$package/test/importer.sh" '(Bool, u8?)' '(true, none)'
 
-fn main() {
-  var space = Namespace<$1>.new()
-  space.create_folder("/a")
-  space.create_value("/a/x", $2)
-  space.create_link("/link", "a/x")
-  space.replace("/link", $2)
-  _ = (space.resolve("/link"), space.inspect("/link"), space.explain("/link"))
-  _ = space.get("/link")
-  space.move("/a", "/b")
-  space.mount("/b", "/")
-  _ = (space.list("/"), space.mounts(), space.audit())
-  space.unmount("/")
-  space.remove("/link")
-  space.remove_all("/b")
-}
-END
-  stet prove --fresh
-}
-
-try_with Text '"x"'
-try_with 'List<F64>' '[1.0]'
-try_with '(Bool, u8?)' '(true, none)'
+cd "$scratch"
+stet new app tool empty >/dev/null
+cd app
+stet add "$package" local/namespace >/dev/null
 stet prove deps

@@ -1,0 +1,47 @@
+#!/bin/sh
+# Releases and runs a project that imports the package and makes every call. Such a project checks
+# the generic code again for its own type, and can refuse what passes here: it has no proofs/found,
+# and can't use the package's claims to show that an index is in range.
+#
+# Usage: importer.sh [TYPE VALUE]
+set -eu
+type=${1:-Setting}
+value=${2:-':group([:number(1.5)])'}
+package=$(cd "$(dirname "$0")/.." && pwd)
+scratch=$(mktemp -d)
+trap 'rm -rf "$scratch"' EXIT
+
+cd "$scratch"
+stet new app tool empty >/dev/null
+cd app
+stet add "$package" local/namespace >/dev/null
+rm -f src/main.tests
+cat >src/main.stet <<END
+import local/namespace { Namespace }
+
+pub type Setting = number(F64) | group(List<Setting>)
+
+fn main() {
+  var space = Namespace<$type>.new()
+  space.create_folder("/a")
+  space.create_value("/a/x", $value)
+  space.create_link("/link", "a/x")
+  space.replace("/link", $value)
+  _ = (space.resolve("/link"), space.inspect("/link"), space.explain("/link"))
+  _ = space.get("/link")
+  space.move("/a", "/b")
+  space.mount("/b", "/")
+  _ = (space.list("/"), space.mounts(), space.audit())
+  space.unmount("/")
+  space.remove("/link")
+  space.remove_all("/b")
+}
+END
+
+# Only the code that's called is checked, so a call that's added later has to be made here too.
+for call in $(sed -n 's/^pub fn Namespace\.\([a-z_]*\).*/\1/p' "$package/namespace.stet"); do
+  grep -q "\.$call(" src/main.stet || { echo "this script never calls $call" >&2; exit 1; }
+done
+
+stet release
+out/main
