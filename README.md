@@ -75,7 +75,7 @@ The claims say what a path means by the plain lookup in core/plain.stet, which p
 target in place of its name until the limit is passed.
 
 **Looking up**
-- Every call on a namespace ends. `resolve`, `inspect`, `explain` and `get` never panic.
+- Every call on a namespace ends, and none panics unless 2^56 entries have been created.
 - `resolve` and `inspect` succeed just when the plain lookup finds an entry, and return that entry.
   `get` does the same for a value. `resolve` never returns a link.
 - The canonical path that they return has only names, needs no link followed, and leads to the same
@@ -108,12 +108,10 @@ target in place of its name until the limit is passed.
 **Where the proofs stop**
 - They're checked for values of Int, and for the demo's type in the calls that it makes. A project
   that imports the package proves some of them again for its own type, which takes about half a
-  minute the first time. slow/importer.sh tries that for three more types.
+  minute the first time. test/importer.sh releases such a project, and slow/importer.sh three more.
 - The plain lookup is a definition, so nothing proves it right. It shares the tree's smallest readers
   with the code: `child`, `shown_at`, `is_folder` and `sources_on`.
 - They suppose that memory doesn't run out, and don't say how long a call takes.
-- Calls other than the four lookups aren't proved never to panic. They check three things as they
-  run: that the ids haven't run out, that a replaced entry is a value, and that a removed one exists.
 
 ## What's only tested
 - Traces, stored paths, and all that `explain`, `list` and `mounts` return.

@@ -198,6 +198,7 @@ pub fn Namespace.get(self, path: Str) -> read T fails Problem {
 // Returns the names in the folder that a path leads to, in byte order.
 pub fn Namespace.list(self, path: Str) -> List<Text> fails Problem {
   claim terminates
+  claim never panics
 
   folder = @walk(paths.parse(path)).folder(@tree)
   @tree.node(folder).children.keys().sorted()
@@ -205,6 +206,7 @@ pub fn Namespace.list(self, path: Str) -> List<Text> fails Problem {
 
 pub fn Namespace.create_folder(edit self, path: Str) fails Problem {
   claim terminates
+  claim never panics except [tree.ids_ran_out]
   claim succeeds == (old self).is_free(path)
   claim if succeeds { @has_created(old self, path, :folder) }
 
@@ -213,6 +215,7 @@ pub fn Namespace.create_folder(edit self, path: Str) fails Problem {
 
 pub fn Namespace.create_value(edit self, path: Str, take value: T) fails Problem {
   claim terminates
+  claim never panics except [tree.ids_ran_out]
   claim succeeds == (old self).is_free(path)
   claim if succeeds { @has_created(old self, path, :value(value)) }
 
@@ -223,6 +226,7 @@ pub fn Namespace.create_value(edit self, path: Str, take value: T) fails Problem
 // followed from the link's own folder.
 pub fn Namespace.create_link(edit self, path: Str, target: Str) fails Problem {
   claim terminates
+  claim never panics except [tree.ids_ran_out]
   claim succeeds == ((old self).is_free(path) and not target.is_empty())
   claim if succeeds { @has_created(old self, path, :link(target)) }
 
@@ -233,6 +237,7 @@ pub fn Namespace.create_link(edit self, path: Str, target: Str) fails Problem {
 // Replaces the value that a path leads to, and returns the one that was there.
 pub fn Namespace.replace(edit self, path: Str, take value: T) -> ignorable T fails Problem {
   claim terminates
+  claim never panics
   claim if (old self).route_to(path, :follow) is some(route)
       and (old @tree).nodes.get(shown(old @tree, route)) is some(node)
       and node.entry is :value(previous) {
@@ -255,6 +260,7 @@ pub fn Namespace.replace(edit self, path: Str, take value: T) -> ignorable T fai
 // rewritten.
 pub fn Namespace.move(edit self, path: Str, new_path: Str) fails Problem {
   claim terminates
+  claim never panics
 
   // Nothing is lost or overwritten.
   claim every id, node in old @tree.nodes {
@@ -290,6 +296,7 @@ pub fn Namespace.move(edit self, path: Str, new_path: Str) fails Problem {
 // Removes a value, an empty folder or a link, and returns it. A link's target is left alone.
 pub fn Namespace.remove(edit self, path: Str) -> ignorable Entry<T> fails Problem {
   claim terminates
+  claim never panics
   claim if succeeds {
     (old self).named_by(path) is some(id)
       and (old @tree).nodes.get(id) is some(node)
@@ -322,6 +329,7 @@ pub fn Namespace.remove(edit self, path: Str) -> ignorable Entry<T> fails Proble
 // Like `remove`, but a folder goes with all that's in it. No link in it is followed.
 pub fn Namespace.remove_all(edit self, path: Str) fails Problem {
   claim terminates
+  claim never panics
 
   // An entry only goes if it's the one that was named, or its own folder goes.
   claim if succeeds {
@@ -347,6 +355,7 @@ pub fn Namespace.remove_all(edit self, path: Str) fails Problem {
 // point's canonical path, since the mount may hide a link that `point` went through.
 pub fn Namespace.mount(edit self, source: Str, point: Str) -> ignorable Text fails Problem {
   claim terminates
+  claim never panics
 
   // It adds one layer over the point, and changes nothing else.
   claim if succeeds {
@@ -384,6 +393,7 @@ pub fn Namespace.mount(edit self, source: Str, point: Str) -> ignorable Text fai
 // Undoes the latest mount over a folder, which reveals what that mount covered.
 pub fn Namespace.unmount(edit self, point: Str) fails Problem {
   claim terminates
+  claim never panics
 
   // It takes the top layer off the point whenever there is one, and changes nothing else.
   claim if (old self).route_to(point, :follow) is some(to) {
@@ -407,6 +417,7 @@ pub fn Namespace.unmount(edit self, point: Str) fails Problem {
 // first.
 pub fn Namespace.mounts(self) -> List<Mount> {
   claim terminates
+  claim never panics
 
   var mounts = List<Mount>()
   for point, sources in @tree.mounts.stacks {
@@ -421,6 +432,7 @@ pub fn Namespace.mounts(self) -> List<Mount> {
 // where a mount shows it, since a target with ".." may work from one and not from another.
 pub fn Namespace.audit(self) -> List<BrokenLink> {
   claim terminates
+  claim never panics
   claim every link in result { @is_broken(link) }
   claim every id, _ in @tree.nodes { @lists_if_broken(result, id) }
 

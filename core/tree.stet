@@ -95,7 +95,13 @@ pub fn Tree.new() -> Tree<T> {
 pub fn Tree.node(self, id: Id) -> read Node<T> {
   proved require @nodes.has(id)
 
-  @nodes[id]
+  node_in(@nodes, id)
+}
+
+// Code uses this in place of `nodes[id]`. An importer's release checks generic code again without
+// the claims that show the entry exists, and would refuse the plain index.
+fn node_in<T: Owned>(nodes: Nodes<T>, id: Id) -> edit Node<T> {
+  nodes.get(id) else panic("the entry exists")
 }
 
 pub fn Tree.is_folder(self, id: Id) -> Bool {
@@ -378,11 +384,13 @@ pub fn Tree.add(edit self, folder: Id, name: Str, take entry: Entry<T>) {
     and identical(@nodes[id].entry, old entry)
   claim every id, _ in old @nodes { @keeps(old self, id) }
 
-  @nodes[folder].children[name] = @next_id
+  node_in(edit @nodes, folder).children[name] = @next_id
   @nodes[@next_id] = Node { parent: folder, name, entry }
-  @next_id += 1
+  @next_id = Id.of(@next_id + 1) else ids_ran_out()
   @depths = proof_only(@depths + [Depth { value: @depths[folder].value + 1 }])
 }
+
+pub fn ids_ran_out() -> never { panic("fewer than 2^56 entries are ever created") }
 
 // Returns the value that was there.
 pub fn Tree.replace_value(edit self, id: Id, take value: T) -> T {
@@ -392,7 +400,8 @@ pub fn Tree.replace_value(edit self, id: Id, take value: T) -> T {
   claim @nodes.get(id) is some(now)
     and identical(now, Node { ..(old @nodes)[id], entry: :value(value) })
 
-  :value(previous) = replace(edit @nodes[id].entry, :value(value)) else panic("it holds a value")
+  :value(previous) =
+    replace(edit node_in(edit @nodes, id).entry, :value(value)) else panic("it holds a value")
   previous
 }
 
@@ -477,7 +486,7 @@ fn delete_subtree<T: Owned>(edit nodes: Nodes<T>, top: Id, doomed: [Id]) -> Entr
   }
 
   removed = nodes.swap_remove(top) else panic("the entry exists")
-  nodes[removed.parent].children.swap_remove(removed.name)
+  node_in(edit nodes, removed.parent).children.swap_remove(removed.name)
   spec unlisted = nodes
   for at, id in doomed {
     invariant every other: Id {
@@ -523,11 +532,10 @@ pub fn Tree.move(edit self, id: Id, folder: Id, name: Str) -> Bool {
     return false
   }
 
-  old_folder = @nodes[id].parent
-  old_name = replace(edit @nodes[id].name, name)
-  @nodes[id].parent = folder
-  @nodes[old_folder].children.swap_remove(old_name)
-  @nodes[folder].children[name] = id
+  old_folder = replace(edit node_in(edit @nodes, id).parent, folder)
+  old_name = replace(edit node_in(edit @nodes, id).name, name)
+  node_in(edit @nodes, old_folder).children.swap_remove(old_name)
+  node_in(edit @nodes, folder).children[name] = id
   @depths = proof_only(sunk_below(@depths, folder, enclosing))
   true
 }
