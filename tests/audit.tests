@@ -1,4 +1,4 @@
-import namespace { BrokenLink }
+import namespace { BrokenLink, Namespace }
 import ./helpers { build }
 
 test "the audit lists each link that leads nowhere, and says why" {
@@ -44,4 +44,32 @@ test "a hidden link is listed once it's revealed" {
 test "a link is listed once if its folder is mounted over itself or the root" {
   expect build(["/a/", "/a/lost -> y", "/a over /a"]).audit().map(link => link.path) == ["/a/lost"]
   expect build(["/a/", "/a/lost -> y", "/a over /"]).audit().map(link => link.path) == ["/lost"]
+}
+
+// Each pack mounts the two before it, so there are trillions of paths to the first.
+fn sixty_packs() -> Namespace<Text> {
+  var space = build(["/packs/", "/empty/"])
+  for pack in 0..60 {
+    space.create_folder("/packs/{pack}")
+    for needed in max(0, pack - 2)..pack {
+      space.create_folder("/packs/{pack}/{needed}")
+      space.mount("/packs/{needed}", "/packs/{pack}/{needed}")
+    }
+  }
+
+  space
+}
+
+test "the audit doesn't try every path to a link that works" {
+  var space = sixty_packs()
+  space.create_value("/packs/0/x", "1")
+  space.create_link("/packs/0/link", "x")
+  expect space.audit() == []
+}
+
+test "the audit doesn't search behind a mount" {
+  var space = sixty_packs()
+  space.create_link("/packs/0/lost", "nowhere")
+  space.mount("/empty", "/packs")
+  expect space.audit() == []
 }
