@@ -67,8 +67,11 @@ A call fails with a `Problem`, such as `:missing(path)`, `:link_loop(links)` or
 ## What it costs
 `get` takes a few hash lookups for each name that it passes. Each step of a trace spells out a path,
 so the memory of `resolve`, `inspect` and `explain` grows with the square of the depth, to about
-25 MB of text at 5,000 one-letter levels. `audit` tries each link at every path that shows it, so
-mounts within mounts multiply its work: n levels that are each mounted twice give 2^n paths.
+25 MB of text at 5,000 one-letter levels.
+
+`audit` usually looks up each link once, however many mounts show it. If the lookup has k `..` steps,
+it's repeated for each way that mounts lead down the last k levels to the link's folder. A broken
+link is listed at every path where it's broken, and n levels that are each mounted twice give 2^n.
 
 ## What's proved
 The claims say what a path means by the plain lookup in core/plain.stet, which puts each link's

@@ -11,7 +11,7 @@ import ./core/laws
 import ./core/paths { Part, parts_of }
 import ./core/plain { Position, point_of, shown }
 import ./core/problem
-import ./core/tree { Id, Tree }
+import ./core/tree { Entrances, Id, Tree }
 import ./core/walk { LastLink, Walk }
 
 pub type Entry<T: Owned> = tree.Entry<T>
@@ -428,7 +428,7 @@ pub fn Namespace.mounts(self) -> List<Mount> {
   mounts
 }
 
-// Returns the links that lead nowhere, in the order of their paths. A link is tried at each path
+// Returns the links that lead nowhere, in the order of their paths. A link is judged at each path
 // where a mount shows it, since a target with ".." may work from one and not from another.
 pub fn Namespace.audit(self) -> List<BrokenLink> {
   claim terminates
@@ -436,28 +436,38 @@ pub fn Namespace.audit(self) -> List<BrokenLink> {
   claim every link in result { @is_broken(link) }
   claim every id, _ in @tree.nodes { @lists_if_broken(result, id) }
 
+  entrances = @tree.entrances()
   var broken = List<BrokenLink>()
   for id, node in @tree.nodes {
     invariant every link in broken { @is_broken(link) }
     invariant every other, _ in @tree.nodes { _rest.has(other) or @lists_if_broken(broken, other) }
 
     :link(target) = node.entry else continue
-    spec earlier = broken
-    found = @tree.paths_to(id)
-    for at, path in found {
-      invariant earlier.is_prefix_of(broken) and every link in broken { @is_broken(link) }
-      invariant every tried in found[..at] {
-        @route_to(tried, :follow) is not none or any link in broken { link.path == tried }
-      }
-
-      prove found.has(path)
-      _ = @walk(paths.parse(path)) catch problem {
-        broken.push(BrokenLink { path, target, problem })
-      }
-    }
+    if entrances.has(node.parent) { broken.append(@audit_link(id, target, entrances)) }
   }
 
   broken.sort_by(link => link.path[..])
+  broken
+}
+
+// Returns each path at which this link leads nowhere. It tries one route for each ending that's
+// still in doubt.
+fn Namespace.audit_link(self, id: Id, target: Str, entrances: Entrances) -> List<BrokenLink> {
+  var broken = List<BrokenLink>(), endings: List<List<Id>> = [[id]]
+  while endings.pop() is some(ending) {
+    route = @tree.route_ending_with(ending, entrances)
+    path = @tree.path_through(route)
+
+    // A lookup only sees as far above the link as its ".." steps take it. So if the link works
+    // here, it works by every route that's the same from `highest` down.
+    highest = max(0, route.size - 1 - @walk(paths.parse(path)).parent_steps) catch problem {
+      broken.push(BrokenLink { path, target, problem })
+      0
+    }
+
+    endings.append(@tree.other_endings(route, highest, route.size - ending.size, entrances))
+  }
+
   broken
 }
 

@@ -1,5 +1,5 @@
 // The entries as they're stored, by id. Nothing here follows a path.
-part proofs/tree
+part routes, proofs/tree
 
 import ./mounts { MountTable }
 import ./paths { is_name, slashed, spelled }
@@ -178,67 +178,6 @@ pub fn Tree.stored_path(self, id: Id) -> Text {
 
   ids.reverse()
   @path_through(ids)
-}
-
-// Returns every canonical path that names this entry. Mounts can give it several, or hide it.
-pub fn Tree.paths_to(self, id: Id) -> List<Text> {
-  proved require @nodes.has(id)
-  claim every path: Text { result.has(path) == @is_path_to(id, path) }
-
-  proof empty_rest_adds_nothing(self, id)
-
-  // Each pending entry is paired with the rest of the path, from there down.
-  var found = List<Text>(), pending: List<(Id, Text)> = [(id, "")]
-  while pending.pop() is some((named, rest)) {
-    invariant every next in pending { @nodes.has(next.0) }
-    invariant every path: Text {
-      @is_path_to(id, path) == (found.has(path) or @is_pending(pending, path))
-    }
-
-    decreases pending.sum(next => search_cost(@rank(next.0)))
-
-    if named == root {
-      proof path_through_root(self, rest)
-      found.push(if rest.is_empty() { "/" } else { rest })
-      continue
-    }
-
-    node = @node(named)
-    spec (waiting, each) = (pending, search_cost(@rank(named) - 1))
-    places = @places_showing(node.parent)
-    proof paths_through_places(self, named, rest, places)
-    for at, place in places {
-      invariant every next in pending { @nodes.has(next.0) }
-      invariant pending.sum(next => search_cost(@rank(next.0)))
-        <= waiting.sum(next => search_cost(@rank(next.0))) + at * each
-      invariant every path: Text {
-        @is_pending(pending, path)
-          == (@is_pending(waiting, path) or any done in places[..at] {
-            @is_path_through(done, ['/'] + node.name.bytes + rest.bytes, path)
-          })
-      }
-
-      proof shown_is_deeper(self, place, named)
-      proof cost_grows(@rank(place), @rank(named) - 1)
-      pending.push((place, "/{node.name}{rest}"))
-    }
-
-    prove places.size * each < search_cost(@rank(named))
-  }
-
-  found
-}
-
-// The reverse of `shown_at`.
-fn Tree.places_showing(self, folder: Id) -> List<Id> {
-  proved require @nodes.has(folder)
-  claim every place: Id { result.has(place) == (@shown_at(place) == folder) }
-  claim every place in result { @nodes.has(place) }
-
-  var places = @mounts.points_of(folder)
-  places.push_unique(folder)
-  places.retain(place => @shown_at(place) == folder)
-  places
 }
 
 pub fn Tree.describe_mount(self, source: Id, point: Id) -> Mount {

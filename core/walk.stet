@@ -45,6 +45,9 @@ pub type Walk {
   followed_links: List<Text> = [],
   link_limit: Size,
 
+  // How many ".." it has taken, in the path or in a link's target.
+  pub readonly parent_steps: Int = 0,
+
   // Each step spells out a whole path, so they're only kept for a caller who asks for them.
   is_traced: Bool,
   pub readonly steps: List<Step> = [],
@@ -276,6 +279,7 @@ fn Walk.go_up<T: Owned>(edit self, tree: Tree<T>) {
   proved require @is_in(tree)
 
   _ = @route.pop()
+  @parent_steps = @parent_steps.saturating_add(1)
   if @is_traced { @steps.push(:up(@path(tree))) }
 }
 

@@ -67,6 +67,7 @@ fn many_mounts() {
     space.mount("/shared", "/{n}")
   }
 
+  for n in 0..100_000 { space.create_link("/shared/{n}", ".") }
   check(space.audit().size == 100_001 and space.mounts().size == 100_000)
   for n in 0..100_000 { space.unmount("/{n}") }
   space.remove_all("/shared")

@@ -1,5 +1,5 @@
-// Audits packs that mount each other at random, which gives far more paths than could be tried.
-import namespace { Namespace }
+// Audits packs that mount each other at random, which gives each link a great many paths.
+import namespace { BrokenLink, Namespace }
 import random
 import ./helpers { build }
 
@@ -46,4 +46,32 @@ test "the audit's work doesn't grow with paths that it has no need to report" (s
   space.create_link("/packs/{rng.below(80)}/lost", "nowhere")
   space.mount("/empty", each("/packs", "/"))
   expect space.audit() == []
+}
+
+fn broken_at_or_below(space: Namespace<Text>, path: Str) -> List<BrokenLink> {
+  match space.inspect(path).entry {
+    :folder => space.list(path).flat_map(name => broken_at_or_below(space, "{path}/{name}"))
+    :value(_) => []
+    :link(target) => {
+      _ = space.resolve(path) catch problem { return [BrokenLink { path, target, problem }] }
+      []
+    }
+  }
+}
+
+test "with a few packs, the audit finds just what trying every path does" (seed: u64) {
+  var rng = random.new(seed)
+  var space = build(["/empty/", "/packs/", "/packs/x = x", "/outside/", "/outside/up -> .."])
+  for pack in 0..5 {
+    add_pack(edit space, edit rng, pack)
+    for name in ["a", "b"] {
+      words = List.filled_by(
+        1 + rng.below(2),
+        _ => rng.choice(["a", "b", "y", "0", "2", "3"]) else panic("not empty"),
+      )
+      space.create_link("/packs/{pack}/{name}", "../".repeat(rng.below(4)) + words.join("/"))
+    }
+  }
+
+  expect space.audit() == broken_at_or_below(space, "/packs").sorted_by(link => link.path[..])
 }

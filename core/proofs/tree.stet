@@ -138,110 +138,6 @@ proof fn entries_are_distinct<T: Owned>(tree: Tree<T>, folder: Id) {
   }
 }
 
-// A bound on the passes that `paths_to` makes for an entry of this rank. Each pass swaps one entry
-// for a list of others with lower ranks, and no list has this many items.
-spec fn search_cost(rank: Int) -> Int {
-  claim result >= 1
-
-  if rank <= 0 { 1 } else { (1 << 57) * search_cost(rank - 1) }
-}
-
-proof fn cost_grows(lower: Int, higher: Int) {
-  require lower <= higher
-  claim search_cost(lower) <= search_cost(higher)
-}
-
-// Whether a path goes down some route to this entry, and then has `rest`.
-spec fn Tree.is_path_through(self, id: Id, rest: [u8], path: [u8]) -> Bool {
-  opaque
-  any route: Route { @spells(route.ids, id, rest, path) }
-}
-
-spec fn Tree.spells(self, route: [Id], id: Id, rest: [u8], path: [u8]) -> Bool {
-  @is_route(route)
-    and (route.last() else root) == id
-    and path
-      == if route.is_empty() and rest.is_empty() { ['/'] } else { slashed(@names_of(route)) + rest }
-}
-
-spec fn Tree.is_pending(self, pending: [(Id, Text)], path: [u8]) -> Bool {
-  any next in pending { @is_path_through(next.0, next.1, path) }
-}
-
-proof fn spelled_through<T: Owned>(tree: Tree<T>, route: Route, id: Id, rest: [u8], path: [u8]) {
-  require tree.spells(route.ids, id, rest, path)
-  claim tree.is_path_through(id, rest, path)
-}
-
-proof fn empty_rest_adds_nothing<T: Owned>(tree: Tree<T>, id: Id) {
-  claim every path: Text {
-    tree.is_path_to(id, path) == tree.is_path_through(id, "", path)
-  }
-}
-
-proof fn path_through_root<T: Owned>(tree: Tree<T>, rest: [u8]) {
-  whole = if rest.is_empty() { "/".bytes } else { rest }
-  claim every path: Text { tree.is_path_through(root, rest, path) == (path == whole) }
-
-  spelled_through(tree, Route { ids: [] }, root, rest, whole)
-  prove every route: Route {
-    if tree.is_route(route.ids) and not route.ids.is_empty() {
-      route.ids[route.ids.size - 1] != root
-    }
-  } by {
-    on_route(tree, route.ids, route.ids.size - 1)
-  }
-
-  prove every path: Text {
-    if tree.is_path_through(root, rest, path) { path == whole }
-  } by {
-    unfold tree.is_path_through(root, rest, path)
-  }
-}
-
-// Every route to an entry comes from a place that shows its folder.
-proof fn paths_through_places<T: Owned>(tree: Tree<T>, id: Id, rest: [u8], places: [Id]) {
-  require tree.nodes.has(id) and id != root
-  require every place: Id {
-    places.has(place) == (tree.shown_at(place) == tree.nodes[id].parent)
-  }
-
-  longer = ['/'] + tree.nodes[id].name.bytes + rest
-  claim every path: Text {
-    tree.is_path_through(id, rest, path)
-      == any place in places { tree.is_path_through(place, longer, path) }
-  }
-
-  prove every path: Text {
-    if tree.is_path_through(id, rest, path) {
-      any place in places { tree.is_path_through(place, longer, path) }
-    }
-  } by {
-    prove every route: Route {
-      if tree.spells(route.ids, id, rest, path) {
-        any place in places { tree.is_path_through(place, longer, path) }
-      }
-    } by {
-      above = route.ids[..route.ids.size - 1]
-      on_route(tree, route.ids, route.ids.size - 1)
-      spelled_through(tree, Route { ids: above }, above.last() else root, longer, path)
-    }
-  }
-
-  prove every path: Text {
-    every place in places {
-      if tree.is_path_through(place, longer, path) { tree.is_path_through(id, rest, path) }
-    }
-  } by {
-    prove every route: Route {
-      if tree.spells(route.ids, place, longer, path) { tree.is_path_through(id, rest, path) }
-    } by {
-      route_goes_on(tree, route.ids, id)
-      spelled_through(tree, Route { ids: route.ids + [id] }, id, rest, path)
-    }
-  }
-}
-
 proof fn encloses_by<T: Owned>(tree: Tree<T>, way: Route, outer: Id, inner: Id) {
   require tree.is_way_down(way.ids, outer, inner)
   claim tree.encloses(outer, inner)
