@@ -11,8 +11,8 @@ import ./core/laws
 import ./core/paths { Part, parts_of }
 import ./core/plain { Position, point_of, shown }
 import ./core/problem
-import ./core/tree { Entrances, Id, Tree }
-import ./core/walk { LastLink, Walk }
+import ./core/tree { Entrances, Id, Route, Tree, ends_with }
+import ./core/walk { LastLink, Walk, most_counted }
 
 pub type Entry<T: Owned> = tree.Entry<T>
 pub type Mount = problem.Mount
@@ -126,6 +126,12 @@ spec fn Namespace.lists_if_broken(self, links: [BrokenLink], id: Id) -> Bool {
       any link in links { link.path == path }
     }
   }
+}
+
+// Whether a route's path leads somewhere, or else is in the list.
+spec fn Namespace.is_settled(self, route: [Id], links: [BrokenLink]) -> Bool {
+  path = @tree.path_of(route)
+  @route_to(path, :follow) is not none or any link in links { link.path == path }
 }
 
 // Returns a namespace that has only its root folder. One path may pass through `link_limit` links.
@@ -443,6 +449,7 @@ pub fn Namespace.audit(self) -> List<BrokenLink> {
     invariant every other, _ in @tree.nodes { _rest.has(other) or @lists_if_broken(broken, other) }
 
     :link(target) = node.entry else continue
+    proof if not entrances.has(node.parent) { tree.hidden_has_no_path(@tree, id, entrances) }
     if entrances.has(node.parent) { broken.append(@audit_link(id, target, entrances)) }
   }
 
@@ -453,16 +460,40 @@ pub fn Namespace.audit(self) -> List<BrokenLink> {
 // Returns each path at which this link leads nowhere. It tries one route for each ending that's
 // still in doubt.
 fn Namespace.audit_link(self, id: Id, target: Str, entrances: Entrances) -> List<BrokenLink> {
+  proved require @tree.has_entrances(entrances) and @tree.is_reached(id, entrances)
+  proved require @tree.nodes[id].entry is :link(stored) and stored == target
+  claim every link in result { @is_broken(link) }
+  claim @lists_if_broken(result, id)
+
   var broken = List<BrokenLink>(), endings: List<List<Id>> = [[id]]
   while endings.pop() is some(ending) {
+    invariant every next in endings { @tree.is_ending(next, entrances) and next.last() == id }
+    invariant every link in broken { @is_broken(link) }
+    invariant every other: Route {
+      if @tree.is_route(other.ids) and other.ids.last() == id {
+        @is_settled(other.ids, broken) or any next in endings { ends_with(other.ids, next) }
+      }
+    }
+
+    decreases endings.sum(next => @tree.search_cost(next))
+
     route = @tree.route_ending_with(ending, entrances)
     path = @tree.path_through(route)
+    proof tree.route_spells_path(@tree, Route { ids: route }, id)
 
     // A lookup only sees as far above the link as its ".." steps take it. So if the link works
     // here, it works by every route that's the same from `highest` down.
     highest = max(0, route.size - 1 - @walk(paths.parse(path)).parent_steps) catch problem {
       broken.push(BrokenLink { path, target, problem })
       0
+    }
+
+    prove every other: Route {
+      if @tree.is_route(other.ids) and ends_with(other.ids, route[highest..]) {
+        @is_settled(other.ids, broken)
+      }
+    } by {
+      laws.ending_decides(@tree, route, other.ids, highest, @link_limit)
     }
 
     endings.append(@tree.other_endings(route, highest, route.size - ending.size, entrances))
@@ -499,6 +530,9 @@ fn Namespace.walk(self, parts: [Part]) -> Walk fails Problem {
   claim if succeeds { result.is_in(@tree) and result.avoids_links(@tree) }
   claim if succeeds { Position { parts }.found(@tree, @link_limit) == result.route }
   claim if fails problem { Position { parts }.fails_with(@tree, @link_limit, problem) }
+  claim if succeeds {
+    result.parent_steps == min(Position { parts }.parent_steps(@tree, @link_limit), most_counted)
+  }
 
   var walk = Walk.new(@link_limit)
   walk.follow(@tree, parts)

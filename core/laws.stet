@@ -2,7 +2,8 @@
 import ./paths { Part, is_name, parts_of, spelled, spelling_reads_back }
 import ./plain { Position, point_of, shown }
 import ./tree {
-  Id, Tree, change_spares_route, moved_is_off_route, on_route, route_goes_on, route_has_no_repeats,
+  Id, Tree, change_spares_route, ends_with, moved_is_off_route, on_route, route_goes_on,
+  route_has_no_repeats, route_starts_once,
 }
 
 // The parts that name these entries.
@@ -29,7 +30,9 @@ pub proof fn path_goes_straight<T: Owned>(
 
   claim if not route.is_empty() {
     start.end(tree, links_left)
-      == partway(tree, route, route.size - 1, keeps_last).end(tree, links_left)
+        == partway(tree, route, route.size - 1, keeps_last).end(tree, links_left)
+      and start.parent_steps(tree, links_left)
+        == partway(tree, route, route.size - 1, keeps_last).parent_steps(tree, links_left)
   }
 
   // No name on a route is a dot or has a slash.
@@ -41,6 +44,7 @@ pub proof fn path_goes_straight<T: Owned>(
 
   spelling_reads_back(tree.names_of(route), name_parts(tree, route))
   unfold start.end(tree, links_left)
+  unfold start.parent_steps(tree, links_left)
   if not route.is_empty() {
     goes_partway(tree, route, route.size - 1, keeps_last, links_left)
   }
@@ -70,6 +74,7 @@ proof fn goes_partway<T: Owned>(
   there = partway(tree, route, done, keeps_last)
   claim top.end(tree, links_left) == there.end(tree, links_left)
   claim top.links(tree, links_left) == there.links(tree, links_left)
+  claim top.parent_steps(tree, links_left) == there.parent_steps(tree, links_left)
 
   if done > 0 {
     goes_partway(tree, route, done - 1, keeps_last, links_left)
@@ -90,6 +95,92 @@ proof fn goes_partway<T: Owned>(
     prove above.next(tree) == there
     unfold above.end(tree, links_left)
     unfold above.links(tree, links_left)
+    unfold above.parent_steps(tree, links_left)
+  }
+}
+
+// If a path's ".." steps don't take it above its route's last few entries, then it works just as
+// well by any other route that ends with those.
+pub proof fn ending_decides<T: Owned>(
+  tree: Tree<T>,
+  route: [Id],
+  other: [Id],
+  high: Int,
+  limit: Int,
+) {
+  require tree.is_route(route) and tree.is_route(other)
+  require 0 <= high < route.size and ends_with(other, route[high..])
+
+  start = Position { parts: parts_of(tree.path_of(route)) }
+
+  require high == 0 or start.parent_steps(tree, limit) < route.size - high
+
+  claim high > 0 or other == route
+  claim if start.found(tree, limit) is not none {
+    Position { parts: parts_of(tree.path_of(other)) }.found(tree, limit) is not none
+  }
+
+  other_high = other.size - (route.size - high)
+  on_route(tree, route, high)
+  on_route(tree, other, other_high)
+  if high == 0 {
+    route_starts_once(tree, other, other_high)
+    prove other == route
+  } else {
+    path_goes_straight(tree, route, false, limit)
+    path_goes_straight(tree, other, false, limit)
+    here = Position {
+      route: route[high..route.size - 1],
+      parts: name_parts(tree, route)[route.size - 1..],
+    }
+
+    prove partway(tree, route, route.size - 1, false) == below(route[..high], here)
+    prove other[other.size - 1] == route[route.size - 1]
+    prove name_parts(tree, other)[other.size - 1..] == here.parts
+    prove other[..other.size - 1] == other[..other_high] + here.route
+    prove partway(tree, other, other.size - 1, false) == below(other[..other_high], here)
+    top_is_unseen(tree, route[..high], other[..other_high], here, limit)
+  }
+}
+
+spec fn below(top: [Id], here: Position) -> Position {
+  Position { ..here, route: top + here.route }
+}
+
+proof fn top_is_unseen<T: Owned>(
+  tree: Tree<T>,
+  top: [Id],
+  other_top: [Id],
+  here: Position,
+  links_left: Int,
+) {
+  require shown(tree, top) == shown(tree, other_top)
+  require below(top, here).parent_steps(tree, links_left) <= here.route.size
+  decreases (max(0, links_left), here.parts.size)
+
+  (one, other) = (below(top, here), below(other_top, here))
+  claim one.end(tree, links_left).parts == other.end(tree, links_left).parts
+
+  prove shown(tree, one.route) == shown(tree, other.route)
+  prove one.entry_ahead(tree) == other.entry_ahead(tree)
+  prove one.can_go_on(tree) == other.can_go_on(tree)
+  prove one.target_ahead(tree) == other.target_ahead(tree)
+  unfold one.end(tree, links_left)
+  unfold other.end(tree, links_left)
+  unfold one.parent_steps(tree, links_left)
+  if one.is_at_link(tree) {
+    if links_left > 0 {
+      later = Position { ..here, parts: one.next(tree).parts }
+      prove one.next(tree) == below(top, later) and other.next(tree) == below(other_top, later)
+      top_is_unseen(tree, top, other_top, later, links_left - 1)
+    }
+  } else if one.can_go_on(tree) and here.parts[0] is not :root {
+    later = Position { ..one.next(tree), route: one.next(tree).route[top.size..] }
+    prove one.next(tree) == below(top, later)
+    prove other.next(tree) == below(other_top, later)
+    top_is_unseen(tree, top, other_top, later, links_left)
+  } else if one.can_go_on(tree) {
+    prove one.next(tree) == other.next(tree)
   }
 }
 

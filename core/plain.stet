@@ -86,6 +86,21 @@ pub spec fn Position.links<T: Owned>(self, tree: Tree<T>, links_left: Int) -> [[
   [@path_ahead(tree)] + if links_left <= 0 { [] } else { @next(tree).links(tree, links_left - 1) }
 }
 
+// How many ".." it takes on the way there.
+pub spec fn Position.parent_steps<T: Owned>(self, tree: Tree<T>, links_left: Int) -> Int {
+  opaque
+
+  decreases (max(0, links_left), @parts.size)
+  claim result >= 0
+
+  if not @can_go_on(tree) { return 0 }
+  if not @is_at_link(tree) {
+    return @next(tree).parent_steps(tree, links_left) + if @parts[0] is :up { 1 } else { 0 }
+  }
+
+  if links_left <= 0 { 0 } else { @next(tree).parent_steps(tree, links_left - 1) }
+}
+
 // The route to the entry that the lookup finds.
 pub spec fn Position.found<T: Owned>(self, tree: Tree<T>, link_limit: Int) -> List<Id>? {
   end = @end(tree, link_limit)

@@ -1,5 +1,5 @@
 // The entries as they're stored, by id. Nothing here follows a path.
-part routes, proofs/tree
+part routes, proofs/routes, proofs/tree
 
 import ./mounts { MountTable }
 import ./paths { is_name, slashed, spelled }

@@ -30,6 +30,9 @@ Step is Shown {
 // What to do if a path's own last part names a link.
 pub type LastLink = follow | keep
 
+// No route is this long, so there's no need to count further.
+pub const most_counted = 1 << 56
+
 type Task = part(Part) | close_link(Text)
 
 pub type Walk {
@@ -46,7 +49,7 @@ pub type Walk {
   link_limit: Size,
 
   // How many ".." it has taken, in the path or in a link's target.
-  pub readonly parent_steps: Int = 0,
+  pub readonly parent_steps: Size = 0,
 
   // Each step spells out a whole path, so they're only kept for a caller who asks for them.
   is_traced: Bool,
@@ -95,7 +98,7 @@ pub fn Walk.folder<T: Owned>(self, tree: Tree<T>) -> Id fails Problem {
 pub fn Walk.follow<T: Owned>(edit self, tree: Tree<T>, parts: [Part], last_link: LastLink = :follow)
     fails Problem {
   proved require @route.is_empty() and @followed_links.is_empty()
-  proved require @tasks.is_empty() and @open_links.is_empty()
+  proved require @tasks.is_empty() and @open_links.is_empty() and @parent_steps == 0
   spec start = Position { parts, keeps_last: last_link is :keep }
   spec limit = old @link_limit
 
@@ -111,6 +114,9 @@ pub fn Walk.follow<T: Owned>(edit self, tree: Tree<T>, parts: [Part], last_link:
   // It ends just as the plain lookup does.
   claim if succeeds { start.found(tree, limit) == @route }
   claim if fails problem { start.fails_with(tree, limit, problem) }
+  claim if succeeds {
+    @parent_steps == min(start.parent_steps(tree, limit), most_counted)
+  }
 
   if parts.first() is not some(:root) { @go_to_root(tree) }
   @schedule(parts)
@@ -123,6 +129,10 @@ pub fn Walk.follow<T: Owned>(edit self, tree: Tree<T>, parts: [Part], last_link:
     invariant start.end(tree, limit) == @as_plain(last_link).end(tree, limit - @followed_links.size)
     invariant start.links(tree, limit)
       == as_bytes(@followed_links) + @as_plain(last_link).links(tree, limit - @followed_links.size)
+    invariant min(start.parent_steps(tree, limit), most_counted) == min(
+      @parent_steps + @as_plain(last_link).parent_steps(tree, limit - @followed_links.size),
+      most_counted,
+    )
     invariant loops.leads_to(tree, start, @as_plain(last_link), 0)
     invariant are_open(
       tree,
@@ -140,6 +150,7 @@ pub fn Walk.follow<T: Owned>(edit self, tree: Tree<T>, parts: [Part], last_link:
         spec here = @plain_with(part, last_link)
         proof unfold here.end(tree, limit - @followed_links.size)
         proof unfold here.links(tree, limit - @followed_links.size)
+        proof unfold here.parent_steps(tree, limit - @followed_links.size)
         spec (tasks, open) = (@tasks, @open_links.keys())
         proof loops.leads_on(tree, start, here, 0, 0)
         proof stay_open(tree, here, tasks, open, here.parts.size, here.parts.size - 1)
@@ -183,6 +194,10 @@ fn Walk.take_part<T: Owned>(edit self, tree: Tree<T>, part: Part, last_link: Las
   claim last_link is :follow or @ends_in_part()
   claim if succeeds {
     here.can_go_on(tree) and @as_plain(last_link) == here.next(tree)
+  }
+
+  claim if succeeds {
+    @parent_steps == min(old @parent_steps + if part is :up { 1 } else { 0 }, most_counted)
   }
 
   claim if succeeds {
@@ -279,7 +294,7 @@ fn Walk.go_up<T: Owned>(edit self, tree: Tree<T>) {
   proved require @is_in(tree)
 
   _ = @route.pop()
-  @parent_steps = @parent_steps.saturating_add(1)
+  @parent_steps = min(@parent_steps + 1, most_counted)
   if @is_traced { @steps.push(:up(@path(tree))) }
 }
 
