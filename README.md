@@ -78,7 +78,7 @@ The claims say what a path means by the plain lookup in core/plain.stet, which p
 target in place of its name until the limit is passed.
 
 **Looking up**
-- Every call on a namespace ends, and none panics unless 2^56 entries have been created.
+- Every call on a namespace ends, and none panics, apart from a check that its 2^56 ids haven't run out.
 - `resolve` and `inspect` succeed just when the plain lookup finds an entry, and return that entry.
   `get` does the same for a value. `resolve` never returns a link.
 - The canonical path that they return has only names, needs no link followed, and leads to the same
@@ -87,14 +87,15 @@ target in place of its name until the limit is passed.
   they report too many links, they list those that were met, in order, and one more than the limit.
 - If they report a loop, no link limit would get that path through. Each listed link was met on the
   way and is listed once. Its own target names the next, and the last one's names the first.
+- `list` succeeds just when the path leads to a folder, and returns that folder's names in order.
 - `audit` lists a link at every canonical path from which it leads nowhere, with its target and a
   true reason, and lists nothing else.
 
 **Changing**
 - A refused change changes nothing.
 - Creating is accepted just when the name is free in a folder that exists, and a link's target isn't
-  empty. It adds the entry there, and loses and overwrites nothing. `replace` changes only the value
-  that the path leads to.
+  empty. It adds just that entry, and loses and overwrites nothing. No other call adds an entry.
+  `replace` changes only the value that the path leads to.
 - A moved entry is at its new path, with all that was seen inside it. Every canonical path that
   didn't pass through it still names what it did, and nothing is lost or overwritten.
 - `remove` takes the entry that `inspect` finds at that path, and leaves every other entry as it was,
@@ -104,9 +105,10 @@ target in place of its name until the limit is passed.
   name of a link or a value.
 - No folder is ever inside itself, even by way of mounts, hidden or not. That's the only reason to
   refuse a move of an entry to a free name, or a mount of two folders. No mount loses a folder.
-- A mount adds one layer over its point, and an unmount takes the top one off. Neither changes any
-  entry or another folder's layers, and no other call changes the layers at all. Unmounting straight
-  after a mount, by the path that it returned, always works and restores what was there.
+- A mount adds one layer over its point, which then shows the source, and an unmount takes the top
+  one off. Neither changes any entry or another folder's layers, and no other call changes the layers
+  at all. Unmounting straight after a mount, by the path that it returned, always works and restores
+  what was there.
 
 **Where the proofs stop**
 - They're checked for values of Int, and for the demo's type in the calls that it makes. A project
@@ -117,12 +119,13 @@ target in place of its name until the limit is passed.
 - They suppose that memory doesn't run out, and don't say how long a call takes.
 
 ## What's only tested
-- Traces, stored paths, and all that `explain`, `list` and `mounts` return.
-- Whether the loop or the limit is reported when a path has both, and which link a loop starts with.
-- Which problem `get` or a refused change gives.
+- Traces, stored paths, and all that `explain` and `mounts` return.
+- That a loop is reported as one, and which link it starts with. Any loop would pass the limit too,
+  so the claims on a lookup let it report either.
+- Which problem `get`, `list` or a refused change gives.
 - That `remove_all` accepts a full folder that no mount needs.
-- That the audit is in order, and lists no path twice.
+- That the audit is in order, that it and `list` repeat nothing, and that it skips needless paths.
 
 The tests have examples of each, and compare random changes and lookups with a model in
-tests/model.tests, which shares no code with the package or the plain lookup. test/large.stet runs
-namespaces that are 200,000 entries wide or deep.
+tests/model.tests, which shares no code with the package or the plain lookup. tests/packs.tests
+audits mounts within mounts, and test/large.stet runs namespaces 200,000 entries wide or deep.

@@ -31,6 +31,11 @@ pub type Namespace<T: Owned> { tree: Tree<T>, pub readonly link_limit: Size }
   // Only mounting and unmounting change what's mounted over a folder.
   claim every pub method except [mount, unmount] { identical(@tree.mounts, old @tree.mounts) }
 
+  // Only creating adds an entry.
+  claim every pub method except [create_folder, create_value, create_link] {
+    @tree.adds_nothing(old @tree)
+  }
+
 pub data Resolution<T: Owned> {
   entry: Entry<T>,
   path: Text,         // The canonical path, which has no ".", ".." or link to follow.
@@ -103,6 +108,7 @@ spec fn Namespace.has_created(self, before: Namespace<T>, path: [u8], entry: Ent
     and not before.tree.nodes.has(id)
     and @tree.nodes.get(id) is some(node)
     and identical(node.entry, entry)
+    and (every other, _ in @tree.nodes { other == id or before.tree.nodes.has(other) })
     and every other, _ in before.tree.nodes { @tree.keeps(before.tree, other) }
 }
 
@@ -205,6 +211,13 @@ pub fn Namespace.get(self, path: Str) -> read T fails Problem {
 pub fn Namespace.list(self, path: Str) -> List<Text> fails Problem {
   claim terminates
   claim never panics
+  claim if @route_to(path, :follow) is some(route) and @tree.is_folder(shown(@tree, route)) {
+    succeeds and result.is_sorted() and every name: Text {
+      result.has(name) == (@tree.child(shown(@tree, route), name) is not none)
+    }
+  } else {
+    fails
+  }
 
   folder = @walk(paths.parse(path)).folder(@tree)
   @tree.node(folder).children.keys().sorted()
@@ -363,13 +376,14 @@ pub fn Namespace.mount(edit self, source: Str, point: Str) -> ignorable Text fai
   claim terminates
   claim never panics
 
-  // It adds one layer over the point, and changes nothing else.
+  // It adds one layer over the point, which then shows the source, and changes nothing else.
   claim if succeeds {
     (old self).route_to(source, :follow) is some(from)
       and (old self).route_to(point, :follow) is some(to)
       and @tree.differs_only_over(old @tree, point_of(to))
       and @tree.mounts.sources_on(point_of(to))
         == (old @tree).mounts.sources_on(point_of(to)) + [shown(old @tree, from)]
+      and shown(@tree, to) == shown(old @tree, from)
   }
 
   // The path that it returns still leads to the point.

@@ -321,6 +321,7 @@ pub fn Tree.add(edit self, folder: Id, name: Str, take entry: Entry<T>) {
   claim @child(folder, name) is some(id)
     and not (old @nodes).has(id)
     and identical(@nodes[id].entry, old entry)
+    and every other, _ in @nodes { other == id or (old @nodes).has(other) }
   claim every id, _ in old @nodes { @keeps(old self, id) }
 
   node_in(edit @nodes, folder).children[name] = @next_id
@@ -334,7 +335,7 @@ pub fn ids_ran_out() -> never { panic("fewer than 2^56 entries are ever created"
 // Returns the value that was there.
 pub fn Tree.replace_value(edit self, id: Id, take value: T) -> T {
   proved require @nodes.has(id) and @node(id).entry is :value(_)
-  claim @keeps_all_but(old self, id)
+  claim @keeps_all_but(old self, id) and @adds_nothing(old self)
   claim identical((old @nodes)[id].entry, :value(result))
   claim @nodes.get(id) is some(now)
     and identical(now, Node { ..(old @nodes)[id], entry: :value(value) })
@@ -347,6 +348,7 @@ pub fn Tree.replace_value(edit self, id: Id, take value: T) -> T {
 // Removes an entry with all that's stored below it, and returns the entry.
 pub fn Tree.remove(edit self, top: Id) -> Entry<T> fails Problem {
   proved require @nodes.has(top) and top != root
+  claim @adds_nothing(old self)
   claim if fails { identical(self, old self) }
   claim if succeeds {
     not @nodes.has(top) and identical(result, (old @nodes)[top].entry)
@@ -455,6 +457,10 @@ pub spec fn Tree.keeps_all_but(self, before: Tree<T>, changed: Id) -> Bool {
   every id, _ in before.nodes { id == changed or @keeps(before, id) }
 }
 
+pub spec fn Tree.adds_nothing(self, before: Tree<T>) -> Bool {
+  every id, _ in @nodes { before.nodes.has(id) }
+}
+
 // Returns false, and changes nothing, if that would put a folder inside itself.
 pub fn Tree.move(edit self, id: Id, folder: Id, name: Str) -> Bool {
   proved require @nodes.has(id) and id != root
@@ -463,7 +469,7 @@ pub fn Tree.move(edit self, id: Id, folder: Id, name: Str) -> Bool {
   claim result or (old self).would_enclose_itself(id, folder)
   claim if result { @child(folder, name) == id }
   claim @nodes.has(id) and identical(@nodes[id].entry, (old @nodes)[id].entry)
-  claim @keeps_all_but(old self, id)
+  claim @keeps_all_but(old self, id) and @adds_nothing(old self)
 
   // Whatever is mounted over the entry goes with it.
   enclosing = @enclosing(folder)
