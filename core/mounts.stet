@@ -9,6 +9,7 @@ pub type MountTable {
   // Each source's points, so that a search can go upward without reading every mount.
   points: Map<Id, Set<Id>> = Map(),
 }
+  claim every _, stack in @stacks { not stack.is_empty() }
   claim every point, stack in @stacks {
     every source in stack { @points.get(source) is some(points) and points.has(point) }
   }
@@ -59,7 +60,7 @@ pub fn MountTable.pop(edit self, point: Id) -> Bool {
   }
 
   edit stack = @stacks.get(point) else return false
-  source = stack.pop() else return false
+  source = stack.pop() else panic("an empty stack is removed")
   if not stack.has(source) {
     @points[source].swap_remove(point)
     if @points[source].is_empty() { @points.swap_remove(source) }
