@@ -7,7 +7,22 @@
 - **May a folder be mounted inside itself?** Here it may not, since the tree would have no bottom.
   A move that would have the same effect, by way of a mount, is refused too.
 - **Does the audit cover a link that a mount hides?** Here it doesn't, since no path reaches that
-  link. A link that's seen at several paths is judged at each of them.
+  link.
+- **Is a broken link listed once, or at each path where it's broken?** Here it's at each. Mounts
+  within mounts can make that list huge: 26 folders that each mount the two before them give one link
+  317,810 paths, and 40 would fill the memory. Listing it at just one of them would keep it short.
+- **Does "reveals exactly what the mount covered" freeze the covered entries?** Here it doesn't. One
+  can still be changed or removed through another mount that shows it, and an unmount reveals that
+  change. Refusing such changes would make that other mount read-only for a while.
+- **How is a mount named when it's listed?** `mounts` and the `in_use` problem give stored paths, but
+  `unmount` follows its path like any other. So if a folder above the point is covered, unmounting by
+  the listed path fails, or undoes another mount that's seen there. Unmounting in the order of
+  `mounts` is safe. A call that takes a `Mount` would always undo the one that's meant.
+- **Does `resolve` have to work on very deep trees?** Each step of its trace has a whole path, so
+  40,000 levels take 2.3 GB, and only `get` goes much deeper. Steps with just a name would end that,
+  but change `Step` for every caller.
+- **Should a refused `create_value` or `replace` hand its value back?** Here it's dropped, which
+  loses a value that can't be copied.
 - **What is the link limit?** Here it's 40 links for one path, unless the caller chooses another.
 
 ## Rules that must always hold
@@ -34,7 +49,5 @@
 - A folder may be mounted over itself, over a folder that it's in, or over the root.
 - A mount's source and point can't be removed until it's unmounted, and nor can a folder that holds
   one.
-- A covered entry can still be changed through another mount that shows it, and an unmount reveals
-  it with that change.
 - `mount` returns its point's canonical path, which is the one to unmount by.
-- `mounts`, the `in_use` problem and a trace's mount source give stored paths.
+- A trace gives a mount's source by its stored path.

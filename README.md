@@ -67,7 +67,8 @@ A call fails with a `Problem`, such as `:missing(path)`, `:link_loop(links)` or
 ## What it costs
 `get` takes a few hash lookups for each name that it passes. Each step of a trace spells out a path,
 so the memory of `resolve`, `inspect` and `explain` grows with the square of the depth, to about
-25 MB of text at 5,000 one-letter levels.
+25 MB of text at 5,000 one-letter levels. `move` and `mount` visit every folder and mount that the
+destination is inside, and `unmount` reads its point's layers.
 
 `audit` usually looks up each link once, however many mounts show it. If the lookup has k `..` steps,
 it's repeated for each way that mounts lead down the last k levels to the link's folder. A broken

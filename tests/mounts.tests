@@ -110,3 +110,10 @@ test "nothing that a mount needs can be removed" {
 
   expect space.list("/a") == ["s", "x"] and space.list("/b") == ["m"]
 }
+
+test "unmounting in the order of the list undoes every mount, hidden or not" {
+  var space = build(["/a/", "/a/m/", "/b/", "/b/m/", "/c/", "/c over /a/m", "/c over /b/m"])
+  space.mount("/b", each("/a", "/"))
+  for mount in space.mounts() { space.unmount(mount.point) }
+  expect space.mounts() == []
+}
