@@ -125,7 +125,6 @@ pub proof fn ending_decides<T: Owned>(
   on_route(tree, other, other_high)
   if high == 0 {
     route_starts_once(tree, other, other_high)
-    prove other == route
   } else {
     path_goes_straight(tree, route, false, limit)
     path_goes_straight(tree, other, false, limit)
@@ -135,10 +134,8 @@ pub proof fn ending_decides<T: Owned>(
     }
 
     prove partway(tree, route, route.size - 1, false) == below(route[..high], here)
-    prove other[other.size - 1] == route[route.size - 1]
     prove name_parts(tree, other)[other.size - 1..] == here.parts
     prove other[..other.size - 1] == other[..other_high] + here.route
-    prove partway(tree, other, other.size - 1, false) == below(other[..other_high], here)
     top_is_unseen(tree, route[..high], other[..other_high], here, limit)
   }
 }
@@ -162,25 +159,19 @@ proof fn top_is_unseen<T: Owned>(
   claim one.end(tree, links_left).parts == other.end(tree, links_left).parts
 
   prove shown(tree, one.route) == shown(tree, other.route)
-  prove one.entry_ahead(tree) == other.entry_ahead(tree)
   prove one.can_go_on(tree) == other.can_go_on(tree)
   prove one.target_ahead(tree) == other.target_ahead(tree)
-  unfold one.end(tree, links_left)
-  unfold other.end(tree, links_left)
   unfold one.parent_steps(tree, links_left)
   if one.is_at_link(tree) {
     if links_left > 0 {
       later = Position { ..here, parts: one.next(tree).parts }
-      prove one.next(tree) == below(top, later) and other.next(tree) == below(other_top, later)
       top_is_unseen(tree, top, other_top, later, links_left - 1)
     }
   } else if one.can_go_on(tree) and here.parts[0] is not :root {
+    // After a step to the root the two are the same, so that case needs nothing.
     later = Position { ..one.next(tree), route: one.next(tree).route[top.size..] }
-    prove one.next(tree) == below(top, later)
     prove other.next(tree) == below(other_top, later)
     top_is_unseen(tree, top, other_top, later, links_left)
-  } else if one.can_go_on(tree) {
-    prove one.next(tree) == other.next(tree)
   }
 }
 

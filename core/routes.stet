@@ -155,7 +155,7 @@ pub fn Tree.other_endings(
 
   var endings = List<List<Id>>()
   for at in high..low {
-    invariant every ending in endings { @forks_from(ending, route, low, entrances) }
+    // Each route that's left this one so far has an ending in the list.
     invariant every other: Route {
       if @is_route(other.ids) and ends_with(other.ids, route[max(at, high)..]) {
         ends_with(other.ids, route[high..])

@@ -27,11 +27,9 @@ proof fn fork_is_ending<T: Owned>(
     and tree.shown_at(other) == node.parent
   claim tree.forks_from([other] + route[at..], route, low, entrances)
 
-  on_route(tree, route, at)
   shown_is_deeper(tree, other, route[at])
   if at < low { route_gets_deeper(tree, route, at, low) }
   prove tree.goes_down(route[at..])
-  goes_down_from(tree, other, route[at..])
 }
 
 proof fn goes_down_from<T: Owned>(tree: Tree<T>, id: Id, ids: [Id]) {
@@ -57,7 +55,6 @@ proof fn comes_by_an_entrance<T: Owned>(
     and entrances.get(node.parent) is some(ids)
     and ids.has(other[start - 1])
 
-  prove other[start] == route[at]
   on_route(tree, other, start)
   route_starts_once(tree, route, at)
   route_is_reached(tree, other, start, entrances)

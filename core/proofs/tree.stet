@@ -68,7 +68,6 @@ pub proof fn route_starts_once<T: Owned>(tree: Tree<T>, route: [Id], at: Int) {
   }
 
   on_route(tree, route, 0)
-  on_route(tree, route, at)
   if at > 0 { route_gets_deeper(tree, route, 0, at) }
 }
 
