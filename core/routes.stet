@@ -12,6 +12,7 @@ pub spec fn Tree.has_entrances(self, entrances: Entrances) -> Bool {
   }
 }
 
+// Whether each folder has a way in, and each of those is real.
 spec fn Tree.has_only(self, entrances: Entrances) -> Bool {
   entrances.has(@shown_at(root))
     and (every folder, ids in entrances {
@@ -139,10 +140,10 @@ pub fn Tree.other_endings(
   self,
   route: [Id],
   high: Size,
-  low: Size,
+  low: Int,
   entrances: Entrances,
 ) -> List<List<Id>> {
-  require high < route.size and low < route.size
+  proved require high < route.size and 0 <= low < route.size
   proved require @has_entrances(entrances) and @is_route(route)
   claim every ending in result { @forks_from(ending, route, low, entrances) }
   claim result.sum(ending => @search_cost(ending)) < @search_cost(route[low..])
@@ -152,6 +153,9 @@ pub fn Tree.other_endings(
         or any ending in result { ends_with(other.ids, ending) }
     }
   }
+
+  // An importer's release needs this test, for the same reason as `node_in`.
+  if low >= route.size { panic("an ending has an entry") }
 
   var endings = List<List<Id>>()
   for at in high..low {
