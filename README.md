@@ -79,7 +79,7 @@ The claims say what a path means by the plain lookup in core/plain.stet, which p
 target in place of its name until the limit is passed.
 
 **Looking up**
-- Every call on a namespace ends, and none panics, apart from a check that its 2^56 ids haven't run out.
+- Every call on a namespace ends. None panics, apart from a check that its 2^56 ids haven't run out.
 - `resolve` and `inspect` succeed just when the plain lookup finds an entry, and return that entry.
   `get` does the same for a value. `resolve` never returns a link.
 - The canonical path that they return has only names, needs no link followed, and leads to the same
@@ -114,7 +114,7 @@ target in place of its name until the limit is passed.
 **Where the proofs stop**
 - They're checked for values of Int, and for the demo's type in the calls that it makes. A project
   that imports the package proves some of them again for its own type, which takes about half a
-  minute the first time. test/importer.sh releases such a project, and slow/importer.sh three more.
+  minute the first time. test/importer.sh releases such a project, and slow/importer.sh four more.
 - The plain lookup is a definition, so nothing proves it right. It shares the tree's smallest readers
   with the code: `child`, `shown_at`, `is_folder` and `sources_on`.
 - They suppose that memory doesn't run out, and don't say how long a call takes.

@@ -6,6 +6,7 @@ package=$(cd "$(dirname "$0")/.." && pwd)
 scratch=$(mktemp -d)
 trap 'rm -rf "$scratch"' EXIT
 
+"$package/test/importer.sh" Setting ':group([:number(1.5)])'
 "$package/test/importer.sh" Text '"x"'
 "$package/test/importer.sh" 'List<F64>' '[1.0]'
 "$package/test/importer.sh" '(Bool, u8?)' '(true, none)'

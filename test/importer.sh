@@ -5,8 +5,8 @@
 #
 # Usage: importer.sh [TYPE VALUE]
 set -eu
-type=${1:-Setting}
-value=${2:-':group([:number(1.5)])'}
+type=${1:-Int}
+value=${2:-1}
 package=$(cd "$(dirname "$0")/.." && pwd)
 scratch=$(mktemp -d)
 trap 'rm -rf "$scratch"' EXIT
