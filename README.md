@@ -54,25 +54,30 @@ demo/main.stet is a longer example, which also shows a loop and a refused move.
 | `audit()` | Lists the links that lead nowhere, each with its target and the reason. |
 
 A call fails with a `Problem`, such as `:missing(path)`, `:link_loop(links)` or
-`:too_many_links(links)`, which prints as a sentence. core/problem.stet has them all.
+`:too_many_links(links)`, which prints as a sentence. core/problem.stet has them all. A refused
+`create_value` or `replace` drops the value that it was given, so one that can't be copied is lost.
 
 ## How a path is read
 - It starts at the root, with or without a leading slash. Repeated and trailing slashes mean nothing.
 - A link's target starts at the link's own folder, or at the root if it begins with a slash.
+- One path may pass through 40 links, unless you give `new` another `link_limit`.
 - `..` goes up the canonical path. After a link that's the target's parent, and across a mount it's
   the parent of the covered folder. At the root it stays there.
 - A mount hides the covered folder's entries, and changes made through it go to the source. An
   entry's `stored_path` is its path with nothing mounted, so it tells whether two paths share an entry.
 
 ## What it costs
-`get` takes a few hash lookups for each name that it passes. Each step of a trace spells out a path,
-so the memory of `resolve`, `inspect` and `explain` grows with the square of the depth, to about
-25 MB of text at 5,000 one-letter levels. `move` and `mount` visit every folder and mount that the
-destination is inside, and `unmount` reads its point's layers.
+`get` takes a few hash lookups for each name that it passes. Each step of a trace keeps its whole
+path, so the memory of `resolve`, `inspect` and `explain` grows with the square of the depth, to
+about 25 MB of text at 5,000 one-letter levels, and 2.3 GB in all at 40,000. Use `get` to go deeper.
+`move` and `mount` visit every folder and mount that the destination is inside, and `unmount` reads
+its point's layers.
 
 `audit` usually looks up each link once, however many mounts show it. If the lookup has k `..` steps,
 it's repeated for each way that mounts lead down the last k levels to the link's folder. A broken
 link is listed at every path where it's broken, and n levels that are each mounted twice give 2^n.
+So 26 folders that each mount the two before them list one link 317,810 times, and 40 would fill the
+memory.
 
 ## What's proved
 The claims say what a path means by the plain lookup in core/plain.stet, which puts each link's
