@@ -51,6 +51,7 @@ demo/main.stet is a longer example, which also shows a loop and a refused move.
 | `move(path, new_path)` | Moves or renames an entry. The new path has to be free. |
 | `remove(path)`, `remove_all(path)` | Removes a value, a link or an empty folder. `remove_all` takes a full folder too. |
 | `mount(source, point)`, `unmount(point)`, `mounts()` | Shows one folder in place of another, undoes the latest mount there, or lists them all. |
+| `undo_mount(mount)` | Undoes just the `Mount` that `mounts` or an `:in_use` problem gave. |
 | `audit()` | Lists the links that lead nowhere, each with its target and the reason. |
 
 A call fails with a `Problem`, such as `:missing(path)`, `:link_loop(links)` or
@@ -66,12 +67,22 @@ A call fails with a `Problem`, such as `:missing(path)`, `:link_loop(links)` or
 - A mount hides the covered folder's entries, and changes made through it go to the source. An
   entry's `stored_path` is its path with nothing mounted, so it tells whether two paths share an entry.
 
+## Which way to unmount
+- Use `unmount(path)` to take off whatever is on top at a path that you can see, such as the one that
+  `mount` just returned. It reads its path like any other call.
+- Use `undo_mount(mount)` for one mount in particular, such as the one that stops a removal. It works
+  under later mounts, and where no path reaches. Don't give a listed `point` to `unmount`, which may
+  find another mount there.
+
+A `Mount` has two stored paths, and `undo_mount` follows no link and crosses no mount to read them.
+They have to be spelled just as `mounts` lists them now, so list it again if a folder has moved.
+
 ## What it costs
 `get` takes a few hash lookups for each name that it passes. Each step of a trace keeps its whole
 path, so the memory of `resolve`, `inspect` and `explain` grows with the square of the depth, to
 about 25 MB of text at 5,000 one-letter levels, and 2.3 GB in all at 40,000. Use `get` to go deeper.
 `move` and `mount` visit every folder and mount that the destination is inside, and `unmount` reads
-its point's layers.
+its point's layers. `undo_mount` reads its two paths and its point's layers, and no other mount.
 
 `audit` usually looks up each link once, however many mounts show it. If the lookup has k `..` steps,
 it's repeated for each way that mounts lead down the last k levels to the link's folder. A broken

@@ -29,7 +29,9 @@ pub type Namespace<T: Owned> { tree: Tree<T>, pub readonly link_limit: Size }
   claim every pub method { @link_limit == old @link_limit }
 
   // Only mounting and unmounting change what's mounted over a folder.
-  claim every pub method except [mount, unmount] { identical(@tree.mounts, old @tree.mounts) }
+  claim every pub method except [mount, unmount, undo_mount] {
+    identical(@tree.mounts, old @tree.mounts)
+  }
 
   // Only creating adds an entry.
   claim every pub method except [create_folder, create_value, create_link] {
@@ -431,6 +433,15 @@ pub fn Namespace.unmount(edit self, point: Str) fails Problem {
 
   walk = @walk(paths.parse(point))
   if not @tree.unmount(walk.point()) { fail :not_mounted(walk.path(@tree)) }
+}
+
+// Undoes a mount that `mounts` or an `in_use` problem gave, even one that's covered or hidden. Its
+// paths have to be spelled just as they're listed now. Of equal mounts, the latest is undone.
+pub fn Namespace.undo_mount(edit self, mount: Mount) fails Problem {
+  claim terminates
+  claim never panics
+
+  if not @tree.undo_mount(mount) { fail :no_such_mount(mount) }
 }
 
 // Returns every mount, hidden or not, in the order of their points. Those at one point are oldest

@@ -44,13 +44,13 @@ pub fn MountTable.push(edit self, point: Id, source: Id) {
   @points.get_or_insert(source, Set()).add(point)
 }
 
-// Undoes the point's latest mount, and returns false if it has none.
-pub fn MountTable.pop(edit self, point: Id) -> Bool {
+// Undoes the latest mount of this source over this point, and returns false if there is none.
+pub fn MountTable.remove(edit self, point: Id, source: Id) -> Bool {
   spec before = (old self).sources_on(point)
 
-  claim result == not before.is_empty()
-  claim if result {
-    @sources_on(point) == before[..before.size - 1]
+  claim result == before.has(source)
+  claim if before.find_last(source) is some(at) {
+    @sources_on(point) == before[..at] + before[at + 1..]
   } else {
     identical(self, old self)
   }
@@ -60,7 +60,8 @@ pub fn MountTable.pop(edit self, point: Id) -> Bool {
   }
 
   edit stack = @stacks.get(point) else return false
-  source = stack.pop() else panic("an empty stack is removed")
+  at = stack.find_last(source) else return false
+  stack.remove(at)
   if not stack.has(source) {
     @points[source].swap_remove(point)
     if @points[source].is_empty() { @points.swap_remove(source) }

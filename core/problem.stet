@@ -14,6 +14,7 @@ pub type Problem =
   | not_empty(Text)
   | inside_itself(Text)  // The change would put this folder inside itself.
   | not_mounted(Text)
+  | no_such_mount(Mount)        // This mount, as it was given, isn't one that `mounts` lists.
   | in_use(Mount)               // The removal would take a folder that this mount needs.
   | no_name(Text)               // This path, as it was given, is "/" or ends in "." or "..".
   | link_loop(List<Text>)       // Each of these links needs the next, and the last needs the first.
@@ -30,6 +31,7 @@ Problem is Shown {
       :not_empty(path) => "{path} isn't empty"
       :inside_itself(path) => "{path} can't go inside itself"
       :not_mounted(path) => "nothing is mounted over {path}"
+      :no_such_mount(mount) => "{mount.source} isn't mounted over {mount.point}"
       :in_use(mount) => "{mount.source} is still mounted over {mount.point}"
       :no_name(path) => "{path} doesn't end in a name"
       :link_loop(links) => "these links form a loop: {links.join(", ")}"

@@ -1,8 +1,8 @@
-// The entries as they're stored, by id. Nothing here follows a path.
+// The entries as they're stored, by id. Nothing here follows a link.
 part routes, proofs/routes, proofs/tree
 
 import ./mounts { MountTable }
-import ./paths { is_name, slashed, spelled }
+import ./paths { is_name, parse, slashed, spelled }
 import ./problem { Mount, Problem }
 
 // An id is never used twice in one tree.
@@ -178,6 +178,17 @@ pub fn Tree.stored_path(self, id: Id) -> Text {
 
   ids.reverse()
   @path_through(ids)
+}
+
+// Returns the entry that has this stored path, if it's spelled just as `stored_path` spells it.
+fn Tree.stored_at(self, path: Str) -> Id? {
+  parts = parse(path) catch _ { return none }
+  var id = root
+  for part in parts {
+    if part is :name(name) { id = try @child(id, name) }
+  }
+
+  if @stored_path(id) == path { id } else { none }
 }
 
 pub fn Tree.describe_mount(self, source: Id, point: Id) -> Mount {
@@ -516,7 +527,15 @@ pub fn Tree.unmount(edit self, point: Id) -> Bool {
   claim if result { @mounts.sources_on(point) == before[..before.size - 1] }
   claim @differs_only_over(old self, point)
 
-  @mounts.pop(point)
+  source = @mounts.sources_on(point).last() else return false
+  @mounts.remove(point, source)
+}
+
+// Undoes the latest mount that's described this way, and returns false if there is none.
+pub fn Tree.undo_mount(edit self, mount: Mount) -> Bool {
+  source = @stored_at(mount.source) else return false
+  point = @stored_at(mount.point) else return false
+  @mounts.remove(point, source)
 }
 
 // Whether every entry is as it was, and so are the mounts over every other folder.

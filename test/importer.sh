@@ -33,6 +33,8 @@ fn main() {
   space.mount("/b", "/")
   _ = (space.list("/"), space.mounts(), space.audit())
   space.unmount("/")
+  space.mount("/b", "/b")
+  for mount in space.mounts() { space.undo_mount(mount) }
   space.remove("/link")
   space.remove_all("/b")
 }
