@@ -197,6 +197,11 @@ pub fn Model.unmount(edit self, point: Str) fails Problem {
   _ = @mounts.remove(at)
 }
 
+pub fn Model.undo_mount(edit self, mount: Mount) fails Problem {
+  at = @mounts.find_last(mount) else fail :no_such_mount(mount)
+  _ = @mounts.remove(at)
+}
+
 // Whether going down from a folder, now or after some unmounts, can meet the same folder twice.
 fn Model.is_bottomless(self, folder: Str, passed: [Text]) -> Bool {
   if passed.any(other => other == folder) { return true }

@@ -1,12 +1,22 @@
 // Makes random changes to a namespace and to the model, and compares all that they show.
-import namespace { BrokenLink, Entry, Namespace, Problem, Resolution, Step }
+import namespace { BrokenLink, Entry, Mount, Namespace, Problem, Resolution, Step }
 import random
 import ./model { Model, Spot }
 
-type Change = folder | value | link | replace | move | remove | remove_all | mount | unmount
+type Change =
+  | folder
+  | value
+  | link
+  | replace
+  | move
+  | remove
+  | remove_all
+  | mount
+  | unmount
+  | undo_mount
 
 // Creating is likelier than removing, so that the tree grows.
-const changes: List<Change> = Change.all + [:folder, :folder, :link, :link, :move]
+const changes: List<Change> = Change.all + [:folder, :folder, :link, :link, :move, :mount]
 
 // Most paths start at an entry that exists, or nearly every call would be refused.
 fn random_path(edit rng: random.Rng, known: [Text]) -> Text {
@@ -23,6 +33,14 @@ fn random_path(edit rng: random.Rng, known: [Text]) -> Text {
 fn winding_path(edit rng: random.Rng, known: [Text]) -> Text {
   start = rng.choice(known) else panic("there's a root")
   "{start}{"/..".repeat(rng.below(4))}{"/.".repeat(rng.below(2))}/{random_path(edit rng, known)}"
+}
+
+// Each path is usually one that a listed mount has, and otherwise any path at all.
+fn random_mount(edit rng: random.Rng, known: [Text], listed: [Mount]) -> (Text, Text) {
+  mount = rng.choice(listed) else Mount { source: "/", point: "/" }
+  source = if rng.below(4) == 0 { random_path(edit rng, known) } else { mount.source }
+  point = if rng.below(4) == 0 { random_path(edit rng, known) } else { mount.point }
+  (source, point)
 }
 
 type Answer<T> = given(T) | refused(Problem)
@@ -51,6 +69,7 @@ fn apply(
     :remove_all => space.remove_all(path)
     :mount => return :path(space.mount(path, other))
     :unmount => space.unmount(path)
+    :undo_mount => space.undo_mount(Mount { source: path, point: other })
   }
 
   :nothing
@@ -73,6 +92,7 @@ fn apply_to_model(
     :remove_all => _ = model.remove(path, is_recursive: true)
     :mount => return :path(model.mount(path, other))
     :unmount => model.unmount(path)
+    :undo_mount => model.undo_mount(Mount { source: path, point: other })
   }
 
   :nothing
@@ -115,6 +135,17 @@ fn expect_same_view(space: Namespace<Int>, model: Model) {
   expect space.mounts() == model.mounts.sorted_by(mount => mount.point[..])
 }
 
+// Each listed mount can be undone, and the others stay in their order.
+fn expect_each_can_be_undone(space: Namespace<Int>) {
+  listed = space.mounts()
+  for mount in listed {
+    var after = copy space
+    after.undo_mount(mount)
+    at = listed.find_last(mount) else panic("it's listed")
+    expect after.mounts() == listed[..at] + listed[at + 1..]
+  }
+}
+
 data Coverage {
   changes: List<(Change, Problem?)> = [],  // Each that was tried, with its problem if it had one.
   inspected: List<Resolution<Int>> = [],
@@ -126,7 +157,12 @@ fn play(seed: u64, link_limit: Size, edit coverage: Coverage) {
   for turn in 0..100 {
     known = model.visible().map(spot => spot.path)
     change = rng.choice(changes) else panic("not empty")
-    (path, other) = (random_path(edit rng, known), random_path(edit rng, known))
+    (path, other) = if change is :undo_mount {
+      random_mount(edit rng, known, model.mounts)
+    } else {
+      (random_path(edit rng, known), random_path(edit rng, known))
+    }
+
     winding = winding_path(edit rng, known)
     expect_same_lookup(space, model, path)
     expect_same_lookup(space, model, winding)
@@ -141,6 +177,7 @@ fn play(seed: u64, link_limit: Size, edit coverage: Coverage) {
     }
 
     expect_same_view(space, model)
+    expect_each_can_be_undone(space)
     coverage.changes.push((change, if actual is :refused(problem) { problem } else { none }))
   }
 }
@@ -161,6 +198,7 @@ test "random play makes every change, and meets the rare refusals and routes" {
   expect outcomes.any(outcome => outcome is (:move, some(:inside_itself(_))))
   expect outcomes.any(outcome => outcome is (:mount, some(:inside_itself(_))))
   expect outcomes.any(outcome => outcome is (:remove_all, some(:in_use(_))))
+  expect outcomes.any(outcome => outcome is (:undo_mount, some(:no_such_mount(_))))
   expect outcomes.any(outcome => outcome is (_, some(:link_loop([_, _, ..]))))
   expect outcomes.any(outcome => outcome is (_, some(:too_many_links(_))))
 
