@@ -41,6 +41,9 @@ fn deep() {
   space.move("/d", "{bottom}/d") catch :inside_itself(_) { is_refused = true }
   check(is_refused)
 
+  space.mount(bottom, bottom)
+  for mount in space.mounts() { space.undo_mount(mount) }
+
   space.remove_all("/d")
   check(space.list("/").is_empty())
 }
@@ -73,6 +76,38 @@ fn many_mounts() {
   space.remove_all("/shared")
 }
 
+// Each folder is mounted over a point of its own, so no undo should read another mount.
+fn undo_separate_mounts(count: Size) {
+  start = Clock.monotonic()
+  var space = Namespace<Int>.new()
+  for n in 0..count {
+    space.create_folder("/source{n}")
+    space.create_folder("/point{n}")
+    space.mount("/source{n}", "/point{n}")
+  }
+
+  listed = space.mounts()
+  check(listed.size == count)
+  for mount in listed.reversed() { space.undo_mount(mount) }
+  check(space.mounts().is_empty() and Clock.monotonic() - start < 10s)
+}
+
+fn undo_from_below() {
+  var space = Namespace<Int>.new()
+  space.create_folder("/point")
+  for n in 0..20_000 {
+    space.create_folder("/{n}")
+    space.mount("/{n}", "/point")
+  }
+
+  for mount in space.mounts() {
+    check(space.resolve("/point").stored_path == "/19999")
+    space.undo_mount(mount)
+  }
+
+  check(space.mounts().is_empty())
+}
+
 fn timed<E>(name: Str, run: fn() fails E) fails E {
   start = Clock.monotonic()
   run()
@@ -84,4 +119,7 @@ fn main() {
   timed("deep", deep)
   timed("long chain", long_chain)
   timed("many mounts", many_mounts)
+  timed("undo 20,000 mounts", () => undo_separate_mounts(20_000))
+  timed("undo 200,000 mounts", () => undo_separate_mounts(200_000))
+  timed("undo from below", undo_from_below)
 }
