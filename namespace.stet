@@ -441,6 +441,13 @@ pub fn Namespace.undo_mount(edit self, mount: Mount) fails Problem {
   claim terminates
   claim never panics
 
+  // It takes just that layer off its point whenever it's there, and changes nothing else.
+  claim if (old @tree).has_mount(mount) {
+    succeeds and @tree.has_undone(old @tree, mount)
+  } else {
+    fails :no_such_mount(given) and given == mount
+  }
+
   if not @tree.undo_mount(mount) { fail :no_such_mount(mount) }
 }
 

@@ -1,8 +1,9 @@
 // The entries as they're stored, by id. Nothing here follows a link.
 part routes, proofs/routes, proofs/tree
 
+import ./laws
 import ./mounts { MountTable }
-import ./paths { is_name, parse, slashed, spelled }
+import ./paths { Part, is_name, parse, parts_of, slashed, spelled, spelling_reads_back }
 import ./problem { Mount, Problem }
 
 // An id is never used twice in one tree.
@@ -163,13 +164,28 @@ pub fn Tree.path_through(self, ids: [Id]) -> Text {
   path
 }
 
+// The way down from the root to an entry, by the folders that it's stored in.
+spec fn Tree.stored_route(self, id: Id) -> [Id] {
+  opaque
+
+  decreases @rank(id)
+
+  if id != root and @nodes.get(id) is some(node) { @stored_route(node.parent) + [id] } else { [] }
+}
+
+pub spec fn Tree.is_stored_at(self, id: Id, path: [u8]) -> Bool {
+  @nodes.has(id) and path == @path_of(@stored_route(id))
+}
+
 // Returns the path that an entry would have if nothing were mounted.
 pub fn Tree.stored_path(self, id: Id) -> Text {
   proved require @nodes.has(id)
+  claim @is_stored_at(id, result)
 
   var ids = List<Id>(), at = id
   while at != root {
     invariant @nodes.has(at) and every passed in ids { @nodes.has(passed) }
+    invariant @stored_route(id) == @stored_route(at) + ids.reversed()
     decreases @depths[at].value
 
     ids.push(at)
@@ -182,9 +198,27 @@ pub fn Tree.stored_path(self, id: Id) -> Text {
 
 // Returns the entry that has this stored path, if it's spelled just as `stored_path` spells it.
 fn Tree.stored_at(self, path: Str) -> Id? {
+  claim if result is some(id) { @is_stored_at(id, path) }
+  claim every id: Id {
+    if @is_stored_at(id, path) { result == id }
+  }
+
+  prove every id: Id {
+    if @is_stored_at(id, path) { @leads_down(parts_of(path), @stored_route(id), id) }
+  } by {
+    stored_path_reads_back(self, id)
+  }
+
   parts = parse(path) catch _ { return none }
   var id = root
-  for part in parts {
+  for at, part in parts {
+    invariant @nodes.has(id)
+    invariant every goal: Id {
+      if @is_stored_at(goal, path) {
+        id == if at < 2 { root } else { @stored_route(goal)[at - 2] }
+      }
+    }
+
     if part is :name(name) { id = try @child(id, name) }
   }
 
@@ -193,8 +227,22 @@ fn Tree.stored_at(self, path: Str) -> Id? {
 
 pub fn Tree.describe_mount(self, source: Id, point: Id) -> Mount {
   proved require @mounts.sources_on(point).has(source)
+  claim @is_mount(result, source, point)
 
   Mount { source: @stored_path(source), point: @stored_path(point) }
+}
+
+// Whether this source is mounted over this point, and the mount has their stored paths.
+pub spec fn Tree.is_mount(self, mount: Mount, source: Id, point: Id) -> Bool {
+  @mounts.sources_on(point).has(source)
+    and @is_stored_at(source, mount.source)
+    and @is_stored_at(point, mount.point)
+}
+
+pub spec fn Tree.has_mount(self, mount: Mount) -> Bool {
+  any point, sources in @mounts.stacks {
+    any source in sources { @is_mount(mount, source, point) }
+  }
 }
 
 // Fails if this entry is the source or the point of a mount.
@@ -533,9 +581,27 @@ pub fn Tree.unmount(edit self, point: Id) -> Bool {
 
 // Undoes the latest mount that's described this way, and returns false if there is none.
 pub fn Tree.undo_mount(edit self, mount: Mount) -> Bool {
+  claim result == (old self).has_mount(mount)
+  claim if result { @has_undone(old self, mount) } else { identical(self, old self) }
+  claim identical(@nodes, old @nodes)
+
   source = @stored_at(mount.source) else return false
   point = @stored_at(mount.point) else return false
   @mounts.remove(point, source)
+}
+
+// Whether this mount's latest layer is gone from its point, and all else is as it was.
+pub spec fn Tree.has_undone(self, before: Tree<T>, mount: Mount) -> Bool {
+  every point: Id {
+    layers = before.mounts.sources_on(point)
+    every source in layers {
+      if before.is_mount(mount, source, point) {
+        layers.find_last(source) is some(at)
+          and @mounts.sources_on(point) == layers[..at] + layers[at + 1..]
+          and @differs_only_over(before, point)
+      }
+    }
+  }
 }
 
 // Whether every entry is as it was, and so are the mounts over every other folder.
