@@ -333,6 +333,8 @@ pub fn Namespace.remove(edit self, path: Str) -> ignorable Entry<T> fails Proble
       == (node.entry is not :folder or (node.children.is_empty() and (old @tree).is_unused(id)))
   }
 
+  claim if fails :in_use(mount) { @tree.has_mount(mount) }
+
   // Removing a link costs no value and no folder.
   claim if succeeds and result is :link(_) {
     every id, node in old @tree.nodes { node.entry is :link(_) or @tree.keeps(old @tree, id) }
@@ -367,6 +369,8 @@ pub fn Namespace.remove_all(edit self, path: Str) fails Problem {
   claim if (old self).named_by(path) is some(id) and not (old @tree).is_folder(id) {
     succeeds and @tree.keeps_all_but(old @tree, id)
   }
+
+  claim if fails :in_use(mount) { @tree.has_mount(mount) }
 
   (id, _) = @taken_place(path)
   _ = @tree.remove(id)
@@ -456,10 +460,26 @@ pub fn Namespace.undo_mount(edit self, mount: Mount) fails Problem {
 pub fn Namespace.mounts(self) -> List<Mount> {
   claim terminates
   claim never panics
+  claim every mount: Mount { result.has(mount) == @tree.has_mount(mount) }
 
   var mounts = List<Mount>()
   for point, sources in @tree.mounts.stacks {
-    for source in sources { mounts.push(@tree.describe_mount(source, point)) }
+    invariant every mount in mounts { @tree.has_mount(mount) }
+    invariant every other, layers in @tree.mounts.stacks {
+      _rest.has(other) or every source in layers {
+        any mount in mounts { @tree.is_mount(mount, source, other) }
+      }
+    }
+
+    spec earlier = mounts
+    for at, source in sources {
+      invariant earlier.is_prefix_of(mounts) and every mount in mounts { @tree.has_mount(mount) }
+      invariant every done in sources[..at] {
+        any mount in mounts { @tree.is_mount(mount, done, point) }
+      }
+
+      mounts.push(@tree.describe_mount(source, point))
+    }
   }
 
   mounts.sort_by(mount => mount.point[..])
@@ -596,6 +616,7 @@ fn Namespace.free_place(self, path: Str) -> Place fails Problem {
 fn Namespace.taken_place(self, path: Str) -> (Id, Place) fails Problem {
   claim if succeeds { @named_by(path) == result.0 } else { @named_by(path) is none }
   claim if succeeds { @tree.nodes.has(result.0) and result.0 != tree.root }
+  claim never fails :in_use(_)
 
   spec parts = parts_of(path)
   proof if parts.last() is some(:name(name)) {

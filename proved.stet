@@ -1,5 +1,5 @@
 // Rules that take more than one call to state.
-import ./namespace { Namespace }
+import ./namespace { Mount, Namespace }
 
 // Resolving a canonical path finds the same entry, and gives that path back.
 pub proof fn canonical_path_leads_back(space: Namespace<Int>, path: Str) {
@@ -38,4 +38,30 @@ pub fn unmount_undoes_mount(
   mounted_at = space.mount(source, point) catch _ { return proof_only(true) }
   space.unmount(mounted_at)
   proof_only(space.shows_same_as(before))
+}
+
+// A mount can be undone just when it's in the list.
+pub fn undo_agrees_with_list(take space: Namespace<Int>, mount: Mount) -> Bool {
+  claim result
+
+  is_listed = space.mounts().has(mount)
+  space.undo_mount(mount) catch _ { return not is_listed }
+  is_listed
+}
+
+// The mount that stops either kind of removal can be undone at once.
+pub fn mount_in_use_can_be_undone(
+  take space: Namespace<Int>,
+  path: Str,
+  is_recursive: Bool,
+) -> Bool {
+  claim succeeds and result
+
+  {
+    if is_recursive { space.remove_all(path) } else { _ = space.remove(path) }
+  } catch problem {
+    if problem is :in_use(mount) { space.undo_mount(mount) }
+  }
+
+  true
 }
