@@ -37,7 +37,7 @@ down to /live/port
 now it's 443
 /port is broken: /live doesn't exist
 ```
-demo/main.stet is a longer example, which also shows a loop and a refused move.
+demo/main.stet is a longer example, which also shows a loop, a refused move and unloading a pack.
 
 | Call | What it does |
 |-|-|

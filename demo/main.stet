@@ -10,6 +10,19 @@ fn print_route(assets: Namespace<Image>, path: Str) {
   Console.print("  found {image.file}")
 }
 
+// Removes a pack, after undoing each mount that needs it. The other packs stay mounted.
+fn unload(edit assets: Namespace<Image>, pack: Str) {
+  loop {
+    assets.remove_all(pack) catch :in_use(mount) {
+      Console.print("undoing {mount.source} over {mount.point}")
+      assets.undo_mount(mount)
+      continue
+    }
+
+    return
+  }
+}
+
 fn main() {
   var assets = Namespace<Image>.new()
   for folder in ["/game", "/theme", "/winter"] { assets.create_folder(folder) }
@@ -34,4 +47,9 @@ fn main() {
   print_route(assets, "/ping")
 
   assets.move("/game", "/game/old") catch problem { Console.print("refused: {problem}") }
+
+  assets.create_folder("/spring")
+  for pack in ["/winter", "/spring"] { assets.mount(pack, "/theme") }
+  unload(edit assets, "/winter")
+  for mount in assets.mounts() { Console.print("{mount.source} is left over {mount.point}") }
 }

@@ -1,6 +1,6 @@
 import system { FakeLog, FakeStdout }
 
-test "the demo shows a route, an audit, a loop and a refusal" {
+test "the demo shows a route, an audit, a loop, a refusal and an unload" {
   var stdout = FakeStdout.new()
   code = with Console = edit stdout, Log = FakeLog.new() { main() }
   expect code == 0
@@ -23,5 +23,7 @@ test "the demo shows a route, an audit, a loop and a refusal" {
     "  follow /pong -> ping",
     "  but these links form a loop: /ping, /pong",
     "refused: /game can't go inside itself",
+    "undoing /winter over /theme",
+    "/spring is left over /theme",
   ]
 }
