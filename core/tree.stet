@@ -184,7 +184,6 @@ pub fn Tree.stored_path(self, id: Id) -> Text {
 
   var ids = List<Id>(), at = id
   while at != root {
-    invariant @nodes.has(at) and every passed in ids { @nodes.has(passed) }
     invariant @stored_route(id) == @stored_route(at) + ids.reversed()
     decreases @depths[at].value
 

@@ -86,7 +86,6 @@ pub proof fn change_spares_route<T: Owned>(before: Tree<T>, after: Tree<T>, id: 
     change_spares_route(before, after, id, above)
     on_route(before, route, route.size - 1)
     prove after.keeps(before, last) and route == above + [last]
-    route_goes_on(after, above, last)
   }
 }
 
@@ -173,7 +172,6 @@ proof fn stored_path_reads_back<T: Owned>(tree: Tree<T>, id: Id) {
     parts[i] is :name(name) and tree.child(if i == 0 { root } else { route[i - 1] }, name) == next
   }
 
-  prove tree.leads_down([Part.root] + parts, route, id)
   spelling_reads_back(tree.names_of(route), parts)
 }
 
