@@ -52,6 +52,19 @@ test "a mount keeps showing its source after that's covered, and shares the moun
   expect space.list("/a") == [] and space.list("/m") == ["sub"]
 }
 
+test "a covered entry can be changed through another mount, and an unmount reveals that" {
+  var space = build(["/a/", "/m/", "/m/x = 1", "/m/y = 1", "/view/", "/m over /view", "/a over /m"])
+  space.replace("/view/x", "2")
+  space.remove("/view/y")
+  if each(true, false) {
+    space.unmount("/m")
+  } else {
+    space.undo_mount(Mount { source: "/a", point: "/m" })
+  }
+
+  expect space.list("/m") == ["x"] and space.get("/m/x") == "2"
+}
+
 test "a folder can be mounted over its parent, the root or itself" {
   var space = build(["/a/", "/a/b/", "/a/b/x = 1"])
   point = each("/a", "/", "/a/b")
