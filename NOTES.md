@@ -38,10 +38,7 @@ None.
 - A mount's source and point can't be removed until it's unmounted, and nor can a folder that holds
   one.
 - `mount` returns its point's canonical path, which is the one to unmount by.
-- `undo_mount` accepts a `Mount` just when `mounts` would list an equal one at that moment, wherever
-  it is in its point's stack, and whether or not any path reaches its folders.
-- After `undo_mount`, the other mounts stay in their order, and later unmounts go on as if that one
-  had never been made. If a source is mounted over a point more than once, only the latest is undone.
-- Any other `Mount` is refused as `:no_such_mount`, whose sentence has both paths as they were given.
-- The cost of `undo_mount` doesn't grow with the mounts that have another point and another source.
+- After `undo_mount` of a lower mount, its point shows what it did before, and later unmounts go on
+  as if that mount had never been made.
+- The sentence for `:no_such_mount` has both paths as they were given, even if they're empty.
 - A trace gives a mount's source by its stored path.

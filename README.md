@@ -123,9 +123,13 @@ target in place of its name until the limit is passed.
 - No folder is ever inside itself, even by way of mounts, hidden or not. That's the only reason to
   refuse a move of an entry to a free name, or a mount of two folders. No mount loses a folder.
 - A mount adds one layer over its point, which then shows the source, and an unmount takes the top
-  one off. Neither changes any entry or another folder's layers, and no other call changes the layers
-  at all. Unmounting straight after a mount, by the path that it returned, always works and restores
-  what was there.
+  one off. Neither changes any entry or another folder's layers. Unmounting straight after a mount,
+  by the path that it returned, always works and restores what was there.
+- `undo_mount` takes the latest layer of that source off that point. The other layers keep their
+  order, and no entry or other folder's layers change. Only these three calls change any layers.
+- `mounts` lists every mount by its stored paths, and nothing else. `undo_mount` accepts just what it
+  lists, and refuses anything else as `:no_such_mount`, with the `Mount` as it was given.
+- The mount that a refused `remove` or `remove_all` names can be undone at once.
 
 **Where the proofs stop**
 - They're checked for values of Int, and for the demo's type in the calls that it makes. A project
@@ -136,13 +140,17 @@ target in place of its name until the limit is passed.
 - They suppose that memory doesn't run out, and don't say how long a call takes.
 
 ## What's only tested
-- Traces, stored paths, and all that `explain` and `mounts` return.
+- Traces, the `stored_path` of a lookup, and all that `explain` returns.
+- The order of `mounts`, and that it lists a mount as many times as it was made.
+- That the mount which a refused removal names is one that's in its way.
 - That a loop is reported as one, and which link it starts with. Any loop would pass the limit too,
   so the claims on a lookup let it report either.
-- Which problem `get`, `list` or a refused change gives.
+- Which problem `get`, `list` or a refused change other than `undo_mount` gives, and how a problem is
+  worded.
 - That `remove_all` accepts a full folder that no mount needs.
 - That the audit is in order, that it and `list` repeat nothing, and that it skips needless paths.
 
 The tests have examples of each, and compare random changes and lookups with a model in
 tests/model.tests, which shares no code with the package or the plain lookup. tests/packs.tests
-audits mounts within mounts, and test/large.stet runs namespaces 200,000 entries wide or deep.
+audits mounts within mounts, and test/large.stet runs namespaces 200,000 entries wide or deep, and
+undoes that many mounts.
