@@ -1,19 +1,27 @@
 # Notes
 
 ## Open questions about the spec
-None.
+- A mount that's refused because its point is a layer higher up its own path gives
+  `:inside_itself` with the source's path, as every such refusal of a mount does. So mounting /other
+  says "/other can't go inside itself", though the trouble is with the point. Should it name the point?
 
 ## Rules that must always hold
 1. Looking up a path always ends. If it meets a loop or too many links, I'm told which links.
 2. The canonical path that I'm given has no links or dots in it, and leads to the same entry.
-3. A folder never ends up inside itself, whatever links or mounts I name it through.
-4. Unmounting shows me exactly what the mount covered.
+3. A folder never ends up inside itself, whatever links or mounts I name it through. That's judged
+   as if every overlay were an ordinary mount.
+4. Undoing a mount or an overlay, in either way, shows me exactly what it covered.
 5. Removing a link never removes what it points to.
-6. A change that's refused changes nothing, and creating or moving never overwrites anything.
+6. A change that's refused changes nothing, and creating or moving never overwrites anything. Hiding
+   a lower layer's entry, by a change through another path, isn't overwriting it.
 7. The audit lists every link that I can reach and that leads nowhere, and no link that works.
 8. Undoing a listed mount takes away that one mount. No other mount, and no entry, changes.
 9. Any mount that I'm told about, by the list or by a refused removal, can be undone at once with
    what I was told.
+10. What shows through an overlay from a lower layer can't be changed there. A change goes to the top
+    layer, or is refused.
+
+An overlay is a mount, so these rules and those below cover both kinds.
 
 ## Other rules that a user would notice
 - A name is any text without a slash, apart from "", "." and "..". Names are compared byte by byte.
@@ -42,3 +50,25 @@ None.
   as if that mount had never been made.
 - The sentence for `:no_such_mount` has both paths as they were given, even if they're empty.
 - A trace gives a mount's source by its stored path.
+
+### Overlays
+- A listed mount says whether it's an overlay, and `undo_mount` has to match that too. An overlay's
+  problems say "overlaid on" for "mounted over".
+- A folder has layers, top first: its mounts' sources, latest first, and then itself. An ordinary
+  mount's source is always the last. A layer that comes twice counts only the first time.
+- A name finds its entry in the first layer that has it. A folder merges with the folders of its name
+  in the layers below, each adding its own layers, until a value, a link or an ordinary mount.
+- A listing has every layer's names once, and a folder's stored path is its top layer's. Links are
+  followed and audited in the merged view.
+- A trace says when a name falls through to a lower layer. It only crosses the mounts of the first
+  folder of a name, and not those of the folders that merge with it.
+- A name that any layer has is taken. An entry that's found below the top layer is read-only at that
+  path, and so is all that's inside it, except across a further mount.
+- A folder that merges with a lower one can't be moved or removed. One with an ordinary mount over it
+  merges with nothing. Moving or removing any other top-layer entry reveals what it hid.
+- A taken name, a missing entry and a `replace` of what isn't a value are reported before read-only
+  is. Read-only is reported before a mount in use, a full folder or a folder inside itself.
+- `move` checks its entry before its new path, and a mount checks its source before its point.
+- A read-only folder may be a source or a point. Of folders that merge, the point is the first.
+- A folder with several layers can't be a source. One that's only overlaid on itself has one layer.
+- A mount is refused as inside itself if its point is a layer of a folder higher up its path.
