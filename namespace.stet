@@ -8,6 +8,7 @@ pub module
 must only panic explicitly
 
 import ./core/laws
+import ./core/mounts { Cover }
 import ./core/paths { Part, parts_of }
 import ./core/plain { Position, point_of, shown }
 import ./core/problem
@@ -96,10 +97,10 @@ spec fn Namespace.is_resolution(self, found: Resolution<T>, route: [Id]) -> Bool
     and identical(found.entry, node.entry)
 }
 
-// Whether two namespaces have the same entries, and the same layers over every folder.
+// Whether two namespaces have the same entries, and the same mounts over every folder.
 pub spec fn Namespace.shows_same_as(self, other: Namespace<T>) -> Bool {
   identical(@tree.nodes, other.tree.nodes) and every point: Id {
-    @tree.mounts.sources_on(point) == other.tree.mounts.sources_on(point)
+    @tree.mounts.covers_on(point) == other.tree.mounts.covers_on(point)
   }
 }
 
@@ -382,13 +383,14 @@ pub fn Namespace.mount(edit self, source: Str, point: Str) -> ignorable Text fai
   claim terminates
   claim never panics
 
-  // It adds one layer over the point, which then shows the source, and changes nothing else.
+  // It adds one mount over the point, which then shows the source, and changes nothing else.
   claim if succeeds {
     (old self).route_to(source, :follow) is some(from)
       and (old self).route_to(point, :follow) is some(to)
       and @tree.differs_only_over(old @tree, point_of(to))
-      and @tree.mounts.sources_on(point_of(to))
-        == (old @tree).mounts.sources_on(point_of(to)) + [shown(old @tree, from)]
+      and @tree.mounts.covers_on(point_of(to))
+        == (old @tree).mounts.covers_on(point_of(to))
+          + [Cover { source: shown(old @tree, from), is_overlay: false }]
       and shown(@tree, to) == shown(old @tree, from)
   }
 
@@ -410,7 +412,8 @@ pub fn Namespace.mount(edit self, source: Str, point: Str) -> ignorable Text fai
   to_point = @walk(paths.parse(point))
   _ = to_point.folder(@tree)
   point_path = to_point.path(@tree)
-  if not @tree.mount(source_id, to_point.point()) { fail :inside_itself(to_source.path(@tree)) }
+  cover = Cover { source: source_id, is_overlay: false }
+  if not @tree.mount(cover, to_point.point()) { fail :inside_itself(to_source.path(@tree)) }
   proof tree.mount_spares_route(old @tree, @tree, to_point.route)
   proof laws.path_goes_straight(@tree, to_point.route, false, @link_limit)
   point_path
@@ -421,15 +424,15 @@ pub fn Namespace.unmount(edit self, point: Str) fails Problem {
   claim terminates
   claim never panics
 
-  // It takes the top layer off the point whenever there is one, and changes nothing else.
+  // It takes the latest mount off the point whenever there is one, and changes nothing else.
   claim if (old self).route_to(point, :follow) is some(to) {
-    layers = (old @tree).mounts.sources_on(point_of(to))
-    if layers.is_empty() {
+    covers = (old @tree).mounts.covers_on(point_of(to))
+    if covers.is_empty() {
       fails
     } else {
       succeeds
         and @tree.differs_only_over(old @tree, point_of(to))
-        and @tree.mounts.sources_on(point_of(to)) == layers[..layers.size - 1]
+        and @tree.mounts.covers_on(point_of(to)) == covers[..covers.size - 1]
     }
   } else {
     fails
@@ -445,7 +448,7 @@ pub fn Namespace.undo_mount(edit self, mount: Mount) fails Problem {
   claim terminates
   claim never panics
 
-  // It takes just that layer off its point whenever it's there, and changes nothing else.
+  // It takes just that mount off its point whenever it's there, and changes nothing else.
   claim if (old @tree).has_mount(mount) {
     succeeds and @tree.has_undone(old @tree, mount)
   } else {
@@ -463,22 +466,22 @@ pub fn Namespace.mounts(self) -> List<Mount> {
   claim every mount: Mount { result.has(mount) == @tree.has_mount(mount) }
 
   var mounts = List<Mount>()
-  for point, sources in @tree.mounts.stacks {
+  for point, covers in @tree.mounts.stacks {
     invariant every mount in mounts { @tree.has_mount(mount) }
-    invariant every other, layers in @tree.mounts.stacks {
-      _rest.has(other) or every source in layers {
-        any mount in mounts { @tree.is_mount(mount, source, other) }
+    invariant every other, stack in @tree.mounts.stacks {
+      _rest.has(other) or every cover in stack {
+        any mount in mounts { @tree.is_mount(mount, cover, other) }
       }
     }
 
     spec earlier = mounts
-    for at, source in sources {
+    for at, cover in covers {
       invariant earlier.is_prefix_of(mounts) and every mount in mounts { @tree.has_mount(mount) }
-      invariant every done in sources[..at] {
+      invariant every done in covers[..at] {
         any mount in mounts { @tree.is_mount(mount, done, point) }
       }
 
-      mounts.push(@tree.describe_mount(source, point))
+      mounts.push(@tree.describe_mount(cover, point))
     }
   }
 

@@ -1,68 +1,81 @@
 // Which folders are mounted over which. A point is a covered folder, and a source is a folder
-// that's shown in its place.
+// that's shown in its place, or on top of it.
 import ./tree { Id }
 
+// One mount over a point.
+pub data Cover { source: Id, is_overlay: Bool }
+
 pub type MountTable {
-  // Each point's sources, with the one that's shown last.
-  pub readonly stacks: Map<Id, List<Id>> = Map(),
+  // Each point's mounts, with the latest last.
+  pub readonly stacks: Map<Id, List<Cover>> = Map(),
 
   // Each source's points, so that a search can go upward without reading every mount.
   points: Map<Id, Set<Id>> = Map(),
 }
   claim every _, stack in @stacks { not stack.is_empty() }
   claim every point, stack in @stacks {
-    every source in stack { @points.get(source) is some(points) and points.has(point) }
+    every cover in stack {
+      @points.get(cover.source) is some(points) and points.has(point)
+    }
   }
 
   claim every source, points in @points {
-    every point in points { @stacks.get(point) is some(stack) and stack.has(source) }
+    every point in points {
+      @stacks.get(point) is some(stack) and any cover in stack { cover.source == source }
+    }
   }
 
 pub fn MountTable.new() -> MountTable {
-  claim every point: Id { result.sources_on(point).is_empty() }
+  claim every point: Id { result.covers_on(point).is_empty() }
 
   MountTable {}
 }
 
-pub fn MountTable.sources_on(self, point: Id) -> [Id] {
+pub fn MountTable.covers_on(self, point: Id) -> [Cover] {
   if @stacks.get(point) is some(stack) { stack } else { [] }
 }
 
+// Whether this source is mounted over this point, in either way.
+pub spec fn MountTable.is_over(self, source: Id, point: Id) -> Bool {
+  any cover in @covers_on(point) { cover.source == source }
+}
+
 pub fn MountTable.points_of(self, source: Id) -> List<Id> {
-  claim every point: Id { result.has(point) == @sources_on(point).has(source) }
+  claim every point: Id { result.has(point) == @is_over(source, point) }
 
   if @points.get(source) is some(points) { points.keys() } else { [] }
 }
 
-pub fn MountTable.push(edit self, point: Id, source: Id) {
-  claim @sources_on(point) == (old self).sources_on(point) + [source]
+pub fn MountTable.push(edit self, point: Id, cover: Cover) {
+  claim @covers_on(point) == (old self).covers_on(point) + [cover]
   claim every other: Id {
-    other == point or @sources_on(other) == (old self).sources_on(other)
+    other == point or @covers_on(other) == (old self).covers_on(other)
   }
 
-  @stacks.get_or_insert(point, []).push(source)
-  @points.get_or_insert(source, Set()).add(point)
+  @stacks.get_or_insert(point, []).push(cover)
+  @points.get_or_insert(cover.source, Set()).add(point)
 }
 
-// Undoes the latest mount of this source over this point, and returns false if there is none.
-pub fn MountTable.remove(edit self, point: Id, source: Id) -> Bool {
-  spec before = (old self).sources_on(point)
+// Undoes the latest such mount over this point, and returns false if there is none.
+pub fn MountTable.remove(edit self, point: Id, cover: Cover) -> Bool {
+  spec before = (old self).covers_on(point)
 
-  claim result == before.has(source)
-  claim if before.find_last(source) is some(at) {
-    @sources_on(point) == before[..at] + before[at + 1..]
+  claim result == before.has(cover)
+  claim if before.find_last(cover) is some(at) {
+    @covers_on(point) == before[..at] + before[at + 1..]
   } else {
     identical(self, old self)
   }
 
   claim every other: Id {
-    other == point or @sources_on(other) == (old self).sources_on(other)
+    other == point or @covers_on(other) == (old self).covers_on(other)
   }
 
   edit stack = @stacks.get(point) else return false
-  at = stack.find_last(source) else return false
+  at = stack.find_last(cover) else return false
   stack.remove(at)
-  if not stack.has(source) {
+  source = cover.source
+  if not stack.any(other => other.source == source) {
     @points[source].swap_remove(point)
     if @points[source].is_empty() { @points.swap_remove(source) }
   }

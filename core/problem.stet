@@ -1,8 +1,12 @@
 // The reasons why a call is refused.
 
-// The folder `source` is shown in place of the folder `point`. These are the paths where the two
-// are stored, which they'd have if nothing were mounted.
-pub data Mount { source: Text, point: Text }
+// The folder `source` is shown in place of the folder `point`, or on top of it if this is an
+// overlay. These are the paths where the two are stored, which they'd have if nothing were mounted.
+pub data Mount { source: Text, point: Text, is_overlay: Bool = false }
+
+fn Mount.relation(self) -> Str {
+  if @is_overlay { "overlaid on" } else { "mounted over" }
+}
 
 // A path in a problem is canonical, unless its comment says otherwise.
 pub type Problem =
@@ -31,8 +35,8 @@ Problem is Shown {
       :not_empty(path) => "{path} isn't empty"
       :inside_itself(path) => "{path} can't go inside itself"
       :not_mounted(path) => "nothing is mounted over {path}"
-      :no_such_mount(mount) => "{mount.source} isn't mounted over {mount.point}"
-      :in_use(mount) => "{mount.source} is still mounted over {mount.point}"
+      :no_such_mount(mount) => "{mount.source} isn't {mount.relation()} {mount.point}"
+      :in_use(mount) => "{mount.source} is still {mount.relation()} {mount.point}"
       :no_name(path) => "{path} doesn't end in a name"
       :link_loop(links) => "these links form a loop: {links.join(", ")}"
       :too_many_links(links) => "the link limit of {links.size - 1} was passed: {links.join(", ")}"

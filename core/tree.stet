@@ -2,7 +2,7 @@
 part routes, proofs/routes, proofs/tree
 
 import ./laws
-import ./mounts { MountTable }
+import ./mounts { Cover, MountTable }
 import ./paths { Part, is_name, parse, parts_of, slashed, spelled, spelling_reads_back }
 import ./problem { Mount, Problem }
 
@@ -53,8 +53,8 @@ pub type Tree<T: Owned> {
 
   // A mount never loses either of its folders.
   claim every point: Id {
-    every source in @mounts.sources_on(point) {
-      holds_folder(@nodes, point) and holds_folder(@nodes, source)
+    every cover in @mounts.covers_on(point) {
+      holds_folder(@nodes, point) and holds_folder(@nodes, cover.source)
     }
   }
 
@@ -63,7 +63,8 @@ pub type Tree<T: Owned> {
   claim every depth in @depths { depth.value >= 0 }
   claim every id, node in @nodes { id == root or is_deeper(@depths, id, node.parent) }
   claim every id, node in @nodes {
-    id == root or every source in @mounts.sources_on(id) { is_deeper(@depths, source, node.parent) }
+    id == root
+      or every cover in @mounts.covers_on(id) { is_deeper(@depths, cover.source, node.parent) }
   }
 
 spec fn holds_folder<T: Owned>(nodes: Nodes<T>, id: Id) -> Bool {
@@ -119,7 +120,7 @@ pub fn Tree.child(self, folder: Id, name: Str) -> Id? {
 
 // Returns the entry that a path finds in place of this one. A source shows its own entries even if
 // it has been covered in turn, so this never takes more than one hop.
-pub fn Tree.shown_at(self, id: Id) -> Id { @mounts.sources_on(id).last() else id }
+pub fn Tree.shown_at(self, id: Id) -> Id { @mounts.covers_on(id).last()?.source else id }
 
 // Whether these entries are a way down from the root, so that each one's name finds it. Where the
 // way crosses a mount, it has the point.
@@ -224,23 +225,28 @@ fn Tree.stored_at(self, path: Str) -> Id? {
   if @stored_path(id) == path { id } else { none }
 }
 
-pub fn Tree.describe_mount(self, source: Id, point: Id) -> Mount {
-  proved require @mounts.sources_on(point).has(source)
-  claim @is_mount(result, source, point)
+pub fn Tree.describe_mount(self, cover: Cover, point: Id) -> Mount {
+  proved require @mounts.covers_on(point).has(cover)
+  claim @is_mount(result, cover, point)
 
-  Mount { source: @stored_path(source), point: @stored_path(point) }
+  Mount {
+    source: @stored_path(cover.source),
+    point: @stored_path(point),
+    is_overlay: cover.is_overlay,
+  }
 }
 
-// Whether this source is mounted over this point, and the mount has their stored paths.
-pub spec fn Tree.is_mount(self, mount: Mount, source: Id, point: Id) -> Bool {
-  @mounts.sources_on(point).has(source)
-    and @is_stored_at(source, mount.source)
+// Whether this point has this cover, and the mount has its kind and their stored paths.
+pub spec fn Tree.is_mount(self, mount: Mount, cover: Cover, point: Id) -> Bool {
+  @mounts.covers_on(point).has(cover)
+    and mount.is_overlay == cover.is_overlay
+    and @is_stored_at(cover.source, mount.source)
     and @is_stored_at(point, mount.point)
 }
 
 pub spec fn Tree.has_mount(self, mount: Mount) -> Bool {
-  any point, sources in @mounts.stacks {
-    any source in sources { @is_mount(mount, source, point) }
+  any point, covers in @mounts.stacks {
+    any cover in covers { @is_mount(mount, cover, point) }
   }
 }
 
@@ -249,12 +255,16 @@ pub fn Tree.check_not_in_use(self, id: Id) fails Problem {
   claim succeeds == @is_unused(id)
   claim if fails problem { problem is :in_use(mount) and @has_mount(mount) }
 
-  if @mounts.sources_on(id).last() is some(source) { fail :in_use(@describe_mount(source, id)) }
-  if @mounts.points_of(id).first() is some(point) { fail :in_use(@describe_mount(id, point)) }
+  if @mounts.covers_on(id).last() is some(cover) { fail :in_use(@describe_mount(cover, id)) }
+  if @mounts.points_of(id).first() is some(point) {
+    cover = @mounts.covers_on(point).last_where(cover => cover.source == id)
+      else panic("it's mounted there")
+    fail :in_use(@describe_mount(cover, point))
+  }
 }
 
 pub spec fn Tree.is_unused(self, id: Id) -> Bool {
-  @mounts.sources_on(id).is_empty() and every point: Id { not @mounts.sources_on(point).has(id) }
+  @mounts.covers_on(id).is_empty() and every point: Id { not @mounts.is_over(id, point) }
 }
 
 // Returns an entry and all that's stored below it. It follows no link, and crosses no mount.
@@ -306,7 +316,7 @@ fn Tree.direct_holders(self, inner: Id) -> List<Id> {
   claim every id in result { id == root or @directly_holds(id, inner) }
   claim result.has(@nodes[inner].parent)
   claim every id, node in @nodes {
-    if @mounts.sources_on(id).has(inner) { result.has(node.parent) }
+    if @mounts.is_over(inner, id) { result.has(node.parent) }
   }
 
   var holders: List<Id> = [@node(inner).parent]
@@ -318,7 +328,7 @@ fn Tree.direct_holders(self, inner: Id) -> List<Id> {
     }
 
     // Projects that import this prove it again for their own type, which needs this step.
-    prove @mounts.sources_on(point).has(inner)
+    prove @mounts.is_over(inner, point)
     holders.push(@node(point).parent)
   }
 
@@ -335,8 +345,8 @@ fn Tree.enclosing(self, folder: Id) -> Set<Id> {
   }
 
   claim every id, node in @nodes {
-    every source in @mounts.sources_on(id) {
-      if result.has(source) { result.has(node.parent) }
+    every cover in @mounts.covers_on(id) {
+      if result.has(cover.source) { result.has(node.parent) }
     }
   }
 
@@ -351,8 +361,8 @@ fn Tree.enclosing(self, folder: Id) -> Set<Id> {
     }
 
     invariant every id, node in @nodes {
-      every source in @mounts.sources_on(id) {
-        if found.has(source) { found.has(node.parent) or pending.has(node.parent) }
+      every cover in @mounts.covers_on(id) {
+        if found.has(cover.source) { found.has(node.parent) or pending.has(node.parent) }
       }
     }
 
@@ -533,7 +543,7 @@ pub fn Tree.move(edit self, id: Id, folder: Id, name: Str) -> Bool {
 
   // Whatever is mounted over the entry goes with it.
   enclosing = @enclosing(folder)
-  if enclosing.has(id) or @mounts.sources_on(id).any(source => enclosing.has(source)) {
+  if enclosing.has(id) or @mounts.covers_on(id).any(cover => enclosing.has(cover.source)) {
     return false
   }
 
@@ -546,12 +556,12 @@ pub fn Tree.move(edit self, id: Id, folder: Id, name: Str) -> Bool {
 }
 
 // Returns false, and changes nothing, if that would put a folder inside itself.
-pub fn Tree.mount(edit self, source: Id, point: Id) -> Bool {
-  proved require @is_folder(source) and @is_folder(point)
+pub fn Tree.mount(edit self, cover: Cover, point: Id) -> Bool {
+  proved require @is_folder(cover.source) and @is_folder(point)
   claim if not result { identical(self, old self) }
-  claim result or (old self).is_inside(point, source)
+  claim result or (old self).is_inside(point, cover.source)
   claim if result {
-    @mounts.sources_on(point) == (old @mounts).sources_on(point) + [source]
+    @mounts.covers_on(point) == (old @mounts).covers_on(point) + [cover]
   }
 
   claim @differs_only_over(old self, point)
@@ -559,25 +569,25 @@ pub fn Tree.mount(edit self, source: Id, point: Id) -> Bool {
   if point != root {
     folder = @node(point).parent
     enclosing = @enclosing(folder)
-    if enclosing.has(source) { return false }
+    if enclosing.has(cover.source) { return false }
     @depths = proof_only(sunk_below(@depths, folder, enclosing))
   }
 
-  @mounts.push(point, source)
+  @mounts.push(point, cover)
   true
 }
 
 // Undoes the point's latest mount, and returns false if it has none.
 pub fn Tree.unmount(edit self, point: Id) -> Bool {
-  spec before = (old @mounts).sources_on(point)
+  spec before = (old @mounts).covers_on(point)
 
   claim result == not before.is_empty()
   claim if not result { identical(self, old self) }
-  claim if result { @mounts.sources_on(point) == before[..before.size - 1] }
+  claim if result { @mounts.covers_on(point) == before[..before.size - 1] }
   claim @differs_only_over(old self, point)
 
-  source = @mounts.sources_on(point).last() else return false
-  @mounts.remove(point, source)
+  cover = @mounts.covers_on(point).last() else return false
+  @mounts.remove(point, cover)
 }
 
 // Undoes the latest mount that's described this way, and returns false if there is none.
@@ -588,17 +598,17 @@ pub fn Tree.undo_mount(edit self, mount: Mount) -> Bool {
 
   source = @stored_at(mount.source) else return false
   point = @stored_at(mount.point) else return false
-  @mounts.remove(point, source)
+  @mounts.remove(point, Cover { source, is_overlay: mount.is_overlay })
 }
 
-// Whether this mount's latest layer is gone from its point, and all else is as it was.
+// Whether the latest such mount is gone from its point, and all else is as it was.
 pub spec fn Tree.has_undone(self, before: Tree<T>, mount: Mount) -> Bool {
   every point: Id {
-    layers = before.mounts.sources_on(point)
-    every source in layers {
-      if before.is_mount(mount, source, point) {
-        layers.find_last(source) is some(at)
-          and @mounts.sources_on(point) == layers[..at] + layers[at + 1..]
+    covers = before.mounts.covers_on(point)
+    every cover in covers {
+      if before.is_mount(mount, cover, point) {
+        covers.find_last(cover) is some(at)
+          and @mounts.covers_on(point) == covers[..at] + covers[at + 1..]
           and @differs_only_over(before, point)
       }
     }
@@ -608,14 +618,14 @@ pub spec fn Tree.has_undone(self, before: Tree<T>, mount: Mount) -> Bool {
 // Whether every entry is as it was, and so are the mounts over every other folder.
 pub spec fn Tree.differs_only_over(self, before: Tree<T>, point: Id) -> Bool {
   identical(@nodes, before.nodes) and every other: Id {
-    other == point or @mounts.sources_on(other) == before.mounts.sources_on(other)
+    other == point or @mounts.covers_on(other) == before.mounts.covers_on(other)
   }
 }
 
 // Whether `inner` is an entry of `outer`, or is mounted over one, even if it's hidden.
 pub spec fn Tree.directly_holds(self, outer: Id, inner: Id) -> Bool {
   @nodes.get(outer) is some(node)
-    and any _, child in node.children { child == inner or @mounts.sources_on(child).has(inner) }
+    and any _, child in node.children { child == inner or @mounts.is_over(inner, child) }
 }
 
 // Whether the two are the same, or some way down from `outer` gets to `inner`.
@@ -636,7 +646,7 @@ pub spec fn Tree.is_inside(self, inner: Id, outer: Id) -> Bool {
 
 // Whether this folder is within an entry, or within something that's mounted over that entry.
 pub spec fn Tree.would_enclose_itself(self, id: Id, folder: Id) -> Bool {
-  @encloses(id, folder) or any source in @mounts.sources_on(id) { @encloses(source, folder) }
+  @encloses(id, folder) or any cover in @mounts.covers_on(id) { @encloses(cover.source, folder) }
 }
 
 // Going down from a folder, through its entries and the mounts over them, never leads back to it.

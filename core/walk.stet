@@ -310,7 +310,7 @@ fn Walk.note_arrival<T: Owned>(edit self, tree: Tree<T>, take step: Step) {
   proved require @is_in(tree)
 
   @steps.push(step)
-  if tree.mounts.sources_on(@point()).last() is some(source) {
-    @steps.push(:mount(@path(tree), tree.stored_path(source)))
+  if tree.mounts.covers_on(@point()).last() is some(cover) {
+    @steps.push(:mount(@path(tree), tree.stored_path(cover.source)))
   }
 }

@@ -19,7 +19,7 @@ test "mounts stack, and come off one at a time" {
   expect space.mounts().map(mount => mount.source) == ["/a", "/b", "/a"]
   for shown in ["/a", "/b", "/a"] {
     expect space.resolve("/m").stored_path == shown
-    expect space.remove("/a") fails :in_use(Mount { source: "/a", point: "/m" })
+    expect space.remove("/a") fails :in_use(Mount { source: "/a", point: "/m", is_overlay: false })
     space.unmount("/m")
   }
 
@@ -119,6 +119,7 @@ test "nothing that a mount needs can be removed" {
   expect space.remove_all(each("/a", "/a/s", "/b", "/b/m")) fails :in_use(Mount {
     source: "/a/s",
     point: "/b/m",
+    is_overlay: false,
   })
 
   expect space.list("/a") == ["s", "x"] and space.list("/b") == ["m"]

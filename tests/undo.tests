@@ -67,6 +67,16 @@ test "a refusal names both paths as they were given" {
   expect sentence == "{source} isn't mounted over {point}"
 }
 
+test "an ordinary mount isn't undone as an overlay" {
+  var space = game_with(["/a over /game"])
+  var sentence = ""
+  space.undo_mount(Mount { source: "/a", point: "/game", is_overlay: true }) catch problem {
+    sentence = "{problem}"
+  }
+
+  expect sentence == "/a isn't overlaid on /game" and space.mounts() == [over("/a", "/game")]
+}
+
 test "a mount that no path reaches can be undone, and so can one over the root" {
   var space = game_with(["/a over /game", "/b over /"])
   expect space.unmount("/game") fails :missing("/game")
