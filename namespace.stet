@@ -30,7 +30,7 @@ pub type Namespace<T: Owned> { tree: Tree<T>, pub readonly link_limit: Size }
   claim every pub method { @link_limit == old @link_limit }
 
   // Only mounting and unmounting change what's mounted over a folder.
-  claim every pub method except [mount, unmount, undo_mount] {
+  claim every pub method except [mount, overlay, unmount, undo_mount] {
     identical(@tree.mounts, old @tree.mounts)
   }
 
@@ -42,7 +42,7 @@ pub type Namespace<T: Owned> { tree: Tree<T>, pub readonly link_limit: Size }
 pub data Resolution<T: Owned> {
   entry: Entry<T>,
   path: Text,         // The canonical path, which has no ".", ".." or link to follow.
-  stored_path: Text,  // Its path if nothing were mounted. Each entry has just one.
+  stored_path: Text,  // Its path if nothing were mounted. For a folder, that of its top layer.
   steps: List<Step>,
 }
 
@@ -119,6 +119,33 @@ spec fn Namespace.is_free(self, path: [u8]) -> Bool {
   @slot_for(path) is some((folder, name)) and @tree.child(shown(@tree, folder), name) is none
 }
 
+// Whether the point has one more mount, which shows the source on top, and nothing else has
+// changed.
+spec fn Namespace.has_mounted(
+  self,
+  before: Namespace<T>,
+  source: [u8],
+  point: [u8],
+  is_overlay: Bool,
+) -> Bool {
+  before.route_to(source, :follow) is some(from)
+    and before.route_to(point, :follow) is some(to)
+    and @tree.differs_only_over(before.tree, point_of(to))
+    and @tree.mounts.covers_on(point_of(to))
+      == before.tree.mounts.covers_on(point_of(to))
+        + [Cover { source: shown(before.tree, from), is_overlay }]
+    and shown(@tree, to) == shown(before.tree, from)
+}
+
+// Whether these are two folders, and the point isn't inside the source.
+spec fn Namespace.can_mount(self, source: [u8], point: [u8]) -> Bool {
+  @route_to(source, :follow) is some(from)
+    and @route_to(point, :follow) is some(to)
+    and @tree.is_folder(shown(@tree, from))
+    and @tree.is_folder(shown(@tree, to))
+    and not @tree.is_inside(point_of(to), shown(@tree, from))
+}
+
 // Whether a link with this target is seen at this path, and leads nowhere for this reason.
 spec fn Namespace.is_broken(self, link: BrokenLink) -> Bool {
   @route_to(link.path, :follow) is none
@@ -187,7 +214,7 @@ pub fn Namespace.explain(self, path: Str) -> List<Step> {
   claim terminates
   claim never panics
 
-  var walk = Walk.traced(@link_limit)
+  var walk = Walk.new(@tree, @link_limit, is_traced: true)
   walk.follow(@tree, paths.parse(path)) catch _ {}
   walk.steps
 }
@@ -210,20 +237,21 @@ pub fn Namespace.get(self, path: Str) -> read T fails Problem {
   value
 }
 
-// Returns the names in the folder that a path leads to, in byte order.
+// Returns the names in the folder that a path leads to, from all its layers, in byte order.
 pub fn Namespace.list(self, path: Str) -> List<Text> fails Problem {
   claim terminates
   claim never panics
   claim if @route_to(path, :follow) is some(route) and @tree.is_folder(shown(@tree, route)) {
     succeeds and result.is_sorted() and every name: Text {
-      result.has(name) == (@tree.child(shown(@tree, route), name) is not none)
+      result.has(name) == (@tree.entry_at(route, name) is not none)
     }
   } else {
     fails
   }
 
-  folder = @walk(paths.parse(path)).folder(@tree)
-  @tree.node(folder).children.keys().sorted()
+  walk = @walk(paths.parse(path))
+  _ = walk.folder(@tree)
+  @tree.names_in(walk.layers())
 }
 
 pub fn Namespace.create_folder(edit self, path: Str) fails Problem {
@@ -382,41 +410,30 @@ pub fn Namespace.remove_all(edit self, path: Str) fails Problem {
 pub fn Namespace.mount(edit self, source: Str, point: Str) -> ignorable Text fails Problem {
   claim terminates
   claim never panics
-
-  // It adds one mount over the point, which then shows the source, and changes nothing else.
-  claim if succeeds {
-    (old self).route_to(source, :follow) is some(from)
-      and (old self).route_to(point, :follow) is some(to)
-      and @tree.differs_only_over(old @tree, point_of(to))
-      and @tree.mounts.covers_on(point_of(to))
-        == (old @tree).mounts.covers_on(point_of(to))
-          + [Cover { source: shown(old @tree, from), is_overlay: false }]
-      and shown(@tree, to) == shown(old @tree, from)
-  }
+  claim if succeeds { @has_mounted(old self, source, point, is_overlay: false) }
+  claim if (old self).can_mount(source, point) { succeeds }
 
   // The path that it returns still leads to the point.
   claim if succeeds {
     @route_to(result, :follow) == (old self).route_to(point, :follow)
   }
 
-  // With two folders, it only refuses a point that's inside the source.
-  claim if (old self).route_to(source, :follow) is some(from)
-      and (old self).route_to(point, :follow) is some(to)
-      and (old @tree).is_folder(shown(old @tree, from))
-      and (old @tree).is_folder(shown(old @tree, to)) {
-    succeeds or (old @tree).is_inside(point_of(to), shown(old @tree, from))
+  @add_mount(source, point, is_overlay: false)
+}
+
+// Like `mount`, but what `source` doesn't have shows through from below.
+pub fn Namespace.overlay(edit self, source: Str, point: Str) -> ignorable Text fails Problem {
+  claim terminates
+  claim never panics
+  claim if succeeds { @has_mounted(old self, source, point, is_overlay: true) }
+  claim if (old self).can_mount(source, point) { succeeds }
+
+  // The path that it returns still leads to the point.
+  claim if succeeds {
+    @route_to(result, :follow) == (old self).route_to(point, :follow)
   }
 
-  to_source = @walk(paths.parse(source))
-  source_id = to_source.folder(@tree)
-  to_point = @walk(paths.parse(point))
-  _ = to_point.folder(@tree)
-  point_path = to_point.path(@tree)
-  cover = Cover { source: source_id, is_overlay: false }
-  if not @tree.mount(cover, to_point.point()) { fail :inside_itself(to_source.path(@tree)) }
-  proof tree.mount_spares_route(old @tree, @tree, to_point.route)
-  proof laws.path_goes_straight(@tree, to_point.route, false, @link_limit)
-  point_path
+  @add_mount(source, point, is_overlay: true)
 }
 
 // Undoes the latest mount over a folder, which reveals what that mount covered.
@@ -568,8 +585,28 @@ fn Namespace.create(edit self, path: Str, take entry: Entry<T>) fails Problem {
   @tree.add(place.folder, place.name, entry)
 }
 
+fn Namespace.add_mount(edit self, source: Str, point: Str, is_overlay: Bool) -> Text fails Problem {
+  claim if fails { identical(self, old self) }
+  claim identical(@tree.nodes, old @tree.nodes)
+  claim if succeeds { @has_mounted(old self, source, point, is_overlay) }
+  claim if (old self).can_mount(source, point) { succeeds }
+  claim if succeeds {
+    @route_to(result, :follow) == (old self).route_to(point, :follow)
+  }
+
+  to_source = @walk(paths.parse(source))
+  cover = Cover { source: to_source.folder(@tree), is_overlay }
+  to_point = @walk(paths.parse(point))
+  _ = to_point.folder(@tree)
+  point_path = to_point.path(@tree)
+  if not @tree.mount(cover, to_point.point()) { fail :inside_itself(to_source.path(@tree)) }
+  proof tree.mount_spares_route(old @tree, @tree, to_point.route)
+  proof laws.path_goes_straight(@tree, to_point.route, false, @link_limit)
+  point_path
+}
+
 fn Namespace.resolution<T: Owned + Copy>(self, path: Str, last_link: LastLink) -> Resolution<T> {
-  var walk = Walk.traced(@link_limit)
+  var walk = Walk.new(@tree, @link_limit, is_traced: true)
   walk.follow(@tree, paths.parse(path), last_link)
   proof laws.path_goes_straight(@tree, walk.route, last_link is :keep, @link_limit)
   id = walk.position(@tree)
@@ -589,7 +626,7 @@ fn Namespace.walk(self, parts: [Part]) -> Walk fails Problem {
     result.parent_steps == min(Position { parts }.parent_steps(@tree, @link_limit), most_counted)
   }
 
-  var walk = Walk.new(@link_limit)
+  var walk = Walk.new(@tree, @link_limit)
   walk.follow(@tree, parts)
   walk
 }

@@ -16,12 +16,12 @@ pub spec data Position {
 // The entry that a route names, which a mount may cover.
 pub spec fn point_of(route: [Id]) -> Id { route.last() else root }
 
-// The entry that's shown at the end of a route.
+// The entry that's shown at the end of a route. For a folder, that's its top layer.
 pub spec fn shown<T: Owned>(tree: Tree<T>, route: [Id]) -> Id { tree.shown_at(point_of(route)) }
 
 // The entry that the next part names.
 pub spec fn Position.entry_ahead<T: Owned>(self, tree: Tree<T>) -> Id? {
-  if @parts.first() is some(:name(name)) { tree.child(shown(tree, @route), name) } else { none }
+  if @parts.first() is some(:name(name)) { tree.entry_at(@route, name) } else { none }
 }
 
 // The canonical path of the next part, whether or not it exists.

@@ -1,5 +1,5 @@
 // The entries as they're stored, by id. Nothing here follows a link.
-part routes, proofs/routes, proofs/tree
+part layers, merging, routes, proofs/routes, proofs/tree
 
 import ./laws
 import ./mounts { Cover, MountTable }
@@ -118,17 +118,17 @@ pub fn Tree.child(self, folder: Id, name: Str) -> Id? {
   (try @nodes.get(folder)).children.get(name)
 }
 
-// Returns the entry that a path finds in place of this one. A source shows its own entries even if
-// it has been covered in turn, so this never takes more than one hop.
+// Returns the entry that a path finds in place of this one, which is its top layer. A source shows
+// its own entries even if it has been covered in turn, so this never takes more than one hop.
 pub fn Tree.shown_at(self, id: Id) -> Id { @mounts.covers_on(id).last()?.source else id }
 
 // Whether these entries are a way down from the root, so that each one's name finds it. Where the
-// way crosses a mount, it has the point.
+// way crosses a mount it has the point, and where folders merge it has the first.
 pub spec fn Tree.is_route(self, route: [Id]) -> Bool {
-  every i, id in route {
-    @nodes.get(id) is some(node)
-      and @child(@shown_at(if i == 0 { root } else { route[i - 1] }), node.name) == id
-  }
+  opaque
+  last = route.last() else return true
+  above = route[..route.size - 1]
+  @is_route(above) and @finds(@layers_at(above), last)
 }
 
 pub spec fn Tree.names_of(self, ids: [Id]) -> [Text] {

@@ -5,7 +5,7 @@ import ./loops
 import ./paths { Part }
 import ./plain { Position, as_bytes }
 import ./problem { Problem }
-import ./tree { Id, Tree, on_route, root }
+import ./tree { Id, Layers, Tree, on_route, root }
 
 // One move in a trace. Each path is canonical.
 pub type Step =
@@ -14,6 +14,7 @@ pub type Step =
   | up(Text)  // By "..", to the folder with this path.
   | link(Text, Text)  // From the link with this path, along the target that it stores.
   | mount(Text, Text)  // Across the mount at this path, into the folder with this stored path.
+  | fall_through(Text)  // To the lower layer with this stored path, which has the next name.
 
 Step is Shown {
   fn text(self) -> Text {
@@ -23,6 +24,7 @@ Step is Shown {
       :up(path) => "up to {path}"
       :link(path, target) => "follow {path} -> {target}"
       :mount(path, source) => "cross {path}, which shows {source}"
+      :fall_through(layer) => "fall through to the layer stored at {layer}"
     }
   }
 }
@@ -40,6 +42,9 @@ pub type Walk {
   // crossed a mount this has the point, so ".." goes back the way that the walk came.
   pub readonly route: List<Id> = [],
 
+  // The layers of the root, and then those of each entry on the route.
+  trail: List<Layers>,
+
   // What's left to do, with the next task last.
   tasks: List<Task> = [],
 
@@ -56,11 +61,15 @@ pub type Walk {
   pub readonly steps: List<Step> = [],
 }
 
-pub fn Walk.new(link_limit: Size) -> Walk { Walk { link_limit, is_traced: false } }
+pub fn Walk.new<T: Owned>(tree: Tree<T>, link_limit: Size, is_traced: Bool = false) -> Walk {
+  Walk { trail: [tree.root_layers()], link_limit, is_traced }
+}
 
-pub fn Walk.traced(link_limit: Size) -> Walk { Walk { link_limit, is_traced: true } }
-
-pub spec fn Walk.is_in<T: Owned>(self, tree: Tree<T>) -> Bool { tree.is_route(@route) }
+pub spec fn Walk.is_in<T: Owned>(self, tree: Tree<T>) -> Bool {
+  tree.is_route(@route)
+    and @trail.size == @route.size + 1
+    and every i, layers in @trail { layers == tree.layers_at(@route[..i]) }
+}
 
 pub spec fn Walk.avoids_links<T: Owned>(self, tree: Tree<T>) -> Bool {
   every id in @route {
@@ -79,6 +88,13 @@ pub fn Walk.position<T: Owned>(self, tree: Tree<T>) -> Id {
   tree.shown_at(@point())
 }
 
+// Returns the layers that are seen where the walk stands.
+pub fn Walk.layers(self) -> read Layers {
+  proved require not @trail.is_empty()
+
+  @trail.last() else panic("the root's layers stay")
+}
+
 // Returns the canonical path of where the walk stands.
 pub fn Walk.path<T: Owned>(self, tree: Tree<T>) -> Text {
   proved require @is_in(tree)
@@ -86,7 +102,7 @@ pub fn Walk.path<T: Owned>(self, tree: Tree<T>) -> Text {
   tree.path_through(@route)
 }
 
-// Returns the folder where the walk stands, if it's a folder.
+// Returns the top layer of where the walk stands, if that's a folder.
 pub fn Walk.folder<T: Owned>(self, tree: Tree<T>) -> Id fails Problem {
   proved require @is_in(tree)
 
@@ -97,7 +113,7 @@ pub fn Walk.folder<T: Owned>(self, tree: Tree<T>) -> Id fails Problem {
 // If this fails, the steps so far are kept.
 pub fn Walk.follow<T: Owned>(edit self, tree: Tree<T>, parts: [Part], last_link: LastLink = :follow)
     fails Problem {
-  proved require @route.is_empty() and @followed_links.is_empty()
+  proved require @is_in(tree) and @route.is_empty() and @followed_links.is_empty()
   proved require @tasks.is_empty() and @open_links.is_empty() and @parent_steps == 0
   spec start = Position { parts, keeps_last: last_link is :keep }
   spec limit = old @link_limit
@@ -236,7 +252,11 @@ fn Walk.take_part<T: Owned>(edit self, tree: Tree<T>, part: Part, last_link: Las
       // Only the root's path is "/", since no other name is empty.
       proof if not @route.is_empty() { on_route(tree, @route, @route.size - 1) }
       proof paths.joining_adds_a_name(tree.names_of(@route), name)
-      id = tree.child(folder, name) else fail Problem.missing(paths.join(@path(tree), name))
+      id = tree.find(@layers(), name) else fail Problem.missing(paths.join(@path(tree), name))
+      if @is_traced and tree.node(id).parent != folder {
+        @steps.push(:fall_through(tree.stored_path(tree.node(id).parent)))
+      }
+
       is_kept = last_link is :keep and @tasks.is_empty()
       if tree.node(id).entry is :link(target) and not is_kept {
         @open_link(paths.join(@path(tree), name), target)
@@ -286,6 +306,7 @@ fn Walk.open_link(edit self, link: Str, target: Str) fails Problem {
 
 fn Walk.go_to_root<T: Owned>(edit self, tree: Tree<T>) {
   @route.clear()
+  @trail.truncate(1)
   if @is_traced { @note_arrival(tree, :start) }
 }
 
@@ -294,14 +315,16 @@ fn Walk.go_up<T: Owned>(edit self, tree: Tree<T>) {
   proved require @is_in(tree)
 
   _ = @route.pop()
+  @trail.truncate(@route.size + 1)
   @parent_steps = min(@parent_steps + 1, most_counted)
   if @is_traced { @steps.push(:up(@path(tree))) }
 }
 
 fn Walk.go_down<T: Owned>(edit self, tree: Tree<T>, id: Id) {
   proved require @is_in(tree)
-  proved require tree.nodes.has(id) and tree.child(@position(tree), tree.nodes[id].name) == id
+  proved require tree.finds(tree.layers_at(@route), id)
 
+  @trail.push(tree.enter(@layers(), id))
   @route.push(id)
   if @is_traced { @note_arrival(tree, :down(@path(tree))) }
 }

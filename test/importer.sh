@@ -34,6 +34,7 @@ fn main() {
   _ = (space.list("/"), space.mounts(), space.audit())
   space.unmount("/")
   space.mount("/b", "/b")
+  space.overlay("/b", "/")
   for mount in space.mounts() { space.undo_mount(mount) }
   space.remove("/link")
   space.remove_all("/b")

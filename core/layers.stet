@@ -1,0 +1,96 @@
+// Reads a folder as it's seen, which overlays can make out of several stored ones.
+part of tree
+
+// The stored folders that are seen as one, top first. Without overlays, there's only the top one.
+pub data Layers { top: Id, lower: List<Id> = [] }
+
+pub fn Layers.has(self, id: Id) -> Bool { id == @top or @lower.has(id) }
+
+// Puts these beneath the top layer, leaving out any that comes again.
+fn Layers.of(top: Id, ids: [Id]) -> Layers {
+  claim result.top == top and result.lower == beneath(top, ids)
+
+  var lower = Set<Id>()
+  for id in ids {
+    if id != top { lower.add(id) }
+  }
+
+  Layers { top, lower: lower.keys() }
+}
+
+pub fn Tree.root_layers(self) -> Layers {
+  claim result == @layers_at([])
+
+  if not @is_overlaid(root) { return Layers { top: @shown_at(root) } }
+
+  var ids = List<Id>()
+  _ = @add_own_layers(root, edit ids)
+  Layers.of(@shown_at(root), ids)
+}
+
+// Returns the layers of an entry that `find` gave.
+pub fn Tree.enter(self, folder: Layers, id: Id) -> Layers {
+  proved require @finds(folder, id)
+  claim result == @layers_inside(folder, id)
+
+  if folder.lower.is_empty() and not @is_overlaid(id) { return Layers { top: @shown_at(id) } }
+
+  name = @node(id).name
+  var ids = List<Id>()
+  for layer in folder.list() {
+    inner = @child(layer, name) else continue
+    if not @is_folder(inner) or not @add_own_layers(inner, edit ids) { break }
+  }
+
+  Layers.of(@shown_at(id), ids)
+}
+
+fn Layers.list(self) -> List<Id> { [@top] + @lower }
+
+fn Tree.is_overlaid(self, id: Id) -> Bool {
+  @mounts.covers_on(id).last() is some(cover) and cover.is_overlay
+}
+
+// Returns whether the folders below this one can merge with it.
+fn Tree.add_own_layers(self, folder: Id, edit ids: List<Id>) -> Bool {
+  claim ids == old ids + @own_layers(folder) and result == not @is_sealed(folder)
+
+  for cover in reverse @mounts.covers_on(folder) {
+    ids.push(cover.source)
+    if not cover.is_overlay { return false }
+  }
+
+  ids.push(folder)
+  true
+}
+
+pub fn Tree.find(self, folder: Layers, name: Str) -> Id? {
+  claim result == @first_named(folder.all(), name)
+
+  @child(folder.top, name) else @find_among(folder.lower, name)
+}
+
+fn Tree.find_among(self, layers: [Id], name: Str) -> Id? {
+  claim result == @first_named(layers, name)
+
+  for layer in layers {
+    if @child(layer, name) is some(id) { return id }
+  }
+
+  none
+}
+
+// Returns every layer's names once, in byte order.
+pub fn Tree.names_in(self, folder: Layers) -> List<Text> {
+  proved require every layer in folder.all() { @nodes.has(layer) }
+  claim result.is_sorted()
+  claim every name: Text {
+    result.has(name) == (@first_named(folder.all(), name) is not none)
+  }
+
+  var names = @node(folder.top).children.keys()
+  for layer in folder.lower { names.append(@node(layer).children.keys()) }
+  names.sort()
+  names.dedup()
+  names
+}

@@ -1,0 +1,132 @@
+import namespace { Mount, Namespace, Problem }
+import ./helpers { build }
+
+// A game with a mod overlaid on it, and then these lines.
+fn modded(lines: [Str] = []) -> Namespace<Text> {
+  start: List<Str> = [
+    "/game/",
+    "/game/tex/",
+    "/game/snd/",
+    "/mod/",
+    "/mod/tex/",
+    "/hd/",
+    "/game/tex/a = 1",
+    "/game/tex/b = 2",
+    "/game/snd/s = 3",
+    "/mod/tex/a = 10",
+    "/mod/tex/c = 30",
+    "/hd/h = 7",
+    "/game/hero -> tex/a",
+    "/game/extra -> tex/c",
+    "/mod on /game",
+  ]
+
+  build(start + lines)
+}
+
+fn trace_of(space: Namespace<Text>, path: Str) -> List<Text> {
+  space.explain(path).map(step => "{step}")
+}
+
+fn refusal(call: fn() fails Problem) -> Text {
+  call() catch problem { return "{problem}" }
+  "accepted"
+}
+
+test "an overlay lets the rest show through, and the game's links find the mod's textures" {
+  var space = modded()
+  expect space.list("/game") == ["extra", "hero", "snd", "tex"]
+  expect space.list("/game/tex") == ["a", "b", "c"]
+  expect space.get("/game/tex/b") == "2" and space.get("/game/extra") == "30"
+  expect space.resolve("/game/tex").stored_path == "/mod/tex"
+
+  hero = space.resolve("/game/hero")
+  expect hero.entry == :value("10")
+    and hero.path == "/game/tex/a"
+    and hero.stored_path == "/mod/tex/a"
+  expect hero.steps.map(step => "{step}") == [
+    "start at /",
+    "down to /game",
+    "cross /game, which shows /mod",
+    "fall through to the layer stored at /game",
+    "follow /game/hero -> tex/a",
+    "down to /game/tex",
+    "down to /game/tex/a",
+  ]
+
+  space.unmount("/game")
+  expect space.get("/game/hero") == "1"
+}
+
+test "overlays and ordinary mounts share a stack, and an ordinary source is the last layer" {
+  var space = modded(["/hd over /game", "/mod on /game"])
+  expect space.list("/game") == ["h", "tex"] and space.list("/game/tex") == ["a", "c"]
+  listed = space.mounts()
+  expect listed.map(mount => mount.is_overlay) == [true, false, true]
+  expect refusal(() => space.undo_mount(Mount { ..listed[1], is_overlay: true }))
+    == "/hd isn't overlaid on /game"
+  expect refusal(() => space.undo_mount(Mount { ..listed[0], is_overlay: false }))
+    == "/mod isn't mounted over /game"
+
+  space.undo_mount(listed[1])
+  expect space.list("/game") == ["extra", "hero", "snd", "tex"]
+  expect refusal(() => space.remove_all("/mod")) == "/mod is still overlaid on /game"
+}
+
+test "one source that's mounted in both ways is in use until both are undone" {
+  var space = build(["/a/", "/b/", "/a over /b", "/a on /b"])
+  listed = space.mounts()
+  (first, second) = each((listed[0], listed[1]), (listed[1], listed[0]))
+  space.undo_mount(first)
+  expect space.mounts() == [second] and space.remove("/a") fails :in_use(mount) and mount == second
+}
+
+test "a value hides a lower folder, and stops the merging" {
+  var space = modded(["/mod/snd = 0"])
+  expect space.get("/game/snd/s") fails :not_a_folder("/game/snd")
+  space.create_folder("/hd/snd")
+  space.create_value("/hd/snd/t", "8")
+  space.overlay("/hd", "/game")
+  expect space.list("/game/snd") == ["t"]
+  space.remove("/mod/snd")
+  expect space.list("/game/snd") == ["s", "t"]
+}
+
+test "a lower folder adds its own layers, and an ordinary mount there stops the merging" {
+  var space = build([
+    "/g/", "/g/d/", "/g/d/g = 0", "/m/", "/m/d/", "/m/d/m = 0", "/top/", "/top/d/", "/x/",
+    "/x/x = 0",
+  ])
+  space.overlay("/x", "/m/d")
+  for source in ["/m", "/top"] { space.overlay(source, "/g") }
+  expect space.list("/g/d") == ["g", "m", "x"]
+  expect trace_of(space, "/g/d/x")[3..]
+    == ["down to /g/d", "fall through to the layer stored at /x", "down to /g/d/x"]
+
+  space.unmount("/m/d")
+  space.mount("/x", "/m/d")
+  expect space.list("/g/d") == ["x"]
+}
+
+test "a source gives its own entries, whatever covers it" {
+  space = modded(["/hd on /mod"])
+  expect space.list("/mod") == ["h", "tex"] and space.get("/game/h") fails :missing("/game/h")
+}
+
+test "a parent step goes back to the merged folder, and across the overlay" {
+  space = modded(["/mod/tex/up -> ../../game/snd/../tex/b"])
+  expect space.resolve("/game/tex/up").path == "/game/tex/b"
+    and space.get("/game/snd/../tex/c") == "30"
+}
+
+test "the root can be overlaid" {
+  var space = build(["/a/", "/a/x = 1", "/y = 2", "/a/link -> /y"])
+  expect space.overlay("/a", "/.") == "/"
+  expect space.list("/") == ["a", "link", "x", "y"] and space.get("/link") == "2"
+  expect trace_of(space, "/y") == [
+    "start at /",
+    "cross /, which shows /a",
+    "fall through to the layer stored at /",
+    "down to /y",
+  ]
+}
