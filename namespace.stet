@@ -12,7 +12,7 @@ import ./core/mounts { Cover }
 import ./core/paths { Part, parts_of }
 import ./core/plain { Position, point_of, shown }
 import ./core/problem
-import ./core/tree { Entrances, Id, Route, Tree, ends_with }
+import ./core/tree { Entrances, Id, Layers, Route, Tree, ends_with }
 import ./core/walk { LastLink, Walk, most_counted }
 
 pub type Entry<T: Owned> = tree.Entry<T>
@@ -49,7 +49,7 @@ pub data Resolution<T: Owned> {
 pub data BrokenLink { path: Text, target: Text, problem: Problem }
 
 // Where an entry is, or where a new one would go.
-data Place { folder: Id, name: Text, path: Text }
+data Place { folder: Layers, name: Text, path: Text, is_read_only: Bool }
 
 // The route to the entry that a path leads to, by the plain lookup.
 spec fn Namespace.route_to(self, path: [u8], last_link: LastLink) -> List<Id>? {
@@ -115,8 +115,19 @@ spec fn Namespace.has_created(self, before: Namespace<T>, path: [u8], entry: Ent
     and every other, _ in before.tree.nodes { @tree.keeps(before.tree, other) }
 }
 
+// Whether no layer has the path's name, and an entry there wouldn't be read-only.
 spec fn Namespace.is_free(self, path: [u8]) -> Bool {
-  @slot_for(path) is some((folder, name)) and @tree.child(shown(@tree, folder), name) is none
+  @slot_for(path) is some((folder, name))
+    and @tree.entry_at(folder, name) is none
+    and not @tree.shows_read_only(folder)
+}
+
+// Whether the path names an entry that isn't read-only, and doesn't merge with a lower folder.
+spec fn Namespace.can_take(self, path: [u8]) -> Bool {
+  @slot_for(path) is some((folder, name))
+    and @tree.child(shown(@tree, folder), name) is some(id)
+    and not @tree.shows_read_only(folder)
+    and not @tree.is_merged(@tree.layers_at(folder), id)
 }
 
 // Whether the point has one more mount, which shows the source on top, and nothing else has
@@ -290,7 +301,8 @@ pub fn Namespace.replace(edit self, path: Str, take value: T) -> ignorable T fai
   claim never panics
   claim if (old self).route_to(path, :follow) is some(route)
       and (old @tree).nodes.get(shown(old @tree, route)) is some(node)
-      and node.entry is :value(previous) {
+      and node.entry is :value(previous)
+      and not (old @tree).shows_read_only(route) {
     id = shown(old @tree, route)
     succeeds
       and identical(result, previous)
@@ -303,6 +315,7 @@ pub fn Namespace.replace(edit self, path: Str, take value: T) -> ignorable T fai
 
   walk = @walk(paths.parse(path))
   if @tree.node(walk.position(@tree)).entry is not :value(_) { fail :not_a_value(walk.path(@tree)) }
+  if @tree.is_read_only(walk.route) { fail :read_only(walk.path(@tree)) }
   @tree.replace_value(walk.position(@tree), value)
 }
 
@@ -320,6 +333,7 @@ pub fn Namespace.move(edit self, path: Str, new_path: Str) fails Problem {
   // The entry is at its new path with all that's in it, and the others keep theirs.
   claim if succeeds {
     (old self).named_by(path) is some(id)
+      and (old self).can_take(path)
       and (old self).is_free(new_path)
       and (old self).slot_for(new_path) is some((folder, name))
       and @tree.keeps_all_but(old @tree, id)
@@ -327,8 +341,9 @@ pub fn Namespace.move(edit self, path: Str, new_path: Str) fails Problem {
       and laws.keeps_other_paths(old @tree, @tree, id)
   }
 
-  // With an entry and a free name, it only refuses to put a folder inside itself.
+  // With an entry that can be taken and a free name, it only refuses to put a folder inside itself.
   claim if (old self).named_by(path) is some(id)
+      and (old self).can_take(path)
       and (old self).is_free(new_path)
       and (old self).slot_for(new_path) is some((folder, _)) {
     succeeds or (old @tree).would_enclose_itself(id, shown(old @tree, folder))
@@ -336,7 +351,7 @@ pub fn Namespace.move(edit self, path: Str, new_path: Str) fails Problem {
 
   (id, place) = @taken_place(path)
   new_place = @free_place(new_path)
-  if not @tree.move(id, new_place.folder, new_place.name) { fail :inside_itself(place.path) }
+  if not @tree.move(id, new_place.folder.top, new_place.name) { fail :inside_itself(place.path) }
   proof if (old self).slot_for(new_path) is some((folder, name)) {
     laws.move_gives_new_path(old @tree, @tree, id, folder, name)
     laws.change_spares_other_paths(old @tree, @tree, id)
@@ -356,10 +371,12 @@ pub fn Namespace.remove(edit self, path: Str) -> ignorable Entry<T> fails Proble
       and laws.keeps_other_paths(old @tree, @tree, id)
   }
 
-  // It only refuses a folder that has entries, or that a mount needs.
+  // Of the entries that can be taken, it only refuses a folder that has entries, or that a mount
+  // needs.
   claim if (old self).named_by(path) is some(id) and (old @tree).nodes.get(id) is some(node) {
     succeeds
-      == (node.entry is not :folder or (node.children.is_empty() and (old @tree).is_unused(id)))
+      == ((old self).can_take(path)
+        and (node.entry is not :folder or (node.children.is_empty() and (old @tree).is_unused(id))))
   }
 
   claim if fails :in_use(mount) { @tree.has_mount(mount) }
@@ -386,6 +403,7 @@ pub fn Namespace.remove_all(edit self, path: Str) fails Problem {
   // An entry only goes if it's the one that was named, or its own folder goes.
   claim if succeeds {
     (old self).named_by(path) is some(top)
+      and (old self).can_take(path)
       and not @tree.nodes.has(top)
       and every id, node in old @tree.nodes {
         id == top
@@ -394,8 +412,10 @@ pub fn Namespace.remove_all(edit self, path: Str) fails Problem {
       }
   }
 
-  // A link or a value can always be removed, and goes alone.
-  claim if (old self).named_by(path) is some(id) and not (old @tree).is_folder(id) {
+  // A link or a value can be removed unless it's read-only, and goes alone.
+  claim if (old self).named_by(path) is some(id)
+      and (old self).can_take(path)
+      and not (old @tree).is_folder(id) {
     succeeds and @tree.keeps_all_but(old @tree, id)
   }
 
@@ -582,7 +602,7 @@ fn Namespace.create(edit self, path: Str, take entry: Entry<T>) fails Problem {
   claim if succeeds { @has_created(old self, path, entry) }
 
   place = @free_place(path)
-  @tree.add(place.folder, place.name, entry)
+  @tree.add(place.folder.top, place.name, entry)
 }
 
 fn Namespace.add_mount(edit self, source: Str, point: Str, is_overlay: Bool) -> Text fails Problem {
@@ -636,25 +656,35 @@ fn Namespace.place(self, path: Str) -> Place fails Problem {
   claim if succeeds {
     @slot_for(path) is some((route, name))
       and @tree.is_route(route)
-      and result.folder == shown(@tree, route)
+      and result.folder == @tree.layers_at(route)
+      and result.folder.top == shown(@tree, route)
+      and result.is_read_only == @tree.shows_read_only(route)
       and result.name == name
       and paths.is_name(name)
   }
 
   (parts, name) = paths.split_name(path)
   walk = @walk(parts)
-  Place { folder: walk.folder(@tree), path: paths.join(walk.path(@tree), name), name }
+  _ = walk.folder(@tree)
+  Place {
+    folder: walk.layers(),
+    path: paths.join(walk.path(@tree), name),
+    name,
+    is_read_only: @tree.is_read_only(walk.route),
+  }
 }
 
 fn Namespace.free_place(self, path: Str) -> Place fails Problem {
   place = @place(path)
-  if @tree.child(place.folder, place.name) is not none { fail :already_exists(place.path) }
+  if @tree.find(place.folder, place.name) is not none { fail :already_exists(place.path) }
+  if place.is_read_only { fail :read_only(place.path) }
   place
 }
 
-// Finds the entry that has this name. If that's a link, it isn't followed.
+// Finds the entry that has this name, to move or remove it. If that's a link, it isn't followed.
 fn Namespace.taken_place(self, path: Str) -> (Id, Place) fails Problem {
-  claim if succeeds { @named_by(path) == result.0 } else { @named_by(path) is none }
+  claim succeeds == @can_take(path)
+  claim if succeeds { @named_by(path) == result.0 }
   claim if succeeds { @tree.nodes.has(result.0) and result.0 != tree.root }
   claim never fails :in_use(_)
 
@@ -666,6 +696,10 @@ fn Namespace.taken_place(self, path: Str) -> (Id, Place) fails Problem {
   }
 
   place = @place(path)
-  id = @tree.child(place.folder, place.name) else fail :missing(place.path)
+  id = @tree.find(place.folder, place.name) else fail :missing(place.path)
+  if place.is_read_only or not @tree.is_only_on_top(place.folder, id) {
+    fail :read_only(place.path)
+  }
+
   (id, place)
 }

@@ -94,3 +94,28 @@ pub fn Tree.names_in(self, folder: Layers) -> List<Text> {
   names.dedup()
   names
 }
+
+// Whether what's shown at the end of this route came from a lower layer, with no mount since.
+pub fn Tree.is_read_only(self, route: [Id]) -> Bool {
+  proved require every id in route { @nodes.has(id) }
+  claim result == @shows_read_only(route)
+
+  for at, id in reverse route {
+    if not @mounts.covers_on(id).is_empty() { return false }
+    if @node(id).parent != @shown_at(route[..at].last() else root) { return true }
+  }
+
+  false
+}
+
+// Whether this entry of a folder is wholly in its top layer, so that it can be taken out of that.
+pub fn Tree.is_only_on_top(self, folder: Layers, id: Id) -> Bool {
+  proved require @nodes.has(id)
+  claim result == (@nodes[id].parent == folder.top and not @is_merged(folder, id))
+
+  if @node(id).parent != folder.top { return false }
+  lower = @find_among(folder.lower, @node(id).name) else return true
+  not (@is_folder(id)
+    and @is_folder(lower)
+    and @mounts.covers_on(id).all(cover => cover.is_overlay))
+}

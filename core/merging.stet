@@ -65,3 +65,27 @@ pub spec fn Tree.entry_at(self, route: [Id], name: Text) -> Id? {
 pub spec fn Tree.finds(self, folder: Layers, id: Id) -> Bool {
   @nodes.get(id) is some(node) and @first_named(folder.all(), node.name) == id
 }
+
+// Whether this entry on a route is found below the top layer.
+pub spec fn Tree.falls_through(self, route: [Id], at: Int) -> Bool {
+  0 <= at < route.size
+    and @nodes.get(route[at]) is some(node)
+    and node.parent != @shown_at(if at == 0 { root } else { route[at - 1] })
+}
+
+// Whether what's shown at the end of a route is read-only: the route falls through to a lower
+// layer, and crosses no mount after that.
+pub spec fn Tree.shows_read_only(self, route: [Id]) -> Bool {
+  any at in 0..route.size {
+    @falls_through(route, at)
+      and every later in at..route.size { @mounts.covers_on(route[later]).is_empty() }
+  }
+}
+
+// Whether this is a folder that merges with a lower one of its name.
+pub spec fn Tree.is_merged(self, folder: Layers, id: Id) -> Bool {
+  @is_folder(id)
+    and not @is_sealed(id)
+    and @first_named(folder.lower, @nodes[id].name) is some(lower)
+    and @is_folder(lower)
+}

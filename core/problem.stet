@@ -17,6 +17,7 @@ pub type Problem =
   | already_exists(Text)
   | not_empty(Text)
   | inside_itself(Text)  // The change would put this folder inside itself.
+  | read_only(Text)      // An overlay shows this from a lower layer, so it can't be changed here.
   | not_mounted(Text)
   | no_such_mount(Mount)        // This mount, as it was given, isn't one that `mounts` lists.
   | in_use(Mount)               // The removal would take a folder that this mount needs.
@@ -34,6 +35,7 @@ Problem is Shown {
       :already_exists(path) => "{path} already exists"
       :not_empty(path) => "{path} isn't empty"
       :inside_itself(path) => "{path} can't go inside itself"
+      :read_only(path) => "{path} is read-only"
       :not_mounted(path) => "nothing is mounted over {path}"
       :no_such_mount(mount) => "{mount.source} isn't {mount.relation()} {mount.point}"
       :in_use(mount) => "{mount.source} is still {mount.relation()} {mount.point}"

@@ -130,3 +130,60 @@ test "the root can be overlaid" {
     "down to /y",
   ]
 }
+
+test "what shows through from a lower layer can't be changed there" {
+  var space = modded()
+  expect space.replace("/game/tex/b", "0") fails :read_only("/game/tex/b")
+  expect space.replace("/game/snd/s", "0") fails :read_only("/game/snd/s")
+  expect space.remove("/game/hero") fails :read_only("/game/hero")
+  expect space.remove_all("/game/snd") fails :read_only("/game/snd")
+  expect space.remove("/game/snd/s") fails :read_only("/game/snd/s")
+  expect space.move("/game/tex/b", "/b") fails :read_only("/game/tex/b")
+  expect space.move("/game/tex/c", "/game/snd/c") fails :read_only("/game/snd/c")
+  expect refusal(() => space.create_value("/game/snd/new", "0")) == "/game/snd/new is read-only"
+  expect space.create_link("/game/tex/../snd/new", "s") fails :read_only("/game/snd/new")
+
+  expect space.create_value("/game/tex/b", "0") fails :already_exists("/game/tex/b")
+  expect space.create_folder("/game/snd/s") fails :already_exists("/game/snd/s")
+  expect space.move("/game/tex/c", "/game/tex/b") fails :already_exists("/game/tex/b")
+}
+
+test "changes go to the top layer, and an unmount shows what it covered" {
+  var space = modded()
+  space.create_value("/game/tex/d", "4")
+  expect space.get("/mod/tex/d") == "4"
+  expect space.replace("/game/hero", "11") == "10"
+  space.remove("/game/tex/a")
+  expect space.get("/game/hero") == "1"
+  space.create_value("/mod/tex/b", "20")
+  expect space.get("/game/tex/b") == "20"
+  space.move("/game/tex/b", "/game/b")
+  expect space.get("/game/tex/b") == "2" and space.get("/mod/b") == "20"
+
+  space.unmount("/game")
+  expect space.list("/game/tex") == ["a", "b"]
+  expect space.get("/game/tex/a") == "1" and space.get("/game/tex/b") == "2"
+}
+
+test "a folder that merges with a lower one stays, unless it's named by its own path" {
+  var space = modded(["/mod/snd/"])
+  expect space.move("/game/tex", "/t") fails :read_only("/game/tex")
+  expect space.remove_all("/game/tex") fails :read_only("/game/tex")
+  expect space.remove("/game/snd") fails :read_only("/game/snd")
+  space.remove_all("/mod/tex")
+  expect space.list("/game/tex") == ["a", "b"]
+}
+
+test "a top-layer folder that merges with nothing can go, and reveals what it hid" {
+  var space = modded(["/mod/hero/", "/hd over /game/tex"])
+  space.remove("/game/hero")
+  space.move("/game/tex", "/t")
+  expect space.list("/t") == ["h"] and space.get("/game/hero") == "1"
+}
+
+test "what's inside a read-only folder can be changed across a further mount" {
+  var space = modded(["/hd on /game/snd"])
+  expect space.replace("/game/snd/h", "8") == "7"
+  expect space.replace("/game/snd/s", "0") fails :read_only("/game/snd/s")
+  expect space.move("/game/snd", "/snd") fails :read_only("/game/snd")
+}
