@@ -146,14 +146,19 @@ spec fn Namespace.has_mounted(
       == before.tree.mounts.covers_on(point_of(to))
         + [Cover { source: shown(before.tree, from), is_overlay }]
     and shown(@tree, to) == shown(before.tree, from)
+    and before.tree.layers_at(from).lower.is_empty()
+    and not before.tree.ends_in_higher_layer(to)
 }
 
-// Whether these are two folders, and the point isn't inside the source.
+// Whether these are two folders, the source has one layer, and the point is neither inside the
+// source nor a layer higher up its own path.
 spec fn Namespace.can_mount(self, source: [u8], point: [u8]) -> Bool {
   @route_to(source, :follow) is some(from)
     and @route_to(point, :follow) is some(to)
     and @tree.is_folder(shown(@tree, from))
     and @tree.is_folder(shown(@tree, to))
+    and @tree.layers_at(from).lower.is_empty()
+    and not @tree.ends_in_higher_layer(to)
     and not @tree.is_inside(point_of(to), shown(@tree, from))
 }
 
@@ -616,10 +621,16 @@ fn Namespace.add_mount(edit self, source: Str, point: Str, is_overlay: Bool) -> 
 
   to_source = @walk(paths.parse(source))
   cover = Cover { source: to_source.folder(@tree), is_overlay }
+  if not to_source.layers().lower.is_empty() { fail :several_layers(to_source.path(@tree)) }
   to_point = @walk(paths.parse(point))
   _ = to_point.folder(@tree)
   point_path = to_point.path(@tree)
-  if not @tree.mount(cover, to_point.point()) { fail :inside_itself(to_source.path(@tree)) }
+
+  // A mount over a layer of a higher folder could hide the way to undo it.
+  if to_point.is_at_higher_layer() or not @tree.mount(cover, to_point.point()) {
+    fail :inside_itself(to_source.path(@tree))
+  }
+
   proof tree.mount_spares_route(old @tree, @tree, to_point.route)
   proof laws.path_goes_straight(@tree, to_point.route, false, @link_limit)
   point_path

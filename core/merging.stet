@@ -89,3 +89,8 @@ pub spec fn Tree.is_merged(self, folder: Layers, id: Id) -> Bool {
     and @first_named(folder.lower, @nodes[id].name) is some(lower)
     and @is_folder(lower)
 }
+
+// Whether the last entry on a route is a layer of a folder that's higher up on it.
+pub spec fn Tree.ends_in_higher_layer(self, route: [Id]) -> Bool {
+  any at in 0..route.size { @layers_at(route[..at]).all().has(route[route.size - 1]) }
+}

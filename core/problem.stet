@@ -16,8 +16,9 @@ pub type Problem =
   | not_a_value(Text)
   | already_exists(Text)
   | not_empty(Text)
-  | inside_itself(Text)  // The change would put this folder inside itself.
-  | read_only(Text)      // An overlay shows this from a lower layer, so it can't be changed here.
+  | inside_itself(Text)   // The change would put this folder inside itself.
+  | read_only(Text)       // An overlay shows this from a lower layer, so it can't be changed here.
+  | several_layers(Text)  // This folder is made of several, so it can't be a source.
   | not_mounted(Text)
   | no_such_mount(Mount)        // This mount, as it was given, isn't one that `mounts` lists.
   | in_use(Mount)               // The removal would take a folder that this mount needs.
@@ -36,6 +37,7 @@ Problem is Shown {
       :not_empty(path) => "{path} isn't empty"
       :inside_itself(path) => "{path} can't go inside itself"
       :read_only(path) => "{path} is read-only"
+      :several_layers(path) => "{path} has several layers"
       :not_mounted(path) => "nothing is mounted over {path}"
       :no_such_mount(mount) => "{mount.source} isn't {mount.relation()} {mount.point}"
       :in_use(mount) => "{mount.source} is still {mount.relation()} {mount.point}"

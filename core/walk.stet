@@ -95,6 +95,11 @@ pub fn Walk.layers(self) -> read Layers {
   @trail.last() else panic("the root's layers stay")
 }
 
+// Whether the entry that the walk's path names is also a layer of a folder higher up that path.
+pub fn Walk.is_at_higher_layer(self) -> Bool {
+  @trail.first_items(@route.size).any(layers => layers.has(@point()))
+}
+
 // Returns the canonical path of where the walk stands.
 pub fn Walk.path<T: Owned>(self, tree: Tree<T>) -> Text {
   proved require @is_in(tree)

@@ -187,3 +187,59 @@ test "what's inside a read-only folder can be changed across a further mount" {
   expect space.replace("/game/snd/s", "0") fails :read_only("/game/snd/s")
   expect space.move("/game/snd", "/snd") fails :read_only("/game/snd")
 }
+
+test "a folder with several layers can't be a source" {
+  var space = modded()
+  expect refusal(() => space.mount("/game/tex", "/hd")) == "/game/tex has several layers"
+  expect space.overlay("/game/tex/..", "/hd") fails :several_layers("/game")
+}
+
+test "a layer that comes twice counts once, so a folder overlaid on itself can be a source" {
+  var space = build(["/a/", "/a/d/", "/b/", "/a on /a", "/a on /a", "/a over /b"])
+  space.remove("/a/d")
+  expect space.list("/b") == []
+}
+
+test "a read-only folder may be a source or a point, and the first of merged folders is the point" {
+  var space = modded()
+  space.overlay("/hd", "/game/snd")
+  expect space.list("/game/snd") == ["h", "s"]
+  space.create_value("/game/snd/new", "5")
+  expect space.get("/hd/new") == "5"
+
+  space.mount("/hd", "/game/tex")
+  expect space.list("/game/tex") == ["h", "new"]
+  expect space.mounts().has(Mount { source: "/hd", point: "/mod/tex" })
+  space.unmount("/game/tex")
+  space.unmount("/game")
+  expect space.list("/game/snd") == ["h", "new", "s"]
+
+  space = modded(["/game/snd over /hd"])
+  expect space.replace("/hd/s", "4") == "3" and space.get("/game/snd/s") == "4"
+}
+
+test "only the first of merged folders is unmounted" {
+  var space = build(["/g/", "/g/d/", "/m/", "/m/d/", "/x/", "/x on /g/d", "/m on /g"])
+  expect space.unmount("/g/d") fails :not_mounted("/g/d")
+}
+
+test "an overlay may cover a folder that holds its source, which then can't be a point" {
+  var space = build([
+    "/game/",
+    "/game/mods/",
+    "/game/mods/hd/",
+    "/other/",
+    "/game/x = 1",
+    "/game/mods/hd/x = 2",
+  ])
+  expect space.overlay("/game", "/game/mods") fails :inside_itself("/game")
+  space.overlay("/game/mods/hd", "/game")
+  expect space.list("/game") == ["mods", "x"]
+  expect space.get("/game/x") == "2" and space.get("/game/mods/hd/x") == "2"
+  expect space.replace("/game/mods/hd/x", "3") fails :read_only("/game/mods/hd/x")
+  expect space.replace("/game/x", "3") == "2"
+  expect space.mount("/other", "/game/mods/hd") fails :inside_itself("/other")
+  expect space.overlay("/other", "/game/mods/hd") fails :inside_itself("/other")
+  space.unmount("/game")
+  expect space.get("/game/x") == "1"
+}
