@@ -12,7 +12,7 @@ import ./core/mounts { Cover }
 import ./core/paths { Part, parts_of }
 import ./core/plain { Position, point_of, shown }
 import ./core/problem
-import ./core/tree { Entrances, Id, Layers, Route, Tree, ends_with }
+import ./core/tree { Entrances, Id, Layers, Route, Sighting, Trail, Tree, ends_with, ids_of }
 import ./core/walk { LastLink, Walk, most_counted }
 
 pub type Entry<T: Owned> = tree.Entry<T>
@@ -180,10 +180,19 @@ spec fn Namespace.lists_if_broken(self, links: [BrokenLink], id: Id) -> Bool {
   }
 }
 
-// Whether a route's path leads somewhere, or else is in the list.
-spec fn Namespace.is_settled(self, route: [Id], links: [BrokenLink]) -> Bool {
-  path = @tree.path_of(route)
+// Whether a trail's path leads somewhere, or else is in the list.
+spec fn Namespace.is_settled(self, trail: [Sighting], links: [BrokenLink]) -> Bool {
+  path = @tree.path_of(ids_of(trail))
   @route_to(path, :follow) is not none or any link in links { link.path == path }
+}
+
+// Whether that's so of every trail that ends here.
+spec fn Namespace.is_audited(self, seen: Sighting, links: [BrokenLink]) -> Bool {
+  every trail: Trail {
+    if @tree.is_trail(trail.sightings) and trail.sightings.last() == seen {
+      @is_settled(trail.sightings, links)
+    }
+  }
 }
 
 // Returns a namespace that has only its root folder. One path may pass through `link_limit` links.
@@ -541,59 +550,66 @@ pub fn Namespace.audit(self) -> List<BrokenLink> {
 
   entrances = @tree.entrances()
   var broken = List<BrokenLink>()
-  for id, node in @tree.nodes {
+  for folder, _ in entrances {
     invariant every link in broken { @is_broken(link) }
-    invariant every other, _ in @tree.nodes { _rest.has(other) or @lists_if_broken(broken, other) }
 
-    :link(target) = node.entry else continue
-    proof if not entrances.has(node.parent) { tree.hidden_has_no_path(@tree, id, entrances) }
-    if entrances.has(node.parent) { broken.append(@audit_link(id, target, entrances)) }
+    for id in @tree.stored_in(folder) {
+      :link(target) = @tree.node(id).entry else continue
+      if @tree.is_hidden(folder, id) { continue }
+      broken.append(@audit_link(Sighting { folder, id }, target, entrances))
+    }
   }
 
   broken.sort_by(link => link.path[..])
   broken
 }
 
-// Returns each path at which this link leads nowhere. It tries one route for each ending that's
-// still in doubt.
-fn Namespace.audit_link(self, id: Id, target: Str, entrances: Entrances) -> List<BrokenLink> {
-  proved require @tree.has_entrances(entrances) and @tree.is_reached(id, entrances)
-  proved require @tree.nodes[id].entry is :link(stored) and stored == target
+// Returns each path that finds this link in this folder, and from which it leads nowhere. It tries
+// one trail for each ending that's still in doubt.
+fn Namespace.audit_link(
+  self,
+  seen: Sighting,
+  target: Str,
+  entrances: Entrances,
+) -> List<BrokenLink> {
+  proved require @tree.has_entrances(entrances) and @tree.is_reached(seen, entrances)
+  proved require @tree.nodes[seen.id].entry is :link(stored) and stored == target
   claim every link in result { @is_broken(link) }
-  claim @lists_if_broken(result, id)
+  claim @is_audited(seen, result)
 
-  var broken = List<BrokenLink>(), endings: List<List<Id>> = [[id]]
+  var broken = List<BrokenLink>(), endings: List<List<Sighting>> = [[seen]]
   while endings.pop() is some(ending) {
-    invariant every next in endings { @tree.is_ending(next, entrances) and next.last() == id }
+    invariant every next in endings { @tree.is_ending(next, entrances) and next.last() == seen }
     invariant every link in broken { @is_broken(link) }
-    invariant every other: Route {
-      if @tree.is_route(other.ids) and other.ids.last() == id {
-        @is_settled(other.ids, broken) or any next in endings { ends_with(other.ids, next) }
+    invariant every other: Trail {
+      if @tree.is_trail(other.sightings) and other.sightings.last() == seen {
+        @is_settled(other.sightings, broken)
+          or any next in endings { ends_with(other.sightings, next) }
       }
     }
 
     decreases endings.sum(next => @tree.search_cost(next))
 
-    route = @tree.route_ending_with(ending, entrances)
-    path = @tree.path_through(route)
-    proof tree.route_spells_path(@tree, Route { ids: route }, id)
+    trail = @tree.trail_ending_with(ending, entrances)
+    path = @tree.path_through(trail.map(step => step.id))
+    proof tree.route_spells_path(@tree, Route { ids: ids_of(trail) }, seen.id)
 
     // A lookup only sees as far above the link as its ".." steps take it. So if the link works
-    // here, it works by every route that's the same from `highest` down.
-    highest = max(0, route.size - 1 - @walk(paths.parse(path)).parent_steps) catch problem {
+    // here, it works by every trail that's the same from `highest` down.
+    highest = max(0, trail.size - 1 - @walk(paths.parse(path)).parent_steps) catch problem {
       broken.push(BrokenLink { path, target, problem })
       0
     }
 
-    prove every other: Route {
-      if @tree.is_route(other.ids) and ends_with(other.ids, route[highest..]) {
-        @is_settled(other.ids, broken)
+    prove every other: Trail {
+      if @tree.is_trail(other.sightings) and ends_with(other.sightings, trail[highest..]) {
+        @is_settled(other.sightings, broken)
       }
     } by {
-      laws.ending_decides(@tree, route, other.ids, highest, @link_limit)
+      laws.ending_decides(@tree, trail, other.sightings, highest, @link_limit)
     }
 
-    endings.append(@tree.other_endings(route, highest, route.size - ending.size, entrances))
+    endings.append(@tree.other_endings(trail, highest, trail.size - ending.size, entrances))
   }
 
   broken

@@ -2,8 +2,8 @@
 import ./paths { Part, is_name, parts_of, spelled, spelling_reads_back }
 import ./plain { Position, point_of, shown }
 import ./tree {
-  Id, Tree, change_spares_route, ends_with, moved_is_off_route, on_route, route_goes_on,
-  route_has_no_repeats, route_starts_once,
+  Id, Sighting, Tree, change_spares_route, ends_with, ids_of, moved_is_off_route, on_route,
+  route_goes_on, route_has_no_repeats, trail_starts_once,
 }
 
 // The parts that name these entries.
@@ -99,18 +99,19 @@ proof fn goes_partway<T: Owned>(
   }
 }
 
-// If a path's ".." steps don't take it above its route's last few entries, then it works just as
-// well by any other route that ends with those.
+// If a path's ".." steps don't take it above its trail's last few entries, then it works just as
+// well by any other trail that ends with those.
 pub proof fn ending_decides<T: Owned>(
   tree: Tree<T>,
-  route: [Id],
-  other: [Id],
+  trail: [Sighting],
+  other_trail: [Sighting],
   high: Int,
   limit: Int,
 ) {
-  require tree.is_route(route) and tree.is_route(other)
-  require 0 <= high < route.size and ends_with(other, route[high..])
+  require tree.is_trail(trail) and tree.is_trail(other_trail)
+  require 0 <= high < trail.size and ends_with(other_trail, trail[high..])
 
+  (route, other) = (ids_of(trail), ids_of(other_trail))
   start = Position { parts: parts_of(tree.path_of(route)) }
 
   require high == 0 or start.parent_steps(tree, limit) < route.size - high
@@ -121,10 +122,8 @@ pub proof fn ending_decides<T: Owned>(
   }
 
   other_high = other.size - (route.size - high)
-  on_route(tree, route, high)
-  on_route(tree, other, other_high)
   if high == 0 {
-    route_starts_once(tree, other, other_high)
+    trail_starts_once(tree, other_trail, other_high)
   } else {
     path_goes_straight(tree, route, false, limit)
     path_goes_straight(tree, other, false, limit)

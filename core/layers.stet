@@ -82,7 +82,7 @@ fn Tree.find_among(self, layers: [Id], name: Str) -> Id? {
 
 // Returns every layer's names once, in byte order.
 pub fn Tree.names_in(self, folder: Layers) -> List<Text> {
-  proved require every layer in folder.all() { @nodes.has(layer) }
+  proved require @has_layers(folder)
   claim result.is_sorted()
   claim every name: Text {
     result.has(name) == (@first_named(folder.all(), name) is not none)
@@ -93,6 +93,24 @@ pub fn Tree.names_in(self, folder: Layers) -> List<Text> {
   names.sort()
   names.dedup()
   names
+}
+
+// Returns every layer's entries, including any that a higher layer hides.
+pub fn Tree.stored_in(self, folder: Layers) -> List<Id> {
+  proved require @has_layers(folder)
+  claim every id: Id { result.has(id) == @is_stored_in(folder.all(), id) }
+
+  var ids = @node(folder.top).children.values()
+  for layer in folder.lower { ids.append(@node(layer).children.values()) }
+  ids
+}
+
+// Whether a higher layer has this entry's name.
+pub fn Tree.is_hidden(self, folder: Layers, id: Id) -> Bool {
+  proved require @is_stored_in(folder.all(), id)
+  claim result == not @finds(folder, id)
+
+  not folder.lower.is_empty() and @find(folder, @node(id).name) != id
 }
 
 // Whether what's shown at the end of this route came from a lower layer, with no mount since.

@@ -3,6 +3,14 @@ part of tree
 
 pub spec fn Layers.all(self) -> [Id] { [@top] + @lower }
 
+pub spec fn Tree.has_layers(self, folder: Layers) -> Bool {
+  every layer in folder.all() { @nodes.has(layer) }
+}
+
+pub spec fn Tree.is_stored_in(self, layers: [Id], id: Id) -> Bool {
+  id != root and @nodes.get(id) is some(node) and layers.has(node.parent)
+}
+
 // A point's sources, latest first, and then the folder itself. An ordinary mount's source is last.
 spec fn stacked(covers: [Cover], folder: Id) -> [Id] {
   latest = covers.last() else return [folder]

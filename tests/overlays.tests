@@ -28,6 +28,8 @@ fn trace_of(space: Namespace<Text>, path: Str) -> List<Text> {
   space.explain(path).map(step => "{step}")
 }
 
+fn broken_in(space: Namespace<Text>) -> List<Text> { space.audit().map(link => link.path) }
+
 fn refusal(call: fn() fails Problem) -> Text {
   call() catch problem { return "{problem}" }
   "accepted"
@@ -38,7 +40,7 @@ test "an overlay lets the rest show through, and the game's links find the mod's
   expect space.list("/game") == ["extra", "hero", "snd", "tex"]
   expect space.list("/game/tex") == ["a", "b", "c"]
   expect space.get("/game/tex/b") == "2" and space.get("/game/extra") == "30"
-  expect space.resolve("/game/tex").stored_path == "/mod/tex"
+  expect space.resolve("/game/tex").stored_path == "/mod/tex" and space.audit() == []
 
   hero = space.resolve("/game/hero")
   expect hero.entry == :value("10")
@@ -55,7 +57,7 @@ test "an overlay lets the rest show through, and the game's links find the mod's
   ]
 
   space.unmount("/game")
-  expect space.get("/game/hero") == "1"
+  expect space.get("/game/hero") == "1" and broken_in(space) == ["/game/extra"]
 }
 
 test "overlays and ordinary mounts share a stack, and an ordinary source is the last layer" {
@@ -242,4 +244,27 @@ test "an overlay may cover a folder that holds its source, which then can't be a
   expect space.overlay("/other", "/game/mods/hd") fails :inside_itself("/other")
   space.unmount("/game")
   expect space.get("/game/x") == "1"
+}
+
+test "links are audited in the merged view, and one that's hidden isn't" {
+  var space = modded(["/mod/boss -> tex/b"])
+  expect space.get("/game/boss") == "2" and broken_in(space) == ["/mod/boss"]
+
+  space.create_link("/mod/tex/b", "../boss")
+  expect space.get("/game/boss") fails :link_loop(["/game/boss", "/game/tex/b"])
+  looping: List<Text> = ["/game/boss", "/game/tex/b", "/mod/boss", "/mod/tex/b"]
+  expect broken_in(space) == looping
+
+  space.remove("/mod/tex/c")
+  expect broken_in(space) == (looping + ["/game/extra"]).sorted()
+  space.create_value("/mod/extra", "0")
+  expect broken_in(space) == looping
+}
+
+test "a link is judged in each merged folder that shows it, even with no parent step" {
+  space = build([
+    "/m/", "/m/d/", "/m/d/link -> x", "/a/", "/a/d/", "/a/d/x = 1", "/b/", "/b/d/", "/m on /a",
+    "/m on /b",
+  ])
+  expect broken_in(space) == ["/b/d/link", "/m/d/link"]
 }

@@ -1,63 +1,94 @@
 // Why a search by endings misses no route, and ends.
 part of tree
 
-pub proof fn route_is_reached<T: Owned>(tree: Tree<T>, route: [Id], at: Int, entrances: Entrances) {
-  require tree.has_entrances(entrances) and tree.is_route(route) and 0 <= at < route.size
-  claim tree.is_reached(route[at], entrances)
-  claim at == 0 or entrances[tree.nodes[route[at]].parent].has(route[at - 1])
+// The depth of the shallowest of these layers.
+spec fn Tree.least_depth(self, top: Id, lower: [Id]) -> Int {
+  claim result >= 0
 
-  on_route(tree, route, at)
+  last = lower.last() else return @depth(top)
+  min(@least_depth(top, lower[..lower.size - 1]), @depth(last))
+}
+
+// This grows along every trail.
+pub spec fn Tree.level(self, folder: Layers) -> Int { @least_depth(folder.top, folder.lower) }
+
+proof fn inside_is_deeper<T: Owned>(tree: Tree<T>, seen: Sighting) {
+  require tree.finds(seen.folder, seen.id)
+  claim tree.level(seen.folder) < tree.level(tree.leads_into(seen))
+}
+
+proof fn trail_gets_deeper<T: Owned>(tree: Tree<T>, trail: [Sighting], upper: Int, lower: Int) {
+  require tree.goes_down(trail) and 0 <= upper < lower < trail.size
+  claim tree.level(trail[upper].folder) < tree.level(trail[lower].folder)
+
+  inside_is_deeper(tree, trail[lower - 1])
+  if upper < lower - 1 { trail_gets_deeper(tree, trail, upper, lower - 1) }
+}
+
+// Only a trail's first entry is found in the folder that's shown at the root.
+pub proof fn trail_starts_once<T: Owned>(tree: Tree<T>, trail: [Sighting], at: Int) {
+  require tree.is_trail(trail) and 0 <= at < trail.size
+  claim (trail[at].folder == tree.layers_at([])) == (at == 0)
+
+  if at > 0 { trail_gets_deeper(tree, trail, 0, at) }
+}
+
+pub proof fn trail_is_reached<T: Owned>(
+  tree: Tree<T>,
+  trail: [Sighting],
+  at: Int,
+  entrances: Entrances,
+) {
+  require tree.has_entrances(entrances) and tree.is_trail(trail) and 0 <= at < trail.size
+  claim tree.is_reached(trail[at], entrances)
+  claim at == 0 or entrances[trail[at].folder].has(trail[at - 1])
+
   if at > 0 {
-    route_is_reached(tree, route, at - 1, entrances)
-    prove tree.is_entered_by(route[at - 1], entrances)
+    trail_is_reached(tree, trail, at - 1, entrances)
+    prove tree.is_entered_by(trail[at - 1], entrances)
   }
 }
 
 proof fn fork_is_ending<T: Owned>(
   tree: Tree<T>,
-  route: [Id],
+  trail: [Sighting],
   at: Int,
   low: Int,
-  other: Id,
+  other: Sighting,
   entrances: Entrances,
 ) {
-  require tree.is_route(route) and 0 <= at <= low < route.size
-  require tree.is_reached(other, entrances)
-    and tree.nodes.get(route[at]) is some(node)
-    and tree.shown_at(other) == node.parent
-  claim tree.forks_from([other] + route[at..], route, low, entrances)
+  require tree.is_trail(trail) and 0 <= at <= low < trail.size
+  require tree.is_reached(other, entrances) and tree.leads_into(other) == trail[at].folder
+  claim tree.forks_from([other] + trail[at..], trail, low, entrances)
 
-  shown_is_deeper(tree, other, route[at])
-  if at < low { route_gets_deeper(tree, route, at, low) }
-  prove tree.goes_down(route[at..])
+  inside_is_deeper(tree, other)
+  if at < low { trail_gets_deeper(tree, trail, at, low) }
+  prove tree.goes_down(trail[at..])
 }
 
-proof fn goes_down_from<T: Owned>(tree: Tree<T>, id: Id, ids: [Id]) {
-  require tree.goes_down(ids) and not ids.is_empty() and tree.nodes.has(id) and id != root
-  require tree.nodes[ids[0]].parent == tree.shown_at(id)
-  claim tree.goes_down([id] + ids)
+proof fn goes_down_from<T: Owned>(tree: Tree<T>, seen: Sighting, trail: [Sighting]) {
+  require tree.goes_down(trail) and not trail.is_empty() and tree.finds(seen.folder, seen.id)
+  require trail[0].folder == tree.leads_into(seen)
+  claim tree.goes_down([seen] + trail)
 }
 
-// A route that shares another's ending gets to it by one of the entrances above it.
+// A trail that shares another's ending gets to it by one of the entrances above it.
 proof fn comes_by_an_entrance<T: Owned>(
   tree: Tree<T>,
-  route: [Id],
+  trail: [Sighting],
   at: Int,
-  other: [Id],
+  other: [Sighting],
   entrances: Entrances,
 ) {
-  require tree.has_entrances(entrances) and tree.is_route(route) and 0 < at < route.size
-  require tree.is_route(other) and ends_with(other, route[at..])
+  require tree.has_entrances(entrances) and tree.is_trail(trail) and 0 < at < trail.size
+  require tree.is_trail(other) and ends_with(other, trail[at..])
 
-  start = other.size - (route.size - at)
-  claim start > 0 and ends_with(other, [other[start - 1]] + route[at..])
-  claim tree.nodes.get(route[at]) is some(node)
-    and entrances.get(node.parent) is some(ids)
-    and ids.has(other[start - 1])
+  start = other.size - (trail.size - at)
+  claim start > 0 and ends_with(other, [other[start - 1]] + trail[at..])
+  claim entrances.get(trail[at].folder) is some(ways) and ways.has(other[start - 1])
 
-  on_route(tree, other, start)
-  route_starts_once(tree, route, at)
-  route_is_reached(tree, other, start, entrances)
+  trail_starts_once(tree, trail, at)
+  trail_is_reached(tree, other, start, entrances)
 }
 
 spec fn cost_at(rank: Int) -> Int {
@@ -71,17 +102,17 @@ proof fn cost_grows(lower: Int, higher: Int) {
   claim cost_at(lower) <= cost_at(higher)
 }
 
-proof fn forks_cost_less<T: Owned>(tree: Tree<T>, forks: [List<Id>], ending: [Id]) {
+proof fn forks_cost_less<T: Owned>(tree: Tree<T>, forks: [List<Sighting>], ending: [Sighting]) {
   require forks.size <= 1 << 56 and not ending.is_empty()
   require every fork in forks {
-    not fork.is_empty() and tree.rank(fork[0]) < tree.rank(ending[0])
+    not fork.is_empty() and tree.level(fork[0].folder) < tree.level(ending[0].folder)
   }
 
   claim forks.sum(fork => tree.search_cost(fork)) < tree.search_cost(ending)
 
-  each = cost_at(tree.rank(ending[0]) - 1)
+  each = cost_at(tree.level(ending[0].folder))
   prove every fork in forks { tree.search_cost(fork) <= each } by {
-    cost_grows(tree.rank(fork[0]), tree.rank(ending[0]) - 1)
+    cost_grows(tree.level(fork[0].folder) + 1, tree.level(ending[0].folder))
   }
 
   prove forks.sum(fork => tree.search_cost(fork)) <= forks.size * each
@@ -90,17 +121,4 @@ proof fn forks_cost_less<T: Owned>(tree: Tree<T>, forks: [List<Id>], ending: [Id
 pub proof fn route_spells_path<T: Owned>(tree: Tree<T>, route: Route, id: Id) {
   require tree.is_route(route.ids) and route.ids.last() == id
   claim tree.is_path_to(id, tree.path_of(route.ids))
-}
-
-pub proof fn hidden_has_no_path<T: Owned>(tree: Tree<T>, id: Id, entrances: Entrances) {
-  require tree.has_entrances(entrances) and id != root and not tree.is_reached(id, entrances)
-  claim every path: Text { not tree.is_path_to(id, path) }
-
-  prove every route: Route {
-    if tree.is_route(route.ids) { route.ids.last() != id }
-  } by {
-    if not route.ids.is_empty() {
-      route_is_reached(tree, route.ids, route.ids.size - 1, entrances)
-    }
-  }
 }

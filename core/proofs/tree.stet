@@ -12,7 +12,13 @@ pub proof fn only_folders_have_entries<T: Owned>(tree: Tree<T>, id: Id) {
   }
 }
 
-// This grows along every route, since an entry and its mounts are deeper than its parent.
+spec fn Tree.depth(self, id: Id) -> Int {
+  claim result >= 0
+
+  @depths.get(id)?.value else 0
+}
+
+// This grows along every way down, since an entry and its mounts are deeper than its parent.
 pub spec fn Tree.rank(self, id: Id) -> Int {
   claim result >= 0
 
@@ -58,17 +64,6 @@ pub proof fn route_has_no_repeats<T: Owned>(tree: Tree<T>, route: [Id], at: Int)
   prove every i in 0..route.size { i == at or route[i] != route[at] } by {
     if i != at { route_gets_deeper(tree, route, min(i, at), max(i, at)) }
   }
-}
-
-// Only a route's first entry is in the folder that's shown at the root.
-pub proof fn route_starts_once<T: Owned>(tree: Tree<T>, route: [Id], at: Int) {
-  require tree.is_route(route) and 0 <= at < route.size
-  claim if tree.nodes.get(route[at]) is some(node) and node.parent == tree.shown_at(root) {
-    at == 0
-  }
-
-  on_route(tree, route, 0)
-  if at > 0 { route_gets_deeper(tree, route, 0, at) }
 }
 
 // Whether nothing has changed but this entry's folder and name.
