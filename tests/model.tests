@@ -9,8 +9,16 @@ pub data Model {
   link_limit: Size,
 }
 
-// `named` and `shown` are stored paths, which only differ at a mount.
-pub data Spot { path: Text, named: Text, shown: Text }
+// All but `path` are stored paths. `named` and `shown` only differ at a mount.
+pub data Spot {
+  path: Text,
+  named: Text,
+  shown: Text,
+  layers: List<Text>,
+  higher_layers: List<Text>,  // Those of every folder higher up the path.
+  is_read_only: Bool,
+  merges: Bool,  // Whether it merges with a lower folder of its name.
+}
 
 // How far a lookup has got. The trail has each spot from the root to where it stands.
 data Journey { trail: List<Spot> = [], followed: List<Text> = [], steps: List<Step> = [] }
@@ -25,8 +33,63 @@ fn folder_of(path: Str) -> Text { "/{names_of(path.cut_last('/').0).join("/")}" 
 
 fn is_within(path: Str, top: Str) -> Bool { path == top or path.starts_with("{top}/") }
 
-fn Model.spot(self, path: Str, named: Str) -> Spot {
-  Spot { path, named, shown: @mounts.last_where(mount => mount.point == named)?.source else named }
+fn Model.mounts_at(self, point: Str) -> List<Mount> {
+  @mounts.filter(mount => mount.point == point)
+}
+
+// Returns the layers that these entries of one name make, and how many of the entries merge.
+fn Model.merge(self, entries: [Text]) -> (List<Text>, Int) {
+  var layers = List<Text>()
+  for at, entry in entries {
+    if @entries[entry] != :folder { return (layers, at) }
+    for mount in @mounts_at(entry).reversed() {
+      layers.push_unique(mount.source)
+      if not mount.is_overlay { return (layers, at + 1) }
+    }
+
+    layers.push_unique(entry)
+  }
+
+  (layers, entries.size)
+}
+
+fn Model.root(self) -> Spot {
+  (layers, _) = @merge(["/"])
+  Spot {
+    path: "/",
+    named: "/",
+    shown: layers[0],
+    layers,
+    higher_layers: [],
+    is_read_only: false,
+    merges: false,
+  }
+}
+
+// Returns what a name finds in a folder. If that's nothing, it's where a new entry would go.
+fn Model.spot(self, folder: Spot, name: Str) -> Spot {
+  on_top = below(folder.shown, name)
+  entries = folder.layers.map(layer => below(layer, name)).filter(stored => @entries.has(stored))
+  named = entries.first() else on_top
+  (layers, merged) = @merge(entries)
+  Spot {
+    path: below(folder.path, name),
+    named,
+    shown: layers.first() else named,
+    layers,
+    higher_layers: folder.higher_layers + folder.layers,
+    is_read_only: named != on_top or (folder.is_read_only and @mounts_at(folder.named) == []),
+    merges: merged > 1,
+  }
+}
+
+fn Model.names_seen(self, folder: Spot) -> List<Text> {
+  Set.of(folder.layers.flat_map(layer => @names_in(layer))).keys().sorted()
+}
+
+fn fall_through(folder: Spot, spot: Spot) -> List<Step> {
+  layer = folder_of(spot.named)
+  if layer == folder.shown { [] } else { [:fall_through(layer)] }
 }
 
 fn Model.names_in(self, folder: Str) -> List<Text> {
@@ -54,7 +117,8 @@ pub fn Model.trace(self, path: Str) -> List<Step> {
 pub fn Model.inspect(self, path: Str) -> (Spot, List<Step>) fails Problem {
   spot = @slot(path, is_taken: true) catch _ { return (@find(path), @trace(path)) }
   if @entries[spot.named] is not :link(_) { return (@find(path), @trace(path)) }
-  (spot, @trace(folder_of("/{names_of(path).join("/")}")) + [:down(spot.path)])
+  folder = folder_of("/{names_of(path).join("/")}")
+  (spot, @trace(folder) + fall_through(@find(folder), spot) + [:down(spot.path)])
 }
 
 fn Model.set_out(self, edit journey: Journey, path: Str) fails Problem {
@@ -73,7 +137,7 @@ fn Model.arrive(self, edit journey: Journey, spot: Spot, step: Step) {
 fn Model.go(self, edit journey: Journey, path: Str, open: [Text]) {
   if path.starts_with("/") {
     journey.trail.clear()
-    @arrive(edit journey, @spot("/", "/"), :start)
+    @arrive(edit journey, @root(), :start)
   }
 
   for name in names_of(path) {
@@ -86,7 +150,8 @@ fn Model.go(self, edit journey: Journey, path: Str, open: [Text]) {
 
     if name == ".." or name == "." { continue }
 
-    next = @spot(below(here.path, name), below(here.shown, name))
+    next = @spot(here, name)
+    journey.steps.append(fall_through(here, next))
     match @entries.get(next.named) else fail Problem.missing(next.path) {
       :link(target) => {
         if open.find(next.path) is some(at) { fail Problem.link_loop(open[at..]) }
@@ -108,9 +173,16 @@ fn Model.slot(self, path: Str, is_taken: Bool) -> Spot fails Problem {
 
   folder = @find("/{names.join("/")}")
   @check_folder(folder)
-  spot = @spot(below(folder.path, name), below(folder.shown, name))
+  spot = @spot(folder, name)
   if is_taken and not @entries.has(spot.named) { fail :missing(spot.path) }
   if not is_taken and @entries.has(spot.named) { fail :already_exists(spot.path) }
+  spot
+}
+
+// Returns a slot that may be changed.
+fn Model.open_slot(self, path: Str, is_taken: Bool) -> Spot fails Problem {
+  spot = @slot(path, is_taken)
+  if spot.is_read_only or spot.merges { fail :read_only(spot.path) }
   spot
 }
 
@@ -123,18 +195,19 @@ pub fn Model.get(self, path: Str) -> Int fails Problem {
 pub fn Model.list(self, path: Str) -> List<Text> fails Problem {
   spot = @find(path)
   @check_folder(spot)
-  @names_in(spot.shown)
+  @names_seen(spot)
 }
 
 pub fn Model.create(edit self, path: Str, entry: Entry<Int>) fails Problem {
   if entry == :link("") { fail :empty_path }
-  spot = @slot(path, is_taken: false)
+  spot = @open_slot(path, is_taken: false)
   @entries[spot.named] = entry
 }
 
 pub fn Model.replace(edit self, path: Str, value: Int) -> Int fails Problem {
   previous = @get(path)
   spot = @find(path)
+  if spot.is_read_only { fail :read_only(spot.path) }
   @entries[spot.shown] = :value(value)
   previous
 }
@@ -146,7 +219,7 @@ pub fn Model.mounts_within(self, path: Str) -> List<Mount> fails Problem {
 }
 
 pub fn Model.remove(edit self, path: Str, is_recursive: Bool) -> Entry<Int> fails Problem {
-  spot = @slot(path, is_taken: true)
+  spot = @open_slot(path, is_taken: true)
   for mount in @mounts_within(path) {
     if is_recursive or [mount.source, mount.point].has(spot.named) { fail :in_use(mount) }
   }
@@ -162,13 +235,14 @@ fn moved(path: Str, from: Str, to: Str) -> Text {
 }
 
 pub fn Model.move(edit self, path: Str, new_path: Str) fails Problem {
-  spot = @slot(path, is_taken: true)
-  (from, to) = (spot.named, @slot(new_path, is_taken: false).named)
+  spot = @open_slot(path, is_taken: true)
+  (from, to) = (spot.named, @open_slot(new_path, is_taken: false).named)
   after = Model {
     entries: Map.of_pairs(@entries.map((stored, entry) => (moved(stored, from, to), entry))),
     mounts: @mounts.map(mount => Mount {
       source: moved(mount.source, from, to),
       point: moved(mount.point, from, to),
+      is_overlay: mount.is_overlay,
     }),
     link_limit: @link_limit,
   }
@@ -177,13 +251,14 @@ pub fn Model.move(edit self, path: Str, new_path: Str) fails Problem {
   self = after
 }
 
-pub fn Model.mount(edit self, source: Str, point: Str) -> Text fails Problem {
+pub fn Model.mount(edit self, source: Str, point: Str, is_overlay: Bool) -> Text fails Problem {
   source_spot = @find(source)
   @check_folder(source_spot)
+  if source_spot.layers.size > 1 { fail :several_layers(source_spot.path) }
   point_spot = @find(point)
   @check_folder(point_spot)
-  @mounts.push(Mount { source: source_spot.shown, point: point_spot.named })
-  if @is_bottomless("/", []) {
+  @mounts.push(Mount { source: source_spot.shown, point: point_spot.named, is_overlay })
+  if @is_bottomless("/", []) or point_spot.higher_layers.has(point_spot.named) {
     _ = @mounts.pop()
     fail :inside_itself(source_spot.path)
   }
@@ -203,6 +278,7 @@ pub fn Model.undo_mount(edit self, mount: Mount) fails Problem {
 }
 
 // Whether going down from a folder, now or after some unmounts, can meet the same folder twice.
+// An overlay counts as an ordinary mount.
 fn Model.is_bottomless(self, folder: Str, passed: [Text]) -> Bool {
   if passed.any(other => other == folder) { return true }
   for name in @names_in(folder) {
@@ -215,13 +291,11 @@ fn Model.is_bottomless(self, folder: Str, passed: [Text]) -> Bool {
 }
 
 // Returns all that someone would see by listing every folder.
-pub fn Model.visible(self) -> List<Spot> { @visible_from(@spot("/", "/")) }
+pub fn Model.visible(self) -> List<Spot> { @visible_from(@root()) }
 
 fn Model.visible_from(self, spot: Spot) -> List<Spot> {
   var spots: List<Spot> = [spot]
-  for name in @names_in(spot.shown) {
-    spots.append(@visible_from(@spot(below(spot.path, name), below(spot.shown, name))))
-  }
+  for name in @names_seen(spot) { spots.append(@visible_from(@spot(spot, name))) }
 
   spots
 }

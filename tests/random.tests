@@ -14,9 +14,16 @@ type Change =
   | mount
   | unmount
   | undo_mount
+  | overlay
+  | undo_overlay
 
 // Creating is likelier than removing, so that the tree grows.
-const changes: List<Change> = Change.all + [:folder, :folder, :link, :link, :move, :mount]
+const with_overlays: List<Change> =
+  Change.all + [:folder, :folder, :value, :link, :replace, :move, :overlay, :overlay]
+
+const without_overlays: List<Change> = Change.all.filter(
+  change => change is not :overlay | :undo_overlay
+) + [:folder, :folder, :link, :link, :move, :mount]
 
 // Most paths start at an entry that exists, or nearly every call would be refused.
 fn random_path(edit rng: random.Rng, known: [Text]) -> Text {
@@ -41,6 +48,23 @@ fn random_mount(edit rng: random.Rng, known: [Text], listed: [Mount]) -> (Text, 
   source = if rng.below(4) == 0 { random_path(edit rng, known) } else { mount.source }
   point = if rng.below(4) == 0 { random_path(edit rng, known) } else { mount.point }
   (source, point)
+}
+
+// Paths that suit the change. Overlays only get interesting once several changes have been
+// accepted.
+fn aimed_paths(edit rng: random.Rng, known: [Text], change: Change) -> (Text, Text) {
+  (one, other) = (pick(edit rng, known), pick(edit rng, known))
+  name = pick(edit rng, ["a", "b", "ab"])
+  match change {
+    :folder | :value => ("{one}/{name}", "")
+    :link => ("{one}/{name}", pick(edit rng, [other, "a", "b/a", "../b", "../a/ab", "../../b"]))
+    :move => (one, "{other}/{name}")
+    else => (one, other)
+  }
+}
+
+fn pick(edit rng: random.Rng, choices: [Text]) -> Text {
+  rng.choice(choices) else panic("not empty")
 }
 
 type Answer<T> = given(T) | refused(Problem)
@@ -70,6 +94,8 @@ fn apply(
     :mount => return :path(space.mount(path, other))
     :unmount => space.unmount(path)
     :undo_mount => space.undo_mount(Mount { source: path, point: other })
+    :overlay => return :path(space.overlay(path, other))
+    :undo_overlay => space.undo_mount(Mount { source: path, point: other, is_overlay: true })
   }
 
   :nothing
@@ -90,9 +116,11 @@ fn apply_to_model(
     :move => model.move(path, other)
     :remove => return :entry(model.remove(path, is_recursive: false))
     :remove_all => _ = model.remove(path, is_recursive: true)
-    :mount => return :path(model.mount(path, other))
+    :mount => return :path(model.mount(path, other, is_overlay: false))
     :unmount => model.unmount(path)
     :undo_mount => model.undo_mount(Mount { source: path, point: other })
+    :overlay => return :path(model.mount(path, other, is_overlay: true))
+    :undo_overlay => model.undo_mount(Mount { source: path, point: other, is_overlay: true })
   }
 
   :nothing
@@ -151,14 +179,29 @@ data Coverage {
   inspected: List<Resolution<Int>> = [],
 }
 
-fn play(seed: u64, link_limit: Size, edit coverage: Coverage) {
+// Folders with the same names at each level, so that an overlay has something to merge.
+const twin_folders: List<Text> = [
+  "/a", "/b", "/ab", "/a/a", "/a/b", "/b/a", "/b/b", "/ab/a", "/a/a/a", "/b/a/a", "/b/a/b",
+]
+
+fn play(seed: u64, link_limit: Size, has_overlays: Bool, edit coverage: Coverage) {
   var rng = random.new(seed)
   var space = Namespace<Int>.new(link_limit), model = Model { link_limit }
+  if has_overlays {
+    for folder in twin_folders {
+      space.create_folder(folder)
+      model.create(folder, :folder)
+    }
+  }
+
   for turn in 0..100 {
     known = model.visible().map(spot => spot.path)
-    change = rng.choice(changes) else panic("not empty")
-    (path, other) = if change is :undo_mount {
+    change = rng.choice(if has_overlays { with_overlays } else { without_overlays })
+      else panic("not empty")
+    (path, other) = if change is :undo_mount | :undo_overlay {
       random_mount(edit rng, known, model.mounts)
+    } else if has_overlays and rng.below(5) > 0 {
+      aimed_paths(edit rng, known, change)
     } else {
       (random_path(edit rng, known), random_path(edit rng, known))
     }
@@ -168,12 +211,20 @@ fn play(seed: u64, link_limit: Size, edit coverage: Coverage) {
     expect_same_lookup(space, model, winding)
     if answer_of(() => space.inspect(winding)) is :given(found) { coverage.inspected.push(found) }
 
+    listed = space.mounts()
     actual = answer_of(() => apply(edit space, change, path, other, turn))
     expected = answer_of(() => apply_to_model(edit model, change, path, other, turn))
     if actual is :refused(:in_use(mount)) and expected is :refused(:in_use(_)) {
       expect model.mounts_within(path).has(mount)  // Any mount that's in the way will do.
     } else {
       expect actual == expected
+    }
+
+    // Whatever was just mounted can be unmounted by the path that was returned.
+    if actual is :given(:path(point)) {
+      var undone = copy space
+      undone.unmount(point)
+      expect undone.mounts() == listed
     }
 
     expect_same_view(space, model)
@@ -186,15 +237,22 @@ type SmallLimit = Int where 0 <= it <= 6
 
 test "it agrees with the model" (seed: u64, link_limit: SmallLimit) {
   var coverage = Coverage {}
-  play(seed, link_limit, edit coverage)
+  play(seed, link_limit, has_overlays: false, edit coverage)
+}
+
+test "it agrees with the model when there are overlays" (seed: u64, link_limit: SmallLimit) {
+  var coverage = Coverage {}
+  play(seed, link_limit, has_overlays: true, edit coverage)
 }
 
 test "random play makes every change, and meets the rare refusals and routes" {
   var coverage = Coverage {}
-  for seed in 0..30 { play(u64(seed), 1 + seed % 3, edit coverage) }
+  for seed in 0..30 {
+    play(u64(seed), 1 + seed % 3, has_overlays: false, edit coverage)
+  }
 
   outcomes = coverage.changes
-  for change in Change.all { expect outcomes.has((change, none)) }
+  for change in without_overlays { expect outcomes.has((change, none)) }
   expect outcomes.any(outcome => outcome is (:move, some(:inside_itself(_))))
   expect outcomes.any(outcome => outcome is (:mount, some(:inside_itself(_))))
   expect outcomes.any(outcome => outcome is (:remove_all, some(:in_use(_))))
@@ -209,4 +267,22 @@ test "random play makes every change, and meets the rare refusals and routes" {
       and found.steps.any(step => step is :up(_))
       and found.steps.any(step => step is :mount(_, _))
   )
+}
+
+test "random play with overlays meets each of their refusals, and falls through twice on a path" {
+  var coverage = Coverage {}
+  for seed in 0..30 {
+    play(u64(seed), 1 + seed % 3, has_overlays: true, edit coverage)
+  }
+
+  outcomes = coverage.changes
+  for change in Change.all { expect outcomes.has((change, none)) }
+  for change in [Change.folder, :value, :link, :replace, :move, :remove, :remove_all] {
+    expect outcomes.any(outcome => outcome.0 == change and outcome.1 is some(:read_only(_)))
+  }
+
+  expect outcomes.any(outcome => outcome is (:mount, some(:several_layers(_))))
+  expect outcomes.any(outcome => outcome is (:overlay, some(:inside_itself(_))))
+  expect outcomes.any(outcome => outcome is (:undo_overlay, some(:no_such_mount(_))))
+  expect coverage.inspected.any(found => found.steps.count(step => step is :fall_through(_)) > 1)
 }
