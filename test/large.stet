@@ -108,6 +108,76 @@ fn undo_from_below() {
   check(space.mounts().is_empty())
 }
 
+// Each mod has all of the game's folders, and its own value for one name in each.
+fn many_mods() {
+  start = Clock.monotonic()
+  var space = Namespace<Int>.new()
+  space.create_folder("/game")
+  for folder in 0..100 {
+    space.create_folder("/game/{folder}")
+    for n in 0..200 {
+      space.create_value("/game/{folder}/value{n}", -1)
+      space.create_link("/game/{folder}/link{n}", "value{n}")
+    }
+  }
+
+  for n in 0..100 {
+    space.create_folder("/mod{n}")
+    for folder in 0..100 {
+      space.create_folder("/mod{n}/{folder}")
+      space.create_value("/mod{n}/{folder}/value{n}", n)
+    }
+
+    space.overlay("/mod{n}", "/game")
+  }
+
+  for folder in 0..100 {
+    for n in 0..200 {
+      check(space.get("/game/{folder}/link{n}") == if n < 100 { n } else { -1 })
+    }
+  }
+
+  check(space.audit().is_empty())
+  for mount in space.mounts() { space.undo_mount(mount) }
+  check(space.get("/game/0/link0") == -1 and Clock.monotonic() - start < 10s)
+}
+
+fn deep_overlay() {
+  var space = Namespace<Int>.new()
+  for top in ["/game", "/mod"] {
+    space.create_folder(top)
+    space.create_value("{top}{top}", 7)
+    if top == "/game" { space.create_link("/game/link", "mod") }
+    for _ in 0..200_000 {
+      space.create_folder("/new")
+      space.move(top, "/new/d")
+      space.move("/new", top)
+    }
+  }
+
+  space.overlay("/mod", "/game")
+  bottom = "/game" + "/d".repeat(200_000)
+  check(space.list(bottom) == ["game", "link", "mod"] and space.audit().is_empty())
+  check(space.replace("{bottom}/link", 8) == 7)
+  space.overlay("/mod" + "/d".repeat(200_000), bottom)
+  space.unmount(bottom)
+}
+
+fn stacked_overlays() {
+  var space = Namespace<Int>.new()
+  space.create_folder("/point")
+  space.create_link("/point/link", "0")
+  for n in 0..5000 {
+    space.create_folder("/{n}")
+    space.create_value("/{n}/{n}", n)
+    space.overlay("/{n}", "/point")
+  }
+
+  check(space.list("/point").size == 5001 and space.get("/point/link") == 0)
+  check(space.audit().is_empty())
+  for _ in 0..5000 { space.unmount("/point") }
+}
+
 fn timed<E>(name: Str, run: fn() fails E) fails E {
   start = Clock.monotonic()
   run()
@@ -122,4 +192,7 @@ fn main() {
   timed("undo 20,000 mounts", () => undo_separate_mounts(20_000))
   timed("undo 200,000 mounts", () => undo_separate_mounts(200_000))
   timed("undo from below", undo_from_below)
+  timed("100 mods", many_mods)
+  timed("deep overlay", deep_overlay)
+  timed("5,000 stacked overlays", stacked_overlays)
 }

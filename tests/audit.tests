@@ -47,13 +47,14 @@ test "a link is listed once if its folder is mounted over itself or the root" {
 }
 
 // Each pack mounts the two before it, so there are trillions of paths to the first.
-fn sixty_packs() -> Namespace<Text> {
+fn sixty_packs(as_overlays: Bool) -> Namespace<Text> {
   var space = build(["/packs/", "/empty/"])
   for pack in 0..60 {
     space.create_folder("/packs/{pack}")
     for needed in max(0, pack - 2)..pack {
       space.create_folder("/packs/{pack}/{needed}")
-      space.mount("/packs/{needed}", "/packs/{pack}/{needed}")
+      (source, point) = ("/packs/{needed}", "/packs/{pack}/{needed}")
+      if as_overlays { space.overlay(source, point) } else { space.mount(source, point) }
     }
   }
 
@@ -61,14 +62,14 @@ fn sixty_packs() -> Namespace<Text> {
 }
 
 test "the audit doesn't try every path to a link that works" {
-  var space = sixty_packs()
+  var space = sixty_packs(as_overlays: each(false, true))
   space.create_value("/packs/0/x", "1")
   space.create_link("/packs/0/link", "x")
   expect space.audit() == []
 }
 
 test "the audit doesn't search behind a mount" {
-  var space = sixty_packs()
+  var space = sixty_packs(as_overlays: each(false, true))
   space.create_link("/packs/0/lost", "nowhere")
   space.mount("/empty", "/packs")
   expect space.audit() == []

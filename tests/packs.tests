@@ -9,7 +9,11 @@ const working_targets: List<Text> = [
   "x", ".", "/packs/x", "old/../y", "../x", "../..", "../../..", "/outside/up",
 ]
 
-fn add_pack(edit space: Namespace<Text>, edit rng: random.Rng, pack: Int) {
+fn earlier_pack(edit rng: random.Rng, pack: Int) -> Text {
+  "/packs/{max(0, pack - 1 - rng.below(3))}"
+}
+
+fn add_pack(edit space: Namespace<Text>, edit rng: random.Rng, pack: Int, has_overlays: Bool) {
   at = "/packs/{pack}"
   space.create_folder(at)
   for name in ["x", "y"] { space.create_value("{at}/{name}", name) }
@@ -23,7 +27,8 @@ fn add_pack(edit space: Namespace<Text>, edit rng: random.Rng, pack: Int) {
 
   for slot in 0..2 + rng.below(3) {
     space.create_folder("{at}/{slot}")
-    space.mount("/packs/{max(0, pack - 1 - rng.below(3))}", "{at}/{slot}")
+    space.mount(earlier_pack(edit rng, pack), "{at}/{slot}")
+    if has_overlays { space.overlay(earlier_pack(edit rng, pack), "{at}/{slot}") }
   }
 }
 
@@ -32,7 +37,7 @@ test "the audit's work doesn't grow with paths that it has no need to report" (s
   var space = build(["/empty/", "/packs/", "/packs/x = x", "/outside/", "/outside/up -> .."])
   var broken = List<Text>()
   for pack in 0..80 {
-    add_pack(edit space, edit rng, pack)
+    add_pack(edit space, edit rng, pack, has_overlays: false)
     if rng.below(4) == 0 {
       // This works wherever the pack is mounted, so just one of its paths is broken.
       space.create_link("/packs/{pack}/sibling", "../y")
@@ -60,10 +65,11 @@ fn broken_at_or_below(space: Namespace<Text>, path: Str) -> List<BrokenLink> {
 }
 
 test "with a few packs, the audit finds just what trying every path does" (seed: u64) {
+  has_overlays = each(false, true)
   var rng = random.new(seed)
   var space = build(["/empty/", "/packs/", "/packs/x = x", "/outside/", "/outside/up -> .."])
   for pack in 0..5 {
-    add_pack(edit space, edit rng, pack)
+    add_pack(edit space, edit rng, pack, has_overlays)
     for name in ["a", "b"] {
       words = List.filled_by(
         1 + rng.below(2),
