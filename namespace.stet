@@ -556,7 +556,7 @@ pub fn Namespace.audit(self) -> List<BrokenLink> {
     for id in @tree.stored_in(folder) {
       :link(target) = @tree.node(id).entry else continue
       if @tree.is_hidden(folder, id) { continue }
-      broken.append(@audit_link(Sighting { folder, id }, target, entrances))
+      broken.append(@audit_link(Sighting { folder: copy folder, id }, target, entrances))
     }
   }
 

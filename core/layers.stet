@@ -21,7 +21,7 @@ fn Layers.of(top: Id, ids: [Id]) -> Layers {
 pub fn Tree.root_layers(self) -> Layers {
   claim result == @layers_at([])
 
-  if not @is_overlaid(root) { return Layers { top: @shown_at(root) } }
+  if @only_layer(root) is some(top) { return Layers { top } }
 
   var ids = List<Id>()
   _ = @add_own_layers(root, edit ids)
@@ -33,7 +33,7 @@ pub fn Tree.enter(self, folder: Layers, id: Id) -> Layers {
   proved require @finds(folder, id)
   claim result == @layers_inside(folder, id)
 
-  if folder.lower.is_empty() and not @is_overlaid(id) { return Layers { top: @shown_at(id) } }
+  if folder.lower.is_empty() and @only_layer(id) is some(top) { return Layers { top } }
 
   name = @node(id).name
   var ids = List<Id>()
@@ -47,8 +47,10 @@ pub fn Tree.enter(self, folder: Layers, id: Id) -> Layers {
 
 fn Layers.list(self) -> List<Id> { [@top] + @lower }
 
-fn Tree.is_overlaid(self, id: Id) -> Bool {
-  @mounts.covers_on(id).last() is some(cover) and cover.is_overlay
+// Returns what's shown in place of an entry, unless that's an overlay.
+fn Tree.only_layer(self, id: Id) -> Id? {
+  latest = @mounts.covers_on(id).last() else return id
+  if latest.is_overlay { none } else { latest.source }
 }
 
 // Returns whether the folders below this one can merge with it.

@@ -79,8 +79,13 @@ pub fn Tree.entrances(self) -> Entrances {
     for id in @stored_in(folder) {
       if not @is_folder(id) or @is_hidden(folder, id) { continue }
       inside = @enter(folder, id)
-      if not entrances.has(inside) { pending.push(inside) }
-      entrances.get_or_insert(inside, []).push(Sighting { folder, id })
+      way = Sighting { folder, id }
+      if edit entrances.get(inside) is some(ways) {
+        ways.push(way)
+      } else {
+        entrances[inside] = [way]
+        pending.push(inside)
+      }
     }
   }
 

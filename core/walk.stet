@@ -43,7 +43,7 @@ pub type Walk {
   pub readonly route: List<Id> = [],
 
   // The layers of the root, and then those of each entry on the route.
-  trail: List<Layers>,
+  layers_along: List<Layers>,
 
   // What's left to do, with the next task last.
   tasks: List<Task> = [],
@@ -62,13 +62,16 @@ pub type Walk {
 }
 
 pub fn Walk.new<T: Owned>(tree: Tree<T>, link_limit: Size, is_traced: Bool = false) -> Walk {
-  Walk { trail: [tree.root_layers()], link_limit, is_traced }
+  var layers_along = List<Layers>()
+  layers_along.reserve(8)  // This saves growing it for most paths.
+  layers_along.push(tree.root_layers())
+  Walk { layers_along, link_limit, is_traced }
 }
 
 pub spec fn Walk.is_in<T: Owned>(self, tree: Tree<T>) -> Bool {
   tree.is_route(@route)
-    and @trail.size == @route.size + 1
-    and every i, layers in @trail { layers == tree.layers_at(@route[..i]) }
+    and @layers_along.size == @route.size + 1
+    and every i, layers in @layers_along { layers == tree.layers_at(@route[..i]) }
 }
 
 pub spec fn Walk.avoids_links<T: Owned>(self, tree: Tree<T>) -> Bool {
@@ -85,19 +88,19 @@ pub fn Walk.position<T: Owned>(self, tree: Tree<T>) -> Id {
   proved require @is_in(tree)
   claim tree.nodes.has(result) and result == tree.shown_at(@point())
 
-  tree.shown_at(@point())
+  @layers().top
 }
 
 // Returns the layers that are seen where the walk stands.
 pub fn Walk.layers(self) -> read Layers {
-  proved require not @trail.is_empty()
+  proved require not @layers_along.is_empty()
 
-  @trail.last() else panic("the root's layers stay")
+  @layers_along.last() else panic("the root's layers stay")
 }
 
 // Whether the entry that the walk's path names is also a layer of a folder higher up that path.
 pub fn Walk.is_at_higher_layer(self) -> Bool {
-  @trail.first_items(@route.size).any(layers => layers.has(@point()))
+  @layers_along.first_items(@route.size).any(layers => layers.has(@point()))
 }
 
 // Returns the canonical path of where the walk stands.
@@ -311,7 +314,7 @@ fn Walk.open_link(edit self, link: Str, target: Str) fails Problem {
 
 fn Walk.go_to_root<T: Owned>(edit self, tree: Tree<T>) {
   @route.clear()
-  @trail.truncate(1)
+  @layers_along.truncate(1)
   if @is_traced { @note_arrival(tree, :start) }
 }
 
@@ -320,7 +323,7 @@ fn Walk.go_up<T: Owned>(edit self, tree: Tree<T>) {
   proved require @is_in(tree)
 
   _ = @route.pop()
-  @trail.truncate(@route.size + 1)
+  @layers_along.truncate(@route.size + 1)
   @parent_steps = min(@parent_steps + 1, most_counted)
   if @is_traced { @steps.push(:up(@path(tree))) }
 }
@@ -329,7 +332,7 @@ fn Walk.go_down<T: Owned>(edit self, tree: Tree<T>, id: Id) {
   proved require @is_in(tree)
   proved require tree.finds(tree.layers_at(@route), id)
 
-  @trail.push(tree.enter(@layers(), id))
+  @layers_along.push(tree.enter(@layers(), id))
   @route.push(id)
   if @is_traced { @note_arrival(tree, :down(@path(tree))) }
 }
