@@ -548,16 +548,14 @@ pub fn Namespace.audit(self) -> List<BrokenLink> {
   claim every link in result { @is_broken(link) }
   claim every id, _ in @tree.nodes { @lists_if_broken(result, id) }
 
-  entrances = @tree.entrances()
+  (entrances, links) = @tree.survey()
   var broken = List<BrokenLink>()
-  for folder, _ in entrances {
+  for at, seen in links {
     invariant every link in broken { @is_broken(link) }
+    invariant every done in links[..at] { @is_audited(done, broken) }
 
-    for id in @tree.stored_in(folder) {
-      :link(target) = @tree.node(id).entry else continue
-      if @tree.is_hidden(folder, id) { continue }
-      broken.append(@audit_link(Sighting { folder: copy folder, id }, target, entrances))
-    }
+    :link(target) = @tree.node(seen.id).entry else panic("it's a link")
+    broken.append(@audit_link(seen, target, entrances))
   }
 
   broken.sort_by(link => link.path[..])

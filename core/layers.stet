@@ -93,12 +93,12 @@ pub fn Tree.names_in(self, folder: Layers) -> List<Text> {
   var names = @node(folder.top).children.keys()
   for layer in folder.lower { names.append(@node(layer).children.keys()) }
   names.sort()
-  names.dedup()
+  if not folder.lower.is_empty() { names.dedup() }
   names
 }
 
 // Returns every layer's entries, including any that a higher layer hides.
-pub fn Tree.stored_in(self, folder: Layers) -> List<Id> {
+fn Tree.stored_in(self, folder: Layers) -> List<Id> {
   proved require @has_layers(folder)
   claim every id: Id { result.has(id) == @is_stored_in(folder.all(), id) }
 
@@ -108,7 +108,7 @@ pub fn Tree.stored_in(self, folder: Layers) -> List<Id> {
 }
 
 // Whether a higher layer has this entry's name.
-pub fn Tree.is_hidden(self, folder: Layers, id: Id) -> Bool {
+fn Tree.is_hidden(self, folder: Layers, id: Id) -> Bool {
   proved require @is_stored_in(folder.all(), id)
   claim result == not @finds(folder, id)
 

@@ -67,29 +67,45 @@ pub spec fn ends_with(trail: [Sighting], ending: [Sighting]) -> Bool {
   ending.size <= trail.size and trail[trail.size - ending.size..] == ending
 }
 
-pub fn Tree.entrances(self) -> Entrances {
-  claim @has_entrances(result)
+// Whether the list has each link that's found in this folder.
+pub spec fn Tree.lists_links(self, folder: Layers, links: [Sighting]) -> Bool {
+  every id, _ in @nodes {
+    if @is_link(id) and @finds(folder, id) { links.has(Sighting { folder, id }) }
+  }
+}
 
-  var entrances = Entrances(), pending: List<Layers> = [@root_layers()]
+// Visits each folder that a path reaches. It returns the ways into them, and the links in them.
+pub fn Tree.survey(self) -> (Entrances, List<Sighting>) {
+  claim @has_entrances(result.0)
+  claim every seen in result.1 { @is_link(seen.id) and @is_reached(seen, result.0) }
+  claim every folder, _ in result.0 { @lists_links(folder, result.1) }
+
+  var entrances = Entrances(), links = List<Sighting>(), pending: List<Layers> = [@root_layers()]
   entrances[@root_layers()] = []
   while pending.pop() is some(folder) {
     invariant @has_only(entrances) and every next in pending { entrances.has(next) }
     invariant every other, _ in entrances { pending.has(other) or @is_explored(other, entrances) }
 
     for id in @stored_in(folder) {
-      if not @is_folder(id) or @is_hidden(folder, id) { continue }
+      entry = @node(id).entry
+      if entry is :value(_) or @is_hidden(folder, id) { continue }
+      seen = Sighting { folder: copy folder, id }
+      if entry is :link(_) {
+        links.push(seen)
+        continue
+      }
+
       inside = @enter(folder, id)
-      way = Sighting { folder, id }
       if edit entrances.get(inside) is some(ways) {
-        ways.push(way)
+        ways.push(seen)
       } else {
-        entrances[inside] = [way]
+        entrances[inside] = [seen]
         pending.push(inside)
       }
     }
   }
 
-  entrances
+  (entrances, links)
 }
 
 // Returns the ways into the folder that this entry is found in.

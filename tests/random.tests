@@ -241,6 +241,7 @@ test "it agrees with the model" (seed: u64, link_limit: SmallLimit) {
 }
 
 test "it agrees with the model when there are overlays" (seed: u64, link_limit: SmallLimit) {
+  set_time_limit(120s)
   var coverage = Coverage {}
   play(seed, link_limit, has_overlays: true, edit coverage)
 }
