@@ -104,6 +104,8 @@ pub spec fn Namespace.shows_same_as(self, other: Namespace<T>) -> Bool {
   }
 }
 
+pub spec fn Namespace.has_overlays(self) -> Bool { @tree.mounts.has_overlays() }
+
 // Whether the path's name was free and now has this entry, and all the others are as they were.
 spec fn Namespace.has_created(self, before: Namespace<T>, path: [u8], entry: Entry<T>) -> Bool {
   before.slot_for(path) is some((folder, name))
@@ -344,15 +346,18 @@ pub fn Namespace.move(edit self, path: Str, new_path: Str) fails Problem {
     @tree.nodes.get(id) is some(now) and identical(now.entry, node.entry)
   }
 
-  // The entry is at its new path with all that's in it, and the others keep theirs.
+  // The entry is in its new folder's top layer. Where paths stay in the top layers, it's at its new
+  // path with all that's in it, and the others keep theirs. Lower layers may be hidden or revealed.
   claim if succeeds {
     (old self).named_by(path) is some(id)
       and (old self).can_take(path)
       and (old self).is_free(new_path)
       and (old self).slot_for(new_path) is some((folder, name))
       and @tree.keeps_all_but(old @tree, id)
-      and laws.has_new_path(old @tree, @tree, id, folder, name)
-      and laws.keeps_other_paths(old @tree, @tree, id)
+      and @tree.child(shown(old @tree, folder), name) == id
+      and (not (old @tree).is_top_route(folder)
+        or laws.has_new_path(old @tree, @tree, id, folder, name))
+      and laws.keeps_top_paths(old @tree, @tree, id)
   }
 
   // With an entry that can be taken and a free name, it only refuses to put a folder inside itself.
@@ -367,8 +372,11 @@ pub fn Namespace.move(edit self, path: Str, new_path: Str) fails Problem {
   new_place = @free_place(new_path)
   if not @tree.move(id, new_place.folder.top, new_place.name) { fail :inside_itself(place.path) }
   proof if (old self).slot_for(new_path) is some((folder, name)) {
-    laws.move_gives_new_path(old @tree, @tree, id, folder, name)
-    laws.change_spares_other_paths(old @tree, @tree, id)
+    if (old @tree).is_top_route(folder) {
+      laws.move_gives_new_path(old @tree, @tree, id, folder, name)
+    }
+
+    laws.change_spares_top_paths(old @tree, @tree, id)
   }
 }
 
@@ -393,6 +401,10 @@ pub fn Namespace.remove(edit self, path: Str) -> ignorable Entry<T> fails Proble
         and (node.entry is not :folder or (node.children.is_empty() and (old @tree).is_unused(id))))
   }
 
+  claim if (old self).named_by(path) is not none and not (old self).can_take(path) {
+    fails :read_only(_) and @has_overlays()
+  }
+
   claim if fails :in_use(mount) { @tree.has_mount(mount) }
 
   // Removing a link costs no value and no folder.
@@ -405,7 +417,7 @@ pub fn Namespace.remove(edit self, path: Str) -> ignorable Entry<T> fails Proble
   @tree.check_not_in_use(id)
   if not @tree.node(id).children.is_empty() { fail :not_empty(place.path) }
   entry = @tree.remove(id)
-  proof laws.change_spares_other_paths(old @tree, @tree, id)
+  proof laws.removal_spares_other_paths(old @tree, @tree, id)
   entry
 }
 
@@ -558,8 +570,38 @@ pub fn Namespace.audit(self) -> List<BrokenLink> {
     broken.append(@audit_link(seen, target, entrances))
   }
 
+  prove every id, _ in @tree.nodes { @lists_if_broken(broken, id) } by {
+    audit_misses_no_path(self, entrances, links, broken, id)
+  }
+
   broken.sort_by(link => link.path[..])
   broken
+}
+
+proof fn audit_misses_no_path<T: Owned>(
+  space: Namespace<T>,
+  entrances: Entrances,
+  links: [Sighting],
+  broken: [BrokenLink],
+  id: Id,
+) {
+  require space.tree.has_entrances(entrances)
+  require every folder, _ in entrances { space.tree.lists_links(folder, links) }
+  require every seen in links { space.is_audited(seen, broken) }
+  claim space.lists_if_broken(broken, id)
+
+  prove every route: Route {
+    if space.tree.is_link(id) and space.tree.is_route(route.ids) and route.ids.last() == id {
+      path = space.tree.path_of(route.ids)
+      space.route_to(path, :follow) is not none or any link in broken { link.path == path }
+    }
+  } by {
+    trail = Trail { sightings: space.tree.trail_of(route.ids) }
+    tree.route_has_trail(space.tree, route.ids)
+    tree.trail_is_reached(space.tree, trail.sightings, route.ids.size - 1, entrances)
+    prove links.has(trail.sightings[route.ids.size - 1])
+    prove space.is_settled(trail.sightings, broken)
+  }
 }
 
 // Returns each path that finds this link in this folder, and from which it leads nowhere. It tries
@@ -589,8 +631,12 @@ fn Namespace.audit_link(
     decreases endings.sum(next => @tree.search_cost(next))
 
     trail = @tree.trail_ending_with(ending, entrances)
-    path = @tree.path_through(trail.map(step => step.id))
-    proof tree.route_spells_path(@tree, Route { ids: ids_of(trail) }, seen.id)
+    route = trail.map(step => step.id)
+    prove route == ids_of(trail)
+    path = @tree.path_through(route)
+    prove path == @tree.path_of(ids_of(trail))
+    proof tree.trail_is_route(@tree, trail, 0)
+    proof tree.route_spells_path(@tree, Route { ids: route }, seen.id)
 
     // A lookup only sees as far above the link as its ".." steps take it. So if the link works
     // here, it works by every trail that's the same from `highest` down.
@@ -605,6 +651,7 @@ fn Namespace.audit_link(
       }
     } by {
       laws.ending_decides(@tree, trail, other.sightings, highest, @link_limit)
+      prove not @tree.path_of(ids_of(other.sightings)).is_empty()
     }
 
     endings.append(@tree.other_endings(trail, highest, trail.size - ending.size, entrances))
@@ -641,7 +688,7 @@ fn Namespace.add_mount(edit self, source: Str, point: Str, is_overlay: Bool) -> 
   point_path = to_point.path(@tree)
 
   // A mount over a layer of a higher folder could hide the way to undo it.
-  if to_point.is_at_higher_layer() or not @tree.mount(cover, to_point.point()) {
+  if to_point.is_at_higher_layer(@tree) or not @tree.mount(cover, to_point.point()) {
     fail :inside_itself(to_source.path(@tree))
   }
 
@@ -650,7 +697,18 @@ fn Namespace.add_mount(edit self, source: Str, point: Str, is_overlay: Bool) -> 
   point_path
 }
 
-fn Namespace.resolution<T: Owned + Copy>(self, path: Str, last_link: LastLink) -> Resolution<T> {
+fn Namespace.resolution<T: Owned + Copy>(self, path: Str, last_link: LastLink) -> Resolution<T>
+    fails Problem {
+  claim succeeds == (@route_to(path, last_link) is not none)
+  claim if succeeds and last_link is :follow { result.entry is not :link(_) }
+  claim if fails :too_many_links(links) { links.size == @link_limit + 1 }
+  claim if succeeds {
+    @route_to(path, last_link) is some(route) and @is_resolution(result, route)
+  }
+
+  claim if fails problem { @is_reason(problem, path, last_link) }
+  claim if succeeds { @is_canonical(result.path, path, last_link) }
+
   var walk = Walk.new(@tree, @link_limit, is_traced: true)
   walk.follow(@tree, paths.parse(path), last_link)
   proof laws.path_goes_straight(@tree, walk.route, last_link is :keep, @link_limit)
@@ -711,6 +769,7 @@ fn Namespace.taken_place(self, path: Str) -> (Id, Place) fails Problem {
   claim succeeds == @can_take(path)
   claim if succeeds { @named_by(path) == result.0 }
   claim if succeeds { @tree.nodes.has(result.0) and result.0 != tree.root }
+  claim if @named_by(path) is not none and fails { fails :read_only(_) and @has_overlays() }
   claim never fails :in_use(_)
 
   spec parts = parts_of(path)
@@ -718,6 +777,10 @@ fn Namespace.taken_place(self, path: Str) -> (Id, Place) fails Problem {
     folder = Position { parts: parts[..parts.size - 1] }
     laws.last_name_is_kept(@tree, folder, name, @link_limit)
     prove laws.extended(folder, [Part.name(name)], true) == Position { parts, keeps_last: true }
+  }
+
+  proof if not @has_overlays() and @slot_for(path) is some((route, _)) and @tree.is_route(route) {
+    tree.only_overlays_merge(@tree, route)
   }
 
   place = @place(path)

@@ -10,12 +10,15 @@ pub proof fn canonical_path_leads_back(space: Namespace<Int>, path: Str) {
   }
 }
 
-// Whatever `inspect` shows as a link can be removed, and it's the link that's returned.
-pub fn removal_takes_the_link(take space: Namespace<Int>, path: Str) -> Bool {
+// Whatever `inspect` shows as a link can be removed, and it's the link that's returned, unless an
+// overlay makes it read-only.
+pub fn removal_takes_the_link(take space: Namespace<Int>, path: Str) -> ProofOnly<Bool> {
   claim succeeds and result
 
-  link = space.inspect(path) catch _ { return true }
-  link.entry is not :link(_) or space.remove(link.path) == link.entry
+  link = space.inspect(path) catch _ { return proof_only(true) }
+  if link.entry is not :link(_) { return proof_only(true) }
+  removed = space.remove(link.path) catch :read_only(_) { return proof_only(space.has_overlays()) }
+  proof_only(removed == link.entry)
 }
 
 // A link that `inspect` gets to is in the audit just if it can't be resolved.
@@ -25,17 +28,25 @@ pub proof fn audit_agrees_with_resolve(space: Namespace<Int>, path: Str) {
   }
 }
 
-// Whatever was mounted, unmounting by the path that `mount` returned is accepted, and brings back
-// every entry and every earlier mount.
+// Whatever was mounted or overlaid, unmounting by the path that was returned is accepted, and
+// brings back every entry and every earlier mount.
 pub fn unmount_undoes_mount(
   take space: Namespace<Int>,
   source: Str,
   point: Str,
+  is_overlay: Bool,
 ) -> ProofOnly<Bool> {
   claim succeeds and result
 
   spec before = space
-  mounted_at = space.mount(source, point) catch _ { return proof_only(true) }
+  mounted_at = (if is_overlay {
+    space.overlay(source, point)
+  } else {
+    space.mount(source, point)
+  }) catch _ {
+    return proof_only(true)
+  }
+
   space.unmount(mounted_at)
   proof_only(space.shows_same_as(before))
 }

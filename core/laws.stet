@@ -3,7 +3,8 @@ import ./paths { Part, is_name, parts_of, spelled, spelling_reads_back }
 import ./plain { Position, point_of, shown }
 import ./tree {
   Id, Sighting, Tree, change_spares_route, ends_with, ids_of, moved_is_off_route, on_route,
-  route_goes_on, route_has_no_repeats, trail_starts_once,
+  on_top_route, removal_spares_route, same_layers_go_on, top_route_goes_on, top_route_is_route,
+  trail_is_route, route_has_no_repeats, trail_starts_once,
 }
 
 // The parts that name these entries.
@@ -85,10 +86,7 @@ proof fn goes_partway<T: Owned>(
     prove above.entry_ahead(tree) == route[done - 1]
     prove above.can_go_on(tree)
     prove done == route.size or tree.is_folder(tree.shown_at(route[done - 1])) by {
-      if done < route.size {
-        prove tree.child(tree.shown_at(route[done - 1]), tree.nodes[route[done]].name)
-          == route[done]
-      }
+      if done < route.size { on_route(tree, route, done) }
     }
 
     prove not above.is_at_link(tree)
@@ -122,6 +120,9 @@ pub proof fn ending_decides<T: Owned>(
   }
 
   other_high = other.size - (route.size - high)
+  trail_is_route(tree, trail, high)
+  trail_is_route(tree, other_trail, other_high)
+  prove other[other_high..] == route[high..]
   if high == 0 {
     trail_starts_once(tree, other_trail, other_high)
   } else {
@@ -150,14 +151,16 @@ proof fn top_is_unseen<T: Owned>(
   here: Position,
   links_left: Int,
 ) {
-  require shown(tree, top) == shown(tree, other_top)
+  require tree.layers_at(top) == tree.layers_at(other_top)
   require below(top, here).parent_steps(tree, links_left) <= here.route.size
   decreases (max(0, links_left), here.parts.size)
 
   (one, other) = (below(top, here), below(other_top, here))
   claim one.end(tree, links_left).parts == other.end(tree, links_left).parts
 
+  same_layers_go_on(tree, top, other_top, here.route)
   prove shown(tree, one.route) == shown(tree, other.route)
+  prove one.entry_ahead(tree) == other.entry_ahead(tree)
   prove one.can_go_on(tree) == other.can_go_on(tree)
   prove one.target_ahead(tree) == other.target_ahead(tree)
   unfold one.parent_steps(tree, links_left)
@@ -209,7 +212,7 @@ pub proof fn last_name_is_kept<T: Owned>(
   whole = extended(start, [Part.name(name)], true)
   claim if start.found(tree, links_left) is some(folder)
       and tree.is_folder(shown(tree, folder))
-      and tree.child(shown(tree, folder), name) is some(id) {
+      and tree.entry_at(folder, name) is some(id) {
     whole.found(tree, links_left) == folder + [id]
   } else {
     whole.found(tree, links_left) is none
@@ -247,6 +250,14 @@ pub proof fn path_reaches_route<T: Owned>(tree: Tree<T>, route: [Id]) {
   }
 }
 
+proof fn path_reaches_top_route<T: Owned>(tree: Tree<T>, route: [Id]) {
+  require tree.is_top_route(route)
+  claim reaches(tree, tree.path_of(route), route)
+
+  top_route_is_route(tree, route)
+  path_reaches_route(tree, route)
+}
+
 // Whether every path that didn't go through this entry still names what it did.
 pub spec fn keeps_other_paths<T: Owned>(before: Tree<T>, after: Tree<T>, id: Id) -> Bool {
   every route: List<Id> {
@@ -254,20 +265,43 @@ pub spec fn keeps_other_paths<T: Owned>(before: Tree<T>, after: Tree<T>, id: Id)
   }
 }
 
-pub proof fn change_spares_other_paths<T: Owned>(before: Tree<T>, after: Tree<T>, id: Id) {
-  require after.keeps_all_but(before, id) and identical(after.mounts, before.mounts)
+pub proof fn removal_spares_other_paths<T: Owned>(before: Tree<T>, after: Tree<T>, id: Id) {
+  require after.has_lost(before, id)
   claim keeps_other_paths(before, after, id)
 
   prove every route: List<Id> {
     if before.is_route(route) and not route.has(id) { reaches(after, before.path_of(route), route) }
   } by {
-    change_spares_route(before, after, id, route)
+    removal_spares_route(before, after, id, route)
     path_reaches_route(after, route)
   }
 }
 
+// The same, but just for the paths that didn't fall through to a lower layer.
+pub spec fn keeps_top_paths<T: Owned>(before: Tree<T>, after: Tree<T>, id: Id) -> Bool {
+  every route: List<Id> {
+    if before.is_top_route(route) and not route.has(id) {
+      reaches(after, before.path_of(route), route)
+    }
+  }
+}
+
+pub proof fn change_spares_top_paths<T: Owned>(before: Tree<T>, after: Tree<T>, id: Id) {
+  require after.keeps_all_but(before, id) and identical(after.mounts, before.mounts)
+  claim keeps_top_paths(before, after, id)
+
+  prove every route: List<Id> {
+    if before.is_top_route(route) and not route.has(id) {
+      reaches(after, before.path_of(route), route)
+    }
+  } by {
+    change_spares_route(before, after, id, route)
+    path_reaches_top_route(after, route)
+  }
+}
+
 // Whether an entry is now under this name at the end of the route `folder`, and all that was seen
-// inside it is still seen there, by the same names.
+// in the top layers inside it is still seen there, by the same names.
 pub spec fn has_new_path<T: Owned>(
   before: Tree<T>,
   after: Tree<T>,
@@ -278,7 +312,7 @@ pub spec fn has_new_path<T: Owned>(
   names = before.names_of(folder) + [name]
   reaches(after, spelled(names), folder + [id]) and every route: List<Id> {
     every at in 0..route.size {
-      if before.is_route(route) and route[at] == id {
+      if before.is_top_route(route) and route[at] == id {
         reaches(after, spelled(names + before.names_of(route[at + 1..])), folder + route[at..])
       }
     }
@@ -292,25 +326,25 @@ pub proof fn move_gives_new_path<T: Owned>(
   folder: [Id],
   name: Text,
 ) {
-  require after.has_moved(before, id) and before.is_route(folder)
+  require after.has_moved(before, id) and before.is_top_route(folder)
   require after.child(shown(before, folder), name) == id
   claim has_new_path(before, after, id, folder, name)
 
   moved_is_off_route(before, after, id, folder)
   change_spares_route(before, after, id, folder)
   names = before.names_of(folder) + [name]
-  prove after.is_route(folder + [id]) and after.names_of(folder + [id]) == names
-  path_reaches_route(after, folder + [id])
+  prove after.is_top_route(folder + [id]) and after.names_of(folder + [id]) == names
+  path_reaches_top_route(after, folder + [id])
   prove every route: List<Id> {
     every at in 0..route.size {
-      if before.is_route(route) and route[at] == id {
+      if before.is_top_route(route) and route[at] == id {
         reaches(after, spelled(names + before.names_of(route[at + 1..])), folder + route[at..])
       }
     }
   } by {
     route_has_no_repeats(before, route, at)
     contents_follow(before, after, folder, route, at, route.size)
-    path_reaches_route(after, folder + route[at..])
+    path_reaches_top_route(after, folder + route[at..])
   }
 }
 
@@ -322,19 +356,19 @@ proof fn contents_follow<T: Owned>(
   at: Int,
   end: Int,
 ) {
-  require 0 <= at < end <= route.size and before.is_route(route)
-  require after.has_moved(before, route[at]) and after.is_route(folder + [route[at]])
+  require 0 <= at < end <= route.size and before.is_top_route(route)
+  require after.has_moved(before, route[at]) and after.is_top_route(folder + [route[at]])
   require every i in at + 1..route.size { route[i] != route[at] }
-  claim after.is_route(folder + route[at..end])
+  claim after.is_top_route(folder + route[at..end])
   claim after.names_of(folder + route[at..end])
     == after.names_of(folder + [route[at]]) + before.names_of(route[at + 1..end])
 
   if end > at + 1 {
     contents_follow(before, after, folder, route, at, end - 1)
     last = route[end - 1]
-    on_route(before, route, end - 1)
+    on_top_route(before, route, end - 1)
     prove after.keeps(before, last)
     prove folder + route[at..end] == folder + route[at..end - 1] + [last]
-    route_goes_on(after, folder + route[at..end - 1], last)
+    top_route_goes_on(after, folder + route[at..end - 1], last)
   }
 }

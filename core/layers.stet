@@ -11,7 +11,9 @@ fn Layers.of(top: Id, ids: [Id]) -> Layers {
   claim result.top == top and result.lower == beneath(top, ids)
 
   var lower = Set<Id>()
-  for id in ids {
+  for at, id in ids {
+    invariant lower.keys() == beneath(top, ids[..at])
+
     if id != top { lower.add(id) }
   }
 
@@ -37,7 +39,12 @@ pub fn Tree.enter(self, folder: Layers, id: Id) -> Layers {
 
   name = @node(id).name
   var ids = List<Id>()
-  for layer in folder.list() {
+  layers = folder.list()
+  prove layers == folder.all()
+  proof inside_is_merged(self, folder, id)
+  for at, layer in layers {
+    invariant @merged(layers, name) == ids + @merged(layers[at..], name)
+
     inner = @child(layer, name) else continue
     if not @is_folder(inner) or not @add_own_layers(inner, edit ids) { break }
   }
@@ -57,7 +64,11 @@ fn Tree.only_layer(self, id: Id) -> Id? {
 fn Tree.add_own_layers(self, folder: Id, edit ids: List<Id>) -> Bool {
   claim ids == old ids + @own_layers(folder) and result == not @is_sealed(folder)
 
-  for cover in reverse @mounts.covers_on(folder) {
+  covers = @mounts.covers_on(folder)
+  for at, cover in reverse covers {
+    invariant ids + stacked(covers[..at], folder) == old ids + stacked(covers, folder)
+    invariant every later in covers[at..] { later.is_overlay }
+
     ids.push(cover.source)
     if not cover.is_overlay { return false }
   }
@@ -75,7 +86,9 @@ pub fn Tree.find(self, folder: Layers, name: Str) -> Id? {
 fn Tree.find_among(self, layers: [Id], name: Str) -> Id? {
   claim result == @first_named(layers, name)
 
-  for layer in layers {
+  for at, layer in layers {
+    invariant @first_named(layers, name) == @first_named(layers[at..], name)
+
     if @child(layer, name) is some(id) { return id }
   }
 
@@ -91,7 +104,16 @@ pub fn Tree.names_in(self, folder: Layers) -> List<Text> {
   }
 
   var names = @node(folder.top).children.keys()
-  for layer in folder.lower { names.append(@node(layer).children.keys()) }
+  for at, layer in folder.lower {
+    invariant every name: Text {
+      names.has(name)
+        == (@child(folder.top, name) is not none
+          or any above in folder.lower[..at] { @child(above, name) is not none })
+    }
+
+    names.append(@node(layer).children.keys())
+  }
+
   names.sort()
   if not folder.lower.is_empty() { names.dedup() }
   names
@@ -103,7 +125,16 @@ fn Tree.stored_in(self, folder: Layers) -> List<Id> {
   claim every id: Id { result.has(id) == @is_stored_in(folder.all(), id) }
 
   var ids = @node(folder.top).children.values()
-  for layer in folder.lower { ids.append(@node(layer).children.values()) }
+  proof entries_are_distinct(self, folder.top)
+  for at, layer in folder.lower {
+    invariant every id: Id {
+      ids.has(id) == @is_stored_in([folder.top] + folder.lower[..at], id)
+    }
+
+    proof entries_are_distinct(self, layer)
+    ids.append(@node(layer).children.values())
+  }
+
   ids
 }
 
@@ -121,6 +152,10 @@ pub fn Tree.is_read_only(self, route: [Id]) -> Bool {
   claim result == @shows_read_only(route)
 
   for at, id in reverse route {
+    invariant every later in at..route.size {
+      @mounts.covers_on(route[later]).is_empty() and not @falls_through(route, later)
+    }
+
     if not @mounts.covers_on(id).is_empty() { return false }
     if @node(id).parent != @shown_at(route[..at].last() else root) { return true }
   }

@@ -84,9 +84,35 @@ pub fn Tree.survey(self) -> (Entrances, List<Sighting>) {
   entrances[@root_layers()] = []
   while pending.pop() is some(folder) {
     invariant @has_only(entrances) and every next in pending { entrances.has(next) }
-    invariant every other, _ in entrances { pending.has(other) or @is_explored(other, entrances) }
+    invariant every seen in links { @is_link(seen.id) and @is_reached(seen, entrances) }
+    invariant every other, _ in entrances {
+      pending.has(other) or (@is_explored(other, entrances) and @lists_links(other, links))
+    }
 
-    for id in @stored_in(folder) {
+    decreases pending.sum(next => @survey_cost(next))
+
+    spec later = pending.sum(next => @survey_cost(next))
+    ids = @stored_in(folder)
+    for at, id in ids {
+      invariant @has_only(entrances)
+        and entrances.has(folder)
+        and every next in pending { entrances.has(next) }
+      invariant (1 << 57) * (pending.sum(next => @survey_cost(next)) - later)
+        <= at * @survey_cost(folder)
+      invariant every seen in links { @is_link(seen.id) and @is_reached(seen, entrances) }
+      invariant every other, _ in entrances {
+        other == folder
+          or pending.has(other)
+          or (@is_explored(other, entrances) and @lists_links(other, links))
+      }
+
+      invariant every earlier in ids[..at] {
+        @is_entered_by(Sighting { folder, id: earlier }, entrances)
+          and if @is_link(earlier) and @finds(folder, earlier) {
+            links.has(Sighting { folder, id: earlier })
+          }
+      }
+
       entry = @node(id).entry
       if entry is :value(_) or @is_hidden(folder, id) { continue }
       seen = Sighting { folder: copy folder, id }
@@ -96,6 +122,7 @@ pub fn Tree.survey(self) -> (Entrances, List<Sighting>) {
       }
 
       inside = @enter(folder, id)
+      proof inside_costs_less(self, seen)
       if edit entrances.get(inside) is some(ways) {
         ways.push(seen)
       } else {
@@ -103,6 +130,9 @@ pub fn Tree.survey(self) -> (Entrances, List<Sighting>) {
         pending.push(inside)
       }
     }
+
+    prove ids.size * @survey_cost(folder) <= (1 << 56) * @survey_cost(folder)
+    prove pending.sum(next => @survey_cost(next)) < later + @survey_cost(folder)
   }
 
   (entrances, links)
@@ -122,10 +152,19 @@ pub fn Tree.trail_ending_with(self, ending: [Sighting], entrances: Entrances) ->
   claim @is_trail(result) and ends_with(result, ending)
 
   var above = List<Sighting>()
-  highest = ending.first() else panic("an ending has an entry")
-  var ways = entrances_above(highest, entrances)
+  first = ending.first() else panic("an ending has an entry")
+  spec var highest = first
+  var ways = entrances_above(first, entrances)
   while ways.first() is some(entrance) {
+    invariant @is_reached(highest, entrances) and highest == (above.last() else ending[0])
+    invariant ways == entrances[highest.folder]
+    invariant @goes_down(above.reversed() + ending)
+    decreases @level(highest.folder)
+
+    proof inside_is_deeper(self, entrance)
+    proof goes_down_from(self, entrance, above.reversed() + ending)
     above.push(entrance)
+    spec highest = entrance
     ways = entrances_above(entrance, entrances)
   }
 

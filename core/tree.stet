@@ -1,5 +1,5 @@
 // The entries as they're stored, by id. Nothing here follows a link.
-part layers, merging, routes, proofs/routes, proofs/tree
+part layers, merging, routes, proofs/layers, proofs/routes, proofs/tree
 
 import ./laws
 import ./mounts { Cover, MountTable }
@@ -126,9 +126,24 @@ pub fn Tree.shown_at(self, id: Id) -> Id { @mounts.covers_on(id).last()?.source 
 // way crosses a mount it has the point, and where folders merge it has the first.
 pub spec fn Tree.is_route(self, route: [Id]) -> Bool {
   opaque
+
+  claim if result {
+    every id in route {
+      id != root and @nodes.get(id) is some(node) and is_name(node.name)
+    }
+  }
+
   last = route.last() else return true
   above = route[..route.size - 1]
   @is_route(above) and @finds(@layers_at(above), last)
+}
+
+// Whether this is a route that stays in the top layers, as every route does without overlays.
+pub spec fn Tree.is_top_route(self, route: [Id]) -> Bool {
+  every i, id in route {
+    @nodes.get(id) is some(node)
+      and @child(@shown_at(if i == 0 { root } else { route[i - 1] }), node.name) == id
+  }
 }
 
 pub spec fn Tree.names_of(self, ids: [Id]) -> [Text] {

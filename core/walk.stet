@@ -5,7 +5,7 @@ import ./loops
 import ./paths { Part }
 import ./plain { Position, as_bytes }
 import ./problem { Problem }
-import ./tree { Id, Layers, Tree, on_route, root }
+import ./tree { Id, Layers, Tree, on_route, root, route_goes_on }
 
 // One move in a trace. Each path is canonical.
 pub type Step =
@@ -62,6 +62,8 @@ pub type Walk {
 }
 
 pub fn Walk.new<T: Owned>(tree: Tree<T>, link_limit: Size, is_traced: Bool = false) -> Walk {
+  claim result.is_in(tree)
+
   var layers_along = List<Layers>()
   layers_along.reserve(8)  // This saves growing it for most paths.
   layers_along.push(tree.root_layers())
@@ -69,9 +71,7 @@ pub fn Walk.new<T: Owned>(tree: Tree<T>, link_limit: Size, is_traced: Bool = fal
 }
 
 pub spec fn Walk.is_in<T: Owned>(self, tree: Tree<T>) -> Bool {
-  tree.is_route(@route)
-    and @layers_along.size == @route.size + 1
-    and every i, layers in @layers_along { layers == tree.layers_at(@route[..i]) }
+  are_along(tree, @route, @layers_along)
 }
 
 pub spec fn Walk.avoids_links<T: Owned>(self, tree: Tree<T>) -> Bool {
@@ -99,7 +99,10 @@ pub fn Walk.layers(self) -> read Layers {
 }
 
 // Whether the entry that the walk's path names is also a layer of a folder higher up that path.
-pub fn Walk.is_at_higher_layer(self) -> Bool {
+pub fn Walk.is_at_higher_layer<T: Owned>(self, tree: Tree<T>) -> Bool {
+  proved require @is_in(tree)
+  claim result == tree.ends_in_higher_layer(@route)
+
   @layers_along.first_items(@route.size).any(layers => layers.has(@point()))
 }
 
@@ -313,6 +316,10 @@ fn Walk.open_link(edit self, link: Str, target: Str) fails Problem {
 }
 
 fn Walk.go_to_root<T: Owned>(edit self, tree: Tree<T>) {
+  proved require @is_in(tree)
+  claim @is_in(tree) and @route.is_empty()
+
+  proof go_back_along(tree, @route, @layers_along, 0)
   @route.clear()
   @layers_along.truncate(1)
   if @is_traced { @note_arrival(tree, :start) }
@@ -321,7 +328,9 @@ fn Walk.go_to_root<T: Owned>(edit self, tree: Tree<T>) {
 // The root is its own parent, so a path can't leave the tree.
 fn Walk.go_up<T: Owned>(edit self, tree: Tree<T>) {
   proved require @is_in(tree)
+  claim @is_in(tree) and @route == (old @route)[..max(0, old @route.size - 1)]
 
+  proof go_back_along(tree, @route, @layers_along, max(0, @route.size - 1))
   _ = @route.pop()
   @layers_along.truncate(@route.size + 1)
   @parent_steps = min(@parent_steps + 1, most_counted)
@@ -331,7 +340,9 @@ fn Walk.go_up<T: Owned>(edit self, tree: Tree<T>) {
 fn Walk.go_down<T: Owned>(edit self, tree: Tree<T>, id: Id) {
   proved require @is_in(tree)
   proved require tree.finds(tree.layers_at(@route), id)
+  claim @is_in(tree) and @route == old @route + [id]
 
+  proof go_on_along(tree, @route, @layers_along, id)
   @layers_along.push(tree.enter(@layers(), id))
   @route.push(id)
   if @is_traced { @note_arrival(tree, :down(@path(tree))) }

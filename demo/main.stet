@@ -1,4 +1,4 @@
-// A game's assets, with a link to its logo and a winter theme that's mounted over the usual one.
+// A game's assets, with a link to its logo and a winter theme that covers the usual one.
 import namespace { Namespace }
 
 data Image { file: Text }
@@ -38,6 +38,12 @@ fn main() {
 
   assets.unmount("/theme")
   Console.print("after the unmount, the logo is {assets.get("/game/logo").file}")
+
+  assets.overlay("/winter", "/theme")
+  Console.print("as an overlay, the theme has {assets.list("/theme").join(" and ")}")
+  print_route(assets, "/game/cursor")
+  assets.remove("/theme/cursor") catch problem { Console.print("refused: {problem}") }
+  assets.unmount("/theme")
 
   assets.remove("/game/logo")
   Console.print("without its link, the logo is still {assets.get("/theme/logo").file}")

@@ -3,7 +3,8 @@ part of tree
 
 // The depth of the shallowest of these layers.
 spec fn Tree.least_depth(self, top: Id, lower: [Id]) -> Int {
-  claim result >= 0
+  claim result >= 0 and @are_deeper([top] + lower, result - 1)
+  claim any id in [top] + lower { @depth(id) == result }
 
   last = lower.last() else return @depth(top)
   min(@least_depth(top, lower[..lower.size - 1]), @depth(last))
@@ -15,6 +16,8 @@ pub spec fn Tree.level(self, folder: Layers) -> Int { @least_depth(folder.top, f
 proof fn inside_is_deeper<T: Owned>(tree: Tree<T>, seen: Sighting) {
   require tree.finds(seen.folder, seen.id)
   claim tree.level(seen.folder) < tree.level(tree.leads_into(seen))
+
+  inside_is_deeper_than(tree, seen.folder, seen.id, tree.level(seen.folder) - 1)
 }
 
 proof fn trail_gets_deeper<T: Owned>(tree: Tree<T>, trail: [Sighting], upper: Int, lower: Int) {
@@ -33,6 +36,14 @@ pub proof fn trail_starts_once<T: Owned>(tree: Tree<T>, trail: [Sighting], at: I
   if at > 0 { trail_gets_deeper(tree, trail, 0, at) }
 }
 
+proof fn only_folders_lead_on<T: Owned>(tree: Tree<T>, seen: Sighting, inner: Id) {
+  require tree.finds(tree.leads_into(seen), inner)
+  claim tree.is_folder(seen.id)
+
+  unfold tree.layers_inside(seen.folder, seen.id)
+  prove tree.leads_into(seen).all().has(tree.nodes[inner].parent)
+}
+
 pub proof fn trail_is_reached<T: Owned>(
   tree: Tree<T>,
   trail: [Sighting],
@@ -45,7 +56,11 @@ pub proof fn trail_is_reached<T: Owned>(
 
   if at > 0 {
     trail_is_reached(tree, trail, at - 1, entrances)
-    prove tree.is_entered_by(trail[at - 1], entrances)
+    (above, seen) = (trail[at - 1], trail[at])
+    prove tree.is_explored(above.folder, entrances) and tree.nodes.has(above.id)
+    prove Sighting { folder: above.folder, id: above.id } == above
+    prove tree.is_entered_by(above, entrances)
+    only_folders_lead_on(tree, above, seen.id)
   }
 }
 
@@ -102,6 +117,25 @@ proof fn cost_grows(lower: Int, higher: Int) {
   claim cost_at(lower) <= cost_at(higher)
 }
 
+// A bound on how many folders a survey visits from this one. Each visit swaps it for deeper ones.
+spec fn Tree.survey_cost(self, folder: Layers) -> Int {
+  opaque
+
+  claim result >= 1
+
+  cost_at(@depths.sum(depth => depth.value) - @level(folder))
+}
+
+proof fn inside_costs_less<T: Owned>(tree: Tree<T>, seen: Sighting) {
+  require tree.finds(seen.folder, seen.id)
+  claim (1 << 57) * tree.survey_cost(tree.leads_into(seen)) <= tree.survey_cost(seen.folder)
+
+  (total, inside) = (tree.depths.sum(depth => depth.value), tree.leads_into(seen))
+  inside_is_deeper(tree, seen)
+  prove tree.level(inside) <= tree.depth(inside.top) <= total
+  cost_grows(total - tree.level(inside), total - tree.level(seen.folder) - 1)
+}
+
 proof fn forks_cost_less<T: Owned>(tree: Tree<T>, forks: [List<Sighting>], ending: [Sighting]) {
   require forks.size <= 1 << 56 and not ending.is_empty()
   require every fork in forks {
@@ -121,4 +155,60 @@ proof fn forks_cost_less<T: Owned>(tree: Tree<T>, forks: [List<Sighting>], endin
 pub proof fn route_spells_path<T: Owned>(tree: Tree<T>, route: Route, id: Id) {
   require tree.is_route(route.ids) and route.ids.last() == id
   claim tree.is_path_to(id, tree.path_of(route.ids))
+}
+
+// A trail's entries are a route, and each is found in the folder that's seen partway down that.
+pub proof fn trail_is_route<T: Owned>(tree: Tree<T>, trail: [Sighting], at: Int) {
+  require tree.is_trail(trail) and 0 <= at < trail.size
+  claim tree.is_route(ids_of(trail)) and trail[at].folder == tree.layers_at(ids_of(trail)[..at])
+
+  trail_starts_route(tree, trail, at)
+  trail_starts_route(tree, trail, trail.size - 1)
+  prove ids_of(trail)[..trail.size] == ids_of(trail)
+}
+
+proof fn trail_starts_route<T: Owned>(tree: Tree<T>, trail: [Sighting], at: Int) {
+  require tree.is_trail(trail) and 0 <= at < trail.size
+
+  route = ids_of(trail)
+  claim trail[at].folder == tree.layers_at(route[..at]) and tree.is_route(route[..at + 1])
+
+  if at > 0 {
+    trail_starts_route(tree, trail, at - 1)
+    prove route[..at] == route[..at - 1] + [route[at - 1]]
+    route_goes_on(tree, route[..at - 1], route[at - 1])
+  } else {
+    prove route[..at] == []
+    unfold tree.is_route(route[..at])
+  }
+
+  prove route[..at + 1] == route[..at] + [route[at]]
+  route_goes_on(tree, route[..at], route[at])
+}
+
+pub spec fn Tree.trail_of(self, route: [Id]) -> [Sighting] {
+  opaque
+
+  claim ids_of(result) == route
+
+  last = route.last() else return []
+  above = route[..route.size - 1]
+  @trail_of(above) + [Sighting { folder: @layers_at(above), id: last }]
+}
+
+pub proof fn route_has_trail<T: Owned>(tree: Tree<T>, route: [Id]) {
+  require tree.is_route(route)
+
+  trail = tree.trail_of(route)
+  claim tree.is_trail(trail)
+  claim if trail.last() is some(last) { tree.leads_into(last) == tree.layers_at(route) }
+
+  unfold tree.trail_of(route)
+  if route.last() is some(last) {
+    above = route[..route.size - 1]
+    on_route(tree, route, route.size - 1)
+    route_has_trail(tree, above)
+    unfold tree.layers_at(route)
+    prove above.is_empty() == (above == [])
+  }
 }
