@@ -39,11 +39,9 @@ pub fn unmount_undoes_mount(
   claim succeeds and result
 
   spec before = space
-  mounted_at = (if is_overlay {
-    space.overlay(source, point)
-  } else {
-    space.mount(source, point)
-  }) catch _ {
+  mounted_at = {
+    if is_overlay { space.overlay(source, point) } else { space.mount(source, point) }
+  } catch _ {
     return proof_only(true)
   }
 

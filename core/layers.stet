@@ -67,7 +67,6 @@ fn Tree.add_own_layers(self, folder: Id, edit ids: List<Id>) -> Bool {
   covers = @mounts.covers_on(folder)
   for at, cover in reverse covers {
     invariant ids + stacked(covers[..at], folder) == old ids + stacked(covers, folder)
-    invariant every later in covers[at..] { later.is_overlay }
 
     ids.push(cover.source)
     if not cover.is_overlay { return false }

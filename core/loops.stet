@@ -173,7 +173,6 @@ proof fn link_has_one_place<T: Owned>(tree: Tree<T>, here: Position) {
 
   if here.entry_ahead(tree) is some(id) {
     route = here.route + [id]
-    prove here.parts[0] == Part.name(tree.nodes[id].name)
     prove tree.path_of(route) == here.path_ahead(tree)
     laws.path_goes_straight(tree, route, false, 0)
     there = Position { route: here.route, parts: here.parts[..1] }

@@ -149,8 +149,6 @@ pub proof fn writable_is_stored_on_top<T: Owned>(tree: Tree<T>, route: [Id], cro
   claim tree.stored_route(tree.layers_at(route).top)
     == tree.stored_route(tree.layers_at(route[..crossed]).top) + route[crossed..]
 
-  prove every at in crossed..route.size { not tree.falls_through(route, at) }
-
   stays_on_top(tree, route, crossed, route.size)
 }
 
@@ -169,7 +167,6 @@ pub proof fn only_overlays_merge<T: Owned>(tree: Tree<T>, route: [Id]) {
     not tree.layers_at(route[..at]).all().has(route[route.size - 1])
   } by {
     on_route(tree, route, at)
-    one_layer_goes_on(tree, route[..at])
     on_top_route(tree, route, at)
     on_top_route(tree, route, route.size - 1)
     if at < route.size - 1 { route_gets_deeper(tree, route, at, route.size - 1) }

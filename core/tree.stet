@@ -337,7 +337,6 @@ fn Tree.direct_holders(self, inner: Id) -> List<Id> {
   var holders: List<Id> = [@node(inner).parent]
   points = @mounts.points_of(inner)
   for at, point in points {
-    invariant holders.has(@nodes[inner].parent) and every id in holders { @nodes.has(id) }
     invariant every id, node in @nodes {
       if points[..at].has(id) { holders.has(node.parent) }
     }

@@ -330,7 +330,6 @@ fn Walk.go_up<T: Owned>(edit self, tree: Tree<T>) {
   proved require @is_in(tree)
   claim @is_in(tree) and @route == (old @route)[..max(0, old @route.size - 1)]
 
-  proof go_back_along(tree, @route, @layers_along, max(0, @route.size - 1))
   _ = @route.pop()
   @layers_along.truncate(@route.size + 1)
   @parent_steps = min(@parent_steps + 1, most_counted)

@@ -39,9 +39,6 @@ pub proof fn trail_starts_once<T: Owned>(tree: Tree<T>, trail: [Sighting], at: I
 proof fn only_folders_lead_on<T: Owned>(tree: Tree<T>, seen: Sighting, inner: Id) {
   require tree.finds(tree.leads_into(seen), inner)
   claim tree.is_folder(seen.id)
-
-  unfold tree.layers_inside(seen.folder, seen.id)
-  prove tree.leads_into(seen).all().has(tree.nodes[inner].parent)
 }
 
 pub proof fn trail_is_reached<T: Owned>(
@@ -58,7 +55,6 @@ pub proof fn trail_is_reached<T: Owned>(
     trail_is_reached(tree, trail, at - 1, entrances)
     (above, seen) = (trail[at - 1], trail[at])
     prove tree.is_explored(above.folder, entrances) and tree.nodes.has(above.id)
-    prove Sighting { folder: above.folder, id: above.id } == above
     prove tree.is_entered_by(above, entrances)
     only_folders_lead_on(tree, above, seen.id)
   }
@@ -78,7 +74,6 @@ proof fn fork_is_ending<T: Owned>(
 
   inside_is_deeper(tree, other)
   if at < low { trail_gets_deeper(tree, trail, at, low) }
-  prove tree.goes_down(trail[at..])
 }
 
 proof fn goes_down_from<T: Owned>(tree: Tree<T>, seen: Sighting, trail: [Sighting]) {
@@ -132,7 +127,6 @@ proof fn inside_costs_less<T: Owned>(tree: Tree<T>, seen: Sighting) {
 
   (total, inside) = (tree.depths.sum(depth => depth.value), tree.leads_into(seen))
   inside_is_deeper(tree, seen)
-  prove tree.level(inside) <= tree.depth(inside.top) <= total
   cost_grows(total - tree.level(inside), total - tree.level(seen.folder) - 1)
 }
 
@@ -162,9 +156,7 @@ pub proof fn trail_is_route<T: Owned>(tree: Tree<T>, trail: [Sighting], at: Int)
   require tree.is_trail(trail) and 0 <= at < trail.size
   claim tree.is_route(ids_of(trail)) and trail[at].folder == tree.layers_at(ids_of(trail)[..at])
 
-  trail_starts_route(tree, trail, at)
   trail_starts_route(tree, trail, trail.size - 1)
-  prove ids_of(trail)[..trail.size] == ids_of(trail)
 }
 
 proof fn trail_starts_route<T: Owned>(tree: Tree<T>, trail: [Sighting], at: Int) {
@@ -203,12 +195,8 @@ pub proof fn route_has_trail<T: Owned>(tree: Tree<T>, route: [Id]) {
   claim tree.is_trail(trail)
   claim if trail.last() is some(last) { tree.leads_into(last) == tree.layers_at(route) }
 
-  unfold tree.trail_of(route)
   if route.last() is some(last) {
     above = route[..route.size - 1]
-    on_route(tree, route, route.size - 1)
     route_has_trail(tree, above)
-    unfold tree.layers_at(route)
-    prove above.is_empty() == (above == [])
   }
 }

@@ -41,10 +41,7 @@ pub proof fn on_route<T: Owned>(tree: Tree<T>, route: [Id], at: Int) {
   claim tree.is_folder(tree.layers_at(above).top)
 
   unfold tree.is_route(route)
-  if at < route.size - 1 {
-    on_route(tree, route[..route.size - 1], at)
-    prove route[..route.size - 1][..at] == above
-  }
+  if at < route.size - 1 { on_route(tree, route[..route.size - 1], at) }
 }
 
 // A route goes on to any entry that's found at its end.
@@ -52,11 +49,6 @@ pub proof fn route_goes_on<T: Owned>(tree: Tree<T>, route: [Id], id: Id) {
   claim tree.is_route(route + [id])
     == (tree.is_route(route) and tree.finds(tree.layers_at(route), id))
   claim tree.layers_at(route + [id]) == tree.layers_inside(tree.layers_at(route), id)
-
-  prove (route + [id])[..route.size] == route
-
-  unfold tree.is_route(route + [id])
-  unfold tree.layers_at(route + [id])
 }
 
 pub proof fn on_top_route<T: Owned>(tree: Tree<T>, route: [Id], at: Int) {
@@ -81,11 +73,7 @@ pub proof fn top_route_is_route<T: Owned>(tree: Tree<T>, route: [Id]) {
   if route.last() is some(last) {
     above = route[..route.size - 1]
     top_route_is_route(tree, above)
-    on_top_route(tree, route, route.size - 1)
-    prove tree.finds(tree.layers_at(above), last)
   }
-
-  unfold tree.is_route(route)
 }
 
 proof fn route_gets_deeper<T: Owned>(tree: Tree<T>, route: [Id], upper: Int, lower: Int) {

@@ -19,19 +19,11 @@ proof fn go_back_along<T: Owned>(tree: Tree<T>, route: [Id], along: [Layers], ke
   claim along.size == route.size + 1 and are_along(tree, route[..kept], along[..kept + 1])
 
   if kept < route.size { on_route(tree, route, kept) }
-  prove every i in 0..=kept { route[..kept][..i] == route[..i] }
-  unfold are_along(tree, route, along)
-  unfold are_along(tree, route[..kept], along[..kept + 1])
 }
 
 proof fn go_on_along<T: Owned>(tree: Tree<T>, route: [Id], along: [Layers], id: Id) {
   require are_along(tree, route, along) and tree.finds(tree.layers_at(route), id)
   claim are_along(tree, route + [id], along + [tree.layers_inside(tree.layers_at(route), id)])
-
-  route_goes_on(tree, route, id)
-  prove every i in 0..=route.size { (route + [id])[..i] == route[..i] }
-  prove (route + [id])[..route.size + 1] == route + [id]
-  unfold are_along(tree, route, along)
 }
 
 spec fn parts_in(tasks: [Task]) -> [Part] {
