@@ -268,3 +268,25 @@ test "a link is judged in each merged folder that shows it, even with no parent 
   ])
   expect broken_in(space) == ["/b/d/link", "/m/d/link"]
 }
+
+test "a point that merges higher up its own path, but is covered there, can be mounted over and undone" {
+  var space =
+    build(["/g/", "/m/", "/m/b/", "/m/b/c/", "/m/b/c/b/", "/s/", "/s/x = 1", "/t/", "/t/c = 2"])
+  space.mount("/s", "/m/b/c/b")
+  for source in ["/m/b/c", "/m"] { space.overlay(source, "/g") }
+  expect space.mount("/t", "/g/b/c/b") == "/g/b/c/b" and space.list("/g/b") == ["c"]
+  space.unmount("/g/b/c/b")
+  expect space.list("/g/b") == ["c", "x"]
+
+  // Uncovered, it's a layer of /g/b.
+  space.unmount("/g/b/c/b")
+  expect space.mount("/t", "/g/b/c/b") fails :inside_itself("/t")
+}
+
+test "a move into a layer by its own path hides a lower entry, and overwrites nothing" {
+  var space = modded()
+  space.move("/hd/h", "/mod/snd")
+  expect space.get("/game/snd") == "7"
+  space.undo_mount(space.mounts()[0])
+  expect space.get("/game/snd/s") == "3" and space.get("/mod/snd") == "7"
+}
