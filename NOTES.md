@@ -52,23 +52,15 @@ An overlay is a mount, so these rules and those below cover both kinds.
 - A trace gives a mount's source by its stored path.
 
 ### Overlays
-- A listed mount says whether it's an overlay, and `undo_mount` has to match that too. An overlay's
-  problems say "overlaid on" for "mounted over".
-- A folder has layers, top first: its mounts' sources, latest first, and then itself. An ordinary
-  mount's source is always the last. A layer that comes twice counts only the first time.
-- A name finds its entry in the first layer that has it. A folder merges with the folders of its name
-  in the layers below, each adding its own layers, until a value, a link or an ordinary mount.
-- A listing has every layer's names once, and a folder's stored path is its top layer's. Links are
-  followed and audited in the merged view.
-- A trace says when a name falls through to a lower layer. It only crosses the mounts of the first
-  folder of a name, and not those of the folders that merge with it.
-- A name that any layer has is taken. An entry that's found below the top layer is read-only at that
-  path, and so is all that's inside it, except across a further mount.
-- A folder that merges with a lower one can't be moved or removed. One with an ordinary mount over it
-  merges with nothing. Moving or removing any other top-layer entry reveals what it hid.
+- `undo_mount` refuses a `Mount` of the wrong kind. An overlay's problems say "overlaid on" for
+  "mounted over".
+- A trace only crosses the mounts of the first folder of a name, and not those of the folders that
+  merge with it.
+- A folder with an ordinary mount over it merges with nothing, so it can be moved.
 - A taken name, a missing entry and a `replace` of what isn't a value are reported before read-only
   is. Read-only is reported before a mount in use, a full folder or a folder inside itself.
 - `move` checks its entry before its new path, and a mount checks its source before its point.
-- A read-only folder may be a source or a point. Of folders that merge, the point is the first.
-- A folder with several layers can't be a source. One that's only overlaid on itself has one layer.
-- A mount is refused as inside itself if its point is a layer of a folder higher up its path.
+- A read-only folder may be a source or a point. Of folders that merge, the point is the first, for
+  `unmount` too.
+- A folder that's only overlaid on itself has one layer, so it can be a source.
+- An overlay may cover a folder that holds its source, which is then seen at its own path too.

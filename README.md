@@ -37,7 +37,7 @@ down to /live/port
 now it's 443
 /port is broken: /live doesn't exist
 ```
-demo/main.stet is a longer example, which also shows a loop, a refused move and unloading a pack.
+demo/main.stet is a longer example, which also shows an overlay, a loop and unloading a pack.
 
 | Call | What it does |
 |-|-|
@@ -51,6 +51,7 @@ demo/main.stet is a longer example, which also shows a loop, a refused move and 
 | `move(path, new_path)` | Moves or renames an entry. The new path has to be free. |
 | `remove(path)`, `remove_all(path)` | Removes a value, a link or an empty folder. `remove_all` takes a full folder too. |
 | `mount(source, point)`, `unmount(point)`, `mounts()` | Shows one folder in place of another, undoes the latest mount there, or lists them all. |
+| `overlay(source, point)` | Mounts a folder on top of another, and lets the rest show through. |
 | `undo_mount(mount)` | Undoes just the `Mount` that `mounts` or an `:in_use` problem gave. |
 | `audit()` | Lists the links that lead nowhere, each with its target and the reason. |
 
@@ -64,8 +65,26 @@ A call fails with a `Problem`, such as `:missing(path)`, `:link_loop(links)` or
 - One path may pass through 40 links, unless you give `new` another `link_limit`.
 - `..` goes up the canonical path. After a link that's the target's parent, and across a mount it's
   the parent of the covered folder. At the root it stays there.
-- A mount hides the covered folder's entries, and changes made through it go to the source. An
-  entry's `stored_path` is its path with nothing mounted, so it tells whether two paths share an entry.
+- An ordinary mount hides the covered folder's entries, and changes made through it go to the source.
+  An entry's `stored_path` is its path with nothing mounted, so it tells whether two paths share one.
+
+## Overlays
+After `overlay("/mod", "/game")`, /game has the mod's entries, and the game's own wherever the mod has
+none. So the game's links find the mod's textures. An overlay is a mount: it has the same checks and
+result, joins the same stack and is undone in the same two ways. Its `Mount` has `is_overlay: true`.
+
+- A folder has layers, top first: its mounts' sources, latest first, and then itself. They end at an
+  ordinary mount's source, and one that comes twice counts only the first time.
+- A name finds its entry in the first layer that has it, and a trace says so by `:fall_through` if
+  that isn't the top one. A folder merges with those of its name in the layers below, at every depth,
+  until a value, a link or an ordinary mount. Its `stored_path` is its top layer's.
+- Changes go to the top layer, and a name that any layer has is taken. An entry from a lower layer is
+  `:read_only` at that path, with all that's inside it, except across a further mount.
+- A folder that merges with a lower one can't be moved or removed either. Taking away any other
+  top-layer entry reveals what it hid.
+- A layer can still be changed by another path, such as its own, and the overlay shows that at once.
+- A folder with `:several_layers` can't be a source. A point can't be a layer of a folder higher up
+  its own path, which is refused as `:inside_itself`.
 
 ## Which way to unmount
 - Use `unmount(path)` to take off whatever is on top at a path that you can see, such as the one that
@@ -74,7 +93,7 @@ A call fails with a `Problem`, such as `:missing(path)`, `:link_loop(links)` or
   under later mounts, and where no path reaches. Don't give a listed `point` to `unmount`, which may
   find another mount there.
 
-A `Mount` has two stored paths, and `undo_mount` follows no link and crosses no mount to read them.
+A `Mount` has its kind and two stored paths, and `undo_mount` follows no link and crosses no mount to read them.
 They have to be spelled just as `mounts` lists them now, so list it again if a folder has moved.
 
 ## What it costs
@@ -82,7 +101,7 @@ They have to be spelled just as `mounts` lists them now, so list it again if a f
 path, so the memory of `resolve`, `inspect` and `explain` grows with the square of the depth, to
 about 25 MB of text at 5,000 one-letter levels, and 2.3 GB in all at 40,000. Use `get` to go deeper.
 `move` and `mount` visit every folder and mount that the destination is inside, and `unmount` reads
-its point's layers. `undo_mount` reads its two paths and its point's layers, and no other mount.
+its point's mounts. `undo_mount` reads its two paths and its point's mounts, and no others.
 
 `audit` usually looks up each link once, however many mounts show it. If the lookup has k `..` steps,
 it's repeated for each way that mounts lead down the last k levels to the link's folder. A broken
@@ -90,9 +109,20 @@ link is listed at every path where it's broken, and n levels that are each mount
 So 26 folders that each mount the two before them list one link 317,810 times, and 40 would fill the
 memory.
 
+**Overlays.** Nothing is cached, so each name on a path takes a few hash lookups for every layer of
+its folder, and `list` sorts every layer's names. With 100 mods over a game, reading 20,000 links and
+auditing them takes 0.4 s. Stacking n overlays on one point takes time that grows with n squared,
+about 0.3 s to make and unmount 5,000.
+
+`audit` treats each different list of layers as a folder of its own. It reads all their entries, and
+looks up each link once for each list that shows it. So a pack that's overlaid on 1,000 points is
+audited 1,000 times, where ordinary mounts would share the work. Overlays within overlays can make as
+many lists as there are paths, even if no link is broken.
+
 ## What's proved
 The claims say what a path means by the plain lookup in core/plain.stet, which puts each link's
-target in place of its name until the limit is passed.
+target in place of its name until the limit is passed. core/merging.stet says what a folder's layers
+are, and what's read-only. "Mount" covers overlays too.
 
 **Looking up**
 - Every call on a namespace ends. None panics, apart from a check that its 2^56 ids haven't run out.
@@ -104,39 +134,47 @@ target in place of its name until the limit is passed.
   they report too many links, they list those that were met, in order, and one more than the limit.
 - If they report a loop, no link limit would get that path through. Each listed link was met on the
   way and is listed once. Its own target names the next, and the last one's names the first.
-- `list` succeeds just when the path leads to a folder, and returns that folder's names in order.
+- `list` succeeds just when the path leads to a folder, and returns all its layers' names in order.
 - `audit` lists a link at every canonical path from which it leads nowhere, with its target and a
   true reason, and lists nothing else.
+- Without overlays, every folder has one layer and nothing is read-only.
 
 **Changing**
 - A refused change changes nothing.
-- Creating is accepted just when the name is free in a folder that exists, and a link's target isn't
-  empty. It adds just that entry, and loses and overwrites nothing. No other call adds an entry.
-  `replace` changes only the value that the path leads to.
-- A moved entry is at its new path, with all that was seen inside it. Every canonical path that
-  didn't pass through it still names what it did, and nothing is lost or overwritten.
+- No call creates, replaces, moves or removes an entry at a path where it's read-only, or moves or
+  removes a folder that merges with a lower one. What isn't read-only is stored under the top source
+  of the last mount that its path crosses.
+- Creating is accepted just when no layer of an existing folder has the name, it wouldn't be read-only,
+  and a link's target isn't empty. It adds just that entry, to the top layer, and loses and overwrites
+  nothing. No other call adds an entry. `replace` changes only the value that the path leads to.
+- A move puts the entry in its new folder's top layer, and nothing is lost or overwritten. Among paths
+  that don't fall through to a lower layer, it's at its new one, with all that was seen inside it, and
+  every canonical one that didn't pass through it still names what it did.
 - `remove` takes the entry that `inspect` finds at that path, and leaves every other entry as it was,
-  so a link's target stays. Given an entry's name, it only refuses a folder that has entries or that
-  a mount needs.
-- `remove_all` takes that same entry, and others only if their own folder goes. It always accepts the
-  name of a link or a value.
-- No folder is ever inside itself, even by way of mounts, hidden or not. That's the only reason to
-  refuse a move of an entry to a free name, or a mount of two folders. No mount loses a folder.
-- A mount adds one layer over its point, which then shows the source, and an unmount takes the top
-  one off. Neither changes any entry or another folder's layers. Unmounting straight after a mount,
-  by the path that it returned, always works and restores what was there.
-- `undo_mount` takes the latest layer of that source off that point. The other layers keep their
-  order, and no entry or other folder's layers change. Only these three calls change any layers.
-- `mounts` lists every mount by its stored paths, and nothing else. `undo_mount` accepts just what it
-  lists, and refuses anything else as `:no_such_mount`, with the `Mount` as it was given.
+  so a link's target stays. Given an entry's name, it only refuses what's read-only or merged, and a
+  folder that has entries or that a mount needs.
+- `remove_all` takes that same entry, and others only if their own folder goes. It accepts the name of
+  any link or value that isn't read-only.
+- No folder is ever inside itself, even by way of mounts, hidden or not, with overlays counted as
+  ordinary ones. Apart from read-only and merged entries, that's the only reason to refuse a move to a
+  free name. No mount loses a folder.
+- A mount of two folders is refused just for that reason, a source with several layers, or a point
+  that's a layer higher up its path.
+- `mount` and `overlay` add one mount of their kind to the point, whose top layer is then the source,
+  and `unmount` takes the latest off. None changes any entry or another point's mounts. Unmounting
+  straight afterward, by the path that was returned, always works and restores what was there.
+- `undo_mount` takes the latest mount of that source and kind off that point. The others keep their
+  order, and no entry or other point's mounts change. Only these four calls change any mounts.
+- `mounts` lists every mount by its kind and stored paths, and nothing else. `undo_mount` accepts just
+  what it lists, and refuses anything else as `:no_such_mount`, with the `Mount` as it was given.
 - The mount that a refused `remove` or `remove_all` names can be undone at once.
 
 **Where the proofs stop**
 - They're checked for values of Int, and for the demo's type in the calls that it makes. A project
-  that imports the package proves some of them again for its own type, which takes about half a
+  that imports the package proves some of them again for its own type, which takes under a
   minute the first time. test/importer.sh releases such a project, and slow/importer.sh four more.
-- The plain lookup is a definition, so nothing proves it right. It shares the tree's smallest readers
-  with the code: `child`, `shown_at`, `is_folder` and `sources_on`.
+- The plain lookup and the merging are definitions, so nothing proves them right. They share the
+  tree's smallest readers with the code: `child`, `shown_at`, `is_folder` and `covers_on`.
 - They suppose that memory doesn't run out, and don't say how long a call takes.
 
 ## What's only tested
@@ -147,10 +185,11 @@ target in place of its name until the limit is passed.
   so the claims on a lookup let it report either.
 - Which problem `get`, `list` or a refused change other than `undo_mount` gives, and how a problem is
   worded.
+- What a move does to the paths that fall through to a lower layer.
 - That `remove_all` accepts a full folder that no mount needs.
 - That the audit is in order, that it and `list` repeat nothing, and that it skips needless paths.
 
 The tests have examples of each, and compare random changes and lookups with a model in
 tests/model.tests, which shares no code with the package or the plain lookup. tests/packs.tests
-audits mounts within mounts, and test/large.stet runs namespaces 200,000 entries wide or deep, and
-undoes that many mounts.
+audits mounts and overlays within each other. test/large.stet runs namespaces 200,000 entries wide or
+deep, undoes that many mounts, and overlays 100 mods on a game.
