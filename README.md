@@ -93,8 +93,9 @@ result, joins the same stack and is undone in the same two ways. Its `Mount` has
   under later mounts, and where no path reaches. Don't give a listed `point` to `unmount`, which may
   find another mount there.
 
-A `Mount` has its kind and two stored paths, and `undo_mount` follows no link and crosses no mount to read them.
-They have to be spelled just as `mounts` lists them now, so list it again if a folder has moved.
+A `Mount` has its kind and two stored paths, which `undo_mount` reads without following a link or
+crossing a mount. They have to be spelled just as `mounts` lists them now, so list it again if a
+folder has moved.
 
 ## What it costs
 `get` takes a few hash lookups for each name that it passes. Each step of a trace keeps its whole
@@ -171,7 +172,7 @@ are, and what's read-only. "Mount" covers overlays too.
 
 **Where the proofs stop**
 - They're checked for values of Int, and for the demo's type in the calls that it makes. A project
-  that imports the package proves some of them again for its own type, which takes under a
+  that imports the package proves some of them again for its own type, which takes about a
   minute the first time. test/importer.sh releases such a project, and slow/importer.sh four more.
 - The plain lookup and the merging are definitions, so nothing proves them right. They share the
   tree's smallest readers with the code: `child`, `shown_at`, `is_folder` and `covers_on`.
