@@ -1,9 +1,7 @@
 # Notes
 
 ## Open questions about the spec
-- A mount that's refused because its point is a layer higher up its own path gives
-  `:inside_itself` with the source's path, as every such refusal of a mount does. So mounting /other
-  says "/other can't go inside itself", though the trouble is with the point. Should it name the point?
+None.
 
 ## Rules that must always hold
 1. Looking up a path always ends. If it meets a loop or too many links, I'm told which links.
@@ -20,6 +18,9 @@
    what I was told.
 10. What shows through an overlay from a lower layer can't be changed there. A change goes to the top
     layer, or is refused.
+11. When a call that asks for parents is accepted, it has added only the missing folders on its path,
+    and the entry that I asked it to create.
+12. If no parent is missing, asking for parents makes no difference.
 
 An overlay is a mount, so these rules and those below cover both kinds.
 
@@ -64,3 +65,17 @@ An overlay is a mount, so these rules and those below cover both kinds.
   `unmount` too.
 - A folder that's only overlaid on itself has one layer, so it can be a source.
 - An overlay may cover a folder that holds its source, which is then seen at its own path too.
+- A mount that's refused because its point is a layer higher up its path names the point, by its
+  canonical path, even if the source would go inside itself too. A source that's missing, isn't a
+  folder or has several layers is still reported first.
+
+### Missing parents
+- Creating and moving make missing parents when I ask: the first missing name in the path that I
+  gave, and each later one but the last. A name in a link's target is never made.
+- The first new folder goes where creating it alone would put it, or gives that problem.
+- A `..` after the first missing name is refused as `:missing`, even where that name would be
+  read-only.
+- A path that ends in `.` or `..` is still refused as `:no_name`, even after a missing name.
+- Both paths of a move, and the path to create, are read before any folder is made. So if a new folder
+  hides a link that the path went through, the entry still goes inside that folder, though the same
+  path may no longer lead to it.
