@@ -686,9 +686,8 @@ fn Namespace.add_mount(edit self, source: Str, point: Str, is_overlay: Bool) -> 
   point_path = to_point.path(@tree)
 
   // A mount over a layer of a higher folder could hide the way to undo it.
-  if to_point.is_at_higher_layer(@tree) or not @tree.mount(cover, to_point.point()) {
-    fail :inside_itself(to_source.path(@tree))
-  }
+  if to_point.is_at_higher_layer(@tree) { fail :inside_itself(point_path) }
+  if not @tree.mount(cover, to_point.point()) { fail :inside_itself(to_source.path(@tree)) }
 
   proof tree.mount_spares_route(old @tree, @tree, to_point.route)
   proof laws.path_goes_straight(@tree, to_point.route, false, @link_limit)

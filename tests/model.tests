@@ -257,8 +257,9 @@ pub fn Model.mount(edit self, source: Str, point: Str, is_overlay: Bool) -> Text
   if source_spot.layers.size > 1 { fail :several_layers(source_spot.path) }
   point_spot = @find(point)
   @check_folder(point_spot)
+  if point_spot.higher_layers.has(point_spot.named) { fail :inside_itself(point_spot.path) }
   @mounts.push(Mount { source: source_spot.shown, point: point_spot.named, is_overlay })
-  if @is_bottomless("/", []) or point_spot.higher_layers.has(point_spot.named) {
+  if @is_bottomless("/", []) {
     _ = @mounts.pop()
     fail :inside_itself(source_spot.path)
   }

@@ -240,8 +240,8 @@ test "an overlay may cover a folder that holds its source, which then can't be a
   expect space.get("/game/x") == "2" and space.get("/game/mods/hd/x") == "2"
   expect space.replace("/game/mods/hd/x", "3") fails :read_only("/game/mods/hd/x")
   expect space.replace("/game/x", "3") == "2"
-  expect space.mount("/other", "/game/mods/hd") fails :inside_itself("/other")
-  expect space.overlay("/other", "/game/mods/hd") fails :inside_itself("/other")
+  expect space.mount("/other", "/game/mods/hd") fails :inside_itself("/game/mods/hd")
+  expect space.overlay("/other", "/game/mods/hd") fails :inside_itself("/game/mods/hd")
   space.unmount("/game")
   expect space.get("/game/x") == "1"
 }
@@ -280,7 +280,28 @@ test "a point that merges higher up its own path, but is covered there, can be m
 
   // Uncovered, it's a layer of /g/b.
   space.unmount("/g/b/c/b")
-  expect space.mount("/t", "/g/b/c/b") fails :inside_itself("/t")
+  expect space.mount("/t", "/g/b/c/b") fails :inside_itself("/g/b/c/b")
+}
+
+test "a point that's a higher layer is named by its canonical path, whatever the source" {
+  var space = build([
+    "/pack/",
+    "/cur -> pack",
+    "/game/",
+    "/game/mods/",
+    "/game/mods/hd/",
+    "/game/mods/hd on /game",
+  ])
+
+  // The last two would go inside themselves too.
+  source = each("/pack", "/game/mods", "/")
+  expect space.mount(source, "/cur/../game/mods/hd") fails problem
+    and "{problem}" == "/game/mods/hd can't go inside itself"
+  expect space.overlay(source, "/cur/../game/mods/hd") fails :inside_itself("/game/mods/hd")
+  expect space.mount("/game", "/game/mods/hd") fails :several_layers("/game")
+
+  space.unmount("/game")
+  expect space.mount("/game", "/game/mods/hd") fails :inside_itself("/game")
 }
 
 test "a move into a layer by its own path hides a lower entry, and overwrites nothing" {
