@@ -2,6 +2,9 @@
 //
 // Every path starts at the root, with or without a leading slash. A call that fails changes
 // nothing.
+//
+// A call that's given `make_parents: true` turns its path's first missing name, and each later one
+// but the last, into a new folder inside the one before. It makes no name that a link's target has.
 
 pub module
 
@@ -51,6 +54,9 @@ pub data BrokenLink { path: Text, target: Text, problem: Problem }
 // Where an entry is, or where a new one would go.
 data Place { folder: Layers, name: Text, path: Text, is_read_only: Bool }
 
+// A free name, under the `parents` that have to be made for it, from `folder` down.
+data Opening { folder: Id, parents: List<Text>, name: Text }
+
 // The route to the entry that a path leads to, by the plain lookup.
 spec fn Namespace.route_to(self, path: [u8], last_link: LastLink) -> List<Id>? {
   if path.is_empty() { return none }
@@ -70,6 +76,34 @@ spec fn Namespace.slot_for(self, path: [u8]) -> (List<Id>, Text)? {
   some(:name(name)) = parts.last() else return none
   route = Position { parts: parts[..parts.size - 1] }.found(@tree, @link_limit) else return none
   if @tree.is_folder(shown(@tree, route)) { (route, name) } else { none }
+}
+
+// Whether the parts before this one lead to a folder, and this one is a name that it doesn't have.
+spec fn Namespace.is_missing(self, parts: [Part], at: Int) -> Bool {
+  parts.get(at) is some(:name(name))
+    and Position { parts: parts[..at] }.found(@tree, @link_limit) is some(route)
+    and @tree.is_folder(shown(@tree, route))
+    and @tree.entry_at(route, name) is none
+}
+
+// The route to the last folder on a path that exists, the missing ones after it, and the last name.
+spec data Site { route: List<Id>, parents: List<Text>, name: Text }
+
+// The folder that gets the last name, once the parents have been made in this tree.
+spec fn Site.folder<T: Owned>(self, tree: Tree<T>) -> Id {
+  tree.innermost(shown(tree, @route), @parents.size)
+}
+
+spec fn Namespace.site_for(self, path: [u8], make_parents: Bool) -> Site? {
+  if @slot_for(path) is some((route, name)) { return Site { route, parents: [], name } }
+  if not make_parents { return none }
+
+  some(:name(name)) = parts_of(path).last() else return none
+  parts = parts_of(path)[..parts_of(path).size - 1]
+  at = range_list(0, parts.size).find_where(at => @is_missing(parts, at)) else return none
+  if parts[at..].has(:up) { return none }
+  route = Position { parts: parts[..at] }.found(@tree, @link_limit) else return none
+  Site { route, parents: paths.names_among(parts[at..]), name }
 }
 
 // Whether this is the reason why a path leads nowhere.
@@ -106,22 +140,33 @@ pub spec fn Namespace.shows_same_as(self, other: Namespace<T>) -> Bool {
 
 pub spec fn Namespace.has_overlays(self) -> Bool { @tree.mounts.has_overlays() }
 
-// Whether the path's name was free and now has this entry, and all the others are as they were.
-spec fn Namespace.has_created(self, before: Namespace<T>, path: [u8], entry: Entry<T>) -> Bool {
-  before.slot_for(path) is some((folder, name))
-    and @tree.child(shown(before.tree, folder), name) is some(id)
+// Whether the path's missing folders were made, its last name now has this entry, nothing else was
+// added, and all the others are as they were.
+spec fn Namespace.has_created(
+  self,
+  before: Namespace<T>,
+  path: [u8],
+  entry: Entry<T>,
+  make_parents: Bool,
+) -> Bool {
+  before.site_for(path, make_parents) is some(site)
+    and @tree.has_parents(before.tree, shown(before.tree, site.route), site.parents)
+    and @tree.child(site.folder(before.tree), site.name) is some(id)
     and not before.tree.nodes.has(id)
     and @tree.nodes.get(id) is some(node)
     and identical(node.entry, entry)
-    and (every other, _ in @tree.nodes { other == id or before.tree.nodes.has(other) })
+    and (every other, _ in @tree.nodes {
+      other == id or before.tree.nodes.has(other) or before.tree.is_next(other, site.parents.size)
+    })
     and every other, _ in before.tree.nodes { @tree.keeps(before.tree, other) }
 }
 
-// Whether no layer has the path's name, and an entry there wouldn't be read-only.
-spec fn Namespace.is_free(self, path: [u8]) -> Bool {
-  @slot_for(path) is some((folder, name))
-    and @tree.entry_at(folder, name) is none
-    and not @tree.shows_read_only(folder)
+// Whether no layer has the first name that the path would add, and an entry there wouldn't be
+// read-only.
+spec fn Namespace.is_free(self, path: [u8], make_parents: Bool) -> Bool {
+  @site_for(path, make_parents) is some(site)
+    and @tree.entry_at(site.route, site.parents.first() else site.name) is none
+    and not @tree.shows_read_only(site.route)
 }
 
 // Whether the path names an entry that isn't read-only, and doesn't merge with a lower folder.
@@ -281,34 +326,36 @@ pub fn Namespace.list(self, path: Str) -> List<Text> fails Problem {
   @tree.names_in(walk.layers())
 }
 
-pub fn Namespace.create_folder(edit self, path: Str) fails Problem {
+pub fn Namespace.create_folder(edit self, path: Str, make_parents: Bool = false) fails Problem {
   claim terminates
   claim never panics except [tree.ids_ran_out]
-  claim succeeds == (old self).is_free(path)
-  claim if succeeds { @has_created(old self, path, :folder) }
+  claim succeeds == (old self).is_free(path, make_parents)
+  claim if succeeds { @has_created(old self, path, :folder, make_parents) }
 
-  @create(path, :folder)
+  @create(path, :folder, make_parents)
 }
 
-pub fn Namespace.create_value(edit self, path: Str, take value: T) fails Problem {
+pub fn Namespace.create_value(edit self, path: Str, take value: T, make_parents: Bool = false)
+    fails Problem {
   claim terminates
   claim never panics except [tree.ids_ran_out]
-  claim succeeds == (old self).is_free(path)
-  claim if succeeds { @has_created(old self, path, :value(value)) }
+  claim succeeds == (old self).is_free(path, make_parents)
+  claim if succeeds { @has_created(old self, path, :value(value), make_parents) }
 
-  @create(path, :value(value))
+  @create(path, :value(value), make_parents)
 }
 
 // The target is stored as it's written, and needn't exist. Unless it starts with a slash, it's
 // followed from the link's own folder.
-pub fn Namespace.create_link(edit self, path: Str, target: Str) fails Problem {
+pub fn Namespace.create_link(edit self, path: Str, target: Str, make_parents: Bool = false)
+    fails Problem {
   claim terminates
   claim never panics except [tree.ids_ran_out]
-  claim succeeds == ((old self).is_free(path) and not target.is_empty())
-  claim if succeeds { @has_created(old self, path, :link(target)) }
+  claim succeeds == ((old self).is_free(path, make_parents) and not target.is_empty())
+  claim if succeeds { @has_created(old self, path, :link(target), make_parents) }
 
   if target.is_empty() { fail :empty_path }
-  @create(path, :link(target))
+  @create(path, :link(target), make_parents)
 }
 
 // Replaces the value that a path leads to, and returns the one that was there.
@@ -351,7 +398,7 @@ pub fn Namespace.move(edit self, path: Str, new_path: Str) fails Problem {
   claim if succeeds {
     (old self).named_by(path) is some(id)
       and (old self).can_take(path)
-      and (old self).is_free(new_path)
+      and (old self).is_free(new_path, false)
       and (old self).slot_for(new_path) is some((folder, name))
       and @tree.keeps_all_but(old @tree, id)
       and @tree.child(shown(old @tree, folder), name) == id
@@ -363,14 +410,14 @@ pub fn Namespace.move(edit self, path: Str, new_path: Str) fails Problem {
   // With an entry that can be taken and a free name, it only refuses to put a folder inside itself.
   claim if (old self).named_by(path) is some(id)
       and (old self).can_take(path)
-      and (old self).is_free(new_path)
+      and (old self).is_free(new_path, false)
       and (old self).slot_for(new_path) is some((folder, _)) {
     succeeds or (old @tree).would_enclose_itself(id, shown(old @tree, folder))
   }
 
   (id, place) = @taken_place(path)
-  new_place = @free_place(new_path)
-  if not @tree.move(id, new_place.folder.top, new_place.name) { fail :inside_itself(place.path) }
+  opening = @opening(new_path, make_parents: false)
+  if not @tree.move(id, opening.folder, opening.name) { fail :inside_itself(place.path) }
   proof if (old self).slot_for(new_path) is some((folder, name)) {
     if (old @tree).is_top_route(folder) {
       laws.move_gives_new_path(old @tree, @tree, id, folder, name)
@@ -658,15 +705,16 @@ fn Namespace.audit_link(
   broken
 }
 
-fn Namespace.create(edit self, path: Str, take entry: Entry<T>) fails Problem {
+fn Namespace.create(edit self, path: Str, take entry: Entry<T>, make_parents: Bool) fails Problem {
   proved require if entry is :link(target) { not target.is_empty() }
   claim if fails { identical(self, old self) }
   claim identical(@tree.mounts, old @tree.mounts)
-  claim succeeds == (old self).is_free(path)
-  claim if succeeds { @has_created(old self, path, entry) }
+  claim succeeds == (old self).is_free(path, make_parents)
+  claim if succeeds { @has_created(old self, path, entry, make_parents) }
 
-  place = @free_place(path)
-  @tree.add(place.folder.top, place.name, entry)
+  opening = @opening(path, make_parents)
+  folder = @tree.add_parents(opening.folder, opening.parents)
+  @tree.add(folder, opening.name, entry)
 }
 
 fn Namespace.add_mount(edit self, source: Str, point: Str, is_overlay: Bool) -> Text fails Problem {
@@ -744,7 +792,12 @@ fn Namespace.place(self, path: Str) -> Place fails Problem {
   }
 
   (parts, name) = paths.split_name(path)
-  walk = @walk(parts)
+  @place_in(@walk(parts), name)
+}
+
+fn Namespace.place_in(self, walk: Walk, take name: Text) -> Place fails Problem {
+  proved require walk.is_in(@tree)
+
   _ = walk.folder(@tree)
   Place {
     folder: walk.layers(),
@@ -754,11 +807,22 @@ fn Namespace.place(self, path: Str) -> Place fails Problem {
   }
 }
 
-fn Namespace.free_place(self, path: Str) -> Place fails Problem {
-  place = @place(path)
-  if @tree.find(place.folder, place.name) is not none { fail :already_exists(place.path) }
-  if place.is_read_only { fail :read_only(place.path) }
-  place
+// Makes every check on a path that's to get an entry, so that no parent is made for a refused call.
+fn Namespace.opening(self, path: Str, make_parents: Bool) -> Opening fails Problem {
+  (parts, name) = paths.split_name(path)
+  var walk = Walk.new(@tree, @link_limit), parents = List<Text>()
+  walk.follow(@tree, parts) catch problem {
+    if not make_parents or problem is not :missing(_) { fail problem }
+    left = walk.own_parts_left() else fail problem
+    missing = parts[parts.size - left - 1..]
+    if missing.has(:up) { fail problem }
+    parents = paths.names_in(missing)
+  }
+
+  first = @place_in(walk, parents.first() else name)
+  if @tree.find(first.folder, first.name) is not none { fail :already_exists(first.path) }
+  if first.is_read_only { fail :read_only(first.path) }
+  Opening { folder: first.folder.top, parents, name }
 }
 
 // Finds the entry that has this name, to move or remove it. If that's a link, it isn't followed.

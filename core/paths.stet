@@ -57,6 +57,16 @@ pub fn split_name(path: Str) -> (List<Part>, Text) fails Problem {
   (parts, name)
 }
 
+pub spec fn names_among(parts: [Part]) -> [Text] {
+  parts.filter_map(part => if part is :name(name) { name } else { none })
+}
+
+pub fn names_in(parts: [Part]) -> List<Text> {
+  claim result == names_among(parts)
+
+  parts.filter_map(part => if part is :name(name) { name } else { none })
+}
+
 pub fn join(folder: Str, name: Str) -> Text {
   if folder == "/" { "/{name}" } else { "{folder}/{name}" }
 }

@@ -413,6 +413,42 @@ pub fn Tree.add(edit self, folder: Id, name: Str, take entry: Entry<T>) {
   @depths = proof_only(@depths + [Depth { value: @depths[folder].value + 1 }])
 }
 
+// Adds a folder for each name, each inside the one before. Returns the innermost, which is `folder`
+// itself if there are no names.
+pub fn Tree.add_parents(edit self, folder: Id, names: [Text]) -> Id {
+  proved require @is_folder(folder) and every name in names { is_name(name) }
+  proved require if names.first() is some(first) { @child(folder, first) is none }
+
+  var inner = folder
+  for name in names {
+    id = @next_id
+    @add(inner, name, :folder)
+    inner = id
+  }
+
+  inner
+}
+
+// Whether this id goes to one of the next `count` entries that are added.
+pub spec fn Tree.is_next(self, id: Int, count: Int) -> Bool { @next_id <= id < @next_id + count }
+
+// The last of the next `count` folders that are added, or with none, the one that they'd go in.
+pub spec fn Tree.innermost(self, folder: Id, count: Int) -> Id {
+  if count == 0 { folder } else { Id.of(@next_id + count - 1) else root }
+}
+
+// Whether the first entries added since `before` are folders with these names, each inside the one
+// before, from `folder` down.
+pub spec fn Tree.has_parents(self, before: Tree<T>, folder: Id, names: [Text]) -> Bool {
+  every i, name in names {
+    Id.of(before.next_id + i) is some(id)
+      and @nodes.get(id) is some(node)
+      and node.entry is :folder
+      and node.name == name
+      and node.parent == before.innermost(folder, i)
+  }
+}
+
 pub fn ids_ran_out() -> never { panic("fewer than 2^56 entries are ever created") }
 
 // Returns the value that was there.

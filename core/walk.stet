@@ -121,7 +121,7 @@ pub fn Walk.folder<T: Owned>(self, tree: Tree<T>) -> Id fails Problem {
   @position(tree)
 }
 
-// If this fails, the steps so far are kept.
+// If this fails, the walk stands where it stopped, and the steps so far are kept.
 pub fn Walk.follow<T: Owned>(edit self, tree: Tree<T>, parts: [Part], last_link: LastLink = :follow)
     fails Problem {
   proved require @is_in(tree) and @route.is_empty() and @followed_links.is_empty()
@@ -201,6 +201,12 @@ pub fn Walk.follow<T: Owned>(edit self, tree: Tree<T>, parts: [Part], last_link:
       :close_link(link) => @open_links.swap_remove(link)
     }
   }
+}
+
+// After `follow` has failed at a missing name, returns how many of its parts came after that name.
+// Returns none if the name was in a link's target.
+pub fn Walk.own_parts_left(self) -> Size? {
+  if @tasks.any(task => task is :close_link(_)) { none } else { @tasks.size }
 }
 
 fn Walk.schedule(edit self, parts: [Part]) {
