@@ -37,8 +37,8 @@ pub type Namespace<T: Owned> { tree: Tree<T>, pub readonly link_limit: Size }
     identical(@tree.mounts, old @tree.mounts)
   }
 
-  // Only creating adds an entry.
-  claim every pub method except [create_folder, create_value, create_link] {
+  // Only creating adds an entry, apart from the parents that a move is asked for.
+  claim every pub method except [create_folder, create_value, create_link, move] {
     @tree.adds_nothing(old @tree)
   }
 
@@ -383,14 +383,23 @@ pub fn Namespace.replace(edit self, path: Str, take value: T) -> ignorable T fai
 }
 
 // Gives an entry a new path, which has to be free. A link is moved itself, and no link's target is
-// rewritten.
-pub fn Namespace.move(edit self, path: Str, new_path: Str) fails Problem {
+// rewritten. Only the new path gets parents.
+pub fn Namespace.move(edit self, path: Str, new_path: Str, make_parents: Bool = false)
+    fails Problem {
   claim terminates
-  claim never panics
+  claim never panics except [tree.ids_ran_out]
 
   // Nothing is lost or overwritten.
   claim every id, node in old @tree.nodes {
     @tree.nodes.get(id) is some(now) and identical(now.entry, node.entry)
+  }
+
+  // It adds the new path's missing folders, and nothing else.
+  claim if not make_parents { @tree.adds_nothing(old @tree) }
+  claim if succeeds {
+    (old self).site_for(new_path, make_parents) is some(site)
+      and @tree.has_parents(old @tree, shown(old @tree, site.route), site.parents)
+      and @tree.adds_only(old @tree, site.parents.size)
   }
 
   // The entry is in its new folder's top layer. Where paths stay in the top layers, it's at its new
@@ -398,29 +407,32 @@ pub fn Namespace.move(edit self, path: Str, new_path: Str) fails Problem {
   claim if succeeds {
     (old self).named_by(path) is some(id)
       and (old self).can_take(path)
-      and (old self).is_free(new_path, false)
-      and (old self).slot_for(new_path) is some((folder, name))
+      and (old self).is_free(new_path, make_parents)
+      and (old self).site_for(new_path, make_parents) is some(site)
       and @tree.keeps_all_but(old @tree, id)
-      and @tree.child(shown(old @tree, folder), name) == id
-      and (not (old @tree).is_top_route(folder)
-        or laws.has_new_path(old @tree, @tree, id, folder, name))
+      and @tree.child(site.folder(old @tree), site.name) == id
+      and (not (old @tree).is_top_route(site.route)
+        or laws.has_new_path(old @tree, @tree, id, site.route, site.name))
       and laws.keeps_top_paths(old @tree, @tree, id)
   }
 
   // With an entry that can be taken and a free name, it only refuses to put a folder inside itself.
   claim if (old self).named_by(path) is some(id)
       and (old self).can_take(path)
-      and (old self).is_free(new_path, false)
-      and (old self).slot_for(new_path) is some((folder, _)) {
-    succeeds or (old @tree).would_enclose_itself(id, shown(old @tree, folder))
+      and (old self).is_free(new_path, make_parents)
+      and (old self).site_for(new_path, make_parents) is some(site) {
+    succeeds or (old @tree).would_enclose_itself(id, shown(old @tree, site.route))
   }
 
   (id, place) = @taken_place(path)
-  opening = @opening(new_path, make_parents: false)
-  if not @tree.move(id, opening.folder, opening.name) { fail :inside_itself(place.path) }
-  proof if (old self).slot_for(new_path) is some((folder, name)) {
-    if (old @tree).is_top_route(folder) {
-      laws.move_gives_new_path(old @tree, @tree, id, folder, name)
+  opening = @opening(new_path, make_parents)
+  if not @tree.move(id, opening.folder, opening.parents, opening.name) {
+    fail :inside_itself(place.path)
+  }
+
+  proof if (old self).site_for(new_path, make_parents) is some(site) {
+    if (old @tree).is_top_route(site.route) {
+      laws.move_gives_new_path(old @tree, @tree, id, site.route, site.name)
     }
 
     laws.change_spares_top_paths(old @tree, @tree, id)

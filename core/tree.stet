@@ -581,15 +581,26 @@ pub spec fn Tree.adds_nothing(self, before: Tree<T>) -> Bool {
   every id, _ in @nodes { before.nodes.has(id) }
 }
 
-// Returns false, and changes nothing, if that would put a folder inside itself.
-pub fn Tree.move(edit self, id: Id, folder: Id, name: Str) -> Bool {
+// Whether any entries added since `before` are among the first `count` that it would add.
+pub spec fn Tree.adds_only(self, before: Tree<T>, count: Int) -> Bool {
+  every id, _ in @nodes { before.nodes.has(id) or before.is_next(id, count) }
+}
+
+// Adds `parents` to `folder`, and moves the entry into the innermost. Returns false, and changes
+// nothing, if that would put a folder inside itself.
+pub fn Tree.move(edit self, id: Id, folder: Id, parents: [Text], name: Str) -> Bool {
   proved require @nodes.has(id) and id != root
-  proved require @is_folder(folder) and @child(folder, name) is none and is_name(name)
+  proved require @is_folder(folder) and @child(folder, parents.first() else name) is none
+  proved require is_name(name) and every parent in parents { is_name(parent) }
   claim if not result { identical(self, old self) }
   claim result or (old self).would_enclose_itself(id, folder)
-  claim if result { @child(folder, name) == id }
+  claim if result { @has_parents(old self, folder, parents) }
+  claim if result {
+    @child((old self).innermost(folder, parents.size), name) == id
+  }
+
   claim @nodes.has(id) and identical(@nodes[id].entry, (old @nodes)[id].entry)
-  claim @keeps_all_but(old self, id) and @adds_nothing(old self)
+  claim @keeps_all_but(old self, id) and @adds_only(old self, parents.size)
 
   // Whatever is mounted over the entry goes with it.
   enclosing = @enclosing(folder)
@@ -597,10 +608,11 @@ pub fn Tree.move(edit self, id: Id, folder: Id, name: Str) -> Bool {
     return false
   }
 
-  old_folder = replace(edit node_in(edit @nodes, id).parent, folder)
+  new_folder = @add_parents(folder, parents)
+  old_folder = replace(edit node_in(edit @nodes, id).parent, new_folder)
   old_name = replace(edit node_in(edit @nodes, id).name, name)
   node_in(edit @nodes, old_folder).children.swap_remove(old_name)
-  node_in(edit @nodes, folder).children[name] = id
+  node_in(edit @nodes, new_folder).children[name] = id
   @depths = proof_only(sunk_below(@depths, folder, enclosing))
   true
 }

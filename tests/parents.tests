@@ -105,3 +105,55 @@ test "a new folder that hides a link on its own path still gets the entry" {
   expect space.list("/mod/l") == ["a"] and space.get("/mod/l/a/x") == "2"
   expect space.get("/game/l/l/a/x") fails :missing("/game/l/l")
 }
+
+test "a move makes the parents of its new path, and not those of its old one" {
+  var space = packs()
+  expect space.move("/pack/v", "/old/first/w") fails :missing("/old")
+  space.move("/pack/v", "/old/first/w", make_parents: true)
+  expect space.get("/old/first/w") == "1" and space.list("/pack") == []
+
+  space.move("/game", "/old/second/game", make_parents: true)
+  expect space.list("/old/second/game") == ["snd", "tex"]
+  expect space.move("/none/x", "/pack/x", make_parents: true) fails problem
+    and "{problem}" == "/none doesn't exist"
+}
+
+test "a refused move makes no folder" {
+  var space = packs(["/mod over /game/tex"])
+  expect space.move("/pack", "/cur/a/b/c", make_parents: true) fails :inside_itself("/pack")
+  expect space.move("/game", "/mod/a/b", make_parents: true) fails :inside_itself("/game")
+  expect space.move("/pack/none", "/pack/a/b", make_parents: true) fails :missing("/pack/none")
+  expect space.move("/pack/v", "/pack/a/../b", make_parents: true) fails :missing("/pack/a")
+  expect space.move("/pack/v", "/pack/v/a/b", make_parents: true) fails :not_a_folder("/pack/v")
+  expect space.list("/pack") == ["v"] and space.list("/mod") == ["tex"]
+}
+
+test "a move's own parents don't give it an entry to move" {
+  var space = packs()
+  expect space.move(
+    each("/nowhere", "/gone/a"),
+    "/nowhere/a/b/c",
+    make_parents: true,
+  ) fails :missing("/nowhere")
+  expect space.resolve("/nowhere") fails :missing("/nowhere")
+}
+
+test "the entry that moves is the one that was named before a new folder hid the way to it" {
+  var space = packs(["/game/l -> /pack", "/mod on /game"])
+  space.move("/game/l/v", "/mod/l/v/w", make_parents: true)
+  expect space.get("/mod/l/v/w") == "1" and space.list("/pack") == []
+}
+
+test "a move's parents follow the rules for overlays" {
+  var space = packs(["/mod on /game"])
+  expect space.move("/pack/v", "/game/snd/fx/v", make_parents: true) fails :read_only(
+    "/game/snd/fx"
+  )
+  expect space.move("/game/snd", "/game/tex/a/snd", make_parents: true) fails :read_only(
+    "/game/snd"
+  )
+  expect space.list("/mod/tex") == []
+
+  space.move("/pack/v", "/game/tex/ui/v", make_parents: true)
+  expect space.resolve("/game/tex/ui/v").stored_path == "/mod/tex/ui/v"
+}
