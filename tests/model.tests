@@ -186,6 +186,28 @@ fn Model.open_slot(self, path: Str, is_taken: Bool) -> Spot fails Problem {
   spot
 }
 
+// Returns the stored paths of the folders that a new entry's path needs, and then the entry's own.
+fn Model.new_paths(self, path: Str, make_parents: Bool) -> (List<Text>, Text) fails Problem {
+  names = names_of(path)
+  if make_parents and names.last() != "." {
+    for at in 1..names.size {
+      so_far = "/{names[..at].join("/")}"
+      _ = @slot(so_far, is_taken: false) catch _ { continue }
+      if names[at..].has("..") { break }
+
+      var folders = List<Text>(), stored = @open_slot(so_far, is_taken: false).named
+      for name in names[at..].filter(name => name != ".") {
+        folders.push(stored)
+        stored = below(stored, name)
+      }
+
+      return (folders, stored)
+    }
+  }
+
+  ([], @open_slot(path, is_taken: false).named)
+}
+
 pub fn Model.get(self, path: Str) -> Int fails Problem {
   spot = @find(path)
   :value(value) = @entries[spot.shown] else fail :not_a_value(spot.path)
@@ -198,10 +220,11 @@ pub fn Model.list(self, path: Str) -> List<Text> fails Problem {
   @names_seen(spot)
 }
 
-pub fn Model.create(edit self, path: Str, entry: Entry<Int>) fails Problem {
+pub fn Model.create(edit self, path: Str, entry: Entry<Int>, make_parents: Bool) fails Problem {
   if entry == :link("") { fail :empty_path }
-  spot = @open_slot(path, is_taken: false)
-  @entries[spot.named] = entry
+  (folders, stored) = @new_paths(path, make_parents)
+  for folder in folders { @entries[folder] = :folder }
+  @entries[stored] = entry
 }
 
 pub fn Model.replace(edit self, path: Str, value: Int) -> Int fails Problem {
@@ -234,10 +257,11 @@ fn moved(path: Str, from: Str, to: Str) -> Text {
   if is_within(path, from) { to + path.trim_prefix(from) } else { path }
 }
 
-pub fn Model.move(edit self, path: Str, new_path: Str) fails Problem {
+pub fn Model.move(edit self, path: Str, new_path: Str, make_parents: Bool) fails Problem {
   spot = @open_slot(path, is_taken: true)
-  (from, to) = (spot.named, @open_slot(new_path, is_taken: false).named)
-  after = Model {
+  from = spot.named
+  (folders, to) = @new_paths(new_path, make_parents)
+  var after = Model {
     entries: Map.of_pairs(@entries.map((stored, entry) => (moved(stored, from, to), entry))),
     mounts: @mounts.map(mount => Mount {
       source: moved(mount.source, from, to),
@@ -247,6 +271,7 @@ pub fn Model.move(edit self, path: Str, new_path: Str) fails Problem {
     link_limit: @link_limit,
   }
 
+  for folder in folders { after.entries[folder] = :folder }
   if is_within(to, from) or after.is_bottomless("/", []) { fail :inside_itself(spot.path) }
   self = after
 }

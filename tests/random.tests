@@ -42,6 +42,16 @@ fn winding_path(edit rng: random.Rng, known: [Text]) -> Text {
   "{start}{"/..".repeat(rng.below(4))}{"/.".repeat(rng.below(2))}/{random_path(edit rng, known)}"
 }
 
+// A few more parts for the end of a path, which are likely to be missing.
+fn random_tail(edit rng: random.Rng) -> Text {
+  var tail = ""
+  for _ in 0..rng.below(4) {
+    tail.add(pick(edit rng, ["/a", "/b", "/ab", "/a", "/b", "/.", "/..", "/"]))
+  }
+
+  tail
+}
+
 // Each path is usually one that a listed mount has, and otherwise any path at all.
 fn random_mount(edit rng: random.Rng, known: [Text], listed: [Mount]) -> (Text, Text) {
   mount = rng.choice(listed) else Mount { source: "/", point: "/" }
@@ -82,13 +92,14 @@ fn apply(
   path: Str,
   other: Str,
   value: Int,
+  make_parents: Bool,
 ) -> Returned {
   match change {
-    :folder => space.create_folder(path)
-    :value => space.create_value(path, value)
-    :link => space.create_link(path, other)
+    :folder => space.create_folder(path, make_parents)
+    :value => space.create_value(path, value, make_parents)
+    :link => space.create_link(path, other, make_parents)
     :replace => return :entry(:value(space.replace(path, value)))
-    :move => space.move(path, other)
+    :move => space.move(path, other, make_parents)
     :remove => return :entry(space.remove(path))
     :remove_all => space.remove_all(path)
     :mount => return :path(space.mount(path, other))
@@ -107,13 +118,14 @@ fn apply_to_model(
   path: Str,
   other: Str,
   value: Int,
+  make_parents: Bool,
 ) -> Returned {
   match change {
-    :folder => model.create(path, :folder)
-    :value => model.create(path, :value(value))
-    :link => model.create(path, :link(other))
+    :folder => model.create(path, :folder, make_parents)
+    :value => model.create(path, :value(value), make_parents)
+    :link => model.create(path, :link(other), make_parents)
     :replace => return :entry(:value(model.replace(path, value)))
-    :move => model.move(path, other)
+    :move => model.move(path, other, make_parents)
     :remove => return :entry(model.remove(path, is_recursive: false))
     :remove_all => _ = model.remove(path, is_recursive: true)
     :mount => return :path(model.mount(path, other, is_overlay: false))
@@ -177,6 +189,7 @@ fn expect_each_can_be_undone(space: Namespace<Int>) {
 data Coverage {
   changes: List<(Change, Problem?)> = [],  // Each that was tried, with its problem if it had one.
   inspected: List<Resolution<Int>> = [],
+  with_parents: List<Change> = [],  // Each that added several entries at once.
 }
 
 // Folders with the same names at each level, so that an overlay has something to merge.
@@ -184,21 +197,28 @@ const twin_folders: List<Text> = [
   "/a", "/b", "/ab", "/a/a", "/a/b", "/b/a", "/b/b", "/ab/a", "/a/a/a", "/b/a/a", "/b/a/b",
 ]
 
-fn play(seed: u64, link_limit: Size, has_overlays: Bool, edit coverage: Coverage) {
+fn play(
+  seed: u64,
+  link_limit: Size,
+  has_overlays: Bool,
+  edit coverage: Coverage,
+  has_parents: Bool = false,
+) {
   var rng = random.new(seed)
   var space = Namespace<Int>.new(link_limit), model = Model { link_limit }
   if has_overlays {
     for folder in twin_folders {
       space.create_folder(folder)
-      model.create(folder, :folder)
+      model.create(folder, :folder, make_parents: false)
     }
   }
 
-  for turn in 0..100 {
+  // Parents make the tree grow much faster.
+  for turn in 0..if has_parents { 30 } else { 100 } {
     known = model.visible().map(spot => spot.path)
     change = rng.choice(if has_overlays { with_overlays } else { without_overlays })
       else panic("not empty")
-    (path, other) = if change is :undo_mount | :undo_overlay {
+    var (path, other) = if change is :undo_mount | :undo_overlay {
       random_mount(edit rng, known, model.mounts)
     } else if has_overlays and rng.below(5) > 0 {
       aimed_paths(edit rng, known, change)
@@ -206,14 +226,19 @@ fn play(seed: u64, link_limit: Size, has_overlays: Bool, edit coverage: Coverage
       (random_path(edit rng, known), random_path(edit rng, known))
     }
 
+    make_parents = has_parents and rng.below(5) > 0
+    if has_parents and change is :folder | :value | :link { path.add(random_tail(edit rng)) }
+    if has_parents and change is :move { other.add(random_tail(edit rng)) }
+
     winding = winding_path(edit rng, known)
     expect_same_lookup(space, model, path)
     expect_same_lookup(space, model, winding)
     if answer_of(() => space.inspect(winding)) is :given(found) { coverage.inspected.push(found) }
 
     listed = space.mounts()
-    actual = answer_of(() => apply(edit space, change, path, other, turn))
-    expected = answer_of(() => apply_to_model(edit model, change, path, other, turn))
+    entry_count = model.entries.size
+    actual = answer_of(() => apply(edit space, change, path, other, turn, make_parents))
+    expected = answer_of(() => apply_to_model(edit model, change, path, other, turn, make_parents))
     if actual is :refused(:in_use(mount)) and expected is :refused(:in_use(_)) {
       expect model.mounts_within(path).has(mount)  // Any mount that's in the way will do.
     } else {
@@ -229,6 +254,7 @@ fn play(seed: u64, link_limit: Size, has_overlays: Bool, edit coverage: Coverage
 
     expect_same_view(space, model)
     expect_each_can_be_undone(space)
+    if model.entries.size > entry_count + 1 { coverage.with_parents.push(change) }
     coverage.changes.push((change, if actual is :refused(problem) { problem } else { none }))
   }
 }
@@ -244,6 +270,16 @@ test "it agrees with the model when there are overlays" (seed: u64, link_limit: 
   set_time_limit(120s)
   var coverage = Coverage {}
   play(seed, link_limit, has_overlays: true, edit coverage)
+}
+
+test "it agrees with the model when parents are made" (
+  seed: u64,
+  link_limit: SmallLimit,
+  has_overlays: Bool,
+) {
+  set_time_limit(120s)
+  var coverage = Coverage {}
+  play(seed, link_limit, has_overlays, edit coverage, has_parents: true)
 }
 
 test "random play makes every change, and meets the rare refusals and routes" {
@@ -286,4 +322,19 @@ test "random play with overlays meets each of their refusals, and falls through 
   expect outcomes.any(outcome => outcome is (:overlay, some(:inside_itself(_))))
   expect outcomes.any(outcome => outcome is (:undo_overlay, some(:no_such_mount(_))))
   expect coverage.inspected.any(found => found.steps.count(step => step is :fall_through(_)) > 1)
+}
+
+test "random play makes parents in each call that can, and meets their refusals" {
+  var coverage = Coverage {}
+  for seed in 0..60 {
+    play(u64(seed), 1 + seed % 3, has_overlays: true, edit coverage, has_parents: true)
+  }
+
+  for change in [Change.folder, :value, :link, :move] {
+    expect coverage.with_parents.has(change)
+    expect coverage.changes.any(outcome => outcome.0 == change and outcome.1 is some(:read_only(_)))
+    expect coverage.changes.any(outcome => outcome.0 == change and outcome.1 is some(:missing(_)))
+  }
+
+  expect coverage.changes.any(outcome => outcome is (:move, some(:inside_itself(_))))
 }
