@@ -30,6 +30,8 @@ fn main() {
   _ = (space.resolve("/link"), space.inspect("/link"), space.explain("/link"))
   _ = space.get("/link")
   space.move("/a", "/b")
+  space.create_value("/b/c/d/x", $value, make_parents: true)
+  space.move("/b/c", "/b/e/f", make_parents: true)
   space.mount("/b", "/")
   _ = (space.list("/"), space.mounts(), space.audit())
   space.unmount("/")

@@ -178,6 +178,41 @@ fn stacked_overlays() {
   for _ in 0..5000 { space.unmount("/point") }
 }
 
+fn manifest() {
+  start = Clock.monotonic()
+  var space = Namespace<Int>.new()
+  for i in 0..100 {
+    for j in 0..100 {
+      for k in 0..10 {
+        space.create_value("/big/d{i}/e{j}/v{k}", k, make_parents: true)
+      }
+    }
+  }
+
+  check(space.list("/big").size == 100 and space.get("/big/d99/e99/v9") == 9)
+  path = "/d".repeat(20_000) + "/x"
+  space.create_value(path, 7, make_parents: true)
+  check(space.get(path) == 7 and Clock.monotonic() - start < 10s)
+}
+
+// The later paths have as many levels that exist as missing ones.
+fn deep_parents() {
+  var space = Namespace<Int>.new()
+  half = "/d".repeat(200_000)
+  space.create_folder("{half}/x", make_parents: true)
+  space.create_link("{half}{half}/link", "/", make_parents: true)
+
+  var is_refused = false
+  space.move("/d", "{half}/x{half}", make_parents: true) catch :inside_itself(_) {
+    is_refused = true
+  }
+
+  check(is_refused and space.list("{half}/x").is_empty())
+
+  space.move("{half}{half}/link", "{half}/x{half}/link", make_parents: true)
+  check(space.list("{half}/x{half}/link") == ["d"] and space.list("{half}{half}").is_empty())
+}
+
 fn timed<E>(name: Str, run: fn() fails E) fails E {
   start = Clock.monotonic()
   run()
@@ -195,4 +230,6 @@ fn main() {
   timed("100 mods", many_mods)
   timed("deep overlay", deep_overlay)
   timed("5,000 stacked overlays", stacked_overlays)
+  timed("a manifest of 100,000 paths", manifest)
+  timed("200,000 missing levels", deep_parents)
 }
