@@ -51,7 +51,7 @@ pub data Resolution<T: Owned> {
 
 pub data BrokenLink { path: Text, target: Text, problem: Problem }
 
-// Where an entry is, or where a new one would go.
+// Where an entry is, if there is one.
 data Place { folder: Layers, name: Text, path: Text, is_read_only: Bool }
 
 // A free name, under the `parents` that have to be made for it, from `folder` down.
@@ -804,12 +804,7 @@ fn Namespace.place(self, path: Str) -> Place fails Problem {
   }
 
   (parts, name) = paths.split_name(path)
-  @place_in(@walk(parts), name)
-}
-
-fn Namespace.place_in(self, walk: Walk, take name: Text) -> Place fails Problem {
-  proved require walk.is_in(@tree)
-
+  walk = @walk(parts)
   _ = walk.folder(@tree)
   Place {
     folder: walk.layers(),
@@ -822,19 +817,31 @@ fn Namespace.place_in(self, walk: Walk, take name: Text) -> Place fails Problem 
 // Makes every check on a path that's to get an entry, so that no parent is made for a refused call.
 fn Namespace.opening(self, path: Str, make_parents: Bool) -> Opening fails Problem {
   (parts, name) = paths.split_name(path)
-  var walk = Walk.new(@tree, @link_limit), parents = List<Text>()
+  (walk, parents) = @walk_to_missing(parts, make_parents)
+  folder = walk.folder(@tree)
+  first = parents.first() else name
+  if @tree.find(walk.layers(), first) is not none {
+    fail :already_exists(paths.join(walk.path(@tree), first))
+  }
+
+  if @tree.is_read_only(walk.route) { fail :read_only(paths.join(walk.path(@tree), first)) }
+  Opening { folder, parents, name }
+}
+
+// Like `walk`, but with `make_parents` it stops at a missing name that's one of these parts, and
+// also returns the names from there on.
+fn Namespace.walk_to_missing(self, parts: [Part], make_parents: Bool) -> (Walk, List<Text>)
+    fails Problem {
+  var walk = Walk.new(@tree, @link_limit)
   walk.follow(@tree, parts) catch problem {
     if not make_parents or problem is not :missing(_) { fail problem }
     left = walk.own_parts_left() else fail problem
     missing = parts[parts.size - left - 1..]
     if missing.has(:up) { fail problem }
-    parents = paths.names_in(missing)
+    return (walk, paths.names_in(missing))
   }
 
-  first = @place_in(walk, parents.first() else name)
-  if @tree.find(first.folder, first.name) is not none { fail :already_exists(first.path) }
-  if first.is_read_only { fail :read_only(first.path) }
-  Opening { folder: first.folder.top, parents, name }
+  (walk, [])
 }
 
 // Finds the entry that has this name, to move or remove it. If that's a link, it isn't followed.
