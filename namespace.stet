@@ -78,12 +78,14 @@ spec fn Namespace.slot_for(self, path: [u8]) -> (List<Id>, Text)? {
   if @tree.is_folder(shown(@tree, route)) { (route, name) } else { none }
 }
 
-// Whether the parts before this one lead to a folder, and this one is a name that it doesn't have.
-spec fn Namespace.is_missing(self, parts: [Part], at: Int) -> Bool {
-  parts.get(at) is some(:name(name))
-    and Position { parts: parts[..at] }.found(@tree, @link_limit) is some(route)
-    and @tree.is_folder(shown(@tree, route))
-    and @tree.entry_at(route, name) is none
+// The route to the last of these parts that exists, and the names after it that may be made.
+spec fn Namespace.way_for(self, parts: [Part], make_parents: Bool) -> (List<Id>, List<Text>)? {
+  if Position { parts }.found(@tree, @link_limit) is some(route) { return (route, []) }
+  if not make_parents { return none }
+  at = plain.first_missing(@tree, parts, @link_limit) else return none
+  if parts[at..].has(:up) { return none }
+  route = Position { parts: parts[..at] }.found(@tree, @link_limit) else return none
+  (route, paths.names_among(parts[at..]))
 }
 
 // The route to the last folder on a path that exists, the missing ones after it, and the last name.
@@ -95,15 +97,10 @@ spec fn Site.folder<T: Owned>(self, tree: Tree<T>) -> Id {
 }
 
 spec fn Namespace.site_for(self, path: [u8], make_parents: Bool) -> Site? {
-  if @slot_for(path) is some((route, name)) { return Site { route, parents: [], name } }
-  if not make_parents { return none }
-
-  some(:name(name)) = parts_of(path).last() else return none
-  parts = parts_of(path)[..parts_of(path).size - 1]
-  at = range_list(0, parts.size).find_where(at => @is_missing(parts, at)) else return none
-  if parts[at..].has(:up) { return none }
-  route = Position { parts: parts[..at] }.found(@tree, @link_limit) else return none
-  Site { route, parents: paths.names_among(parts[at..]), name }
+  parts = parts_of(path)
+  some(:name(name)) = parts.last() else return none
+  (route, parents) = @way_for(parts[..parts.size - 1], make_parents) else return none
+  if @tree.is_folder(shown(@tree, route)) { Site { route, parents, name } } else { none }
 }
 
 // Whether this is the reason why a path leads nowhere.
@@ -139,6 +136,12 @@ pub spec fn Namespace.shows_same_as(self, other: Namespace<T>) -> Bool {
 }
 
 pub spec fn Namespace.has_overlays(self) -> Bool { @tree.mounts.has_overlays() }
+
+// Whether one of the path's own names, before its last, is missing.
+pub spec fn Namespace.lacks_parent(self, path: [u8]) -> Bool {
+  parts = parts_of(path)
+  plain.first_missing(@tree, parts[..max(0, parts.size - 1)], @link_limit) is not none
+}
 
 // Whether the path's missing folders were made, its last name now has this entry, nothing else was
 // added, and all the others are as they were.
@@ -412,7 +415,7 @@ pub fn Namespace.move(edit self, path: Str, new_path: Str, make_parents: Bool = 
       and @tree.keeps_all_but(old @tree, id)
       and @tree.child(site.folder(old @tree), site.name) == id
       and (not (old @tree).is_top_route(site.route)
-        or laws.has_new_path(old @tree, @tree, id, site.route, site.name))
+        or laws.has_new_path(old @tree, @tree, id, site.route, site.parents, site.name))
       and laws.keeps_top_paths(old @tree, @tree, id)
   }
 
@@ -432,7 +435,7 @@ pub fn Namespace.move(edit self, path: Str, new_path: Str, make_parents: Bool = 
 
   proof if (old self).site_for(new_path, make_parents) is some(site) {
     if (old @tree).is_top_route(site.route) {
-      laws.move_gives_new_path(old @tree, @tree, id, site.route, site.name)
+      laws.move_gives_new_path(old @tree, @tree, id, site.route, site.parents, site.name)
     }
 
     laws.change_spares_top_paths(old @tree, @tree, id)
@@ -816,6 +819,16 @@ fn Namespace.place(self, path: Str) -> Place fails Problem {
 
 // Makes every check on a path that's to get an entry, so that no parent is made for a refused call.
 fn Namespace.opening(self, path: Str, make_parents: Bool) -> Opening fails Problem {
+  claim succeeds == @is_free(path, make_parents)
+  claim if succeeds {
+    @site_for(path, make_parents) is some(site)
+      and result.folder == shown(@tree, site.route)
+      and result.parents == site.parents
+      and result.name == site.name
+  }
+
+  claim if succeeds { @tree.has_room(result.folder, result.parents, result.name) }
+
   (parts, name) = paths.split_name(path)
   (walk, parents) = @walk_to_missing(parts, make_parents)
   folder = walk.folder(@tree)
@@ -832,6 +845,16 @@ fn Namespace.opening(self, path: Str, make_parents: Bool) -> Opening fails Probl
 // also returns the names from there on.
 fn Namespace.walk_to_missing(self, parts: [Part], make_parents: Bool) -> (Walk, List<Text>)
     fails Problem {
+  claim succeeds == (@way_for(parts, make_parents) is not none)
+  claim if succeeds {
+    result.0.is_in(@tree) and @way_for(parts, make_parents) == (result.0.route, result.1)
+  }
+
+  claim if succeeds {
+    every name in result.1 { parts.has(:name(name)) }
+  }
+
+  proof laws.missing_name_stops_lookup(@tree, parts, @link_limit)
   var walk = Walk.new(@tree, @link_limit)
   walk.follow(@tree, parts) catch problem {
     if not make_parents or problem is not :missing(_) { fail problem }

@@ -1,5 +1,5 @@
 // Rules that take more than one call to state.
-import ./namespace { Mount, Namespace }
+import ./namespace { Entry, Mount, Namespace, Problem }
 
 // Resolving a canonical path finds the same entry, and gives that path back.
 pub proof fn canonical_path_leads_back(space: Namespace<Int>, path: Str) {
@@ -73,4 +73,63 @@ pub fn mount_in_use_can_be_undone(
   }
 
   true
+}
+
+// If no parent is missing, asking for parents gives the same namespace and the same problem.
+pub fn asking_is_harmless_to_create(
+  space: Namespace<Int>,
+  path: Str,
+  entry: Entry<Int>,
+) -> ProofOnly<Bool> {
+  claim result
+
+  var asked = copy space, unasked = copy space
+  is_same = create(edit asked, path, entry, true) == create(edit unasked, path, entry, false)
+  proof_only(space.lacks_parent(path) or (is_same and identical(asked, unasked)))
+}
+
+inline fn create(
+  edit space: Namespace<Int>,
+  path: Str,
+  entry: Entry<Int>,
+  make_parents: Bool,
+) -> Problem? {
+  match entry {
+    :folder => space.create_folder(path, make_parents)
+    :value(value) => space.create_value(path, value, make_parents)
+    :link(target) => space.create_link(path, target, make_parents)
+  } catch problem {
+    return problem
+  }
+
+  none
+}
+
+pub fn asking_is_harmless_to_move(
+  space: Namespace<Int>,
+  path: Str,
+  new_path: Str,
+) -> ProofOnly<Bool> {
+  claim result
+
+  var asked = copy space, unasked = copy space
+  is_same = move(edit asked, path, new_path, true) == move(edit unasked, path, new_path, false)
+  proof_only(space.lacks_parent(new_path) or (is_same and identical(asked, unasked)))
+}
+
+inline fn move(
+  edit space: Namespace<Int>,
+  path: Str,
+  new_path: Str,
+  make_parents: Bool,
+) -> Problem? {
+  space.move(path, new_path, make_parents) catch problem { return problem }
+  none
+}
+
+// A move that doesn't ask for parents takes no ids, so it can't run out of them.
+pub fn plain_move_never_panics(take space: Namespace<Int>, path: Str, new_path: Str) {
+  claim never panics
+
+  space.move(path, new_path)
 }

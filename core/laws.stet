@@ -1,10 +1,10 @@
 // What follows from the plain lookup. None of this is built.
 import ./paths { Part, is_name, parts_of, spelled, spelling_reads_back }
-import ./plain { Position, point_of, shown }
+import ./plain { Position, first_missing, is_missing, point_of, shown }
 import ./tree {
   Id, Sighting, Tree, change_spares_route, ends_with, ids_of, moved_is_off_route, on_route,
   on_top_route, removal_spares_route, same_layers_go_on, top_route_goes_on, top_route_is_route,
-  trail_is_route, route_has_no_repeats, trail_starts_once,
+  parents_extend_route, trail_is_route, route_has_no_repeats, trail_starts_once,
 }
 
 // The parts that name these entries.
@@ -230,6 +230,74 @@ pub proof fn last_name_is_kept<T: Owned>(
   }
 }
 
+// A lookup stops with just `rest` left, and none of it taken, if the parts before it are found and
+// it can't be started. It stops that way only if they're found.
+proof fn rest_is_untaken<T: Owned>(
+  tree: Tree<T>,
+  start: Position,
+  rest: [Part],
+  links_left: Int,
+  own: Int,
+) {
+  require not start.keeps_last and 0 < rest.size <= own <= start.parts.size + rest.size
+  decreases (max(0, links_left), start.parts.size)
+
+  whole = extended(start, rest, false)
+  (end, untaken) = (whole.end(tree, links_left), whole.untaken(tree, links_left, own))
+  claim if start.found(tree, links_left) is some(route)
+      and not Position { route, parts: rest }.can_go_on(tree) {
+    end == Position { route, parts: rest } and untaken == rest.size
+  }
+
+  claim if untaken == rest.size and end.parts.size == rest.size {
+    start.found(tree, links_left) == end.route and end.parts == rest
+  }
+
+  unfold whole.end(tree, links_left)
+  unfold whole.untaken(tree, links_left, own)
+  unfold start.end(tree, links_left)
+  if not start.parts.is_empty() {
+    step_ignores_rest(tree, start, rest, false)
+    fewer = min(own, whole.parts.size - 1)
+    if start.is_at_link(tree) {
+      if links_left > 0 {
+        rest_is_untaken(tree, start.next(tree), rest, links_left - 1, fewer)
+      }
+    } else if start.can_go_on(tree) {
+      rest_is_untaken(tree, start.next(tree), rest, links_left, fewer)
+    }
+  }
+}
+
+// A path has a missing name just when its lookup stops at one, with only its own parts left.
+pub proof fn missing_name_stops_lookup<T: Owned>(tree: Tree<T>, parts: [Part], limit: Int) {
+  start = Position { parts }
+  end = start.end(tree, limit)
+  claim if end.is_at_missing(tree) and start.untaken(tree, limit, parts.size) == end.parts.size {
+    at = parts.size - end.parts.size
+    first_missing(tree, parts, limit) == at
+      and Position { parts: parts[..at] }.found(tree, limit) == end.route
+  } else {
+    first_missing(tree, parts, limit) is none
+  }
+
+  prove every at in 0..parts.size {
+    is_missing(tree, parts, at, limit)
+        == (end.is_at_missing(tree)
+          and start.untaken(tree, limit, parts.size) == end.parts.size
+          and at == parts.size - end.parts.size)
+      and (not is_missing(tree, parts, at, limit)
+        or Position { parts: parts[..at] }.found(tree, limit) == end.route)
+  } by {
+    prove extended(Position { parts: parts[..at] }, parts[at..], false) == start
+    rest_is_untaken(tree, Position { parts: parts[..at] }, parts[at..], limit, parts.size)
+  }
+
+  if end.is_at_missing(tree) and start.untaken(tree, limit, parts.size) == end.parts.size {
+    prove is_missing(tree, parts, parts.size - end.parts.size, limit)
+  }
+}
+
 // Whether a path names the last entry on a route, by way of that route.
 pub spec fn reaches<T: Owned>(tree: Tree<T>, path: [u8], route: [Id]) -> Bool {
   opaque
@@ -300,16 +368,18 @@ pub proof fn change_spares_top_paths<T: Owned>(before: Tree<T>, after: Tree<T>, 
   }
 }
 
-// Whether an entry is now under this name at the end of the route `folder`, and all that was seen
-// in the top layers inside it is still seen there, by the same names.
+// Whether an entry is now under this name, in the new parents at the end of the route `existing`,
+// and all that was seen in the top layers inside it is still seen there, by the same names.
 pub spec fn has_new_path<T: Owned>(
   before: Tree<T>,
   after: Tree<T>,
   id: Id,
-  folder: [Id],
+  existing: [Id],
+  parents: [Text],
   name: Text,
 ) -> Bool {
-  names = before.names_of(folder) + [name]
+  folder = existing + before.next_ids(parents.size)
+  names = before.names_of(existing) + parents + [name]
   reaches(after, spelled(names), folder + [id]) and every route: List<Id> {
     every at in 0..route.size {
       if before.is_top_route(route) and route[at] == id {
@@ -323,16 +393,21 @@ pub proof fn move_gives_new_path<T: Owned>(
   before: Tree<T>,
   after: Tree<T>,
   id: Id,
-  folder: [Id],
+  existing: [Id],
+  parents: [Text],
   name: Text,
 ) {
-  require after.has_moved(before, id) and before.is_top_route(folder)
-  require after.child(shown(before, folder), name) == id
-  claim has_new_path(before, after, id, folder, name)
+  require after.has_moved(before, id) and before.is_top_route(existing)
+  require after.has_parents(before, shown(before, existing), parents)
+  require after.child(before.innermost(shown(before, existing), parents.size), name) == id
+  claim has_new_path(before, after, id, existing, parents, name)
 
-  moved_is_off_route(before, after, id, folder)
-  change_spares_route(before, after, id, folder)
-  names = before.names_of(folder) + [name]
+  moved_is_off_route(before, after, id, existing, parents)
+  change_spares_route(before, after, id, existing)
+  parents_extend_route(before, after, existing, parents, parents.size)
+  folder = existing + before.next_ids(parents.size)
+  names = before.names_of(existing) + parents + [name]
+  top_route_goes_on(after, folder, id)
   prove after.is_top_route(folder + [id]) and after.names_of(folder + [id]) == names
   path_reaches_top_route(after, folder + [id])
   prove every route: List<Id> {

@@ -31,9 +31,9 @@ spec fn takes<T: Owned>(
     and every earlier in 0..steps { after(tree, start, earlier).parts.size > spare }
 }
 
-// Whether the lookup finds nothing, however many links it may follow.
+// Whether the lookup runs out of links, however many it may follow.
 pub spec fn is_hopeless<T: Owned>(tree: Tree<T>, start: Position) -> Bool {
-  every link_limit: Size { start.found(tree, link_limit) is none }
+  every link_limit: Size { start.end(tree, link_limit).can_go_on(tree) }
 }
 
 // Whether it would go on forever if it had no limit.
@@ -250,7 +250,7 @@ pub proof fn loop_is_hopeless<T: Owned>(
   }
 
   endless_from_earlier(tree, start, here)
-  prove every link_limit: Size { start.found(tree, link_limit) is none } by {
+  prove every link_limit: Size { start.end(tree, link_limit).can_go_on(tree) } by {
     end_can_go_on(tree, start, 0, link_limit)
   }
 }

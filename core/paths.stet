@@ -63,6 +63,7 @@ pub spec fn names_among(parts: [Part]) -> [Text] {
 
 pub fn names_in(parts: [Part]) -> List<Text> {
   claim result == names_among(parts)
+  claim every name in result { parts.has(:name(name)) }
 
   parts.filter_map(part => if part is :name(name) { name } else { none })
 }

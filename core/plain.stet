@@ -101,10 +101,48 @@ pub spec fn Position.parent_steps<T: Owned>(self, tree: Tree<T>, links_left: Int
   if links_left <= 0 { 0 } else { @next(tree).parent_steps(tree, links_left - 1) }
 }
 
+// How many of its last `own` parts it still hasn't taken when it stops.
+pub spec fn Position.untaken<T: Owned>(self, tree: Tree<T>, links_left: Int, own: Int) -> Int {
+  opaque
+
+  decreases (max(0, links_left), @parts.size)
+  claim result <= own
+
+  if not @can_go_on(tree) { return own }
+  fewer = min(own, @parts.size - 1)
+  if not @is_at_link(tree) { return @next(tree).untaken(tree, links_left, fewer) }
+  if links_left <= 0 { own } else { @next(tree).untaken(tree, links_left - 1, fewer) }
+}
+
 // The route to the entry that the lookup finds.
 pub spec fn Position.found<T: Owned>(self, tree: Tree<T>, link_limit: Int) -> List<Id>? {
   end = @end(tree, link_limit)
   if end.parts.is_empty() { end.route } else { none }
+}
+
+// Whether the parts before this one lead to a folder, and this one is a name that it doesn't have.
+pub spec fn is_missing<T: Owned>(tree: Tree<T>, parts: [Part], at: Int, link_limit: Int) -> Bool {
+  0 <= at < parts.size
+    and Position { parts: parts[..at] }.found(tree, link_limit) is some(route)
+    and Position { route, parts: parts[at..] }.is_at_missing(tree)
+}
+
+pub spec fn Position.is_at_missing<T: Owned>(self, tree: Tree<T>) -> Bool {
+  @parts.first() is some(:name(_))
+    and tree.is_folder(shown(tree, @route))
+    and @entry_ahead(tree) is none
+}
+
+pub spec fn first_missing<T: Owned>(tree: Tree<T>, parts: [Part], link_limit: Int) -> Int? {
+  opaque
+
+  claim if result is some(at) {
+    is_missing(tree, parts, at, link_limit)
+  } else {
+    every at in 0..parts.size { not is_missing(tree, parts, at, link_limit) }
+  }
+
+  range_list(0, parts.size).find_where(at => is_missing(tree, parts, at, link_limit))
 }
 
 // Whether this is the reason why the lookup finds nothing.

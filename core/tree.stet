@@ -75,9 +75,9 @@ spec fn is_deeper(depths: [Depth], inner: Id, outer: Id) -> Bool {
   inner < depths.size and outer < depths.size and depths[inner].value > depths[outer].value
 }
 
-// Makes every entry deeper than `folder`, apart from those that enclose it.
-spec fn sunk_below(depths: [Depth], folder: Id, enclosing: Set<Id>) -> [Depth] {
-  drop = (depths.get(folder)?.value else 0) + 1
+// Makes every entry deeper than `folder` by more than `gap`, apart from those that enclose it.
+spec fn sunk_below(depths: [Depth], folder: Id, enclosing: Set<Id>, gap: Size) -> [Depth] {
+  drop = (depths.get(folder)?.value else 0) + gap + 1
   range_list(0, depths.size).map(id => Depth {
     value: depths[id].value + if enclosing.any(other => other == id) { 0 } else { drop },
   })
@@ -406,6 +406,9 @@ pub fn Tree.add(edit self, folder: Id, name: Str, take entry: Entry<T>) {
     and identical(@nodes[id].entry, old entry)
     and every other, _ in @nodes { other == id or (old @nodes).has(other) }
   claim every id, _ in old @nodes { @keeps(old self, id) }
+  claim @child(folder, name) == old @next_id and @next_id == old @next_id + 1
+  claim @nodes[old @next_id].children.is_empty()
+  claim @depths == old @depths + [Depth { value: (old @depths)[folder].value + 1 }]
 
   node_in(edit @nodes, folder).children[name] = @next_id
   @nodes[@next_id] = Node { parent: folder, name, entry }
@@ -418,15 +421,45 @@ pub fn Tree.add(edit self, folder: Id, name: Str, take entry: Entry<T>) {
 pub fn Tree.add_parents(edit self, folder: Id, names: [Text]) -> Id {
   proved require @is_folder(folder) and every name in names { is_name(name) }
   proved require if names.first() is some(first) { @child(folder, first) is none }
+  claim result == (old self).innermost(folder, names.size) and @is_folder(result)
+  claim @has_parents(old self, folder, names) and @adds_only(old self, names.size)
+  claim every id, _ in old @nodes { @keeps(old self, id) }
+  claim if names.is_empty() {
+    identical(self, old self)
+  } else {
+    @nodes[result].children.is_empty()
+  }
+
+  claim (old @depths).is_prefix_of(@depths) and @depth(result) == @depth(folder) + names.size
 
   var inner = folder
-  for name in names {
+  for at, name in names {
+    invariant @next_id == old @next_id + at
+    invariant inner == (old self).innermost(folder, at) and @is_folder(inner)
+    invariant @has_parents(old self, folder, names[..at]) and @adds_only(old self, at)
+    invariant every id, _ in old @nodes { @keeps(old self, id) }
+    invariant if at == 0 { identical(self, old self) } else { @nodes[inner].children.is_empty() }
+    invariant (old @depths).is_prefix_of(@depths) and @depth(inner) == @depth(folder) + at
+
     id = @next_id
     @add(inner, name, :folder)
     inner = id
   }
 
   inner
+}
+
+// Whether these parents can be added to a folder, and this name to the innermost.
+pub spec fn Tree.has_room(self, folder: Id, parents: [Text], name: Text) -> Bool {
+  @is_folder(folder)
+    and @child(folder, parents.first() else name) is none
+    and is_name(name)
+    and every parent in parents { is_name(parent) }
+}
+
+// The ids of the next entries that are added.
+pub spec fn Tree.next_ids(self, count: Int) -> [Id] {
+  range_list(0, count).map(i => @innermost(root, i + 1))
 }
 
 // Whether this id goes to one of the next `count` entries that are added.
@@ -590,8 +623,7 @@ pub spec fn Tree.adds_only(self, before: Tree<T>, count: Int) -> Bool {
 // nothing, if that would put a folder inside itself.
 pub fn Tree.move(edit self, id: Id, folder: Id, parents: [Text], name: Str) -> Bool {
   proved require @nodes.has(id) and id != root
-  proved require @is_folder(folder) and @child(folder, parents.first() else name) is none
-  proved require is_name(name) and every parent in parents { is_name(parent) }
+  proved require @has_room(folder, parents, name)
   claim if not result { identical(self, old self) }
   claim result or (old self).would_enclose_itself(id, folder)
   claim if result { @has_parents(old self, folder, parents) }
@@ -608,12 +640,12 @@ pub fn Tree.move(edit self, id: Id, folder: Id, parents: [Text], name: Str) -> B
     return false
   }
 
+  @depths = proof_only(sunk_below(@depths, folder, enclosing, parents.size))
   new_folder = @add_parents(folder, parents)
   old_folder = replace(edit node_in(edit @nodes, id).parent, new_folder)
   old_name = replace(edit node_in(edit @nodes, id).name, name)
   node_in(edit @nodes, old_folder).children.swap_remove(old_name)
   node_in(edit @nodes, new_folder).children[name] = id
-  @depths = proof_only(sunk_below(@depths, folder, enclosing))
   true
 }
 
@@ -632,7 +664,7 @@ pub fn Tree.mount(edit self, cover: Cover, point: Id) -> Bool {
     folder = @node(point).parent
     enclosing = @enclosing(folder)
     if enclosing.has(cover.source) { return false }
-    @depths = proof_only(sunk_below(@depths, folder, enclosing))
+    @depths = proof_only(sunk_below(@depths, folder, enclosing, 0))
   }
 
   @mounts.push(point, cover)

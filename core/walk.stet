@@ -145,8 +145,20 @@ pub fn Walk.follow<T: Owned>(edit self, tree: Tree<T>, parts: [Part], last_link:
     @parent_steps == min(start.parent_steps(tree, limit), most_counted)
   }
 
+  // It stops at a missing name's folder, and can tell whether that name is one of these parts.
+  claim if fails :missing(_) {
+    end = start.end(tree, limit)
+    @route == end.route
+      and if @own_parts_left() is some(left) {
+        left + 1 == end.parts.size and start.untaken(tree, limit, parts.size) == end.parts.size
+      } else {
+        start.untaken(tree, limit, parts.size) < end.parts.size
+      }
+  }
+
   if parts.first() is not some(:root) { @go_to_root(tree) }
   @schedule(parts)
+  proof own_tasks_are_parts(@tasks)
   proof loops.leads_to_itself(tree, start, 0)
   proof parts_open_nothing(tree, start, [], @tasks, [], parts.size)
   while @tasks.pop() is some(task) {
@@ -160,6 +172,8 @@ pub fn Walk.follow<T: Owned>(edit self, tree: Tree<T>, parts: [Part], last_link:
       @parent_steps + @as_plain(last_link).parent_steps(tree, limit - @followed_links.size),
       most_counted,
     )
+    invariant start.untaken(tree, limit, parts.size)
+      == @as_plain(last_link).untaken(tree, limit - @followed_links.size, own_in(@tasks))
     invariant loops.leads_to(tree, start, @as_plain(last_link), 0)
     invariant are_open(
       tree,
@@ -179,6 +193,8 @@ pub fn Walk.follow<T: Owned>(edit self, tree: Tree<T>, parts: [Part], last_link:
         proof unfold here.links(tree, limit - @followed_links.size)
         proof unfold here.parent_steps(tree, limit - @followed_links.size)
         spec (tasks, open) = (@tasks, @open_links.keys())
+        proof unfold here.untaken(tree, limit - @followed_links.size, own_in(tasks + [task]))
+        proof own_tasks_are_parts(tasks)
         proof loops.leads_on(tree, start, here, 0, 0)
         proof stay_open(tree, here, tasks, open, here.parts.size, here.parts.size - 1)
         proof if here.is_at_link(tree) {
@@ -259,6 +275,8 @@ fn Walk.take_part<T: Owned>(edit self, tree: Tree<T>, part: Part, last_link: Las
       else => here.is_dead_end(tree, problem)
     }
   }
+
+  claim if fails :missing(_) { @route == old @route and @tasks == old @tasks }
 
   folder = @folder(tree)
   match part {

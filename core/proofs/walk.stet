@@ -33,6 +33,18 @@ spec fn parts_in(tasks: [Task]) -> [Part] {
   (if last is :part(part) { [part] } else { [] }) + parts_in(tasks[..tasks.size - 1])
 }
 
+// How many tasks are the path's own parts. A link's target goes after the task that closes it.
+spec fn own_in(tasks: [Task]) -> Int {
+  tasks.find_where(task => task is :close_link(_)) else tasks.size
+}
+
+proof fn own_tasks_are_parts(tasks: [Task]) {
+  claim own_in(tasks) <= parts_in(tasks).size
+  claim if own_in(tasks) == tasks.size { parts_in(tasks).size == tasks.size }
+
+  if not tasks.is_empty() { own_tasks_are_parts(tasks[..tasks.size - 1]) }
+}
+
 // Where the plain lookup would be at this point.
 spec fn Walk.as_plain(self, last_link: LastLink) -> Position {
   Position { route: @route, parts: parts_in(@tasks), keeps_last: last_link is :keep }
