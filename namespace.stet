@@ -438,6 +438,7 @@ pub fn Namespace.move(edit self, path: Str, new_path: Str, make_parents: Bool = 
       laws.move_gives_new_path(old @tree, @tree, id, site.route, site.parents, site.name)
     }
 
+    // The other paths stay, since every other entry keeps its folder and its name.
     laws.change_spares_top_paths(old @tree, @tree, id)
   }
 }

@@ -253,9 +253,6 @@ proof fn rest_is_untaken<T: Owned>(
     start.found(tree, links_left) == end.route and end.parts == rest
   }
 
-  unfold whole.end(tree, links_left)
-  unfold whole.untaken(tree, links_left, own)
-  unfold start.end(tree, links_left)
   if not start.parts.is_empty() {
     step_ignores_rest(tree, start, rest, false)
     fewer = min(own, whole.parts.size - 1)
@@ -289,12 +286,7 @@ pub proof fn missing_name_stops_lookup<T: Owned>(tree: Tree<T>, parts: [Part], l
       and (not is_missing(tree, parts, at, limit)
         or Position { parts: parts[..at] }.found(tree, limit) == end.route)
   } by {
-    prove extended(Position { parts: parts[..at] }, parts[at..], false) == start
     rest_is_untaken(tree, Position { parts: parts[..at] }, parts[at..], limit, parts.size)
-  }
-
-  if end.is_at_missing(tree) and start.untaken(tree, limit, parts.size) == end.parts.size {
-    prove is_missing(tree, parts, parts.size - end.parts.size, limit)
   }
 }
 

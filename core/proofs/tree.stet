@@ -156,7 +156,6 @@ proof fn on_parents<T: Owned>(
   claim after.nodes[id].parent == before.innermost(folder, count - 1)
   claim after.depth(id) > after.depth(folder)
 
-  prove after.nodes.get(id) is some(node) and node.name == parents[count - 1]
   if count > 1 { on_parents(before, after, folder, parents, count - 1) }
 }
 
@@ -195,7 +194,6 @@ proof fn route_ranks_above<T: Owned>(
   claim after.rank(route[at]) < after.rank(id)
 
   on_top_route(before, route, at)
-  prove after.nodes.has(route[at])
 
   if at == route.size - 1 {
     own_layers_are_deeper(after, route[at])
