@@ -860,7 +860,7 @@ fn Namespace.walk_to_missing(self, parts: [Part], make_parents: Bool) -> (Walk, 
   walk.follow(@tree, parts) catch problem {
     if not make_parents or problem is not :missing(_) { fail problem }
     left = walk.own_parts_left() else fail problem
-    missing = parts[parts.size - left - 1..]
+    missing = parts.last_items(left + 1)
     if missing.has(:up) { fail problem }
     return (walk, paths.names_in(missing))
   }
