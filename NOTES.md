@@ -65,16 +65,11 @@ An overlay is a mount, so these rules and those below cover both kinds.
   `unmount` too.
 - A folder that's only overlaid on itself has one layer, so it can be a source.
 - An overlay may cover a folder that holds its source, which is then seen at its own path too.
-- A mount that's refused because its point is a layer higher up its path names the point, by its
-  canonical path, even if the source would go inside itself too. A source that's missing, isn't a
-  folder or has several layers is still reported first.
+- A point that's a layer higher up its path is named even if the source would go inside itself too.
+  A source that's missing, isn't a folder or has several layers is still reported first.
 
 ### Missing parents
-- Creating and moving make missing parents when I ask: the first missing name in the path that I
-  gave, and each later one but the last. A name in a link's target is never made.
-- The first new folder goes where creating it alone would put it, or gives that problem.
-- A `..` after the first missing name is refused as `:missing`, even where that name would be
-  read-only.
+- A `..` after the first missing name is reported before that name's being read-only is.
 - A path that ends in `.` or `..` is still refused as `:no_name`, even after a missing name.
 - Both paths of a move, and the path to create, are read before any folder is made. So if a new folder
   hides a link that the path went through, the entry still goes inside that folder, though the same

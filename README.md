@@ -42,13 +42,13 @@ demo/main.stet is a longer example, which also shows an overlay, a loop and unlo
 | Call | What it does |
 |-|-|
 | `Namespace<T>.new(link_limit = 40)` | Makes an empty namespace for values of type T. A copy of it is a snapshot. |
-| `create_folder(path)`, `create_value(path, value)`, `create_link(path, target)` | Adds an entry under a free name, in a folder that exists. |
+| `create_folder(path)`, `create_value(path, value)`, `create_link(path, target)` | Adds an entry under a free name. Its folder has to exist, unless you add `make_parents: true`. |
 | `resolve(path)` | Returns the `entry`, its canonical `path`, its `stored_path` and the `steps` taken. |
 | `inspect(path)` | The same, but if the last name is a link, returns the link itself. |
 | `explain(path)` | Returns the steps as far as they get, even if the path leads nowhere. |
 | `get(path)`, `replace(path, value)` | Reads a value without copying it, or swaps in a new one. |
 | `list(path)` | Returns a folder's names, in byte order. |
-| `move(path, new_path)` | Moves or renames an entry. The new path has to be free. |
+| `move(path, new_path)` | Moves or renames an entry. The new path has to be free, and gets its missing folders with `make_parents: true`. |
 | `remove(path)`, `remove_all(path)` | Removes a value, a link or an empty folder. `remove_all` takes a full folder too. |
 | `mount(source, point)`, `unmount(point)`, `mounts()` | Shows one folder in place of another, undoes the latest mount there, or lists them all. |
 | `overlay(source, point)` | Mounts a folder on top of another, and lets the rest show through. |
@@ -68,6 +68,19 @@ A call fails with a `Problem`, such as `:missing(path)`, `:link_loop(links)` or
 - An ordinary mount hides the covered folder's entries, and changes made through it go to the source.
   An entry's `stored_path` is its path with nothing mounted, so it tells whether two paths share one.
 
+## Missing parents
+`create_value("/pack/tex/ui/button", 5, make_parents: true)` makes /pack/tex and /pack/tex/ui if
+they're missing. `create_folder`, `create_link` and `move` take the same option.
+
+- The path is read as usual up to its first missing name. That name, and each later one but the last,
+  becomes a new folder inside the one before. They're ordinary folders, and stay when they're emptied.
+- The first new folder goes where creating it alone would put it, or gives that problem, such as
+  `:read_only`. A refused call makes no folder.
+- Only names in your own path are made, so a link on the way that leads nowhere is still refused. A
+  `..` after the first missing name is refused as `:missing` too.
+- The last name still has to be free, even for a folder.
+- Only a move's new path gets parents. The entry that moves is the one that was named before the call.
+
 ## Overlays
 After `overlay("/mod", "/game")`, /game has the mod's entries, and the game's own wherever the mod has
 none. So the game's links find the mod's textures. An overlay is a mount: it has the same checks and
@@ -84,7 +97,7 @@ result, joins the same stack and is undone in the same two ways. Its `Mount` has
   top-layer entry reveals what it hid.
 - A layer can still be changed by another path, such as its own, and the overlay shows that at once.
 - A folder with `:several_layers` can't be a source. A point can't be a layer of a folder higher up
-  its own path, which is refused as `:inside_itself`.
+  its own path, which is refused as `:inside_itself` with the point's canonical path.
 
 ## Which way to unmount
 - Use `unmount(path)` to take off whatever is on top at a path that you can see, such as the one that
@@ -102,7 +115,8 @@ folder has moved.
 path, so the memory of `resolve`, `inspect` and `explain` grows with the square of the depth, to
 about 25 MB of text at 5,000 one-letter levels, and 2.3 GB in all at 40,000. Use `get` to go deeper.
 `move` and `mount` visit every folder and mount that the destination is inside, and `unmount` reads
-its point's mounts. `undo_mount` reads its two paths and its point's mounts, and no others.
+its point's mounts. `undo_mount` reads its two paths and its point's mounts, and no others. With
+`make_parents` a path is still read just once, and 100,000 values three folders deep take 0.1 s.
 
 `audit` usually looks up each link once, however many mounts show it. If the lookup has k `..` steps,
 it's repeated for each way that mounts lead down the last k levels to the link's folder. A broken
@@ -147,7 +161,13 @@ are, and what's read-only. "Mount" covers overlays too.
   of the last mount that its path crosses.
 - Creating is accepted just when no layer of an existing folder has the name, it wouldn't be read-only,
   and a link's target isn't empty. It adds just that entry, to the top layer, and loses and overwrites
-  nothing. No other call adds an entry. `replace` changes only the value that the path leads to.
+  nothing. `replace` changes only the value that the path leads to.
+- With `make_parents`, a path is also free if one of its own names before the last is missing from a
+  folder that exists, wouldn't be read-only, and has no `..` after it. Creating or moving then adds
+  just the missing folders, each inside the one before from that folder's top layer down, and the entry
+  goes in the innermost. Nothing else ever adds an entry.
+- If no parent is missing, `make_parents` changes neither the outcome nor the problem. A move without
+  it never panics, even on the check for ids.
 - A move puts the entry in its new folder's top layer, and nothing is lost or overwritten. Among paths
   that don't fall through to a lower layer, it's at its new one, with all that was seen inside it, and
   every canonical one that didn't pass through it still names what it did.
@@ -193,4 +213,4 @@ are, and what's read-only. "Mount" covers overlays too.
 The tests have examples of each, and compare random changes and lookups with a model in
 tests/model.tests, which shares no code with the package or the plain lookup. tests/packs.tests
 audits mounts and overlays within each other. test/large.stet runs namespaces 200,000 entries wide or
-deep, undoes that many mounts, and overlays 100 mods on a game.
+deep, undoes that many mounts, makes that many parents at once, and overlays 100 mods on a game.
