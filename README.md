@@ -154,49 +154,57 @@ are, and what's read-only. "Mount" covers overlays too.
   true reason, and lists nothing else.
 - Without overlays, every folder has one layer and nothing is read-only.
 
-**Changing**
+**Changing entries**
 - A refused change changes nothing.
 - No call creates, replaces, moves or removes an entry at a path where it's read-only, or moves or
-  removes a folder that merges with a lower one. What isn't read-only is stored under the top source
-  of the last mount that its path crosses.
-- Creating is accepted just when no layer of an existing folder has the name, it wouldn't be read-only,
-  and a link's target isn't empty. It adds just that entry, to the top layer, and loses and overwrites
-  nothing. `replace` changes only the value that the path leads to.
-- With `make_parents`, a path is also free if one of its own names before the last is missing from a
-  folder that exists, wouldn't be read-only, and has no `..` after it. Creating or moving then adds
-  just the missing folders, each inside the one before from that folder's top layer down, and the entry
-  goes in the innermost. Nothing else ever adds an entry.
+  removes a folder that merges with a lower one. A change through mounts goes to the top source of the
+  last one that its path crosses.
+- Creating is accepted just when the path is free, and a link's target isn't empty. A path is free if
+  its folder exists, no layer has its name, and it wouldn't be read-only. Creating adds just that
+  entry, to the top layer, and loses and overwrites nothing.
+- With `make_parents`, a path is also free if its first missing name is free, and has no `..` after
+  it. That name has to be in the path itself, and not in a link's target. Creating or moving then adds
+  just the missing folders, each inside the one before, and the entry goes in the innermost. Nothing
+  else ever adds an entry.
 - If no parent is missing, `make_parents` changes neither the outcome nor the problem. A move without
   it never panics, even on the check for ids.
-- A move puts the entry in its new folder's top layer, and nothing is lost or overwritten. Among paths
-  that don't fall through to a lower layer, it's at its new one, with all that was seen inside it, and
-  every canonical one that didn't pass through it still names what it did.
-- `remove` takes the entry that `inspect` finds at that path, and leaves every other entry as it was,
-  so a link's target stays. Given an entry's name, it only refuses what's read-only or merged, and a
-  folder that has entries or that a mount needs.
-- `remove_all` takes that same entry, and others only if their own folder goes. It accepts the name of
-  any link or value that isn't read-only.
+- `replace` changes only the value that the path leads to.
+- A move puts the entry in its new folder's top layer, and nothing is lost or overwritten. The entry
+  and all that's in it are found under its new canonical path, and canonical paths that didn't pass
+  through it still name what they did. That leaves out paths that fall through to a lower layer, which
+  a move may hide or reveal.
 - No folder is ever inside itself, even by way of mounts, hidden or not, with overlays counted as
   ordinary ones. Apart from read-only and merged entries, that's the only reason to refuse a move to a
-  free name. No mount loses a folder.
-- A mount of two folders is refused just for that reason, a source with several layers, or a point
-  that's a layer higher up its path.
+  free path.
+- `remove` takes the entry that `inspect` finds at that path, and leaves every other entry as it was,
+  so a link's target stays. If the path ends in a name that exists, it only refuses what's read-only or
+  merged, and a folder that has entries or that a mount needs.
+- `remove_all` takes that same entry, and nothing that's stored outside it. It accepts any link or
+  value that isn't read-only.
+
+**Mounting**
+- Mounting one folder over another is refused just when a folder would be inside itself, the source
+  has several layers, or the point is a layer higher up its own path.
 - `mount` and `overlay` add one mount of their kind to the point, whose top layer is then the source,
   and `unmount` takes the latest off. None changes any entry or another point's mounts. Unmounting
   straight afterward, by the path that was returned, always works and restores what was there.
 - `undo_mount` takes the latest mount of that source and kind off that point. The others keep their
-  order, and no entry or other point's mounts change. Only these four calls change any mounts.
+  order, and no entry or other point's mounts change.
+- Only those four calls change any mounts, and a mount's source and point are never removed.
 - `mounts` lists every mount by its kind and stored paths, and nothing else. `undo_mount` accepts just
   what it lists, and refuses anything else as `:no_such_mount`, with the `Mount` as it was given.
 - The mount that a refused `remove` or `remove_all` names can be undone at once.
 
 **Where the proofs stop**
-- They're checked for values of Int, and for the demo's type in the calls that it makes. A project
-  that imports the package proves some of them again for its own type, which takes about a
-  minute the first time. test/importer.sh releases such a project, and slow/importer.sh four more.
+- A change reads its paths before it changes anything, so the path that you gave may not lead to the
+  entry afterward. That happens if the change moves or hides something that the path went through, as
+  in moving the link `/cur` to `/cur/old`.
+- The proofs are checked for values of Int or of the demo's type, and not for every type. A project
+  that imports the package proves some of them again for its own type, which takes about a minute the
+  first time. test/importer.sh releases such a project, and slow/importer.sh four more.
 - The plain lookup and the merging are definitions, so nothing proves them right. They share the
   tree's smallest readers with the code: `child`, `shown_at`, `is_folder` and `covers_on`.
-- They suppose that memory doesn't run out, and don't say how long a call takes.
+- The proofs suppose that memory doesn't run out, and don't say how long a call takes.
 
 ## What's only tested
 - Traces, the `stored_path` of a lookup, and all that `explain` returns.
@@ -207,7 +215,7 @@ are, and what's read-only. "Mount" covers overlays too.
 - Which problem `get`, `list` or a refused change other than `undo_mount` gives, and how a problem is
   worded.
 - What a move does to the paths that fall through to a lower layer.
-- That `remove_all` accepts a full folder that no mount needs.
+- That `remove_all` accepts a full folder that no mount needs, and takes all that's in it.
 - That the audit is in order, that it and `list` repeat nothing, and that it skips needless paths.
 
 The tests have examples of each, and compare random changes and lookups with a model in
