@@ -36,3 +36,56 @@
    `/hd` over `/game/snd`. Then create `/mod/snd/fx/boom` with parents. `/game/snd` still shows /hd's
    entries, but unmounting it gives "nothing is mounted over /game/snd". It's still listed, for
    `undo_mount`.
+
+## 2027-01-07, at 59e9e3c: two bugs
+
+**Bug 1. A project can't be released if it moves entries and its values are Ints from 1 up.** In a new
+project that has added the package, run `stet release` on this:
+```stet
+import local/namespace { Namespace }
+
+type Port = Int where 1 <= it <= 65535
+
+fn main() {
+  var config = Namespace<Port>.new()
+  config.create_value("/port", 443)
+  config.move("/port", "/https")
+  Console.print("{config.get("/https")}")
+}
+```
+- It should be released, and print 443, as `stet run` does. The package is for other programs to
+  import, README.md offers it for any type of value, and its own example stores ports.
+- It gives "release: FAILED: 3 claims aren't proved", at lines 65, 634 and 635 of the package's
+  core/tree.stet, each for `Tree.move<Port>`. `stet prove` fails too. It happens every time, even with
+  an empty cache on an idle machine, and no line that it names is the importer's.
+- So do `Int where 1 <= it <= 100` and `Int where it > 0`. The release passes without the `move`, or
+  with `0 <= it <= 65535`, `Port?` or a record that holds a Port.
+
+**Bug 2, a lesser one. Unloading packs in the way that the demo shows takes minutes.** For each I below
+20,000, create five values in `/mods/mI/tex` and the folder `/game/mI`, and mount `/mods/mI` over that.
+Then unload `/mods` by the demo's `unload`, which undoes the mount that `remove_all` names and tries
+again.
+- It should take seconds at most. README.md gives `undo_mount` for the mount that stops a removal,
+  points to that demo for unloading, and names no such cost. The tickets use these sizes, 100,000 values
+  and 20,000 mounts. Undoing the same mounts from `mounts()` and then removing `/mods` takes 0.1 s.
+- It took 191 s, and the result was right. With the points inside `/mods` and 20 values a mod, it took
+  0.4 s for 1,000 mods, 25 s for 5,000 and 101 s for 10,000.
+
+**What else I tried**, where the last review didn't look, and found nothing wrong:
+- Releases with some twenty more kinds of value, such as other ranges, an array, a stored function, a
+  Decimal and a type with a claim, and one under `must only panic explicitly`.
+- A library that wraps the package, released for Python, JavaScript and Wasm. The three gave the same
+  answers to 720,000 random calls, with link limits up to 2^40. Listings and audits stayed in byte
+  order, even for names that UTF-16 sorts the other way.
+- Replaying the 58,000 traces of those runs that led somewhere. Each step followed from the one
+  before, and ended at the path that `resolve` gave.
+- Ten million creates and removes in one folder (7 s, under 1 MB), and auditing 1,000 users' overlays
+  on one base of 100,000 values (0.2 s).
+
+**For the owner to decide.** README.md allows both. The last review's four points are still open.
+1. **Moving and mounting slow down inside a folder that's mounted widely.** Renaming 100,000 values in
+   a folder takes 0.1 s if it's mounted once, 4 s at 1,000 points and 67 s at 10,000. And 5,000 packs
+   that each mount five others take 0.05 s if dependencies are mounted first, but 3 s the other way.
+2. **Links multiply a trace's memory,** where README.md only gives its growth with depth. At 5,000
+   levels it gives 25 MB, but a chain of 39 links with absolute targets there takes `resolve` 7 s and
+   1.5 GB.
