@@ -11,6 +11,15 @@ trap 'rm -rf "$scratch"' EXIT
 "$package/test/importer.sh" 'List<F64>' '[1.0]'
 "$package/test/importer.sh" '(Bool, u8?)' '(true, none)'
 
+# A range adds facts to each proof that reads a value, and more of them if it leaves out 0.
+"$package/test/importer.sh" 'Int where 1 <= it <= 65535' 443
+"$package/test/importer.sh" 'Int where 1 <= it <= 100' 1
+"$package/test/importer.sh" 'Int where it > 0' 1
+"$package/test/importer.sh" 'Int where it < 0' -1
+"$package/test/importer.sh" 'Int where 0 <= it <= 65535' 0
+"$package/test/importer.sh" 'F64 where it > 0.0' 1.5
+"$package/test/importer.sh" 'Text where 1 <= it.size <= 20' '"x"'
+
 cd "$scratch"
 stet new app tool empty >/dev/null
 cd app

@@ -20,9 +20,10 @@ cat >src/main.stet <<END
 import local/namespace { Namespace }
 
 pub type Setting = number(F64) | group(List<Setting>)
+pub type Value = $type
 
 fn main() {
-  var space = Namespace<$type>.new()
+  var space = Namespace<Value>.new()
   space.create_folder("/a")
   space.create_value("/a/x", $value)
   space.create_link("/link", "a/x")
