@@ -642,11 +642,25 @@ pub fn Tree.move(edit self, id: Id, folder: Id, parents: [Text], name: Str) -> B
 
   @depths = proof_only(sunk_below(@depths, folder, enclosing, parents.size))
   new_folder = @add_parents(folder, parents)
-  old_folder = replace(edit node_in(edit @nodes, id).parent, new_folder)
+  @relist(id, new_folder, name)
+  true
+}
+
+// Takes an entry out of its folder, and lists it in this one. As a part of `move`, this is too long
+// a proof for some importers' types.
+fn Tree.relist(edit self, id: Id, folder: Id, name: Str) {
+  proved require @nodes.has(id) and id != root
+  proved require @is_folder(folder) and @child(folder, name) is none and is_name(name)
+  proved require is_deeper(@depths, id, folder)
+  proved require every cover in @mounts.covers_on(id) { is_deeper(@depths, cover.source, folder) }
+  claim @child(folder, name) == id
+  claim @nodes.has(id) and identical(@nodes[id].entry, (old @nodes)[id].entry)
+  claim @keeps_all_but(old self, id) and @adds_nothing(old self)
+
+  old_folder = replace(edit node_in(edit @nodes, id).parent, folder)
   old_name = replace(edit node_in(edit @nodes, id).name, name)
   node_in(edit @nodes, old_folder).children.swap_remove(old_name)
-  node_in(edit @nodes, new_folder).children[name] = id
-  true
+  node_in(edit @nodes, folder).children[name] = id
 }
 
 // Returns false, and changes nothing, if that would put a folder inside itself.
