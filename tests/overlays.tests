@@ -220,9 +220,46 @@ test "a read-only folder may be a source or a point, and the first of merged fol
   expect space.replace("/hd/s", "4") == "3" and space.get("/game/snd/s") == "4"
 }
 
-test "only the first of merged folders is unmounted" {
-  var space = build(["/g/", "/g/d/", "/m/", "/m/d/", "/x/", "/x on /g/d", "/m on /g"])
-  expect space.unmount("/g/d") fails :not_mounted("/g/d")
+// A game's sounds, two packs that could cover them and an empty mod, and then these lines.
+fn sounds(lines: [Str]) -> Namespace<Text> {
+  start: List<Str> = [
+    "/game/", "/game/snd/", "/hd/", "/live/", "/mod/", "/game/snd/s = 1", "/hd/h = 2",
+    "/live/l = 4",
+  ]
+
+  build(start + lines)
+}
+
+test "a mount can still be unmounted once a higher layer gains a folder of its point's name" {
+  var space = sounds(["/mod on /game", "/hd over /game/snd"])
+  space.create_value("/mod/snd/fx/boom", "3", make_parents: true)
+  expect space.list("/game/snd") == ["fx", "h"]
+
+  space.unmount("/game/snd")
+  expect space.list("/game/snd") == ["fx", "s"]
+  expect space.mounts() == [Mount { source: "/mod", point: "/game", is_overlay: true }]
+  expect refusal(() => space.unmount("/game/snd")) == "nothing is mounted over /game/snd"
+}
+
+test "of merged folders, the first that has a mount is unmounted" {
+  var space = sounds(["/hd over /game/snd", "/mod/snd/", "/mod on /game", "/live on /game/snd"])
+  expect space.mounts().has(Mount { source: "/live", point: "/mod/snd", is_overlay: true })
+  expect space.list("/game/snd") == ["h", "l"]
+
+  space.unmount("/game/snd")
+  expect space.list("/game/snd") == ["h"]
+  space.unmount("/game/snd")
+  expect space.list("/game/snd") == ["s"]
+  expect space.mounts() == [Mount { source: "/mod", point: "/game", is_overlay: true }]
+}
+
+test "a folder that's hidden at a path isn't unmounted there" {
+  var space = sounds([
+    "/hd over /game/snd", "/mod/snd = 5", "/top/", "/top/snd/", "/mod on /game", "/top on /game",
+  ])
+  expect space.list("/game/snd") == []
+  expect refusal(() => space.unmount("/game/snd")) == "nothing is mounted over /game/snd"
+  expect space.mounts().size == 3
 }
 
 test "an overlay may cover a folder that holds its source, which then can't be a point" {
