@@ -550,18 +550,25 @@ pub fn Namespace.unmount(edit self, point: Str) fails Problem {
   claim terminates
   claim never panics
 
-  // It takes the latest mount off the point whenever there is one, and changes nothing else.
-  claim if (old self).route_to(point, :follow) is some(to) {
-    covers = (old @tree).mounts.covers_on(point_of(to))
-    if covers.is_empty() {
-      fails
-    } else {
-      succeeds
-        and @tree.differs_only_over(old @tree, point_of(to))
-        and @tree.mounts.covers_on(point_of(to)) == covers[..covers.size - 1]
-    }
+  // It takes the latest mount off the first folder that has one, and changes nothing else.
+  claim if (old self).route_to(point, :follow) is some(to)
+      and (old @tree).first_mounted((old @tree).merging_at(to)) is some(folder) {
+    covers = (old @tree).mounts.covers_on(folder)
+    succeeds
+      and @tree.differs_only_over(old @tree, folder)
+      and @tree.mounts.covers_on(folder) == covers[..covers.size - 1]
   } else {
     fails
+  }
+
+  // It's never refused where a mount can be seen, and never undoes one that can't be seen there.
+  claim if (old self).route_to(point, :follow) is some(to) {
+    if fails { @tree.shows_no_mount(to) } else {
+      every folder: Id {
+        @tree.mounts.covers_on(folder) == (old @tree).mounts.covers_on(folder)
+          or (old @tree).layers_at(to).has((old @tree).shown_at(folder))
+      }
+    }
   }
 
   walk = @walk(paths.parse(point))

@@ -57,6 +57,14 @@ spec fn Tree.merged(self, layers: [Id], name: Text) -> [Id] {
   @own_layers(id) + if @is_sealed(id) { [] } else { @merged(layers[1..], name) }
 }
 
+// The folders that those layers come from, top first.
+spec fn Tree.merging(self, layers: [Id], name: Text) -> [Id] {
+  first = layers.first() else return []
+  id = @child(first, name) else return @merging(layers[1..], name)
+  if not @is_folder(id) { return [] }
+  [id] + if @is_sealed(id) { [] } else { @merging(layers[1..], name) }
+}
+
 // A layer that comes twice counts only the first time.
 spec fn beneath(top: Id, ids: [Id]) -> [Id] {
   claim every id: Id { result.has(id) == (id != top and ids.has(id)) }
@@ -105,6 +113,34 @@ pub spec fn Tree.layers_at(self, route: [Id]) -> Layers {
 // The entry that a name finds at the end of a route.
 pub spec fn Tree.entry_at(self, route: [Id], name: Text) -> Id? {
   @first_named(@layers_at(route).all(), name)
+}
+
+// The folders that merge at the end of a route, top first.
+pub spec fn Tree.merging_at(self, route: [Id]) -> [Id] {
+  last = route.last() else return [root]
+  node = @nodes.get(last) else return []
+  @merging(@layers_at(route[..route.size - 1]).all(), node.name)
+}
+
+// The first of these folders that has a mount.
+pub spec fn Tree.first_mounted(self, folders: [Id]) -> Id? {
+  claim (result is none) == every id in folders { @mounts.covers_on(id).is_empty() }
+  claim if result is some(id) { folders.has(id) and not @mounts.covers_on(id).is_empty() }
+
+  first = folders.first() else return none
+  if @mounts.covers_on(first).is_empty() { @first_mounted(folders[1..]) } else { first }
+}
+
+// Whether each layer at the end of a route is there under its own name, and has nothing over it.
+pub spec fn Tree.shows_no_mount(self, route: [Id]) -> Bool {
+  every layer in @layers_at(route).all() {
+    @mounts.covers_on(layer).is_empty() and if route.is_empty() {
+      layer == root
+    } else {
+      @is_stored_in(@layers_at(route[..route.size - 1]).all(), layer)
+        and @names_of([layer]) == @names_of(route[route.size - 1..])
+    }
+  }
 }
 
 // Whether this entry's own name finds it in a folder.

@@ -17,7 +17,7 @@ pub data Spot {
   layers: List<Text>,
   higher_layers: List<Text>,  // Those of every folder higher up the path.
   is_read_only: Bool,
-  merges: Bool,  // Whether it merges with a lower folder of its name.
+  merging: List<Text>,  // The folders of its name that merge there, top first.
 }
 
 // How far a lookup has got. The trail has each spot from the root to where it stands.
@@ -62,7 +62,7 @@ fn Model.root(self) -> Spot {
     layers,
     higher_layers: [],
     is_read_only: false,
-    merges: false,
+    merging: ["/"],
   }
 }
 
@@ -79,7 +79,7 @@ fn Model.spot(self, folder: Spot, name: Str) -> Spot {
     layers,
     higher_layers: folder.higher_layers + folder.layers,
     is_read_only: named != on_top or (folder.is_read_only and @mounts_at(folder.named) == []),
-    merges: merged > 1,
+    merging: entries[..merged],
   }
 }
 
@@ -182,7 +182,7 @@ fn Model.slot(self, path: Str, is_taken: Bool) -> Spot fails Problem {
 // Returns a slot that may be changed.
 fn Model.open_slot(self, path: Str, is_taken: Bool) -> Spot fails Problem {
   spot = @slot(path, is_taken)
-  if spot.is_read_only or spot.merges { fail :read_only(spot.path) }
+  if spot.is_read_only or spot.merging.size > 1 { fail :read_only(spot.path) }
   spot
 }
 
@@ -294,8 +294,13 @@ pub fn Model.mount(edit self, source: Str, point: Str, is_overlay: Bool) -> Text
 
 pub fn Model.unmount(edit self, point: Str) fails Problem {
   spot = @find(point)
-  at = @mounts.find_last_where(mount => mount.point == spot.named) else fail :not_mounted(spot.path)
-  _ = @mounts.remove(at)
+  for folder in spot.merging {
+    at = @mounts.find_last_where(mount => mount.point == folder) else continue
+    _ = @mounts.remove(at)
+    return
+  }
+
+  fail :not_mounted(spot.path)
 }
 
 pub fn Model.undo_mount(edit self, mount: Mount) fails Problem {

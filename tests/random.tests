@@ -186,10 +186,24 @@ fn expect_each_can_be_undone(space: Namespace<Int>) {
   }
 }
 
+// Unmounting at any path where folders merge does what the model does.
+fn expect_same_unmounts(space: Namespace<Int>, model: Model, edit coverage: Coverage) {
+  for spot in model.visible().filter(spot => spot.merging.size > 1) {
+    var after = copy space, expected = copy model
+    is_undone = answer_of(() => after.unmount(spot.path)) is :given(_)
+    expect is_undone == (answer_of(() => expected.unmount(spot.path)) is :given(_))
+    expect after.mounts() == expected.mounts.sorted_by(mount => mount.point[..])
+    if is_undone and not model.mounts.any(mount => mount.point == spot.named) {
+      coverage.has_unmounted_below = true
+    }
+  }
+}
+
 data Coverage {
   changes: List<(Change, Problem?)> = [],  // Each that was tried, with its problem if it had one.
   inspected: List<Resolution<Int>> = [],
-  with_parents: List<Change> = [],  // Each that added several entries at once.
+  with_parents: List<Change> = [],    // Each that added several entries at once.
+  has_unmounted_below: Bool = false,  // Whether a mount came off a merging folder but the first.
 }
 
 // Folders with the same names at each level, so that an overlay has something to merge.
@@ -254,6 +268,7 @@ fn play(
 
     expect_same_view(space, model)
     expect_each_can_be_undone(space)
+    expect_same_unmounts(space, model, edit coverage)
     if model.entries.size > entry_count + 1 { coverage.with_parents.push(change) }
     coverage.changes.push((change, if actual is :refused(problem) { problem } else { none }))
   }
@@ -322,6 +337,7 @@ test "random play with overlays meets each of their refusals, and falls through 
   expect outcomes.any(outcome => outcome is (:overlay, some(:inside_itself(_))))
   expect outcomes.any(outcome => outcome is (:undo_overlay, some(:no_such_mount(_))))
   expect coverage.inspected.any(found => found.steps.count(step => step is :fall_through(_)) > 1)
+  expect coverage.has_unmounted_below
 }
 
 test "random play makes parents in each call that can, and meets their refusals" {
