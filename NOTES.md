@@ -21,6 +21,9 @@ None.
 11. When a call that asks for parents is accepted, it has added only the missing folders on its path,
     and the entry that I asked it to create.
 12. If no parent is missing, asking for parents makes no difference.
+13. I'm only told that nothing is mounted over a path if none of the folders that merge there has a
+    mount.
+14. Unmounting takes away one mount, and changes no entry.
 
 An overlay is a mount, so these rules and those below cover both kinds.
 
@@ -61,8 +64,7 @@ An overlay is a mount, so these rules and those below cover both kinds.
 - A taken name, a missing entry and a `replace` of what isn't a value are reported before read-only
   is. Read-only is reported before a mount in use, a full folder or a folder inside itself.
 - `move` checks its entry before its new path, and a mount checks its source before its point.
-- A read-only folder may be a source or a point. Of folders that merge, the point is the first, for
-  `unmount` too.
+- A read-only folder may be a source or a point. Of folders that merge, a new mount goes on the first.
 - A folder that's only overlaid on itself has one layer, so it can be a source.
 - An overlay may cover a folder that holds its source, which is then seen at its own path too.
 - A point that's a layer higher up its path is named even if the source would go inside itself too.

@@ -101,7 +101,8 @@ result, joins the same stack and is undone in the same two ways. Its `Mount` has
 
 ## Which way to unmount
 - Use `unmount(path)` to take off whatever is on top at a path that you can see, such as the one that
-  `mount` just returned. It reads its path like any other call.
+  `mount` just returned. It reads its path like any other call. Of the folders that merge there, it
+  takes the first that has a mount, and undoes its latest. A folder that's hidden there doesn't count.
 - Use `undo_mount(mount)` for one mount in particular, such as the one that stops a removal. It works
   under later mounts, and where no path reaches. Don't give a listed `point` to `unmount`, which may
   find another mount there.
@@ -115,7 +116,7 @@ folder has moved.
 path, so the memory of `resolve`, `inspect` and `explain` grows with the square of the depth, to
 about 25 MB of text at 5,000 one-letter levels, and 2.3 GB in all at 40,000. Use `get` to go deeper.
 `move` and `mount` visit every folder and mount that the destination is inside, and `unmount` reads
-its point's mounts. `undo_mount` reads its two paths and its point's mounts, and no others. With
+the mounts of the folders that merge at its path. `undo_mount` reads its two paths and its point's mounts, and no others. With
 `make_parents` a path is still read just once, and 100,000 values three folders deep take 0.1 s.
 
 `audit` usually looks up each link once, however many mounts show it. If the lookup has k `..` steps,
@@ -185,9 +186,12 @@ are, and what's read-only. "Mount" covers overlays too.
 **Mounting**
 - Mounting one folder over another is refused just when a folder would be inside itself, the source
   has several layers, or the point is a layer higher up its own path.
-- `mount` and `overlay` add one mount of their kind to the point, whose top layer is then the source,
-  and `unmount` takes the latest off. None changes any entry or another point's mounts. Unmounting
-  straight afterward, by the path that was returned, always works and restores what was there.
+- `mount` and `overlay` add one mount of their kind to the point, whose top layer is then the source.
+  `unmount` takes the latest off the first of the merging folders that has one. None changes any entry
+  or another point's mounts. Unmounting straight afterward, by the path that was returned, always works
+  and restores what was there.
+- If its path leads somewhere, `unmount` is only refused if no layer there comes from a mount or has
+  one. The source of the mount that it undoes was a layer there.
 - `undo_mount` takes the latest mount of that source and kind off that point. The others keep their
   order, and no entry or other point's mounts change.
 - Only those four calls change any mounts, and a mount's source and point are never removed.

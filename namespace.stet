@@ -545,7 +545,8 @@ pub fn Namespace.overlay(edit self, source: Str, point: Str) -> ignorable Text f
   @add_mount(source, point, is_overlay: true)
 }
 
-// Undoes the latest mount over a folder, which reveals what that mount covered.
+// Undoes the latest mount over a folder, which reveals what that mount covered. Of folders that
+// merge at this path, that's the first which has a mount.
 pub fn Namespace.unmount(edit self, point: Str) fails Problem {
   claim terminates
   claim never panics
@@ -561,9 +562,17 @@ pub fn Namespace.unmount(edit self, point: Str) fails Problem {
     fails
   }
 
+  // The folder that a new mount goes on comes first.
+  claim if (old self).route_to(point, :follow) is some(to)
+      and not (old @tree).mounts.covers_on(point_of(to)).is_empty() {
+    (old @tree).first_mounted((old @tree).merging_at(to)) == point_of(to)
+  }
+
   // It's never refused where a mount can be seen, and never undoes one that can't be seen there.
   claim if (old self).route_to(point, :follow) is some(to) {
-    if fails { @tree.shows_no_mount(to) } else {
+    if fails {
+      @tree.shows_no_mount(to)
+    } else {
       every folder: Id {
         @tree.mounts.covers_on(folder) == (old @tree).mounts.covers_on(folder)
           or (old @tree).layers_at(to).has((old @tree).shown_at(folder))
@@ -572,7 +581,9 @@ pub fn Namespace.unmount(edit self, point: Str) fails Problem {
   }
 
   walk = @walk(paths.parse(point))
-  if not @tree.unmount(walk.point()) { fail :not_mounted(walk.path(@tree)) }
+  proof tree.mounts_are_seen(@tree, walk.route)
+  folder = walk.mounted_point(@tree) else fail :not_mounted(walk.path(@tree))
+  @tree.unmount(folder)
 }
 
 // Undoes a mount that `mounts` or an `in_use` problem gave, even one that's covered or hidden. Its

@@ -94,6 +94,23 @@ fn Tree.find_among(self, layers: [Id], name: Str) -> Id? {
   none
 }
 
+// Of the folders that merge under this name, returns the first that has a mount.
+pub fn Tree.find_mounted(self, folder: Layers, name: Str) -> Id? {
+  claim result == @first_mounted(@merging(folder.all(), name))
+
+  layers = folder.list()
+  for at, layer in layers {
+    invariant @first_mounted(@merging(folder.all(), name))
+      == @first_mounted(@merging(layers[at..], name))
+
+    id = @child(layer, name) else continue
+    if not @is_folder(id) { return none }
+    if not @mounts.covers_on(id).is_empty() { return id }
+  }
+
+  none
+}
+
 // Returns every layer's names once, in byte order.
 pub fn Tree.names_in(self, folder: Layers) -> List<Text> {
   proved require @has_layers(folder)

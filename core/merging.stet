@@ -59,6 +59,8 @@ spec fn Tree.merged(self, layers: [Id], name: Text) -> [Id] {
 
 // The folders that those layers come from, top first.
 spec fn Tree.merging(self, layers: [Id], name: Text) -> [Id] {
+  claim if @first_named(layers, name) is some(id) and @is_folder(id) { result.first() == id }
+
   first = layers.first() else return []
   id = @child(first, name) else return @merging(layers[1..], name)
   if not @is_folder(id) { return [] }
@@ -117,6 +119,10 @@ pub spec fn Tree.entry_at(self, route: [Id], name: Text) -> Id? {
 
 // The folders that merge at the end of a route, top first.
 pub spec fn Tree.merging_at(self, route: [Id]) -> [Id] {
+  claim if @is_route(route) and @is_folder(route.last() else root) {
+    result.first() == (route.last() else root)
+  }
+
   last = route.last() else return [root]
   node = @nodes.get(last) else return []
   @merging(@layers_at(route[..route.size - 1]).all(), node.name)
@@ -134,12 +140,13 @@ pub spec fn Tree.first_mounted(self, folders: [Id]) -> Id? {
 // Whether each layer at the end of a route is there under its own name, and has nothing over it.
 pub spec fn Tree.shows_no_mount(self, route: [Id]) -> Bool {
   every layer in @layers_at(route).all() {
-    @mounts.covers_on(layer).is_empty() and if route.is_empty() {
-      layer == root
-    } else {
-      @is_stored_in(@layers_at(route[..route.size - 1]).all(), layer)
-        and @names_of([layer]) == @names_of(route[route.size - 1..])
-    }
+    @mounts.covers_on(layer).is_empty()
+      and if route.is_empty() {
+        layer == root
+      } else {
+        @is_stored_in(@layers_at(route[..route.size - 1]).all(), layer)
+          and @names_of([layer]) == @names_of(route[route.size - 1..])
+      }
   }
 }
 

@@ -106,6 +106,19 @@ pub fn Walk.is_at_higher_layer<T: Owned>(self, tree: Tree<T>) -> Bool {
   @layers_along.first_items(@route.size).any(layers => layers.has(@point()))
 }
 
+// Of the folders that merge where the walk stands, returns the first that has a mount.
+pub fn Walk.mounted_point<T: Owned>(self, tree: Tree<T>) -> Id? {
+  proved require @is_in(tree)
+  claim result == tree.first_mounted(tree.merging_at(@route))
+
+  if @route.is_empty() {
+    return if tree.mounts.covers_on(root).is_empty() { none } else { root }
+  }
+
+  above = @layers_along.get(@route.size - 1) else panic("each level has its layers")
+  tree.find_mounted(above, tree.node(@point()).name)
+}
+
 // Returns the canonical path of where the walk stands.
 pub fn Walk.path<T: Owned>(self, tree: Tree<T>) -> Text {
   proved require @is_in(tree)
