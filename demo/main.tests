@@ -1,3 +1,4 @@
+import namespace { Mount }
 import system { FakeLog, FakeStdout }
 
 test "the demo shows a route, an audit, an overlay, a loop, a refusal and an unload" {
@@ -38,4 +39,24 @@ test "the demo shows a route, an audit, an overlay, a loop, a refusal and an unl
     "undoing /winter over /theme",
     "/spring is left over /theme",
   ]
+}
+
+test "20,000 mods are unloaded within a test's time, from either end of their mounts" {
+  var assets = Namespace<Image>.new()
+  for n in 0..20_000 {
+    for value in 0..5 {
+      assets.create_value("/mods/m{n}/tex/{value}", Image { file: "" }, make_parents: true)
+    }
+
+    assets.create_folder("/game/m{n}", make_parents: true)
+    assets.mount("/mods/m{n}", "/game/m{n}")
+  }
+
+  for folder in ["/mods2", "/theme"] { assets.create_folder(folder) }
+  assets.mount("/mods2", "/theme")
+
+  (gone, kept) = each(("/mods", "game"), ("/game", "mods"))
+  with Console = FakeStdout.new() { unload(edit assets, gone) }
+  expect assets.list("/") == [kept, "mods2", "theme"]
+  expect assets.mounts() == [Mount { source: "/mods2", point: "/theme" }]
 }
