@@ -24,6 +24,8 @@ None.
 13. I'm only told that nothing is mounted over a path if none of the folders that merge there has a
     mount.
 14. Unmounting takes away one mount, and changes no entry.
+15. Unloading a folder undoes just the mounts whose source or point is that folder or is stored inside
+    it.
 
 An overlay is a mount, so these rules and those below cover both kinds.
 
@@ -48,7 +50,9 @@ An overlay is a mount, so these rules and those below cover both kinds.
 - A covered entry can still be changed or removed through another mount that shows it, and an unmount
   reveals that change.
 - A mount's source and point can't be removed until it's unmounted, and nor can a folder that holds
-  one.
+  one, except by `unload`.
+- `unload` reads its path, and makes `remove_all`'s other checks, before it undoes anything. It returns
+  a mount as many times as it was made, in no promised order.
 - `mount` returns its point's canonical path, which is the one to unmount by.
 - After `undo_mount` of a lower mount, its point shows what it did before, and later unmounts go on
   as if that mount had never been made.

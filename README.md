@@ -50,6 +50,7 @@ demo/main.stet is a longer example, which also shows an overlay, a loop and unlo
 | `list(path)` | Returns a folder's names, in byte order. |
 | `move(path, new_path)` | Moves or renames an entry. The new path has to be free, and gets its missing folders with `make_parents: true`. |
 | `remove(path)`, `remove_all(path)` | Removes a value, a link or an empty folder. `remove_all` takes a full folder too. |
+| `unload(path)` | Like `remove_all`, but first undoes each mount whose source or point would go. Returns those mounts. |
 | `mount(source, point)`, `unmount(point)`, `mounts()` | Shows one folder in place of another, undoes the latest mount there, or lists them all. |
 | `overlay(source, point)` | Mounts a folder on top of another, and lets the rest show through. |
 | `undo_mount(mount)` | Undoes just the `Mount` that `mounts` or an `:in_use` problem gave. |
@@ -106,6 +107,9 @@ result, joins the same stack and is undone in the same two ways. Its `Mount` has
 - Use `undo_mount(mount)` for one mount in particular, such as the one that stops a removal. It works
   under later mounts, and where no path reaches. Don't give a listed `point` to `unmount`, which may
   find another mount there.
+- Use `unload(path)` to remove a pack with all its mounts, as the demo does. It undoes just those whose
+  source or point is that folder or is stored inside it. Undoing what a refused `remove_all` names and
+  trying again reads the whole pack each time, which takes minutes for 20,000 mounts.
 
 A `Mount` has its kind and two stored paths, which `undo_mount` reads without following a link or
 crossing a mount. They have to be spelled just as `mounts` lists them now, so list it again if a
@@ -116,7 +120,8 @@ folder has moved.
 path, so the memory of `resolve`, `inspect` and `explain` grows with the square of the depth, to
 about 25 MB of text at 5,000 one-letter levels, and 2.3 GB in all at 40,000. Use `get` to go deeper.
 `move` and `mount` visit every folder and mount that the destination is inside, and `unmount` reads
-the mounts of the folders that merge at its path. `undo_mount` reads its two paths and its point's mounts, and no others. With
+the mounts of the folders that merge at its path. `undo_mount` reads its two paths and its point's mounts, and no others.
+`unload` reads the pack once, and then takes about as long as `undo_mount` for each mount. With
 `make_parents` a path is still read just once, and 100,000 values three folders deep take 0.1 s.
 
 `audit` usually looks up each link once, however many mounts show it. If the lookup has k `..` steps,
@@ -194,7 +199,9 @@ are, and what's read-only. "Mount" covers overlays too.
   one. The source of the mount that it undoes was a layer there.
 - `undo_mount` takes the latest mount of that source and kind off that point. The others keep their
   order, and no entry or other point's mounts change.
-- Only those four calls change any mounts, and a mount's source and point are never removed.
+- `unload` accepts any entry that isn't read-only or merged, and takes it and nothing that's stored
+  outside it. The mounts that are left are just those that still have both their folders, in order.
+- Only those five calls change any mounts, and no mount is ever left without its source or its point.
 - `mounts` lists every mount by its kind and stored paths, and nothing else. `undo_mount` accepts just
   what it lists, and refuses anything else as `:no_such_mount`, with the `Mount` as it was given.
 - The mount that a refused `remove` or `remove_all` names can be undone at once.
@@ -219,7 +226,8 @@ are, and what's read-only. "Mount" covers overlays too.
 - Which problem `get`, `list` or a refused change other than `undo_mount` gives, and how a problem is
   worded.
 - What a move does to the paths that fall through to a lower layer.
-- That `remove_all` accepts a full folder that no mount needs, and takes all that's in it.
+- That `remove_all` accepts a full folder that no mount needs, and that it and `unload` take all that's
+  in it. The list that `unload` returns.
 - That the audit is in order, that it and `list` repeat nothing, and that it skips needless paths.
 
 The tests have examples of each, and compare random changes and lookups with a model in

@@ -32,8 +32,8 @@ pub type Namespace<T: Owned> { tree: Tree<T>, pub readonly link_limit: Size }
   // The claims take the link limit from here, so it has to stay the one that was chosen.
   claim every pub method { @link_limit == old @link_limit }
 
-  // Only mounting and unmounting change what's mounted over a folder.
-  claim every pub method except [mount, overlay, unmount, undo_mount] {
+  // Only mounting, unmounting and unloading change what's mounted over a folder.
+  claim every pub method except [mount, overlay, unmount, undo_mount, unload] {
     identical(@tree.mounts, old @tree.mounts)
   }
 
@@ -493,12 +493,7 @@ pub fn Namespace.remove_all(edit self, path: Str) fails Problem {
   claim if succeeds {
     (old self).named_by(path) is some(top)
       and (old self).can_take(path)
-      and not @tree.nodes.has(top)
-      and every id, node in old @tree.nodes {
-        id == top
-          or @tree.keeps(old @tree, id)
-          or ((old @tree).is_folder(node.parent) and not @tree.nodes.has(node.parent))
-      }
+      and @tree.has_removed(old @tree, top)
   }
 
   // A link or a value can be removed unless it's read-only, and goes alone.
@@ -512,6 +507,22 @@ pub fn Namespace.remove_all(edit self, path: Str) fails Problem {
 
   (id, _) = @taken_place(path)
   _ = @tree.remove(id)
+}
+
+// Like `remove_all`, but it first undoes each mount whose source or point would go, and returns
+// them.
+pub fn Namespace.unload(edit self, path: Str) -> ignorable List<Mount> fails Problem {
+  claim terminates
+  claim never panics
+  claim succeeds == (old self).can_take(path)
+  claim if succeeds {
+    (old self).named_by(path) is some(top) and @tree.has_removed(old @tree, top)
+  }
+
+  claim if succeeds { @tree.keeps_other_mounts(old @tree) }
+
+  (id, _) = @taken_place(path)
+  @tree.unload(id)
 }
 
 // Shows the folder `source` in place of the folder `point`, until it's unmounted. It returns the

@@ -241,8 +241,8 @@ fn Tree.stored_at(self, path: Str) -> Id? {
 }
 
 pub fn Tree.describe_mount(self, cover: Cover, point: Id) -> Mount {
-  proved require @mounts.covers_on(point).has(cover)
-  claim @is_mount(result, cover, point)
+  proved require @nodes.has(cover.source) and @nodes.has(point)
+  claim if @mounts.covers_on(point).has(cover) { @is_mount(result, cover, point) }
 
   Mount {
     source: @stored_path(cover.source),
@@ -270,27 +270,23 @@ pub fn Tree.check_not_in_use(self, id: Id) fails Problem {
   claim succeeds == @is_unused(id)
   claim if fails problem { problem is :in_use(mount) and @has_mount(mount) }
 
-  if @mounts.covers_on(id).last() is some(cover) { fail :in_use(@describe_mount(cover, id)) }
-  if @mounts.points_of(id).first() is some(point) {
-    cover = @mounts.covers_on(point).last_where(cover => cover.source == id)
-      else panic("it's mounted there")
-    fail :in_use(@describe_mount(cover, point))
-  }
+  if @mounts.needing(id) is some((cover, point)) { fail :in_use(@describe_mount(cover, point)) }
 }
 
-pub spec fn Tree.is_unused(self, id: Id) -> Bool {
-  @mounts.covers_on(id).is_empty() and every point: Id { not @mounts.is_over(id, point) }
+pub spec fn Tree.is_unused(self, id: Id) -> Bool { @mounts.is_unused(id) }
+
+spec fn Tree.is_subtree(self, ids: [Id], top: Id) -> Bool {
+  ids.has(top)
+    and (every id in ids { @nodes.has(id) and (id == top or id != root) })
+    and every id, node in @nodes {
+      id == top or id == root or ids.has(id) == ids.has(node.parent)
+    }
 }
 
 // Returns an entry and all that's stored below it. It follows no link, and crosses no mount.
 fn Tree.subtree(self, top: Id) -> List<Id> {
   proved require @nodes.has(top)
-  claim result.has(top)
-  claim every id in result { @nodes.has(id) and (id == top or id != root) }
-  claim every id, node in @nodes {
-    id == top or id == root or result.has(id) == result.has(node.parent)
-  }
-
+  claim @is_subtree(result, top)
   claim if @nodes[top].children.is_empty() { result == [top] }
 
   var found: List<Id> = [top], done = 0
@@ -528,6 +524,49 @@ pub fn Tree.remove(edit self, top: Id) -> Entry<T> fails Problem {
 
     @check_not_in_use(id)
   }
+
+  @delete(top, doomed)
+}
+
+// Like `remove`, but it first undoes the mounts that need any of those entries, and returns them.
+pub fn Tree.unload(edit self, top: Id) -> List<Mount> {
+  proved require @nodes.has(top) and top != root
+  claim @adds_nothing(old self) and @has_removed(old self, top)
+  claim @keeps_other_mounts(old self)
+
+  doomed = @subtree(top)
+  var undone = List<Mount>()
+  for (cover, point) in @mounts.release(doomed) { undone.push(@describe_mount(cover, point)) }
+  _ = @delete(top, doomed)
+  undone
+}
+
+// Whether this entry has gone, and any other has only gone with its own folder.
+pub spec fn Tree.has_removed(self, before: Tree<T>, top: Id) -> Bool {
+  not @nodes.has(top) and every id, node in before.nodes {
+    id == top
+      or @keeps(before, id)
+      or (before.is_folder(node.parent) and not @nodes.has(node.parent))
+  }
+}
+
+// Whether the mounts are those that still have both their folders, in the same order.
+pub spec fn Tree.keeps_other_mounts(self, before: Tree<T>) -> Bool {
+  every point: Id {
+    @mounts.covers_on(point) == before.mounts.covers_on(point)
+      .filter(cover => @nodes.has(point) and @nodes.has(cover.source))
+  }
+}
+
+fn Tree.delete(edit self, top: Id, doomed: [Id]) -> Entry<T> {
+  proved require top != root and @is_subtree(doomed, top)
+  proved require every id in doomed { @is_unused(id) }
+  claim identical(result, (old @nodes)[top].entry)
+  claim every id: Id {
+    @nodes.has(id) == ((old @nodes).has(id) and not doomed.has(id))
+  }
+
+  claim every id, _ in @nodes { @keeps(old self, id) }
 
   spec was = @nodes
   entry = delete_subtree(edit @nodes, top, doomed)

@@ -12,15 +12,7 @@ fn print_route(assets: Namespace<Image>, path: Str) {
 
 // Removes a pack, after undoing each mount that needs it. The other packs stay mounted.
 fn unload(edit assets: Namespace<Image>, pack: Str) {
-  loop {
-    assets.remove_all(pack) catch :in_use(mount) {
-      Console.print("undoing {mount.source} over {mount.point}")
-      assets.undo_mount(mount)
-      continue
-    }
-
-    return
-  }
+  for mount in assets.unload(pack) { Console.print("undoing {mount.source} over {mount.point}") }
 }
 
 fn main() {
@@ -57,5 +49,8 @@ fn main() {
   assets.create_folder("/spring")
   for pack in ["/winter", "/spring"] { assets.mount(pack, "/theme") }
   unload(edit assets, "/winter")
-  for mount in assets.mounts() { Console.print("{mount.source} is left over {mount.point}") }
+  for mount in assets.mounts() {
+    Console.print("{mount.source} is left over {mount.point}")
+    assets.undo_mount(mount)
+  }
 }

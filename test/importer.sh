@@ -40,6 +40,7 @@ fn main() {
   space.overlay("/b", "/")
   for mount in space.mounts() { space.undo_mount(mount) }
   space.remove("/link")
+  space.unload("/b/e")
   space.remove_all("/b")
 }
 END

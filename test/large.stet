@@ -108,6 +108,23 @@ fn undo_from_below() {
   check(space.mounts().is_empty())
 }
 
+// Each mod has its own point, or they're all stacked on one.
+fn unload_mods(count: Size, is_stacked: Bool, packs: [Text]) {
+  start = Clock.monotonic()
+  var space = Namespace<Int>.new()
+  for n in 0..count {
+    for value in 0..5 {
+      space.create_value("/mods/m{n}/tex/{value}", value, make_parents: true)
+    }
+
+    space.create_folder("/game/m{n}", make_parents: true)
+    space.mount("/mods/m{n}", if is_stacked { "/game/m0" } else { "/game/m{n}" })
+  }
+
+  check(packs.sum(pack => space.unload(pack).size) == count)
+  check(space.mounts().is_empty() and Clock.monotonic() - start < 10s)
+}
+
 // Each mod has all of the game's folders, and its own value for one name in each.
 fn many_mods() {
   start = Clock.monotonic()
@@ -227,6 +244,10 @@ fn main() {
   timed("undo 20,000 mounts", () => undo_separate_mounts(20_000))
   timed("undo 200,000 mounts", () => undo_separate_mounts(200_000))
   timed("undo from below", undo_from_below)
+  timed("unload 20,000 mods", () => unload_mods(20_000, false, ["/mods"]))
+  timed("unload their game", () => unload_mods(20_000, false, ["/game"]))
+  timed("unload them from one point", () => unload_mods(20_000, true, ["/mods"]))
+  timed("unload each", () => unload_mods(20_000, false, List.filled_by(20_000, n => "/mods/m{n}")))
   timed("100 mods", many_mods)
   timed("deep overlay", deep_overlay)
   timed("5,000 stacked overlays", stacked_overlays)

@@ -253,6 +253,14 @@ pub fn Model.remove(edit self, path: Str, is_recursive: Bool) -> Entry<Int> fail
   removed
 }
 
+pub fn Model.unload(edit self, path: Str) -> List<Mount> fails Problem {
+  top = @open_slot(path, is_taken: true).named
+  undone = @mounts_within(path)
+  @mounts.retain(mount => not undone.has(mount))
+  @entries.retain((stored, _) => not is_within(stored, top))
+  undone
+}
+
 fn moved(path: Str, from: Str, to: Str) -> Text {
   if is_within(path, from) { to + path.trim_prefix(from) } else { path }
 }

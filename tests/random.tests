@@ -199,11 +199,27 @@ fn expect_same_unmounts(space: Namespace<Int>, model: Model, edit coverage: Cove
   }
 }
 
+fn in_order(mounts: [Mount]) -> List<Mount> {
+  mounts.sorted_by(mount => (mount.point[..], mount.source[..], mount.is_overlay))
+}
+
+// Unloading takes too much to be a change in the play, so it's tried on copies.
+fn expect_same_unload(space: Namespace<Int>, model: Model, path: Str, edit coverage: Coverage) {
+  var after = copy space, expected = copy model
+  undone = answer_of(() => in_order(after.unload(path)))
+  expect undone == answer_of(() => in_order(expected.unload(path)))
+  if undone is :given([_, ..]) {
+    expect_same_view(after, expected)
+    coverage.has_unloaded = true
+  }
+}
+
 data Coverage {
   changes: List<(Change, Problem?)> = [],  // Each that was tried, with its problem if it had one.
   inspected: List<Resolution<Int>> = [],
   with_parents: List<Change> = [],    // Each that added several entries at once.
   has_unmounted_below: Bool = false,  // Whether a mount came off a merging folder but the first.
+  has_unloaded: Bool = false,         // Whether an unload undid a mount.
 }
 
 // Folders with the same names at each level, so that an overlay has something to merge.
@@ -248,6 +264,8 @@ fn play(
     expect_same_lookup(space, model, path)
     expect_same_lookup(space, model, winding)
     if answer_of(() => space.inspect(winding)) is :given(found) { coverage.inspected.push(found) }
+
+    if change is :remove | :remove_all { expect_same_unload(space, model, path, edit coverage) }
 
     listed = space.mounts()
     entry_count = model.entries.size
@@ -337,7 +355,7 @@ test "random play with overlays meets each of their refusals, and falls through 
   expect outcomes.any(outcome => outcome is (:overlay, some(:inside_itself(_))))
   expect outcomes.any(outcome => outcome is (:undo_overlay, some(:no_such_mount(_))))
   expect coverage.inspected.any(found => found.steps.count(step => step is :fall_through(_)) > 1)
-  expect coverage.has_unmounted_below
+  expect coverage.has_unmounted_below and coverage.has_unloaded
 }
 
 test "random play makes parents in each call that can, and meets their refusals" {
