@@ -74,3 +74,26 @@ test "the audit doesn't search behind a mount" {
   space.mount("/empty", "/packs")
   expect space.audit() == []
 }
+
+test "the audit doesn't try every path to links that never leave their pack" {
+  var space = build([])
+  for pack in 0..30 { space.create_folder("/p{pack}") }
+  for pack in 2..30 {
+    for (slot, needed) in [("a", pack - 1), ("b", pack - 2)] {
+      space.create_folder("/p{pack}/deps/{slot}", make_parents: true)
+      space.mount("/p{needed}", "/p{pack}/deps/{slot}")
+    }
+  }
+
+  space.create_value("/p0/art/v30/logo", "1", make_parents: true)
+  for n in 0..30 {
+    space.create_link("/p0/art/v{n}/logo", "../../art/v{n + 1}/logo", make_parents: true)
+  }
+
+  expect space.audit() == []
+
+  space.create_value("/p2/name", "2")
+  space.create_link("/p0/art/out", "../../../name")
+  expect space.audit()
+    == [BrokenLink { path: "/p0/art/out", target: "../../../name", problem: :missing("/name") }]
+}
