@@ -53,6 +53,40 @@ test "the audit's work doesn't grow with paths that it has no need to report" (s
   expect space.audit() == []
 }
 
+// A target that wanders around its pack from `depth` folders down, and ends at the entry `goal`.
+fn wandering_target(edit rng: random.Rng, depth: Size, goal: Str) -> Text {
+  var target = "../".repeat(depth)
+  for _ in 0..rng.below(20) {
+    target.add(rng.choice(["./", "old/../", "d/d/../../", "d/../d/../"]) else panic("not empty"))
+  }
+
+  target + goal
+}
+
+test "a link that stays in its pack, or starts again at the root, isn't tried by every path" (
+  seed: u64,
+) {
+  var rng = random.new(seed)
+  var space = build(["/empty/", "/packs/", "/packs/x = x", "/outside/", "/outside/up -> .."])
+  for pack in 0..60 { add_pack(edit space, edit rng, pack, has_overlays: false) }
+
+  // Each link leads to the one before, by a relative or an absolute target.
+  space.create_folder("/packs/0/d/d", make_parents: true)
+  var goal = "x"
+  for n in 0..30 {
+    depth = rng.below(3)
+    target = match rng.below(5) {
+      0 => "/packs/../packs/0/{wandering_target(edit rng, 0, goal)}"
+      else => wandering_target(edit rng, depth, goal)
+    }
+
+    goal = "{"d/".repeat(depth)}link{n}"
+    space.create_link("/packs/0/{goal}", target)
+  }
+
+  expect space.get("/packs/0/{goal}") == "x" and space.audit() == []
+}
+
 fn broken_at_or_below(space: Namespace<Text>, path: Str) -> List<BrokenLink> {
   match space.inspect(path).entry {
     :folder => space.list(path).flat_map(name => broken_at_or_below(space, "{path}/{name}"))
@@ -76,6 +110,27 @@ test "with a few packs, the audit finds just what trying every path does" (seed:
         _ => rng.choice(["a", "b", "y", "0", "2", "3"]) else panic("not empty"),
       )
       space.create_link("/packs/{pack}/{name}", "../".repeat(rng.below(4)) + words.join("/"))
+    }
+  }
+
+  expect space.audit() == broken_at_or_below(space, "/packs").sorted_by(link => link.path[..])
+}
+
+test "the audit finds just what trying every path does, for targets that go up and down" (
+  seed: u64,
+  has_overlays: Bool,
+) {
+  var rng = random.new(seed)
+  var space = build(["/empty/", "/packs/", "/packs/x = x", "/outside/", "/outside/up -> .."])
+  for pack in 0..5 {
+    add_pack(edit space, edit rng, pack, has_overlays)
+    for name in ["a", "b"] {
+      words = List.filled_by(
+        1 + rng.below(5),
+        _ => rng.choice(["..", "..", "..", "old", "0", "2", "a", "b"]) else panic("not empty"),
+      )
+      start = if rng.below(6) == 0 { "/packs/{pack}/" } else { "" }
+      space.create_link("/packs/{pack}/{name}", start + words.join("/"))
     }
   }
 
