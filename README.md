@@ -124,8 +124,9 @@ the mounts of the folders that merge at its path. `undo_mount` reads its two pat
 `unload` reads the pack once, and then takes about as long as `undo_mount` for each mount. With
 `make_parents` a path is still read just once, and 100,000 values three folders deep take 0.1 s.
 
-`audit` usually looks up each link once, however many mounts show it. If the lookup has k `..` steps,
-it's repeated for each way that mounts lead down the last k levels to the link's folder. A broken
+`audit` usually looks up each link once, however many mounts show it. If the lookup's `..` steps
+take it k levels above the link's folder, it's repeated for each way that mounts lead down those
+levels. Steps that only undo a step down don't count, and nor do any after an absolute target. A broken
 link is listed at every path where it's broken, and n levels that are each mounted twice give 2^n.
 So 26 folders that each mount the two before them list one link 317,810 times, and 40 would fill the
 memory.

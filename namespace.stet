@@ -16,7 +16,7 @@ import ./core/paths { Part, parts_of }
 import ./core/plain { Position, point_of, shown }
 import ./core/problem
 import ./core/tree { Entrances, Id, Layers, Route, Sighting, Trail, Tree, ends_with, ids_of }
-import ./core/walk { LastLink, Walk, most_counted }
+import ./core/walk { LastLink, Walk }
 
 pub type Entry<T: Owned> = tree.Entry<T>
 pub type Mount = problem.Mount
@@ -723,15 +723,12 @@ fn Namespace.audit_link(
     trail = @tree.trail_ending_with(ending, entrances)
     route = trail.map(step => step.id)
     prove route == ids_of(trail)
-    path = @tree.path_through(route)
-    prove path == @tree.path_of(ids_of(trail))
     proof tree.trail_is_route(@tree, trail, 0)
     proof tree.route_spells_path(@tree, Route { ids: route }, seen.id)
 
-    // A lookup only sees as far above the link as its ".." steps take it. So if the link works
-    // here, it works by every trail that's the same from `highest` down.
-    highest = max(0, trail.size - 1 - @walk(paths.parse(path)).parent_steps) catch problem {
-      broken.push(BrokenLink { path, target, problem })
+    // If the link works here, it works by every trail that's the same from `highest` down.
+    highest = @follow_link(route) catch problem {
+      broken.push(BrokenLink { path: @tree.path_through(route), target, problem })
       0
     }
 
@@ -748,6 +745,26 @@ fn Namespace.audit_link(
   }
 
   broken
+}
+
+// Follows the link that ends a route, from its own folder. Returns how many of the route's entries
+// lead to the highest folder that its ".." steps get to.
+fn Namespace.follow_link(self, route: [Id]) -> Size fails Problem {
+  proved require @tree.is_route(route) and not route.is_empty()
+  spec path = @tree.path_of(route)
+
+  claim succeeds == (@route_to(path, :follow) is not none)
+  claim if fails problem { @is_reason(problem, path, :follow) }
+  claim if succeeds {
+    result == laws.before_last(@tree, route).least_depth(@tree, @link_limit)
+  }
+
+  proof laws.path_leads_to_last(@tree, route, @link_limit)
+  link = route.last() else panic("it ends at a link")
+  var walk = Walk.new(@tree, @link_limit)
+  walk.descend(@tree, route.first_items(route.size - 1))
+  walk.follow(@tree, [Part.name(@tree.node(link).name)])
+  walk.least_depth
 }
 
 fn Namespace.create(edit self, path: Str, take entry: Entry<T>, make_parents: Bool) fails Problem {
@@ -815,9 +832,6 @@ fn Namespace.walk(self, parts: [Part]) -> Walk fails Problem {
   claim if succeeds { result.is_in(@tree) and result.avoids_links(@tree) }
   claim if succeeds { Position { parts }.found(@tree, @link_limit) == result.route }
   claim if fails problem { Position { parts }.fails_with(@tree, @link_limit, problem) }
-  claim if succeeds {
-    result.parent_steps == min(Position { parts }.parent_steps(@tree, @link_limit), most_counted)
-  }
 
   var walk = Walk.new(@tree, @link_limit)
   walk.follow(@tree, parts)

@@ -1,4 +1,5 @@
 // What follows from the plain lookup. None of this is built.
+import ./loops
 import ./paths { Part, is_name, parts_of, spelled, spelling_reads_back }
 import ./plain { Position, first_missing, is_missing, point_of, shown }
 import ./tree {
@@ -32,8 +33,8 @@ pub proof fn path_goes_straight<T: Owned>(
   claim if not route.is_empty() {
     start.end(tree, links_left)
         == partway(tree, route, route.size - 1, keeps_last).end(tree, links_left)
-      and start.parent_steps(tree, links_left)
-        == partway(tree, route, route.size - 1, keeps_last).parent_steps(tree, links_left)
+      and start.links(tree, links_left)
+        == partway(tree, route, route.size - 1, keeps_last).links(tree, links_left)
   }
 
   // No name on a route is a dot or has a slash.
@@ -45,7 +46,7 @@ pub proof fn path_goes_straight<T: Owned>(
 
   spelling_reads_back(tree.names_of(route), name_parts(tree, route))
   unfold start.end(tree, links_left)
-  unfold start.parent_steps(tree, links_left)
+  unfold start.links(tree, links_left)
   if not route.is_empty() {
     goes_partway(tree, route, route.size - 1, keeps_last, links_left)
   }
@@ -75,7 +76,6 @@ proof fn goes_partway<T: Owned>(
   there = partway(tree, route, done, keeps_last)
   claim top.end(tree, links_left) == there.end(tree, links_left)
   claim top.links(tree, links_left) == there.links(tree, links_left)
-  claim top.parent_steps(tree, links_left) == there.parent_steps(tree, links_left)
 
   if done > 0 {
     goes_partway(tree, route, done - 1, keeps_last, links_left)
@@ -93,7 +93,33 @@ proof fn goes_partway<T: Owned>(
     prove above.next(tree) == there
     unfold above.end(tree, links_left)
     unfold above.links(tree, links_left)
-    unfold above.parent_steps(tree, links_left)
+  }
+}
+
+// Where the lookup of a route's path stands, with just its last name left.
+pub spec fn before_last<T: Owned>(tree: Tree<T>, route: [Id]) -> Position {
+  partway(tree, route, max(0, route.size - 1), false)
+}
+
+// A lookup that starts there passes no link to get there, and ends just as the whole path's does.
+pub proof fn path_leads_to_last<T: Owned>(tree: Tree<T>, route: [Id], limit: Int) {
+  require tree.is_route(route) and not route.is_empty()
+
+  (start, there) = (Position { parts: parts_of(tree.path_of(route)) }, before_last(tree, route))
+  claim not tree.path_of(route).is_empty()
+  claim tree.is_route(there.route) and every id in there.route { tree.is_folder(id) }
+  claim start.end(tree, limit) == there.end(tree, limit)
+  claim start.links(tree, limit) == there.links(tree, limit)
+  claim loops.is_hopeless(tree, start) == loops.is_hopeless(tree, there)
+
+  on_route(tree, route, route.size - 1)
+  path_goes_straight(tree, route, false, limit)
+  prove every at in 0..route.size - 1 { tree.is_folder(route[at]) } by {
+    on_route(tree, route, at + 1)
+  }
+
+  prove every other: Size { start.end(tree, other) == there.end(tree, other) } by {
+    path_goes_straight(tree, route, false, other)
   }
 }
 
@@ -112,7 +138,7 @@ pub proof fn ending_decides<T: Owned>(
   (route, other) = (ids_of(trail), ids_of(other_trail))
   start = Position { parts: parts_of(tree.path_of(route)) }
 
-  require high == 0 or start.parent_steps(tree, limit) < route.size - high
+  require high == 0 or before_last(tree, route).least_depth(tree, limit) >= high
 
   claim high > 0 or other == route
   claim if start.found(tree, limit) is not none {
@@ -152,7 +178,7 @@ proof fn top_is_unseen<T: Owned>(
   links_left: Int,
 ) {
   require tree.layers_at(top) == tree.layers_at(other_top)
-  require below(top, here).parent_steps(tree, links_left) <= here.route.size
+  require 0 < top.size <= below(top, here).least_depth(tree, links_left)
   decreases (max(0, links_left), here.parts.size)
 
   (one, other) = (below(top, here), below(other_top, here))
@@ -163,7 +189,7 @@ proof fn top_is_unseen<T: Owned>(
   prove one.entry_ahead(tree) == other.entry_ahead(tree)
   prove one.can_go_on(tree) == other.can_go_on(tree)
   prove one.target_ahead(tree) == other.target_ahead(tree)
-  unfold one.parent_steps(tree, links_left)
+  unfold one.least_depth(tree, links_left)
   if one.is_at_link(tree) {
     if links_left > 0 {
       later = Position { ..here, parts: one.next(tree).parts }

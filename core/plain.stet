@@ -86,19 +86,19 @@ pub spec fn Position.links<T: Owned>(self, tree: Tree<T>, links_left: Int) -> [[
   [@path_ahead(tree)] + if links_left <= 0 { [] } else { @next(tree).links(tree, links_left - 1) }
 }
 
-// How many ".." it takes on the way there.
-pub spec fn Position.parent_steps<T: Owned>(self, tree: Tree<T>, links_left: Int) -> Int {
+// The size of its shortest route on the way there, until it goes back to the root by a slash.
+pub spec fn Position.least_depth<T: Owned>(self, tree: Tree<T>, links_left: Int) -> Int {
   opaque
 
   decreases (max(0, links_left), @parts.size)
-  claim result >= 0
+  claim 0 <= result <= @route.size
 
-  if not @can_go_on(tree) { return 0 }
+  if not @can_go_on(tree) or @parts[0] is :root { return @route.size }
   if not @is_at_link(tree) {
-    return @next(tree).parent_steps(tree, links_left) + if @parts[0] is :up { 1 } else { 0 }
+    return min(@route.size, @next(tree).least_depth(tree, links_left))
   }
 
-  if links_left <= 0 { 0 } else { @next(tree).parent_steps(tree, links_left - 1) }
+  if links_left <= 0 { @route.size } else { @next(tree).least_depth(tree, links_left - 1) }
 }
 
 // How many of its last `own` parts it still hasn't taken when it stops.

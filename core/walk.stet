@@ -32,9 +32,6 @@ Step is Shown {
 // What to do if a path's own last part names a link.
 pub type LastLink = follow | keep
 
-// No route is this long, so there's no need to count further.
-pub const most_counted = 1 << 56
-
 type Task = part(Part) | close_link(Text)
 
 pub type Walk {
@@ -53,8 +50,10 @@ pub type Walk {
   followed_links: List<Text> = [],
   link_limit: Size,
 
-  // How many ".." it has taken, in the path or in a link's target.
-  pub readonly parent_steps: Size = 0,
+  // The size of its shortest route, until a leading slash made it restart at the root. The entries
+  // before that many only matter for the folder that they lead to.
+  pub readonly least_depth: Size = 0,
+  has_restarted: Bool = false,
 
   // Each step spells out a whole path, so they're only kept for a caller who asks for them.
   is_traced: Bool,
@@ -134,12 +133,25 @@ pub fn Walk.folder<T: Owned>(self, tree: Tree<T>) -> Id fails Problem {
   @position(tree)
 }
 
+// Goes straight down a route from the root, so that `follow` starts at its end.
+pub fn Walk.descend<T: Owned>(edit self, tree: Tree<T>, route: [Id]) {
+  proved require @is_in(tree) and @route.is_empty() and tree.is_route(route)
+  claim @is_in(tree) and @route == route
+
+  for at, id in route {
+    invariant @is_in(tree) and @route == route[..at]
+
+    proof on_route(tree, route, at)
+    @go_down(tree, id)
+  }
+}
+
 // If this fails, the walk stands where it stopped, and the steps so far are kept.
 pub fn Walk.follow<T: Owned>(edit self, tree: Tree<T>, parts: [Part], last_link: LastLink = :follow)
     fails Problem {
-  proved require @is_in(tree) and @route.is_empty() and @followed_links.is_empty()
-  proved require @tasks.is_empty() and @open_links.is_empty() and @parent_steps == 0
-  spec start = Position { parts, keeps_last: last_link is :keep }
+  proved require @is_in(tree) and @avoids_links(tree) and @followed_links.is_empty()
+  proved require @tasks.is_empty() and @open_links.is_empty() and not @has_restarted
+  spec start = Position { route: old @route, parts, keeps_last: last_link is :keep }
   spec limit = old @link_limit
 
   claim terminates
@@ -154,9 +166,7 @@ pub fn Walk.follow<T: Owned>(edit self, tree: Tree<T>, parts: [Part], last_link:
   // It ends just as the plain lookup does.
   claim if succeeds { start.found(tree, limit) == @route }
   claim if fails problem { start.fails_with(tree, limit, problem) }
-  claim if succeeds {
-    @parent_steps == min(start.parent_steps(tree, limit), most_counted)
-  }
+  claim if succeeds { @least_depth == start.least_depth(tree, limit) }
 
   // It stops at a missing name's folder, and can tell whether that name is one of these parts.
   claim if fails :missing(_) {
@@ -169,7 +179,8 @@ pub fn Walk.follow<T: Owned>(edit self, tree: Tree<T>, parts: [Part], last_link:
       }
   }
 
-  if parts.first() is not some(:root) { @go_to_root(tree) }
+  if @is_traced and parts.first() is not some(:root) { @note_arrival(tree, :start) }
+  @least_depth = @route.size
   @schedule(parts)
   proof own_tasks_are_parts(@tasks)
   proof loops.leads_to_itself(tree, start, 0)
@@ -181,10 +192,14 @@ pub fn Walk.follow<T: Owned>(edit self, tree: Tree<T>, parts: [Part], last_link:
     invariant start.end(tree, limit) == @as_plain(last_link).end(tree, limit - @followed_links.size)
     invariant start.links(tree, limit)
       == as_bytes(@followed_links) + @as_plain(last_link).links(tree, limit - @followed_links.size)
-    invariant min(start.parent_steps(tree, limit), most_counted) == min(
-      @parent_steps + @as_plain(last_link).parent_steps(tree, limit - @followed_links.size),
-      most_counted,
-    )
+    invariant @has_restarted or @least_depth <= @route.size
+    invariant start.least_depth(tree, limit)
+      == if @has_restarted {
+        @least_depth
+      } else {
+        min(@least_depth, @as_plain(last_link).least_depth(tree, limit - @followed_links.size))
+      }
+
     invariant start.untaken(tree, limit, parts.size)
       == @as_plain(last_link).untaken(tree, limit - @followed_links.size, own_in(@tasks))
     invariant loops.leads_to(tree, start, @as_plain(last_link), 0)
@@ -204,7 +219,7 @@ pub fn Walk.follow<T: Owned>(edit self, tree: Tree<T>, parts: [Part], last_link:
         spec here = @plain_with(part, last_link)
         proof unfold here.end(tree, limit - @followed_links.size)
         proof unfold here.links(tree, limit - @followed_links.size)
-        proof unfold here.parent_steps(tree, limit - @followed_links.size)
+        proof unfold here.least_depth(tree, limit - @followed_links.size)
         spec (tasks, open) = (@tasks, @open_links.keys())
         proof unfold here.untaken(tree, limit - @followed_links.size, own_in(tasks + [task]))
         proof own_tasks_are_parts(tasks)
@@ -259,7 +274,13 @@ fn Walk.take_part<T: Owned>(edit self, tree: Tree<T>, part: Part, last_link: Las
   }
 
   claim if succeeds {
-    @parent_steps == min(old @parent_steps + if part is :up { 1 } else { 0 }, most_counted)
+    @has_restarted == (old @has_restarted or part is :root)
+      and @least_depth
+        == if part is :up and not @has_restarted {
+          min(old @least_depth, @route.size)
+        } else {
+          old @least_depth
+        }
   }
 
   claim if succeeds {
@@ -359,6 +380,7 @@ fn Walk.go_to_root<T: Owned>(edit self, tree: Tree<T>) {
   proof go_back_along(tree, @route, @layers_along, 0)
   @route.clear()
   @layers_along.truncate(1)
+  @has_restarted = true
   if @is_traced { @note_arrival(tree, :start) }
 }
 
@@ -369,7 +391,7 @@ fn Walk.go_up<T: Owned>(edit self, tree: Tree<T>) {
 
   _ = @route.pop()
   @layers_along.truncate(@route.size + 1)
-  @parent_steps = min(@parent_steps + 1, most_counted)
+  if not @has_restarted { @least_depth = min(@least_depth, @route.size) }
   if @is_traced { @steps.push(:up(@path(tree))) }
 }
 
