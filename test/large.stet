@@ -159,6 +159,32 @@ fn many_mods() {
   check(space.get("/game/0/link0") == -1 and Clock.monotonic() - start < 10s)
 }
 
+// Returns the paths that an audit lists, which it has to do well within ten seconds.
+fn quick_audit(space: Namespace<Int>) -> List<Text> {
+  start = Clock.monotonic()
+  broken = space.audit()
+  check(Clock.monotonic() - start < 10s)
+  broken.map(link => link.path)
+}
+
+// Each mod has 100 links to its own textures.
+fn linked_mods() {
+  var space = Namespace<Int>.new()
+  space.create_folder("/game")
+  for mod in 0..2000 {
+    for n in 0..100 {
+      space.create_value("/m{mod}/tex/n{mod}_{n}", n, make_parents: true)
+      space.create_link("/m{mod}/ui/n{mod}_{n}", "../tex/n{mod}_{n}", make_parents: true)
+    }
+
+    space.overlay("/m{mod}", "/game")
+  }
+
+  check(quick_audit(space).is_empty())
+  space.remove("/m7/tex/n7_3")
+  check(quick_audit(space) == ["/game/ui/n7_3", "/m7/ui/n7_3"])
+}
+
 fn deep_overlay() {
   var space = Namespace<Int>.new()
   for top in ["/game", "/mod"] {
@@ -249,6 +275,7 @@ fn main() {
   timed("unload them from one point", () => unload_mods(20_000, true, ["/mods"]))
   timed("unload each", () => unload_mods(20_000, false, List.filled_by(20_000, n => "/mods/m{n}")))
   timed("100 mods", many_mods)
+  timed("2,000 mods with links", linked_mods)
   timed("deep overlay", deep_overlay)
   timed("5,000 stacked overlays", stacked_overlays)
   timed("a manifest of 100,000 paths", manifest)
