@@ -116,6 +116,10 @@ test "with a few packs, the audit finds just what trying every path does" (seed:
   expect space.audit() == broken_at_or_below(space, "/packs").sorted_by(link => link.path[..])
 }
 
+fn random_names(edit rng: random.Rng, names: [Text], most: Size) -> Text {
+  List.filled_by(1 + rng.below(most), _ => rng.choice(names) else panic("not empty")).join("/")
+}
+
 test "the audit finds just what trying every path does, for targets that go up and down" (
   seed: u64,
   has_overlays: Bool,
@@ -125,13 +129,38 @@ test "the audit finds just what trying every path does, for targets that go up a
   for pack in 0..5 {
     add_pack(edit space, edit rng, pack, has_overlays)
     for name in ["a", "b"] {
-      words = List.filled_by(
-        1 + rng.below(5),
-        _ => rng.choice(["..", "..", "..", "old", "0", "2", "a", "b"]) else panic("not empty"),
-      )
+      target = random_names(edit rng, ["..", "..", "..", "old", "0", "2", "a", "b"], 5)
       start = if rng.below(6) == 0 { "/packs/{pack}/" } else { "" }
-      space.create_link("/packs/{pack}/{name}", start + words.join("/"))
+      space.create_link("/packs/{pack}/{name}", start + target)
     }
+  }
+
+  expect space.audit() == broken_at_or_below(space, "/packs").sorted_by(link => link.path[..])
+}
+
+// Few names are shared by many mods, so most entries are hidden or merged, and are often looked
+// for.
+test "with many mods, the audit finds just what trying every path does" (seed: u64) {
+  var rng = random.new(seed)
+  var space = build(["/packs/", "/packs/game/", "/packs/other/", "/packs/hd/", "/packs/hd/a = 1"])
+  for mod in 0..1 + rng.below(30) {
+    at = "/packs/{mod}"
+    space.create_folder(at)
+    for n in 0..rng.below(8) {
+      path = "{at}/{random_names(edit rng, ["a", "b", "c", "d"], 2)}"
+      target = random_names(edit rng, ["a", "b", "c", "d", "..", "..", "..", "link0_0"], 5)
+      {
+        match rng.below(12) {
+          0 => space.create_value(path, "1", make_parents: true)
+          1 => _ = space.mount("/packs/hd", path)
+          2..=5 => space.create_folder(path, make_parents: true)
+          else => space.create_link("{path}/link{mod}_{n}", target, make_parents: true)
+        }
+      } catch :already_exists(_) | :missing(_) | :not_a_folder(_) {}
+    }
+
+    space.overlay(at, "/packs/game")
+    if rng.below(2) == 0 { space.overlay(at, "/packs/other") }
   }
 
   expect space.audit() == broken_at_or_below(space, "/packs").sorted_by(link => link.path[..])
