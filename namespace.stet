@@ -15,7 +15,7 @@ import ./core/mounts { Cover }
 import ./core/paths { Part, parts_of }
 import ./core/plain { Position, point_of, shown }
 import ./core/problem
-import ./core/tree { Entrances, Id, Layers, Route, Sighting, Trail, Tree, ends_with, ids_of }
+import ./core/tree { Atlas, Entrances, Id, Layers, Route, Sighting, Trail, Tree, ends_with, ids_of }
 import ./core/walk { LastLink, Walk }
 
 pub type Entry<T: Owned> = tree.Entry<T>
@@ -326,7 +326,7 @@ pub fn Namespace.list(self, path: Str) -> List<Text> fails Problem {
 
   walk = @walk(paths.parse(path))
   _ = walk.folder(@tree)
-  @tree.names_in(walk.layers())
+  @tree.names_in(walk.layers(@tree))
 }
 
 pub fn Namespace.create_folder(edit self, path: Str, make_parents: Bool = false) fails Problem {
@@ -653,12 +653,13 @@ pub fn Namespace.audit(self) -> List<BrokenLink> {
   claim every id, _ in @tree.nodes { @lists_if_broken(result, id) }
 
   (entrances, links) = @tree.survey()
+  var walk = Walk.new(@tree, @link_limit, atlas: Atlas.new(remembers: true))
   var broken = List<BrokenLink>()
   for seen in links {
     invariant every link in broken { @is_broken(link) }
 
     :link(target) = @tree.node(seen.id).entry else panic("it's a link")
-    broken.append(@audit_link(seen, target, entrances))
+    broken.append(@audit_link(edit walk, seen, target, entrances))
   }
 
   prove every id, _ in @tree.nodes { @lists_if_broken(broken, id) } by {
@@ -698,6 +699,7 @@ proof fn audit_misses_no_path<T: Owned>(
 // one trail for each ending that's still in doubt.
 fn Namespace.audit_link(
   self,
+  edit walk: Walk,
   seen: Sighting,
   target: Str,
   entrances: Entrances,
@@ -727,7 +729,7 @@ fn Namespace.audit_link(
     proof tree.route_spells_path(@tree, Route { ids: route }, seen.id)
 
     // If the link works here, it works by every trail that's the same from `highest` down.
-    highest = @follow_link(route) catch problem {
+    highest = @follow_link(edit walk, route) catch problem {
       broken.push(BrokenLink { path: @tree.path_through(route), target, problem })
       0
     }
@@ -749,7 +751,7 @@ fn Namespace.audit_link(
 
 // Follows the link that ends a route, from its own folder. Returns how many of the route's entries
 // lead to the highest folder that its ".." steps get to.
-fn Namespace.follow_link(self, route: [Id]) -> Size fails Problem {
+fn Namespace.follow_link(self, edit walk: Walk, route: [Id]) -> Size fails Problem {
   proved require @tree.is_route(route) and not route.is_empty()
   spec path = @tree.path_of(route)
 
@@ -761,8 +763,7 @@ fn Namespace.follow_link(self, route: [Id]) -> Size fails Problem {
 
   proof laws.path_leads_to_last(@tree, route, @link_limit)
   link = route.last() else panic("it ends at a link")
-  var walk = Walk.new(@tree, @link_limit)
-  walk.descend(@tree, route.first_items(route.size - 1))
+  walk.start_at(@tree, route.first_items(route.size - 1))
   walk.follow(@tree, [Part.name(@tree.node(link).name)])
   walk.least_depth
 }
@@ -790,7 +791,7 @@ fn Namespace.add_mount(edit self, source: Str, point: Str, is_overlay: Bool) -> 
 
   to_source = @walk(paths.parse(source))
   cover = Cover { source: to_source.folder(@tree), is_overlay }
-  if not to_source.layers().lower.is_empty() { fail :several_layers(to_source.path(@tree)) }
+  if not to_source.layers(@tree).lower.is_empty() { fail :several_layers(to_source.path(@tree)) }
   to_point = @walk(paths.parse(point))
   _ = to_point.folder(@tree)
   point_path = to_point.path(@tree)
@@ -854,7 +855,7 @@ fn Namespace.place(self, path: Str) -> Place fails Problem {
   walk = @walk(parts)
   _ = walk.folder(@tree)
   Place {
-    folder: walk.layers(),
+    folder: walk.layers(@tree),
     path: paths.join(walk.path(@tree), name),
     name,
     is_read_only: @tree.is_read_only(walk.route),
@@ -877,7 +878,7 @@ fn Namespace.opening(self, path: Str, make_parents: Bool) -> Opening fails Probl
   (walk, parents) = @walk_to_missing(parts, make_parents)
   folder = walk.folder(@tree)
   first = parents.first() else name
-  if @tree.find(walk.layers(), first) is not none {
+  if @tree.find(walk.layers(@tree), first) is not none {
     fail :already_exists(paths.join(walk.path(@tree), first))
   }
 

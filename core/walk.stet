@@ -5,7 +5,7 @@ import ./loops
 import ./paths { Part }
 import ./plain { Position, as_bytes }
 import ./problem { Problem }
-import ./tree { Id, Layers, Tree, on_route, root, route_goes_on }
+import ./tree { Atlas, Id, Layers, Tree, View, on_route, root, route_goes_on }
 
 // One move in a trace. Each path is canonical.
 pub type Step =
@@ -39,8 +39,9 @@ pub type Walk {
   // crossed a mount this has the point, so ".." goes back the way that the walk came.
   pub readonly route: List<Id> = [],
 
-  // The layers of the root, and then those of each entry on the route.
-  layers_along: List<Layers>,
+  // What's seen at the root, and then at each entry on the route.
+  views: List<View>,
+  atlas: Atlas,
 
   // What's left to do, with the next task last.
   tasks: List<Task> = [],
@@ -60,17 +61,23 @@ pub type Walk {
   pub readonly steps: List<Step> = [],
 }
 
-pub fn Walk.new<T: Owned>(tree: Tree<T>, link_limit: Size, is_traced: Bool = false) -> Walk {
+pub fn Walk.new<T: Owned>(
+  tree: Tree<T>,
+  link_limit: Size,
+  is_traced: Bool = false,
+  take atlas: Atlas = Atlas.new(remembers: false),
+) -> Walk {
+  proved require atlas.is_of(tree)
   claim result.is_in(tree)
 
-  var layers_along = List<Layers>()
-  layers_along.reserve(8)  // This saves growing it for most paths.
-  layers_along.push(tree.root_layers())
-  Walk { layers_along, link_limit, is_traced }
+  var views = List<View>()
+  views.reserve(8)  // This saves growing it for most paths.
+  views.push(atlas.view_of(tree, tree.root_layers()))
+  Walk { views, atlas, link_limit, is_traced }
 }
 
 pub spec fn Walk.is_in<T: Owned>(self, tree: Tree<T>) -> Bool {
-  are_along(tree, @route, @layers_along)
+  @atlas.is_of(tree) and are_along(tree, @route, @views, @atlas)
 }
 
 pub spec fn Walk.avoids_links<T: Owned>(self, tree: Tree<T>) -> Bool {
@@ -87,14 +94,30 @@ pub fn Walk.position<T: Owned>(self, tree: Tree<T>) -> Id {
   proved require @is_in(tree)
   claim tree.nodes.has(result) and result == tree.shown_at(@point())
 
-  @layers().top
+  @layers(tree).top
 }
 
 // Returns the layers that are seen where the walk stands.
-pub fn Walk.layers(self) -> read Layers {
-  proved require not @layers_along.is_empty()
+pub fn Walk.layers<T: Owned>(self, tree: Tree<T>) -> read Layers {
+  from self
+  proved require @is_in(tree)
+  claim result == tree.layers_at(@route)
 
-  @layers_along.last() else panic("the root's layers stay")
+  @layers_at(tree, @route.size)
+}
+
+fn Walk.layers_at<T: Owned>(self, tree: Tree<T>, depth: Size) -> read Layers {
+  from self
+  proved require @is_in(tree) and depth <= @route.size
+  claim result == tree.layers_at(@route[..depth])
+
+  @atlas.layers(view_at(@views, depth))
+}
+
+fn view_at(views: [View], depth: Size) -> read View {
+  proved require depth < views.size
+
+  views.get(depth) else panic("each level has its view")
 }
 
 // Whether the entry that the walk's path names is also a layer of a folder higher up that path.
@@ -102,7 +125,11 @@ pub fn Walk.is_at_higher_layer<T: Owned>(self, tree: Tree<T>) -> Bool {
   proved require @is_in(tree)
   claim result == tree.ends_in_higher_layer(@route)
 
-  @layers_along.first_items(@route.size).any(layers => layers.has(@point()))
+  for depth in 0..@route.size {
+    if @layers_at(tree, depth).has(@point()) { return true }
+  }
+
+  false
 }
 
 // Of the folders that merge where the walk stands, returns the first that has a mount.
@@ -114,8 +141,7 @@ pub fn Walk.mounted_point<T: Owned>(self, tree: Tree<T>) -> Id? {
     return if tree.mounts.covers_on(root).is_empty() { none } else { root }
   }
 
-  above = @layers_along.get(@route.size - 1) else panic("each level has its layers")
-  tree.find_mounted(above, tree.node(@point()).name)
+  tree.find_mounted(@layers_at(tree, @route.size - 1), tree.node(@point()).name)
 }
 
 // Returns the canonical path of where the walk stands.
@@ -133,11 +159,18 @@ pub fn Walk.folder<T: Owned>(self, tree: Tree<T>) -> Id fails Problem {
   @position(tree)
 }
 
-// Goes straight down a route from the root, so that `follow` starts at its end.
-pub fn Walk.descend<T: Owned>(edit self, tree: Tree<T>, route: [Id]) {
-  proved require @is_in(tree) and @route.is_empty() and tree.is_route(route)
+// Forgets the last lookup, and goes straight down a route, so that `follow` starts at its end.
+pub fn Walk.start_at<T: Owned>(edit self, tree: Tree<T>, route: [Id]) {
+  proved require @is_in(tree) and tree.is_route(route)
   claim @is_in(tree) and @route == route
+  claim @tasks.is_empty() and @open_links.is_empty() and @followed_links.is_empty()
+  claim not @has_restarted
 
+  @go_to_root(tree)
+  @tasks.clear()
+  @open_links = Set()
+  @followed_links.clear()
+  @has_restarted = false
   for at, id in route {
     invariant @is_in(tree) and @route == route[..at]
 
@@ -321,7 +354,8 @@ fn Walk.take_part<T: Owned>(edit self, tree: Tree<T>, part: Part, last_link: Las
       // Only the root's path is "/", since no other name is empty.
       proof if not @route.is_empty() { on_route(tree, @route, @route.size - 1) }
       proof paths.joining_adds_a_name(tree.names_of(@route), name)
-      id = tree.find(@layers(), name) else fail Problem.missing(paths.join(@path(tree), name))
+      id = @atlas.find(tree, view_at(@views, @route.size), name)
+        else fail Problem.missing(paths.join(@path(tree), name))
       if @is_traced and tree.node(id).parent != folder {
         @steps.push(:fall_through(tree.stored_path(tree.node(id).parent)))
       }
@@ -377,9 +411,9 @@ fn Walk.go_to_root<T: Owned>(edit self, tree: Tree<T>) {
   proved require @is_in(tree)
   claim @is_in(tree) and @route.is_empty()
 
-  proof go_back_along(tree, @route, @layers_along, 0)
+  proof go_back_along(tree, @route, @views, @atlas, 0)
   @route.clear()
-  @layers_along.truncate(1)
+  @views.truncate(1)
   @has_restarted = true
   if @is_traced { @note_arrival(tree, :start) }
 }
@@ -390,7 +424,7 @@ fn Walk.go_up<T: Owned>(edit self, tree: Tree<T>) {
   claim @is_in(tree) and @route == (old @route)[..max(0, old @route.size - 1)]
 
   _ = @route.pop()
-  @layers_along.truncate(@route.size + 1)
+  @views.truncate(@route.size + 1)
   if not @has_restarted { @least_depth = min(@least_depth, @route.size) }
   if @is_traced { @steps.push(:up(@path(tree))) }
 }
@@ -400,8 +434,8 @@ fn Walk.go_down<T: Owned>(edit self, tree: Tree<T>, id: Id) {
   proved require tree.finds(tree.layers_at(@route), id)
   claim @is_in(tree) and @route == old @route + [id]
 
-  proof go_on_along(tree, @route, @layers_along, id)
-  @layers_along.push(tree.enter(@layers(), id))
+  inside = @atlas.enter(tree, view_at(@views, @route.size), id)
+  @views.push(inside)
   @route.push(id)
   if @is_traced { @note_arrival(tree, :down(@path(tree))) }
 }

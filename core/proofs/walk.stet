@@ -1,29 +1,32 @@
 // How a walk's tasks and open links stand for a position of the plain lookup.
 part of walk
 
-// Whether this is a route, and these are the layers that are seen at each point of it.
-spec fn are_along<T: Owned>(tree: Tree<T>, route: [Id], along: [Layers]) -> Bool {
+// Whether this is a route, and these are the views of the root and of each entry on it.
+spec fn are_along<T: Owned>(tree: Tree<T>, route: [Id], views: [View], atlas: Atlas) -> Bool {
   opaque
 
   claim if result {
-    tree.is_route(route) and along.last() == tree.layers_at(route)
+    tree.is_route(route)
+      and views.size == route.size + 1
+      and atlas.shows(views[route.size], tree.layers_at(route))
   }
 
   tree.is_route(route)
-    and along.size == route.size + 1
-    and every i, layers in along { layers == tree.layers_at(route[..i]) }
+    and views.size == route.size + 1
+    and every i, view in views { atlas.shows(view, tree.layers_at(route[..i])) }
 }
 
-proof fn go_back_along<T: Owned>(tree: Tree<T>, route: [Id], along: [Layers], kept: Int) {
-  require are_along(tree, route, along) and 0 <= kept <= route.size
-  claim along.size == route.size + 1 and are_along(tree, route[..kept], along[..kept + 1])
+proof fn go_back_along<T: Owned>(
+  tree: Tree<T>,
+  route: [Id],
+  views: [View],
+  atlas: Atlas,
+  kept: Int,
+) {
+  require are_along(tree, route, views, atlas) and 0 <= kept <= route.size
+  claim are_along(tree, route[..kept], views[..kept + 1], atlas)
 
   if kept < route.size { on_route(tree, route, kept) }
-}
-
-proof fn go_on_along<T: Owned>(tree: Tree<T>, route: [Id], along: [Layers], id: Id) {
-  require are_along(tree, route, along) and tree.finds(tree.layers_at(route), id)
-  claim are_along(tree, route + [id], along + [tree.layers_inside(tree.layers_at(route), id)])
 }
 
 spec fn parts_in(tasks: [Task]) -> [Part] {

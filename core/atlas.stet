@@ -1,0 +1,169 @@
+// Remembers how folders merge and which layers have a name, for a job that makes many lookups in a
+// tree that doesn't change.
+part of tree
+
+// A folder as it's seen. An atlas can stand a number in for its layers, however many they are.
+pub type View = listed(Layers) | numbered(Size)
+
+// Which of a folder's layers have each name. It's only built once the searches that it would have
+// saved have cost as much, since most folders are seldom searched.
+type Index = due_after(i128) | built(Map<Text, Layers>)
+
+// Indexing an entry costs about as much as searching this many layers.
+const entry_cost = 8
+
+pub type Atlas {
+  // A single lookup has no use for this, so its atlas stays empty.
+  remembers: Bool,
+
+  // Folders with several layers, each numbered by its position.
+  folders: Map<Layers, Index> = Map(),
+
+  // The number of the folder that's seen inside an entry.
+  insides: Map<(View, Id), Size> = Map(),
+}
+
+pub fn Atlas.new(remembers: Bool) -> Atlas { Atlas { remembers } }
+
+pub spec fn Atlas.has(self, view: View) -> Bool {
+  if view is :numbered(number) { number < @folders.size } else { true }
+}
+
+pub spec fn Atlas.shows(self, view: View, layers: Layers) -> Bool {
+  match view {
+    :listed(listed) => listed == layers
+    :numbered(number) => @folders.keys().get(number) == layers
+  }
+}
+
+// Whether every view still stands for what it did.
+pub spec fn Atlas.extends(self, before: Atlas) -> Bool {
+  before.folders.keys().is_prefix_of(@folders.keys())
+}
+
+// Whether all that it remembers is true of this tree.
+pub spec fn Atlas.is_of<T: Owned>(self, tree: Tree<T>) -> Bool {
+  (every folder, index in @folders {
+    tree.has_layers(folder)
+      and if index is :built(holders) { tree.are_holders(holders, folder) } else { true }
+  })
+    and every seen, number in @insides {
+      @has(seen.0) and @shows(:numbered(number), tree.layers_inside(@layers(seen.0), seen.1))
+    }
+}
+
+pub fn Atlas.layers(self, view: View) -> read Layers {
+  proved require @has(view)
+  claim @shows(view, result)
+
+  match view {
+    :listed(layers) => layers
+    :numbered(number) => @folders.key_at(@position(number))
+  }
+}
+
+// An importer's release needs this test, for the same reason as `node_in`.
+fn Atlas.position(self, number: Size) -> Size {
+  proved require number < @folders.size
+
+  if number < @folders.size { number } else { panic("it has numbered the folder") }
+}
+
+pub fn Atlas.view_of<T: Owned>(edit self, tree: Tree<T>, take folder: Layers) -> View {
+  proved require @is_of(tree) and tree.has_layers(folder)
+  claim @is_of(tree) and @extends(old self) and @shows(result, folder)
+
+  if not @remembers or folder.lower.is_empty() { return :listed(folder) }
+  if @folders.position(folder) is some(number) { return :numbered(number) }
+
+  var entries = i128(tree.node(folder.top).children.size)
+  for layer in folder.lower { entries += tree.node(layer).children.size }
+  number = @folders.size
+  @folders.put(folder, :due_after(entries * entry_cost / folder.lower.size))
+  :numbered(number)
+}
+
+// Like `Tree.find`.
+pub fn Atlas.find<T: Owned>(edit self, tree: Tree<T>, folder: View, name: Str) -> Id? {
+  proved require @is_of(tree) and @has(folder)
+  claim @is_of(tree) and @extends(old self)
+  claim result == tree.first_named(@layers(folder).all(), name)
+
+  if folder is :numbered(number) { @count_search(tree, number) }
+  tree.find(try @layers_with(folder, name), name)
+}
+
+// Like `Tree.enter`.
+pub fn Atlas.enter<T: Owned>(edit self, tree: Tree<T>, folder: View, id: Id) -> View {
+  proved require @is_of(tree) and @has(folder) and tree.finds(@layers(folder), id)
+  claim @is_of(tree) and @extends(old self)
+  claim @shows(result, tree.layers_inside((old self).layers(folder), id))
+
+  if not @remembers { return :listed(tree.enter(@layers(folder), id)) }
+  seen = (folder, id)
+  if @insides.get(seen) is some(number) { return :numbered(number) }
+
+  holders = @layers_with(folder, tree.node(id).name) else panic("a layer has the entry")
+  inside = @view_of(tree, tree.enter(holders, id))
+  if inside is :numbered(number) { @insides[seen] = number }
+  inside
+}
+
+fn Atlas.count_search<T: Owned>(edit self, tree: Tree<T>, number: Size) {
+  proved require @is_of(tree) and number < @folders.size
+  claim @is_of(tree) and @folders.keys() == (old @folders).keys()
+
+  at = @position(number)
+  :due_after(searches) = @folders.value_at(at) else return
+  @folders.value_at(at) = if searches > 0 {
+    :due_after(searches - 1)
+  } else {
+    :built(tree.holders_in(@folders.key_at(at)))
+  }
+}
+
+// Returns the folder's layers, less any that are known not to have this name. That may leave none.
+fn Atlas.layers_with(self, folder: View, name: Str) -> read Layers? {
+  from self, folder
+  proved require @has(folder)
+
+  if folder is :numbered(number) and @folders.value_at(@position(number)) is :built(holders) {
+    return holders.get(name)
+  }
+
+  @layers(folder)
+}
+
+// The layers that have an entry with this name.
+spec fn Tree.holding(self, layers: [Id], name: Text) -> [Id] {
+  layers.filter(layer => @child(layer, name) is not none)
+}
+
+spec fn Tree.are_holders(self, holders: Map<Text, Layers>, folder: Layers) -> Bool {
+  every name: Text { listed_for(holders, name) == @holding(folder.all(), name) }
+}
+
+spec fn listed_for(holders: Map<Text, Layers>, name: Text) -> [Id] {
+  if holders.get(name) is some(layers) { layers.all() } else { [] }
+}
+
+fn Tree.holders_in(self, folder: Layers) -> Map<Text, Layers> {
+  proved require @has_layers(folder)
+  claim @are_holders(result, folder)
+
+  var holders = Map<Text, Layers>()
+  layers = folder.list()
+  for at, layer in layers {
+    invariant every name: Text { listed_for(holders, name) == @holding(layers[..at], name) }
+
+    for name, _ in @node(layer).children {
+      if edit holders.get(name) is some(above) {
+        above.lower.push(layer)
+      } else {
+        holders[name] = Layers { top: layer }
+      }
+    }
+  }
+
+  holders
+}
