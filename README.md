@@ -131,13 +131,15 @@ link is listed at every path where it's broken, and n levels that are each mount
 So 26 folders that each mount the two before them list one link 317,810 times, and 40 would fill the
 memory.
 
-**Overlays.** Nothing is cached, so each name on a path takes a few hash lookups for every layer of
+**Overlays.** Nothing is kept between calls, so each name on a path takes a few hash lookups for every layer of
 its folder, and `list` sorts every layer's names. With 100 mods over a game, reading 20,000 links and
 auditing them takes 0.4 s. Stacking n overlays on one point takes time that grows with n squared,
 about 0.3 s to make and unmount 5,000.
 
 `audit` treats each different list of layers as a folder of its own. It reads all their entries, and
-looks up each link once for each list that shows it. So a pack that's overlaid on 1,000 points is
+looks up each link once for each list that shows it. Until it returns, it remembers how they merge, and
+indexes the names of those that it searches often, at about 130 bytes an entry. So many layers don't
+slow it down: 2,000 mods with 100 links each take about 1 s. But a pack that's overlaid on 1,000 points is
 audited 1,000 times, where ordinary mounts would share the work. Overlays within overlays can make as
 many lists as there are paths, even if no link is broken.
 

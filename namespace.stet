@@ -15,7 +15,7 @@ import ./core/mounts { Cover }
 import ./core/paths { Part, parts_of }
 import ./core/plain { Position, point_of, shown }
 import ./core/problem
-import ./core/tree { Atlas, Entrances, Id, Layers, Route, Sighting, Trail, Tree, ends_with, ids_of }
+import ./core/tree { Atlas, Id, Layers, Route, Sighting, Survey, Trail, Tree, ends_with, ids_of }
 import ./core/walk { LastLink, Walk }
 
 pub type Entry<T: Owned> = tree.Entry<T>
@@ -237,9 +237,9 @@ spec fn Namespace.is_settled(self, trail: [Sighting], links: [BrokenLink]) -> Bo
 }
 
 // Whether that's so of every trail that ends here.
-spec fn Namespace.is_audited(self, seen: Sighting, links: [BrokenLink]) -> Bool {
+spec fn Namespace.is_audited(self, survey: Survey, seen: Sighting, links: [BrokenLink]) -> Bool {
   every trail: Trail {
-    if @tree.is_trail(trail.sightings) and trail.sightings.last() == seen {
+    if survey.is_trail(trail.sightings) and trail.sightings.last() == seen {
       @is_settled(trail.sightings, links)
     }
   }
@@ -652,18 +652,20 @@ pub fn Namespace.audit(self) -> List<BrokenLink> {
   claim every link in result { @is_broken(link) }
   claim every id, _ in @tree.nodes { @lists_if_broken(result, id) }
 
-  (entrances, links) = @tree.survey()
-  var walk = Walk.new(@tree, @link_limit, atlas: Atlas.new(remembers: true))
-  var broken = List<BrokenLink>()
-  for seen in links {
+  var atlas = Atlas.new(remembers: true)
+  survey = @tree.survey(edit atlas)
+  var walk = Walk.new(@tree, @link_limit, atlas: atlas), broken = List<BrokenLink>()
+  for at, seen in survey.links {
+    invariant walk.is_in(@tree) and walk.link_limit == @link_limit
     invariant every link in broken { @is_broken(link) }
+    invariant every done in survey.links[..at] { @is_audited(survey, done, broken) }
 
     :link(target) = @tree.node(seen.id).entry else panic("it's a link")
-    broken.append(@audit_link(edit walk, seen, target, entrances))
+    broken.append(@audit_link(edit walk, survey, seen, target))
   }
 
   prove every id, _ in @tree.nodes { @lists_if_broken(broken, id) } by {
-    audit_misses_no_path(self, entrances, links, broken, id)
+    audit_misses_no_path(self, survey, broken, id)
   }
 
   broken.sort_by(link => link.path[..])
@@ -672,14 +674,12 @@ pub fn Namespace.audit(self) -> List<BrokenLink> {
 
 proof fn audit_misses_no_path<T: Owned>(
   space: Namespace<T>,
-  entrances: Entrances,
-  links: [Sighting],
+  survey: Survey,
   broken: [BrokenLink],
   id: Id,
 ) {
-  require space.tree.has_entrances(entrances)
-  require every folder, _ in entrances { space.tree.lists_links(folder, links) }
-  require every seen in links { space.is_audited(seen, broken) }
+  require space.tree.is_surveyed(survey)
+  require every seen in survey.links { space.is_audited(survey, seen, broken) }
   claim space.lists_if_broken(broken, id)
 
   prove every route: Route {
@@ -688,10 +688,9 @@ proof fn audit_misses_no_path<T: Owned>(
       space.route_to(path, :follow) is not none or any link in broken { link.path == path }
     }
   } by {
-    trail = Trail { sightings: space.tree.trail_of(route.ids) }
-    tree.route_has_trail(space.tree, route.ids)
-    tree.trail_is_reached(space.tree, trail.sightings, route.ids.size - 1, entrances)
-    prove links.has(trail.sightings[route.ids.size - 1])
+    trail = Trail { sightings: survey.trail_of(route.ids) }
+    tree.route_has_trail(space.tree, survey, route.ids)
+    prove survey.links.has(trail.sightings[route.ids.size - 1])
   }
 }
 
@@ -700,32 +699,35 @@ proof fn audit_misses_no_path<T: Owned>(
 fn Namespace.audit_link(
   self,
   edit walk: Walk,
+  survey: Survey,
   seen: Sighting,
   target: Str,
-  entrances: Entrances,
 ) -> List<BrokenLink> {
-  proved require @tree.has_entrances(entrances) and @tree.is_reached(seen, entrances)
+  proved require walk.is_in(@tree) and walk.link_limit == @link_limit
+  proved require @tree.is_surveyed(survey) and @tree.is_seen(seen, survey)
   proved require @tree.nodes[seen.id].entry is :link(stored) and stored == target
+  claim walk.is_in(@tree) and walk.link_limit == @link_limit
   claim every link in result { @is_broken(link) }
-  claim @is_audited(seen, result)
+  claim @is_audited(survey, seen, result)
 
   var broken = List<BrokenLink>(), endings: List<List<Sighting>> = [[seen]]
   while endings.pop() is some(ending) {
-    invariant every next in endings { @tree.is_ending(next, entrances) and next.last() == seen }
+    invariant walk.is_in(@tree) and walk.link_limit == @link_limit
+    invariant every next in endings { survey.is_ending(next) and next.last() == seen }
     invariant every link in broken { @is_broken(link) }
     invariant every other: Trail {
-      if @tree.is_trail(other.sightings) and other.sightings.last() == seen {
+      if survey.is_trail(other.sightings) and other.sightings.last() == seen {
         @is_settled(other.sightings, broken)
           or any next in endings { ends_with(other.sightings, next) }
       }
     }
 
-    decreases endings.sum(next => @tree.search_cost(next))
+    decreases endings.sum(next => survey.search_cost(next))
 
-    trail = @tree.trail_ending_with(ending, entrances)
+    trail = survey.trail_ending_with(ending)
     route = trail.map(step => step.id)
     prove route == ids_of(trail)
-    proof tree.trail_is_route(@tree, trail, 0)
+    proof tree.trail_is_route(@tree, survey, trail, trail.size - 1)
     proof tree.route_spells_path(@tree, Route { ids: route }, seen.id)
 
     // If the link works here, it works by every trail that's the same from `highest` down.
@@ -735,15 +737,16 @@ fn Namespace.audit_link(
     }
 
     prove every other: Trail {
-      if @tree.is_trail(other.sightings) and ends_with(other.sightings, trail[highest..]) {
+      if survey.is_trail(other.sightings) and ends_with(other.sightings, trail[highest..]) {
         @is_settled(other.sightings, broken)
       }
     } by {
-      laws.ending_decides(@tree, trail, other.sightings, highest, @link_limit)
+      tree.endings_start_alike(@tree, survey, trail, other.sightings, highest)
+      laws.ending_decides(@tree, route, ids_of(other.sightings), highest, @link_limit)
       prove not @tree.path_of(ids_of(other.sightings)).is_empty()
     }
 
-    endings.append(@tree.other_endings(trail, highest, trail.size - ending.size, entrances))
+    endings.append(survey.other_endings(trail, highest, trail.size - ending.size))
   }
 
   broken
@@ -752,9 +755,11 @@ fn Namespace.audit_link(
 // Follows the link that ends a route, from its own folder. Returns how many of the route's entries
 // lead to the highest folder that its ".." steps get to.
 fn Namespace.follow_link(self, edit walk: Walk, route: [Id]) -> Size fails Problem {
+  proved require walk.is_in(@tree) and walk.link_limit == @link_limit
   proved require @tree.is_route(route) and not route.is_empty()
   spec path = @tree.path_of(route)
 
+  claim walk.is_in(@tree) and walk.link_limit == @link_limit
   claim succeeds == (@route_to(path, :follow) is not none)
   claim if fails problem { @is_reason(problem, path, :follow) }
   claim if succeeds {

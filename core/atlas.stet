@@ -5,12 +5,15 @@ part of tree
 // A folder as it's seen. An atlas can stand a number in for its layers, however many they are.
 pub type View = listed(Layers) | numbered(Size)
 
+// An entry, as it's found in a folder. What's seen inside it depends on both.
+pub data Sighting { folder: View, id: Id }
+
 // Which of a folder's layers have each name. It's only built once the searches that it would have
 // saved have cost as much, since most folders are seldom searched.
-type Index = due_after(i128) | built(Map<Text, Layers>)
+type Index = due_after(i128) | built(Box<Map<Text, Layers>>)
 
-// Indexing an entry costs about as much as searching this many layers.
-const entry_cost = 8
+// Counting its memory, indexing an entry costs about as much as searching this many layers.
+const entry_cost = 32
 
 pub type Atlas {
   // A single lookup has no use for this, so its atlas stays empty.
@@ -20,7 +23,7 @@ pub type Atlas {
   folders: Map<Layers, Index> = Map(),
 
   // The number of the folder that's seen inside an entry.
-  insides: Map<(View, Id), Size> = Map(),
+  insides: Map<Sighting, Size> = Map(),
 }
 
 pub fn Atlas.new(remembers: Bool) -> Atlas { Atlas { remembers } }
@@ -48,7 +51,8 @@ pub spec fn Atlas.is_of<T: Owned>(self, tree: Tree<T>) -> Bool {
       and if index is :built(holders) { tree.are_holders(holders, folder) } else { true }
   })
     and every seen, number in @insides {
-      @has(seen.0) and @shows(:numbered(number), tree.layers_inside(@layers(seen.0), seen.1))
+      @has(seen.folder)
+        and @shows(:numbered(number), tree.layers_inside(@layers(seen.folder), seen.id))
     }
 }
 
@@ -90,7 +94,17 @@ pub fn Atlas.find<T: Owned>(edit self, tree: Tree<T>, folder: View, name: Str) -
   claim result == tree.first_named(@layers(folder).all(), name)
 
   if folder is :numbered(number) { @count_search(tree, number) }
+  proof only_holders_matter(tree, @layers(folder).all(), name)
   tree.find(try @layers_with(folder, name), name)
+}
+
+// Whether a higher layer has this entry's name.
+fn Atlas.hides<T: Owned>(edit self, tree: Tree<T>, folder: View, id: Id) -> Bool {
+  proved require @is_of(tree) and @has(folder) and tree.is_stored_in(@layers(folder).all(), id)
+  claim @is_of(tree) and @extends(old self)
+  claim result == not tree.finds(@layers(folder), id)
+
+  not @layers(folder).lower.is_empty() and @find(tree, folder, tree.node(id).name) != id
 }
 
 // Like `Tree.enter`.
@@ -100,13 +114,24 @@ pub fn Atlas.enter<T: Owned>(edit self, tree: Tree<T>, folder: View, id: Id) -> 
   claim @shows(result, tree.layers_inside((old self).layers(folder), id))
 
   if not @remembers { return :listed(tree.enter(@layers(folder), id)) }
-  seen = (folder, id)
+  seen = Sighting { folder, id }
   if @insides.get(seen) is some(number) { return :numbered(number) }
 
-  holders = @layers_with(folder, tree.node(id).name) else panic("a layer has the entry")
-  inside = @view_of(tree, tree.enter(holders, id))
+  inside = @enter_once(tree, folder, id)
   if inside is :numbered(number) { @insides[seen] = number }
   inside
+}
+
+// The same, for a caller that won't come this way again.
+fn Atlas.enter_once<T: Owned>(edit self, tree: Tree<T>, folder: View, id: Id) -> View {
+  proved require @is_of(tree) and @has(folder) and tree.finds(@layers(folder), id)
+  claim @is_of(tree) and @extends(old self)
+  claim @shows(result, tree.layers_inside((old self).layers(folder), id))
+
+  name = tree.node(id).name
+  proof only_holders_matter(tree, @layers(folder).all(), name)
+  holders = @layers_with(folder, name) else panic("a layer has the entry")
+  @view_of(tree, tree.enter(holders, id))
 }
 
 fn Atlas.count_search<T: Owned>(edit self, tree: Tree<T>, number: Size) {
@@ -118,7 +143,7 @@ fn Atlas.count_search<T: Owned>(edit self, tree: Tree<T>, number: Size) {
   @folders.value_at(at) = if searches > 0 {
     :due_after(searches - 1)
   } else {
-    :built(tree.holders_in(@folders.key_at(at)))
+    :built(Box.of(tree.holders_in(@folders.key_at(at))))
   }
 }
 

@@ -3,9 +3,9 @@ import ./loops
 import ./paths { Part, is_name, parts_of, spelled, spelling_reads_back }
 import ./plain { Position, first_missing, is_missing, point_of, shown }
 import ./tree {
-  Id, Sighting, Tree, change_spares_route, ends_with, ids_of, moved_is_off_route, on_route,
-  on_top_route, removal_spares_route, same_layers_go_on, top_route_goes_on, top_route_is_route,
-  parents_extend_route, trail_is_route, route_has_no_repeats, trail_starts_once,
+  Id, Tree, change_spares_route, moved_is_off_route, on_route, on_top_route, removal_spares_route,
+  same_layers_go_on, top_route_goes_on, top_route_is_route, parents_extend_route,
+  route_has_no_repeats,
 }
 
 // The parts that name these entries.
@@ -123,35 +123,31 @@ pub proof fn path_leads_to_last<T: Owned>(tree: Tree<T>, route: [Id], limit: Int
   }
 }
 
-// If a path's ".." steps don't take it above its trail's last few entries, then it works just as
-// well by any other trail that ends with those.
+// If a path's ".." steps don't take it above its route's last few entries, then it works just as
+// well by any other route that ends with those, in a folder with the same layers.
 pub proof fn ending_decides<T: Owned>(
   tree: Tree<T>,
-  trail: [Sighting],
-  other_trail: [Sighting],
+  route: [Id],
+  other: [Id],
   high: Int,
   limit: Int,
 ) {
-  require tree.is_trail(trail) and tree.is_trail(other_trail)
-  require 0 <= high < trail.size and ends_with(other_trail, trail[high..])
+  other_high = other.size - (route.size - high)
 
-  (route, other) = (ids_of(trail), ids_of(other_trail))
-  start = Position { parts: parts_of(tree.path_of(route)) }
+  require tree.is_route(route) and tree.is_route(other) and 0 <= high < route.size
+  require other_high >= 0 and other[other_high..] == route[high..]
+  require tree.layers_at(other[..other_high]) == tree.layers_at(route[..high])
+  require if high == 0 {
+    other_high == 0
+  } else {
+    before_last(tree, route).least_depth(tree, limit) >= high
+  }
 
-  require high == 0 or before_last(tree, route).least_depth(tree, limit) >= high
-
-  claim high > 0 or other == route
-  claim if start.found(tree, limit) is not none {
+  claim if Position { parts: parts_of(tree.path_of(route)) }.found(tree, limit) is not none {
     Position { parts: parts_of(tree.path_of(other)) }.found(tree, limit) is not none
   }
 
-  other_high = other.size - (route.size - high)
-  trail_is_route(tree, trail, high)
-  trail_is_route(tree, other_trail, other_high)
-  prove other[other_high..] == route[high..]
-  if high == 0 {
-    trail_starts_once(tree, other_trail, other_high)
-  } else {
+  if high > 0 {
     path_goes_straight(tree, route, false, limit)
     path_goes_straight(tree, other, false, limit)
     here = Position {

@@ -154,14 +154,6 @@ fn Tree.stored_in(self, folder: Layers) -> List<Id> {
   ids
 }
 
-// Whether a higher layer has this entry's name.
-fn Tree.is_hidden(self, folder: Layers, id: Id) -> Bool {
-  proved require @is_stored_in(folder.all(), id)
-  claim result == not @finds(folder, id)
-
-  not folder.lower.is_empty() and @find(folder, @node(id).name) != id
-}
-
 // Whether what's shown at the end of this route came from a lower layer, with no mount since.
 pub fn Tree.is_read_only(self, route: [Id]) -> Bool {
   proved require every id in route { @nodes.has(id) }

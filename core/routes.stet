@@ -2,170 +2,244 @@
 // than could ever be listed, so they're handled in groups that share an ending.
 part of tree
 
-// An entry, as it's found in a folder with these layers. What's seen inside it depends on both.
-pub data Sighting { folder: Layers, id: Id }
+// A folder that some path reaches.
+type Reached {
+  entrances: List<Sighting>,  // The entries that such a path can name to get there.
+  facts: ProofOnly<Facts>,
+}
 
-// For each folder that some path reaches, the entries that such a path can name to get there. The
-// folder that's shown at the root has none.
-pub type Entrances = Map<Layers, List<Sighting>>
+spec data Facts { layers: Layers, level: Int }
+
+spec fn Tree.facts_of(self, layers: Layers) -> Facts { Facts { layers, level: @level(layers) } }
+
+pub type Survey {
+  top: View,  // The folder that's shown at the root.
+  folders: Map<View, Reached>,
+  pub readonly links: List<Sighting> = [],
+}
+  // Going up by entrances ends, and only at the top.
+  claim @folders.has(@top) and @folders[@top].facts.level >= 0
+  claim every view, folder in @folders {
+    folder.entrances.is_empty() == (view == @top)
+      and folder.facts.level >= @folders[@top].facts.level
+  }
+
+  claim every _, folder in @folders {
+    every way in folder.entrances {
+      @folders.get(way.folder) is some(above) and above.facts.level < folder.facts.level
+    }
+  }
 
 // A route, with the folder that each of its entries is found in.
 pub spec data Trail { sightings: List<Sighting> }
 
 pub spec fn ids_of(trail: [Sighting]) -> [Id] { trail.map(seen => seen.id) }
 
-spec fn Tree.leads_into(self, seen: Sighting) -> Layers { @layers_inside(seen.folder, seen.id) }
-
-pub spec fn Tree.has_entrances(self, entrances: Entrances) -> Bool {
-  @has_only(entrances) and every folder, _ in entrances { @is_explored(folder, entrances) }
+spec fn Survey.layers(self, folder: View) -> Layers {
+  if @folders.get(folder) is some(reached) { reached.facts.layers } else { Layers { top: root } }
 }
 
-// Whether each folder has a way in, and each of those is real.
-spec fn Tree.has_only(self, entrances: Entrances) -> Bool {
-  entrances.has(@layers_at([]))
-    and (every folder, ways in entrances {
-      @has_layers(folder) and (folder == @layers_at([]) or not ways.is_empty())
-    })
-    and every folder, ways in entrances {
-      every way in ways { @is_reached(way, entrances) and @leads_into(way) == folder }
-    }
+spec fn Survey.level(self, folder: View) -> Int {
+  if @folders.get(folder) is some(reached) { reached.facts.level } else { 0 }
 }
 
-spec fn Tree.is_explored(self, folder: Layers, entrances: Entrances) -> Bool {
-  every id, _ in @nodes { @is_entered_by(Sighting { folder, id }, entrances) }
+spec fn Survey.is_below(self, inner: View, outer: View) -> Bool {
+  @folders.has(inner) and @level(inner) > @level(outer)
 }
 
-// Whether, if this is a folder that's found there, it's listed as a way into what it shows.
-spec fn Tree.is_entered_by(self, seen: Sighting, entrances: Entrances) -> Bool {
-  if @is_folder(seen.id) and @finds(seen.folder, seen.id) {
-    entrances.get(@leads_into(seen)) is some(ways) and ways.has(seen)
-  } else {
-    true
-  }
+spec fn Survey.leads_into(self, seen: Sighting, folder: View) -> Bool {
+  @folders.get(folder) is some(reached) and reached.entrances.has(seen)
 }
 
-pub spec fn Tree.is_reached(self, seen: Sighting, entrances: Entrances) -> Bool {
-  @finds(seen.folder, seen.id) and entrances.has(seen.folder)
-}
-
-// Whether each of these entries is found in the folder that the one before it shows.
-spec fn Tree.goes_down(self, trail: [Sighting]) -> Bool {
+// Whether each of these entries is found in the folder that the one before it leads into.
+pub spec fn Survey.goes_down(self, trail: [Sighting]) -> Bool {
   every i, seen in trail {
-    @finds(seen.folder, seen.id) and (i == 0 or seen.folder == @leads_into(trail[i - 1]))
+    @folders.has(seen.folder) and (i == 0 or @leads_into(trail[i - 1], seen.folder))
   }
 }
 
-pub spec fn Tree.is_trail(self, trail: [Sighting]) -> Bool {
-  @goes_down(trail) and (trail.is_empty() or trail[0].folder == @layers_at([]))
+pub spec fn Survey.is_trail(self, trail: [Sighting]) -> Bool {
+  @goes_down(trail) and (trail.is_empty() or trail[0].folder == @top)
 }
 
-pub spec fn Tree.is_ending(self, ending: [Sighting], entrances: Entrances) -> Bool {
-  not ending.is_empty() and @is_reached(ending[0], entrances) and @goes_down(ending)
+pub spec fn Survey.is_ending(self, ending: [Sighting]) -> Bool {
+  not ending.is_empty() and @goes_down(ending)
 }
 
 pub spec fn ends_with(trail: [Sighting], ending: [Sighting]) -> Bool {
   ending.size <= trail.size and trail[trail.size - ending.size..] == ending
 }
 
-// Whether the list has each link that's found in this folder.
-pub spec fn Tree.lists_links(self, folder: Layers, links: [Sighting]) -> Bool {
-  every id, _ in @nodes {
-    if @is_link(id) and @finds(folder, id) { links.has(Sighting { folder, id }) }
-  }
+// Whether this survey is true of the tree, and leaves out nothing that a path reaches.
+pub spec fn Tree.is_surveyed(self, survey: Survey) -> Bool {
+  @is_true(survey) and every folder, _ in survey.folders { @is_explored(folder, survey) }
 }
 
-// Visits each folder that a path reaches. It returns the ways into them, and the links in them.
-pub fn Tree.survey(self) -> (Entrances, List<Sighting>) {
-  claim @has_entrances(result.0)
-  claim every seen in result.1 { @is_link(seen.id) and @is_reached(seen, result.0) }
-  claim every folder, _ in result.0 { @lists_links(folder, result.1) }
+spec fn Tree.is_true(self, survey: Survey) -> Bool {
+  survey.layers(survey.top) == @layers_at([])
+    and (every _, folder in survey.folders {
+      @has_layers(folder.facts.layers)
+        and folder.facts.level == @level(folder.facts.layers)
+        and every way in folder.entrances {
+          @is_seen(way, survey)
+            and @layers_inside(survey.layers(way.folder), way.id) == folder.facts.layers
+        }
+    })
+    and every seen in survey.links { @is_link(seen.id) and @is_seen(seen, survey) }
+}
 
-  var entrances = Entrances(), links = List<Sighting>(), pending: List<Layers> = [@root_layers()]
-  entrances[@root_layers()] = []
+pub spec fn Tree.is_seen(self, seen: Sighting, survey: Survey) -> Bool {
+  survey.folders.has(seen.folder) and @finds(survey.layers(seen.folder), seen.id)
+}
+
+spec fn Tree.is_explored(self, folder: View, survey: Survey) -> Bool {
+  every id, _ in @nodes { @is_noted(Sighting { folder, id }, survey) }
+}
+
+// Whether, if this entry is found there, it's listed as a link or as a way into a folder.
+spec fn Tree.is_noted(self, seen: Sighting, survey: Survey) -> Bool {
+  not @is_seen(seen, survey)
+    or ((not @is_link(seen.id) or survey.links.has(seen))
+      and (not @is_folder(seen.id) or survey.is_entrance(seen)))
+}
+
+spec fn Survey.is_entrance(self, seen: Sighting) -> Bool {
+  any _, folder in @folders { folder.entrances.has(seen) }
+}
+
+// Whether the survey is true so far, and the atlas gives its folders the same layers.
+spec fn Tree.is_surveying(self, survey: Survey, atlas: Atlas) -> Bool {
+  @is_true(survey)
+    and atlas.is_of(self)
+    and every view, folder in survey.folders { atlas.shows(view, folder.facts.layers) }
+}
+
+spec fn Survey.extends(self, before: Survey) -> Bool {
+  (every view, was in before.folders { @folders.get(view) is some(now) and now.facts == was.facts })
+    and (every seen in before.links { @links.has(seen) })
+    and every seen: Sighting { not before.is_entrance(seen) or @is_entrance(seen) }
+}
+
+// Visits each folder that a path reaches, and notes the ways into them and the links in them.
+pub fn Tree.survey(self, edit atlas: Atlas) -> Survey {
+  proved require atlas.is_of(self)
+  claim atlas.is_of(self) and @is_surveyed(result)
+
+  top = atlas.view_of(self, @root_layers())
+  var folders = Map<View, Reached>()
+  folders[top] = Reached { entrances: [], facts: proof_only(@facts_of(@layers_at([]))) }
+  var survey = Survey { top, folders }, pending: List<View> = [top]
   while pending.pop() is some(folder) {
-    invariant @has_only(entrances) and every next in pending { entrances.has(next) }
-    invariant every seen in links { @is_link(seen.id) and @is_reached(seen, entrances) }
-    invariant every other, _ in entrances {
-      pending.has(other) or (@is_explored(other, entrances) and @lists_links(other, links))
-    }
+    invariant @is_surveying(survey, atlas) and every next in pending { survey.folders.has(next) }
+    invariant every other, _ in survey.folders { pending.has(other) or @is_explored(other, survey) }
+    decreases @pending_cost(pending, survey)
 
-    decreases pending.sum(next => @survey_cost(next))
-
-    spec later = pending.sum(next => @survey_cost(next))
-    ids = @stored_in(folder)
-    for at, id in ids {
-      invariant @has_only(entrances)
-        and entrances.has(folder)
-        and every next in pending { entrances.has(next) }
-      invariant (1 << 57) * (pending.sum(next => @survey_cost(next)) - later)
-        <= at * @survey_cost(folder)
-      invariant every seen in links { @is_link(seen.id) and @is_reached(seen, entrances) }
-      invariant every other, _ in entrances {
-        other == folder
-          or pending.has(other)
-          or (@is_explored(other, entrances) and @lists_links(other, links))
-      }
-
-      invariant every earlier in ids[..at] {
-        @is_entered_by(Sighting { folder, id: earlier }, entrances)
-          and if @is_link(earlier) and @finds(folder, earlier) {
-            links.has(Sighting { folder, id: earlier })
-          }
-      }
-
-      entry = @node(id).entry
-      if entry is :value(_) or @is_hidden(folder, id) { continue }
-      seen = Sighting { folder: copy folder, id }
-      if entry is :link(_) {
-        links.push(seen)
-        continue
-      }
-
-      inside = @enter(folder, id)
-      proof inside_costs_less(self, seen)
-      if edit entrances.get(inside) is some(ways) {
-        ways.push(seen)
-      } else {
-        entrances[inside] = [seen]
-        pending.push(inside)
-      }
-    }
-
-    prove ids.size * @survey_cost(folder) <= (1 << 56) * @survey_cost(folder)
-    prove pending.sum(next => @survey_cost(next)) < later + @survey_cost(folder)
+    spec before = survey
+    found = @explore(folder, edit survey, edit atlas)
+    proof exploring_costs_less(self, before, survey, pending, folder, found)
+    proof explored_stays_so(self, before, survey)
+    pending.append(found)
   }
 
-  (entrances, links)
+  survey
+}
+
+// Notes each entry of a folder, and returns the folders that they're the first ways into.
+fn Tree.explore(self, folder: View, edit survey: Survey, edit atlas: Atlas) -> List<View> {
+  proved require @is_surveying(survey, atlas) and survey.folders.has(folder)
+  claim @is_surveying(survey, atlas) and survey.extends(old survey) and @is_explored(folder, survey)
+  claim every view, _ in survey.folders { (old survey).folders.has(view) or result.has(view) }
+  claim every view in result { survey.is_below(view, folder) }
+
+  var found = List<View>()
+  ids = @stored_in(atlas.layers(folder))
+  for at, id in ids {
+    invariant @is_surveying(survey, atlas) and survey.extends(old survey)
+    invariant every view, _ in survey.folders { (old survey).folders.has(view) or found.has(view) }
+    invariant every view in found { survey.is_below(view, folder) }
+    invariant every done in ids[..at] { @is_noted(Sighting { folder, id: done }, survey) }
+
+    if @node(id).entry is :value(_) { continue }
+    if @note(Sighting { folder: copy folder, id }, edit survey, edit atlas) is some(inside) {
+      found.push(inside)
+    }
+  }
+
+  found
+}
+
+// Notes a link or a folder, unless it's hidden. Returns what it leads into, if that's new.
+fn Tree.note(self, seen: Sighting, edit survey: Survey, edit atlas: Atlas) -> View? {
+  proved require @is_surveying(survey, atlas) and survey.folders.has(seen.folder)
+  proved require @is_stored_in(survey.layers(seen.folder).all(), seen.id)
+  claim @is_surveying(survey, atlas) and survey.extends(old survey) and @is_noted(seen, survey)
+  claim every view, _ in survey.folders { (old survey).folders.has(view) or result == view }
+  claim if result is some(view) { survey.is_below(view, seen.folder) }
+
+  if atlas.hides(self, seen.folder, seen.id) { return none }
+  if @node(seen.id).entry is :link(_) {
+    survey.links.push(seen)
+    return none
+  }
+
+  spec outer = survey.layers(seen.folder)
+  proof inside_is_deeper(self, outer, seen.id)
+  inside = atlas.enter_once(self, seen.folder, seen.id)
+  spec facts = @facts_of(@layers_inside(outer, seen.id))
+  if survey.add_entrance(seen, inside, proof_only(facts)) { inside } else { none }
+}
+
+// Returns whether it's the folder's first.
+fn Survey.add_entrance(edit self, seen: Sighting, folder: View, facts: ProofOnly<Facts>) -> Bool {
+  proved require @folders.has(seen.folder) and @level(seen.folder) < facts.level
+  proved require if @folders.get(folder) is some(reached) { reached.facts == facts }
+  spec was = old @folders
+
+  claim result == not was.has(folder) and @extends(old self) and @is_entrance(seen)
+  claim @top == old @top and @links == old @links
+  claim @folders.get(folder) is some(reached)
+    and reached.facts == facts
+    and reached.entrances == (if result { [] } else { was[folder].entrances }) + [seen]
+  claim every other: View {
+    other == folder or identical(@folders.get(other), was.get(other))
+  }
+
+  if edit @folders.get(folder) is some(reached) {
+    reached.entrances.push(seen)
+    return false
+  }
+
+  @folders[folder] = Reached { entrances: [seen], facts }
+  true
 }
 
 // Returns the ways into the folder that this entry is found in.
-fn entrances_above(seen: Sighting, entrances: Entrances) -> [Sighting] {
-  from entrances
-  proved require entrances.has(seen.folder)
+fn Survey.entrances_above(self, seen: Sighting) -> [Sighting] {
+  from self
+  proved require @folders.has(seen.folder)
 
-  entrances.get(seen.folder) else panic("a path reaches the entry")
+  (@folders.get(seen.folder) else panic("a path reaches the entry")).entrances
 }
 
 // Returns one of the trails that end with these entries.
-pub fn Tree.trail_ending_with(self, ending: [Sighting], entrances: Entrances) -> List<Sighting> {
-  proved require @has_entrances(entrances) and @is_ending(ending, entrances)
+pub fn Survey.trail_ending_with(self, ending: [Sighting]) -> List<Sighting> {
+  proved require @is_ending(ending)
   claim @is_trail(result) and ends_with(result, ending)
 
   var above = List<Sighting>()
   first = ending.first() else panic("an ending has an entry")
   spec var highest = first
-  var ways = entrances_above(first, entrances)
+  var ways = @entrances_above(first)
   while ways.first() is some(entrance) {
-    invariant @is_reached(highest, entrances) and highest == (above.last() else ending[0])
-    invariant ways == entrances[highest.folder]
+    invariant @folders.has(highest.folder) and highest == (above.last() else ending[0])
+    invariant ways == @folders[highest.folder].entrances
     invariant @goes_down(above.reversed() + ending)
     decreases @level(highest.folder)
 
-    proof inside_is_deeper(self, entrance)
     proof goes_down_from(self, entrance, above.reversed() + ending)
     above.push(entrance)
     spec highest = entrance
-    ways = entrances_above(entrance, entrances)
+    ways = @entrances_above(entrance)
   }
 
   above.reverse()
@@ -174,22 +248,16 @@ pub fn Tree.trail_ending_with(self, ending: [Sighting], entrances: Entrances) ->
 }
 
 // Whether this leads to the same entry as the trail, and starts higher up than `trail[low]`.
-pub spec fn Tree.forks_from(
-  self,
-  ending: [Sighting],
-  trail: [Sighting],
-  low: Int,
-  entrances: Entrances,
-) -> Bool {
+pub spec fn Survey.forks_from(self, ending: [Sighting], trail: [Sighting], low: Int) -> Bool {
   0 <= low < trail.size
-    and @is_ending(ending, entrances)
+    and @is_ending(ending)
     and ending.last() == trail.last()
     and @level(ending[0].folder) < @level(trail[low].folder)
 }
 
 // A bound on how many trails are tried for an ending. Each try swaps it for others that start
 // higher up, and no list has this many items.
-pub spec fn Tree.search_cost(self, ending: [Sighting]) -> Int {
+pub spec fn Survey.search_cost(self, ending: [Sighting]) -> Int {
   claim result >= 1
 
   if ending.first() is some(highest) { cost_at(@level(highest.folder) + 1) } else { 1 }
@@ -197,16 +265,9 @@ pub spec fn Tree.search_cost(self, ending: [Sighting]) -> Int {
 
 // Of the trails that end with `trail[low..]`, some don't end with `trail[high..]`. This returns
 // their endings, each of which starts where it last differs from this trail.
-pub fn Tree.other_endings(
-  self,
-  trail: [Sighting],
-  high: Size,
-  low: Int,
-  entrances: Entrances,
-) -> List<List<Sighting>> {
-  proved require high < trail.size and 0 <= low < trail.size
-  proved require @has_entrances(entrances) and @is_trail(trail)
-  claim every ending in result { @forks_from(ending, trail, low, entrances) }
+pub fn Survey.other_endings(self, trail: [Sighting], high: Size, low: Int) -> List<List<Sighting>> {
+  proved require high < trail.size and 0 <= low < trail.size and @is_trail(trail)
+  claim every ending in result { @forks_from(ending, trail, low) }
   claim result.sum(ending => @search_cost(ending)) < @search_cost(trail[low..])
   claim every other: Trail {
     if @is_trail(other.sightings) and ends_with(other.sightings, trail[low..]) {
@@ -228,17 +289,16 @@ pub fn Tree.other_endings(
       }
     }
 
-    proof trail_is_reached(self, trail, at + 1, entrances)
     spec earlier = endings
-    others = entrances_above(trail[at + 1], entrances)
+    others = @entrances_above(trail[at + 1])
     for done, other in others {
       invariant earlier.is_prefix_of(endings)
-        and every ending in endings { @forks_from(ending, trail, low, entrances) }
+        and every ending in endings { @forks_from(ending, trail, low) }
       invariant every tried in others[..done] {
         tried == trail[at] or any ending in endings { ending == [tried] + trail[at + 1..] }
       }
 
-      proof fork_is_ending(self, trail, at + 1, low, other, entrances)
+      proof fork_is_ending(self, trail, at + 1, low, other)
       if other != trail[at] { endings.push([other] + trail[at + 1..]) }
     }
 
@@ -248,7 +308,7 @@ pub fn Tree.other_endings(
           or any ending in endings { ends_with(other.sightings, ending) }
       }
     } by {
-      comes_by_an_entrance(self, trail, at + 1, other.sightings, entrances)
+      comes_by_an_entrance(self, trail, at + 1, other.sightings)
     }
   }
 

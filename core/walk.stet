@@ -49,7 +49,7 @@ pub type Walk {
   // The links whose targets are still being walked, outermost first.
   open_links: Set<Text> = Set(),
   followed_links: List<Text> = [],
-  link_limit: Size,
+  pub readonly link_limit: Size,
 
   // The size of its shortest route, until a leading slash made it restart at the root. The entries
   // before that many only matter for the folder that they lead to.
@@ -189,7 +189,7 @@ pub fn Walk.follow<T: Owned>(edit self, tree: Tree<T>, parts: [Part], last_link:
 
   claim terminates
   claim never panics
-  claim @is_in(tree)
+  claim @is_in(tree) and @link_limit == limit
   claim if last_link is :follow { @avoids_links(tree) }
 
   // It follows no more links than the limit, and only blames the limit when that's passed.

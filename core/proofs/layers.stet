@@ -78,6 +78,19 @@ pub proof fn mounts_are_seen<T: Owned>(tree: Tree<T>, route: [Id]) {
   }
 }
 
+// The layers that don't have a name make no difference to what it finds.
+proof fn only_holders_matter<T: Owned>(tree: Tree<T>, layers: [Id], name: Text) {
+  holders = tree.holding(layers, name)
+  claim tree.first_named(holders, name) == tree.first_named(layers, name)
+  claim tree.merged(holders, name) == tree.merged(layers, name)
+
+  if layers.first() is some(first) {
+    only_holders_matter(tree, layers[1..], name)
+    prove layers == [first] + layers[1..]
+    filter_join([first], layers[1..], layer => tree.child(layer, name) is not none)
+  }
+}
+
 proof fn inside_is_deeper_than<T: Owned>(tree: Tree<T>, folder: Layers, id: Id, depth: Int) {
   require tree.finds(folder, id) and tree.are_deeper(folder.all(), depth)
   claim tree.are_deeper(tree.layers_inside(folder, id).all(), depth + 1)

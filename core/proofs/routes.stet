@@ -13,92 +13,46 @@ spec fn Tree.least_depth(self, top: Id, lower: [Id]) -> Int {
 // This grows along every trail.
 pub spec fn Tree.level(self, folder: Layers) -> Int { @least_depth(folder.top, folder.lower) }
 
-proof fn inside_is_deeper<T: Owned>(tree: Tree<T>, seen: Sighting) {
-  require tree.finds(seen.folder, seen.id)
-  claim tree.level(seen.folder) < tree.level(tree.leads_into(seen))
+proof fn inside_is_deeper<T: Owned>(tree: Tree<T>, folder: Layers, id: Id) {
+  require tree.finds(folder, id)
+  claim tree.level(folder) < tree.level(tree.layers_inside(folder, id))
 
-  inside_is_deeper_than(tree, seen.folder, seen.id, tree.level(seen.folder) - 1)
+  inside_is_deeper_than(tree, folder, id, tree.level(folder) - 1)
 }
 
-proof fn trail_gets_deeper<T: Owned>(tree: Tree<T>, trail: [Sighting], upper: Int, lower: Int) {
-  require tree.goes_down(trail) and 0 <= upper < lower < trail.size
-  claim tree.level(trail[upper].folder) < tree.level(trail[lower].folder)
+proof fn trail_gets_deeper(survey: Survey, trail: [Sighting], upper: Int, lower: Int) {
+  require survey.goes_down(trail) and 0 <= upper < lower < trail.size
+  claim survey.level(trail[upper].folder) < survey.level(trail[lower].folder)
 
-  inside_is_deeper(tree, trail[lower - 1])
-  if upper < lower - 1 { trail_gets_deeper(tree, trail, upper, lower - 1) }
+  if upper < lower - 1 { trail_gets_deeper(survey, trail, upper, lower - 1) }
 }
 
-// Only a trail's first entry is found in the folder that's shown at the root.
-pub proof fn trail_starts_once<T: Owned>(tree: Tree<T>, trail: [Sighting], at: Int) {
-  require tree.is_trail(trail) and 0 <= at < trail.size
-  claim (trail[at].folder == tree.layers_at([])) == (at == 0)
-
-  if at > 0 { trail_gets_deeper(tree, trail, 0, at) }
+proof fn only_folders_lead_on<T: Owned>(tree: Tree<T>, folder: Layers, id: Id, inner: Id) {
+  require tree.finds(tree.layers_inside(folder, id), inner)
+  claim tree.is_folder(id)
 }
 
-proof fn only_folders_lead_on<T: Owned>(tree: Tree<T>, seen: Sighting, inner: Id) {
-  require tree.finds(tree.leads_into(seen), inner)
-  claim tree.is_folder(seen.id)
+proof fn fork_is_ending(survey: Survey, trail: [Sighting], at: Int, low: Int, other: Sighting) {
+  require survey.is_trail(trail) and 0 <= at <= low < trail.size
+  require survey.leads_into(other, trail[at].folder)
+  claim survey.forks_from([other] + trail[at..], trail, low)
+
+  if at < low { trail_gets_deeper(survey, trail, at, low) }
 }
 
-pub proof fn trail_is_reached<T: Owned>(
-  tree: Tree<T>,
-  trail: [Sighting],
-  at: Int,
-  entrances: Entrances,
-) {
-  require tree.has_entrances(entrances) and tree.is_trail(trail) and 0 <= at < trail.size
-  claim tree.is_reached(trail[at], entrances)
-  claim at == 0 or entrances[trail[at].folder].has(trail[at - 1])
-
-  if at > 0 {
-    trail_is_reached(tree, trail, at - 1, entrances)
-    (above, seen) = (trail[at - 1], trail[at])
-    prove tree.is_explored(above.folder, entrances) and tree.nodes.has(above.id)
-    prove tree.is_entered_by(above, entrances)
-    only_folders_lead_on(tree, above, seen.id)
-  }
-}
-
-proof fn fork_is_ending<T: Owned>(
-  tree: Tree<T>,
-  trail: [Sighting],
-  at: Int,
-  low: Int,
-  other: Sighting,
-  entrances: Entrances,
-) {
-  require tree.is_trail(trail) and 0 <= at <= low < trail.size
-  require tree.is_reached(other, entrances) and tree.leads_into(other) == trail[at].folder
-  claim tree.forks_from([other] + trail[at..], trail, low, entrances)
-
-  inside_is_deeper(tree, other)
-  if at < low { trail_gets_deeper(tree, trail, at, low) }
-}
-
-proof fn goes_down_from<T: Owned>(tree: Tree<T>, seen: Sighting, trail: [Sighting]) {
-  require tree.goes_down(trail) and not trail.is_empty() and tree.finds(seen.folder, seen.id)
-  require trail[0].folder == tree.leads_into(seen)
-  claim tree.goes_down([seen] + trail)
+proof fn goes_down_from(survey: Survey, seen: Sighting, trail: [Sighting]) {
+  require survey.is_ending(trail) and survey.leads_into(seen, trail[0].folder)
+  claim survey.goes_down([seen] + trail)
 }
 
 // A trail that shares another's ending gets to it by one of the entrances above it.
-proof fn comes_by_an_entrance<T: Owned>(
-  tree: Tree<T>,
-  trail: [Sighting],
-  at: Int,
-  other: [Sighting],
-  entrances: Entrances,
-) {
-  require tree.has_entrances(entrances) and tree.is_trail(trail) and 0 < at < trail.size
-  require tree.is_trail(other) and ends_with(other, trail[at..])
+proof fn comes_by_an_entrance(survey: Survey, trail: [Sighting], at: Int, other: [Sighting]) {
+  require survey.is_trail(trail) and 0 < at < trail.size
+  require survey.is_trail(other) and ends_with(other, trail[at..])
 
   start = other.size - (trail.size - at)
   claim start > 0 and ends_with(other, [other[start - 1]] + trail[at..])
-  claim entrances.get(trail[at].folder) is some(ways) and ways.has(other[start - 1])
-
-  trail_starts_once(tree, trail, at)
-  trail_is_reached(tree, other, start, entrances)
+  claim survey.leads_into(other[start - 1], trail[at].folder)
 }
 
 spec fn cost_at(rank: Int) -> Int {
@@ -112,38 +66,74 @@ proof fn cost_grows(lower: Int, higher: Int) {
   claim cost_at(lower) <= cost_at(higher)
 }
 
-// A bound on how many folders a survey visits from this one. Each visit swaps it for deeper ones.
-spec fn Tree.survey_cost(self, folder: Layers) -> Int {
+// A bound on how many folders a survey visits from this level. Each visit swaps one for deeper
+// ones.
+spec fn Tree.survey_cost(self, level: Int) -> Int {
   opaque
 
   claim result >= 1
 
-  cost_at(@depths.sum(depth => depth.value) - @level(folder))
+  cost_at(@depths.sum(depth => depth.value) - level)
 }
 
-proof fn inside_costs_less<T: Owned>(tree: Tree<T>, seen: Sighting) {
-  require tree.finds(seen.folder, seen.id)
-  claim (1 << 57) * tree.survey_cost(tree.leads_into(seen)) <= tree.survey_cost(seen.folder)
+spec fn Tree.pending_cost(self, pending: [View], survey: Survey) -> Int {
+  claim result >= 0
 
-  (total, inside) = (tree.depths.sum(depth => depth.value), tree.leads_into(seen))
-  inside_is_deeper(tree, seen)
-  cost_grows(total - tree.level(inside), total - tree.level(seen.folder) - 1)
+  pending.sum(next => @survey_cost(survey.level(next)))
 }
 
-proof fn forks_cost_less<T: Owned>(tree: Tree<T>, forks: [List<Sighting>], ending: [Sighting]) {
+proof fn deeper_costs_less<T: Owned>(tree: Tree<T>, level: Int, inside: Layers) {
+  require level < tree.level(inside)
+  claim (1 << 57) * tree.survey_cost(tree.level(inside)) <= tree.survey_cost(level)
+
+  total = tree.depths.sum(depth => depth.value)
+  cost_grows(total - tree.level(inside), total - level - 1)
+}
+
+proof fn exploring_costs_less<T: Owned>(
+  tree: Tree<T>,
+  before: Survey,
+  after: Survey,
+  pending: [View],
+  folder: View,
+  found: [View],
+) {
+  require tree.is_true(after) and after.extends(before) and before.folders.has(folder)
+  require every next in pending { before.folders.has(next) }
+  require found.size <= 1 << 56 and every view in found { after.is_below(view, folder) }
+  claim tree.pending_cost(pending + found, after) < tree.pending_cost(pending + [folder], before)
+
+  whole = tree.survey_cost(after.level(folder))
+  prove every view in found { tree.survey_cost(after.level(view)) <= whole / (1 << 57) } by {
+    deeper_costs_less(tree, after.level(folder), after.layers(view))
+  }
+
+  prove tree.pending_cost(found, after) <= found.size * (whole / (1 << 57))
+  prove found.size * (whole / (1 << 57)) <= (1 << 56) * (whole / (1 << 57))
+  prove tree.pending_cost(pending, after) == tree.pending_cost(pending, before)
+}
+
+proof fn explored_stays_so<T: Owned>(tree: Tree<T>, before: Survey, after: Survey) {
+  require after.extends(before)
+  claim every folder, _ in before.folders {
+    not tree.is_explored(folder, before) or tree.is_explored(folder, after)
+  }
+}
+
+proof fn forks_cost_less(survey: Survey, forks: [List<Sighting>], ending: [Sighting]) {
   require forks.size <= 1 << 56 and not ending.is_empty()
   require every fork in forks {
-    not fork.is_empty() and tree.level(fork[0].folder) < tree.level(ending[0].folder)
+    not fork.is_empty() and survey.level(fork[0].folder) < survey.level(ending[0].folder)
   }
 
-  claim forks.sum(fork => tree.search_cost(fork)) < tree.search_cost(ending)
+  claim forks.sum(fork => survey.search_cost(fork)) < survey.search_cost(ending)
 
-  each = cost_at(tree.level(ending[0].folder))
-  prove every fork in forks { tree.search_cost(fork) <= each } by {
-    cost_grows(tree.level(fork[0].folder) + 1, tree.level(ending[0].folder))
+  each = cost_at(survey.level(ending[0].folder))
+  prove every fork in forks { survey.search_cost(fork) <= each } by {
+    cost_grows(survey.level(fork[0].folder) + 1, survey.level(ending[0].folder))
   }
 
-  prove forks.sum(fork => tree.search_cost(fork)) <= forks.size * each
+  prove forks.sum(fork => survey.search_cost(fork)) <= forks.size * each
 }
 
 pub proof fn route_spells_path<T: Owned>(tree: Tree<T>, route: Route, id: Id) {
@@ -152,21 +142,16 @@ pub proof fn route_spells_path<T: Owned>(tree: Tree<T>, route: Route, id: Id) {
 }
 
 // A trail's entries are a route, and each is found in the folder that's seen partway down that.
-pub proof fn trail_is_route<T: Owned>(tree: Tree<T>, trail: [Sighting], at: Int) {
-  require tree.is_trail(trail) and 0 <= at < trail.size
-  claim tree.is_route(ids_of(trail)) and trail[at].folder == tree.layers_at(ids_of(trail)[..at])
-
-  trail_starts_route(tree, trail, trail.size - 1)
-}
-
-proof fn trail_starts_route<T: Owned>(tree: Tree<T>, trail: [Sighting], at: Int) {
-  require tree.is_trail(trail) and 0 <= at < trail.size
+pub proof fn trail_is_route<T: Owned>(tree: Tree<T>, survey: Survey, trail: [Sighting], at: Int) {
+  require tree.is_true(survey) and survey.is_trail(trail) and 0 <= at < trail.size
+  require tree.is_seen(trail[trail.size - 1], survey)
 
   route = ids_of(trail)
-  claim trail[at].folder == tree.layers_at(route[..at]) and tree.is_route(route[..at + 1])
+  claim survey.layers(trail[at].folder) == tree.layers_at(route[..at])
+  claim tree.is_route(route[..at + 1])
 
   if at > 0 {
-    trail_starts_route(tree, trail, at - 1)
+    trail_is_route(tree, survey, trail, at - 1)
     prove route[..at] == route[..at - 1] + [route[at - 1]]
     route_goes_on(tree, route[..at - 1], route[at - 1])
   } else {
@@ -174,29 +159,70 @@ proof fn trail_starts_route<T: Owned>(tree: Tree<T>, trail: [Sighting], at: Int)
     unfold tree.is_route(route[..at])
   }
 
+  if at < trail.size - 1 { prove survey.leads_into(trail[at], trail[at + 1].folder) }
   prove route[..at + 1] == route[..at] + [route[at]]
   route_goes_on(tree, route[..at], route[at])
 }
 
-pub spec fn Tree.trail_of(self, route: [Id]) -> [Sighting] {
+// Two trails that end alike get to that ending's folder by routes that show the same layers.
+pub proof fn endings_start_alike<T: Owned>(
+  tree: Tree<T>,
+  survey: Survey,
+  trail: [Sighting],
+  other: [Sighting],
+  high: Int,
+) {
+  require tree.is_surveyed(survey) and survey.is_trail(trail) and survey.is_trail(other)
+  require 0 <= high < trail.size and ends_with(other, trail[high..])
+  require tree.is_seen(trail[trail.size - 1], survey)
+
+  other_high = other.size - (trail.size - high)
+  claim tree.is_route(ids_of(other)) and ids_of(other)[other_high..] == ids_of(trail)[high..]
+  claim tree.layers_at(ids_of(other)[..other_high]) == tree.layers_at(ids_of(trail)[..high])
+  claim high > 0 or other_high == 0
+
+  trail_is_route(tree, survey, trail, high)
+  trail_is_route(tree, survey, other, other_high)
+  trail_is_route(tree, survey, other, other.size - 1)
+}
+
+// The folder that an entrance leads into.
+spec fn Survey.inside(self, seen: Sighting) -> View {
+  opaque
+
+  claim if @is_entrance(seen) { @leads_into(seen, result) }
+
+  @folders.keys().first_where(folder => @leads_into(seen, folder)) else @top
+}
+
+pub spec fn Survey.trail_of(self, route: [Id]) -> [Sighting] {
   opaque
 
   claim ids_of(result) == route
 
-  last = route.last() else return []
-  above = route[..route.size - 1]
-  @trail_of(above) + [Sighting { folder: @layers_at(above), id: last }]
+  id = route.last() else return []
+  above = @trail_of(route[..route.size - 1])
+  above + [Sighting { folder: if above.last() is some(seen) { @inside(seen) } else { @top }, id }]
 }
 
-pub proof fn route_has_trail<T: Owned>(tree: Tree<T>, route: [Id]) {
-  require tree.is_route(route)
+pub proof fn route_has_trail<T: Owned>(tree: Tree<T>, survey: Survey, route: [Id]) {
+  require tree.is_surveyed(survey) and tree.is_route(route) and not route.is_empty()
 
-  trail = tree.trail_of(route)
-  claim tree.is_trail(trail)
-  claim if trail.last() is some(last) { tree.leads_into(last) == tree.layers_at(route) }
+  (trail, above) = (survey.trail_of(route), route[..route.size - 1])
+  last = trail[route.size - 1]
+  claim survey.is_trail(trail) and survey.layers(last.folder) == tree.layers_at(above)
+  claim tree.is_seen(last, survey) and tree.is_noted(last, survey)
 
-  if route.last() is some(last) {
-    above = route[..route.size - 1]
-    route_has_trail(tree, above)
+  on_route(tree, route, route.size - 1)
+  unfold survey.trail_of(route)
+  if above.last() is some(id) {
+    route_has_trail(tree, survey, above)
+    higher = above[..above.size - 1]
+    prove above == higher + [id]
+    route_goes_on(tree, higher, id)
+    only_folders_lead_on(tree, tree.layers_at(higher), id, last.id)
+    prove survey.leads_into(trail[route.size - 2], last.folder)
   }
+
+  prove tree.is_explored(last.folder, survey) and tree.nodes.has(last.id)
 }
