@@ -186,23 +186,28 @@ fn Tree.note(self, seen: Sighting, edit survey: Survey, edit atlas: Atlas) -> Vi
   proof inside_is_deeper(self, outer, seen.id)
   inside = atlas.enter_once(self, seen.folder, seen.id)
   spec facts = @facts_of(@layers_inside(outer, seen.id))
-  if survey.add_entrance(seen, inside, proof_only(facts)) { inside } else { none }
+  is_new = survey.add_entrance(seen, inside, proof_only(facts))
+  proof entrance_is_true(self, old survey, survey, seen, inside)
+  if is_new { inside } else { none }
+}
+
+// Whether this folder has one more entrance, and all else is as it was.
+spec fn Survey.has_added(self, before: Survey, seen: Sighting, folder: View) -> Bool {
+  @top == before.top
+    and @links == before.links
+    and @folders.get(folder) is some(reached)
+    and (every way in reached.entrances { way == seen or before.leads_into(way, folder) })
+    and every other: View {
+      other == folder or identical(@folders.get(other), before.folders.get(other))
+    }
 }
 
 // Returns whether it's the folder's first.
 fn Survey.add_entrance(edit self, seen: Sighting, folder: View, facts: ProofOnly<Facts>) -> Bool {
   proved require @folders.has(seen.folder) and @level(seen.folder) < facts.level
   proved require if @folders.get(folder) is some(reached) { reached.facts == facts }
-  spec was = old @folders
-
-  claim result == not was.has(folder) and @extends(old self) and @is_entrance(seen)
-  claim @top == old @top and @links == old @links
-  claim @folders.get(folder) is some(reached)
-    and reached.facts == facts
-    and reached.entrances == (if result { [] } else { was[folder].entrances }) + [seen]
-  claim every other: View {
-    other == folder or identical(@folders.get(other), was.get(other))
-  }
+  claim result == not (old @folders).has(folder) and @extends(old self) and @is_entrance(seen)
+  claim @has_added(old self, seen, folder) and @folders[folder].facts == facts
 
   if edit @folders.get(folder) is some(reached) {
     reached.entrances.push(seen)

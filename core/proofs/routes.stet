@@ -113,6 +113,32 @@ proof fn exploring_costs_less<T: Owned>(
   prove tree.pending_cost(pending, after) == tree.pending_cost(pending, before)
 }
 
+proof fn entrance_is_true<T: Owned>(
+  tree: Tree<T>,
+  before: Survey,
+  after: Survey,
+  seen: Sighting,
+  folder: View,
+) {
+  require tree.is_true(before) and tree.is_seen(seen, before)
+  require after.extends(before) and after.has_added(before, seen, folder)
+
+  inside = tree.layers_inside(before.layers(seen.folder), seen.id)
+
+  require after.folders[folder].facts == tree.facts_of(inside)
+
+  claim tree.is_true(after)
+
+  prove tree.has_layers(inside)
+  prove every view: View {
+    not before.folders.has(view) or after.layers(view) == before.layers(view)
+  }
+
+  prove every other: Sighting {
+    not tree.is_seen(other, before) or tree.is_seen(other, after)
+  }
+}
+
 proof fn explored_stays_so<T: Owned>(tree: Tree<T>, before: Survey, after: Survey) {
   require after.extends(before)
   claim every folder, _ in before.folders {
