@@ -46,6 +46,10 @@ pub spec fn Atlas.extends(self, before: Atlas) -> Bool {
 
 // Whether all that it remembers is true of this tree.
 pub spec fn Atlas.is_of<T: Owned>(self, tree: Tree<T>) -> Bool {
+  opaque
+
+  claim result or not @folders.is_empty() or not @insides.is_empty()
+
   (every folder, index in @folders {
     tree.has_layers(folder)
       and if index is :built(holders) { tree.are_holders(holders, folder) } else { true }
@@ -94,8 +98,7 @@ pub fn Atlas.find<T: Owned>(edit self, tree: Tree<T>, folder: View, name: Str) -
   claim result == tree.first_named(@layers(folder).all(), name)
 
   if folder is :numbered(number) { @count_search(tree, number) }
-  proof only_holders_matter(tree, @layers(folder).all(), name)
-  tree.find(try @layers_with(folder, name), name)
+  tree.find(try @layers_with(tree, folder, name), name)
 }
 
 // Whether a higher layer has this entry's name.
@@ -128,9 +131,8 @@ fn Atlas.enter_once<T: Owned>(edit self, tree: Tree<T>, folder: View, id: Id) ->
   claim @is_of(tree) and @extends(old self)
   claim @shows(result, tree.layers_inside((old self).layers(folder), id))
 
-  name = tree.node(id).name
-  proof only_holders_matter(tree, @layers(folder).all(), name)
-  holders = @layers_with(folder, name) else panic("a layer has the entry")
+  holders = @layers_with(tree, folder, tree.node(id).name) else panic("a layer has the entry")
+  proof same_merging_gives_same_inside(tree, @layers(folder), holders, id)
   @view_of(tree, tree.enter(holders, id))
 }
 
@@ -148,10 +150,19 @@ fn Atlas.count_search<T: Owned>(edit self, tree: Tree<T>, number: Size) {
 }
 
 // Returns the folder's layers, less any that are known not to have this name. That may leave none.
-fn Atlas.layers_with(self, folder: View, name: Str) -> read Layers? {
+fn Atlas.layers_with<T: Owned>(self, tree: Tree<T>, folder: View, name: Str) -> read Layers? {
   from self, folder
-  proved require @has(folder)
+  proved require @is_of(tree) and @has(folder)
+  spec all = @layers(folder).all()
 
+  claim if result is some(layers) {
+    tree.first_named(layers.all(), name) == tree.first_named(all, name)
+      and tree.merged(layers.all(), name) == tree.merged(all, name)
+  } else {
+    tree.first_named(all, name) is none
+  }
+
+  proof only_holders_matter(tree, all, name)
   if folder is :numbered(number) and @folders.value_at(@position(number)) is :built(holders) {
     return holders.get(name)
   }
@@ -165,6 +176,7 @@ spec fn Tree.holding(self, layers: [Id], name: Text) -> [Id] {
 }
 
 spec fn Tree.are_holders(self, holders: Map<Text, Layers>, folder: Layers) -> Bool {
+  opaque
   every name: Text { listed_for(holders, name) == @holding(folder.all(), name) }
 }
 
@@ -181,14 +193,30 @@ fn Tree.holders_in(self, folder: Layers) -> Map<Text, Layers> {
   for at, layer in layers {
     invariant every name: Text { listed_for(holders, name) == @holding(layers[..at], name) }
 
-    for name, _ in @node(layer).children {
-      if edit holders.get(name) is some(above) {
-        above.lower.push(layer)
-      } else {
-        holders[name] = Layers { top: layer }
-      }
-    }
+    prove layers[..at + 1] == layers[..at] + [layer]
+    add_holder(edit holders, layer, @node(layer).children)
   }
 
   holders
+}
+
+fn add_holder(edit holders: Map<Text, Layers>, layer: Id, children: Map<Text, Id>) {
+  claim every name: Text {
+    listed_for(holders, name)
+      == listed_for(old holders, name) + if children.has(name) { [layer] } else { [] }
+  }
+
+  for name, _ in children {
+    invariant every other: Text {
+      listed_for(holders, other)
+        == listed_for(old holders, other)
+          + if children.has(other) and not _rest.has(other) { [layer] } else { [] }
+    }
+
+    if edit holders.get(name) is some(above) {
+      above.lower.push(layer)
+    } else {
+      holders[name] = Layers { top: layer }
+    }
+  }
 }

@@ -72,6 +72,7 @@ pub spec fn ends_with(trail: [Sighting], ending: [Sighting]) -> Bool {
 
 // Whether this survey is true of the tree, and leaves out nothing that a path reaches.
 pub spec fn Tree.is_surveyed(self, survey: Survey) -> Bool {
+  opaque
   @is_true(survey) and every folder, _ in survey.folders { @is_explored(folder, survey) }
 }
 

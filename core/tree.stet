@@ -763,6 +763,7 @@ pub spec fn Tree.has_undone(self, before: Tree<T>, mount: Mount) -> Bool {
 
 // Whether every entry is as it was, and so are the mounts over every other folder.
 pub spec fn Tree.differs_only_over(self, before: Tree<T>, point: Id) -> Bool {
+  opaque
   identical(@nodes, before.nodes) and every other: Id {
     other == point or @mounts.covers_on(other) == before.mounts.covers_on(other)
   }

@@ -68,7 +68,8 @@ pub fn Walk.new<T: Owned>(
   take atlas: Atlas = Atlas.new(remembers: false),
 ) -> Walk {
   proved require atlas.is_of(tree)
-  claim result.is_in(tree)
+  claim result.is_in(tree) and result.route.is_empty() and result.is_fresh()
+  claim result.link_limit == link_limit
 
   var views = List<View>()
   views.reserve(8)  // This saves growing it for most paths.
@@ -77,7 +78,12 @@ pub fn Walk.new<T: Owned>(
 }
 
 pub spec fn Walk.is_in<T: Owned>(self, tree: Tree<T>) -> Bool {
-  @atlas.is_of(tree) and are_along(tree, @route, @views, @atlas)
+  are_along(tree, @route, @views, @atlas)
+}
+
+// Whether it has followed no path since it was put where it stands.
+pub spec fn Walk.is_fresh(self) -> Bool {
+  @tasks.is_empty() and @open_links.is_empty() and @followed_links.is_empty() and not @has_restarted
 }
 
 pub spec fn Walk.avoids_links<T: Owned>(self, tree: Tree<T>) -> Bool {
@@ -111,6 +117,7 @@ fn Walk.layers_at<T: Owned>(self, tree: Tree<T>, depth: Size) -> read Layers {
   proved require @is_in(tree) and depth <= @route.size
   claim result == tree.layers_at(@route[..depth])
 
+  proof view_along(tree, @route, @views, @atlas, depth)
   @atlas.layers(view_at(@views, depth))
 }
 
@@ -162,9 +169,7 @@ pub fn Walk.folder<T: Owned>(self, tree: Tree<T>) -> Id fails Problem {
 // Forgets the last lookup, and goes straight down a route, so that `follow` starts at its end.
 pub fn Walk.start_at<T: Owned>(edit self, tree: Tree<T>, route: [Id]) {
   proved require @is_in(tree) and tree.is_route(route)
-  claim @is_in(tree) and @route == route
-  claim @tasks.is_empty() and @open_links.is_empty() and @followed_links.is_empty()
-  claim not @has_restarted
+  claim @is_in(tree) and @route == route and @is_fresh()
 
   @go_to_root(tree)
   @tasks.clear()
@@ -182,8 +187,7 @@ pub fn Walk.start_at<T: Owned>(edit self, tree: Tree<T>, route: [Id]) {
 // If this fails, the walk stands where it stopped, and the steps so far are kept.
 pub fn Walk.follow<T: Owned>(edit self, tree: Tree<T>, parts: [Part], last_link: LastLink = :follow)
     fails Problem {
-  proved require @is_in(tree) and @avoids_links(tree) and @followed_links.is_empty()
-  proved require @tasks.is_empty() and @open_links.is_empty() and not @has_restarted
+  proved require @is_in(tree) and @avoids_links(tree) and @is_fresh()
   spec start = Position { route: old @route, parts, keeps_last: last_link is :keep }
   spec limit = old @link_limit
 
@@ -225,14 +229,13 @@ pub fn Walk.follow<T: Owned>(edit self, tree: Tree<T>, parts: [Part], last_link:
     invariant start.end(tree, limit) == @as_plain(last_link).end(tree, limit - @followed_links.size)
     invariant start.links(tree, limit)
       == as_bytes(@followed_links) + @as_plain(last_link).links(tree, limit - @followed_links.size)
-    invariant @has_restarted or @least_depth <= @route.size
-    invariant start.least_depth(tree, limit)
-      == if @has_restarted {
-        @least_depth
-      } else {
-        min(@least_depth, @as_plain(last_link).least_depth(tree, limit - @followed_links.size))
-      }
-
+    invariant start.least_depth(tree, limit) == final_depth(
+      tree,
+      @as_plain(last_link),
+      limit - @followed_links.size,
+      @least_depth,
+      @has_restarted,
+    )
     invariant start.untaken(tree, limit, parts.size)
       == @as_plain(last_link).untaken(tree, limit - @followed_links.size, own_in(@tasks))
     invariant loops.leads_to(tree, start, @as_plain(last_link), 0)
@@ -252,7 +255,7 @@ pub fn Walk.follow<T: Owned>(edit self, tree: Tree<T>, parts: [Part], last_link:
         spec here = @plain_with(part, last_link)
         proof unfold here.end(tree, limit - @followed_links.size)
         proof unfold here.links(tree, limit - @followed_links.size)
-        proof unfold here.least_depth(tree, limit - @followed_links.size)
+        proof depth_goes_on(tree, here, limit - @followed_links.size, @least_depth, @has_restarted)
         spec (tasks, open) = (@tasks, @open_links.keys())
         proof unfold here.untaken(tree, limit - @followed_links.size, own_in(tasks + [task]))
         proof own_tasks_are_parts(tasks)
@@ -308,12 +311,7 @@ fn Walk.take_part<T: Owned>(edit self, tree: Tree<T>, part: Part, last_link: Las
 
   claim if succeeds {
     @has_restarted == (old @has_restarted or part is :root)
-      and @least_depth
-        == if part is :up and not @has_restarted {
-          min(old @least_depth, @route.size)
-        } else {
-          old @least_depth
-        }
+      and @least_depth == depth_after(here, old @least_depth, old @has_restarted)
   }
 
   claim if succeeds {
@@ -354,8 +352,7 @@ fn Walk.take_part<T: Owned>(edit self, tree: Tree<T>, part: Part, last_link: Las
       // Only the root's path is "/", since no other name is empty.
       proof if not @route.is_empty() { on_route(tree, @route, @route.size - 1) }
       proof paths.joining_adds_a_name(tree.names_of(@route), name)
-      id = @atlas.find(tree, view_at(@views, @route.size), name)
-        else fail Problem.missing(paths.join(@path(tree), name))
+      id = @find(tree, name) else fail Problem.missing(paths.join(@path(tree), name))
       if @is_traced and tree.node(id).parent != folder {
         @steps.push(:fall_through(tree.stored_path(tree.node(id).parent)))
       }
@@ -368,6 +365,14 @@ fn Walk.take_part<T: Owned>(edit self, tree: Tree<T>, part: Part, last_link: Las
       }
     }
   }
+}
+
+fn Walk.find<T: Owned>(edit self, tree: Tree<T>, name: Str) -> Id? {
+  proved require @is_in(tree)
+  claim @is_in(tree) and result == tree.entry_at(@route, name)
+
+  proof view_along(tree, @route, @views, @atlas, @route.size)
+  @atlas.find(tree, view_at(@views, @route.size), name)
 }
 
 // The walk stays in the link's folder, which is where a relative target starts.
@@ -434,6 +439,8 @@ fn Walk.go_down<T: Owned>(edit self, tree: Tree<T>, id: Id) {
   proved require tree.finds(tree.layers_at(@route), id)
   claim @is_in(tree) and @route == old @route + [id]
 
+  proof view_along(tree, @route, @views, @atlas, @route.size)
+  proof route_goes_on(tree, @route, id)
   inside = @atlas.enter(tree, view_at(@views, @route.size), id)
   @views.push(inside)
   @route.push(id)

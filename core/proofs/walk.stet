@@ -5,15 +5,18 @@ part of walk
 spec fn are_along<T: Owned>(tree: Tree<T>, route: [Id], views: [View], atlas: Atlas) -> Bool {
   opaque
 
-  claim if result {
-    tree.is_route(route)
-      and views.size == route.size + 1
-      and atlas.shows(views[route.size], tree.layers_at(route))
-  }
+  claim if result { tree.is_route(route) }
 
   tree.is_route(route)
+    and atlas.is_of(tree)
     and views.size == route.size + 1
     and every i, view in views { atlas.shows(view, tree.layers_at(route[..i])) }
+}
+
+proof fn view_along<T: Owned>(tree: Tree<T>, route: [Id], views: [View], atlas: Atlas, depth: Int) {
+  require are_along(tree, route, views, atlas) and 0 <= depth <= route.size
+  claim atlas.is_of(tree) and views.size == route.size + 1
+  claim atlas.shows(views[depth], tree.layers_at(route[..depth]))
 }
 
 proof fn go_back_along<T: Owned>(
@@ -27,6 +30,58 @@ proof fn go_back_along<T: Owned>(
   claim are_along(tree, route[..kept], views[..kept + 1], atlas)
 
   if kept < route.size { on_route(tree, route, kept) }
+}
+
+// What a walk's `least_depth` will be when it stops. It's -1 if the walk is higher than that now.
+spec fn final_depth<T: Owned>(
+  tree: Tree<T>,
+  here: Position,
+  links_left: Int,
+  least: Int,
+  has_restarted: Bool,
+) -> Int {
+  opaque
+
+  claim if here.parts.is_empty() { result == least or result == -1 }
+  claim if not has_restarted and least == here.route.size {
+    result == here.least_depth(tree, links_left)
+  }
+
+  if has_restarted { return least }
+  if least > here.route.size { -1 } else { min(least, here.least_depth(tree, links_left)) }
+}
+
+// What it is after the next part.
+spec fn depth_after(here: Position, least: Int, has_restarted: Bool) -> Int {
+  opaque
+  if here.parts.first() is some(:up) and not has_restarted {
+    min(least, max(0, here.route.size - 1))
+  } else {
+    least
+  }
+}
+
+proof fn depth_goes_on<T: Owned>(
+  tree: Tree<T>,
+  here: Position,
+  links_left: Int,
+  least: Int,
+  has_restarted: Bool,
+) {
+  require final_depth(tree, here, links_left, least, has_restarted) >= 0
+
+  left = if here.is_at_link(tree) { links_left - 1 } else { links_left }
+  claim if here.can_go_on(tree) and left >= 0 {
+    final_depth(tree, here, links_left, least, has_restarted) == final_depth(
+      tree,
+      here.next(tree),
+      left,
+      depth_after(here, least, has_restarted),
+      has_restarted or here.parts[0] is :root,
+    )
+  }
+
+  unfold here.least_depth(tree, links_left)
 }
 
 spec fn parts_in(tasks: [Task]) -> [Part] {
