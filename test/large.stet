@@ -185,6 +185,45 @@ fn linked_mods() {
   check(quick_audit(space) == ["/game/ui/n7_3", "/m7/ui/n7_3"])
 }
 
+// What a mod can add, and at how many paths each one is broken.
+table Content    | broken_paths: Int {
+  own_links      | 0
+  base_links     | 0
+  absolute_links | 0
+  chained_links  | 0
+  lost_links     | 2
+  folders        | 0
+}
+
+fn add_to_mod(edit space: Namespace<Int>, content: Content, mod: Str, name: Str) {
+  space.create_value("{mod}/tex/{name}", 1, make_parents: true)
+  (path, target) = match content {
+    :own_links => ("ui/{name}", "../tex/{name}")
+    :base_links => ("ui/{name}", "/game/tex/base")
+    :absolute_links => ("ui/{name}", "/game/tex/{name}")
+    :chained_links => {
+      space.create_link("{mod}/tex/{name}.old", name)
+      ("{name}", "tex/{name}.old")
+    }
+    :lost_links => ("ui/{name}", "../tex/{name}.old")
+    :folders => ("{name}/ui/link", "../../tex/{name}")
+  }
+
+  space.create_link("{mod}/{path}", target, make_parents: true)
+}
+
+// If the work for an entry grew with the number of mods, this would take a minute or more.
+fn mods_of(content: Content) {
+  var space = Namespace<Int>.new()
+  space.create_value("/game/tex/base", 0, make_parents: true)
+  for mod in 0..5000 {
+    for n in 0..30 { add_to_mod(edit space, content, "/m{mod}", "n{mod}_{n}") }
+    space.overlay("/m{mod}", "/game")
+  }
+
+  check(quick_audit(space).size == content.broken_paths * 5000 * 30)
+}
+
 fn deep_overlay() {
   var space = Namespace<Int>.new()
   for top in ["/game", "/mod"] {
@@ -276,6 +315,10 @@ fn main() {
   timed("unload each", () => unload_mods(20_000, false, List.filled_by(20_000, n => "/mods/m{n}")))
   timed("100 mods", many_mods)
   timed("2,000 mods with links", linked_mods)
+  for content in Content.all {
+    timed("5,000 mods with {content.name}", () => mods_of(content))
+  }
+
   timed("deep overlay", deep_overlay)
   timed("5,000 stacked overlays", stacked_overlays)
   timed("a manifest of 100,000 paths", manifest)
