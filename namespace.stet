@@ -690,6 +690,8 @@ proof fn audit_misses_no_path<T: Owned>(
   } by {
     trail = Trail { sightings: survey.trail_of(route.ids) }
     tree.route_has_trail(space.tree, survey, route.ids)
+
+    // The survey noted the link in the folder where that trail finds it.
     prove survey.links.has(trail.sightings[route.ids.size - 1])
   }
 }

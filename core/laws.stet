@@ -40,8 +40,6 @@ pub proof fn path_goes_straight<T: Owned>(
   // No name on a route is a dot or has a slash.
   prove every i in 0..route.size {
     tree.nodes.get(route[i]) is some(node) and is_name(node.name)
-  } by {
-    on_route(tree, route, i)
   }
 
   spelling_reads_back(tree.names_of(route), name_parts(tree, route))
@@ -112,7 +110,6 @@ pub proof fn path_leads_to_last<T: Owned>(tree: Tree<T>, route: [Id], limit: Int
   claim start.links(tree, limit) == there.links(tree, limit)
   claim loops.is_hopeless(tree, start) == loops.is_hopeless(tree, there)
 
-  on_route(tree, route, route.size - 1)
   path_goes_straight(tree, route, false, limit)
   prove every at in 0..route.size - 1 { tree.is_folder(route[at]) } by {
     on_route(tree, route, at + 1)

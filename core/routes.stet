@@ -156,7 +156,6 @@ fn Tree.explore(self, folder: View, edit survey: Survey, edit atlas: Atlas) -> L
   ids = @stored_in(atlas.layers(folder))
   for at, id in ids {
     invariant @is_surveying(survey, atlas) and survey.extends(old survey)
-    invariant every view, _ in survey.folders { (old survey).folders.has(view) or found.has(view) }
     invariant every view in found { survey.is_below(view, folder) }
     invariant every done in ids[..at] { @is_noted(Sighting { folder, id: done }, survey) }
 

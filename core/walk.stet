@@ -117,7 +117,6 @@ fn Walk.layers_at<T: Owned>(self, tree: Tree<T>, depth: Size) -> read Layers {
   proved require @is_in(tree) and depth <= @route.size
   claim result == tree.layers_at(@route[..depth])
 
-  proof view_along(tree, @route, @views, @atlas, depth)
   @atlas.layers(view_at(@views, depth))
 }
 

@@ -105,9 +105,6 @@ proof fn same_merging_gives_same_inside<T: Owned>(
 
   claim tree.layers_inside(other, id) == tree.layers_inside(one, id)
   claim tree.has_layers(tree.layers_inside(one, id))
-
-  unfold tree.layers_inside(one, id)
-  unfold tree.layers_inside(other, id)
 }
 
 proof fn inside_is_deeper_than<T: Owned>(tree: Tree<T>, folder: Layers, id: Id, depth: Int) {
@@ -382,18 +379,19 @@ proof fn mount_spares_way<T: Owned>(before: Tree<T>, after: Tree<T>, point: Id, 
 
   if route.last() is some(last) {
     above = route[..route.size - 1]
-    on_route(before, route, route.size - 1)
     mount_spares_way(before, after, point, above)
-    prove route == above + [last]
-    route_goes_on(before, above, last)
+
+    // Some importers' types need the steps that say how the route goes on from there.
+    on_route(before, route, route.size - 1)
+    prove route == above + [last]       // It goes on by one entry,
+    route_goes_on(before, above, last)  // which was found there,
+    route_goes_on(after, above, last)   // and may still be.
     (was, now) = (before.layers_at(above), after.layers_at(above))
     if before.are_deeper(was.all(), depth) {
       inside_is_deeper_than(before, was, last, depth)
     } else {
-      // Some importers' types need these steps.
       prove before.layers_inside(was, last) == before.layers_at(route)
       mount_spares_step(before, after, point, was, now, last)
-      route_goes_on(after, above, last)
     }
   }
 }

@@ -80,8 +80,6 @@ proof fn depth_goes_on<T: Owned>(
       has_restarted or here.parts[0] is :root,
     )
   }
-
-  unfold here.least_depth(tree, links_left)
 }
 
 spec fn parts_in(tasks: [Task]) -> [Part] {
