@@ -22,8 +22,8 @@ pub type Atlas {
   // Folders with several layers, each numbered by its position.
   folders: Map<Layers, Index> = Map(),
 
-  // The number of the folder that's seen inside an entry.
-  insides: Map<Sighting, Size> = Map(),
+  // What's seen inside a folder, where that or the folder it's found in has several layers.
+  insides: Map<Sighting, View> = Map(),
 }
 
 pub fn Atlas.new(remembers: Bool) -> Atlas { Atlas { remembers } }
@@ -54,9 +54,8 @@ pub spec fn Atlas.is_of<T: Owned>(self, tree: Tree<T>) -> Bool {
     tree.has_layers(folder)
       and if index is :built(holders) { tree.are_holders(holders, folder) } else { true }
   })
-    and every seen, number in @insides {
-      @has(seen.folder)
-        and @shows(:numbered(number), tree.layers_inside(@layers(seen.folder), seen.id))
+    and every seen, inside in @insides {
+      @has(seen.folder) and @shows(inside, tree.layers_inside(@layers(seen.folder), seen.id))
     }
 }
 
@@ -117,11 +116,12 @@ pub fn Atlas.enter<T: Owned>(edit self, tree: Tree<T>, folder: View, id: Id) -> 
   claim @shows(result, tree.layers_inside((old self).layers(folder), id))
 
   if not @remembers { return :listed(tree.enter(@layers(folder), id)) }
+  if not tree.is_folder(id) { return :listed(Layers { top: id }) }
   seen = Sighting { folder, id }
-  if @insides.get(seen) is some(number) { return :numbered(number) }
+  if @insides.get(seen) is some(known) { return known }
 
   inside = @enter_once(tree, folder, id)
-  if inside is :numbered(number) { @insides[seen] = number }
+  if folder is :numbered(_) or inside is :numbered(_) { @insides[seen] = inside }
   inside
 }
 

@@ -193,6 +193,8 @@ table Content    | broken_paths: Int {
   chained_links  | 0
   lost_links     | 2
   folders        | 0
+  own_folder     | 0
+  shared_value   | 0
 }
 
 fn add_to_mod(edit space: Namespace<Int>, content: Content, mod: Str, name: Str) {
@@ -207,6 +209,11 @@ fn add_to_mod(edit space: Namespace<Int>, content: Content, mod: Str, name: Str)
     }
     :lost_links => ("ui/{name}", "../tex/{name}.old")
     :folders => ("{name}/ui/link", "../../tex/{name}")
+    :own_folder => ("{mod.trim_prefix("/")}/{name}", ".")
+    :shared_value => {
+      space.create_value("{mod}/tex/logo", 1) catch :already_exists(_) {}
+      ("ui/{name}", "../tex/logo")
+    }
   }
 
   space.create_link("{mod}/{path}", target, make_parents: true)
@@ -215,12 +222,12 @@ fn add_to_mod(edit space: Namespace<Int>, content: Content, mod: Str, name: Str)
 // If the work for an entry grew with the number of mods, this would take a minute or more.
 fn mods_of(content: Content) {
   var space = Namespace<Int>.new()
-  space.create_value("/game/tex/base", 0, make_parents: true)
   for mod in 0..5000 {
     for n in 0..30 { add_to_mod(edit space, content, "/m{mod}", "n{mod}_{n}") }
-    space.overlay("/m{mod}", "/game")
   }
 
+  space.create_value("/game/tex/base", 0, make_parents: true)
+  for mod in 0..5000 { space.overlay("/m{mod}", "/game") }
   check(quick_audit(space).size == content.broken_paths * 5000 * 30)
 }
 
