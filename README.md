@@ -120,28 +120,30 @@ folder has moved.
 path, so the memory of `resolve`, `inspect` and `explain` grows with the square of the depth, to
 about 25 MB of text at 5,000 one-letter levels, and 2.3 GB in all at 40,000. Use `get` to go deeper.
 `move` and `mount` visit every folder and mount that the destination is inside, and `unmount` reads
-the mounts of the folders that merge at its path. `undo_mount` reads its two paths and its point's mounts, and no others.
-`unload` reads the pack once, and then takes about as long as `undo_mount` for each mount. With
-`make_parents` a path is still read just once, and 100,000 values three folders deep take 0.1 s.
+the mounts of the folders that merge at its path. `undo_mount` reads its two paths and its point's
+mounts, and no others. `unload` reads the pack once, and then takes about as long as `undo_mount` for
+each mount, so 20,000 mods with a mount each take about 0.1 s. With `make_parents` a path is still
+read just once, and 100,000 values three folders deep take 0.1 s.
 
 `audit` usually looks up each link once, however many mounts show it. If the lookup's `..` steps
 take it k levels above the link's folder, it's repeated for each way that mounts lead down those
-levels. Steps that only undo a step down don't count, and nor do any after an absolute target. A broken
-link is listed at every path where it's broken, and n levels that are each mounted twice give 2^n.
-So 26 folders that each mount the two before them list one link 317,810 times, and 40 would fill the
-memory.
+levels. Steps that only undo a step down don't count, and nor do any after an absolute target. A
+broken link is listed at every path where it's broken, and n levels that are each mounted twice give
+2^n. So 26 folders that each mount the two before them list one link 317,810 times, and 40 would fill
+the memory.
 
-**Overlays.** Nothing is kept between calls, so each name on a path takes a few hash lookups for every layer of
-its folder, and `list` sorts every layer's names. With 100 mods over a game, reading 20,000 links and
-auditing them takes 0.4 s. Stacking n overlays on one point takes time that grows with n squared,
-about 0.3 s to make and unmount 5,000.
+**Overlays.** Nothing is kept between calls. Except in an audit, each name on a path takes a few hash
+lookups for every layer of its folder, and `list` sorts every layer's names. With 100 mods over a
+game, reading 20,000 links and auditing them takes 0.4 s. Stacking n overlays on one point takes time
+that grows with n squared, about 0.3 s to make and unmount 5,000.
 
 `audit` treats each different list of layers as a folder of its own. It reads all their entries, and
-looks up each link once for each list that shows it. Until it returns, it remembers how they merge, and
-indexes the names of those that it searches often, at about 130 bytes an entry. So many layers don't
-slow it down: 2,000 mods with 100 links each take about 1 s. But a pack that's overlaid on 1,000 points is
-audited 1,000 times, where ordinary mounts would share the work. Overlays within overlays can make as
-many lists as there are paths, even if no link is broken.
+looks up each link once for each list that shows it. Until it returns, it remembers how they merge,
+and indexes the names of those that it searches often. So its time and memory grow about in step with
+the entries of a game's mods: 2,000 mods with 100 links each take under 1 s and 160 MB in all, and
+4,000 take 2 s and 320 MB. But a pack that's overlaid on 1,000 points is audited 1,000 times, where
+ordinary mounts would share the work. Overlays within overlays can make as many lists as there are
+paths, even if no link is broken.
 
 ## What's proved
 The claims say what a path means by the plain lookup in core/plain.stet, which puts each link's
@@ -214,8 +216,12 @@ are, and what's read-only. "Mount" covers overlays too.
   entry afterward. That happens if the change moves or hides something that the path went through, as
   in moving the link `/cur` to `/cur/old`.
 - The proofs are checked for values of Int or of the demo's type, and not for every type. A project
-  that imports the package proves some of them again for its own type, which takes about a minute the
-  first time. test/importer.sh releases such a project, and slow/importer.sh four more.
+  that imports the package proves some of them again for its own type, which takes a minute or two
+  the first time, and could fail for a type that hasn't been tried. A project that makes every call
+  has been released with each of these, the first by test/importer.sh and the rest by slow/importer.sh:
+  - `Int`, `Text`, `List<F64>`, `(Bool, u8?)` and a recursive type of the project's own
+  - `Int where` each of `1 <= it <= 65535`, `1 <= it <= 100`, `0 <= it <= 65535`, `it > 0` and `it < 0`
+  - `F64 where it > 0.0` and `Text where 1 <= it.size <= 20`
 - The plain lookup and the merging are definitions, so nothing proves them right. They share the
   tree's smallest readers with the code: `child`, `shown_at`, `is_folder` and `covers_on`.
 - The proofs suppose that memory doesn't run out, and don't say how long a call takes.
@@ -236,4 +242,5 @@ are, and what's read-only. "Mount" covers overlays too.
 The tests have examples of each, and compare random changes and lookups with a model in
 tests/model.tests, which shares no code with the package or the plain lookup. tests/packs.tests
 audits mounts and overlays within each other. test/large.stet runs namespaces 200,000 entries wide or
-deep, undoes that many mounts, makes that many parents at once, and overlays 100 mods on a game.
+deep, undoes that many mounts and makes that many parents at once. It also unloads 20,000 mods, and
+audits a game with up to 5,000 overlaid on it. test/ports.sh releases a project that moves a port.
