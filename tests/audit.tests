@@ -1,5 +1,5 @@
 import namespace { BrokenLink, Namespace }
-import ./helpers { build }
+import ./helpers { broken_paths, build }
 
 test "the audit lists each link that leads nowhere, and says why" {
   space = build(["/x = 1", "/ok -> x", "/me -> me", "/lost -> y", "/into -> x/y", "/chain -> lost"])
@@ -25,7 +25,7 @@ test "a link breaks when its target is moved, covered or removed" {
     else => space.remove("/a/x")
   }
 
-  expect space.audit().map(link => link.path) == ["/link"]
+  expect broken_paths(space) == ["/link"]
 }
 
 test "a link is judged at each path where it's seen" {
@@ -38,12 +38,12 @@ test "a hidden link is listed once it's revealed" {
   var space = build(["/a/", "/m/", "/m/lost -> nowhere", "/a over /m"])
   expect space.audit() == []
   space.unmount("/m")
-  expect space.audit().map(link => link.path) == ["/m/lost"]
+  expect broken_paths(space) == ["/m/lost"]
 }
 
 test "a link is listed once if its folder is mounted over itself or the root" {
-  expect build(["/a/", "/a/lost -> y", "/a over /a"]).audit().map(link => link.path) == ["/a/lost"]
-  expect build(["/a/", "/a/lost -> y", "/a over /"]).audit().map(link => link.path) == ["/lost"]
+  expect broken_paths(build(["/a/", "/a/lost -> y", "/a over /a"])) == ["/a/lost"]
+  expect broken_paths(build(["/a/", "/a/lost -> y", "/a over /"])) == ["/lost"]
 }
 
 // Each pack mounts the two before it, so there are trillions of paths to the first.

@@ -1,4 +1,6 @@
-import namespace { Namespace }
+// What the tests share. The model uses none of it.
+import namespace { Mount, Namespace, Problem, Step }
+import random
 
 // Builds a namespace from lines such as "/a/" for a folder, "/a/x = 1" for a value, "/y -> a/x" for
 // a link, "/a over /b" for a mount and "/a on /b" for an overlay.
@@ -19,4 +21,23 @@ pub fn build(lines: [Str], link_limit: Size = 40) -> Namespace<Text> {
   }
 
   space
+}
+
+pub fn over(source: Str, point: Str) -> Mount { Mount { source, point } }
+
+pub fn overlaid(source: Str, point: Str) -> Mount { Mount { source, point, is_overlay: true } }
+
+pub fn broken_paths(space: Namespace<Text>) -> List<Text> { space.audit().map(link => link.path) }
+
+// Returns a trace as it's printed.
+pub fn trace_of(steps: [Step]) -> List<Text> { steps.map(step => "{step}") }
+
+// Returns the sentence that a call is refused with.
+pub fn refusal(call: fn() fails Problem) -> Text {
+  call() catch problem { return "{problem}" }
+  "accepted"
+}
+
+pub fn pick<T: Copy>(edit rng: random.Rng, choices: [T]) -> T {
+  rng.choice(choices) else panic("there's a choice")
 }

@@ -1,5 +1,5 @@
 import namespace { Namespace }
-import ./helpers { build }
+import ./helpers { build, trace_of }
 
 test "a relative target starts at the link's folder, and an absolute one at the root" {
   space = build(["/a/", "/a/x = inner", "/x = outer", "/a/near -> x", "/a/far -> /x"])
@@ -14,7 +14,7 @@ test "a parent step after a link leaves the target's folder, and not the link's"
 
 test "the trace shows each link and its target" {
   space = build(["/a/", "/a/x = 1", "/a/top -> ..", "/y -> /a/x"])
-  expect space.resolve("/a/top/y").steps.map(step => "{step}") == [
+  expect trace_of(space.resolve("/a/top/y").steps) == [
     "start at /",
     "down to /a",
     "follow /a/top -> ..",

@@ -1,5 +1,4 @@
-import namespace { Mount }
-import ./helpers { build }
+import ./helpers { build, over, trace_of }
 
 test "a mount hides a folder's entries, and an unmount reveals them" {
   var space = build(["/a/", "/a/x = a", "/m/", "/m/x = m", "/m/only = m", "/a over /m"])
@@ -19,7 +18,7 @@ test "mounts stack, and come off one at a time" {
   expect space.mounts().map(mount => mount.source) == ["/a", "/b", "/a"]
   for shown in ["/a", "/b", "/a"] {
     expect space.resolve("/m").stored_path == shown
-    expect space.remove("/a") fails :in_use(Mount { source: "/a", point: "/m", is_overlay: false })
+    expect space.remove("/a") fails :in_use(over("/a", "/m"))
     space.unmount("/m")
   }
 
@@ -28,7 +27,7 @@ test "mounts stack, and come off one at a time" {
 
 test "a parent step goes back across the mount, and the trace shows the crossing" {
   space = build(["/a/", "/a/up -> ../x", "/b/", "/b/m/", "/b/x = 1", "/a over /b/m"])
-  expect space.resolve("/b/m/up").steps.map(step => "{step}") == [
+  expect trace_of(space.resolve("/b/m/up").steps) == [
     "start at /",
     "down to /b",
     "down to /b/m",
@@ -56,11 +55,7 @@ test "a covered entry can be changed through another mount, and an unmount revea
   var space = build(["/a/", "/m/", "/m/x = 1", "/m/y = 1", "/view/", "/m over /view", "/a over /m"])
   space.replace("/view/x", "2")
   space.remove("/view/y")
-  if each(true, false) {
-    space.unmount("/m")
-  } else {
-    space.undo_mount(Mount { source: "/a", point: "/m" })
-  }
+  if each(true, false) { space.unmount("/m") } else { space.undo_mount(over("/a", "/m")) }
 
   expect space.list("/m") == ["x"] and space.get("/m/x") == "2"
 }
@@ -109,22 +104,21 @@ test "a mount follows its folders when they move" {
   var space = build(["/a/", "/a/x = a", "/m/", "/m/x = m", "/a over /m"])
   space.move("/a", "/b")
   space.move("/m", "/n")
-  expect space.get("/n/x") == "a" and space.mounts() == [Mount { source: "/b", point: "/n" }]
+  expect space.get("/n/x") == "a" and space.mounts() == [over("/b", "/n")]
   space.unmount("/n")
   expect space.get("/n/x") == "m"
 }
 
 test "nothing that a mount needs can be removed" {
   var space = build(["/a/", "/a/s/", "/a/x = 1", "/b/", "/b/m/", "/a/s over /b/m"])
-  expect space.remove_all(each("/a", "/a/s", "/b", "/b/m")) fails :in_use(Mount {
-    source: "/a/s",
-    point: "/b/m",
-    is_overlay: false,
-  })
+  expect space.remove_all(each("/a", "/a/s", "/b", "/b/m")) fails :in_use(over("/a/s", "/b/m"))
 
   expect space.list("/a") == ["s", "x"] and space.list("/b") == ["m"]
 }
 
+// In general a listed point is for `undo_mount`, since `unmount` may find another mount at that
+// path. It works here because every mount is undone, in the list's order. A folder's path sorts
+// before those inside it, so nothing is still mounted on the way to a point when its turn comes.
 test "unmounting in the order of the list undoes every mount, hidden or not" {
   var space = build(["/a/", "/a/m/", "/b/", "/b/m/", "/c/", "/c over /a/m", "/c over /b/m"])
   space.mount("/b", each("/a", "/"))

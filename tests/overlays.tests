@@ -1,5 +1,5 @@
-import namespace { Mount, Namespace, Problem }
-import ./helpers { build }
+import namespace { Mount, Namespace }
+import ./helpers { broken_paths, build, over, overlaid, refusal, trace_of }
 
 // A game with a mod overlaid on it, and then these lines.
 fn modded(lines: [Str] = []) -> Namespace<Text> {
@@ -24,17 +24,6 @@ fn modded(lines: [Str] = []) -> Namespace<Text> {
   build(start + lines)
 }
 
-fn trace_of(space: Namespace<Text>, path: Str) -> List<Text> {
-  space.explain(path).map(step => "{step}")
-}
-
-fn broken_in(space: Namespace<Text>) -> List<Text> { space.audit().map(link => link.path) }
-
-fn refusal(call: fn() fails Problem) -> Text {
-  call() catch problem { return "{problem}" }
-  "accepted"
-}
-
 test "an overlay lets the rest show through, and the game's links find the mod's textures" {
   var space = modded()
   expect space.list("/game") == ["extra", "hero", "snd", "tex"]
@@ -46,7 +35,7 @@ test "an overlay lets the rest show through, and the game's links find the mod's
   expect hero.entry == :value("10")
     and hero.path == "/game/tex/a"
     and hero.stored_path == "/mod/tex/a"
-  expect hero.steps.map(step => "{step}") == [
+  expect trace_of(hero.steps) == [
     "start at /",
     "down to /game",
     "cross /game, which shows /mod",
@@ -57,7 +46,7 @@ test "an overlay lets the rest show through, and the game's links find the mod's
   ]
 
   space.unmount("/game")
-  expect space.get("/game/hero") == "1" and broken_in(space) == ["/game/extra"]
+  expect space.get("/game/hero") == "1" and broken_paths(space) == ["/game/extra"]
 }
 
 test "overlays and ordinary mounts share a stack, and an ordinary source is the last layer" {
@@ -102,7 +91,7 @@ test "a lower folder adds its own layers, and an ordinary mount there stops the 
   space.overlay("/x", "/m/d")
   for source in ["/m", "/top"] { space.overlay(source, "/g") }
   expect space.list("/g/d") == ["g", "m", "x"]
-  expect trace_of(space, "/g/d/x")[3..]
+  expect trace_of(space.explain("/g/d/x"))[3..]
     == ["down to /g/d", "fall through to the layer stored at /x", "down to /g/d/x"]
 
   space.unmount("/m/d")
@@ -125,7 +114,7 @@ test "the root can be overlaid" {
   var space = build(["/a/", "/a/x = 1", "/y = 2", "/a/link -> /y"])
   expect space.overlay("/a", "/.") == "/"
   expect space.list("/") == ["a", "link", "x", "y"] and space.get("/link") == "2"
-  expect trace_of(space, "/y") == [
+  expect trace_of(space.explain("/y")) == [
     "start at /",
     "cross /, which shows /a",
     "fall through to the layer stored at /",
@@ -211,7 +200,7 @@ test "a read-only folder may be a source or a point, and the first of merged fol
 
   space.mount("/hd", "/game/tex")
   expect space.list("/game/tex") == ["h", "new"]
-  expect space.mounts().has(Mount { source: "/hd", point: "/mod/tex" })
+  expect space.mounts().has(over("/hd", "/mod/tex"))
   space.unmount("/game/tex")
   space.unmount("/game")
   expect space.list("/game/snd") == ["h", "new", "s"]
@@ -237,20 +226,20 @@ test "a mount can still be unmounted once a higher layer gains a folder of its p
 
   space.unmount("/game/snd")
   expect space.list("/game/snd") == ["fx", "s"]
-  expect space.mounts() == [Mount { source: "/mod", point: "/game", is_overlay: true }]
+  expect space.mounts() == [overlaid("/mod", "/game")]
   expect refusal(() => space.unmount("/game/snd")) == "nothing is mounted over /game/snd"
 }
 
 test "of merged folders, the first that has a mount is unmounted" {
   var space = sounds(["/hd over /game/snd", "/mod/snd/", "/mod on /game", "/live on /game/snd"])
-  expect space.mounts().has(Mount { source: "/live", point: "/mod/snd", is_overlay: true })
+  expect space.mounts().has(overlaid("/live", "/mod/snd"))
   expect space.list("/game/snd") == ["h", "l"]
 
   space.unmount("/game/snd")
   expect space.list("/game/snd") == ["h"]
   space.unmount("/game/snd")
   expect space.list("/game/snd") == ["s"]
-  expect space.mounts() == [Mount { source: "/mod", point: "/game", is_overlay: true }]
+  expect space.mounts() == [overlaid("/mod", "/game")]
 }
 
 test "a folder that's hidden at a path isn't unmounted there" {
@@ -285,17 +274,17 @@ test "an overlay may cover a folder that holds its source, which then can't be a
 
 test "links are audited in the merged view, and one that's hidden isn't" {
   var space = modded(["/mod/boss -> tex/b"])
-  expect space.get("/game/boss") == "2" and broken_in(space) == ["/mod/boss"]
+  expect space.get("/game/boss") == "2" and broken_paths(space) == ["/mod/boss"]
 
   space.create_link("/mod/tex/b", "../boss")
   expect space.get("/game/boss") fails :link_loop(["/game/boss", "/game/tex/b"])
   looping: List<Text> = ["/game/boss", "/game/tex/b", "/mod/boss", "/mod/tex/b"]
-  expect broken_in(space) == looping
+  expect broken_paths(space) == looping
 
   space.remove("/mod/tex/c")
-  expect broken_in(space) == (looping + ["/game/extra"]).sorted()
+  expect broken_paths(space) == (looping + ["/game/extra"]).sorted()
   space.create_value("/mod/extra", "0")
-  expect broken_in(space) == looping
+  expect broken_paths(space) == looping
 }
 
 test "a link is judged in each merged folder that shows it, even with no parent step" {
@@ -303,7 +292,7 @@ test "a link is judged in each merged folder that shows it, even with no parent 
     "/m/", "/m/d/", "/m/d/link -> x", "/a/", "/a/d/", "/a/d/x = 1", "/b/", "/b/d/", "/m on /a",
     "/m on /b",
   ])
-  expect broken_in(space) == ["/b/d/link", "/m/d/link"]
+  expect broken_paths(space) == ["/b/d/link", "/m/d/link"]
 }
 
 test "a point that merges higher up its own path, but is covered there, can be mounted over and undone" {
@@ -332,8 +321,8 @@ test "a point that's a higher layer is named by its canonical path, whatever the
 
   // The last two would go inside themselves too.
   source = each("/pack", "/game/mods", "/")
-  expect space.mount(source, "/cur/../game/mods/hd") fails problem
-    and "{problem}" == "/game/mods/hd can't go inside itself"
+  expect refusal(() => space.mount(source, "/cur/../game/mods/hd"))
+    == "/game/mods/hd can't go inside itself"
   expect space.overlay(source, "/cur/../game/mods/hd") fails :inside_itself("/game/mods/hd")
   expect space.mount("/game", "/game/mods/hd") fails :several_layers("/game")
 

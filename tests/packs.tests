@@ -1,7 +1,7 @@
 // Audits packs that mount each other at random, which gives each link a great many paths.
 import namespace { BrokenLink, Namespace }
 import random
-import ./helpers { build }
+import ./helpers { broken_paths, build, pick }
 
 // Every pack has x and y, and /packs has only x. So these work wherever a pack is seen, though
 // some leave it.
@@ -21,7 +21,7 @@ fn add_pack(edit space: Namespace<Text>, edit rng: random.Rng, pack: Int, has_ov
   space.create_link("{at}/old/lost", "nowhere")
   space.mount("/empty", "{at}/old")
 
-  space.create_link("{at}/link", rng.choice(working_targets) else panic("not empty"))
+  space.create_link("{at}/link", pick(edit rng, working_targets))
   space.create_link("{at}/alias", "link")
   if pack == 0 { return }
 
@@ -45,7 +45,7 @@ test "the audit's work doesn't grow with paths that it has no need to report" (s
     }
   }
 
-  expect space.audit().map(link => link.path) == broken.sorted()
+  expect broken_paths(space) == broken.sorted()
 
   // Now this link is broken at every path, but a mount hides all of them.
   space.create_link("/packs/{rng.below(80)}/lost", "nowhere")
@@ -57,7 +57,7 @@ test "the audit's work doesn't grow with paths that it has no need to report" (s
 fn wandering_target(edit rng: random.Rng, depth: Size, goal: Str) -> Text {
   var target = "../".repeat(depth)
   for _ in 0..rng.below(20) {
-    target.add(rng.choice(["./", "old/../", "d/d/../../", "d/../d/../"]) else panic("not empty"))
+    target.add(pick(edit rng, ["./", "old/../", "d/d/../../", "d/../d/../"]))
   }
 
   target + goal
@@ -105,10 +105,7 @@ test "with a few packs, the audit finds just what trying every path does" (seed:
   for pack in 0..5 {
     add_pack(edit space, edit rng, pack, has_overlays)
     for name in ["a", "b"] {
-      words = List.filled_by(
-        1 + rng.below(2),
-        _ => rng.choice(["a", "b", "y", "0", "2", "3"]) else panic("not empty"),
-      )
+      words = List.filled_by(1 + rng.below(2), _ => pick(edit rng, ["a", "b", "y", "0", "2", "3"]))
       space.create_link("/packs/{pack}/{name}", "../".repeat(rng.below(4)) + words.join("/"))
     }
   }
@@ -117,7 +114,7 @@ test "with a few packs, the audit finds just what trying every path does" (seed:
 }
 
 fn random_names(edit rng: random.Rng, names: [Text], most: Size) -> Text {
-  List.filled_by(1 + rng.below(most), _ => rng.choice(names) else panic("not empty")).join("/")
+  List.filled_by(1 + rng.below(most), _ => pick(edit rng, names)).join("/")
 }
 
 test "the audit finds just what trying every path does, for targets that go up and down" (

@@ -1,5 +1,5 @@
 import namespace { Namespace }
-import ./helpers { build }
+import ./helpers { broken_paths, build, refusal }
 
 const start: List<Str> = [
   "/pack/", "/game/", "/game/tex/", "/game/snd/", "/mod/", "/mod/tex/", "/pack/v = 1",
@@ -8,12 +8,9 @@ const start: List<Str> = [
 
 fn packs(more: [Str] = []) -> Namespace<Text> { build(start + more) }
 
-fn broken_paths(space: Namespace<Text>) -> List<Text> { space.audit().map(link => link.path) }
-
 test "missing folders are made when that's asked for, and stay when their entries go" {
   var space = packs()
-  expect space.create_value("/pack/tex/ui/button", "5") fails problem
-    and "{problem}" == "/pack/tex doesn't exist"
+  expect refusal(() => space.create_value("/pack/tex/ui/button", "5")) == "/pack/tex doesn't exist"
 
   space.create_value("/pack/tex/ui/button", "5", make_parents: true)
   expect space.list("/pack") == ["tex", "v"] and space.list("/pack/tex") == ["ui"]
@@ -21,8 +18,8 @@ test "missing folders are made when that's asked for, and stay when their entrie
 
   space.create_value("/pack/tex/ui/icon", "6", make_parents: true)
   expect space.list("/pack/tex/ui") == ["button", "icon"]
-  expect space.create_folder("/pack/tex/ui", make_parents: true) fails problem
-    and "{problem}" == "/pack/tex/ui already exists"
+  expect refusal(() => space.create_folder("/pack/tex/ui", make_parents: true))
+    == "/pack/tex/ui already exists"
 
   space.remove("/pack/tex/ui/button")
   space.remove("/pack/tex/ui/icon")
@@ -40,10 +37,10 @@ test "the path is read through links and dots up to its first missing name" {
 
 test "only names in the given path are made, and only inside a folder" {
   var space = packs()
-  expect space.create_value("/gone/a/x", "2", make_parents: true) fails problem
-    and "{problem}" == "/nowhere doesn't exist"
-  expect space.create_value("/pack/v/a/x", "2", make_parents: true) fails problem
-    and "{problem}" == "/pack/v isn't a folder"
+  expect refusal(() => space.create_value("/gone/a/x", "2", make_parents: true))
+    == "/nowhere doesn't exist"
+  expect refusal(() => space.create_value("/pack/v/a/x", "2", make_parents: true))
+    == "/pack/v isn't a folder"
 
   space.create_folder("/nowhere/deep", make_parents: true)
   expect space.audit() == []
@@ -83,8 +80,8 @@ test "new folders go to an overlay's top layer, and not into what shows through"
   var space = packs(["/mod on /game"])
   space.create_value("/game/tex/ui/b", "7", make_parents: true)
   expect space.resolve("/game/tex/ui/b").stored_path == "/mod/tex/ui/b"
-  expect space.create_value("/game/snd/fx/boom", "8", make_parents: true) fails problem
-    and "{problem}" == "/game/snd/fx is read-only"
+  expect refusal(() => space.create_value("/game/snd/fx/boom", "8", make_parents: true))
+    == "/game/snd/fx is read-only"
   expect space.create_value("/game/snd/fx/../boom", "8", make_parents: true) fails :missing(
     "/game/snd/fx"
   )
@@ -114,8 +111,8 @@ test "a move makes the parents of its new path, and not those of its old one" {
 
   space.move("/game", "/old/second/game", make_parents: true)
   expect space.list("/old/second/game") == ["snd", "tex"]
-  expect space.move("/none/x", "/pack/x", make_parents: true) fails problem
-    and "{problem}" == "/none doesn't exist"
+  expect refusal(() => space.move("/none/x", "/pack/x", make_parents: true))
+    == "/none doesn't exist"
 }
 
 test "a refused move makes no folder" {

@@ -1,6 +1,7 @@
 // Makes random changes to a namespace and to the model, and compares all that they show.
 import namespace { BrokenLink, Entry, Mount, Namespace, Problem, Resolution, Step }
 import random
+import ./helpers { over, pick }
 import ./model { Model, Spot }
 
 type Change =
@@ -27,10 +28,10 @@ const without_overlays: List<Change> = Change.all.filter(
 
 // Most paths start at an entry that exists, or nearly every call would be refused.
 fn random_path(edit rng: random.Rng, known: [Text]) -> Text {
-  var path = if rng.below(4) == 0 { "" } else { rng.choice(known) else panic("there's a root") }
+  var path = if rng.below(4) == 0 { "" } else { pick(edit rng, known) }
   for _ in 0..rng.below(3) {
     if path != "" { path.add("/") }
-    path.add(rng.choice(["a", "b", "ab", "a", "b", "..", "..", ".", ""]) else panic("not empty"))
+    path.add(pick(edit rng, ["a", "b", "ab", "a", "b", "..", "..", ".", ""]))
   }
 
   path
@@ -38,7 +39,7 @@ fn random_path(edit rng: random.Rng, known: [Text]) -> Text {
 
 // Goes on from one known path by way of others, so that links and dots come in the middle too.
 fn winding_path(edit rng: random.Rng, known: [Text]) -> Text {
-  start = rng.choice(known) else panic("there's a root")
+  start = pick(edit rng, known)
   "{start}{"/..".repeat(rng.below(4))}{"/.".repeat(rng.below(2))}/{random_path(edit rng, known)}"
 }
 
@@ -54,7 +55,7 @@ fn random_tail(edit rng: random.Rng) -> Text {
 
 // Each path is usually one that a listed mount has, and otherwise any path at all.
 fn random_mount(edit rng: random.Rng, known: [Text], listed: [Mount]) -> (Text, Text) {
-  mount = rng.choice(listed) else Mount { source: "/", point: "/" }
+  mount = rng.choice(listed) else over("/", "/")
   source = if rng.below(4) == 0 { random_path(edit rng, known) } else { mount.source }
   point = if rng.below(4) == 0 { random_path(edit rng, known) } else { mount.point }
   (source, point)
@@ -71,10 +72,6 @@ fn aimed_paths(edit rng: random.Rng, known: [Text], change: Change) -> (Text, Te
     :move => (one, "{other}/{name}")
     else => (one, other)
   }
-}
-
-fn pick(edit rng: random.Rng, choices: [Text]) -> Text {
-  rng.choice(choices) else panic("not empty")
 }
 
 type Answer<T> = given(T) | refused(Problem)
@@ -246,8 +243,7 @@ fn play(
   // Parents make the tree grow much faster.
   for turn in 0..if has_parents { 30 } else { 100 } {
     known = model.visible().map(spot => spot.path)
-    change = rng.choice(if has_overlays { with_overlays } else { without_overlays })
-      else panic("not empty")
+    change = pick(edit rng, if has_overlays { with_overlays } else { without_overlays })
     var (path, other) = if change is :undo_mount | :undo_overlay {
       random_mount(edit rng, known, model.mounts)
     } else if has_overlays and rng.below(5) > 0 {

@@ -1,12 +1,10 @@
-import namespace { Mount, Namespace }
-import ./helpers { build }
+import namespace { Namespace }
+import ./helpers { build, over, overlaid, refusal }
 
 // Three folders that each have a value x, and then these lines.
 fn game_with(lines: [Str]) -> Namespace<Text> {
   build(["/game/", "/a/", "/b/", "/game/x = 0", "/a/x = 1", "/b/x = 2"] + lines)
 }
-
-fn over(source: Str, point: Str) -> Mount { Mount { source, point } }
 
 test "the mount that stops a removal can be undone, and the one above it stays" {
   var space = game_with(["/a over /game", "/b over /game"])
@@ -62,19 +60,14 @@ test "no other spelling of a stored path is accepted" {
 test "a refusal names both paths as they were given" {
   var space = game_with([])
   (source, point) = each(("/a", "/game"), ("a/", "//nowhere/.."), ("", ""))
-  var sentence = ""
-  space.undo_mount(over(source, point)) catch problem { sentence = "{problem}" }
-  expect sentence == "{source} isn't mounted over {point}"
+  expect refusal(() => space.undo_mount(over(source, point)))
+    == "{source} isn't mounted over {point}"
 }
 
 test "an ordinary mount isn't undone as an overlay" {
   var space = game_with(["/a over /game"])
-  var sentence = ""
-  space.undo_mount(Mount { source: "/a", point: "/game", is_overlay: true }) catch problem {
-    sentence = "{problem}"
-  }
-
-  expect sentence == "/a isn't overlaid on /game" and space.mounts() == [over("/a", "/game")]
+  expect refusal(() => space.undo_mount(overlaid("/a", "/game"))) == "/a isn't overlaid on /game"
+  expect space.mounts() == [over("/a", "/game")]
 }
 
 test "a mount that no path reaches can be undone, and so can one over the root" {

@@ -1,5 +1,5 @@
 import namespace { Namespace }
-import ./helpers { build }
+import ./helpers { build, trace_of }
 
 test "a new namespace has only its root" {
   space = Namespace<Int>.new()
@@ -16,7 +16,7 @@ test "every spelling of a path gives the same entry and canonical path" {
 
 test "the trace shows each step" {
   space = build(["/a/", "/a/b/", "/a/x = 1"])
-  expect space.resolve("a/b/./../x").steps.map(step => "{step}")
+  expect trace_of(space.resolve("a/b/./../x").steps)
     == ["start at /", "down to /a", "down to /a/b", "up to /a", "down to /a/x"]
 }
 
