@@ -41,3 +41,8 @@ pub fn refusal(call: fn() fails Problem) -> Text {
 pub fn pick<T: Copy>(edit rng: random.Rng, choices: [T]) -> T {
   rng.choice(choices) else panic("there's a choice")
 }
+
+// Three folders that each have a value x, and then these lines.
+pub fn game_with(lines: [Str]) -> Namespace<Text> {
+  build(["/game/", "/a/", "/b/", "/game/x = 0", "/a/x = 1", "/b/x = 2"] + lines)
+}

@@ -1,10 +1,4 @@
-import namespace { Namespace }
-import ./helpers { build, over, overlaid, refusal }
-
-// Three folders that each have a value x, and then these lines.
-fn game_with(lines: [Str]) -> Namespace<Text> {
-  build(["/game/", "/a/", "/b/", "/game/x = 0", "/a/x = 1", "/b/x = 2"] + lines)
-}
+import ./helpers { build, game_with, over, overlaid, refusal }
 
 test "the mount that stops a removal can be undone, and the one above it stays" {
   var space = game_with(["/a over /game", "/b over /game"])
@@ -103,34 +97,4 @@ test "a source is still in use at its other points" {
   expect space.remove_all("/a") fails :in_use(second)
   space.undo_mount(second)
   space.remove_all("/a")
-}
-
-test "unloading undoes the mounts from a pack and into it, and the others keep their order" {
-  var space = game_with([
-    "/a/dep/", "/ab/", "/b over /game", "/a over /game", "/ab over /game", "/a over /game",
-    "/b over /a/dep",
-  ])
-  undone = space.unload("/a").sorted_by(mount => mount.point[..])
-  expect undone == [over("/b", "/a/dep"), over("/a", "/game"), over("/a", "/game")]
-  expect space.mounts() == [over("/b", "/game"), over("/ab", "/game")]
-  expect space.list("/") == ["ab", "b", "game"] and space.get("/b/x") == "2"
-}
-
-test "unloading takes a covered folder and not its source, and a link and not its target" {
-  var space = game_with(["/a over /game", "/a over /b", "/link -> b"])
-  expect space.unload("/link") == [] and space.unload("/game") == [over("/a", "/game")]
-  expect space.list("/") == ["a", "b"] and space.get("/b/x") == "1"
-}
-
-test "unloading reads its path before it undoes a mount that the path goes through" {
-  var space = game_with(["/a/all -> /", "/game/all/", "/game/all/a/", "/a over /game"])
-  space.unload("/game/all/a")
-  expect space.list("/") == ["b", "game"] and space.list("/game/all") == ["a"]
-}
-
-test "a refused unload undoes nothing" {
-  var space = game_with(["/game/snd/", "/b over /game/snd", "/a on /game"])
-  expect space.unload("/game/snd") fails :read_only("/game/snd")
-  expect space.unload("/") fails :no_name("/")
-  expect space.unload("/c") fails :missing("/c") and space.mounts().size == 2
 }
