@@ -219,6 +219,16 @@ fn sounds(lines: [Str]) -> Namespace<Text> {
   build(start + lines)
 }
 
+test "any mount of a folder lifts read-only, even an overlay on itself" {
+  var space = sounds(["/mod on /game"])
+  expect refusal(() => space.remove("/game/snd/s")) == "/game/snd/s is read-only"
+  space.overlay("/game/snd", "/game/snd")
+  expect space.remove("/game/snd/s") == :value("1")
+
+  for point in ["/game/snd", "/game"] { space.unmount(point) }
+  expect space.list("/game/snd") == [] and space.mounts() == []
+}
+
 test "a mount can still be unmounted once a higher layer gains a folder of its point's name" {
   var space = sounds(["/mod on /game", "/hd over /game/snd"])
   space.create_value("/mod/snd/fx/boom", "3", make_parents: true)

@@ -1,5 +1,6 @@
+import namespace { Namespace }
 import random
-import ./helpers { build, game_with, over, pick }
+import ./helpers { build, game_with, over, overlaid, pick, refusal }
 
 test "unloading undoes the mounts from a pack and into it, and the others keep their order" {
   var space = game_with([
@@ -75,4 +76,54 @@ test "unloading undoes just the mounts that need the pack, however many share a 
     space.mounts().filter(mount => not is_in_mods(mount.source) and not is_in_mods(mount.point))
   space.unload("/mods")
   expect space.list("/") == ["game", "mods2"] and space.mounts() == others
+}
+
+// A game's sound, a pack and an empty mod, and then these lines.
+fn sound_and_pack(lines: [Str]) -> Namespace<Text> {
+  build(["/game/", "/game/snd/", "/game/snd/s = 1", "/hd/", "/hd/h = 2", "/mod/"] + lines)
+}
+
+test "a folder that merges with a lower one is unloaded by its own path" {
+  var space = sound_and_pack(["/mod/snd/", "/mod on /game", "/hd on /game/snd"])
+  expect space.list("/game/snd") == ["h", "s"]
+  expect refusal(() => space.unload("/game/snd")) == "/game/snd is read-only"
+  expect space.mounts() == [overlaid("/mod", "/game"), overlaid("/hd", "/mod/snd")]
+
+  expect space.unload("/mod/snd") == [overlaid("/hd", "/mod/snd")]
+  expect space.list("/game/snd") == ["s"] and space.get("/hd/h") == "2"
+  expect space.mounts() == [overlaid("/mod", "/game")]
+}
+
+test "unloading a top-layer value reveals the folder that it hid" {
+  var space = sound_and_pack(["/mod/snd = 5", "/mod on /game"])
+  expect space.get("/game/snd") == "5"
+  expect space.unload("/game/snd") == []
+  expect space.get("/game/snd/s") == "1" and space.list("/mod") == []
+  expect space.mounts() == [overlaid("/mod", "/game")]
+}
+
+test "a pack that's overlaid on a folder which holds it is only unloaded once that's undone" {
+  var space = sound_and_pack(["/hd on /"])
+  expect space.list("/") == ["game", "h", "hd", "mod"]
+  expect refusal(() => space.unload("/hd")) == "/hd is read-only"
+
+  space.unmount("/")
+  expect space.unload("/hd") == [] and space.list("/") == ["game", "mod"]
+}
+
+test "unloading undoes a hidden mount whose source was moved into the pack" {
+  var space = sound_and_pack(["/hd over /game/snd", "/mod over /game"])
+  space.move("/hd", "/old/hd", make_parents: true)
+  expect space.unload("/old") == [over("/old/hd", "/game/snd")]
+  expect space.mounts() == [over("/mod", "/game")]
+
+  space.unmount("/game")
+  expect space.list("/game/snd") == ["s"]
+}
+
+test "unloading a pack that's mounted over itself returns each mount once" {
+  var space = sound_and_pack(["/hd over /hd", "/hd on /hd"])
+  undone = space.unload("/hd").sorted_by(mount => mount.is_overlay)
+  expect undone == [over("/hd", "/hd"), overlaid("/hd", "/hd")]
+  expect space.mounts() == [] and space.list("/") == ["game", "mod"]
 }
