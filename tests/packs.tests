@@ -9,6 +9,11 @@ const working_targets: List<Text> = [
   "x", ".", "/packs/x", "old/../y", "../x", "../..", "../../..", "/outside/up",
 ]
 
+// What every pack's links and mounts need.
+fn without_packs() -> Namespace<Text> {
+  build(["/empty/", "/packs/", "/packs/x = x", "/outside/", "/outside/up -> .."])
+}
+
 fn earlier_pack(edit rng: random.Rng, pack: Int) -> Text {
   "/packs/{max(0, pack - 1 - rng.below(3))}"
 }
@@ -34,7 +39,7 @@ fn add_pack(edit space: Namespace<Text>, edit rng: random.Rng, pack: Int, has_ov
 
 test "the audit's work doesn't grow with paths that it has no need to report" (seed: u64) {
   var rng = random.new(seed)
-  var space = build(["/empty/", "/packs/", "/packs/x = x", "/outside/", "/outside/up -> .."])
+  var space = without_packs()
   var broken = List<Text>()
   for pack in 0..80 {
     add_pack(edit space, edit rng, pack, has_overlays: false)
@@ -67,7 +72,7 @@ test "a link that stays in its pack, or starts again at the root, isn't tried by
   seed: u64,
 ) {
   var rng = random.new(seed)
-  var space = build(["/empty/", "/packs/", "/packs/x = x", "/outside/", "/outside/up -> .."])
+  var space = without_packs()
   for pack in 0..60 { add_pack(edit space, edit rng, pack, has_overlays: false) }
 
   // Each link leads to the one before, by a relative or an absolute target.
@@ -98,41 +103,42 @@ fn broken_at_or_below(space: Namespace<Text>, path: Str) -> List<BrokenLink> {
   }
 }
 
-test "with a few packs, the audit finds just what trying every path does" (seed: u64) {
-  has_overlays = each(false, true)
-  var rng = random.new(seed)
-  var space = build(["/empty/", "/packs/", "/packs/x = x", "/outside/", "/outside/up -> .."])
-  for pack in 0..5 {
-    add_pack(edit space, edit rng, pack, has_overlays)
-    for name in ["a", "b"] {
-      words = List.filled_by(1 + rng.below(2), _ => pick(edit rng, ["a", "b", "y", "0", "2", "3"]))
-      space.create_link("/packs/{pack}/{name}", "../".repeat(rng.below(4)) + words.join("/"))
-    }
-  }
-
-  expect space.audit() == broken_at_or_below(space, "/packs").sorted_by(link => link.path[..])
+fn broken_by_every_path(space: Namespace<Text>) -> List<BrokenLink> {
+  broken_at_or_below(space, "/packs").sorted_by(link => link.path[..])
 }
 
 fn random_names(edit rng: random.Rng, names: [Text], most: Size) -> Text {
   List.filled_by(1 + rng.below(most), _ => pick(edit rng, names)).join("/")
 }
 
-test "the audit finds just what trying every path does, for targets that go up and down" (
-  seed: u64,
-  has_overlays: Bool,
-) {
+// Whether a target's ".." steps all come first, or are mixed with its names.
+type TargetShape = up_then_down | up_and_down
+
+fn random_target(edit rng: random.Rng, shape: TargetShape, pack: Int) -> Text {
+  match shape {
+    :up_then_down => {
+      names = random_names(edit rng, ["a", "b", "y", "0", "2", "3"], 2)
+      "../".repeat(rng.below(4)) + names
+    }
+    :up_and_down => {
+      steps = random_names(edit rng, ["..", "..", "..", "old", "0", "2", "a", "b"], 5)
+      if rng.below(6) == 0 { "/packs/{pack}/{steps}" } else { steps }
+    }
+  }
+}
+
+test "with a few packs, the audit finds just what trying every path does" (seed: u64) {
+  (shape, has_overlays) = (each(TargetShape.all), each(false, true))
   var rng = random.new(seed)
-  var space = build(["/empty/", "/packs/", "/packs/x = x", "/outside/", "/outside/up -> .."])
+  var space = without_packs()
   for pack in 0..5 {
     add_pack(edit space, edit rng, pack, has_overlays)
     for name in ["a", "b"] {
-      target = random_names(edit rng, ["..", "..", "..", "old", "0", "2", "a", "b"], 5)
-      start = if rng.below(6) == 0 { "/packs/{pack}/" } else { "" }
-      space.create_link("/packs/{pack}/{name}", start + target)
+      space.create_link("/packs/{pack}/{name}", random_target(edit rng, shape, pack))
     }
   }
 
-  expect space.audit() == broken_at_or_below(space, "/packs").sorted_by(link => link.path[..])
+  expect space.audit() == broken_by_every_path(space)
 }
 
 // Few names are shared by many mods, so most entries are hidden or merged, and are often looked
@@ -160,5 +166,5 @@ test "with many mods, the audit finds just what trying every path does" (seed: u
     if rng.below(2) == 0 { space.overlay(at, "/packs/other") }
   }
 
-  expect space.audit() == broken_at_or_below(space, "/packs").sorted_by(link => link.path[..])
+  expect space.audit() == broken_by_every_path(space)
 }
