@@ -127,8 +127,7 @@ fn random_target(edit rng: random.Rng, shape: TargetShape, pack: Int) -> Text {
   }
 }
 
-test "with a few packs, the audit finds just what trying every path does" (seed: u64) {
-  (shape, has_overlays) = (each(TargetShape.all), each(false, true))
+fn expect_exact_audit(seed: u64, shape: TargetShape, has_overlays: Bool) {
   var rng = random.new(seed)
   var space = without_packs()
   for pack in 0..5 {
@@ -139,6 +138,18 @@ test "with a few packs, the audit finds just what trying every path does" (seed:
   }
 
   expect space.audit() == broken_by_every_path(space)
+}
+
+// A thorough run limits the inputs for each test, so each shape has a test of its own.
+test "with a few packs, the audit finds just what trying every path does" (seed: u64) {
+  expect_exact_audit(seed, :up_then_down, has_overlays: each(false, true))
+}
+
+test "the audit finds just what trying every path does, for targets that go up and down" (
+  seed: u64,
+  has_overlays: Bool,
+) {
+  expect_exact_audit(seed, :up_and_down, has_overlays)
 }
 
 // Few names are shared by many mods, so most entries are hidden or merged, and are often looked
