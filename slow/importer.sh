@@ -2,9 +2,7 @@
 # Runs test/importer.sh for more types, and then proves the whole package as an importer can. Run
 # this after changing a proof.
 set -eu
-package=$(cd "$(dirname "$0")/.." && pwd)
-scratch=$(mktemp -d)
-trap 'rm -rf "$scratch"' EXIT
+. "$(dirname "$0")/../test/scratch_project.sh"
 
 "$package/test/importer.sh" Setting ':group([:number(1.5)])'
 "$package/test/importer.sh" Text '"x"'
@@ -20,8 +18,4 @@ trap 'rm -rf "$scratch"' EXIT
 "$package/test/importer.sh" 'F64 where it > 0.0' 1.5
 "$package/test/importer.sh" 'Text where 1 <= it.size <= 20' '"x"'
 
-cd "$scratch"
-stet new app tool empty >/dev/null
-cd app
-stet add "$package" local/namespace >/dev/null
 stet prove deps

@@ -7,15 +7,8 @@
 set -eu
 type=${1:-Int}
 value=${2:-1}
-package=$(cd "$(dirname "$0")/.." && pwd)
-scratch=$(mktemp -d)
-trap 'rm -rf "$scratch"' EXIT
+. "$(dirname "$0")/scratch_project.sh"
 
-cd "$scratch"
-stet new app tool empty >/dev/null
-cd app
-stet add "$package" local/namespace >/dev/null
-rm -f src/main.tests
 cat >src/main.stet <<END
 import local/namespace { Namespace }
 

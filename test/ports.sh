@@ -1,14 +1,8 @@
 #!/bin/sh
 # Releases a project that moves a value whose type leaves out 0, and checks what it prints.
 set -eu
-package=$(cd "$(dirname "$0")/.." && pwd)
-scratch=$(mktemp -d)
-trap 'rm -rf "$scratch"' EXIT
+. "$(dirname "$0")/scratch_project.sh"
 
-cd "$scratch"
-stet new app tool empty >/dev/null
-cd app
-stet add "$package" local/namespace >/dev/null
 cat >src/main.stet <<'END'
 import local/namespace { Namespace }
 
