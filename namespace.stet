@@ -8,7 +8,7 @@
 
 pub module
 
-part core/rules/calls
+part core/reading, core/rules/calls
 
 must only panic explicitly
 
@@ -55,12 +55,6 @@ pub data Resolution<T: Owned> {
 }
 
 pub data BrokenLink { path: Text, target: Text, problem: Problem }
-
-// Where an entry is, if there is one.
-data Place { folder: Layers, name: Text, path: Text, is_read_only: Bool }
-
-// A free name, under the `parents` that have to be made for it, from `folder` down.
-data Opening { folder: Id, parents: List<Text>, name: Text }
 
 // Whether a trail's path leads somewhere, or else is in the list.
 spec fn Namespace.is_settled(self, trail: [Sighting], links: [BrokenLink]) -> Bool {
@@ -642,139 +636,4 @@ fn Namespace.add_mount(edit self, source: Str, point: Str, is_overlay: Bool) -> 
   proof tree.mount_spares_route(old @tree, @tree, to_point.route)
   proof laws.path_goes_straight(@tree, to_point.route, false, @link_limit)
   point_path
-}
-
-fn Namespace.resolution<T: Owned + Copy>(self, path: Str, last_link: LastLink) -> Resolution<T>
-    fails Problem {
-  claim succeeds == (@route_to(path, last_link) is not none)
-  claim if succeeds and last_link is :follow { result.entry is not :link(_) }
-  claim if fails :too_many_links(links) { links.size == @link_limit + 1 }
-  claim if succeeds {
-    @route_to(path, last_link) is some(route) and @is_resolution(result, route)
-  }
-
-  claim if fails problem { @is_reason(problem, path, last_link) }
-  claim if succeeds { @is_canonical(result.path, path, last_link) }
-
-  var walk = Walk.new(@tree, @link_limit, is_traced: true)
-  walk.follow(@tree, paths.parse(path), last_link)
-  proof laws.path_goes_straight(@tree, walk.route, last_link is :keep, @link_limit)
-  id = walk.position(@tree)
-  Resolution {
-    entry: @tree.node(id).entry,
-    path: walk.path(@tree),
-    stored_path: @tree.stored_path(id),
-    steps: walk.steps,
-  }
-}
-
-fn Namespace.walk(self, parts: [Part]) -> Walk fails Problem {
-  claim if succeeds { result.is_in(@tree) and result.avoids_links(@tree) }
-  claim if succeeds { Position { parts }.found(@tree, @link_limit) == result.route }
-  claim if fails problem { Position { parts }.fails_with(@tree, @link_limit, problem) }
-
-  var walk = Walk.new(@tree, @link_limit)
-  walk.follow(@tree, parts)
-  walk
-}
-
-fn Namespace.place(self, path: Str) -> Place fails Problem {
-  claim succeeds == (@slot_for(path) is not none)
-  claim if succeeds {
-    @slot_for(path) is some((route, name))
-      and @tree.is_route(route)
-      and result.folder == @tree.layers_at(route)
-      and result.folder.top == shown(@tree, route)
-      and result.is_read_only == @tree.shows_read_only(route)
-      and result.name == name
-      and paths.is_name(name)
-  }
-
-  (parts, name) = paths.split_name(path)
-  walk = @walk(parts)
-  _ = walk.folder(@tree)
-  Place {
-    folder: walk.layers(@tree),
-    path: paths.join(walk.path(@tree), name),
-    name,
-    is_read_only: @tree.is_read_only(walk.route),
-  }
-}
-
-// Makes every check on a path that's to get an entry, so that no parent is made for a refused call.
-fn Namespace.opening(self, path: Str, make_parents: Bool) -> Opening fails Problem {
-  claim succeeds == @is_free(path, make_parents)
-  claim if succeeds {
-    @site_for(path, make_parents) is some(site)
-      and result.folder == shown(@tree, site.route)
-      and result.parents == site.parents
-      and result.name == site.name
-  }
-
-  claim if succeeds { @tree.has_room(result.folder, result.parents, result.name) }
-
-  (parts, name) = paths.split_name(path)
-  (walk, parents) = @walk_to_missing(parts, make_parents)
-  folder = walk.folder(@tree)
-  first = parents.first() else name
-  if @tree.find(walk.layers(@tree), first) is not none {
-    fail :already_exists(paths.join(walk.path(@tree), first))
-  }
-
-  if @tree.is_read_only(walk.route) { fail :read_only(paths.join(walk.path(@tree), first)) }
-  Opening { folder, parents, name }
-}
-
-// Like `walk`, but with `make_parents` it stops at a missing name that's one of these parts, and
-// also returns the names from there on.
-fn Namespace.walk_to_missing(self, parts: [Part], make_parents: Bool) -> (Walk, List<Text>)
-    fails Problem {
-  claim succeeds == (@way_for(parts, make_parents) is not none)
-  claim if succeeds {
-    result.0.is_in(@tree) and @way_for(parts, make_parents) == (result.0.route, result.1)
-  }
-
-  claim if succeeds {
-    every name in result.1 { parts.has(:name(name)) }
-  }
-
-  proof laws.missing_name_stops_lookup(@tree, parts, @link_limit)
-  var walk = Walk.new(@tree, @link_limit)
-  walk.follow(@tree, parts) catch problem {
-    if not make_parents or problem is not :missing(_) { fail problem }
-    left = walk.own_parts_left() else fail problem
-    missing = parts.last_items(left + 1)
-    if missing.has(:up) { fail problem }
-    return (walk, paths.names_in(missing))
-  }
-
-  (walk, [])
-}
-
-// Finds the entry that has this name, to move or remove it. If that's a link, it isn't followed.
-fn Namespace.taken_place(self, path: Str) -> (Id, Place) fails Problem {
-  claim succeeds == @can_take(path)
-  claim if succeeds { @named_by(path) == result.0 }
-  claim if succeeds { @tree.nodes.has(result.0) and result.0 != tree.root }
-  claim if @named_by(path) is not none and fails { fails :read_only(_) and @has_overlays() }
-  claim never fails :in_use(_)
-
-  spec parts = parts_of(path)
-  proof if parts.last() is some(:name(name)) {
-    folder = Position { parts: parts[..parts.size - 1] }
-    laws.last_name_is_kept(@tree, folder, name, @link_limit)
-    prove laws.extended(folder, [Part.name(name)], true) == Position { parts, keeps_last: true }
-  }
-
-  proof if not @has_overlays() and @slot_for(path) is some((route, _)) and @tree.is_route(route) {
-    tree.only_overlays_merge(@tree, route)
-  }
-
-  place = @place(path)
-  id = @tree.find(place.folder, place.name) else fail :missing(place.path)
-  if place.is_read_only or not @tree.is_only_on_top(place.folder, id) {
-    fail :read_only(place.path)
-  }
-
-  (id, place)
 }
