@@ -8,7 +8,7 @@
 
 pub module
 
-part core/reading, core/rules/calls
+part core/audit, core/reading, core/rules/calls, core/proofs/audit
 
 must only panic explicitly
 
@@ -55,21 +55,6 @@ pub data Resolution<T: Owned> {
 }
 
 pub data BrokenLink { path: Text, target: Text, problem: Problem }
-
-// Whether a trail's path leads somewhere, or else is in the list.
-spec fn Namespace.is_settled(self, trail: [Sighting], links: [BrokenLink]) -> Bool {
-  path = @tree.path_of(ids_of(trail))
-  @route_to(path, :follow) is not none or any link in links { link.path == path }
-}
-
-// Whether that's so of every trail that ends here.
-spec fn Namespace.is_audited(self, survey: Survey, seen: Sighting, links: [BrokenLink]) -> Bool {
-  every trail: Trail {
-    if survey.is_trail(trail.sightings) and trail.sightings.last() == seen {
-      @is_settled(trail.sightings, links)
-    }
-  }
-}
 
 // Returns a namespace that has only its root folder. One path may pass through `link_limit` links.
 pub fn Namespace.new(link_limit: Size = 40) -> Namespace<T> {
@@ -478,127 +463,9 @@ pub fn Namespace.audit(self) -> List<BrokenLink> {
   claim every link in result { @is_broken(link) }
   claim every id, _ in @tree.nodes { @lists_if_broken(result, id) }
 
-  var atlas = Atlas.new(remembers: true)
-  survey = @tree.survey(edit atlas)
-  var walk = Walk.new(@tree, @link_limit, atlas: atlas), broken = List<BrokenLink>()
-  for at, seen in survey.links {
-    invariant walk.is_in(@tree) and walk.link_limit == @link_limit
-    invariant every link in broken { @is_broken(link) }
-    invariant every done in survey.links[..at] { @is_audited(survey, done, broken) }
-
-    :link(target) = @tree.node(seen.id).entry else panic("it's a link")
-    broken.append(@audit_link(edit walk, survey, seen, target))
-  }
-
-  prove every id, _ in @tree.nodes { @lists_if_broken(broken, id) } by {
-    audit_misses_no_path(self, survey, broken, id)
-  }
-
+  var broken = @find_broken_links()
   broken.sort_by(link => link.path[..])
   broken
-}
-
-proof fn audit_misses_no_path<T: Owned>(
-  space: Namespace<T>,
-  survey: Survey,
-  broken: [BrokenLink],
-  id: Id,
-) {
-  require space.tree.is_surveyed(survey)
-  require every seen in survey.links { space.is_audited(survey, seen, broken) }
-  claim space.lists_if_broken(broken, id)
-
-  prove every route: Route {
-    if space.tree.is_link(id) and space.tree.is_route(route.ids) and route.ids.last() == id {
-      path = space.tree.path_of(route.ids)
-      space.route_to(path, :follow) is not none or any link in broken { link.path == path }
-    }
-  } by {
-    trail = Trail { sightings: survey.trail_of(route.ids) }
-    tree.route_has_trail(space.tree, survey, route.ids)
-
-    // The survey noted the link in the folder where that trail finds it.
-    prove survey.links.has(trail.sightings[route.ids.size - 1])
-  }
-}
-
-// Returns each path that finds this link in this folder, and from which it leads nowhere. It tries
-// one trail for each ending that's still in doubt.
-fn Namespace.audit_link(
-  self,
-  edit walk: Walk,
-  survey: Survey,
-  seen: Sighting,
-  target: Str,
-) -> List<BrokenLink> {
-  proved require walk.is_in(@tree) and walk.link_limit == @link_limit
-  proved require @tree.is_surveyed(survey) and @tree.is_seen(seen, survey)
-  proved require @tree.nodes[seen.id].entry is :link(stored) and stored == target
-  claim walk.is_in(@tree) and walk.link_limit == @link_limit
-  claim every link in result { @is_broken(link) }
-  claim @is_audited(survey, seen, result)
-
-  var broken = List<BrokenLink>(), endings: List<List<Sighting>> = [[seen]]
-  while endings.pop() is some(ending) {
-    invariant walk.is_in(@tree) and walk.link_limit == @link_limit
-    invariant every next in endings { survey.is_ending(next) and next.last() == seen }
-    invariant every link in broken { @is_broken(link) }
-    invariant every other: Trail {
-      if survey.is_trail(other.sightings) and other.sightings.last() == seen {
-        @is_settled(other.sightings, broken)
-          or any next in endings { ends_with(other.sightings, next) }
-      }
-    }
-
-    decreases endings.sum(next => survey.search_cost(next))
-
-    trail = survey.trail_ending_with(ending)
-    route = trail.map(step => step.id)
-    prove route == ids_of(trail)
-    proof tree.trail_is_route(@tree, survey, trail, trail.size - 1)
-    proof tree.route_spells_path(@tree, Route { ids: route }, seen.id)
-
-    // If the link works here, it works by every trail that's the same from `highest` down.
-    highest = @follow_link(edit walk, route) catch problem {
-      broken.push(BrokenLink { path: @tree.path_through(route), target, problem })
-      0
-    }
-
-    prove every other: Trail {
-      if survey.is_trail(other.sightings) and ends_with(other.sightings, trail[highest..]) {
-        @is_settled(other.sightings, broken)
-      }
-    } by {
-      tree.endings_start_alike(@tree, survey, trail, other.sightings, highest)
-      laws.ending_decides(@tree, route, ids_of(other.sightings), highest, @link_limit)
-      prove not @tree.path_of(ids_of(other.sightings)).is_empty()
-    }
-
-    endings.append(survey.other_endings(trail, highest, trail.size - ending.size))
-  }
-
-  broken
-}
-
-// Follows the link that ends a route, from its own folder. Returns how many of the route's entries
-// lead to the highest folder that its ".." steps get to.
-fn Namespace.follow_link(self, edit walk: Walk, route: [Id]) -> Size fails Problem {
-  proved require walk.is_in(@tree) and walk.link_limit == @link_limit
-  proved require @tree.is_route(route) and not route.is_empty()
-  spec path = @tree.path_of(route)
-
-  claim walk.is_in(@tree) and walk.link_limit == @link_limit
-  claim succeeds == (@route_to(path, :follow) is not none)
-  claim if fails problem { @is_reason(problem, path, :follow) }
-  claim if succeeds {
-    result == laws.before_last(@tree, route).least_depth(@tree, @link_limit)
-  }
-
-  proof laws.path_leads_to_last(@tree, route, @link_limit)
-  link = route.last() else panic("it ends at a link")
-  walk.start_at(@tree, route.first_items(route.size - 1))
-  walk.follow(@tree, [Part.name(@tree.node(link).name)])
-  walk.least_depth
 }
 
 fn Namespace.create(edit self, path: Str, take entry: Entry<T>, make_parents: Bool) fails Problem {
