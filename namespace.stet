@@ -17,7 +17,10 @@ import ./core/mounts { Cover }
 import ./core/paths { Part, parts_of }
 import ./core/plain { Position, point_of, shown }
 import ./core/problem
-import ./core/tree { Atlas, Id, Layers, Route, Sighting, Survey, Trail, Tree, ends_with, ids_of }
+import ./core/survey {
+  Survey, Trail, endings_start_alike, ends_with, ids_of, route_has_trail, trail_is_route,
+}
+import ./core/tree { Atlas, Id, Layers, Route, Sighting, Tree }
 import ./core/walk { LastLink, Walk }
 
 pub type Entry<T: Owned> = tree.Entry<T>

@@ -101,7 +101,7 @@ pub fn Atlas.find<T: Owned>(edit self, tree: Tree<T>, folder: View, name: Str) -
 }
 
 // Whether a higher layer has this entry's name.
-fn Atlas.hides<T: Owned>(edit self, tree: Tree<T>, folder: View, id: Id) -> Bool {
+pub fn Atlas.hides<T: Owned>(edit self, tree: Tree<T>, folder: View, id: Id) -> Bool {
   proved require @is_of(tree) and @has(folder) and tree.is_stored_in(@layers(folder).all(), id)
   claim @is_of(tree) and @extends(old self)
   claim result == not tree.finds(@layers(folder), id)
@@ -126,7 +126,7 @@ pub fn Atlas.enter<T: Owned>(edit self, tree: Tree<T>, folder: View, id: Id) -> 
 }
 
 // The same, for a caller that won't come this way again.
-fn Atlas.enter_once<T: Owned>(edit self, tree: Tree<T>, folder: View, id: Id) -> View {
+pub fn Atlas.enter_once<T: Owned>(edit self, tree: Tree<T>, folder: View, id: Id) -> View {
   proved require @is_of(tree) and @has(folder) and tree.finds(@layers(folder), id)
   claim @is_of(tree) and @extends(old self)
   claim @shows(result, tree.layers_inside((old self).layers(folder), id))

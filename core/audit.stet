@@ -8,7 +8,7 @@ fn Namespace.find_broken_links(self) -> List<BrokenLink> {
   claim every id, _ in @tree.nodes { @lists_if_broken(result, id) }
 
   var atlas = Atlas.new(remembers: true)
-  survey = @tree.survey(edit atlas)
+  survey = Survey.of(@tree, edit atlas)
   var walk = Walk.new(@tree, @link_limit, atlas: atlas), broken = List<BrokenLink>()
   for at, seen in survey.links {
     invariant walk.is_in(@tree) and walk.link_limit == @link_limit
@@ -36,7 +36,7 @@ fn Namespace.audit_link(
   target: Str,
 ) -> List<BrokenLink> {
   proved require walk.is_in(@tree) and walk.link_limit == @link_limit
-  proved require @tree.is_surveyed(survey) and @tree.is_seen(seen, survey)
+  proved require survey.is_complete(@tree) and survey.sees(@tree, seen)
   proved require @tree.nodes[seen.id].entry is :link(stored) and stored == target
   claim walk.is_in(@tree) and walk.link_limit == @link_limit
   claim every link in result { @is_broken(link) }
@@ -59,7 +59,7 @@ fn Namespace.audit_link(
     trail = survey.trail_ending_with(ending)
     route = trail.map(step => step.id)
     prove route == ids_of(trail)
-    proof tree.trail_is_route(@tree, survey, trail, trail.size - 1)
+    proof trail_is_route(@tree, survey, trail, trail.size - 1)
     proof tree.route_spells_path(@tree, Route { ids: route }, seen.id)
 
     // If the link works here, it works by every trail that's the same from `highest` down.
@@ -73,7 +73,7 @@ fn Namespace.audit_link(
         @is_settled(other.sightings, broken)
       }
     } by {
-      tree.endings_start_alike(@tree, survey, trail, other.sightings, highest)
+      endings_start_alike(@tree, survey, trail, other.sightings, highest)
       laws.ending_decides(@tree, route, ids_of(other.sightings), highest, @link_limit)
       prove not @tree.path_of(ids_of(other.sightings)).is_empty()
     }

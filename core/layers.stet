@@ -136,7 +136,7 @@ pub fn Tree.names_in(self, folder: Layers) -> List<Text> {
 }
 
 // Returns every layer's entries, including any that a higher layer hides.
-fn Tree.stored_in(self, folder: Layers) -> List<Id> {
+pub fn Tree.stored_in(self, folder: Layers) -> List<Id> {
   proved require @has_layers(folder)
   claim every id: Id { result.has(id) == @is_stored_in(folder.all(), id) }
 

@@ -1,5 +1,5 @@
 // The entries as they're stored, by id. Nothing here follows a link.
-part atlas, layers, merging, routes, proofs/layers, proofs/routes, proofs/tree
+part atlas, layers, merging, proofs/layers, proofs/tree
 
 import ./laws
 import ./mounts { Cover, MountTable }

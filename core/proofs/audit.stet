@@ -22,7 +22,7 @@ proof fn audit_misses_no_path<T: Owned>(
   broken: [BrokenLink],
   id: Id,
 ) {
-  require space.tree.is_surveyed(survey)
+  require survey.is_complete(space.tree)
   require every seen in survey.links { space.is_audited(survey, seen, broken) }
   claim space.lists_if_broken(broken, id)
 
@@ -33,7 +33,7 @@ proof fn audit_misses_no_path<T: Owned>(
     }
   } by {
     trail = Trail { sightings: survey.trail_of(route.ids) }
-    tree.route_has_trail(space.tree, survey, route.ids)
+    route_has_trail(space.tree, survey, route.ids)
 
     // The survey noted the link in the folder where that trail finds it.
     prove survey.links.has(trail.sightings[route.ids.size - 1])

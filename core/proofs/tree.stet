@@ -302,3 +302,8 @@ proof fn held_is_deeper<T: Owned>(tree: Tree<T>, outer: Id, inner: Id) {
   require tree.directly_holds(outer, inner)
   claim is_deeper(tree.depths, inner, outer)
 }
+
+pub proof fn route_spells_path<T: Owned>(tree: Tree<T>, route: Route, id: Id) {
+  require tree.is_route(route.ids) and route.ids.last() == id
+  claim tree.is_path_to(id, tree.path_of(route.ids))
+}

@@ -1,6 +1,14 @@
-// Finds the routes to an entry by going up from it. Mounts within mounts can give it more routes
-// than could ever be listed, so they're handled in groups that share an ending.
-part of tree
+// The audit's survey of a tree: each folder that a path reaches, the ways into it, and the links in
+// it.
+//
+// The audit finds the routes to a link by going up from it. Mounts within mounts can give it more
+// routes than could ever be listed, so they're handled in groups that share an ending. A trail is a
+// route that also has the folder that each entry is found in.
+part proofs/survey
+
+import ./tree {
+  Atlas, Id, Layers, Sighting, Tree, View, inside_is_deeper, on_route, root, route_goes_on,
+}
 
 // A folder that some path reaches.
 type Reached {
@@ -10,7 +18,9 @@ type Reached {
 
 spec data Facts { layers: Layers, level: Int }
 
-spec fn Tree.facts_of(self, layers: Layers) -> Facts { Facts { layers, level: @level(layers) } }
+spec fn facts_of<T: Owned>(tree: Tree<T>, layers: Layers) -> Facts {
+  Facts { layers, level: tree.level(layers) }
+}
 
 pub type Survey {
   top: View,  // The folder that's shown at the root.
@@ -70,49 +80,51 @@ pub spec fn ends_with(trail: [Sighting], ending: [Sighting]) -> Bool {
   ending.size <= trail.size and trail[trail.size - ending.size..] == ending
 }
 
-// Whether this survey is true of the tree, and leaves out nothing that a path reaches.
-pub spec fn Tree.is_surveyed(self, survey: Survey) -> Bool {
+// Whether it's true of this tree, and leaves out nothing that a path reaches.
+pub spec fn Survey.is_complete<T: Owned>(self, tree: Tree<T>) -> Bool {
   opaque
-  @is_true(survey) and every folder, _ in survey.folders { @is_explored(folder, survey) }
+  @is_true_of(tree) and every folder, _ in @folders { @has_explored(tree, folder) }
 }
 
-spec fn Tree.is_true(self, survey: Survey) -> Bool {
-  survey.layers(survey.top) == @layers_at([])
-    and (every _, folder in survey.folders {
-      @has_layers(folder.facts.layers)
-        and folder.facts.level == @level(folder.facts.layers)
+// Whether this tree has each folder, entrance and link that's been noted so far.
+spec fn Survey.is_true_of<T: Owned>(self, tree: Tree<T>) -> Bool {
+  @layers(@top) == tree.layers_at([])
+    and (every _, folder in @folders {
+      tree.has_layers(folder.facts.layers)
+        and folder.facts.level == tree.level(folder.facts.layers)
         and every way in folder.entrances {
-          @is_seen(way, survey)
-            and @layers_inside(survey.layers(way.folder), way.id) == folder.facts.layers
+          @sees(tree, way)
+            and tree.layers_inside(@layers(way.folder), way.id) == folder.facts.layers
         }
     })
-    and every seen in survey.links { @is_link(seen.id) and @is_seen(seen, survey) }
+    and every seen in @links { tree.is_link(seen.id) and @sees(tree, seen) }
 }
 
-pub spec fn Tree.is_seen(self, seen: Sighting, survey: Survey) -> Bool {
-  survey.folders.has(seen.folder) and @finds(survey.layers(seen.folder), seen.id)
+// Whether it has reached this folder, and the entry is found there.
+pub spec fn Survey.sees<T: Owned>(self, tree: Tree<T>, seen: Sighting) -> Bool {
+  @folders.has(seen.folder) and tree.finds(@layers(seen.folder), seen.id)
 }
 
-spec fn Tree.is_explored(self, folder: View, survey: Survey) -> Bool {
-  every id, _ in @nodes { @is_noted(Sighting { folder, id }, survey) }
+spec fn Survey.has_explored<T: Owned>(self, tree: Tree<T>, folder: View) -> Bool {
+  every id, _ in tree.nodes { @has_noted(tree, Sighting { folder, id }) }
 }
 
 // Whether, if this entry is found there, it's listed as a link or as a way into a folder.
-spec fn Tree.is_noted(self, seen: Sighting, survey: Survey) -> Bool {
-  not @is_seen(seen, survey)
-    or ((not @is_link(seen.id) or survey.links.has(seen))
-      and (not @is_folder(seen.id) or survey.is_entrance(seen)))
+spec fn Survey.has_noted<T: Owned>(self, tree: Tree<T>, seen: Sighting) -> Bool {
+  not @sees(tree, seen)
+    or ((not tree.is_link(seen.id) or @links.has(seen))
+      and (not tree.is_folder(seen.id) or @is_entrance(seen)))
 }
 
 spec fn Survey.is_entrance(self, seen: Sighting) -> Bool {
   any _, folder in @folders { folder.entrances.has(seen) }
 }
 
-// Whether the survey is true so far, and the atlas gives its folders the same layers.
-spec fn Tree.is_surveying(self, survey: Survey, atlas: Atlas) -> Bool {
-  @is_true(survey)
-    and atlas.is_of(self)
-    and every view, folder in survey.folders { atlas.shows(view, folder.facts.layers) }
+// Whether it's true of the tree so far, and the atlas gives its folders the same layers.
+spec fn Survey.agrees_with<T: Owned>(self, tree: Tree<T>, atlas: Atlas) -> Bool {
+  @is_true_of(tree)
+    and atlas.is_of(tree)
+    and every view, folder in @folders { atlas.shows(view, folder.facts.layers) }
 }
 
 spec fn Survey.extends(self, before: Survey) -> Bool {
@@ -122,23 +134,26 @@ spec fn Survey.extends(self, before: Survey) -> Bool {
 }
 
 // Visits each folder that a path reaches, and notes the ways into them and the links in them.
-pub fn Tree.survey(self, edit atlas: Atlas) -> Survey {
-  proved require atlas.is_of(self)
-  claim atlas.is_of(self) and @is_surveyed(result)
+pub fn Survey.of<T: Owned>(tree: Tree<T>, edit atlas: Atlas) -> Survey {
+  proved require atlas.is_of(tree)
+  claim atlas.is_of(tree) and result.is_complete(tree)
 
-  top = atlas.view_of(self, @root_layers())
+  top = atlas.view_of(tree, tree.root_layers())
   var folders = Map<View, Reached>()
-  folders[top] = Reached { entrances: [], facts: proof_only(@facts_of(@layers_at([]))) }
+  folders[top] = Reached { entrances: [], facts: proof_only(facts_of(tree, tree.layers_at([]))) }
   var survey = Survey { top, folders }, pending: List<View> = [top]
   while pending.pop() is some(folder) {
-    invariant @is_surveying(survey, atlas) and every next in pending { survey.folders.has(next) }
-    invariant every other, _ in survey.folders { pending.has(other) or @is_explored(other, survey) }
-    decreases @pending_cost(pending, survey)
+    invariant survey.agrees_with(tree, atlas) and every next in pending { survey.folders.has(next) }
+    invariant every other, _ in survey.folders {
+      pending.has(other) or survey.has_explored(tree, other)
+    }
+
+    decreases pending_cost(tree, pending, survey)
 
     spec before = survey
-    found = @explore(folder, edit survey, edit atlas)
-    proof exploring_costs_less(self, before, survey, pending, folder, found)
-    proof explored_stays_so(self, before, survey)
+    found = survey.explore(tree, folder, edit atlas)
+    proof exploring_costs_less(tree, before, survey, pending, folder, found)
+    proof explored_stays_so(tree, before, survey)
     pending.append(found)
   }
 
@@ -146,21 +161,26 @@ pub fn Tree.survey(self, edit atlas: Atlas) -> Survey {
 }
 
 // Notes each entry of a folder, and returns the folders that they're the first ways into.
-fn Tree.explore(self, folder: View, edit survey: Survey, edit atlas: Atlas) -> List<View> {
-  proved require @is_surveying(survey, atlas) and survey.folders.has(folder)
-  claim @is_surveying(survey, atlas) and survey.extends(old survey) and @is_explored(folder, survey)
-  claim every view, _ in survey.folders { (old survey).folders.has(view) or result.has(view) }
-  claim every view in result { survey.is_below(view, folder) }
+fn Survey.explore<T: Owned>(
+  edit self,
+  tree: Tree<T>,
+  folder: View,
+  edit atlas: Atlas,
+) -> List<View> {
+  proved require @agrees_with(tree, atlas) and @folders.has(folder)
+  claim @agrees_with(tree, atlas) and @extends(old self) and @has_explored(tree, folder)
+  claim every view, _ in @folders { (old self).folders.has(view) or result.has(view) }
+  claim every view in result { @is_below(view, folder) }
 
   var found = List<View>()
-  ids = @stored_in(atlas.layers(folder))
+  ids = tree.stored_in(atlas.layers(folder))
   for at, id in ids {
-    invariant @is_surveying(survey, atlas) and survey.extends(old survey)
-    invariant every view in found { survey.is_below(view, folder) }
-    invariant every done in ids[..at] { @is_noted(Sighting { folder, id: done }, survey) }
+    invariant @agrees_with(tree, atlas) and @extends(old self)
+    invariant every view in found { @is_below(view, folder) }
+    invariant every done in ids[..at] { @has_noted(tree, Sighting { folder, id: done }) }
 
-    if @node(id).entry is :value(_) { continue }
-    if @note(Sighting { folder: copy folder, id }, edit survey, edit atlas) is some(inside) {
+    if tree.node(id).entry is :value(_) { continue }
+    if @note(tree, Sighting { folder: copy folder, id }, edit atlas) is some(inside) {
       found.push(inside)
     }
   }
@@ -169,25 +189,25 @@ fn Tree.explore(self, folder: View, edit survey: Survey, edit atlas: Atlas) -> L
 }
 
 // Notes a link or a folder, unless it's hidden. Returns what it leads into, if that's new.
-fn Tree.note(self, seen: Sighting, edit survey: Survey, edit atlas: Atlas) -> View? {
-  proved require @is_surveying(survey, atlas) and survey.folders.has(seen.folder)
-  proved require @is_stored_in(survey.layers(seen.folder).all(), seen.id)
-  claim @is_surveying(survey, atlas) and survey.extends(old survey) and @is_noted(seen, survey)
-  claim every view, _ in survey.folders { (old survey).folders.has(view) or result == view }
-  claim if result is some(view) { survey.is_below(view, seen.folder) }
+fn Survey.note<T: Owned>(edit self, tree: Tree<T>, seen: Sighting, edit atlas: Atlas) -> View? {
+  proved require @agrees_with(tree, atlas) and @folders.has(seen.folder)
+  proved require tree.is_stored_in(@layers(seen.folder).all(), seen.id)
+  claim @agrees_with(tree, atlas) and @extends(old self) and @has_noted(tree, seen)
+  claim every view, _ in @folders { (old self).folders.has(view) or result == view }
+  claim if result is some(view) { @is_below(view, seen.folder) }
 
-  if atlas.hides(self, seen.folder, seen.id) { return none }
-  if @node(seen.id).entry is :link(_) {
-    survey.links.push(seen)
+  if atlas.hides(tree, seen.folder, seen.id) { return none }
+  if tree.node(seen.id).entry is :link(_) {
+    @links.push(seen)
     return none
   }
 
-  spec outer = survey.layers(seen.folder)
-  proof inside_is_deeper(self, outer, seen.id)
-  inside = atlas.enter_once(self, seen.folder, seen.id)
-  spec facts = @facts_of(@layers_inside(outer, seen.id))
-  is_new = survey.add_entrance(seen, inside, proof_only(facts))
-  proof entrance_is_true(self, old survey, survey, seen, inside)
+  spec outer = @layers(seen.folder)
+  proof inside_is_deeper(tree, outer, seen.id)
+  inside = atlas.enter_once(tree, seen.folder, seen.id)
+  spec facts = facts_of(tree, tree.layers_inside(outer, seen.id))
+  is_new = @add_entrance(seen, inside, proof_only(facts))
+  proof entrance_is_true(tree, old self, self, seen, inside)
   if is_new { inside } else { none }
 }
 

@@ -1,24 +1,5 @@
-// Why a search by endings misses no route, and ends.
-part of tree
-
-// The depth of the shallowest of these layers.
-spec fn Tree.least_depth(self, top: Id, lower: [Id]) -> Int {
-  claim result >= 0 and @are_deeper([top] + lower, result - 1)
-  claim any id in [top] + lower { @depth(id) == result }
-
-  last = lower.last() else return @depth(top)
-  min(@least_depth(top, lower[..lower.size - 1]), @depth(last))
-}
-
-// This grows along every trail.
-pub spec fn Tree.level(self, folder: Layers) -> Int { @least_depth(folder.top, folder.lower) }
-
-proof fn inside_is_deeper<T: Owned>(tree: Tree<T>, folder: Layers, id: Id) {
-  require tree.finds(folder, id)
-  claim tree.level(folder) < tree.level(tree.layers_inside(folder, id))
-
-  inside_is_deeper_than(tree, folder, id, tree.level(folder) - 1)
-}
+// What a survey knows, and why a search by endings misses no route, and ends.
+part of survey
 
 proof fn trail_gets_deeper(survey: Survey, trail: [Sighting], upper: Int, lower: Int) {
   require survey.goes_down(trail) and 0 <= upper < lower < trail.size
@@ -68,25 +49,25 @@ proof fn cost_grows(lower: Int, higher: Int) {
 
 // A bound on how many folders a survey visits from this level. Each visit swaps one for deeper
 // ones.
-spec fn Tree.survey_cost(self, level: Int) -> Int {
+spec fn survey_cost<T: Owned>(tree: Tree<T>, level: Int) -> Int {
   opaque
 
   claim result >= 1
 
-  cost_at(@depths.sum(depth => depth.value) - level)
+  cost_at(tree.total_depth() - level)
 }
 
-spec fn Tree.pending_cost(self, pending: [View], survey: Survey) -> Int {
+spec fn pending_cost<T: Owned>(tree: Tree<T>, pending: [View], survey: Survey) -> Int {
   claim result >= 0
 
-  pending.sum(next => @survey_cost(survey.level(next)))
+  pending.sum(next => survey_cost(tree, survey.level(next)))
 }
 
 proof fn deeper_costs_less<T: Owned>(tree: Tree<T>, level: Int, inside: Layers) {
   require level < tree.level(inside)
-  claim (1 << 57) * tree.survey_cost(tree.level(inside)) <= tree.survey_cost(level)
+  claim (1 << 57) * survey_cost(tree, tree.level(inside)) <= survey_cost(tree, level)
 
-  total = tree.depths.sum(depth => depth.value)
+  total = tree.total_depth()
   cost_grows(total - tree.level(inside), total - level - 1)
 }
 
@@ -98,19 +79,19 @@ proof fn exploring_costs_less<T: Owned>(
   folder: View,
   found: [View],
 ) {
-  require tree.is_true(after) and after.extends(before) and before.folders.has(folder)
+  require after.is_true_of(tree) and after.extends(before) and before.folders.has(folder)
   require every next in pending { before.folders.has(next) }
   require found.size <= 1 << 56 and every view in found { after.is_below(view, folder) }
-  claim tree.pending_cost(pending + found, after) < tree.pending_cost(pending + [folder], before)
+  claim pending_cost(tree, pending + found, after) < pending_cost(tree, pending + [folder], before)
 
-  whole = tree.survey_cost(after.level(folder))
-  prove every view in found { tree.survey_cost(after.level(view)) <= whole / (1 << 57) } by {
+  whole = survey_cost(tree, after.level(folder))
+  prove every view in found { survey_cost(tree, after.level(view)) <= whole / (1 << 57) } by {
     deeper_costs_less(tree, after.level(folder), after.layers(view))
   }
 
-  prove tree.pending_cost(found, after) <= found.size * (whole / (1 << 57))
+  prove pending_cost(tree, found, after) <= found.size * (whole / (1 << 57))
   prove found.size * (whole / (1 << 57)) <= (1 << 56) * (whole / (1 << 57))
-  prove tree.pending_cost(pending, after) == tree.pending_cost(pending, before)
+  prove pending_cost(tree, pending, after) == pending_cost(tree, pending, before)
 }
 
 proof fn entrance_is_true<T: Owned>(
@@ -120,29 +101,27 @@ proof fn entrance_is_true<T: Owned>(
   seen: Sighting,
   folder: View,
 ) {
-  require tree.is_true(before) and tree.is_seen(seen, before)
+  require before.is_true_of(tree) and before.sees(tree, seen)
   require after.extends(before) and after.has_added(before, seen, folder)
 
   inside = tree.layers_inside(before.layers(seen.folder), seen.id)
 
-  require after.folders[folder].facts == tree.facts_of(inside)
+  require after.folders[folder].facts == facts_of(tree, inside)
 
-  claim tree.is_true(after)
+  claim after.is_true_of(tree)
 
   prove tree.has_layers(inside)
   prove every view: View {
     not before.folders.has(view) or after.layers(view) == before.layers(view)
   }
 
-  prove every other: Sighting {
-    not tree.is_seen(other, before) or tree.is_seen(other, after)
-  }
+  prove every other: Sighting { not before.sees(tree, other) or after.sees(tree, other) }
 }
 
 proof fn explored_stays_so<T: Owned>(tree: Tree<T>, before: Survey, after: Survey) {
   require after.extends(before)
   claim every folder, _ in before.folders {
-    not tree.is_explored(folder, before) or tree.is_explored(folder, after)
+    not before.has_explored(tree, folder) or after.has_explored(tree, folder)
   }
 }
 
@@ -162,15 +141,10 @@ proof fn forks_cost_less(survey: Survey, forks: [List<Sighting>], ending: [Sight
   prove forks.sum(fork => survey.search_cost(fork)) <= forks.size * each
 }
 
-pub proof fn route_spells_path<T: Owned>(tree: Tree<T>, route: Route, id: Id) {
-  require tree.is_route(route.ids) and route.ids.last() == id
-  claim tree.is_path_to(id, tree.path_of(route.ids))
-}
-
 // A trail's entries are a route, and each is found in the folder that's seen partway down that.
 pub proof fn trail_is_route<T: Owned>(tree: Tree<T>, survey: Survey, trail: [Sighting], at: Int) {
-  require tree.is_true(survey) and survey.is_trail(trail) and 0 <= at < trail.size
-  require tree.is_seen(trail[trail.size - 1], survey)
+  require survey.is_true_of(tree) and survey.is_trail(trail) and 0 <= at < trail.size
+  require survey.sees(tree, trail[trail.size - 1])
 
   route = ids_of(trail)
   claim survey.layers(trail[at].folder) == tree.layers_at(route[..at])
@@ -198,9 +172,9 @@ pub proof fn endings_start_alike<T: Owned>(
   other: [Sighting],
   high: Int,
 ) {
-  require tree.is_surveyed(survey) and survey.is_trail(trail) and survey.is_trail(other)
+  require survey.is_complete(tree) and survey.is_trail(trail) and survey.is_trail(other)
   require 0 <= high < trail.size and ends_with(other, trail[high..])
-  require tree.is_seen(trail[trail.size - 1], survey)
+  require survey.sees(tree, trail[trail.size - 1])
 
   other_high = other.size - (trail.size - high)
   claim tree.is_route(ids_of(other)) and ids_of(other)[other_high..] == ids_of(trail)[high..]
@@ -232,12 +206,12 @@ pub spec fn Survey.trail_of(self, route: [Id]) -> [Sighting] {
 }
 
 pub proof fn route_has_trail<T: Owned>(tree: Tree<T>, survey: Survey, route: [Id]) {
-  require tree.is_surveyed(survey) and tree.is_route(route) and not route.is_empty()
+  require survey.is_complete(tree) and tree.is_route(route) and not route.is_empty()
 
   (trail, above) = (survey.trail_of(route), route[..route.size - 1])
   last = trail[route.size - 1]
   claim survey.is_trail(trail) and survey.layers(last.folder) == tree.layers_at(above)
-  claim tree.is_seen(last, survey) and tree.is_noted(last, survey)
+  claim survey.sees(tree, last) and survey.has_noted(tree, last)
 
   on_route(tree, route, route.size - 1)
   unfold survey.trail_of(route)
@@ -250,5 +224,5 @@ pub proof fn route_has_trail<T: Owned>(tree: Tree<T>, survey: Survey, route: [Id
     prove survey.leads_into(trail[route.size - 2], last.folder)
   }
 
-  prove tree.is_explored(last.folder, survey) and tree.nodes.has(last.id)
+  prove survey.has_explored(tree, last.folder) and tree.nodes.has(last.id)
 }
