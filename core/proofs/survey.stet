@@ -1,4 +1,4 @@
-// What a survey knows, and why a search by endings misses no route, and ends.
+// Why a survey ends, and why a search by endings ends and misses no route.
 part of survey
 
 proof fn trail_gets_deeper(survey: Survey, trail: [Sighting], upper: Int, lower: Int) {
