@@ -1,7 +1,8 @@
 // The entries as they're stored, by id. Nothing here follows a link.
-part atlas, layers, merging, stored_paths
-part rules/routes
-part proofs/layers, proofs/routes, proofs/stored_paths, proofs/tree
+part atlas, enclosing, layers, merging, stored_paths
+part rules/enclosing, rules/routes
+part proofs/enclosing, proofs/layers, proofs/promises, proofs/routes, proofs/stored_paths
+part proofs/tree
 
 import ./laws
 import ./mounts { Cover, MountTable }
@@ -194,81 +195,6 @@ fn Tree.subtree(self, top: Id) -> List<Id> {
     proof entries_are_distinct(self, found[done])
     found.append(@node(found[done]).children.values())
     done += 1
-  }
-
-  found
-}
-
-// Returns an entry's parent, and the parent of each folder that it's mounted over. Covered mounts
-// count too, since an unmount can reveal them.
-fn Tree.direct_holders(self, inner: Id) -> List<Id> {
-  proved require @nodes.has(inner)
-  claim every id in result { @nodes.has(id) }
-  claim every id in result { id == root or @directly_holds(id, inner) }
-  claim result.has(@nodes[inner].parent)
-  claim every id, node in @nodes {
-    if @mounts.is_over(inner, id) { result.has(node.parent) }
-  }
-
-  var holders: List<Id> = [@node(inner).parent]
-  points = @mounts.points_of(inner)
-  for at, point in points {
-    invariant every id, node in @nodes {
-      if points[..at].has(id) { holders.has(node.parent) }
-    }
-
-    // Projects that import this prove it again for their own type, which needs this step.
-    prove @mounts.is_over(inner, point)
-    holders.push(@node(point).parent)
-  }
-
-  holders
-}
-
-// Returns a folder and every folder that it's inside.
-fn Tree.enclosing(self, folder: Id) -> Set<Id> {
-  proved require @nodes.has(folder)
-  claim result.has(folder)
-  claim every id in result { @encloses(id, folder) }
-  claim every id, node in @nodes {
-    if result.has(id) { result.has(node.parent) }
-  }
-
-  claim every id, node in @nodes {
-    every cover in @mounts.covers_on(id) {
-      if result.has(cover.source) { result.has(node.parent) }
-    }
-  }
-
-  proof encloses_itself(self, folder)
-  proof root_encloses(self, folder)
-  var found = Set<Id>(), pending: List<Id> = [folder]
-  while pending.pop() is some(inner) {
-    invariant every id in pending { @nodes.has(id) }
-    invariant found.has(folder) or pending.has(folder)
-    invariant every id, node in @nodes {
-      if found.has(id) { found.has(node.parent) or pending.has(node.parent) }
-    }
-
-    invariant every id, node in @nodes {
-      every cover in @mounts.covers_on(id) {
-        if found.has(cover.source) { found.has(node.parent) or pending.has(node.parent) }
-      }
-    }
-
-    invariant every id in found { id < @next_id }
-    invariant (every id in found { @encloses(id, folder) })
-      and every id in pending { @encloses(id, folder) }
-    decreases (@next_id - found.size, pending.size)
-
-    if not found.add(inner) { continue }
-    proof pigeonhole_in_range(found.keys(), id => id, 0, @next_id)
-    holders = @direct_holders(inner)
-    prove every id in holders { @encloses(id, folder) } by {
-      if id != root { holder_encloses(self, id, inner, folder) }
-    }
-
-    pending.append(holders)
   }
 
   found
@@ -647,50 +573,4 @@ pub spec fn Tree.differs_only_over(self, before: Tree<T>, point: Id) -> Bool {
   identical(@nodes, before.nodes) and every other: Id {
     other == point or @mounts.covers_on(other) == before.mounts.covers_on(other)
   }
-}
-
-// Whether `inner` is an entry of `outer`, or is mounted over one, even if it's hidden.
-pub spec fn Tree.directly_holds(self, outer: Id, inner: Id) -> Bool {
-  @nodes.get(outer) is some(node)
-    and any _, child in node.children { child == inner or @mounts.is_over(inner, child) }
-}
-
-// Whether the two are the same, or some way down from `outer` gets to `inner`.
-pub spec fn Tree.encloses(self, outer: Id, inner: Id) -> Bool {
-  opaque
-  any way: Route { @is_way_down(way.ids, outer, inner) }
-}
-
-spec fn Tree.is_way_down(self, way: [Id], outer: Id, inner: Id) -> Bool {
-  way.first() == outer
-    and way.last() == inner
-    and every i in 1..way.size { @directly_holds(way[i - 1], way[i]) }
-}
-
-pub spec fn Tree.is_inside(self, inner: Id, outer: Id) -> Bool {
-  inner != root and @nodes.get(inner) is some(node) and @encloses(outer, node.parent)
-}
-
-// Whether this folder is within an entry, or within something that's mounted over that entry.
-pub spec fn Tree.would_enclose_itself(self, id: Id, folder: Id) -> Bool {
-  @encloses(id, folder) or any cover in @mounts.covers_on(id) { @encloses(cover.source, folder) }
-}
-
-// Going down from a folder, through its entries and the mounts over them, never leads back to it.
-pub proof fn no_folder_is_inside_itself<T: Owned>(tree: Tree<T>, way_down: [Id]) {
-  require way_down.size >= 2
-  require every i in 1..way_down.size { tree.directly_holds(way_down[i - 1], way_down[i]) }
-  claim way_down[way_down.size - 1] != way_down[0]
-
-  way_down_gets_deeper(tree, way_down, way_down.size - 1)
-}
-
-proof fn way_down_gets_deeper<T: Owned>(tree: Tree<T>, way_down: [Id], end: Int) {
-  require 1 <= end < way_down.size
-  require every i in 1..way_down.size { tree.directly_holds(way_down[i - 1], way_down[i]) }
-  claim is_deeper(tree.depths, way_down[end], way_down[0])
-
-  held_is_deeper(tree, way_down[end - 1], way_down[end])
-
-  if end > 1 { way_down_gets_deeper(tree, way_down, end - 1) }
 }

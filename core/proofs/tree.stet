@@ -153,49 +153,3 @@ proof fn entries_are_distinct<T: Owned>(tree: Tree<T>, folder: Id) {
       and tree.rank(id) > tree.rank(folder)
   }
 }
-
-proof fn encloses_by<T: Owned>(tree: Tree<T>, way: Route, outer: Id, inner: Id) {
-  require tree.is_way_down(way.ids, outer, inner)
-  claim tree.encloses(outer, inner)
-}
-
-proof fn encloses_itself<T: Owned>(tree: Tree<T>, id: Id) {
-  claim tree.encloses(id, id)
-
-  encloses_by(tree, Route { ids: [id] }, id, id)
-}
-
-proof fn holder_encloses<T: Owned>(tree: Tree<T>, holder: Id, outer: Id, inner: Id) {
-  require tree.directly_holds(holder, outer) and tree.encloses(outer, inner)
-  claim tree.encloses(holder, inner)
-
-  prove every way: Route {
-    if tree.is_way_down(way.ids, outer, inner) { tree.encloses(holder, inner) }
-  } by {
-    encloses_by(tree, Route { ids: [holder] + way.ids }, holder, inner)
-  }
-}
-
-proof fn root_encloses<T: Owned>(tree: Tree<T>, inner: Id) {
-  require tree.nodes.has(inner)
-  claim tree.encloses(root, inner)
-
-  encloses_itself(tree, inner)
-  root_encloses_from(tree, inner, inner)
-}
-
-proof fn root_encloses_from<T: Owned>(tree: Tree<T>, outer: Id, inner: Id) {
-  require tree.nodes.has(outer) and tree.encloses(outer, inner)
-  decreases tree.rank(outer)
-  claim tree.encloses(root, inner)
-
-  if outer != root {
-    holder_encloses(tree, tree.nodes[outer].parent, outer, inner)
-    root_encloses_from(tree, tree.nodes[outer].parent, inner)
-  }
-}
-
-proof fn held_is_deeper<T: Owned>(tree: Tree<T>, outer: Id, inner: Id) {
-  require tree.directly_holds(outer, inner)
-  claim is_deeper(tree.depths, inner, outer)
-}
