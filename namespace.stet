@@ -13,7 +13,7 @@ part core/audit, core/reading, core/rules/calls, core/proofs/audit
 must only panic explicitly
 
 import ./core/laws
-import ./core/mounts { Cover }
+import ./core/mount_table { Cover }
 import ./core/paths { Part, parts_of }
 import ./core/plain { Position, point_of, shown }
 import ./core/problem

@@ -1,5 +1,7 @@
 // Which folders are mounted over which. A point is a covered folder, and a source is a folder
 // that's shown in its place, or on top of it.
+part rules/mount_table, proofs/mount_table
+
 import ./tree { Id }
 
 // One mount over a point.
@@ -35,25 +37,10 @@ pub fn MountTable.covers_on(self, point: Id) -> [Cover] {
   if @stacks.get(point) is some(stack) { stack } else { [] }
 }
 
-// Whether this source is mounted over this point, in either way.
-pub spec fn MountTable.is_over(self, source: Id, point: Id) -> Bool {
-  any cover in @covers_on(point) { cover.source == source }
-}
-
-pub spec fn MountTable.has_overlays(self) -> Bool {
-  any point: Id {
-    any cover in @covers_on(point) { cover.is_overlay }
-  }
-}
-
 pub fn MountTable.points_of(self, source: Id) -> List<Id> {
   claim every point: Id { result.has(point) == @is_over(source, point) }
 
   if @points.get(source) is some(points) { points.keys() } else { [] }
-}
-
-pub spec fn MountTable.is_unused(self, id: Id) -> Bool {
-  @covers_on(id).is_empty() and every point: Id { not @is_over(id, point) }
 }
 
 // Returns a mount that has this folder as its point or its source, and that mount's point.
@@ -72,8 +59,6 @@ pub fn MountTable.needing(self, id: Id) -> (Cover, Id)? {
     point,
   )
 }
-
-spec fn MountTable.count(self) -> Int { @stacks.values().sum(stack => stack.size) }
 
 pub fn MountTable.push(edit self, point: Id, cover: Cover) {
   claim @covers_on(point) == (old self).covers_on(point) + [cover]
@@ -114,11 +99,6 @@ pub fn MountTable.remove(edit self, point: Id, cover: Cover) -> Bool {
   true
 }
 
-// The mounts over this point that need none of these folders.
-pub spec fn MountTable.spared(self, point: Id, ids: [Id]) -> [Cover] {
-  @covers_on(point).filter(cover => not ids.has(point) and not ids.has(cover.source))
-}
-
 // Undoes every mount that needs one of these folders, and returns each with its point.
 pub fn MountTable.release(edit self, ids: [Id]) -> List<(Cover, Id)> {
   claim every point: Id { @covers_on(point) == (old self).spared(point, ids) }
@@ -140,12 +120,4 @@ pub fn MountTable.release(edit self, ids: [Id]) -> List<(Cover, Id)> {
   }
 
   undone
-}
-
-// Whether no mount has been added, and any that's gone needed one of these folders.
-spec fn MountTable.is_part_of(self, before: MountTable, ids: [Id]) -> Bool {
-  every point: Id {
-    @spared(point, ids) == before.spared(point, ids)
-      and every cover in @covers_on(point) { before.covers_on(point).has(cover) }
-  }
 }
