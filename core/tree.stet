@@ -1,6 +1,6 @@
 // The entries as they're stored, by id. Nothing here follows a link.
-part atlas, enclosing, layers, merging, mounting, stored_paths
-part rules/enclosing, rules/mounting, rules/routes
+part atlas, enclosing, layers, merging, mounting, removing, stored_paths
+part rules/changes, rules/enclosing, rules/mounting, rules/routes
 part proofs/enclosing, proofs/layers, proofs/mounting, proofs/promises, proofs/routes
 part proofs/stored_paths, proofs/tree
 
@@ -70,10 +70,6 @@ pub type Tree<T: Owned> {
       or every cover in @mounts.covers_on(id) { is_deeper(@depths, cover.source, node.parent) }
   }
 
-spec fn holds_folder<T: Owned>(nodes: Nodes<T>, id: Id) -> Bool {
-  nodes.get(id) is some(node) and node.entry is :folder
-}
-
 spec fn is_deeper(depths: [Depth], inner: Id, outer: Id) -> Bool {
   inner < depths.size and outer < depths.size and depths[inner].value > depths[outer].value
 }
@@ -120,50 +116,6 @@ pub fn Tree.child(self, folder: Id, name: Str) -> Id? {
 // Returns the entry that a path finds in place of this one, which is its top layer. A source shows
 // its own entries even if it has been covered in turn, so this never takes more than one hop.
 pub fn Tree.shown_at(self, id: Id) -> Id { @mounts.covers_on(id).last()?.source else id }
-
-spec fn Tree.is_subtree(self, ids: [Id], top: Id) -> Bool {
-  ids.has(top)
-    and (every id in ids { @nodes.has(id) and (id == top or id != root) })
-    and every id, node in @nodes {
-      id == top or id == root or ids.has(id) == ids.has(node.parent)
-    }
-}
-
-// Returns an entry and all that's stored below it. It follows no link, and crosses no mount.
-fn Tree.subtree(self, top: Id) -> List<Id> {
-  proved require @nodes.has(top)
-  claim @is_subtree(result, top)
-  claim if @nodes[top].children.is_empty() { result == [top] }
-
-  var found: List<Id> = [top], done = 0
-  while done < found.size {
-    invariant found.has(top) and done <= found.size
-    invariant every id in found {
-      @nodes.get(id) is some(node) and (id == top or (id != root and found.has(node.parent)))
-    }
-
-    invariant every id, node in @nodes {
-      if id != root and found[..done].has(node.parent) { found.has(id) }
-    }
-
-    invariant if @nodes[top].children.is_empty() { found == [top] }
-
-    // Nothing is found twice, so there are only so many passes.
-    invariant found.all_distinct(id => id)
-    invariant every id in found {
-      id == top or (@rank(id) > @rank(top) and found[..done].has(@nodes[id].parent))
-    }
-
-    decreases @next_id - done
-
-    proof pigeonhole_in_range(found, id => id, 0, @next_id)
-    proof entries_are_distinct(self, found[done])
-    found.append(@node(found[done]).children.values())
-    done += 1
-  }
-
-  found
-}
 
 pub fn Tree.add(edit self, folder: Id, name: Str, take entry: Entry<T>) {
   proved require @is_folder(folder) and @child(folder, name) is none and is_name(name)
@@ -262,158 +214,6 @@ pub fn Tree.replace_value(edit self, id: Id, take value: T) -> T {
   :value(previous) =
     replace(edit node_in(edit @nodes, id).entry, :value(value)) else panic("it holds a value")
   previous
-}
-
-// Removes an entry with all that's stored below it, and returns the entry.
-pub fn Tree.remove(edit self, top: Id) -> Entry<T> fails Problem {
-  proved require @nodes.has(top) and top != root
-  claim @adds_nothing(old self)
-  claim if fails { identical(self, old self) }
-  claim if fails :in_use(mount) { (old self).has_mount(mount) }
-  claim if succeeds {
-    not @nodes.has(top) and identical(result, (old @nodes)[top].entry)
-  }
-
-  // An entry only goes if it's the one that was named, or its folder goes.
-  claim every id, node in old @nodes {
-    if @nodes.has(id) { @keeps(old self, id) } else { id == top or not @nodes.has(node.parent) }
-  }
-
-  claim if (old @nodes)[top].children.is_empty() or not (old self).is_folder(top) {
-    @keeps_all_but(old self, top)
-  }
-
-  claim if not (old self).is_folder(top)
-      or ((old @nodes)[top].children.is_empty() and (old self).is_unused(top)) {
-    succeeds
-  }
-
-  proof only_folders_have_entries(self, top)
-  doomed = @subtree(top)
-  for at, id in doomed {
-    invariant every checked in doomed[..at] { @is_unused(checked) }
-
-    @check_not_in_use(id)
-  }
-
-  @delete(top, doomed)
-}
-
-// Like `remove`, but it first undoes the mounts that need any of those entries, and returns them.
-pub fn Tree.unload(edit self, top: Id) -> List<Mount> {
-  proved require @nodes.has(top) and top != root
-  claim @adds_nothing(old self) and @has_removed(old self, top)
-  claim @keeps_other_mounts(old self)
-
-  doomed = @subtree(top)
-  var undone = List<Mount>()
-  for (cover, point) in @mounts.release(doomed) { undone.push(@describe_mount(cover, point)) }
-  _ = @delete(top, doomed)
-  undone
-}
-
-// Whether this entry has gone, and any other has only gone with its own folder.
-pub spec fn Tree.has_removed(self, before: Tree<T>, top: Id) -> Bool {
-  not @nodes.has(top) and every id, node in before.nodes {
-    id == top
-      or @keeps(before, id)
-      or (before.is_folder(node.parent) and not @nodes.has(node.parent))
-  }
-}
-
-fn Tree.delete(edit self, top: Id, doomed: [Id]) -> Entry<T> {
-  proved require top != root and @is_subtree(doomed, top)
-  proved require every id in doomed { @is_unused(id) }
-  claim identical(result, (old @nodes)[top].entry)
-  claim every id: Id {
-    @nodes.has(id) == ((old @nodes).has(id) and not doomed.has(id))
-  }
-
-  claim every id, _ in @nodes { @keeps(old self, id) }
-
-  spec was = @nodes
-  entry = delete_subtree(edit @nodes, top, doomed)
-
-  // Projects that import this prove it again for their own type, which needs these steps.
-  prove every id, node in was { id == top or @nodes.has(id) == @nodes.has(node.parent) }
-  prove every _, node in @nodes { holds_folder(@nodes, node.parent) }
-  prove every id, node in @nodes {
-    id == root or @nodes[node.parent].children.get(node.name) == id
-  }
-
-  prove every id, node in @nodes {
-    every name, child in node.children { was[id].children.get(name) == child and child != top }
-  }
-
-  prove every id, node in @nodes {
-    every name, child in node.children {
-      was.get(child) is some(inner) and inner.parent == id and inner.name == name
-    }
-  }
-
-  prove every _, node in @nodes {
-    every _, child in node.children { @nodes.has(child) }
-  }
-
-  entry
-}
-
-fn delete_subtree<T: Owned>(edit nodes: Nodes<T>, top: Id, doomed: [Id]) -> Entry<T> {
-  proved require doomed.has(top)
-    and nodes.get(top) is some(node)
-    and node.parent != top
-    and nodes.has(node.parent)
-  spec was = old nodes
-  spec folder = was[top].parent
-
-  claim identical(result, was[top].entry)
-  claim every id: Id { nodes.has(id) == (was.has(id) and not doomed.has(id)) }
-  claim every id, node in nodes {
-    node.parent == was[id].parent
-      and node.name == was[id].name
-      and identical(node.entry, was[id].entry)
-  }
-
-  claim every id, node in nodes {
-    every name: Text {
-      node.children.get(name)
-        == if id == folder and name == was[top].name { none } else { was[id].children.get(name) }
-    }
-  }
-
-  removed = nodes.swap_remove(top) else panic("the entry exists")
-  node_in(edit nodes, removed.parent).children.swap_remove(removed.name)
-  spec unlisted = nodes
-  for at, id in doomed {
-    invariant every other: Id {
-      if doomed[..at].has(other) {
-        not nodes.has(other)
-      } else {
-        identical(nodes.get(other), unlisted.get(other))
-      }
-    }
-
-    _ = nodes.swap_remove(id)
-  }
-
-  removed.entry
-}
-
-// Whether an entry is still in the same folder, under the same name, and is the same thing.
-pub spec fn Tree.keeps(self, before: Tree<T>, id: Id) -> Bool {
-  @nodes.get(id) is some(now)
-    and before.nodes.get(id) is some(was)
-    and now.parent == was.parent
-    and now.name == was.name
-    and identical(now.entry, was.entry)
-}
-
-pub spec fn Tree.keeps_all_but(self, before: Tree<T>, changed: Id) -> Bool {
-  every id, _ in before.nodes { id == changed or @keeps(before, id) }
-}
-
-pub spec fn Tree.adds_nothing(self, before: Tree<T>) -> Bool {
-  every id, _ in @nodes { before.nodes.has(id) }
 }
 
 // Whether any entries added since `before` are among the first `count` that it would add.

@@ -153,3 +153,15 @@ proof fn entries_are_distinct<T: Owned>(tree: Tree<T>, folder: Id) {
       and tree.rank(id) > tree.rank(folder)
   }
 }
+
+spec fn holds_folder<T: Owned>(nodes: Nodes<T>, id: Id) -> Bool {
+  nodes.get(id) is some(node) and node.entry is :folder
+}
+
+spec fn Tree.is_subtree(self, ids: [Id], top: Id) -> Bool {
+  ids.has(top)
+    and (every id in ids { @nodes.has(id) and (id == top or id != root) })
+    and every id, node in @nodes {
+      id == top or id == root or ids.has(id) == ids.has(node.parent)
+    }
+}
