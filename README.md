@@ -147,7 +147,7 @@ paths, even if no link is broken.
 
 ## What's proved
 The claims say what a path means by the plain lookup in core/plain.stet, which puts each link's
-target in place of its name until the limit is passed. core/merging.stet says what a folder's layers
+target in place of its name until the limit is passed. core/rules/layers.stet says what a folder's layers
 are, and what's read-only. "Mount" covers overlays too.
 
 **Looking up**

@@ -28,37 +28,6 @@ pub type Atlas {
 
 pub fn Atlas.new(remembers: Bool) -> Atlas { Atlas { remembers } }
 
-pub spec fn Atlas.has(self, view: View) -> Bool {
-  if view is :numbered(number) { number < @folders.size } else { true }
-}
-
-pub spec fn Atlas.shows(self, view: View, layers: Layers) -> Bool {
-  match view {
-    :listed(listed) => listed == layers
-    :numbered(number) => @folders.keys().get(number) == layers
-  }
-}
-
-// Whether every view still stands for what it did.
-pub spec fn Atlas.extends(self, before: Atlas) -> Bool {
-  before.folders.keys().is_prefix_of(@folders.keys())
-}
-
-// Whether all that it remembers is true of this tree.
-pub spec fn Atlas.is_of<T: Owned>(self, tree: Tree<T>) -> Bool {
-  opaque
-
-  claim result or not @folders.is_empty() or not @insides.is_empty()
-
-  (every folder, index in @folders {
-    tree.has_layers(folder)
-      and if index is :built(holders) { tree.are_holders(holders, folder) } else { true }
-  })
-    and every seen, inside in @insides {
-      @has(seen.folder) and @shows(inside, tree.layers_inside(@layers(seen.folder), seen.id))
-    }
-}
-
 pub fn Atlas.layers(self, view: View) -> read Layers {
   proved require @has(view)
   claim @shows(view, result)
@@ -168,20 +137,6 @@ fn Atlas.layers_with<T: Owned>(self, tree: Tree<T>, folder: View, name: Str) -> 
   }
 
   @layers(folder)
-}
-
-// The layers that have an entry with this name.
-spec fn Tree.holding(self, layers: [Id], name: Text) -> [Id] {
-  layers.filter(layer => @child(layer, name) is not none)
-}
-
-spec fn Tree.are_holders(self, holders: Map<Text, Layers>, folder: Layers) -> Bool {
-  opaque
-  every name: Text { listed_for(holders, name) == @holding(folder.all(), name) }
-}
-
-spec fn listed_for(holders: Map<Text, Layers>, name: Text) -> [Id] {
-  if holders.get(name) is some(layers) { layers.all() } else { [] }
 }
 
 fn Tree.holders_in(self, folder: Layers) -> Map<Text, Layers> {

@@ -1,8 +1,8 @@
 // The entries as they're stored, by id. Nothing here follows a link.
-part atlas, enclosing, layers, merging, mounting, placing, removing, stored_paths
-part rules/changes, rules/enclosing, rules/mounting, rules/parents, rules/routes
-part proofs/enclosing, proofs/layers, proofs/mounting, proofs/placing, proofs/promises
-part proofs/routes, proofs/stored_paths, proofs/tree
+part atlas, enclosing, layers, mounting, placing, removing, stored_paths
+part rules/changes, rules/enclosing, rules/layers, rules/mounting, rules/parents, rules/routes
+part proofs/atlas, proofs/enclosing, proofs/layers, proofs/mounting, proofs/placing, proofs/promises
+part proofs/ranks, proofs/routes, proofs/stored_paths, proofs/tree
 
 import ./laws
 import ./mount_table { Cover, MountTable }
@@ -20,9 +20,6 @@ pub type Entry<T: Owned> = folder | value(T) | link(Text)
 pub data Node<T: Owned> { parent: Id, name: Text, entry: Entry<T>, children: Map<Text, Id> = Map() }
 
 type Nodes<T: Owned> = Map<Id, Node<T>>
-
-// Only proofs use this. It needn't be the real depth, but it grows on every way down.
-spec data Depth { value: Int }
 
 pub type Tree<T: Owned> {
   pub readonly nodes: Nodes<T>,
@@ -69,18 +66,6 @@ pub type Tree<T: Owned> {
     id == root
       or every cover in @mounts.covers_on(id) { is_deeper(@depths, cover.source, node.parent) }
   }
-
-spec fn is_deeper(depths: [Depth], inner: Id, outer: Id) -> Bool {
-  inner < depths.size and outer < depths.size and depths[inner].value > depths[outer].value
-}
-
-// Makes every entry deeper than `folder` by more than `gap`, apart from those that enclose it.
-spec fn sunk_below(depths: [Depth], folder: Id, enclosing: Set<Id>, gap: Size) -> [Depth] {
-  drop = (depths.get(folder)?.value else 0) + gap + 1
-  range_list(0, depths.size).map(id => Depth {
-    value: depths[id].value + if enclosing.any(other => other == id) { 0 } else { drop },
-  })
-}
 
 pub fn Tree.new() -> Tree<T> {
   var nodes = Nodes<T>()

@@ -1,25 +1,5 @@
-// What follows from the way that layers merge, and which changes leave a route as it was.
+// What follows from the way that layers merge.
 part of tree
-
-spec fn Tree.are_deeper(self, ids: [Id], depth: Int) -> Bool {
-  every id in ids { @depth(id) > depth }
-}
-
-proof fn own_layers_are_deeper<T: Owned>(tree: Tree<T>, id: Id) {
-  require tree.nodes.has(id) and id != root
-  claim tree.are_deeper(tree.own_layers(id), tree.depth(tree.nodes[id].parent))
-  claim tree.depth(tree.shown_at(id)) > tree.depth(tree.nodes[id].parent)
-}
-
-proof fn merged_are_deeper<T: Owned>(tree: Tree<T>, layers: [Id], name: Text, depth: Int) {
-  require tree.are_deeper(layers, depth)
-  claim tree.are_deeper(tree.merged(layers, name), depth + 1)
-
-  if layers.first() is some(first) {
-    merged_are_deeper(tree, layers[1..], name, depth)
-    if tree.child(first, name) is some(id) { own_layers_are_deeper(tree, id) }
-  }
-}
 
 // An entry's layers are its top one, and those that merge under its name.
 proof fn inside_is_merged<T: Owned>(tree: Tree<T>, folder: Layers, id: Id) {
@@ -76,44 +56,6 @@ pub proof fn mounts_are_seen<T: Owned>(tree: Tree<T>, route: [Id]) {
     inside_is_merged(tree, folder, last)
     merging_gives_layers(tree, folder.all(), tree.nodes[last].name)
   }
-}
-
-// The layers that don't have a name make no difference to what it finds.
-proof fn only_holders_matter<T: Owned>(tree: Tree<T>, layers: [Id], name: Text) {
-  holders = tree.holding(layers, name)
-  claim tree.first_named(holders, name) == tree.first_named(layers, name)
-  claim tree.merged(holders, name) == tree.merged(layers, name)
-
-  if layers.first() is some(first) {
-    only_holders_matter(tree, layers[1..], name)
-    prove layers == [first] + layers[1..]
-    filter_join([first], layers[1..], layer => tree.child(layer, name) is not none)
-  }
-}
-
-proof fn same_merging_gives_same_inside<T: Owned>(
-  tree: Tree<T>,
-  one: Layers,
-  other: Layers,
-  id: Id,
-) {
-  require tree.finds(one, id)
-
-  name = tree.nodes[id].name
-
-  require tree.merged(other.all(), name) == tree.merged(one.all(), name)
-
-  claim tree.layers_inside(other, id) == tree.layers_inside(one, id)
-  claim tree.has_layers(tree.layers_inside(one, id))
-}
-
-proof fn inside_is_deeper_than<T: Owned>(tree: Tree<T>, folder: Layers, id: Id, depth: Int) {
-  require tree.finds(folder, id) and tree.are_deeper(folder.all(), depth)
-  claim tree.are_deeper(tree.layers_inside(folder, id).all(), depth + 1)
-
-  inside_is_merged(tree, folder, id)
-  merged_are_deeper(tree, folder.all(), tree.nodes[id].name, depth)
-  own_layers_are_deeper(tree, id)
 }
 
 proof fn beneath_keeps_prefix(top: Id, some_ids: [Id], all_ids: [Id]) {
@@ -285,24 +227,6 @@ pub proof fn removal_spares_route<T: Owned>(
   }
 }
 
-// The depth of the shallowest of these layers.
-spec fn Tree.least_depth(self, top: Id, lower: [Id]) -> Int {
-  claim result >= 0 and @are_deeper([top] + lower, result - 1)
-  claim any id in [top] + lower { @depth(id) == result }
-
-  last = lower.last() else return @depth(top)
-  min(@least_depth(top, lower[..lower.size - 1]), @depth(last))
+pub spec fn Tree.has_layers(self, folder: Layers) -> Bool {
+  every layer in folder.all() { @nodes.has(layer) }
 }
-
-// This grows along every trail.
-pub spec fn Tree.level(self, folder: Layers) -> Int { @least_depth(folder.top, folder.lower) }
-
-pub proof fn inside_is_deeper<T: Owned>(tree: Tree<T>, folder: Layers, id: Id) {
-  require tree.finds(folder, id)
-  claim tree.level(folder) < tree.level(tree.layers_inside(folder, id))
-
-  inside_is_deeper_than(tree, folder, id, tree.level(folder) - 1)
-}
-
-// No folder's level is more than this.
-pub spec fn Tree.total_depth(self) -> Int { @depths.sum(depth => depth.value) }

@@ -12,25 +12,6 @@ pub proof fn only_folders_have_entries<T: Owned>(tree: Tree<T>, id: Id) {
   }
 }
 
-spec fn Tree.depth(self, id: Id) -> Int {
-  claim result >= 0
-
-  @depths.get(id)?.value else 0
-}
-
-// This grows along every way down, since an entry and its mounts are deeper than its parent.
-pub spec fn Tree.rank(self, id: Id) -> Int {
-  claim result >= 0
-
-  if id != root and @nodes.get(id) is some(node) { @depths[node.parent].value + 1 } else { 0 }
-}
-
-proof fn shown_is_deeper<T: Owned>(tree: Tree<T>, outer: Id, inner: Id) {
-  require tree.nodes.has(outer) and tree.nodes.has(inner) and inner != root
-  require tree.nodes[inner].parent == tree.shown_at(outer)
-  claim tree.rank(outer) < tree.rank(inner)
-}
-
 proof fn entries_are_distinct<T: Owned>(tree: Tree<T>, folder: Id) {
   require tree.nodes.has(folder)
 

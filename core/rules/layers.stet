@@ -1,11 +1,7 @@
-// What a folder's layers are, for claims to use. None of this is built.
+// What a folder's layers are, which folders merge, and what's read-only.
 part of tree
 
 pub spec fn Layers.all(self) -> [Id] { [@top] + @lower }
-
-pub spec fn Tree.has_layers(self, folder: Layers) -> Bool {
-  every layer in folder.all() { @nodes.has(layer) }
-}
 
 pub spec fn Tree.is_stored_in(self, layers: [Id], id: Id) -> Bool {
   id != root and @nodes.get(id) is some(node) and layers.has(node.parent)
