@@ -146,7 +146,7 @@ ordinary mounts would share the work. Overlays within overlays can make as many 
 paths, even if no link is broken.
 
 ## What's proved
-The claims say what a path means by the plain lookup in core/plain.stet, which puts each link's
+The claims say what a path means by the plain lookup in core/rules/plain.stet, which puts each link's
 target in place of its name until the limit is passed. core/rules/layers.stet says what a folder's layers
 are, and what's read-only. "Mount" covers overlays too.
 

@@ -12,11 +12,11 @@ part core/audit, core/reading, core/rules/calls, core/proofs/audit
 
 must only panic explicitly
 
-import ./core/laws
 import ./core/mount_table { Cover }
 import ./core/paths { Part, parts_of }
-import ./core/plain { Position, point_of, shown }
 import ./core/problem
+import ./core/proofs/lookups
+import ./core/rules/plain { Position, point_of, shown }
 import ./core/survey {
   Survey, Trail, endings_start_alike, ends_with, ids_of, route_has_trail, trail_is_route,
 }
@@ -229,8 +229,8 @@ pub fn Namespace.move(edit self, path: Str, new_path: Str, make_parents: Bool = 
       and @tree.keeps_all_but(old @tree, id)
       and @tree.child(site.folder(old @tree), site.name) == id
       and (not (old @tree).is_top_route(site.route)
-        or laws.has_new_path(old @tree, @tree, id, site.route, site.parents, site.name))
-      and laws.keeps_top_paths(old @tree, @tree, id)
+        or tree.has_new_path(old @tree, @tree, id, site.route, site.parents, site.name))
+      and tree.keeps_top_paths(old @tree, @tree, id)
   }
 
   // With an entry that can be taken and a free name, it only refuses to put a folder inside itself.
@@ -249,11 +249,11 @@ pub fn Namespace.move(edit self, path: Str, new_path: Str, make_parents: Bool = 
 
   proof if (old self).site_for(new_path, make_parents) is some(site) {
     if (old @tree).is_top_route(site.route) {
-      laws.move_gives_new_path(old @tree, @tree, id, site.route, site.parents, site.name)
+      tree.move_gives_new_path(old @tree, @tree, id, site.route, site.parents, site.name)
     }
 
     // The other paths stay, since every other entry keeps its folder and its name.
-    laws.change_spares_top_paths(old @tree, @tree, id)
+    tree.change_spares_top_paths(old @tree, @tree, id)
   }
 }
 
@@ -267,7 +267,7 @@ pub fn Namespace.remove(edit self, path: Str) -> ignorable Entry<T> fails Proble
       and identical(result, node.entry)
       and not @tree.nodes.has(id)
       and @tree.keeps_all_but(old @tree, id)
-      and laws.keeps_other_paths(old @tree, @tree, id)
+      and tree.keeps_other_paths(old @tree, @tree, id)
   }
 
   // Of the entries that can be taken, it only refuses a folder that has entries, or that a mount
@@ -294,7 +294,7 @@ pub fn Namespace.remove(edit self, path: Str) -> ignorable Entry<T> fails Proble
   @tree.check_not_in_use(id)
   if not @tree.node(id).children.is_empty() { fail :not_empty(place.path) }
   entry = @tree.remove(id)
-  proof laws.removal_spares_other_paths(old @tree, @tree, id)
+  proof tree.removal_spares_other_paths(old @tree, @tree, id)
   entry
 }
 
@@ -504,6 +504,6 @@ fn Namespace.add_mount(edit self, source: Str, point: Str, is_overlay: Bool) -> 
   if not @tree.mount(cover, to_point.point()) { fail :inside_itself(to_source.path(@tree)) }
 
   proof tree.mount_spares_route(old @tree, @tree, to_point.route)
-  proof laws.path_goes_straight(@tree, to_point.route, false, @link_limit)
+  proof lookups.path_goes_straight(@tree, to_point.route, false, @link_limit)
   point_path
 }

@@ -74,7 +74,7 @@ fn Namespace.audit_link(
       }
     } by {
       endings_start_alike(@tree, survey, trail, other.sightings, highest)
-      laws.ending_decides(@tree, route, ids_of(other.sightings), highest, @link_limit)
+      lookups.ending_decides(@tree, route, ids_of(other.sightings), highest, @link_limit)
       prove not @tree.path_of(ids_of(other.sightings)).is_empty()
     }
 
@@ -95,10 +95,10 @@ fn Namespace.follow_link(self, edit walk: Walk, route: [Id]) -> Size fails Probl
   claim succeeds == (@route_to(path, :follow) is not none)
   claim if fails problem { @is_reason(problem, path, :follow) }
   claim if succeeds {
-    result == laws.before_last(@tree, route).least_depth(@tree, @link_limit)
+    result == lookups.least_depth(@tree, lookups.before_last(@tree, route), @link_limit)
   }
 
-  proof laws.path_leads_to_last(@tree, route, @link_limit)
+  proof lookups.path_leads_to_last(@tree, route, @link_limit)
   link = route.last() else panic("it ends at a link")
   walk.start_at(@tree, route.first_items(route.size - 1))
   walk.follow(@tree, [Part.name(@tree.node(link).name)])

@@ -21,7 +21,7 @@ fn Namespace.resolution<T: Owned + Copy>(self, path: Str, last_link: LastLink) -
 
   var walk = Walk.new(@tree, @link_limit, is_traced: true)
   walk.follow(@tree, paths.parse(path), last_link)
-  proof laws.path_goes_straight(@tree, walk.route, last_link is :keep, @link_limit)
+  proof lookups.path_goes_straight(@tree, walk.route, last_link is :keep, @link_limit)
   id = walk.position(@tree)
   Resolution {
     entry: @tree.node(id).entry,
@@ -101,7 +101,7 @@ fn Namespace.walk_to_missing(self, parts: [Part], make_parents: Bool) -> (Walk, 
     every name in result.1 { parts.has(:name(name)) }
   }
 
-  proof laws.missing_name_stops_lookup(@tree, parts, @link_limit)
+  proof lookups.missing_name_stops_lookup(@tree, parts, @link_limit)
   var walk = Walk.new(@tree, @link_limit)
   walk.follow(@tree, parts) catch problem {
     if not make_parents or problem is not :missing(_) { fail problem }
@@ -125,8 +125,8 @@ fn Namespace.taken_place(self, path: Str) -> (Id, Place) fails Problem {
   spec parts = parts_of(path)
   proof if parts.last() is some(:name(name)) {
     folder = Position { parts: parts[..parts.size - 1] }
-    laws.last_name_is_kept(@tree, folder, name, @link_limit)
-    prove laws.extended(folder, [Part.name(name)], true) == Position { parts, keeps_last: true }
+    lookups.last_name_is_kept(@tree, folder, name, @link_limit)
+    prove lookups.extended(folder, [Part.name(name)], true) == Position { parts, keeps_last: true }
   }
 
   proof if not @has_overlays() and @slot_for(path) is some((route, _)) and @tree.is_route(route) {

@@ -1,13 +1,15 @@
 // The entries as they're stored, by id. Nothing here follows a link.
 part atlas, enclosing, layers, mounting, placing, removing, stored_paths
-part rules/changes, rules/enclosing, rules/layers, rules/mounting, rules/parents, rules/routes
-part proofs/atlas, proofs/enclosing, proofs/layers, proofs/mounting, proofs/placing, proofs/promises
-part proofs/ranks, proofs/routes, proofs/stored_paths, proofs/tree
+part rules/changes, rules/enclosing, rules/kept_paths, rules/layers, rules/mounting, rules/parents
+part rules/routes
+part proofs/atlas, proofs/enclosing, proofs/kept_paths, proofs/layers, proofs/mounting
+part proofs/placing, proofs/promises, proofs/ranks, proofs/routes, proofs/stored_paths, proofs/tree
 
-import ./laws
 import ./mount_table { Cover, MountTable }
 import ./paths { Part, is_name, parse, parts_of, slashed, spelled, spelling_reads_back }
 import ./problem { Mount, Problem }
+import ./proofs/lookups
+import ./rules/plain { Position, shown }
 
 // An id is never used twice in one tree.
 pub type Id = Size

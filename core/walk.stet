@@ -1,10 +1,12 @@
 // Follows a path through a tree, one part at a time.
 part proofs/walk
 
-import ./loops
 import ./paths { Part }
-import ./plain { Position, as_bytes }
 import ./problem { Problem }
+import ./proofs/looping
+import ./proofs/lookups { least_depth, untaken }
+import ./rules/loops
+import ./rules/plain { Position, as_bytes }
 import ./tree { Atlas, Id, Layers, Tree, View, on_route, root, route_goes_on }
 
 // One move in a trace. Each path is canonical.
@@ -202,16 +204,16 @@ pub fn Walk.follow<T: Owned>(edit self, tree: Tree<T>, parts: [Part], last_link:
   // It ends just as the plain lookup does.
   claim if succeeds { start.found(tree, limit) == @route }
   claim if fails problem { start.fails_with(tree, limit, problem) }
-  claim if succeeds { @least_depth == start.least_depth(tree, limit) }
+  claim if succeeds { @least_depth == least_depth(tree, start, limit) }
 
   // It stops at a missing name's folder, and can tell whether that name is one of these parts.
   claim if fails :missing(_) {
     end = start.end(tree, limit)
     @route == end.route
       and if @own_parts_left() is some(left) {
-        left + 1 == end.parts.size and start.untaken(tree, limit, parts.size) == end.parts.size
+        left + 1 == end.parts.size and untaken(tree, start, limit, parts.size) == end.parts.size
       } else {
-        start.untaken(tree, limit, parts.size) < end.parts.size
+        untaken(tree, start, limit, parts.size) < end.parts.size
       }
   }
 
@@ -219,7 +221,7 @@ pub fn Walk.follow<T: Owned>(edit self, tree: Tree<T>, parts: [Part], last_link:
   @least_depth = @route.size
   @schedule(parts)
   proof own_tasks_are_parts(@tasks)
-  proof loops.leads_to_itself(tree, start, 0)
+  proof looping.leads_to_itself(tree, start, 0)
   proof parts_open_nothing(tree, start, [], @tasks, [], parts.size)
   while @tasks.pop() is some(task) {
     invariant @is_in(tree) and (last_link is :keep or @avoids_links(tree))
@@ -228,15 +230,15 @@ pub fn Walk.follow<T: Owned>(edit self, tree: Tree<T>, parts: [Part], last_link:
     invariant start.end(tree, limit) == @as_plain(last_link).end(tree, limit - @followed_links.size)
     invariant start.links(tree, limit)
       == as_bytes(@followed_links) + @as_plain(last_link).links(tree, limit - @followed_links.size)
-    invariant start.least_depth(tree, limit) == final_depth(
+    invariant least_depth(tree, start, limit) == final_depth(
       tree,
       @as_plain(last_link),
       limit - @followed_links.size,
       @least_depth,
       @has_restarted,
     )
-    invariant start.untaken(tree, limit, parts.size)
-      == @as_plain(last_link).untaken(tree, limit - @followed_links.size, own_in(@tasks))
+    invariant untaken(tree, start, limit, parts.size)
+      == untaken(tree, @as_plain(last_link), limit - @followed_links.size, own_in(@tasks))
     invariant loops.leads_to(tree, start, @as_plain(last_link), 0)
     invariant are_open(
       tree,
@@ -256,12 +258,12 @@ pub fn Walk.follow<T: Owned>(edit self, tree: Tree<T>, parts: [Part], last_link:
         proof unfold here.links(tree, limit - @followed_links.size)
         proof depth_goes_on(tree, here, limit - @followed_links.size, @least_depth, @has_restarted)
         spec (tasks, open) = (@tasks, @open_links.keys())
-        proof unfold here.untaken(tree, limit - @followed_links.size, own_in(tasks + [task]))
+        proof unfold untaken(tree, here, limit - @followed_links.size, own_in(tasks + [task]))
         proof own_tasks_are_parts(tasks)
-        proof loops.leads_on(tree, start, here, 0, 0)
+        proof looping.leads_on(tree, start, here, 0, 0)
         proof stay_open(tree, here, tasks, open, here.parts.size, here.parts.size - 1)
         proof if here.is_at_link(tree) {
-          loops.starts_following(tree, here)
+          looping.starts_following(tree, here)
           reopening_is_hopeless(tree, start, here, tasks, open, here.parts.size)
         }
 

@@ -33,7 +33,7 @@ proof fn stored_path_reads_back<T: Owned>(tree: Tree<T>, id: Id) {
   claim tree.leads_down(parts_of(tree.path_of(route)), route, id)
 
   stored_route_goes_down(tree, id)
-  parts = laws.name_parts(tree, route)
+  parts = lookups.name_parts(tree, route)
   prove every i, next in route {
     parts[i] is :name(name) and tree.child(if i == 0 { root } else { route[i - 1] }, name) == next
   }

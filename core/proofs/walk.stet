@@ -44,11 +44,11 @@ spec fn final_depth<T: Owned>(
 
   claim if here.parts.is_empty() { result == least or result == -1 }
   claim if not has_restarted and least == here.route.size {
-    result == here.least_depth(tree, links_left)
+    result == least_depth(tree, here, links_left)
   }
 
   if has_restarted { return least }
-  if least > here.route.size { -1 } else { min(least, here.least_depth(tree, links_left)) }
+  if least > here.route.size { -1 } else { min(least, least_depth(tree, here, links_left)) }
 }
 
 // What it is after the next part.
@@ -136,7 +136,7 @@ spec fn are_open<T: Owned>(
 
   later = parts_in(below).size
   links.last() == link
-    and loops.is_following(tree, here, link, later, own)
+    and looping.is_following(tree, here, link, later, own)
     and are_open(tree, here, below, links[..links.size - 1], later)
 }
 
@@ -175,7 +175,7 @@ proof fn stay_open<T: Owned>(
     below = tasks[..tasks.size - 1]
     if last is :close_link(link) {
       later = parts_in(below).size
-      loops.keeps_following(tree, here, link, later, own, fewer)
+      looping.keeps_following(tree, here, link, later, own, fewer)
       stay_open(tree, here, below, links[..links.size - 1], later, later)
     } else {
       stay_open(tree, here, below, links, own, fewer)
@@ -203,7 +203,7 @@ proof fn reopening_is_hopeless<T: Owned>(
     below = tasks[..tasks.size - 1]
     if last is :close_link(link) {
       later = parts_in(below).size
-      if link == here.path_ahead(tree) { loops.loop_is_hopeless(tree, start, here, later, own) }
+      if link == here.path_ahead(tree) { looping.loop_is_hopeless(tree, start, here, later, own) }
       reopening_is_hopeless(tree, start, here, below, links[..links.size - 1], later)
     } else {
       reopening_is_hopeless(tree, start, here, below, links, own)

@@ -1,81 +1,14 @@
-// What it means for links to form a loop, and why a path that runs into one can't be resolved with
-// any limit. None of this is built.
-import ./laws { extended, step_ignores_rest }
-import ./paths { Part, parts_of }
-import ./plain { Position }
-import ./tree { Tree }
-
-pub spec data Steps { count: Int }
-
-pub spec fn after<T: Owned>(tree: Tree<T>, start: Position, steps: Int) -> Position {
-  claim result.keeps_last == start.keeps_last
-
-  if steps <= 0 { start } else { after(tree, start, steps - 1).next(tree) }
-}
-
-// Whether the lookup gets from `start` to `end`, and has more than `spare` parts left until then.
-pub spec fn leads_to<T: Owned>(tree: Tree<T>, start: Position, end: Position, spare: Int) -> Bool {
-  opaque
-  any steps: Steps { takes(tree, start, end, spare, steps.count) }
-}
-
-spec fn takes<T: Owned>(
-  tree: Tree<T>,
-  start: Position,
-  end: Position,
-  spare: Int,
-  steps: Int,
-) -> Bool {
-  steps >= 0
-    and after(tree, start, steps) == end
-    and every earlier in 0..steps { after(tree, start, earlier).parts.size > spare }
-}
-
-// Whether the lookup runs out of links, however many it may follow.
-pub spec fn is_hopeless<T: Owned>(tree: Tree<T>, start: Position) -> Bool {
-  every link_limit: Size { start.end(tree, link_limit).can_go_on(tree) }
-}
+// Why a path that runs into a loop can't be resolved with any limit.
+import ../paths { Part }
+import ../rules/loops { Steps, after, first_link, is_hopeless, leads_to, names_link, needs, takes }
+import ../rules/plain { Position }
+import ../tree { Tree }
+import ./lookups { extended, step_ignores_rest }
 
 // Whether it would go on forever if it had no limit.
 spec fn is_endless<T: Owned>(tree: Tree<T>, start: Position) -> Bool {
   opaque
   every steps: Steps { after(tree, start, steps.count).can_go_on(tree) }
-}
-
-// Where a lookup of this path meets its first link.
-spec fn first_link<T: Owned>(tree: Tree<T>, path: [u8]) -> Position {
-  Position { parts: parts_of(path) }.end(tree, 0)
-}
-
-// Whether this is the canonical path of a link.
-pub spec fn names_link<T: Owned>(tree: Tree<T>, path: [u8]) -> Bool {
-  opaque
-  there = first_link(tree, path)
-  there.is_at_link(tree) and there.parts.size == 1 and there.path_ahead(tree) == path
-}
-
-// Whether a name in one link's own target is the other link. A name that only came from some third
-// link doesn't count, since there were no more parts left than now when that one was met.
-pub spec fn needs<T: Owned>(tree: Tree<T>, link: [u8], other: [u8]) -> Bool {
-  opaque
-  any there: Position {
-    leads_to(tree, first_link(tree, link).next(tree), there, there.parts.size)
-      and there.is_at_link(tree)
-      and there.path_ahead(tree) == other
-  }
-}
-
-// Each is a link that needs the next, and none is there twice.
-pub spec fn is_chain<T: Owned>(tree: Tree<T>, links: [Text]) -> Bool {
-  (every link in links { names_link(tree, link) })
-    and (every i in 1..links.size { needs(tree, links[i - 1], links[i]) })
-    and every j in 0..links.size {
-      every i in 0..j { links[i] != links[j] }
-    }
-}
-
-pub spec fn is_loop<T: Owned>(tree: Tree<T>, links: [Text]) -> Bool {
-  not links.is_empty() and is_chain(tree, links) and needs(tree, links[links.size - 1], links[0])
 }
 
 // Whether a lookup is partway through this link's target. Its last `later` parts come after the
@@ -174,9 +107,9 @@ proof fn link_has_one_place<T: Owned>(tree: Tree<T>, here: Position) {
   if here.entry_ahead(tree) is some(id) {
     route = here.route + [id]
     prove tree.path_of(route) == here.path_ahead(tree)
-    laws.path_goes_straight(tree, route, false, 0)
+    lookups.path_goes_straight(tree, route, false, 0)
     there = Position { route: here.route, parts: here.parts[..1] }
-    prove laws.partway(tree, route, route.size - 1, false) == there
+    prove lookups.partway(tree, route, route.size - 1, false) == there
     prove there.is_at_link(tree)
   }
 }

@@ -1,10 +1,9 @@
-// What a path means, for claims to use. This is the textbook lookup, which puts a link's target in
-// place of its name and goes on until it has no links left to spend. It has no notion of a loop,
-// and none of it is built.
+// What a path means. This is the textbook lookup, which puts a link's target in place of its name
+// and goes on until it has no links left to spend. It has no notion of a loop.
+import ../paths { Part, parts_of, spelled }
+import ../problem { Problem }
+import ../tree { Id, Tree, root }
 import ./loops
-import ./paths { Part, parts_of, spelled }
-import ./problem { Problem }
-import ./tree { Id, Tree, root }
 
 // Where a lookup stands, and what's left of its path.
 pub spec data Position {
@@ -84,34 +83,6 @@ pub spec fn Position.links<T: Owned>(self, tree: Tree<T>, links_left: Int) -> [[
   if not @can_go_on(tree) { return [] }
   if not @is_at_link(tree) { return @next(tree).links(tree, links_left) }
   [@path_ahead(tree)] + if links_left <= 0 { [] } else { @next(tree).links(tree, links_left - 1) }
-}
-
-// The size of its shortest route on the way there, until it goes back to the root by a slash.
-pub spec fn Position.least_depth<T: Owned>(self, tree: Tree<T>, links_left: Int) -> Int {
-  opaque
-
-  decreases (max(0, links_left), @parts.size)
-  claim 0 <= result <= @route.size
-
-  if not @can_go_on(tree) or @parts[0] is :root { return @route.size }
-  if not @is_at_link(tree) {
-    return min(@route.size, @next(tree).least_depth(tree, links_left))
-  }
-
-  if links_left <= 0 { @route.size } else { @next(tree).least_depth(tree, links_left - 1) }
-}
-
-// How many of its last `own` parts it still hasn't taken when it stops.
-pub spec fn Position.untaken<T: Owned>(self, tree: Tree<T>, links_left: Int, own: Int) -> Int {
-  opaque
-
-  decreases (max(0, links_left), @parts.size)
-  claim result <= own
-
-  if not @can_go_on(tree) { return own }
-  fewer = min(own, @parts.size - 1)
-  if not @is_at_link(tree) { return @next(tree).untaken(tree, links_left, fewer) }
-  if links_left <= 0 { own } else { @next(tree).untaken(tree, links_left - 1, fewer) }
 }
 
 // The route to the entry that the lookup finds.
