@@ -79,21 +79,6 @@ pub fn Walk.new<T: Owned>(
   Walk { views, atlas, link_limit, is_traced }
 }
 
-pub spec fn Walk.is_in<T: Owned>(self, tree: Tree<T>) -> Bool {
-  are_along(tree, @route, @views, @atlas)
-}
-
-// Whether it has followed no path since it was put where it stands.
-pub spec fn Walk.is_fresh(self) -> Bool {
-  @tasks.is_empty() and @open_links.is_empty() and @followed_links.is_empty() and not @has_restarted
-}
-
-pub spec fn Walk.avoids_links<T: Owned>(self, tree: Tree<T>) -> Bool {
-  every id in @route {
-    tree.nodes.get(id) is some(node) and node.entry is not :link(_)
-  }
-}
-
 // Returns the entry that the walk's path names, which a mount may cover.
 pub fn Walk.point(self) -> Id { @route.last() else root }
 

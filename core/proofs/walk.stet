@@ -1,6 +1,21 @@
 // How a walk's tasks and open links stand for a position of the plain lookup.
 part of walk
 
+pub spec fn Walk.is_in<T: Owned>(self, tree: Tree<T>) -> Bool {
+  are_along(tree, @route, @views, @atlas)
+}
+
+// Whether it has followed no path since it was put where it stands.
+pub spec fn Walk.is_fresh(self) -> Bool {
+  @tasks.is_empty() and @open_links.is_empty() and @followed_links.is_empty() and not @has_restarted
+}
+
+pub spec fn Walk.avoids_links<T: Owned>(self, tree: Tree<T>) -> Bool {
+  every id in @route {
+    tree.nodes.get(id) is some(node) and node.entry is not :link(_)
+  }
+}
+
 // Whether this is a route, and these are the views of the root and of each entry on it.
 spec fn are_along<T: Owned>(tree: Tree<T>, route: [Id], views: [View], atlas: Atlas) -> Bool {
   opaque
