@@ -3,7 +3,8 @@ part atlas, enclosing, layers, mounting, placing, removing, stored_paths
 part rules/changes, rules/enclosing, rules/kept_paths, rules/layers, rules/mounting, rules/parents
 part rules/routes
 part proofs/atlas, proofs/enclosing, proofs/kept_paths, proofs/layers, proofs/mounting
-part proofs/placing, proofs/promises, proofs/ranks, proofs/routes, proofs/stored_paths, proofs/tree
+part proofs/placing, proofs/promises, proofs/ranks, proofs/removing, proofs/routes
+part proofs/stored_paths, proofs/tree
 
 import ./mount_table { Cover, MountTable }
 import ./paths { Part, is_name, parse, parts_of, slashed, spelled, spelling_reads_back }
