@@ -122,7 +122,7 @@ pub fn Namespace.get(self, path: Str) -> read T fails Problem {
   }
 
   walk = @walk(paths.parse(path))
-  :value(value) = @tree.node(walk.position(@tree)).entry else fail :not_a_value(walk.path(@tree))
+  :value(value) = @tree.node(walk.shown(@tree)).entry else fail :not_a_value(walk.path(@tree))
   value
 }
 
@@ -194,9 +194,9 @@ pub fn Namespace.replace(edit self, path: Str, take value: T) -> ignorable T fai
   }
 
   walk = @walk(paths.parse(path))
-  if @tree.node(walk.position(@tree)).entry is not :value(_) { fail :not_a_value(walk.path(@tree)) }
+  if @tree.node(walk.shown(@tree)).entry is not :value(_) { fail :not_a_value(walk.path(@tree)) }
   if @tree.is_read_only(walk.route) { fail :read_only(walk.path(@tree)) }
-  @tree.replace_value(walk.position(@tree), value)
+  @tree.replace_value(walk.shown(@tree), value)
 }
 
 // Gives an entry a new path, which has to be free. A link is moved itself, and no link's target is
@@ -378,7 +378,7 @@ pub fn Namespace.unmount(edit self, point: Str) fails Problem {
 
   // It takes the latest mount off the first folder that has one, and changes nothing else.
   claim if (old self).route_to(point, :follow) is some(to)
-      and (old @tree).first_mounted((old @tree).merging_at(to)) is some(folder) {
+      and (old @tree).first_mounted((old @tree).merging_folders_at(to)) is some(folder) {
     covers = (old @tree).mounts.covers_on(folder)
     succeeds
       and @tree.differs_only_over(old @tree, folder)
@@ -390,7 +390,7 @@ pub fn Namespace.unmount(edit self, point: Str) fails Problem {
   // The folder that a new mount goes on comes first.
   claim if (old self).route_to(point, :follow) is some(to)
       and not (old @tree).mounts.covers_on(point_of(to)).is_empty() {
-    (old @tree).first_mounted((old @tree).merging_at(to)) == point_of(to)
+    (old @tree).first_mounted((old @tree).merging_folders_at(to)) == point_of(to)
   }
 
   // It's never refused where a mount can be seen, and never undoes one that can't be seen there.

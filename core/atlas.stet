@@ -34,12 +34,12 @@ pub fn Atlas.layers(self, view: View) -> read Layers {
 
   match view {
     :listed(layers) => layers
-    :numbered(number) => @folders.key_at(@position(number))
+    :numbered(number) => @folders.key_at(@checked_number(number))
   }
 }
 
 // An importer's release needs this test, for the same reason as `node_in`.
-fn Atlas.position(self, number: Size) -> Size {
+fn Atlas.checked_number(self, number: Size) -> Size {
   proved require number < @folders.size
 
   if number < @folders.size { number } else { panic("it has numbered the folder") }
@@ -100,21 +100,21 @@ pub fn Atlas.enter_once<T: Owned>(edit self, tree: Tree<T>, folder: View, id: Id
   claim @is_of(tree) and @extends(old self)
   claim @shows(result, tree.layers_inside((old self).layers(folder), id))
 
-  holders = @layers_with(tree, folder, tree.node(id).name) else panic("a layer has the entry")
-  proof same_merging_gives_same_inside(tree, @layers(folder), holders, id)
-  @view_of(tree, tree.enter(holders, id))
+  narrowed = @layers_with(tree, folder, tree.node(id).name) else panic("a layer has the entry")
+  proof same_merging_gives_same_inside(tree, @layers(folder), narrowed, id)
+  @view_of(tree, tree.enter(narrowed, id))
 }
 
 fn Atlas.count_search<T: Owned>(edit self, tree: Tree<T>, number: Size) {
   proved require @is_of(tree) and number < @folders.size
   claim @is_of(tree) and @folders.keys() == (old @folders).keys()
 
-  at = @position(number)
+  at = @checked_number(number)
   :due_after(searches) = @folders.value_at(at) else return
   @folders.value_at(at) = if searches > 0 {
     :due_after(searches - 1)
   } else {
-    :built(Box.of(tree.holders_in(@folders.key_at(at))))
+    :built(Box.of(tree.index_names(@folders.key_at(at))))
   }
 }
 
@@ -126,52 +126,54 @@ fn Atlas.layers_with<T: Owned>(self, tree: Tree<T>, folder: View, name: Str) -> 
 
   claim if result is some(layers) {
     tree.first_named(layers.all(), name) == tree.first_named(all, name)
-      and tree.merged(layers.all(), name) == tree.merged(all, name)
+      and tree.merged_layers(layers.all(), name) == tree.merged_layers(all, name)
   } else {
     tree.first_named(all, name) is none
   }
 
-  proof only_holders_matter(tree, all, name)
-  if folder is :numbered(number) and @folders.value_at(@position(number)) is :built(holders) {
-    return holders.get(name)
+  proof only_layers_with_name_matter(tree, all, name)
+  if folder is :numbered(number) and @folders.value_at(@checked_number(number)) is :built(by_name) {
+    return by_name.get(name)
   }
 
   @layers(folder)
 }
 
-fn Tree.holders_in(self, folder: Layers) -> Map<Text, Layers> {
+fn Tree.index_names(self, folder: Layers) -> Map<Text, Layers> {
   proved require @has_layers(folder)
-  claim @are_holders(result, folder)
+  claim @is_name_index(result, folder)
 
-  var holders = Map<Text, Layers>()
+  var by_name = Map<Text, Layers>()
   layers = folder.list()
   for at, layer in layers {
-    invariant every name: Text { listed_for(holders, name) == @holding(layers[..at], name) }
+    invariant every name: Text {
+      listed_for(by_name, name) == @layers_having(layers[..at], name)
+    }
 
     prove layers[..at + 1] == layers[..at] + [layer]
-    add_holder(edit holders, layer, @node(layer).children)
+    index_layer(edit by_name, layer, @node(layer).children)
   }
 
-  holders
+  by_name
 }
 
-fn add_holder(edit holders: Map<Text, Layers>, layer: Id, children: Map<Text, Id>) {
+fn index_layer(edit by_name: Map<Text, Layers>, layer: Id, children: Map<Text, Id>) {
   claim every name: Text {
-    listed_for(holders, name)
-      == listed_for(old holders, name) + if children.has(name) { [layer] } else { [] }
+    listed_for(by_name, name)
+      == listed_for(old by_name, name) + if children.has(name) { [layer] } else { [] }
   }
 
   for name, _ in children {
     invariant every other: Text {
-      listed_for(holders, other)
-        == listed_for(old holders, other)
+      listed_for(by_name, other)
+        == listed_for(old by_name, other)
           + if children.has(other) and not _rest.has(other) { [layer] } else { [] }
     }
 
-    if edit holders.get(name) is some(above) {
+    if edit by_name.get(name) is some(above) {
       above.lower.push(layer)
     } else {
-      holders[name] = Layers { top: layer }
+      by_name[name] = Layers { top: layer }
     }
   }
 }

@@ -43,7 +43,7 @@ pub fn Tree.enter(self, folder: Layers, id: Id) -> Layers {
   prove layers == folder.all()
   proof inside_is_merged(self, folder, id)
   for at, layer in layers {
-    invariant @merged(layers, name) == ids + @merged(layers[at..], name)
+    invariant @merged_layers(layers, name) == ids + @merged_layers(layers[at..], name)
 
     inner = @child(layer, name) else continue
     if not @is_folder(inner) or not @add_own_layers(inner, edit ids) { break }
@@ -96,12 +96,12 @@ fn Tree.find_among(self, layers: [Id], name: Str) -> Id? {
 
 // Of the folders that merge under this name, returns the first that has a mount.
 pub fn Tree.find_mounted(self, folder: Layers, name: Str) -> Id? {
-  claim result == @first_mounted(@merging(folder.all(), name))
+  claim result == @first_mounted(@merging_folders(folder.all(), name))
 
   layers = folder.list()
   for at, layer in layers {
-    invariant @first_mounted(@merging(folder.all(), name))
-      == @first_mounted(@merging(layers[at..], name))
+    invariant @first_mounted(@merging_folders(folder.all(), name))
+      == @first_mounted(@merging_folders(layers[at..], name))
 
     id = @child(layer, name) else continue
     if not @is_folder(id) { return none }
@@ -174,7 +174,7 @@ pub fn Tree.is_read_only(self, route: [Id]) -> Bool {
 // Whether this entry of a folder is wholly in its top layer, so that it can be taken out of that.
 pub fn Tree.is_only_on_top(self, folder: Layers, id: Id) -> Bool {
   proved require @nodes.has(id)
-  claim result == (@nodes[id].parent == folder.top and not @is_merged(folder, id))
+  claim result == (@nodes[id].parent == folder.top and not @merges_with_lower(folder, id))
 
   if @node(id).parent != folder.top { return false }
   lower = @find_among(folder.lower, @node(id).name) else return true

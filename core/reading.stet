@@ -22,7 +22,7 @@ fn Namespace.resolution<T: Owned + Copy>(self, path: Str, last_link: LastLink) -
   var walk = Walk.new(@tree, @link_limit, is_traced: true)
   walk.follow(@tree, paths.parse(path), last_link)
   proof lookups.path_goes_straight(@tree, walk.route, last_link is :keep, @link_limit)
-  id = walk.position(@tree)
+  id = walk.shown(@tree)
   Resolution {
     entry: @tree.node(id).entry,
     path: walk.path(@tree),

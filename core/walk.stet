@@ -83,7 +83,7 @@ pub fn Walk.new<T: Owned>(
 pub fn Walk.point(self) -> Id { @route.last() else root }
 
 // Returns the entry that's shown where the walk stands.
-pub fn Walk.position<T: Owned>(self, tree: Tree<T>) -> Id {
+pub fn Walk.shown<T: Owned>(self, tree: Tree<T>) -> Id {
   proved require @is_in(tree)
   claim tree.nodes.has(result) and result == tree.shown_at(@point())
 
@@ -128,7 +128,7 @@ pub fn Walk.is_at_higher_layer<T: Owned>(self, tree: Tree<T>) -> Bool {
 // Of the folders that merge where the walk stands, returns the first that has a mount.
 pub fn Walk.mounted_point<T: Owned>(self, tree: Tree<T>) -> Id? {
   proved require @is_in(tree)
-  claim result == tree.first_mounted(tree.merging_at(@route))
+  claim result == tree.first_mounted(tree.merging_folders_at(@route))
 
   if @route.is_empty() {
     return if tree.mounts.covers_on(root).is_empty() { none } else { root }
@@ -148,8 +148,8 @@ pub fn Walk.path<T: Owned>(self, tree: Tree<T>) -> Text {
 pub fn Walk.folder<T: Owned>(self, tree: Tree<T>) -> Id fails Problem {
   proved require @is_in(tree)
 
-  if not tree.is_folder(@position(tree)) { fail :not_a_folder(@path(tree)) }
-  @position(tree)
+  if not tree.is_folder(@shown(tree)) { fail :not_a_folder(@path(tree)) }
+  @shown(tree)
 }
 
 // Forgets the last lookup, and goes straight down a route, so that `follow` starts at its end.

@@ -25,7 +25,7 @@ pub spec fn Atlas.is_of<T: Owned>(self, tree: Tree<T>) -> Bool {
 
   (every folder, index in @folders {
     tree.has_layers(folder)
-      and if index is :built(holders) { tree.are_holders(holders, folder) } else { true }
+      and if index is :built(by_name) { tree.is_name_index(by_name, folder) } else { true }
   })
     and every seen, inside in @insides {
       @has(seen.folder) and @shows(inside, tree.layers_inside(@layers(seen.folder), seen.id))
@@ -33,27 +33,29 @@ pub spec fn Atlas.is_of<T: Owned>(self, tree: Tree<T>) -> Bool {
 }
 
 // The layers that have an entry with this name.
-spec fn Tree.holding(self, layers: [Id], name: Text) -> [Id] {
+spec fn Tree.layers_having(self, layers: [Id], name: Text) -> [Id] {
   layers.filter(layer => @child(layer, name) is not none)
 }
 
-spec fn Tree.are_holders(self, holders: Map<Text, Layers>, folder: Layers) -> Bool {
+spec fn Tree.is_name_index(self, by_name: Map<Text, Layers>, folder: Layers) -> Bool {
   opaque
-  every name: Text { listed_for(holders, name) == @holding(folder.all(), name) }
+  every name: Text {
+    listed_for(by_name, name) == @layers_having(folder.all(), name)
+  }
 }
 
-spec fn listed_for(holders: Map<Text, Layers>, name: Text) -> [Id] {
-  if holders.get(name) is some(layers) { layers.all() } else { [] }
+spec fn listed_for(by_name: Map<Text, Layers>, name: Text) -> [Id] {
+  if by_name.get(name) is some(layers) { layers.all() } else { [] }
 }
 
 // The layers that don't have a name make no difference to what it finds.
-proof fn only_holders_matter<T: Owned>(tree: Tree<T>, layers: [Id], name: Text) {
-  holders = tree.holding(layers, name)
-  claim tree.first_named(holders, name) == tree.first_named(layers, name)
-  claim tree.merged(holders, name) == tree.merged(layers, name)
+proof fn only_layers_with_name_matter<T: Owned>(tree: Tree<T>, layers: [Id], name: Text) {
+  narrowed = tree.layers_having(layers, name)
+  claim tree.first_named(narrowed, name) == tree.first_named(layers, name)
+  claim tree.merged_layers(narrowed, name) == tree.merged_layers(layers, name)
 
   if layers.first() is some(first) {
-    only_holders_matter(tree, layers[1..], name)
+    only_layers_with_name_matter(tree, layers[1..], name)
     prove layers == [first] + layers[1..]
     filter_join([first], layers[1..], layer => tree.child(layer, name) is not none)
   }
@@ -69,7 +71,7 @@ proof fn same_merging_gives_same_inside<T: Owned>(
 
   name = tree.nodes[id].name
 
-  require tree.merged(other.all(), name) == tree.merged(one.all(), name)
+  require tree.merged_layers(other.all(), name) == tree.merged_layers(one.all(), name)
 
   claim tree.layers_inside(other, id) == tree.layers_inside(one, id)
   claim tree.has_layers(tree.layers_inside(one, id))

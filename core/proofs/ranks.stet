@@ -62,7 +62,7 @@ proof fn own_layers_are_deeper<T: Owned>(tree: Tree<T>, id: Id) {
 
 proof fn merged_are_deeper<T: Owned>(tree: Tree<T>, layers: [Id], name: Text, depth: Int) {
   require tree.are_deeper(layers, depth)
-  claim tree.are_deeper(tree.merged(layers, name), depth + 1)
+  claim tree.are_deeper(tree.merged_layers(layers, name), depth + 1)
 
   if layers.first() is some(first) {
     merged_are_deeper(tree, layers[1..], name, depth)

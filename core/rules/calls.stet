@@ -121,7 +121,7 @@ spec fn Namespace.can_take(self, path: [u8]) -> Bool {
   @slot_for(path) is some((folder, name))
     and @tree.child(shown(@tree, folder), name) is some(id)
     and not @tree.shows_read_only(folder)
-    and not @tree.is_merged(@tree.layers_at(folder), id)
+    and not @tree.merges_with_lower(@tree.layers_at(folder), id)
 }
 
 // Whether the point has one more mount, which shows the source on top, and nothing else has

@@ -44,23 +44,23 @@ pub spec fn Tree.first_named(self, layers: [Id], name: Text) -> Id? {
 
 // The folders of one name each add their own layers. That stops before a value or a link, and after
 // an ordinary mount's source.
-spec fn Tree.merged(self, layers: [Id], name: Text) -> [Id] {
+spec fn Tree.merged_layers(self, layers: [Id], name: Text) -> [Id] {
   claim every id in result { @is_folder(id) }
 
   first = layers.first() else return []
-  id = @child(first, name) else return @merged(layers[1..], name)
+  id = @child(first, name) else return @merged_layers(layers[1..], name)
   if not @is_folder(id) { return [] }
-  @own_layers(id) + if @is_sealed(id) { [] } else { @merged(layers[1..], name) }
+  @own_layers(id) + if @is_sealed(id) { [] } else { @merged_layers(layers[1..], name) }
 }
 
 // The folders that those layers come from, top first.
-spec fn Tree.merging(self, layers: [Id], name: Text) -> [Id] {
+spec fn Tree.merging_folders(self, layers: [Id], name: Text) -> [Id] {
   claim if @first_named(layers, name) is some(id) and @is_folder(id) { result.first() == id }
 
   first = layers.first() else return []
-  id = @child(first, name) else return @merging(layers[1..], name)
+  id = @child(first, name) else return @merging_folders(layers[1..], name)
   if not @is_folder(id) { return [] }
-  [id] + if @is_sealed(id) { [] } else { @merging(layers[1..], name) }
+  [id] + if @is_sealed(id) { [] } else { @merging_folders(layers[1..], name) }
 }
 
 // A layer that comes twice counts only the first time.
@@ -95,7 +95,7 @@ pub spec fn Tree.layers_inside(self, folder: Layers, id: Id) -> Layers {
   claim result.top == @shown_at(id) and @are_folders(result)
 
   if not @is_folder(id) { return Layers { top: id } }
-  @layers_of(@shown_at(id), @merged(folder.all(), @nodes[id].name))
+  @layers_of(@shown_at(id), @merged_layers(folder.all(), @nodes[id].name))
 }
 
 // The layers that are seen at the end of a route.
@@ -114,14 +114,14 @@ pub spec fn Tree.entry_at(self, route: [Id], name: Text) -> Id? {
 }
 
 // The folders that merge at the end of a route, top first.
-pub spec fn Tree.merging_at(self, route: [Id]) -> [Id] {
+pub spec fn Tree.merging_folders_at(self, route: [Id]) -> [Id] {
   claim if @is_route(route) and @is_folder(route.last() else root) {
     result.first() == (route.last() else root)
   }
 
   last = route.last() else return [root]
   node = @nodes.get(last) else return []
-  @merging(@layers_at(route[..route.size - 1]).all(), node.name)
+  @merging_folders(@layers_at(route[..route.size - 1]).all(), node.name)
 }
 
 // The first of these folders that has a mount.
@@ -168,7 +168,7 @@ pub spec fn Tree.shows_read_only(self, route: [Id]) -> Bool {
 }
 
 // Whether this is a folder that merges with a lower one of its name.
-pub spec fn Tree.is_merged(self, folder: Layers, id: Id) -> Bool {
+pub spec fn Tree.merges_with_lower(self, folder: Layers, id: Id) -> Bool {
   @is_folder(id)
     and not @is_sealed(id)
     and @first_named(folder.lower, @nodes[id].name) is some(lower)
