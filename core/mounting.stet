@@ -16,7 +16,7 @@ pub fn Tree.mount(edit self, cover: Cover, point: Id) -> Bool {
     folder = @node(point).parent
     enclosing = @enclosing(folder)
     if enclosing.has(cover.source) { return false }
-    @depths = proof_only(sunk_below(@depths, folder, enclosing, 0))
+    @ranks = proof_only(raised_past(@ranks, folder, enclosing, 0))
   }
 
   @mounts.push(point, cover)

@@ -11,12 +11,12 @@ pub fn Tree.add(edit self, folder: Id, name: Str, take entry: Entry<T>) {
   claim every id, _ in old @nodes { @keeps(old self, id) }
   claim @child(folder, name) == old @next_id and @next_id == old @next_id + 1
   claim @nodes[old @next_id].children.is_empty()
-  claim @depths == old @depths + [Depth { value: (old @depths)[folder].value + 1 }]
+  claim @ranks == old @ranks + [Rank { value: (old @ranks)[folder].value + 1 }]
 
   node_in(edit @nodes, folder).children[name] = @next_id
   @nodes[@next_id] = Node { parent: folder, name, entry }
   @next_id = Id.of(@next_id + 1) else ids_ran_out()
-  @depths = proof_only(@depths + [Depth { value: @depths[folder].value + 1 }])
+  @ranks = proof_only(@ranks + [Rank { value: @ranks[folder].value + 1 }])
 }
 
 pub fn ids_ran_out() -> never { panic("fewer than 2^56 entries are ever created") }
@@ -35,7 +35,7 @@ pub fn Tree.add_parents(edit self, folder: Id, names: [Text]) -> Id {
     @nodes[result].children.is_empty()
   }
 
-  claim (old @depths).is_prefix_of(@depths) and @depth(result) == @depth(folder) + names.size
+  claim (old @ranks).is_prefix_of(@ranks) and @rank(result) == @rank(folder) + names.size
 
   var inner = folder
   for at, name in names {
@@ -44,7 +44,7 @@ pub fn Tree.add_parents(edit self, folder: Id, names: [Text]) -> Id {
     invariant @has_parents(old self, folder, names[..at]) and @adds_only(old self, at)
     invariant every id, _ in old @nodes { @keeps(old self, id) }
     invariant if at == 0 { identical(self, old self) } else { @nodes[inner].children.is_empty() }
-    invariant (old @depths).is_prefix_of(@depths) and @depth(inner) == @depth(folder) + at
+    invariant (old @ranks).is_prefix_of(@ranks) and @rank(inner) == @rank(folder) + at
 
     id = @next_id
     @add(inner, name, :folder)
@@ -75,7 +75,7 @@ pub fn Tree.move(edit self, id: Id, folder: Id, parents: [Text], name: Str) -> B
     return false
   }
 
-  @depths = proof_only(sunk_below(@depths, folder, enclosing, parents.size))
+  @ranks = proof_only(raised_past(@ranks, folder, enclosing, parents.size))
   new_folder = @add_parents(folder, parents)
   @relist(id, new_folder, name)
   true
@@ -86,8 +86,8 @@ pub fn Tree.move(edit self, id: Id, folder: Id, parents: [Text], name: Str) -> B
 fn Tree.relist(edit self, id: Id, folder: Id, name: Str) {
   proved require @nodes.has(id) and id != root
   proved require @is_folder(folder) and @child(folder, name) is none and is_name(name)
-  proved require is_deeper(@depths, id, folder)
-  proved require every cover in @mounts.covers_on(id) { is_deeper(@depths, cover.source, folder) }
+  proved require outranks(@ranks, id, folder)
+  proved require every cover in @mounts.covers_on(id) { outranks(@ranks, cover.source, folder) }
   claim @child(folder, name) == id
   claim @nodes.has(id) and identical(@nodes[id].entry, (old @nodes)[id].entry)
   claim @keeps_all_but(old self, id) and @adds_nothing(old self)

@@ -71,7 +71,7 @@ fn Tree.subtree(self, top: Id) -> List<Id> {
     // Nothing is found twice, so there are only so many passes.
     invariant found.all_distinct(id => id)
     invariant every id in found {
-      id == top or (@rank(id) > @rank(top) and found[..done].has(@nodes[id].parent))
+      id == top or (@rank_floor(id) > @rank_floor(top) and found[..done].has(@nodes[id].parent))
     }
 
     decreases @next_id - done

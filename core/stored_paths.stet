@@ -27,7 +27,7 @@ pub fn Tree.stored_path(self, id: Id) -> Text {
   var ids = List<Id>(), at = id
   while at != root {
     invariant @stored_route(id) == @stored_route(at) + ids.reversed()
-    decreases @depths[at].value
+    decreases @ranks[at].value
 
     ids.push(at)
     at = @node(at).parent

@@ -7,7 +7,7 @@
 part proofs/survey, proofs/survey_terms
 
 import ./tree {
-  Atlas, Id, Layers, Sighting, Tree, View, inside_is_deeper, on_route, root, route_goes_on,
+  Atlas, Id, Layers, Sighting, Tree, View, entering_raises_rank, on_route, root, route_goes_on,
 }
 
 // A folder that some path reaches.
@@ -22,15 +22,14 @@ pub type Survey {
   pub readonly links: List<Sighting> = [],
 }
   // Going up by entrances ends, and only at the top.
-  claim @folders.has(@top) and @folders[@top].facts.level >= 0
+  claim @folders.has(@top) and @folders[@top].facts.rank >= 0
   claim every view, folder in @folders {
-    folder.entrances.is_empty() == (view == @top)
-      and folder.facts.level >= @folders[@top].facts.level
+    folder.entrances.is_empty() == (view == @top) and folder.facts.rank >= @folders[@top].facts.rank
   }
 
   claim every _, folder in @folders {
     every way in folder.entrances {
-      @folders.get(way.folder) is some(above) and above.facts.level < folder.facts.level
+      @folders.get(way.folder) is some(above) and above.facts.rank < folder.facts.rank
     }
   }
 
@@ -104,7 +103,7 @@ fn Survey.note<T: Owned>(edit self, tree: Tree<T>, seen: Sighting, edit atlas: A
   }
 
   spec outer = @layers(seen.folder)
-  proof inside_is_deeper(tree, outer, seen.id)
+  proof entering_raises_rank(tree, outer, seen.id)
   inside = atlas.enter_once(tree, seen.folder, seen.id)
   spec facts = facts_of(tree, tree.layers_inside(outer, seen.id))
   is_new = @add_entrance(seen, inside, proof_only(facts))
@@ -114,7 +113,7 @@ fn Survey.note<T: Owned>(edit self, tree: Tree<T>, seen: Sighting, edit atlas: A
 
 // Returns whether it's the folder's first.
 fn Survey.add_entrance(edit self, seen: Sighting, folder: View, facts: ProofOnly<Facts>) -> Bool {
-  proved require @folders.has(seen.folder) and @level(seen.folder) < facts.level
+  proved require @folders.has(seen.folder) and @rank(seen.folder) < facts.rank
   proved require if @folders.get(folder) is some(reached) { reached.facts == facts }
   claim result == not (old @folders).has(folder) and @extends(old self) and @is_entrance(seen)
   claim @has_added(old self, seen, folder) and @folders[folder].facts == facts
@@ -149,7 +148,7 @@ pub fn Survey.trail_ending_with(self, ending: [Sighting]) -> List<Sighting> {
     invariant @folders.has(highest.folder) and highest == (above.last() else ending[0])
     invariant ways == @folders[highest.folder].entrances
     invariant @goes_down(above.reversed() + ending)
-    decreases @level(highest.folder)
+    decreases @rank(highest.folder)
 
     proof goes_down_from(self, entrance, above.reversed() + ending)
     above.push(entrance)

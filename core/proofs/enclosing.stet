@@ -33,7 +33,7 @@ proof fn root_encloses<T: Owned>(tree: Tree<T>, inner: Id) {
 
 proof fn root_encloses_from<T: Owned>(tree: Tree<T>, outer: Id, inner: Id) {
   require tree.nodes.has(outer) and tree.encloses(outer, inner)
-  decreases tree.rank(outer)
+  decreases tree.rank_floor(outer)
   claim tree.encloses(root, inner)
 
   if outer != root {
@@ -42,17 +42,17 @@ proof fn root_encloses_from<T: Owned>(tree: Tree<T>, outer: Id, inner: Id) {
   }
 }
 
-proof fn held_is_deeper<T: Owned>(tree: Tree<T>, outer: Id, inner: Id) {
+proof fn held_outranks_holder<T: Owned>(tree: Tree<T>, outer: Id, inner: Id) {
   require tree.directly_holds(outer, inner)
-  claim is_deeper(tree.depths, inner, outer)
+  claim outranks(tree.ranks, inner, outer)
 }
 
-proof fn way_down_gets_deeper<T: Owned>(tree: Tree<T>, way_down: [Id], end: Int) {
+proof fn way_down_raises_rank<T: Owned>(tree: Tree<T>, way_down: [Id], end: Int) {
   require 1 <= end < way_down.size
   require every i in 1..way_down.size { tree.directly_holds(way_down[i - 1], way_down[i]) }
-  claim is_deeper(tree.depths, way_down[end], way_down[0])
+  claim outranks(tree.ranks, way_down[end], way_down[0])
 
-  held_is_deeper(tree, way_down[end - 1], way_down[end])
+  held_outranks_holder(tree, way_down[end - 1], way_down[end])
 
-  if end > 1 { way_down_gets_deeper(tree, way_down, end - 1) }
+  if end > 1 { way_down_raises_rank(tree, way_down, end - 1) }
 }

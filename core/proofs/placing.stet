@@ -69,7 +69,7 @@ proof fn on_parents<T: Owned>(
   claim after.nodes.has(id) and not before.nodes.has(id) and before.mounts.covers_on(id).is_empty()
   claim after.nodes[id].name == parents[count - 1]
   claim after.nodes[id].parent == before.innermost(folder, count - 1)
-  claim after.depth(id) > after.depth(folder)
+  claim after.rank(id) > after.rank(folder)
 
   if count > 1 { on_parents(before, after, folder, parents, count - 1) }
 }
@@ -92,11 +92,11 @@ pub proof fn moved_is_off_route<T: Owned>(
 
   if not parents.is_empty() { on_parents(before, after, folder, parents, parents.size) }
   prove every at in 0..route.size { route[at] != id } by {
-    route_ranks_above(before, after, id, route, at)
+    route_has_lesser_floors(before, after, id, route, at)
   }
 }
 
-proof fn route_ranks_above<T: Owned>(
+proof fn route_has_lesser_floors<T: Owned>(
   before: Tree<T>,
   after: Tree<T>,
   id: Id,
@@ -104,16 +104,16 @@ proof fn route_ranks_above<T: Owned>(
   at: Int,
 ) {
   require after.has_moved(before, id) and before.is_top_route(route) and 0 <= at < route.size
-  require after.rank(id) > after.depth(before.shown_at(route[route.size - 1]))
+  require after.rank_floor(id) > after.rank(before.shown_at(route[route.size - 1]))
   decreases route.size - at
-  claim after.rank(route[at]) < after.rank(id)
+  claim after.rank_floor(route[at]) < after.rank_floor(id)
 
   on_top_route(before, route, at)
 
   if at == route.size - 1 {
-    own_layers_are_deeper(after, route[at])
+    own_layers_outrank_parent(after, route[at])
   } else {
-    route_ranks_above(before, after, id, route, at + 1)
+    route_has_lesser_floors(before, after, id, route, at + 1)
     on_top_route(before, route, at + 1)
     prove after.keeps(before, route[at + 1])
   }

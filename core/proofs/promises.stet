@@ -8,7 +8,7 @@ pub proof fn no_folder_is_inside_itself<T: Owned>(tree: Tree<T>, way_down: [Id])
   require every i in 1..way_down.size { tree.directly_holds(way_down[i - 1], way_down[i]) }
   claim way_down[way_down.size - 1] != way_down[0]
 
-  way_down_gets_deeper(tree, way_down, way_down.size - 1)
+  way_down_raises_rank(tree, way_down, way_down.size - 1)
 }
 
 // What isn't read-only is stored right under the top source of the last mount that its route
@@ -39,6 +39,6 @@ pub proof fn only_overlays_merge<T: Owned>(tree: Tree<T>, route: [Id]) {
     on_route(tree, route, at)
     on_top_route(tree, route, at)
     on_top_route(tree, route, route.size - 1)
-    if at < route.size - 1 { route_gets_deeper(tree, route, at, route.size - 1) }
+    if at < route.size - 1 { route_raises_floor(tree, route, at, route.size - 1) }
   }
 }

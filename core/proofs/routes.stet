@@ -51,13 +51,13 @@ pub proof fn top_route_is_route<T: Owned>(tree: Tree<T>, route: [Id]) {
   }
 }
 
-proof fn route_gets_deeper<T: Owned>(tree: Tree<T>, route: [Id], upper: Int, lower: Int) {
+proof fn route_raises_floor<T: Owned>(tree: Tree<T>, route: [Id], upper: Int, lower: Int) {
   require tree.is_top_route(route) and 0 <= upper < lower < route.size
-  claim tree.rank(route[upper]) < tree.rank(route[lower])
+  claim tree.rank_floor(route[upper]) < tree.rank_floor(route[lower])
 
   on_top_route(tree, route, lower)
-  shown_is_deeper(tree, route[lower - 1], route[lower])
-  if upper < lower - 1 { route_gets_deeper(tree, route, upper, lower - 1) }
+  step_raises_floor(tree, route[lower - 1], route[lower])
+  if upper < lower - 1 { route_raises_floor(tree, route, upper, lower - 1) }
 }
 
 pub proof fn route_has_no_repeats<T: Owned>(tree: Tree<T>, route: [Id], at: Int) {
@@ -65,6 +65,6 @@ pub proof fn route_has_no_repeats<T: Owned>(tree: Tree<T>, route: [Id], at: Int)
   claim every i in 0..route.size { i == at or route[i] != route[at] }
 
   prove every i in 0..route.size { i == at or route[i] != route[at] } by {
-    if i != at { route_gets_deeper(tree, route, min(i, at), max(i, at)) }
+    if i != at { route_raises_floor(tree, route, min(i, at), max(i, at)) }
   }
 }

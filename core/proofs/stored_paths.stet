@@ -13,7 +13,7 @@ spec fn Tree.leads_down(self, parts: [Part], route: [Id], id: Id) -> Bool {
 
 proof fn stored_route_goes_down<T: Owned>(tree: Tree<T>, id: Id) {
   require tree.nodes.has(id)
-  decreases tree.rank(id)
+  decreases tree.rank_floor(id)
 
   route = tree.stored_route(id)
   claim (route.last() else root) == id

@@ -1,11 +1,11 @@
 // Why a survey ends, and why a search by endings ends and misses no route.
 part of survey
 
-proof fn trail_gets_deeper(survey: Survey, trail: [Sighting], upper: Int, lower: Int) {
+proof fn trail_raises_rank(survey: Survey, trail: [Sighting], upper: Int, lower: Int) {
   require survey.goes_down(trail) and 0 <= upper < lower < trail.size
-  claim survey.level(trail[upper].folder) < survey.level(trail[lower].folder)
+  claim survey.rank(trail[upper].folder) < survey.rank(trail[lower].folder)
 
-  if upper < lower - 1 { trail_gets_deeper(survey, trail, upper, lower - 1) }
+  if upper < lower - 1 { trail_raises_rank(survey, trail, upper, lower - 1) }
 }
 
 proof fn only_folders_lead_on<T: Owned>(tree: Tree<T>, folder: Layers, id: Id, inner: Id) {
@@ -18,7 +18,7 @@ proof fn fork_is_ending(survey: Survey, trail: [Sighting], at: Int, low: Int, ot
   require survey.leads_into(other, trail[at].folder)
   claim survey.forks_from([other] + trail[at..], trail, low)
 
-  if at < low { trail_gets_deeper(survey, trail, at, low) }
+  if at < low { trail_raises_rank(survey, trail, at, low) }
 }
 
 proof fn goes_down_from(survey: Survey, seen: Sighting, trail: [Sighting]) {
@@ -47,28 +47,28 @@ proof fn cost_grows(lower: Int, higher: Int) {
   claim cost_at(lower) <= cost_at(higher)
 }
 
-// A bound on how many folders a survey visits from this level. Each visit swaps one for deeper
-// ones.
-spec fn survey_cost<T: Owned>(tree: Tree<T>, level: Int) -> Int {
+// A bound on how many folders a survey visits from this rank. Each visit swaps one for others
+// that outrank it.
+spec fn survey_cost<T: Owned>(tree: Tree<T>, rank: Int) -> Int {
   opaque
 
   claim result >= 1
 
-  cost_at(tree.total_depth() - level)
+  cost_at(tree.total_rank() - rank)
 }
 
 spec fn pending_cost<T: Owned>(tree: Tree<T>, pending: [View], survey: Survey) -> Int {
   claim result >= 0
 
-  pending.sum(next => survey_cost(tree, survey.level(next)))
+  pending.sum(next => survey_cost(tree, survey.rank(next)))
 }
 
-proof fn deeper_costs_less<T: Owned>(tree: Tree<T>, level: Int, inside: Layers) {
-  require level < tree.level(inside)
-  claim (1 << 57) * survey_cost(tree, tree.level(inside)) <= survey_cost(tree, level)
+proof fn greater_rank_costs_less<T: Owned>(tree: Tree<T>, rank: Int, inside: Layers) {
+  require rank < tree.least_rank(inside)
+  claim (1 << 57) * survey_cost(tree, tree.least_rank(inside)) <= survey_cost(tree, rank)
 
-  total = tree.total_depth()
-  cost_grows(total - tree.level(inside), total - level - 1)
+  total = tree.total_rank()
+  cost_grows(total - tree.least_rank(inside), total - rank - 1)
 }
 
 proof fn exploring_costs_less<T: Owned>(
@@ -84,9 +84,9 @@ proof fn exploring_costs_less<T: Owned>(
   require found.size <= 1 << 56 and every view in found { after.is_below(view, folder) }
   claim pending_cost(tree, pending + found, after) < pending_cost(tree, pending + [folder], before)
 
-  whole = survey_cost(tree, after.level(folder))
-  prove every view in found { survey_cost(tree, after.level(view)) <= whole / (1 << 57) } by {
-    deeper_costs_less(tree, after.level(folder), after.layers(view))
+  whole = survey_cost(tree, after.rank(folder))
+  prove every view in found { survey_cost(tree, after.rank(view)) <= whole / (1 << 57) } by {
+    greater_rank_costs_less(tree, after.rank(folder), after.layers(view))
   }
 
   prove pending_cost(tree, found, after) <= found.size * (whole / (1 << 57))
@@ -128,14 +128,14 @@ proof fn explored_stays_so<T: Owned>(tree: Tree<T>, before: Survey, after: Surve
 proof fn forks_cost_less(survey: Survey, forks: [List<Sighting>], ending: [Sighting]) {
   require forks.size <= 1 << 56 and not ending.is_empty()
   require every fork in forks {
-    not fork.is_empty() and survey.level(fork[0].folder) < survey.level(ending[0].folder)
+    not fork.is_empty() and survey.rank(fork[0].folder) < survey.rank(ending[0].folder)
   }
 
   claim forks.sum(fork => survey.search_cost(fork)) < survey.search_cost(ending)
 
-  each = cost_at(survey.level(ending[0].folder))
+  each = cost_at(survey.rank(ending[0].folder))
   prove every fork in forks { survey.search_cost(fork) <= each } by {
-    cost_grows(survey.level(fork[0].folder) + 1, survey.level(ending[0].folder))
+    cost_grows(survey.rank(fork[0].folder) + 1, survey.rank(ending[0].folder))
   }
 
   prove forks.sum(fork => survey.search_cost(fork)) <= forks.size * each

@@ -1,10 +1,10 @@
 // What a survey knows of its tree, in the terms that its own claims and the audit's helpers use.
 part of survey
 
-spec data Facts { layers: Layers, level: Int }
+spec data Facts { layers: Layers, rank: Int }
 
 spec fn facts_of<T: Owned>(tree: Tree<T>, layers: Layers) -> Facts {
-  Facts { layers, level: tree.level(layers) }
+  Facts { layers, rank: tree.least_rank(layers) }
 }
 
 // A route, with the folder that each of its entries is found in.
@@ -16,12 +16,12 @@ spec fn Survey.layers(self, folder: View) -> Layers {
   if @folders.get(folder) is some(reached) { reached.facts.layers } else { Layers { top: root } }
 }
 
-spec fn Survey.level(self, folder: View) -> Int {
-  if @folders.get(folder) is some(reached) { reached.facts.level } else { 0 }
+spec fn Survey.rank(self, folder: View) -> Int {
+  if @folders.get(folder) is some(reached) { reached.facts.rank } else { 0 }
 }
 
 spec fn Survey.is_below(self, inner: View, outer: View) -> Bool {
-  @folders.has(inner) and @level(inner) > @level(outer)
+  @folders.has(inner) and @rank(inner) > @rank(outer)
 }
 
 spec fn Survey.leads_into(self, seen: Sighting, folder: View) -> Bool {
@@ -58,7 +58,7 @@ spec fn Survey.is_true_of<T: Owned>(self, tree: Tree<T>) -> Bool {
   @layers(@top) == tree.layers_at([])
     and (every _, folder in @folders {
       tree.has_layers(folder.facts.layers)
-        and folder.facts.level == tree.level(folder.facts.layers)
+        and folder.facts.rank == tree.least_rank(folder.facts.layers)
         and every way in folder.entrances {
           @sees(tree, way)
             and tree.layers_inside(@layers(way.folder), way.id) == folder.facts.layers
@@ -116,7 +116,7 @@ pub spec fn Survey.forks_from(self, ending: [Sighting], trail: [Sighting], low: 
   0 <= low < trail.size
     and @is_ending(ending)
     and ending.last() == trail.last()
-    and @level(ending[0].folder) < @level(trail[low].folder)
+    and @rank(ending[0].folder) < @rank(trail[low].folder)
 }
 
 // A bound on how many trails are tried for an ending. Each try swaps it for others that start
@@ -124,5 +124,5 @@ pub spec fn Survey.forks_from(self, ending: [Sighting], trail: [Sighting], low: 
 pub spec fn Survey.search_cost(self, ending: [Sighting]) -> Int {
   claim result >= 1
 
-  if ending.first() is some(highest) { cost_at(@level(highest.folder) + 1) } else { 1 }
+  if ending.first() is some(highest) { cost_at(@rank(highest.folder) + 1) } else { 1 }
 }

@@ -21,7 +21,7 @@ proof fn entries_are_distinct<T: Owned>(tree: Tree<T>, folder: Id) {
     tree.nodes.has(id)
       and id != root
       and tree.nodes[id].parent == folder
-      and tree.rank(id) > tree.rank(folder)
+      and tree.rank_floor(id) > tree.rank_floor(folder)
   }
 }
 

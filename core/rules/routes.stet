@@ -49,7 +49,7 @@ pub spec fn Tree.is_path_to(self, id: Id, path: [u8]) -> Bool {
 spec fn Tree.stored_route(self, id: Id) -> [Id] {
   opaque
 
-  decreases @rank(id)
+  decreases @rank_floor(id)
 
   if id != root and @nodes.get(id) is some(node) { @stored_route(node.parent) + [id] } else { [] }
 }
