@@ -241,10 +241,10 @@ pub fn Namespace.move(edit self, path: Str, new_path: Str, make_parents: Bool = 
     succeeds or (old @tree).would_enclose_itself(id, shown(old @tree, site.route))
   }
 
-  (id, place) = @taken_place(path)
+  (id, entry_path) = @entry_to_take(path)
   opening = @opening(new_path, make_parents)
   if not @tree.move(id, opening.folder, opening.parents, opening.name) {
-    fail :inside_itself(place.path)
+    fail :inside_itself(entry_path)
   }
 
   proof if (old self).site_for(new_path, make_parents) is some(site) {
@@ -289,10 +289,10 @@ pub fn Namespace.remove(edit self, path: Str) -> ignorable Entry<T> fails Proble
     every id, node in old @tree.nodes { node.entry is :link(_) or @tree.keeps(old @tree, id) }
   }
 
-  (id, place) = @taken_place(path)
+  (id, entry_path) = @entry_to_take(path)
   proof tree.only_folders_have_entries(@tree, id)
   @tree.check_not_in_use(id)
-  if not @tree.node(id).children.is_empty() { fail :not_empty(place.path) }
+  if not @tree.node(id).children.is_empty() { fail :not_empty(entry_path) }
   entry = @tree.remove(id)
   proof tree.removal_spares_other_paths(old @tree, @tree, id)
   entry
@@ -319,7 +319,7 @@ pub fn Namespace.remove_all(edit self, path: Str) fails Problem {
 
   claim if fails :in_use(mount) { @tree.has_mount(mount) }
 
-  (id, _) = @taken_place(path)
+  (id, _) = @entry_to_take(path)
   _ = @tree.remove(id)
 }
 
@@ -335,7 +335,7 @@ pub fn Namespace.unload(edit self, path: Str) -> ignorable List<Mount> fails Pro
 
   claim if succeeds { @tree.keeps_other_mounts(old @tree) }
 
-  (id, _) = @taken_place(path)
+  (id, _) = @entry_to_take(path)
   @tree.unload(id)
 }
 

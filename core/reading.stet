@@ -1,9 +1,6 @@
 // Reads a call's path, and makes the checks on it. Nothing here changes the namespace.
 part of namespace
 
-// Where an entry is, if there is one.
-data Place { folder: Layers, name: Text, path: Text, is_read_only: Bool }
-
 // A free name, under the `parents` that have to be made for it, from `folder` down.
 data Opening { folder: Id, parents: List<Text>, name: Text }
 
@@ -39,29 +36,6 @@ fn Namespace.walk(self, parts: [Part]) -> Walk fails Problem {
   var walk = Walk.new(@tree, @link_limit)
   walk.follow(@tree, parts)
   walk
-}
-
-fn Namespace.place(self, path: Str) -> Place fails Problem {
-  claim succeeds == (@slot_for(path) is not none)
-  claim if succeeds {
-    @slot_for(path) is some((route, name))
-      and @tree.is_route(route)
-      and result.folder == @tree.layers_at(route)
-      and result.folder.top == shown(@tree, route)
-      and result.is_read_only == @tree.shows_read_only(route)
-      and result.name == name
-      and paths.is_name(name)
-  }
-
-  (parts, name) = paths.split_name(path)
-  walk = @walk(parts)
-  _ = walk.folder(@tree)
-  Place {
-    folder: walk.layers(@tree),
-    path: paths.join(walk.path(@tree), name),
-    name,
-    is_read_only: @tree.is_read_only(walk.route),
-  }
 }
 
 // Makes every check on a path that's to get an entry, so that no parent is made for a refused call.
@@ -114,8 +88,8 @@ fn Namespace.walk_to_missing(self, parts: [Part], make_parents: Bool) -> (Walk, 
   (walk, [])
 }
 
-// Finds the entry that has this name, to move or remove it. If that's a link, it isn't followed.
-fn Namespace.taken_place(self, path: Str) -> (Id, Place) fails Problem {
+// Returns the entry to move or remove, and its canonical path. If it's a link, it isn't followed.
+fn Namespace.entry_to_take(self, path: Str) -> (Id, Text) fails Problem {
   claim succeeds == @can_take(path)
   claim if succeeds { @named_by(path) == result.0 }
   claim if succeeds { @tree.nodes.has(result.0) and result.0 != tree.root }
@@ -129,15 +103,16 @@ fn Namespace.taken_place(self, path: Str) -> (Id, Place) fails Problem {
     prove lookups.extended(folder, [Part.name(name)], true) == Position { parts, keeps_last: true }
   }
 
-  proof if not @has_overlays() and @slot_for(path) is some((route, _)) and @tree.is_route(route) {
-    tree.only_overlays_merge(@tree, route)
+  (folder_parts, name) = paths.split_name(path)
+  walk = @walk(folder_parts)
+  _ = walk.folder(@tree)
+  proof if not @has_overlays() { tree.only_overlays_merge(@tree, walk.route) }
+
+  entry_path = paths.join(walk.path(@tree), name)
+  id = @tree.find(walk.layers(@tree), name) else fail :missing(entry_path)
+  if @tree.is_read_only(walk.route) or not @tree.is_only_on_top(walk.layers(@tree), id) {
+    fail :read_only(entry_path)
   }
 
-  place = @place(path)
-  id = @tree.find(place.folder, place.name) else fail :missing(place.path)
-  if place.is_read_only or not @tree.is_only_on_top(place.folder, id) {
-    fail :read_only(place.path)
-  }
-
-  (id, place)
+  (id, entry_path)
 }

@@ -14,14 +14,6 @@ spec fn Namespace.named_by(self, path: [u8]) -> Id? {
   route.last()
 }
 
-// The route to the folder that a path's last name is in, or would be, and that name.
-spec fn Namespace.slot_for(self, path: [u8]) -> (List<Id>, Text)? {
-  parts = parts_of(path)
-  some(:name(name)) = parts.last() else return none
-  route = Position { parts: parts[..parts.size - 1] }.found(@tree, @link_limit) else return none
-  if @tree.is_folder(shown(@tree, route)) { (route, name) } else { none }
-}
-
 // The route to the last of these parts that exists, and the names after it that may be made.
 spec fn Namespace.way_for(self, parts: [Part], make_parents: Bool) -> (List<Id>, List<Text>)? {
   if Position { parts }.found(@tree, @link_limit) is some(route) { return (route, []) }
@@ -118,10 +110,10 @@ spec fn Namespace.is_free(self, path: [u8], make_parents: Bool) -> Bool {
 
 // Whether the path names an entry that isn't read-only, and doesn't merge with a lower folder.
 spec fn Namespace.can_take(self, path: [u8]) -> Bool {
-  @slot_for(path) is some((folder, name))
-    and @tree.child(shown(@tree, folder), name) is some(id)
-    and not @tree.shows_read_only(folder)
-    and not @tree.merges_with_lower(@tree.layers_at(folder), id)
+  @site_for(path, make_parents: false) is some(site)
+    and @tree.child(shown(@tree, site.route), site.name) is some(id)
+    and not @tree.shows_read_only(site.route)
+    and not @tree.merges_with_lower(@tree.layers_at(site.route), id)
 }
 
 // Whether the point has one more mount, which shows the source on top, and nothing else has
