@@ -26,8 +26,39 @@ pub fn Tree.root_layers(self) -> Layers {
   if @only_layer(root) is some(top) { return Layers { top } }
 
   var ids = List<Id>()
-  _ = @add_own_layers(root, edit ids)
+  add_own_layers(root, @mounts.covers_on(root), edit ids)
   Layers.of(@shown_at(root), ids)
+}
+
+// One of the folders that merge under a name, with its mounts, and the layers that may have more.
+data MergingFolder { id: Id, covers: [Cover], layers_below: [Id] }
+
+// Returns the first of the folders that merge under this name. Searching its `layers_below` gives
+// the next. No other code decides where merging stops.
+fn Tree.next_merging(self, layers: [Id], name: Str) -> MergingFolder? {
+  from self, layers
+  claim if result is some(next) {
+    @merging_folders(layers, name) == [next.id] + @merging_folders(next.layers_below, name)
+      and @merged_layers(layers, name)
+        == @own_layers(next.id) + @merged_layers(next.layers_below, name)
+      and next.covers == @mounts.covers_on(next.id)
+      and next.layers_below.size < layers.size
+  } else {
+    @merging_folders(layers, name).is_empty() and @merged_layers(layers, name).is_empty()
+  }
+
+  for at, layer in layers {
+    invariant @merging_folders(layers, name) == @merging_folders(layers[at..], name)
+    invariant @merged_layers(layers, name) == @merged_layers(layers[at..], name)
+
+    id = @child(layer, name) else continue
+    if not @is_folder(id) { return none }
+    covers = @mounts.covers_on(id)
+    is_sealed = covers.last_where(cover => not cover.is_overlay) is not none
+    return MergingFolder { id, covers, layers_below: if is_sealed { [] } else { layers[at + 1..] } }
+  }
+
+  none
 }
 
 // Returns the layers of an entry that `find` gave.
@@ -42,11 +73,13 @@ pub fn Tree.enter(self, folder: Layers, id: Id) -> Layers {
   layers = folder.list()
   prove layers == folder.all()
   proof inside_is_merged(self, folder, id)
-  for at, layer in layers {
-    invariant @merged_layers(layers, name) == ids + @merged_layers(layers[at..], name)
+  var unsearched = layers[..]
+  while @next_merging(unsearched, name) is some(next) {
+    invariant @merged_layers(layers, name) == ids + @merged_layers(unsearched, name)
+    decreases unsearched.size
 
-    inner = @child(layer, name) else continue
-    if not @is_folder(inner) or not @add_own_layers(inner, edit ids) { break }
+    add_own_layers(next.id, next.covers, edit ids)
+    unsearched = next.layers_below
   }
 
   Layers.of(@shown_at(id), ids)
@@ -60,20 +93,19 @@ fn Tree.only_layer(self, id: Id) -> Id? {
   if latest.is_overlay { none } else { latest.source }
 }
 
-// Returns whether the folders below this one can merge with it.
-fn Tree.add_own_layers(self, folder: Id, edit ids: List<Id>) -> Bool {
-  claim ids == old ids + @own_layers(folder) and result == not @is_sealed(folder)
+// Adds the sources of a folder's mounts, latest first, and then the folder unless one of them hides
+// it.
+fn add_own_layers(folder: Id, covers: [Cover], edit ids: List<Id>) {
+  claim ids == old ids + stacked(covers, folder)
 
-  covers = @mounts.covers_on(folder)
   for at, cover in reverse covers {
     invariant ids + stacked(covers[..at], folder) == old ids + stacked(covers, folder)
 
     ids.push(cover.source)
-    if not cover.is_overlay { return false }
+    if not cover.is_overlay { return }
   }
 
   ids.push(folder)
-  true
 }
 
 pub fn Tree.find(self, folder: Layers, name: Str) -> Id? {
@@ -99,13 +131,14 @@ pub fn Tree.find_mounted(self, folder: Layers, name: Str) -> Id? {
   claim result == @first_mounted(@merging_folders(folder.all(), name))
 
   layers = folder.list()
-  for at, layer in layers {
+  var unsearched = layers[..]
+  while @next_merging(unsearched, name) is some(next) {
     invariant @first_mounted(@merging_folders(folder.all(), name))
-      == @first_mounted(@merging_folders(layers[at..], name))
+      == @first_mounted(@merging_folders(unsearched, name))
+    decreases unsearched.size
 
-    id = @child(layer, name) else continue
-    if not @is_folder(id) { return none }
-    if not @mounts.covers_on(id).is_empty() { return id }
+    if not next.covers.is_empty() { return next.id }
+    unsearched = next.layers_below
   }
 
   none
@@ -177,8 +210,10 @@ pub fn Tree.is_only_on_top(self, folder: Layers, id: Id) -> Bool {
   claim result == (@nodes[id].parent == folder.top and not @merges_with_lower(folder, id))
 
   if @node(id).parent != folder.top { return false }
-  lower = @find_among(folder.lower, @node(id).name) else return true
-  not (@is_folder(id)
-    and @is_folder(lower)
-    and @mounts.covers_on(id).all(cover => cover.is_overlay))
+  if folder.lower.is_empty() { return true }
+
+  name = @node(id).name
+  layers = folder.list()
+  first = @next_merging(layers, name) else return true
+  @next_merging(first.layers_below, name) is none
 }
