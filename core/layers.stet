@@ -206,7 +206,7 @@ pub fn Tree.is_read_only(self, route: [Id]) -> Bool {
 
 // Whether this entry of a folder is wholly in its top layer, so that it can be taken out of that.
 pub fn Tree.is_only_on_top(self, folder: Layers, id: Id) -> Bool {
-  proved require @nodes.has(id)
+  proved require @finds(folder, id)
   claim result == (@nodes[id].parent == folder.top and not @merges_with_lower(folder, id))
 
   if @node(id).parent != folder.top { return false }

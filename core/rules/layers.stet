@@ -55,7 +55,11 @@ spec fn Tree.merged_layers(self, layers: [Id], name: Text) -> [Id] {
 
 // The folders that those layers come from, top first.
 spec fn Tree.merging_folders(self, layers: [Id], name: Text) -> [Id] {
-  claim if @first_named(layers, name) is some(id) and @is_folder(id) { result.first() == id }
+  claim if @first_named(layers, name) is some(id) and @is_folder(id) {
+    result.first() == id
+  } else {
+    result.is_empty()
+  }
 
   first = layers.first() else return []
   id = @child(first, name) else return @merging_folders(layers[1..], name)
