@@ -6,11 +6,14 @@ pub data Layers { top: Id, lower: List<Id> = [] }
 
 pub fn Layers.has(self, id: Id) -> Bool { id == @top or @lower.has(id) }
 
+fn Layers.count(self) -> Size { 1 + @lower.size }
+
 // Puts these beneath the top layer, leaving out any that comes again.
 fn Layers.of(top: Id, ids: [Id]) -> Layers {
   claim result.top == top and result.lower == beneath(top, ids)
 
   var lower = Set<Id>()
+  lower.reserve(ids.size)
   for at, id in ids {
     invariant lower.keys() == beneath(top, ids[..at])
 
@@ -30,32 +33,44 @@ pub fn Tree.root_layers(self) -> Layers {
   Layers.of(@shown_at(root), ids)
 }
 
-// One of the folders that merge under a name, with its mounts, and the layers that may have more.
-data MergingFolder { id: Id, covers: [Cover], layers_below: [Id] }
+// One of the folders that merge under a name, with its mounts. The search for the next one starts
+// at the layer numbered `resume_at`.
+data MergingFolder { id: Id, covers: [Cover], resume_at: Size }
 
-// Returns the first of the folders that merge under this name. Searching its `layers_below` gives
-// the next. No other code decides where merging stops.
-fn Tree.next_merging(self, layers: [Id], name: Str) -> MergingFolder? {
-  from self, layers
+// Returns the next of the folders that merge under this name, from the layer numbered `start` down.
+// The top layer is number 0. No other code decides where merging stops. It's inline because a
+// lookup may call it for every layer.
+inline fn Tree.next_merging(self, folder: Layers, name: Str, start: Size) -> MergingFolder? {
+  from self
+  proved require start <= folder.count()
+  spec layers = folder.all()[start..]
+
   claim if result is some(next) {
-    @merging_folders(layers, name) == [next.id] + @merging_folders(next.layers_below, name)
-      and @merged_layers(layers, name)
-        == @own_layers(next.id) + @merged_layers(next.layers_below, name)
+    start < next.resume_at <= folder.count()
       and next.covers == @mounts.covers_on(next.id)
-      and next.layers_below.size < layers.size
+      and @merging_folders(layers, name)
+        == [next.id] + @merging_folders(folder.all()[next.resume_at..], name)
+      and @merged_layers(layers, name)
+        == @own_layers(next.id) + @merged_layers(folder.all()[next.resume_at..], name)
   } else {
     @merging_folders(layers, name).is_empty() and @merged_layers(layers, name).is_empty()
   }
 
-  for at, layer in layers {
-    invariant @merging_folders(layers, name) == @merging_folders(layers[at..], name)
-    invariant @merged_layers(layers, name) == @merged_layers(layers[at..], name)
+  claim if result is some(next) and @child(layers[0], name) is not none {
+    next.resume_at == if @is_sealed(next.id) { folder.count() } else { start + 1 }
+  }
 
+  for at in start..folder.count() {
+    invariant at == start or @child(layers[0], name) is none
+    invariant @merging_folders(layers, name) == @merging_folders(folder.all()[at..], name)
+    invariant @merged_layers(layers, name) == @merged_layers(folder.all()[at..], name)
+
+    layer = if at == 0 { folder.top } else { folder.lower[at - 1] }
     id = @child(layer, name) else continue
     if not @is_folder(id) { return none }
     covers = @mounts.covers_on(id)
     is_sealed = covers.last_where(cover => not cover.is_overlay) is not none
-    return MergingFolder { id, covers, layers_below: if is_sealed { [] } else { layers[at + 1..] } }
+    return MergingFolder { id, covers, resume_at: if is_sealed { folder.count() } else { at + 1 } }
   }
 
   none
@@ -70,16 +85,16 @@ pub fn Tree.enter(self, folder: Layers, id: Id) -> Layers {
 
   name = @node(id).name
   var ids = List<Id>()
-  layers = folder.list()
-  prove layers == folder.all()
   proof inside_is_merged(self, folder, id)
-  var unsearched = layers[..]
-  while @next_merging(unsearched, name) is some(next) {
-    invariant @merged_layers(layers, name) == ids + @merged_layers(unsearched, name)
-    decreases unsearched.size
+  var start: Size = 0
+  while @next_merging(folder, name, start) is some(next) {
+    invariant start <= folder.count()
+    invariant @merged_layers(folder.all(), name)
+      == ids + @merged_layers(folder.all()[start..], name)
+    decreases folder.count() - start
 
     add_own_layers(next.id, next.covers, edit ids)
-    unsearched = next.layers_below
+    start = next.resume_at
   }
 
   Layers.of(@shown_at(id), ids)
@@ -95,7 +110,7 @@ fn Tree.only_layer(self, id: Id) -> Id? {
 
 // Adds the sources of a folder's mounts, latest first, and then the folder unless one of them hides
 // it.
-fn add_own_layers(folder: Id, covers: [Cover], edit ids: List<Id>) {
+inline fn add_own_layers(folder: Id, covers: [Cover], edit ids: List<Id>) {
   claim ids == old ids + stacked(covers, folder)
 
   for at, cover in reverse covers {
@@ -108,7 +123,7 @@ fn add_own_layers(folder: Id, covers: [Cover], edit ids: List<Id>) {
   ids.push(folder)
 }
 
-pub fn Tree.find(self, folder: Layers, name: Str) -> Id? {
+pub inline fn Tree.find(self, folder: Layers, name: Str) -> Id? {
   claim result == @first_named(folder.all(), name)
 
   @child(folder.top, name) else @find_among(folder.lower, name)
@@ -130,15 +145,15 @@ fn Tree.find_among(self, layers: [Id], name: Str) -> Id? {
 pub fn Tree.find_mounted(self, folder: Layers, name: Str) -> Id? {
   claim result == @first_mounted(@merging_folders(folder.all(), name))
 
-  layers = folder.list()
-  var unsearched = layers[..]
-  while @next_merging(unsearched, name) is some(next) {
+  var start: Size = 0
+  while @next_merging(folder, name, start) is some(next) {
+    invariant start <= folder.count()
     invariant @first_mounted(@merging_folders(folder.all(), name))
-      == @first_mounted(@merging_folders(unsearched, name))
-    decreases unsearched.size
+      == @first_mounted(@merging_folders(folder.all()[start..], name))
+    decreases folder.count() - start
 
     if not next.covers.is_empty() { return next.id }
-    unsearched = next.layers_below
+    start = next.resume_at
   }
 
   none
@@ -210,10 +225,16 @@ pub fn Tree.is_only_on_top(self, folder: Layers, id: Id) -> Bool {
   claim result == (@nodes[id].parent == folder.top and not @merges_with_lower(folder, id))
 
   if @node(id).parent != folder.top { return false }
-  if folder.lower.is_empty() { return true }
-
   name = @node(id).name
-  layers = folder.list()
-  first = @next_merging(layers, name) else return true
-  @next_merging(first.layers_below, name) is none
+
+  // For importers (AGENTS.md).
+  prove @child(folder.top, name) == id
+    and folder.all()[1..] == folder.lower
+    and folder.all()[0..] == folder.all()
+
+  // It only merges if a lower layer has a folder of its name, and merging doesn't stop with this
+  // one.
+  if @next_merging(folder, name, 1) is none { return true }
+  own = @next_merging(folder, name, 0) else return true
+  own.resume_at == folder.count()
 }
