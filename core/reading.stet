@@ -108,8 +108,13 @@ fn Namespace.entry_to_take(self, path: Str) -> (Id, Text) fails Problem {
   _ = walk.folder(@tree)
   proof if not @has_overlays() { tree.only_overlays_merge(@tree, walk.route) }
 
+  // For importers (AGENTS.md).
+  prove @site_for(path, make_parents: false) == Site { route: walk.route, parents: [], name }
   entry_path = paths.join(walk.path(@tree), name)
   id = @tree.find(walk.layers(@tree), name) else fail :missing(entry_path)
+
+  // For importers (AGENTS.md).
+  proof tree.top_layer_comes_first(@tree, walk.layers(@tree), name, id)
   if @tree.is_read_only(walk.route) or not @tree.is_only_on_top(walk.layers(@tree), id) {
     fail :read_only(entry_path)
   }

@@ -1,6 +1,11 @@
 // What follows from the way that layers merge.
 part of tree
 
+pub proof fn top_layer_comes_first<T: Owned>(tree: Tree<T>, folder: Layers, name: Text, id: Id) {
+  require tree.first_named(folder.all(), name) == id
+  claim tree.child(folder.top, name) == if tree.nodes[id].parent == folder.top { id } else { none }
+}
+
 // An entry's layers are its top one, and those that merge under its name.
 proof fn inside_is_merged<T: Owned>(tree: Tree<T>, folder: Layers, id: Id) {
   require tree.finds(folder, id)
