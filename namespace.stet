@@ -20,15 +20,12 @@ import ./core/rules/plain { Position, point_of, shown }
 import ./core/survey {
   Survey, Trail, endings_start_alike, ends_with, ids_of, route_has_trail, trail_is_route,
 }
-import ./core/tree { Atlas, Id, Layers, Route, Sighting, Tree }
+import ./core/tree { Atlas, Id, Route, Sighting, Tree }
 import ./core/walk { LastLink, Walk }
 
 pub type Entry<T: Owned> = tree.Entry<T>
-
 pub type Mount = problem.Mount
-
 pub type Problem = problem.Problem
-
 pub type Step = walk.Step
 
 pub type Namespace<T: Owned> { tree: Tree<T>, pub readonly link_limit: Size }

@@ -9,7 +9,8 @@ pub type View = listed(Layers) | numbered(Size)
 pub data Sighting { folder: View, id: Id }
 
 // Which of a folder's layers have each name. It's only built once the searches that it would have
-// saved have cost as much, since most folders are seldom searched.
+// saved have cost as much, since most folders are seldom searched. The count of those searches
+// comes from a sum of sizes, which the prover can't show to fit in an Int, so it's an i128.
 type Index = due_after(i128) | built(Box<Map<Text, Layers>>)
 
 // Counting its memory, indexing an entry costs about as much as searching this many layers.
@@ -38,7 +39,7 @@ pub fn Atlas.layers(self, view: View) -> read Layers {
   }
 }
 
-// An importer's release needs this test, for the same reason as `node_in`.
+// A bounds check for importers (AGENTS.md).
 fn Atlas.checked_number(self, number: Size) -> Size {
   proved require number < @folders.size
 

@@ -68,7 +68,7 @@ fn Tree.direct_holders(self, inner: Id) -> List<Id> {
       if points[..at].has(id) { holders.has(node.parent) }
     }
 
-    // Projects that import this prove it again for their own type, which needs this step.
+    // For importers (AGENTS.md).
     prove @mounts.is_over(inner, point)
     holders.push(@node(point).parent)
   }

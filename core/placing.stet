@@ -81,8 +81,8 @@ pub fn Tree.move(edit self, id: Id, folder: Id, parents: [Text], name: Str) -> B
   true
 }
 
-// Takes an entry out of its folder, and lists it in this one. As a part of `move`, this is too long
-// a proof for some importers' types.
+// Takes an entry out of its folder, and lists it in this one. It's kept apart from `move` for
+// importers (AGENTS.md).
 fn Tree.relist(edit self, id: Id, folder: Id, name: Str) {
   proved require @nodes.has(id) and id != root
   proved require @is_folder(folder) and @child(folder, name) is none and is_name(name)

@@ -98,25 +98,27 @@ fn Tree.delete(edit self, top: Id, doomed: [Id]) -> Entry<T> {
   spec was = @nodes
   entry = delete_subtree(edit @nodes, top, doomed)
 
-  // Projects that import this prove it again for their own type, which needs these steps.
-  prove every id, node in was { id == top or @nodes.has(id) == @nodes.has(node.parent) }
-  prove every _, node in @nodes { holds_folder(@nodes, node.parent) }
-  prove every id, node in @nodes {
-    id == root or @nodes[node.parent].children.get(node.name) == id
-  }
-
-  prove every id, node in @nodes {
-    every name, child in node.children { was[id].children.get(name) == child and child != top }
-  }
-
-  prove every id, node in @nodes {
-    every name, child in node.children {
-      was.get(child) is some(inner) and inner.parent == id and inner.name == name
+  // For importers (AGENTS.md).
+  proof {
+    prove every id, node in was { id == top or @nodes.has(id) == @nodes.has(node.parent) }
+    prove every _, node in @nodes { holds_folder(@nodes, node.parent) }
+    prove every id, node in @nodes {
+      id == root or @nodes[node.parent].children.get(node.name) == id
     }
-  }
 
-  prove every _, node in @nodes {
-    every _, child in node.children { @nodes.has(child) }
+    prove every id, node in @nodes {
+      every name, child in node.children { was[id].children.get(name) == child and child != top }
+    }
+
+    prove every id, node in @nodes {
+      every name, child in node.children {
+        was.get(child) is some(inner) and inner.parent == id and inner.name == name
+      }
+    }
+
+    prove every _, node in @nodes {
+      every _, child in node.children { @nodes.has(child) }
+    }
   }
 
   entry

@@ -174,7 +174,7 @@ pub fn Survey.other_endings(self, trail: [Sighting], high: Size, low: Int) -> Li
     }
   }
 
-  // An importer's release needs this test, for the same reason as `node_in`.
+  // A bounds check for importers (AGENTS.md).
   if low >= trail.size { panic("an ending has an entry") }
 
   var endings = List<List<Sighting>>()

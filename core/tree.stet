@@ -86,8 +86,7 @@ pub fn Tree.node(self, id: Id) -> read Node<T> {
   node_in(@nodes, id)
 }
 
-// Code uses this in place of `nodes[id]`. An importer's release checks generic code again without
-// the claims that show the entry exists, and would refuse the plain index.
+// Code uses this in place of `nodes[id]`, for importers (AGENTS.md).
 fn node_in<T: Owned>(nodes: Nodes<T>, id: Id) -> edit Node<T> {
   nodes.get(id) else panic("the entry exists")
 }

@@ -107,6 +107,7 @@ fn Walk.layers_at<T: Owned>(self, tree: Tree<T>, depth: Size) -> read Layers {
   @atlas.layers(view_at(@views, depth))
 }
 
+// Code uses this in place of `views[depth]`, for importers (AGENTS.md).
 fn view_at(views: [View], depth: Size) -> read View {
   proved require depth < views.size
 

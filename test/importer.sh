@@ -1,7 +1,6 @@
 #!/bin/sh
-# Releases and runs a project that imports the package and makes every call. Such a project checks
-# the generic code again for its own type, and can refuse what passes here: it has no proofs/found,
-# and can't use the package's claims to show that an index is in range.
+# Releases and runs a project that imports the package and makes every call. AGENTS.md says why that
+# can fail when the package itself is proved.
 #
 # Usage: importer.sh [TYPE VALUE]
 set -eu

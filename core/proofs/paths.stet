@@ -9,7 +9,7 @@ pub proof fn spelling_reads_back(names: [Text], parts: [Part]) {
   slashes_split(names, parts)
 }
 
-// This doesn't build the parts, since an importer's proof can't tell that a proof's names fit them.
+// This compares the parts and doesn't build them, for importers (AGENTS.md).
 spec fn are_just_names(parts: [Part], names: [Text]) -> Bool {
   parts.size == names.size
     and every i, part in parts { part is :name(name) and name == names[i] and is_name(name) }

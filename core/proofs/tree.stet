@@ -1,4 +1,4 @@
-// What follows from a tree's own claims.
+// What follows from the way that entries are stored.
 part of tree
 
 pub proof fn only_folders_have_entries<T: Owned>(tree: Tree<T>, id: Id) {

@@ -18,6 +18,9 @@ spec fn meaning(word: [u8]) -> [Part] {
   if word == "" { return [] }
   if word == "." { return [:here] }
   if word == ".." { return [:up] }
+
+  // A proof's bytes may be of any size or encoding, but a name is a Text, which is at most 2^48
+  // bytes of UTF-8. Every word of a real path passes both tests.
   if word.size <= 1 << 48 and word.utf8() is some(name) { [:name(name)] } else { [] }
 }
 
