@@ -40,9 +40,6 @@ An overlay is a mount, so these rules and those below cover both kinds.
   what's reported.
 
 ### Mounts
-- The canonical path of an entry that's seen through a mount keeps the mount's name, as `realpath`
-  does.
-- `mount` returns its point's canonical path.
 - A trace gives a mount's source by its stored path.
 - The audit leaves out a link that a mount hides, since no path reaches it.
 - A mount belongs to its two folders and not to their paths. It follows them when they're moved, and
@@ -64,7 +61,6 @@ An overlay is a mount, so these rules and those below cover both kinds.
 - A folder with an ordinary mount over it merges with nothing, so it can be moved.
 - A read-only folder may be a source or a point. Of folders that merge, a new mount goes on the first.
 - A folder that's only overlaid on itself has one layer, so it can be a source.
-- An overlay may cover a folder that holds its source, which is then seen at its own path too.
 - If a new parent hides a link that its own path went through, the entry still goes inside that parent.
 
 ### Which of several problems is reported
