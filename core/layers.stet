@@ -113,9 +113,7 @@ fn Tree.only_layer(self, id: Id) -> Id? {
 inline fn add_own_layers(folder: Id, covers: [Cover], edit ids: List<Id>) {
   claim ids == old ids + stacked(covers, folder)
 
-  for at, cover in reverse covers {
-    invariant ids + stacked(covers[..at], folder) == old ids + stacked(covers, folder)
-
+  for cover in reverse covers {
     ids.push(cover.source)
     if not cover.is_overlay { return }
   }
@@ -147,7 +145,6 @@ pub fn Tree.find_mounted(self, folder: Layers, name: Str) -> Id? {
 
   var start: Size = 0
   while @next_merging(folder, name, start) is some(next) {
-    invariant start <= folder.count()
     invariant @first_mounted(@merging_folders(folder.all(), name))
       == @first_mounted(@merging_folders(folder.all()[start..], name))
     decreases folder.count() - start
