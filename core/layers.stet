@@ -13,7 +13,7 @@ fn Layers.of(top: Id, ids: [Id]) -> Layers {
   claim result.top == top and result.lower == beneath(top, ids)
 
   var lower = Set<Id>()
-  lower.reserve(ids.size)
+  lower.reserve(ids.size)  // Growing it would cost a tenth of a lookup through 50 layers.
   for at, id in ids {
     invariant lower.keys() == beneath(top, ids[..at])
 
@@ -121,6 +121,7 @@ inline fn add_own_layers(folder: Id, covers: [Cover], edit ids: List<Id>) {
   ids.push(folder)
 }
 
+// It's inline because a lookup calls it for every name.
 pub inline fn Tree.find(self, folder: Layers, name: Str) -> Id? {
   claim result == @first_named(folder.all(), name)
 
